@@ -93,6 +93,9 @@ fn read_fields(edit input: cursor.Cursor) -> Header {
   }
 }
 
+// A writer that doesn't know how many spectra there are leaves `nsamples` out, or writes this.
+const unknown_length = 0
+
 pub fn decode(file: [u8]) -> Recording {
   var input = cursor.new(file.strip_prefix(string("HEADER_START")) else fail Problem.not_filterbank)
   header = read_fields(edit input) catch cursor.Error(_) { fail Problem.header_cut_short }
@@ -103,9 +106,7 @@ pub fn decode(file: [u8]) -> Recording {
   }
 
   decoded = Recording { axes, encoding, spectra }
-
-  // A writer that doesn't know the length leaves it out, or writes 0.
-  if header.integers.get("nsamples") is some(declared) and declared != 0 {
+  if header.integers.get("nsamples") is some(declared) and declared != unknown_length {
     if declared != decoded.length() { fail Problem.wrong_length(declared, decoded.length()) }
   }
 
@@ -119,13 +120,16 @@ fn float_field(name: Str, value: F64) -> List<u8> {
   concat([string(name), value.bits().le_bytes()])
 }
 
-pub fn encode_header(axes: Axes, encoding: Encoding) -> List<u8> {
+pub fn encode_header(axes: Axes, encoding: Encoding, length: Size = unknown_length) -> List<u8> {
+  // The length lets a reader notice a pipe that ended early, but its field has only 32 bits.
+  declared_length = u32.of(length) else unknown_length
   concat([
     string("HEADER_START"),
     integer_field("data_type", 1),
     integer_field("nifs", 1),
     integer_field("nbits", u32(encoding.bits)),
     integer_field("nchans", u32(axes.channel_count)),
+    integer_field("nsamples", declared_length),
     float_field("fch1", axes.first_mhz),
     float_field("foff", axes.step_mhz),
     float_field("tsamp", axes.sample_seconds),
