@@ -1,5 +1,8 @@
 // Recordings that several modules' tests use.
+import ./band { Band }
+import ./mask { Channel }
 import ./recording { Axes, Recording }
+import ./signal { Signal }
 import ./synthetic { Scene }
 
 // A dispersion measure of 100 delays the lowest of these channels by about 100 samples.
@@ -23,4 +26,17 @@ pub fn set_sample(edit spectra: [u8], channel: Size, time: Size, power: F64) {
 
 pub fn small_recording(spectra: [u8]) -> Recording {
   Recording { axes: small_band, encoding: synthetic.encoding, spectra }
+}
+
+pub fn kept_channel(take levels: List<i16>) -> Channel {
+  :kept(Signal { levels, noise: 1.0, peak: 1.0 })
+}
+
+// Returns the small band with nothing masked. `level` is given a channel and a time.
+pub fn band_filled_by(length: Size, level: fn(Int, Int) -> Int) -> Band {
+  channels = List.filled_by(small_band.channel_count, channel => {
+    kept_channel(List.filled_by(length, time => i16(level(channel, time))))
+  })
+
+  Band.of(small_band, channels) else panic("no channel is masked")
 }

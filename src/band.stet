@@ -1,0 +1,167 @@
+// The unmasked channels, and their sums at trial delays.
+//
+// A trial delay is named by its sweep: the number of samples by which the lowest of these channels
+// lags the highest.
+import ./dispersion
+import ./mask { Channel }
+import ./recording { Axes }
+
+// A channel's share of the sweep, from 0 in the highest channel to `whole_sweep` in the lowest.
+const whole_sweep = 1 << 24
+type Lag = Int where 0 <= it <= whole_sweep
+
+pub data Row { channel: Size, lag: Lag, levels: List<i16> }
+
+// Rounds to the nearest sample.
+pub fn Row.delay(self, sweep: Size) -> Size {
+  claim result == @exact_delay(sweep) and result <= sweep
+
+  (sweep * @lag + whole_sweep / 2) / whole_sweep
+}
+
+pub spec fn Row.exact_delay(self, sweep: Int) -> Int { (2 * sweep * @lag / whole_sweep + 1) / 2 }
+
+pub type Band {
+  pub readonly axes: Axes,
+  pub readonly length: Size,
+  pub readonly rows: List<Row>,
+  top_mhz: F64,
+  bottom_mhz: F64,
+} where rows.size <= 65_536, every row in rows { row.levels.size == length }
+
+// Returns none if fewer than two channels are kept, since a delay then can't be measured.
+pub fn Band.of(axes: Axes, take channels: List<Channel>) -> Band? {
+  // Every row holds the samples of a channel that was kept.
+  claim if result is some(band) {
+    every row in band.rows {
+      (old channels).get(row.channel) is some(:kept(signal)) and row.levels == signal.levels
+    }
+  }
+
+  var frequencies = List<F64>()
+  for number, channel in channels {
+    if channel is :kept(_) { frequencies.push(axes.mhz(number)) }
+  }
+
+  if frequencies.size < 2 { return none }
+  (top_mhz, bottom_mhz) = (try frequencies.max(), try frequencies.min())
+  longest_delay = dispersion.delay_seconds(1.0, bottom_mhz, top_mhz)
+
+  var rows = List<Row>()
+  for number, channel in take channels {
+    :kept(signal) = take channel else continue
+    share = dispersion.delay_seconds(1.0, axes.mhz(number), top_mhz) / longest_delay
+    lag = (share * F64(whole_sweep)).round().to_int(0, whole_sweep)
+      else panic("a kept channel is outside the band")
+    rows.push(Row { channel: number, lag, levels: signal.levels })
+  }
+
+  Band { axes, length: rows[0].levels.size, rows, top_mhz, bottom_mhz }
+}
+
+// The dispersion measure that delays a pulse by this sweep.
+pub fn Band.dm(self, sweep: Size) -> F64 {
+  F64(sweep) * @axes.sample_seconds / dispersion.delay_seconds(1.0, @bottom_mhz, @top_mhz)
+}
+
+// When a pulse that reaches the highest unmasked channel at `time` reached the recording's highest
+// channel. Times are given there so that they don't depend on the mask.
+pub fn Band.arrival_seconds(self, sweep: Size, time: Size) -> F64 {
+  F64(time) * @axes.sample_seconds - dispersion.delay_seconds(@dm(sweep), @top_mhz, @axes.top_mhz())
+}
+
+// Returns the sweeps that cover a range of dispersion measures, as far as they fit in the
+// recording.
+pub fn Band.trial_sweeps(self, min_dm: F64, max_dm: F64) -> List<Size> {
+  // Interference can only be recognized if no delay is tried too.
+  claim result.has(0)
+
+  var sweeps: List<Size> = [0]
+  var sweep = max((min_dm / @dm(1)).floor().to_int_clamped(0, @length), 1)
+  last = min((max_dm / @dm(1)).ceil().to_int_clamped(0, @length), @length - 1)
+  channels_spanned = ((@top_mhz - @bottom_mhz) / @axes.step_mhz.abs()).round().to_int()
+    else panic("the band is finite")
+  while sweep <= last {
+    sweeps.push(sweep)
+    if sweep == last { break }
+
+    // Steps finer than a pulse's smear within one channel would gain almost nothing.
+    sweep = min(sweep + max(sweep / channels_spanned, 1), last)
+  }
+
+  sweeps
+}
+
+// The level of a row at `time`, once its delay is undone.
+pub spec fn Row.aligned(self, sweep: Int, time: Int) -> Int {
+  @levels.get(time + @exact_delay(sweep)) else 0
+}
+
+// A tile's sums stay in the fastest cache, and its levels in the next one, for the following sweep.
+const tile_size = 512
+
+simd fn add_levels(edit sums: [i32], levels: [i16]) {
+  require sums.size == levels.size
+
+  // A guard would stop this from being vectorized. `sum_tile`'s claim shows that it never wraps.
+  for time in 0..sums.size { sums[time] = sums[time] +% i32(levels[time]) }
+}
+
+fn Band.sum_tile(self, sweep: Size, start: Size, size: Size) -> List<i32> {
+  require start + size + sweep <= @length
+  claim result.size == size
+  claim every offset in 0..size {
+    result[offset] == @rows.sum(row => row.aligned(sweep, start + offset))
+  }
+
+  var sums = List.filled(size, i32(0))
+  for done, row in @rows {
+    invariant sums.size == size
+    invariant every offset in 0..size { -32_768 * done <= sums[offset] <= 32_767 * done }
+    invariant every offset in 0..size {
+      sums[offset] == @rows[..done].sum(added => added.aligned(sweep, start + offset))
+    }
+
+    first = start + row.delay(sweep)
+    add_levels(edit sums, row.levels[first..first + size])
+  }
+
+  sums
+}
+
+// Whether `series` is the sum of the rows at each time, with their delays undone.
+pub spec fn Band.is_sum(self, sweep: Int, series: [i32]) -> Bool {
+  every time in 0..series.size { series[time] == @rows.sum(row => row.aligned(sweep, time)) }
+}
+
+// Returns a series of sums for each sweep. It's fastest if the sweeps are close together.
+pub fn Band.dedisperse(self, sweeps: [Size]) -> List<List<i32>> {
+  require every sweep in sweeps { sweep <= @length }
+  claim result.size == sweeps.size
+
+  // A series ends where its most delayed channel runs out, so nothing wraps around.
+  claim every trial in 0..sweeps.size {
+    result[trial].size == @length - sweeps[trial] and @is_sum(sweeps[trial], result[trial])
+  }
+
+  var all_series = List.filled(sweeps.size, List<i32>()), reached = 0
+  while reached < @length {
+    invariant all_series.size == sweeps.size
+    invariant every at in 0..sweeps.size {
+      all_series[at].size == min(reached, @length - sweeps[at])
+        and @is_sum(sweeps[at], all_series[at])
+    }
+
+    reached += tile_size
+    for trial, sweep in sweeps {
+      invariant all_series.size == sweeps.size
+      invariant every at in 0..trial { all_series[at].size == min(reached, @length - sweeps[at]) }
+      invariant every at in 0..sweeps.size { @is_sum(sweeps[at], all_series[at]) }
+
+      edit series = all_series[trial]
+      series.append(@sum_tile(sweep, series.size, min(reached, @length - sweep) - series.size))
+    }
+  }
+
+  all_series
+}
