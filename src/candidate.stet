@@ -1,0 +1,71 @@
+// Merges detections into ranked candidates.
+import ./band { Band }
+import ./coverage { Coverage }
+import ./detect { Detection, Snr, Threshold }
+
+pub data Candidate {
+  peak: Detection,              // The detection that fits the pulse best.
+  snr: Snr,                     // The peak's ratio, less what it owes to stronger candidates.
+  detections: List<Detection>,  // These include the peak.
+}
+
+// A detection that has no candidate yet, with its ratio when that was last worked out.
+data Waiting { detection: Detection, snr: Snr }
+
+// A tie goes to the smaller delay, so that no delay wins one.
+fn goes_first(a: Waiting, b: Waiting) -> Bool {
+  if a.snr != b.snr { return a.snr > b.snr }
+  (a.detection.sweep, a.detection.width, a.detection.start)
+    < (b.detection.sweep, b.detection.width, b.detection.start)
+}
+
+// A bright pulse is detected at many delays and widths, some far from its own, so nearness doesn't
+// say which detections are related. Sharing samples does. Taking the strongest first, a detection
+// starts a candidate only if it reaches the threshold without the samples that earlier candidates
+// cover. Otherwise it joins the one that it owes most to.
+pub fn merge(band: Band, detections: [Detection], threshold: Threshold) -> List<Candidate> {
+  // Each detection belongs to exactly one candidate, and candidates hold nothing else.
+  claim every found: Detection {
+    result.sum(candidate => candidate.detections.count_of(found)) == detections.count_of(found)
+  }
+
+  claim every candidate in result { candidate.detections.has(candidate.peak) }
+  claim every rank in 1..result.size { result[rank - 1].snr >= result[rank].snr }
+
+  var queue =
+    Heap.of(detections.map(detection => Waiting { detection, snr: detection.snr }), goes_first)
+  var candidates = List<Candidate>(), covered = Coverage(band)
+  while queue.pop(goes_first) is some(next) {
+    invariant every found: Detection {
+      candidates.sum(candidate => candidate.detections.count_of(found))
+          + queue.items().count(waiting => waiting.detection == found)
+        == detections.count_of(found)
+    }
+
+    invariant is_heap(queue.items(), goes_first)
+    invariant if candidates.last() is some(weakest) {
+      every waiting in queue.items() { waiting.snr <= weakest.snr }
+    }
+
+    detection = next.detection
+    if covered.overlap(band, detection) is some(overlap) {
+      noise = detect.window_noise(band, detection.width)
+      own_snr = detect.snr_of(detection.total - overlap.total, noise)
+      if own_snr < threshold {
+        candidates[overlap.candidate].detections.push(detection)
+        continue
+      }
+
+      if own_snr < next.snr {
+        // Another detection may now fit this pulse better.
+        queue.push(Waiting { detection, snr: own_snr }, goes_first)
+        continue
+      }
+    }
+
+    covered.add(band, detection, candidates.size)
+    candidates.push(Candidate { peak: detection, snr: next.snr, detections: [detection] })
+  }
+
+  candidates
+}

@@ -1,0 +1,63 @@
+import ./fixtures { band_filled_by }
+
+type Start = Int where 0 <= it <= 280
+type Sweep = Int where 0 <= it <= 100
+type PulseWidth = Int where 1 <= it <= 6
+
+// A pulse on a band that has no noise. A level of 64 gives a ratio of sqrt(32 width).
+data Planted { start: Start, sweep: Sweep, width: PulseWidth, level: u8, gain: PulseWidth = 1 }
+
+fn band_with(pulses: [Planted]) -> Band {
+  rows = band_filled_by(1, (_, _) => 0).rows
+  band_filled_by(350, (channel, time) => pulses.sum(pulse => {
+    offset = time - pulse.start - rows[channel].delay(pulse.sweep)
+    if 0 <= offset < pulse.width { pulse.gain * pulse.level } else { 0 }
+  }))
+}
+
+fn detections_in(band: Band) -> List<Detection> {
+  detect.find_all(band, [0, 1, 2, 5, 20, 50, 78, 80, 82, 100], [1, 2, 4, 8, 16], 7.0)
+}
+
+// Lists each candidate's start, sweep, width and ratio.
+fn merged(pulses: [Planted]) -> Text {
+  band = band_with(pulses)
+  merge(band, detections_in(band), 7.0)
+    .map(found => "{found.peak.start} {found.peak.sweep} {found.peak.width} {found.snr}")
+    .join(", ")
+}
+
+expect merged([]) == ""
+
+test "a bright pulse gives one candidate" {
+  expect merged([Planted { start: 250, sweep: 80, width: 2, level: 250, gain: 6 }])
+    == "250 80 2 187.50"
+}
+
+test "a faint pulse just after a bright one keeps its own time and width" {
+  // A window of 16 that holds both is stronger than the faint pulse's own.
+  bright = Planted { start: 100, sweep: 80, width: 2, level: 250, gain: 6 }
+  faint = Planted { start: 110, sweep: 80, width: 2, level: 200 }
+  expect merged([faint, bright]) == "100 80 2 187.50, 110 80 2 25.00"
+}
+
+test "a pulse that crosses bright interference gains nothing from it" {
+  spike = Planted { start: 140, sweep: 0, width: 2, level: 250, gain: 6 }
+  pulse = Planted { start: 100, sweep: 80, width: 2, level: 128 }
+  expect merged([pulse]) == "100 80 2 16.00"
+  expect merged([pulse, spike]) == "140 0 2 188.00, 100 80 2 14.50"
+}
+
+test "two spikes don't add up to a pulse between them" {
+  spikes = [120, 160].map(start => Planted { start, sweep: 0, width: 2, level: 250, gain: 6 })
+  expect merged(spikes) == "120 0 2 187.50, 160 0 2 187.50"
+}
+
+test "each detection is in exactly one candidate" (pulses: [Planted; 3]) {
+  band = band_with(pulses)
+  detections = detections_in(band)
+  candidates = merge(band, detections, 7.0)
+  expect detections.all(found => candidates.count(one => one.detections.has(found)) == 1)
+  expect candidates.all(one => 7.0 <= one.snr <= one.peak.snr)
+  expect merge(band, detections.reversed(), 7.0) == candidates
+}
