@@ -1,12 +1,38 @@
-// Merges detections into ranked candidates.
+// Merges detections into ranked candidates, and tells bursts from interference.
 import ./band { Band }
 import ./coverage { Coverage }
 import ./detect { Detection, Snr, Threshold }
 
-pub data Candidate {
-  peak: Detection,              // The detection that fits the pulse best.
-  snr: Snr,                     // The peak's ratio, less what it owes to stronger candidates.
-  detections: List<Detection>,  // These include the peak.
+pub type Candidate {
+  pub readonly peak: Detection,  // The detection that fits the pulse best.
+  pub readonly snr: Snr,         // The peak's ratio, less what it owes to stronger candidates.
+  pub readonly detections: List<Detection>,
+}
+  claim @detections.has(@peak)
+
+pub type Label = burst | interference
+
+// Noise often moves the peak of an undelayed pulse to a small sweep. So a pulse also counts as
+// interference if its sweep is within its width, or it's at least 90% as strong with no delay.
+pub fn Candidate.label(self) -> Label {
+  claim if @is_strongest_undelayed() { result == :interference }
+
+  // A clearly delayed pulse, which wasn't even detected with no delay, is never dismissed.
+  claim if @peak.sweep > @peak.width and @detections.all(found => found.sweep > 0) {
+    result == :burst
+  }
+
+  is_strong_undelayed = @detections.any(found => {
+    found.sweep == 0 and (@peak.snr - found.snr) * 10 <= @peak.snr.abs()
+  })
+
+  if is_strong_undelayed or @peak.sweep <= @peak.width { :interference } else { :burst }
+}
+
+pub spec fn Candidate.is_strongest_undelayed(self) -> Bool {
+  any undelayed in @detections {
+    undelayed.sweep == 0 and every other in @detections { other.snr <= undelayed.snr }
+  }
 }
 
 // A detection that has no candidate yet, with its ratio when that was last worked out.
@@ -29,7 +55,6 @@ pub fn merge(band: Band, detections: [Detection], threshold: Threshold) -> List<
     result.sum(candidate => candidate.detections.count_of(found)) == detections.count_of(found)
   }
 
-  claim every candidate in result { candidate.detections.has(candidate.peak) }
   claim every rank in 1..result.size { result[rank - 1].snr >= result[rank].snr }
 
   var queue =

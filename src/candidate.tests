@@ -61,3 +61,27 @@ test "each detection is in exactly one candidate" (pulses: [Planted; 3]) {
   expect candidates.all(one => 7.0 <= one.snr <= one.peak.snr)
   expect merge(band, detections.reversed(), 7.0) == candidates
 }
+
+// Labels a candidate of width 4, given each detection's sweep and ratio. The first is the peak.
+fn label_of(trials: [(Size, Snr)]) -> Label {
+  detections = trials.map(((sweep, snr)) => Detection {
+    sweep,
+    start: 0,
+    width: 4,
+    total: 0,
+    snr,
+    run_start: 0,
+    run_end: 4,
+  })
+
+  Candidate { peak: detections[0], snr: detections[0].snr, detections }.label()
+}
+
+test "a pulse is interference unless its delay can be told from none" {
+  expect label_of([(0, 20.0), (50, 19.0)]) == :interference
+  expect label_of([(50, 20.0), (0, 20.0)]) == :interference
+  expect label_of([(50, 20.0), (0, 18.0)]) == :interference
+  expect label_of([(50, 20.0), (0, 17.99)]) == :burst
+  expect label_of([(4, 20.0)]) == :interference
+  expect label_of([(5, 20.0)]) == :burst
+}
