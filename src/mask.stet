@@ -13,6 +13,13 @@ pub type Reason =
 // A masked channel has no samples, so no later stage can use them by mistake.
 pub type Channel = kept(Signal) | masked(Reason)
 
+pub fn Channel.reason(self) -> Reason? {
+  match self {
+    :kept(_) => none
+    :masked(reason) => reason
+  }
+}
+
 // A channel is compared only with those nearby, since a receiver's gain varies across its band.
 const neighbors_each_side = 32
 const outlier_ratio = 2.0

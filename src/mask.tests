@@ -46,3 +46,9 @@ test "gain that slopes across the band masks nothing" {
 
   expect masked_in(sloped) == ""
 }
+
+test "of the last two channels, the louder can still be masked" {
+  all_but_two = List.filled_by(30, channel => channel)
+  spectra = spectra_of(Scene { ..quiet, noisy_channels: [31] })
+  expect masked_in(spectra, all_but_two).ends_with("29 requested, 31 noisy")
+}

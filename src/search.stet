@@ -1,0 +1,60 @@
+// The whole search, from a recording to its candidates.
+import ./band { Band }
+import ./candidate { Candidate }
+import ./detect { Threshold, Width }
+import ./dispersion { Dm }
+import ./mask
+import ./recording { Recording }
+
+pub data Settings {
+  min_dm: Dm,
+  max_dm: Dm,
+  max_width: Width,
+  threshold: Threshold,
+  masked_channels: List<Int>,
+}
+
+pub data Findings {
+  mask: List<mask.Reason?>,  // For each channel, why it was masked, or none if it was kept.
+  band: Band,
+  sweeps: List<Size>,
+  candidates: List<Candidate>,
+}
+
+pub data TooFewChannels {}
+
+pub TooFewChannels is Shown {
+  fn text(self) -> LogLine { "fewer than two channels are left after masking" }
+}
+
+// Blocks are long enough that the baseline takes only a few percent from the widest pulse.
+fn baseline_block_size(max_width: Width, length: Size) -> Size {
+  max(2048, min(32 * max_width, length))
+}
+
+pub fn run(recording: Recording, settings: Settings) -> Findings {
+  // Every detection is a sum over the band's rows, within the recording, and no row is masked.
+  claim if succeeds {
+    every one in result.candidates {
+      every found in one.detections { found.is_from(result.band) }
+    }
+  }
+
+  claim if succeeds {
+    every row in result.band.rows {
+      row.channel < result.mask.size
+        and result.mask[row.channel] is none
+        and not settings.masked_channels.has(row.channel)
+    }
+  }
+
+  block_size = baseline_block_size(settings.max_width, recording.length())
+  channels = mask.apply(recording, settings.masked_channels, block_size)
+  reasons = channels.map(channel => channel.reason())
+  band = Band.of(recording.axes, channels) else fail TooFewChannels {}
+  sweeps = band.trial_sweeps(settings.min_dm, settings.max_dm)
+  widths = detect.widths_up_to(min(settings.max_width, band.length))
+  detections = detect.find_all(band, sweeps, widths, settings.threshold)
+  candidates = candidate.merge(band, detections, settings.threshold)
+  Findings { mask: reasons, band, sweeps, candidates }
+}

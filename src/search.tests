@@ -1,0 +1,76 @@
+import ./fixtures { set_sample, small_band, small_recording, spectra_of }
+import ./synthetic { Pulse, Scene }
+
+const usual = Settings {
+  min_dm: 0.0,
+  max_dm: 80.0,
+  max_width: 16,
+  threshold: 7.0,
+  masked_channels: [],
+}
+
+const quiet = Scene { axes: small_band, length: 400 }
+const burst = Pulse { seconds: 0.1, dm: 50.0, snr: 20.0, width_ms: 4.0 }
+
+fn searched(scene: Scene) -> Findings {
+  spectra = spectra_of(scene)
+  run(small_recording(spectra), usual)
+}
+
+test "noise alone gives no candidates" (seed: u8) {
+  expect searched(Scene { ..quiet, seed, noisy_channels: [4, 5] }).candidates.is_empty()
+}
+
+test "a burst is found once, where it was planted, though interference crosses it" (seed: u8) {
+  spike = Pulse { seconds: 0.13, dm: 0.0, snr: 40.0, width_ms: 1.0 }
+  findings = searched(Scene { ..quiet, seed, pulses: [burst, spike], noisy_channels: [0, 9] })
+  expect findings.candidates.map(one => one.label()) == [:interference, :burst]
+
+  peak = findings.candidates[1].peak
+  expect findings.band.dm(peak.sweep).is_near(burst.dm, 4.0)
+  expect findings.band.arrival_seconds(peak.sweep, peak.start).is_near(burst.seconds, 0.002)
+}
+
+test "an undelayed pulse is one piece of interference, whatever its width" (seed: u8) {
+  spike = Pulse { seconds: 0.2, dm: 0.0, snr: 20.0, width_ms: F64(1 + seed % 24) }
+  findings = searched(Scene { ..quiet, seed, pulses: [spike] })
+  expect findings.candidates.map(one => one.label()) == [:interference]
+}
+
+test "what a masked channel holds makes no difference" (junk: List<(u16, F32)>) {
+  settings = Settings { ..usual, masked_channels: [20] }
+  var spectra = spectra_of(Scene { ..quiet, pulses: [burst], noisy_channels: [9] })
+  before = run(small_recording(spectra), settings).candidates
+  expect before.size == 1
+
+  for (time, power) in junk {
+    set_sample(edit spectra, 20, Int(time) % quiet.length, F64(power))
+  }
+
+  for time in 100..130 { set_sample(edit spectra, 9, time, 1e6) }
+  expect run(small_recording(spectra), settings).candidates == before
+}
+
+test "the two halves of a pulse, at the end and the start, aren't joined" {
+  // Joined, they'd have a ratio near 10.
+  whole = Pulse { ..burst, snr: 10.0 }
+  halves = [0.378, -0.022].map(seconds => Pulse { ..whole, seconds })
+  expect searched(Scene { ..quiet, pulses: [whole] }).candidates.size == 1
+  expect searched(Scene { ..quiet, pulses: halves }).candidates.is_empty()
+}
+
+test "a tiny recording can be searched with any settings" (length: u8, settings: Settings) {
+  spectra = spectra_of(Scene { ..quiet, length: 2 + length % 8 })
+  channels = mask.apply(small_recording(spectra), settings.masked_channels, 2048)
+  if channels.count(channel => channel is :kept(_)) < 2 {
+    expect run(small_recording(spectra), settings) fails TooFewChannels {}
+    return
+  }
+
+  findings = run(small_recording(spectra), settings)
+  expect findings.candidates.all(one => one.snr >= settings.threshold)
+}
+
+test "a recording of one spectrum has no channels to search" {
+  expect searched(Scene { ..quiet, length: 1 }) fails TooFewChannels {}
+}
