@@ -10,7 +10,10 @@ pub type Candidate {
 }
   claim @detections.has(@peak)
 
-pub type Label = burst | interference
+pub table Label | description: Str {
+  burst         | "burst"
+  interference  | "local interference"
+}
 
 // Noise often moves the peak of an undelayed pulse to a small sweep. So a pulse also counts as
 // interference if its sweep is within its width, or it's at least 90% as strong with no delay.

@@ -6,6 +6,19 @@ pub type ChannelList { spans: List<Span> }
 
 pub fn ChannelList.new() -> ChannelList { ChannelList { spans: [] } }
 
+pub fn ChannelList.of(channels: [Size]) -> ChannelList {
+  var spans = List<Span>()
+  for channel in channels {
+    if edit spans.last() is some(span) and span.last + 1 == channel {
+      span.last = channel
+    } else {
+      spans.push(Span { first: channel, last: channel })
+    }
+  }
+
+  ChannelList { spans }
+}
+
 pub ChannelList is Shown {
   fn text(self) -> Text {
     @spans

@@ -6,7 +6,7 @@ import ./signal { levels_per_sigma }
 // A signal-to-noise ratio.
 pub type Snr = Decimal(2)
 pub type Threshold = Snr where it > 0, "has to be above 0"
-pub type Width = Size where it > 0
+pub type Width = Int where it >= 1
 
 // The strongest of a run of consecutive windows that reach the threshold, at one sweep and width.
 // Times are in samples, at the highest unmasked channel.

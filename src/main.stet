@@ -2,13 +2,27 @@
 import cli
 import io
 import ./channel_list { ChannelList }
+import ./detect { Threshold, Width }
+import ./dispersion { Dm }
 import ./filterbank
 import ./recording { Axes, ChannelCount, ChannelWidth, Megahertz, SampleSeconds }
+import ./report { Report }
+import ./search
 import ./synthetic { Pulse, Scene }
 
 // Searches radio telescope data for pulses that arrive later at lower frequencies.
 type Command =
+  | search(file: cli.FileOrDash, Search)     // list the candidates in a filterbank file
   | generate(out: cli.FileOrDash, Generate)  // write a filterbank file of noise and planted pulses
+
+data Search {
+  min_dm: Dm = 0.0,                   // the least dispersion measure to try, apart from 0
+  max_dm: Dm = 1000.0,                // the greatest dispersion measure to try
+  max_width: Width = 64,              // the widest pulse to try, in samples
+  threshold: Threshold = 7.0,         // the least signal-to-noise ratio of a detection
+  mask: ChannelList = ChannelList(),  // mask these channels too, as in 7,40-43
+  json: Bool,                         // print JSON, with every detection
+} where min_dm <= max_dm, "--min-dm is above --max-dm"
 
 data Generate {
   pulses: List<Pulse>,                 // plant a pulse, given as SECONDS,DM,SNR,WIDTH_MS
@@ -22,6 +36,7 @@ data Generate {
 }
 
 Command is cli.Cli
+Search is cli.Cli { mask as "--mask CHANNELS" }
 Generate is cli.Cli { pulses as "--pulse PULSE", noisy as "--noisy CHANNELS" }
 
 table BadScene | message: LogLine {
@@ -55,7 +70,29 @@ fn Generate.scene(self) -> Scene {
 const invalid_input: u8 = 2
 const lost_output: u8 = 3
 
-fn generate(out: Path?, options: Generate) -> u8 {
+fn search_file(file: Path?, options: Search) -> Report {
+  bytes = io.reader_or_stdin(file).read_all()
+  input = filterbank.decode(bytes)
+  settings = search.Settings {
+    min_dm: options.min_dm,
+    max_dm: options.max_dm,
+    max_width: options.max_width,
+    threshold: options.threshold,
+    masked_channels: options.mask.channels(input.axes.channel_count),
+  }
+
+  Report(search.run(input, settings))
+}
+
+fn run_search(file: Path?, options: Search) -> u8 {
+  found = search_file(file, options) catch e { return io.report(invalid_input, "burst: {e}") }
+  output = if options.json { found.as_json() } else { found.as_table() }
+  io.with_stdout(add => add(output)) catch e { return io.report(lost_output, "burst: {e}") }
+
+  0
+}
+
+fn run_generate(out: Path?, options: Generate) -> u8 {
   scene = options.scene() catch e { return io.report(invalid_input, "burst: {e}") }
   io.save_or_print(out, add => {
     add(filterbank.encode_header(scene.axes, synthetic.encoding, scene.length))
@@ -70,6 +107,7 @@ fn generate(out: Path?, options: Generate) -> u8 {
 fn main() -> u8 {
   command = cli.read<Command>("burst") catch e { return cli.report(e) }
   match command {
-    :generate(out, options) => generate(out.path(), options)
+    :search(file, options) => run_search(file.path(), options)
+    :generate(out, options) => run_generate(out.path(), options)
   }
 }

@@ -1,9 +1,14 @@
 // These tests run the real main on a simulated machine.
-import server/scenarios { CommandResult, check_all_or_nothing, read_file_bytes, run_command }
+import json
+import server/scenarios {
+  CommandResult, check_all_or_nothing, read_file_bytes, run_command, write_file,
+}
 
 const small = "--channels 32 --channel-mhz 9.5 --seconds 1"
 
-fn with_tool(scene: fn()) { scenarios.run(main, autostart: false, scene) }
+fn with_tool<E>(scene: fn() fails E) {
+  scenarios.run(main, autostart: false, () => scene() catch _ { panic("the scene failed") })
+}
 
 fn refused(reason: Str) -> CommandResult {
   CommandResult { exit_code: 2, stderr: "burst: {reason}\n" }
@@ -13,7 +18,7 @@ test "generate writes a filterbank file" with scenarios {
   with_tool(() => {
     expect run_command("generate sky {small}") == CommandResult {}
     file = read_file_bytes("sky") else panic("nothing was written")
-    decoded = filterbank.decode(file) catch e { panic("{e}") }
+    decoded = filterbank.decode(file)
     expect (decoded.length(), decoded.axes.channel_count) == (1000, 32)
     expect (decoded.axes.mhz(0), decoded.axes.mhz(31)) == (1500.0, 1205.5)
   })
@@ -37,4 +42,67 @@ test "generate refuses a scene that can't exist" with scenarios {
 
 test "whatever fails, generate leaves a whole file or none" with scenarios {
   with_tool(() => check_all_or_nothing("generate sky --channels 4 --seconds 0.01"))
+}
+
+const planted = "{small} --pulse 0.2,40,25,2 --pulse 0.6,0,12,1 --noisy 3-4"
+
+test "search prints a table of ranked candidates" with scenarios {
+  with_tool(() => {
+    expect run_command("generate sky {planted}") == CommandResult {}
+    lines =
+      run_command("search sky --max-dm 50 --mask 0,7-8").stdout.lines().map(line => Text(line))
+    expect lines[..3].join("\n") == """
+      Recording  1 s, 32 channels from 1205.5 to 1500 MHz
+      Masked     0,7-8 (requested), 3-4 (noisy)
+      Searched   51 trial delays, up to DM 50.64
+      """
+    expect lines.size == 8
+    expect lines[6].ends_with("  burst") and lines[7].ends_with("  local interference")
+    expect lines[7].starts_with("   2     0.600000   0.00       1.000")
+  })
+}
+
+test "the JSON lists each candidate's detections" with scenarios {
+  with_tool(() => {
+    expect run_command("generate sky {planted}") == CommandResult {}
+    output = run_command("search sky --json --min-dm 39 --max-dm 41 --max-width 1").stdout
+    found = json.parse(output)
+    expect found.at("trials").int() == 5
+    expect output.contains(
+      `"masked":[{"channel":3,"reason":"noisy"},{"channel":4,"reason":"noisy"}]`
+    )
+
+    (first, second) = (found.at("candidates").item(0), found.at("candidates").item(1))
+    expect first.at("label").text() == "burst" and second.at("label").text() == "interference"
+    expect first.at("dm").float().is_near(40.0, 1.5)
+    expect first.at("arrival_seconds").float().is_near(0.2, 0.0015)
+    expect first.at("width_ms").float() == 1.0
+    expect first.at("detections").items().count() == 4
+    expect second.at("detections").items().count() == 1
+  })
+}
+
+test "finding nothing isn't a failure" with scenarios {
+  with_tool(() => {
+    expect run_command("generate sky {planted}") == CommandResult {}
+    result = run_command("search sky --max-dm 50 --threshold 40")
+    expect result.exit_code == 0
+    expect result.stdout.ends_with("Found      0 candidates from 0 detections\n")
+  })
+}
+
+test "search refuses what it can't use" with scenarios {
+  with_tool(() => {
+    expect run_command("generate sky {small}") == CommandResult {}
+    write_file("notes", "hello")
+    expect run_command("search x") == refused("\"x\": no such file or folder")
+    expect run_command("search notes") == refused("the input isn't a SIGPROC filterbank file")
+    expect run_command("search sky --mask 32")
+      == refused("there's no channel 32: they run from 0 to 31")
+    expect run_command("search sky --mask 1-31")
+      == refused("fewer than two channels are left after masking")
+    for option in ["--min-dm 1001", "--max-dm -1", "--max-width 0", "--threshold 0"] {
+      expect run_command("search sky {option}").exit_code == 2
+    }
+  })
 }

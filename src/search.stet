@@ -28,9 +28,7 @@ pub TooFewChannels is Shown {
 }
 
 // Blocks are long enough that the baseline takes only a few percent from the widest pulse.
-fn baseline_block_size(max_width: Width, length: Size) -> Size {
-  max(2048, min(32 * max_width, length))
-}
+fn baseline_block_size(max_width: Width) -> Size { max(2048, 32 * max_width) }
 
 pub fn run(recording: Recording, settings: Settings) -> Findings {
   // Every detection is a sum over the band's rows, within the recording, and no row is masked.
@@ -48,12 +46,12 @@ pub fn run(recording: Recording, settings: Settings) -> Findings {
     }
   }
 
-  block_size = baseline_block_size(settings.max_width, recording.length())
-  channels = mask.apply(recording, settings.masked_channels, block_size)
+  max_width = min(settings.max_width, recording.length())
+  channels = mask.apply(recording, settings.masked_channels, baseline_block_size(max_width))
   reasons = channels.map(channel => channel.reason())
   band = Band.of(recording.axes, channels) else fail TooFewChannels {}
   sweeps = band.trial_sweeps(settings.min_dm, settings.max_dm)
-  widths = detect.widths_up_to(min(settings.max_width, band.length))
+  widths = detect.widths_up_to(max_width)
   detections = detect.find_all(band, sweeps, widths, settings.threshold)
   candidates = candidate.merge(band, detections, settings.threshold)
   Findings { mask: reasons, band, sweeps, candidates }

@@ -21,5 +21,24 @@ expect_text() {
 expect_exit 0 "$PROGRAM" generate sky.fil --pulse 2.5,300,15,4 --pulse 6,0,40,2 --noisy 40-43
 "$PROGRAM" generate - --pulse 2.5,300,15,4 --pulse 6,0,40,2 --noisy 40-43 | cmp - sky.fil
 
+# This is README.md's example.
+cat > expected <<'END'
+Recording  10 s, 256 channels from 1245 to 1500 MHz
+Masked     40-43 (noisy)
+Searched   662 trial delays, up to DM 1000.37
+Found      2 candidates from 493 detections
+
+Rank  Arrival (s)      DM  Width (ms)    S/N  Detections  Label
+   1     6.000000    0.00       2.000  40.40         362  local interference
+   2     2.500000  300.23       4.000  14.14         131  burst
+END
+expect_exit 0 "$PROGRAM" search sky.fil
+diff expected out
+cat sky.fil | "$PROGRAM" search - | diff expected -
+
+# The pipe ends exactly one spectrum early.
+head -c $(($(wc -c < sky.fil) - 1024)) sky.fil | expect_exit 2 "$PROGRAM" search -
+expect_text err 'declares 10000 spectra, but 9999 follow'
+
 expect_exit 0 "$PROGRAM" --help
 expect_text out usage

@@ -1,0 +1,126 @@
+// A search's findings in physical units, as a table or as JSON.
+import json { Json }
+import unicode
+import ./band { Band }
+import ./candidate { Label }
+import ./channel_list { ChannelList }
+import ./detect { Detection, Snr }
+import ./mask { Reason }
+import ./search { Findings }
+
+data Measurement { arrival_seconds: F64, dm: F64, width_ms: F64, snr: Snr }
+
+fn Measurement.new(detection: Detection, band: Band) -> Measurement {
+  Measurement {
+    arrival_seconds: band.arrival_seconds(detection.sweep, detection.start).round_to(9),
+    dm: band.dm(detection.sweep).round_to(6),
+    width_ms: (F64(detection.width) * band.axes.sample_seconds * 1000.0).round_to(6),
+    snr: detection.snr,
+  }
+}
+
+data Entry {
+  rank: Size,
+  label: Label,
+  arrival_seconds: F64,
+  dm: F64,
+  width_ms: F64,
+  snr: Snr,
+  detections: List<Measurement>,
+}
+
+data MaskedChannel { channel: Size, reason: Reason }
+
+pub type Report {
+  channels: Size,
+  bottom_mhz: F64,
+  top_mhz: F64,
+  seconds: F64,
+  masked: List<MaskedChannel>,
+  trials: Size,
+  max_dm: F64,
+  candidates: List<Entry>,
+}
+
+Report is Json
+
+pub fn Report.new(findings: Findings) -> Report {
+  // The report has each candidate in its place, with its own label, ratio and detections.
+  claim result.candidates.size == findings.candidates.size
+  claim every index, one in findings.candidates {
+    result.candidates[index].label == one.label()
+      and result.candidates[index].snr == one.snr
+      and result.candidates[index].detections.size == one.detections.size
+  }
+
+  band = findings.band
+  var masked = List<MaskedChannel>(), candidates = List<Entry>()
+  for channel, verdict in findings.mask {
+    if verdict is some(reason) { masked.push(MaskedChannel { channel, reason }) }
+  }
+
+  for index, one in findings.candidates {
+    Measurement { arrival_seconds, dm, width_ms, .. } = Measurement(one.peak, band)
+    detections = one.detections.map(detection => Measurement(detection, band))
+    candidates.push(Entry {
+      rank: index + 1,
+      label: one.label(),
+      arrival_seconds,
+      dm,
+      width_ms,
+      snr: one.snr,
+      detections,
+    })
+  }
+
+  Report {
+    channels: band.axes.channel_count,
+    bottom_mhz: band.axes.bottom_mhz().round_to(6),
+    top_mhz: band.axes.top_mhz().round_to(6),
+    seconds: (F64(band.length) * band.axes.sample_seconds).round_to(9),
+    masked,
+    trials: findings.sweeps.size,
+    max_dm: band.dm(findings.sweeps.max() else panic("no delay is always tried")).round_to(6),
+    candidates,
+  }
+}
+
+pub fn Report.as_json(self) -> Text { "{json.encode(self)}\n" }
+
+pub fn Report.as_table(self) -> Text {
+  detections = @candidates.sum(entry => entry.detections.size).with_noun("detection", "detections")
+  summary = """
+    Recording  {@seconds} s, {@channels} channels from {@bottom_mhz} to {@top_mhz} MHz
+    Masked     {@masked_text()}
+    Searched   {@trials.with_noun("trial delay", "trial delays")}, up to DM {@max_dm.to_fixed(2)}
+    Found      {@candidates.size.with_noun("candidate", "candidates")} from {detections}
+    """
+  if @candidates.is_empty() { "{summary}\n" } else { "{summary}\n\n{@candidates_text()}" }
+}
+
+fn Report.masked_text(self) -> Text {
+  if @masked.is_empty() { return "nothing" }
+  @masked
+    .group_by(masked => masked.reason)
+    .map((reason, group) => "{ChannelList.of(group.map(masked => masked.channel))} ({reason.name})")
+    .join(", ")
+}
+
+fn Report.candidates_text(self) -> Text {
+  var rows: List<List<Text>> = [
+    ["Rank", "Arrival (s)", "DM", "Width (ms)", "S/N", "Detections", "Label"],
+  ]
+  for entry in @candidates {
+    rows.push([
+      "{entry.rank}",
+      entry.arrival_seconds.to_fixed(6),
+      entry.dm.to_fixed(2),
+      entry.width_ms.to_fixed(3),
+      "{entry.snr}",
+      "{entry.detections.size}",
+      entry.label.description,
+    ])
+  }
+
+  unicode.format_table(rows, List.filled(6, unicode.Align.right))
+}
