@@ -45,7 +45,7 @@ test "a pulse that crosses bright interference gains nothing from it" {
   spike = Planted { start: 140, sweep: 0, width: 2, level: 250, gain: 6 }
   pulse = Planted { start: 100, sweep: 80, width: 2, level: 128 }
   expect merged([pulse]) == "100 80 2 16.00"
-  expect merged([pulse, spike]) == "140 0 2 188.00, 100 80 2 14.50"
+  expect merged([pulse, spike]) == "140 0 2 188.00, 100 80 2 15.50"
 }
 
 test "two spikes don't add up to a pulse between them" {

@@ -15,12 +15,16 @@ pub fn Coverage.new(band: Band) -> Coverage {
   Coverage { pages: List.filled(band.rows.size, empty_row) }
 }
 
-// Covers the peak's whole run, and one more width on each side for the pulse's faint edges.
+// Covers the peak's window, and its run from the middle of the first window to the middle of the
+// last, which takes in a bright pulse's edges. A sample more on each side allows for rounded
+// delays.
 pub fn Coverage.add(edit self, band: Band, peak: Detection, candidate: Size) {
+  first = min(peak.start, peak.run_start + peak.width / 2) - 1
+  last = max(peak.start + peak.width, peak.run_end - peak.width / 2)
   for index, row in band.rows {
     delay = row.delay(peak.sweep)
-    start = max(peak.run_start + delay - peak.width, 0)
-    end = min(peak.run_end + delay + peak.width, band.length)
+    start = max(first + delay, 0)
+    end = min(last + delay + 1, band.length)
     for page in start / page_size..end.ceil_div(page_size) {
       @pages[index][page].push(Stretch { start, end, candidate })
     }

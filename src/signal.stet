@@ -11,18 +11,51 @@ pub data Signal {
   peak: F64,   // The largest swing either way, in standard deviations.
 }
 
-// Takes the mean of each block of at least `block_size` samples, and subtracts straight lines drawn
-// through those means. A median would resist bright pulses better, but on skewed or coarsely
-// rounded noise it leaves every channel the same small offset, which adds up to false detections.
+// A bright pulse has to be left out of a channel's baseline and noise. That's done a chunk at a
+// time, because dropping single samples of skewed or coarsely rounded noise would leave every
+// channel the same small error, which adds up to false detections.
+fn measure_chunks(samples: [F64], measure: fn([F64]) -> F64) -> List<F64> {
+  measure_parts(samples, (samples.size / enough_chunks).clamp(16, 128), measure)
+}
+
+// With fewer, whether a pulse is left out would depend on whether it straddles two chunks.
+const enough_chunks = 16
+
+// Splits the samples into nearly equal parts of at least `size`, or just one, and measures each.
+fn measure_parts(samples: [F64], size: Size, measure: fn([F64]) -> F64) -> List<F64> {
+  require size > 0
+
+  count = max(samples.size / size, 1)
+
+  // Rounding to the nearest keeps the middle parts centered, which matters on a slope.
+  edges = List.filled_by(count + 1, index => (index * samples.size + count / 2) / count)
+  List.filled_by(count, index => measure(samples[edges[index]..edges[index + 1]]))
+}
+
+fn mean(values: [F64]) -> F64 { math.sum(values) / F64(values.size) }
+fn mean_square(values: [F64]) -> F64 { math.dot(values, values) / F64(values.size) }
+
+// The mean of the middle half of the chunks.
+fn typical_power(block: [F64]) -> F64 {
+  means = measure_chunks(block, mean).sorted()
+  mean(means[means.size / 4..means.size - means.size / 4])
+}
+
+// Leaves out the chunks that have over twice the variance of the upper quartile.
+fn typical_deviation(residuals: [F64]) -> F64 {
+  var variances = measure_chunks(residuals, mean_square).sorted()
+  quartile = variances[(variances.size - 1) * 3 / 4]
+  if variances.size >= enough_chunks and quartile > 0.0 {
+    variances.retain(variance => variance <= 2.0 * quartile)
+  }
+
+  mean(variances).sqrt()
+}
+
+// The baseline is made of straight lines, through the typical power at the middle of each block.
 fn subtract_baseline(edit power: [F64], block_size: Size) {
-  require block_size > 0
-
-  count = max(power.size / block_size, 1)
-  means = List.filled_by(count, index => {
-    block = power[index * power.size / count..(index + 1) * power.size / count]
-    math.sum(block) / F64(block.size)
-  })
-
+  knots = measure_parts(power, block_size, typical_power)
+  count = knots.size
   blocks_per_sample = F64(count) / F64(power.size)
   for time in 0..power.size {
     position = (F64(time) + 0.5) * blocks_per_sample - 0.5
@@ -30,14 +63,14 @@ fn subtract_baseline(edit power: [F64], block_size: Size) {
     // The outermost lines carry on to the ends of the recording.
     left = position.to_int_clamped(0, max(count - 2, 0))
     right = min(left + 1, count - 1)
-    power[time] -= means[left] + (means[right] - means[left]) * (position - F64(left))
+    power[time] -= knots[left] + (knots[right] - knots[left]) * (position - F64(left))
   }
 }
 
 // Returns none if the power, which has to be finite, never leaves its baseline.
 pub fn Signal.of(take power: List<F64>, block_size: Size) -> Signal? {
   subtract_baseline(edit power, block_size)
-  noise = (math.dot(power, power) / F64(power.size)).sqrt()
+  noise = typical_deviation(power)
   if not (noise > 0.0) { return none }
 
   var swing = 0.0
