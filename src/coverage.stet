@@ -31,6 +31,13 @@ pub fn Coverage.add(edit self, band: Band, peak: Detection, candidate: Size) {
   }
 }
 
+// Most of a window's rows miss every stretch, and this saves looking at each of their samples.
+fn Coverage.covers_any(self, row: Size, start: Size, end: Size) -> Bool {
+  @pages[row][start / page_size..end.ceil_div(page_size)].any(
+    page => page.any(stretch => stretch.start < end and start < stretch.end)
+  )
+}
+
 pub data Overlap {
   total: Int,       // The sum of the covered levels in a detection's window.
   candidate: Size,  // The candidate that supplies most of it.
@@ -41,7 +48,9 @@ pub fn Coverage.overlap(self, band: Band, detection: Detection) -> Overlap? {
   var shares = Map<Size, Int>()
   for index, row in band.rows {
     first = detection.start + row.delay(detection.sweep)
-    for time in first..first + detection.width {
+    end = first + detection.width
+    if not @covers_any(index, first, end) { continue }
+    for time in first..end {
       page = @pages[index][time / page_size]
       stretch = page.first_where(one => one.start <= time < one.end) else continue
       shares.get_or_insert(stretch.candidate, 0) += row.levels[time]

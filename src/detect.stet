@@ -8,8 +8,8 @@ pub type Snr = Decimal(2)
 pub type Threshold = Snr where it > 0, "has to be above 0"
 pub type Width = Int where it >= 1
 
-// The strongest of a run of consecutive windows that reach the threshold, at one sweep and width.
-// Times are in samples, at the highest unmasked channel.
+// The strongest of a run of consecutive windows that reach the threshold, at one sweep and width,
+// or of one piece of a long run. Times are in samples, at the highest unmasked channel.
 pub data Detection {
   sweep: Size,
   start: Size,
@@ -79,16 +79,32 @@ fn scan(
     total -= series[start]
   }
 
+  share_run_ends(edit detections)
   detections
 }
 
-// Extends the last run if the window follows it directly, and otherwise starts a new one.
-fn add_window(edit detections: List<Detection>, window: Detection) {
-  if edit detections.last() is some(run) and run.run_end + 1 == window.run_end {
-    strongest = if window.total > run.total { window } else { run }
-    run = Detection { ..strongest, run_start: run.run_start, run_end: window.run_end }
-  } else {
-    detections.push(window)
+// Bright interference smears into a long run at every trial delay. Such a run is cut into pieces of
+// this many widths, so that a faint pulse on top of it still gets a detection of its own.
+const widths_per_piece = 4
+
+fn add_window(edit detections: List<Detection>, take window: Detection) {
+  if edit detections.last() is some(piece) and piece.run_end + 1 == window.run_end {
+    window.run_start = piece.run_start
+    if (window.start - window.run_start) % (widths_per_piece * window.width) != 0 {
+      if window.total > piece.total { piece = window } else { piece.run_end = window.run_end }
+      return
+    }
+  }
+
+  detections.push(window)
+}
+
+// Only the last piece of a run has seen where it ends.
+fn share_run_ends(edit pieces: [Detection]) {
+  for index in reverse 1..pieces.size {
+    if pieces[index - 1].run_start == pieces[index].run_start {
+      pieces[index - 1].run_end = pieces[index].run_end
+    }
   }
 }
 

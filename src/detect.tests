@@ -10,6 +10,12 @@ test "a run gives one detection, at its first strongest window" {
     == "[(0, 0, 1, 7.00), (3, 4, 7, 9.00), (8, 8, 9, 10.00)]"
 }
 
+test "a long run gives a detection for each piece" {
+  found = scan([0, 99, 98, 97, 96, 90, 95, 89, 88, 87, 0], 3, 1, 10, 7.0)
+  expect "{found.map(piece => (piece.run_start, piece.start, piece.run_end))}"
+    == "[(1, 1, 10), (1, 6, 10), (1, 9, 10)]"
+}
+
 type SmallWidth = Int where 1 <= it <= 5
 
 test "the runs hold exactly the windows that reach the threshold" (
@@ -20,8 +26,11 @@ test "the runs hold exactly the windows that reach the threshold" (
   for start in 0..levels.size - width + 1 {
     total = levels[start..start + width].sum(level => Int(level))
     runs = found.filter(run => run.run_start <= start and start + width <= run.run_end)
-    expect runs.size == Int(total >= 3)
-    expect runs.all(run => run.total >= total and run.snr.units == 50 * run.total)
+    pieces = runs.filter(
+      run => (start - run.run_start) / (4 * width) == (run.start - run.run_start) / (4 * width)
+    )
+    expect runs.is_empty() == (total < 3) and pieces.size == Int(total >= 3)
+    expect pieces.all(piece => piece.total >= total and piece.snr.units == 50 * piece.total)
   }
 }
 
@@ -30,8 +39,11 @@ test "every sweep and width is scanned, and scaled by its own noise" {
   band = band_filled_by(50, (_, _) => 128)
   sweeps = List.filled_by(35, sweep => Size(sweep))
   found = find_all(band, sweeps, [2, 8, 51], 7.0)
-  expect found.map(run => "{run.sweep} {run.snr} {run.run_end}")
-    == sweeps.flat_map(sweep => ["{sweep} 16.00 {50 - sweep}", "{sweep} 32.00 {50 - sweep}"])
+  expect found.map(run => "{run.sweep} {run.snr} {run.run_end}") == sweeps.flat_map(sweep => {
+    end = 50 - sweep
+    List.filled((end - 1).ceil_div(8), "{sweep} 16.00 {end}")
+      + List.filled((end - 7).ceil_div(32), "{sweep} 32.00 {end}")
+  })
 }
 
 test "a pulse that would only line up by wrapping around isn't found" {

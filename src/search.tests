@@ -1,4 +1,5 @@
 import ./fixtures { set_sample, small_band, small_recording, spectra_of }
+import ./recording { Axes }
 import ./synthetic { Pulse, Scene }
 
 const usual = Settings {
@@ -29,6 +30,15 @@ test "a burst is found once, where it was planted, though interference crosses i
   peak = findings.candidates[1].peak
   expect findings.band.dm(peak.sweep).is_near(burst.dm, 4.0)
   expect findings.band.arrival_seconds(peak.sweep, peak.start).is_near(burst.seconds, 0.002)
+}
+
+test "a burst is found under interference that outshines it at its own delay" {
+  spike = Pulse { seconds: 0.11, dm: 0.0, snr: 1000.0, width_ms: 8.0 }
+  axes = Axes { ..small_band, channel_count: 256, step_mhz: -1.15 }
+  spectra = spectra_of(Scene { ..quiet, axes, pulses: [burst, spike] })
+  findings = run(Recording { ..small_recording(spectra), axes }, usual)
+  expect findings.candidates.map(one => one.label()) == [:interference, :burst]
+  expect findings.band.dm(findings.candidates[1].peak.sweep).is_near(burst.dm, 4.0)
 }
 
 test "an undelayed pulse is one piece of interference, whatever its width" (seed: u8) {

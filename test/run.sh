@@ -26,10 +26,10 @@ cat > expected <<'END'
 Recording  10 s, 256 channels from 1245 to 1500 MHz
 Masked     40-43 (noisy)
 Searched   662 trial delays, up to DM 1000.37
-Found      2 candidates from 484 detections
+Found      2 candidates from 487 detections
 
 Rank  Arrival (s)      DM  Width (ms)    S/N  Detections  Label
-   1     6.000000    0.00       2.000  40.41         353  local interference
+   1     6.000000    0.00       2.000  40.41         356  local interference
    2     2.500000  300.23       4.000  14.14         131  burst
 END
 expect_exit 0 "$PROGRAM" search sky.fil
