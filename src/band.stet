@@ -100,12 +100,23 @@ pub spec fn Row.aligned(self, sweep: Int, time: Int) -> Int {
 // A tile's sums stay in the fastest cache, and its levels in the next one, for the following sweep.
 const tile_size = 512
 
-simd fn add_levels(edit sums: [i32], levels: [i16]) {
-  require sums.size == levels.size
+// Guards would stop these two from being vectorized. `sum_tile`'s claim shows that they never wrap.
+simd fn add_one(edit sums: [i32], levels: [i16]) {
+  require levels.size >= sums.size
 
-  // A guard would stop this from being vectorized. `sum_tile`'s claim shows that it never wraps.
   for time in 0..sums.size { sums[time] = sums[time] +% i32(levels[time]) }
 }
+
+simd fn add_four(edit sums: [i32], a: [i16], b: [i16], c: [i16], d: [i16]) {
+  require a.size >= sums.size, b.size >= sums.size, c.size >= sums.size, d.size >= sums.size
+
+  for time in 0..sums.size {
+    sums[time] = sums[time] +% (i32(a[time]) + i32(b[time]) + i32(c[time]) + i32(d[time]))
+  }
+}
+
+// The levels from `start` on, once the row's delay is undone.
+fn Row.shifted(self, sweep: Size, start: Size) -> [i16] { @levels[start + @delay(sweep)..] }
 
 fn Band.sum_tile(self, sweep: Size, start: Size, size: Size) -> List<i32> {
   require start + size + sweep <= @length
@@ -114,16 +125,27 @@ fn Band.sum_tile(self, sweep: Size, start: Size, size: Size) -> List<i32> {
     result[offset] == @rows.sum(row => row.aligned(sweep, start + offset))
   }
 
-  var sums = List.filled(size, i32(0))
-  for done, row in @rows {
-    invariant sums.size == size
+  var sums = List.filled(size, i32(0)), done = 0
+  while done < @rows.size {
+    invariant sums.size == size and 0 <= done <= @rows.size
     invariant every offset in 0..size { -32_768 * done <= sums[offset] <= 32_767 * done }
     invariant every offset in 0..size {
       sums[offset] == @rows[..done].sum(added => added.aligned(sweep, start + offset))
     }
 
-    first = start + row.delay(sweep)
-    add_levels(edit sums, row.levels[first..first + size])
+    if @rows[done..] is [a, b, c, d, ..] {
+      add_four(
+        edit sums,
+        a.shifted(sweep, start),
+        b.shifted(sweep, start),
+        c.shifted(sweep, start),
+        d.shifted(sweep, start),
+      )
+      done += 4
+    } else {
+      add_one(edit sums, @rows[done].shifted(sweep, start))
+      done += 1
+    }
   }
 
   sums
