@@ -6,8 +6,8 @@ data Stretch { start: Size, end: Size, candidate: Size }
 
 const page_size = 256
 
-// For each row, and each page of time in it, the stretches that reach into that page. Where two
-// overlap, the earlier one has the sample.
+// For each row, and each page of time in it, the covered stretches, which are in order and
+// disjoint.
 pub type Coverage { pages: List<List<List<Stretch>>> }
 
 pub fn Coverage.new(band: Band) -> Coverage {
@@ -26,16 +26,24 @@ pub fn Coverage.add(edit self, band: Band, peak: Detection, candidate: Size) {
     start = max(first + delay, 0)
     end = min(last + delay + 1, band.length)
     for page in start / page_size..end.ceil_div(page_size) {
-      @pages[index][page].push(Stretch { start, end, candidate })
+      fill_gaps(edit @pages[index][page], Stretch {
+        start: max(start, page * page_size),
+        end: min(end, (page + 1) * page_size),
+        candidate,
+      })
     }
   }
 }
 
-// Most of a window's rows miss every stretch, and this saves looking at each of their samples.
-fn Coverage.covers_any(self, row: Size, start: Size, end: Size) -> Bool {
-  @pages[row][start / page_size..end.ceil_div(page_size)].any(
-    page => page.any(stretch => stretch.start < end and start < stretch.end)
-  )
+// Adds the parts of `wanted` that no earlier candidate covers.
+fn fill_gaps(edit stretches: List<Stretch>, wanted: Stretch) {
+  var at = stretches.partition_point(stretch => stretch.end <= wanted.start), start = wanted.start
+  while start < wanted.end {
+    end = min(stretches.get(at)?.start else wanted.end, wanted.end)
+    if start < end { stretches.insert(at, Stretch { ..wanted, start, end }) }
+    start = stretches[at].end
+    at += 1
+  }
 }
 
 pub data Overlap {
@@ -47,13 +55,14 @@ pub data Overlap {
 pub fn Coverage.overlap(self, band: Band, detection: Detection) -> Overlap? {
   var shares = Map<Size, Int>()
   for index, row in band.rows {
-    first = detection.start + row.delay(detection.sweep)
-    end = first + detection.width
-    if not @covers_any(index, first, end) { continue }
-    for time in first..end {
-      page = @pages[index][time / page_size]
-      stretch = page.first_where(one => one.start <= time < one.end) else continue
-      shares.get_or_insert(stretch.candidate, 0) += row.levels[time]
+    start = detection.start + row.delay(detection.sweep)
+    end = start + detection.width
+    for page in @pages[index][start / page_size..end.ceil_div(page_size)] {
+      for stretch in page[page.partition_point(earlier => earlier.end <= start)..] {
+        if stretch.start >= end { break }
+        shared = row.levels[max(start, stretch.start)..min(end, stretch.end)]
+        shares.get_or_insert(stretch.candidate, 0) += shared.sum(level => Int(level))
+      }
     }
   }
 
