@@ -51,7 +51,7 @@ BadScene is Shown {
 
 fn Generate.scene(self) -> Scene {
   if not recording.is_valid_band(@channels, @top_mhz, -@channel_mhz) { fail BadScene.band }
-  sample_seconds = SampleSeconds.of(@sample_ms / 1000.0) else fail BadScene.sample_time
+  sample_seconds = SampleSeconds.of(@sample_ms * 0.001) else fail BadScene.sample_time
   length = (@seconds / sample_seconds).round().to_int(1, 1 << 56) else fail BadScene.length
   Scene {
     axes: Axes {

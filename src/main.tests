@@ -24,6 +24,13 @@ test "generate writes a filterbank file" with scenarios {
   })
 }
 
+test "generate takes both ends of the range of sample times" with scenarios {
+  timing = each("--sample-ms 1e-6 --seconds 1e-8", "--sample-ms 1e9 --seconds 1e7")
+  with_tool(() => {
+    expect run_command("generate sky {timing}") == CommandResult {}
+  })
+}
+
 test "generate refuses a scene that can't exist" with scenarios {
   with_tool(() => {
     expect run_command("generate sky --top-mhz 100")
