@@ -85,6 +85,8 @@ fn search_file(file: Path?, options: Search) -> Report {
 }
 
 fn run_search(file: Path?, options: Search) -> u8 {
+  claim never uses files except [files.read]
+
   found = search_file(file, options) catch e { return io.report(invalid_input, "burst: {e}") }
   output = if options.json { found.as_json() } else { found.as_table() }
   io.with_stdout(add => add(output)) catch e { return io.report(lost_output, "burst: {e}") }

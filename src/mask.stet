@@ -25,7 +25,7 @@ const neighbors_each_side = 32
 const outlier_ratio = 2.0
 
 // Judges a channel by its own samples.
-fn inspect(take power: List<F64>, block_size: Size) -> Channel {
+pub fn inspect(take power: List<F64>, block_size: Size) -> Channel {
   if not power.all(sample => sample.is_finite()) { return :masked(:invalid) }
   :kept(Signal.of(power, block_size) else return :masked(:dead))
 }

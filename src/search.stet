@@ -27,8 +27,14 @@ pub TooFewChannels is Shown {
   fn text(self) -> LogLine { "fewer than two channels are left after masking" }
 }
 
+fn widest_pulse(recording: Recording, settings: Settings) -> Width {
+  min(settings.max_width, recording.length())
+}
+
 // Blocks are long enough that the baseline takes only a few percent from the widest pulse.
-fn baseline_block_size(max_width: Width) -> Size { max(2048, 32 * max_width) }
+fn baseline_block_size(recording: Recording, settings: Settings) -> Size {
+  max(2048, 32 * widest_pulse(recording, settings))
+}
 
 pub fn run(recording: Recording, settings: Settings) -> Findings {
   // Every detection is a sum over the band's rows, within the recording, and no row is masked.
@@ -46,12 +52,21 @@ pub fn run(recording: Recording, settings: Settings) -> Findings {
     }
   }
 
-  max_width = min(settings.max_width, recording.length())
-  channels = mask.apply(recording, settings.masked_channels, baseline_block_size(max_width))
+  // A row is made from its own channel's samples alone.
+  claim if succeeds {
+    every row in result.band.rows {
+      mask.inspect(recording.power(row.channel), baseline_block_size(recording, settings))
+          is :kept(own)
+        and row.levels == own.levels
+    }
+  }
+
+  channels =
+    mask.apply(recording, settings.masked_channels, baseline_block_size(recording, settings))
   reasons = channels.map(channel => channel.reason())
   band = Band.of(recording.axes, channels) else fail TooFewChannels {}
   sweeps = band.trial_sweeps(settings.min_dm, settings.max_dm)
-  widths = detect.widths_up_to(max_width)
+  widths = detect.widths_up_to(widest_pulse(recording, settings))
   detections = detect.find_all(band, sweeps, widths, settings.threshold)
   candidates = candidate.merge(band, detections, settings.threshold)
   Findings { mask: reasons, band, sweeps, candidates }
