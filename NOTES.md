@@ -3,13 +3,26 @@
 ## Open questions
 - **Which file format does the data center supply?** SPEC.md only says "a grid of power by time and frequency". The command reads SIGPROC filterbank, the usual format for such searches.
 - **Is a pulse with almost no delay interference too?** Noise often moves the peak of an undelayed pulse to a small trial delay, so the rule as written would call much interference a burst. A pulse whose delay can't be told from none is labeled as interference as well.
-- **Should a pulse that runs off the end of the recording be searched for?** Here it isn't: each trial delay is scanned only at times for which every unmasked channel was recorded. Consecutive files have to overlap by the longest delay.
+- **Should a pulse that runs off the end of the recording be searched for?** Here it isn't: each trial delay is scanned only at times for which every unmasked channel was recorded. A bright one may still show up, at too small a delay. Consecutive files have to overlap by the longest delay.
 
 ## Rules that must always hold
 1. Masked samples never contribute to a candidate.
 2. Shifted data never wraps around the end of the recording.
 3. Each detection belongs to exactly one candidate.
 4. A pulse that's strongest with no delay is always labeled as local interference.
-5. A pulse well above the threshold is reported once, at its own time and delay, even when interference crosses it.
+5. A pulse well above the threshold is reported once, at its own time and delay, even when interference crosses it, as long as what's outside the interference still passes the threshold.
 6. The strongest candidate comes first.
-7. A damaged file is refused with a reason, and never searched as if it were whole.
+7. A file whose header is unusable, or doesn't match its data, is refused with a reason.
+
+## Other rules
+- Whole channels are masked: `requested` by `--mask`, `invalid` if a sample isn't finite, `dead` if the power never changes, `noisy` if the noise is over twice the median of the channels within 32, and `spiky` if the largest swing is. A noisy or spiky channel counts toward those medians, and the others don't.
+- A search is refused if fewer than two channels are left.
+- A channel's baseline is followed in blocks of at least 2,048 samples and 32 times the widest pulse. Bright pulses are left out of it, and out of the noise if the recording has 256 samples or more. A sample saturates at 512 standard deviations.
+- S/N supposes that the noise is independent from sample to sample and channel to channel.
+- Trial delays are one sample apart across the unmasked band, and further once a pulse smears over more than that within a channel. The range is rounded outward, and delays that don't fit in the recording are left out. The report gives the greatest DM that was tried.
+- A detection is the strongest of a run of consecutive windows that reach the threshold, at one delay and width. A long run gives one for every four widths.
+- A detection starts a candidate only if it reaches the threshold without the samples that stronger candidates cover, and the candidate's S/N leaves those out. So one of its detections can show a higher S/N than it does.
+- A pulse that's much wider than `--max-width` gets a rough time and DM, and may give more than one candidate.
+- A candidate is also interference if its delay across the band is no more than its width, or if it's at least 90% as strong with no delay. In JSON that label is `interference`.
+- Files with signed samples, several polarizations or unknown header fields are refused. A file that's cut exactly between spectra is only noticed if its header has `nsamples`.
+- `generate` writes 32-bit floats, and replaces its file all at once. Its pulses are flat-topped, and any part outside the recording is dropped. Its noisy channels have eight times the noise.
