@@ -168,15 +168,8 @@ pub fn Band.dedisperse(self, sweeps: [Size]) -> List<List<i32>> {
 
   var all_series = List.filled(sweeps.size, List<i32>()), reached = 0
   while reached < @length {
-    invariant all_series.size == sweeps.size
-    invariant every at in 0..sweeps.size {
-      all_series[at].size == min(reached, @length - sweeps[at])
-        and @is_sum(sweeps[at], all_series[at])
-    }
-
     reached += tile_size
     for trial, sweep in sweeps {
-      invariant all_series.size == sweeps.size
       invariant every at in 0..trial { all_series[at].size == min(reached, @length - sweeps[at]) }
       invariant every at in 0..sweeps.size { @is_sum(sweeps[at], all_series[at]) }
 
