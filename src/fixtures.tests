@@ -1,7 +1,8 @@
 // Recordings that several modules' tests use.
+import random
 import ./band { Band }
 import ./mask { Channel }
-import ./recording { Axes, Recording }
+import ./recording { Axes, ChannelCount, Recording }
 import ./signal { Signal }
 import ./synthetic { Scene }
 
@@ -24,9 +25,36 @@ pub fn set_sample(edit spectra: [u8], channel: Size, time: Size, power: F64) {
   spectra.store_le32(4 * (time * small_band.channel_count + channel), F32(power).bits())
 }
 
-pub fn small_recording(spectra: [u8]) -> Recording {
-  Recording { axes: small_band, encoding: synthetic.encoding, spectra }
+pub fn small_recording(spectra: [u8]) -> Recording { recording_of(small_band, spectra) }
+
+pub fn recording_of(axes: Axes, spectra: [u8]) -> Recording {
+  Recording { axes, encoding: synthetic.encoding, spectra }
 }
+
+// About the same frequencies as the small band, in any number of channels.
+pub fn band_of(channel_count: ChannelCount, is_rising: Bool = false) -> Axes {
+  (first_mhz, span) = if is_rising { (1200.0, 300.0) } else { (1500.0, -300.0) }
+  Axes { ..small_band, channel_count, first_mhz, step_mhz: span / F64(channel_count) }
+}
+
+// `power` is given a channel, a time and a sample of standard noise.
+pub fn spectra_by(
+  axes: Axes,
+  length: Size,
+  seed: Int,
+  power: fn(Int, Int, F64) -> F64,
+) -> List<u8> {
+  var rng = random.new(seed), spectra = List<u8>()
+  for time in 0..length {
+    for channel in 0..axes.channel_count {
+      spectra.put_le32(F32(power(channel, time, rng.normal())).bits())
+    }
+  }
+
+  spectra
+}
+
+pub fn pick<T: Copy>(edit rng: random.Rng, choices: [T]) -> T { choices[rng.below(choices.size)] }
 
 pub fn kept_channel(take levels: List<i16>) -> Channel {
   :kept(Signal { levels, noise: 1.0, peak: 1.0 })

@@ -1,4 +1,7 @@
-import ./fixtures { set_sample, small_band, small_recording, spectra_of }
+import random
+import ./fixtures {
+  band_of, pick, recording_of, set_sample, small_band, small_recording, spectra_by, spectra_of,
+}
 import ./synthetic { Pulse, Scene }
 
 const quiet = Scene { axes: small_band, length: 300 }
@@ -51,4 +54,117 @@ test "of the last two channels, the louder can still be masked" {
   all_but_two = List.filled_by(30, channel => channel)
   spectra = spectra_of(Scene { ..quiet, noisy_channels: [31] })
   expect masked_in(spectra, all_but_two).ends_with("29 requested, 31 noisy")
+}
+
+type Gain = flat | linear | exponential | rolled_off
+
+fn Gain.across(self, count: Size) -> List<F64> {
+  List.filled_by(count, channel => {
+    position = F64(channel) / F64(count - 1)
+    match self {
+      :flat => 1.0
+      :linear => 10.0 - 9.0 * position
+      :exponential => 10.0.pow(position)
+      :rolled_off => min(0.1 + 9.0 * min(position, 1.0 - position), 1.0)
+    }
+  })
+}
+
+// Each channel's noise is its gain times its factor. Only those with a factor above 2 are noisy.
+fn expect_noisy(gain: Gain, factors: [F64], seed: Int = 1, requested: [Int] = []) {
+  (axes, gains) = (band_of(factors.size), gain.across(factors.size))
+  spectra =
+    spectra_by(axes, 400, seed, (channel, _, noise) => gains[channel] * factors[channel] * noise)
+  for number, channel in apply(recording_of(axes, spectra), requested, 2048) {
+    expected: Reason? = if requested.has(number) {
+      :requested
+    } else if factors[number] > 2.0 {
+      :noisy
+    } else {
+      none
+    }
+
+    expect (number, channel.reason()) == (number, expected)
+  }
+}
+
+// Draws up to four blocks that fill at most a third of the band, and often just that. They're often
+// at an edge, or one channel apart.
+fn draw_blocks(edit rng: random.Rng, count: Size) -> List<Bool> {
+  var loud = count / 3, calm = count - loud, in_block = List<Bool>()
+  for _ in 0..4 {
+    any_gap = rng.below(calm + 1)
+    gap = pick(edit rng, [0, min(1, calm), any_gap])
+    any_width = rng.below(loud + 1)
+    width = pick(edit rng, [loud, any_width, any_width])
+    in_block.grow_by(gap, false)
+    in_block.grow_by(width, true)
+    calm -= gap
+    loud -= width
+  }
+
+  in_block.grow_to(count, false)
+  if rng.below(2) == 0 { in_block.reverse() }
+  in_block
+}
+
+test "blocks of four or more times the noise are masked, and nothing else" (seed: u16) {
+  var rng = random.new(seed), factors = List<F64>()
+  count = pick(edit rng, [3, 7, 32, 64, 100, 256])
+  raggedness = pick(edit rng, [1.0, 20.0])
+  for is_loud in draw_blocks(edit rng, count) {
+    factors.push(if is_loud { 4.0 * raggedness.pow(rng.float()) } else { 1.0 })
+  }
+
+  expect_noisy(:flat, factors, seed)
+}
+
+test "under uneven gain, the same channels are kept whether blocks are found or listed" (
+  seed: u16,
+) {
+  var rng = random.new(seed)
+  gain = pick(edit rng, [Gain.linear, :exponential, :rolled_off])
+  count = pick(edit rng, [96, 256])
+  in_block = draw_blocks(edit rng, count)
+  gains = gain.across(count)
+  loud = 4.0 * (gains.max() else panic("there are channels"))
+  factors =
+    List.filled_by(count, channel => if in_block[channel] { loud / gains[channel] } else { 1.0 })
+  expect_noisy(gain, factors, seed)
+  expect_noisy(
+    gain,
+    factors,
+    seed,
+    List.filled_by(count, channel => channel).filter(channel => in_block[channel]),
+  )
+}
+
+test "a block is masked where the gain is low, though most of the band is as loud" {
+  factors = List.filled_by(96, channel => if channel < 32 { 4.0 } else { 1.0 })
+  expect_noisy(:exponential, factors)
+  expect_noisy(:linear, factors.reversed())
+}
+
+test "a lone channel with over twice the noise is masked, even near a block" {
+  var factors = List.filled_by(128, channel => if 10 <= channel < 50 { 8.0 } else { 1.0 })
+  factors[each(5, 100)] = 2.4
+  expect_noisy(:flat, factors)
+}
+
+test "weak channels don't make a block of the ordinary ones beside them" {
+  var factors = List.filled_by(256, channel => if 150 <= channel < 190 { 8.0 } else { 1.0 })
+  (start, end, step) = each((60, 61, 1), (40, 50, 1), (0, 256, 16))
+  for channel in start..end {
+    if channel % step == 0 and factors[channel] == 1.0 { factors[channel] = 0.1 }
+  }
+
+  expect_noisy(each(Gain.flat, :rolled_off), factors)
+}
+
+test "the gain's change across a wide gap isn't a block's edge" {
+  expect_noisy(
+    each(Gain.all),
+    List.filled(128, 1.0),
+    requested: List.filled_by(80, index => 20 + index),
+  )
 }
