@@ -13,9 +13,11 @@
 5. A pulse well above the threshold is reported once, at its own time and delay, even when interference crosses it, as long as what's outside the interference still passes the threshold.
 6. The strongest candidate comes first.
 7. A file whose header is unusable, or doesn't match its data, is refused with a reason.
+8. Noisy channels are masked even when their neighbors are noisy too, up to a third of the band.
 
 ## Other rules
-- Whole channels are masked: `requested` by `--mask`, `invalid` if a sample isn't finite, `dead` if the power never changes, `noisy` if the noise is over twice the median of the channels within 32, and `spiky` if the largest swing is. A noisy or spiky channel counts toward those medians, and the others don't.
+- Whole channels are masked: `requested` by `--mask`, `invalid` if a sample isn't finite, `dead` if the power never changes, `noisy` as README.md says, and `spiky` if the largest swing is over twice the median of the channels within 32.
+- Blocks are masked first, then other noisy channels, then spiky ones. Each step treats what's already masked as if `--mask` had listed it. In a median of noise, a gap counts as a straight line between the channels on either side.
 - A search is refused if fewer than two channels are left.
 - A channel's baseline is followed in blocks of at least 2,048 samples and 32 times the widest pulse. Bright pulses are left out of it, and out of the noise if the recording has 256 samples or more. A sample saturates at 512 standard deviations.
 - S/N supposes that the noise is independent from sample to sample and channel to channel.

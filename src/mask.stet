@@ -1,13 +1,15 @@
 // Decides which channels to leave out of the search.
 import parallel
+import ./noisy
 import ./recording { Recording }
 import ./signal { Signal }
+import ./outlier
 
 pub type Reason =
   | requested  // The user listed it.
   | invalid    // It has a sample that's infinite or not a number.
   | dead       // Its power never changes.
-  | noisy      // Its noise is far above its neighbors'.
+  | noisy      // Its noise is far above its neighbors', or its block's is.
   | spiky      // Its largest swing is far above its neighbors'.
 
 // A masked channel has no samples, so no later stage can use them by mistake.
@@ -20,9 +22,12 @@ pub fn Channel.reason(self) -> Reason? {
   }
 }
 
-// A channel is compared only with those nearby, since a receiver's gain varies across its band.
-const neighbors_each_side = 32
-const outlier_ratio = 2.0
+pub fn Channel.signal(self) -> read Signal? {
+  match self {
+    :kept(signal) => signal
+    :masked(_) => none
+  }
+}
 
 // Judges a channel by its own samples.
 pub fn inspect(take power: List<F64>, block_size: Size) -> Channel {
@@ -30,22 +35,10 @@ pub fn inspect(take power: List<F64>, block_size: Size) -> Channel {
   :kept(Signal.of(power, block_size) else return :masked(:dead))
 }
 
-fn lower_median(values: [F64]) -> F64 { values.sorted()[(values.size - 1) / 2] }
-
-// Judges a channel by its neighbors. A pulse from the sky reaches them too, so it masks nothing.
-fn outlier_reason(channels: [Channel], number: Size) -> Reason? {
-  :kept(own) = channels[number] else return none
-  var noises = List<F64>(), peaks = List<F64>()
-  for nearby in number - neighbors_each_side..=number + neighbors_each_side {
-    if channels.get(nearby) is some(:kept(neighbor)) {
-      noises.push(neighbor.noise)
-      peaks.push(neighbor.peak)
-    }
+fn mask_each(edit channels: [Channel], is_bad: [Bool], reason: Reason) {
+  for number in 0..channels.size {
+    if is_bad[number] { channels[number] = :masked(reason) }
   }
-
-  if own.noise > outlier_ratio * lower_median(noises) { return :noisy }
-  if own.peak > outlier_ratio * lower_median(peaks) { return :spiky }
-  none
 }
 
 pub fn apply(recording: Recording, requested: [Int], block_size: Size) -> List<Channel> {
@@ -64,10 +57,11 @@ pub fn apply(recording: Recording, requested: [Int], block_size: Size) -> List<C
     inspect(recording.power(number), block_size)
   })
 
-  reasons = List.filled_by(channels.size, number => outlier_reason(channels, number))
-  for number, found in reasons {
-    if found is some(reason) { channels[number] = :masked(reason) }
-  }
+  noises = channels.map(channel => channel.signal()?.noise)
+  mask_each(edit channels, noisy.find(noises), :noisy)
 
+  peaks = channels.map(channel => channel.signal()?.peak)
+  is_spiky = List.filled_by(peaks.size, number => outlier.is_above_neighbors(peaks, number))
+  mask_each(edit channels, is_spiky, :spiky)
   channels
 }

@@ -1,0 +1,18 @@
+// Compares a measure of one channel with the same measure of others. A masked channel has none.
+
+pub const ratio = 2.0
+
+// A channel is compared only with those nearby, since a receiver's gain varies across its band.
+const neighbors_each_side = 32
+
+// Returns the level above which a measure is an outlier, or none if every channel is masked.
+pub fn limit(measures: [F64?]) -> F64? {
+  sorted = measures.filter_map(measure => measure).sorted()
+  ratio * try sorted.get((sorted.size - 1) / 2)
+}
+
+pub fn is_above_neighbors(measures: [F64?], channel: Size) -> Bool {
+  start = max(channel - neighbors_each_side, 0)
+  end = min(channel + neighbors_each_side + 1, measures.size)
+  measures[channel] is some(own) and limit(measures[start..end]) is some(level) and own > level
+}
