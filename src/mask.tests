@@ -168,3 +168,13 @@ test "the gain's change across a wide gap isn't a block's edge" {
     requested: List.filled_by(80, index => 20 + index),
   )
 }
+
+test "uneven gain alone masks nothing, even in 64 channels" (seed: u16) {
+  expect_noisy(Gain.all[seed % 4], List.filled(64, 1.0), seed)
+}
+
+test "the top of a slope is kept though its noise is measured a little high" {
+  var factors = List.filled(each(64, 72, 96), 1.0)
+  factors[factors.size - 1] = 1.18
+  expect_noisy(:exponential, factors)
+}
