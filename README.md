@@ -40,7 +40,7 @@ Both take `-` in place of the file. They exit with 0 whether or not anything is 
 On four cores, a minute of 1,024 channels at 0.25 ms (1 GB) takes about 35 s for 2,948 trial delays, and 1.5 GB of memory. A threshold far below 3 turns noise into millions of detections, and merging those takes many minutes.
 
 ## What's masked
-**Noisy channels.** A smooth change in noise across the band is gain, and a sharp step up and back down is interference. A block of channels with four or more times the noise of those around it is masked whole, in the middle of the band or at an edge, as long as the blocks together fill no more than a third of the band. So is a channel with over twice the median noise of those within 32. With 64 or more channels, nothing is masked for gain that slopes by a factor of ten, or rolls off to a tenth over the outer tenths.
+**Noisy channels.** A smooth change in noise across the band is gain, and a sharp step up and back down is interference. A block of channels with four or more times the noise of those around it is masked whole, in the middle of the band or at an edge, as long as the blocks together fill no more than a third of the band. So is a channel with over twice the median noise of those within 32, or within 24 if there are fewer than 96 channels. With 64 or more channels, nothing is masked for gain that slopes by a factor of ten, or rolls off to a tenth over the outer tenths.
 
 - A step is a factor of 2.7 from one unmasked channel to the next. A wide block with gentler edges counts as gain, and so does one that's wider than a third of the band.
 - Where the gain falls steeply under blocks, a part that's no longer a step above the quiet channels beyond it may be kept.

@@ -122,8 +122,11 @@ fn bridge_gaps(take noises: List<F64?>) -> List<F64?> {
 pub fn find(noises: [F64?]) -> List<Bool> {
   rest = without(noises, blocks(noises))
   bridged = bridge_gaps(rest)
+
+  // In a narrow band, a tenfold slope would put an edge's noise too close to twice the median.
+  each_side = if noises.size < 96 { 24 } else { outlier.neighbors_each_side }
   List.filled_by(noises.size, channel => {
     noises[channel] is not none
-      and (rest[channel] is none or outlier.is_above_neighbors(bridged, channel))
+      and (rest[channel] is none or outlier.is_above_neighbors(bridged, channel, each_side))
   })
 }

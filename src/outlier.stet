@@ -3,7 +3,7 @@
 pub const ratio = 2.0
 
 // A channel is compared only with those nearby, since a receiver's gain varies across its band.
-const neighbors_each_side = 32
+pub const neighbors_each_side = 32
 
 // Returns the level above which a measure is an outlier, or none if every channel is masked.
 pub fn limit(measures: [F64?]) -> F64? {
@@ -11,8 +11,12 @@ pub fn limit(measures: [F64?]) -> F64? {
   ratio * try sorted.get((sorted.size - 1) / 2)
 }
 
-pub fn is_above_neighbors(measures: [F64?], channel: Size) -> Bool {
-  start = max(channel - neighbors_each_side, 0)
-  end = min(channel + neighbors_each_side + 1, measures.size)
+pub fn is_above_neighbors(
+  measures: [F64?],
+  channel: Size,
+  each_side: Size = neighbors_each_side,
+) -> Bool {
+  start = max(channel - each_side, 0)
+  end = min(channel + each_side + 1, measures.size)
   measures[channel] is some(own) and limit(measures[start..end]) is some(level) and own > level
 }
