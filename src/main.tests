@@ -113,3 +113,55 @@ test "search refuses what it can't use" with scenarios {
     }
   })
 }
+
+const partial_burst: [u8] = embed "samples/partial_burst.fil"
+const partial_burst_and_spike: [u8] = embed "samples/partial_burst_and_spike.fil"
+const sloping_gain: [u8] = embed "samples/sloping_gain.fil"
+
+fn expect_table(file: [u8], expected: Str) {
+  write_file("part.fil", file)
+  expect run_command("search part.fil --max-dm 60 --max-width 8")
+    == CommandResult { stdout: "{expected}\n" }
+}
+
+test "a bright burst in part of the band is found" with scenarios {
+  with_tool(() => {
+    expect_table(partial_burst, """
+      Recording  2 s, 48 channels from 400 to 494 MHz
+      Masked     nothing
+      Searched   117 trial delays, up to DM 60.37
+      Found      1 candidate from 458 detections
+
+      Rank  Arrival (s)     DM  Width (ms)    S/N  Detections  Label
+         1     0.500000  28.00       7.813  34.03         458  burst
+      """)
+  })
+}
+
+test "a lone spike is masked, and the bright burst beside it is found" with scenarios {
+  with_tool(() => {
+    expect_table(partial_burst_and_spike, """
+      Recording  2 s, 48 channels from 400 to 494 MHz
+      Masked     40 (spiky)
+      Searched   117 trial delays, up to DM 60.37
+      Found      1 candidate from 507 detections
+
+      Rank  Arrival (s)     DM  Width (ms)    S/N  Detections  Label
+         1     0.500000  28.00       7.813  36.25         507  burst
+      """)
+  })
+}
+
+test "a burst is found under a tenfold slope in gain" with scenarios {
+  with_tool(() => {
+    expect_table(sloping_gain, """
+      Recording  1.25 s, 96 channels from 400 to 590 MHz
+      Masked     nothing
+      Searched   204 trial delays, up to DM 60.22
+      Found      1 candidate from 57 detections
+
+      Rank  Arrival (s)     DM  Width (ms)    S/N  Detections  Label
+         1     0.500000  17.84       7.813  15.05          57  burst
+      """)
+  })
+}
