@@ -1,6 +1,7 @@
 // Recordings that several modules' tests use.
 import random
 import ./band { Band }
+import ./dispersion
 import ./mask { Channel }
 import ./recording { Axes, ChannelCount, Recording }
 import ./signal { Signal }
@@ -67,4 +68,22 @@ pub fn band_filled_by(length: Size, level: fn(Int, Int) -> Int) -> Band {
   })
 
   Band.of(small_band, channels) else panic("no channel is masked")
+}
+
+// A flat-topped pulse in `count` channels from `first`. Its times are in samples, and `start` is
+// when it would reach the top of the band. Its height is in standard deviations.
+pub data Flash { first: Size, count: Size, start: Int, dm: F64 = 0.0, width: Size = 1, height: F64 }
+
+pub fn spectra_with(axes: Axes, length: Size, seed: Int, flashes: [Flash]) -> List<u8> {
+  spectra_by(axes, length, seed, (channel, time, noise) => {
+    var power = noise
+    for flash in flashes {
+      if not (flash.first <= channel < flash.first + flash.count) { continue }
+      delay = dispersion.delay_seconds(flash.dm, axes.mhz(channel), axes.top_mhz())
+      age = F64(time - flash.start) - (delay / axes.sample_seconds).round()
+      if 0.0 <= age < F64(flash.width) { power += flash.height }
+    }
+
+    power
+  })
 }

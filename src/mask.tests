@@ -1,6 +1,7 @@
 import random
 import ./fixtures {
-  band_of, pick, recording_of, set_sample, small_band, small_recording, spectra_by, spectra_of,
+  Flash, band_of, pick, recording_of, set_sample, small_band, small_recording, spectra_by,
+  spectra_of, spectra_with,
 }
 import ./synthetic { Pulse, Scene }
 
@@ -177,4 +178,44 @@ test "the top of a slope is kept though its noise is measured a little high" {
   var factors = List.filled(each(64, 72, 96), 1.0)
   factors[factors.size - 1] = 1.18
   expect_noisy(:exponential, factors)
+}
+
+const partial = Flash { first: 10, count: 8, start: 50, dm: 60.0, width: 2, height: 30.0 }
+
+fn masked_by(flashes: [Flash], requested: [Int] = []) -> Text {
+  masked_in(spectra_with(small_band, 300, 1, flashes), requested)
+}
+
+test "a burst is kept though some of its eight channels are listed" {
+  expect masked_by([partial], [11, 14, 15]) == "11 requested, 14 requested, 15 requested"
+}
+
+test "a burst is kept though its delay is far less than its width" {
+  expect masked_by([Flash { ..partial, dm: 10.0, width: each(8, 32) }]) == ""
+}
+
+test "a burst is kept though another outshines it in most of its channels" {
+  expect masked_by([partial, Flash { ..partial, first: 11, start: 150, height: 90.0 }]) == ""
+}
+
+test "a burst is kept though a spike crosses the whole band" {
+  expect masked_by([partial, Flash { first: 0, count: 32, start: each(60..85), height: 8.0 }]) == ""
+}
+
+test "a lone spike is masked, beside a burst or among its channels" {
+  channel = each(9, 13, 30)
+  spike = Flash { first: channel, count: 1, start: 200, height: each(60.0, -60.0) }
+  expect masked_by([partial, spike]) == "{channel} spiky"
+}
+
+test "spikes in adjacent channels are masked unless they're later at lower frequencies" {
+  times = each([40, 210, 95, 260, 12, 170, 130, 66], [90, 87, 84, 81, 78, 75, 72, 69], [90; 8])
+  spikes = List.filled_by(8, index => Flash {
+    first: 10 + index,
+    count: 1,
+    start: times[index],
+    height: 30.0,
+  })
+
+  expect masked_by(spikes) == spikes.map(spike => "{spike.first} spiky").join(", ")
 }

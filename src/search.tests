@@ -1,4 +1,8 @@
-import ./fixtures { set_sample, small_band, small_recording, spectra_of }
+import random
+import ./fixtures {
+  Flash, band_of, pick, recording_of, set_sample, small_band, small_recording, spectra_of,
+  spectra_with,
+}
 import ./recording { Axes }
 import ./synthetic { Pulse, Scene }
 
@@ -80,4 +84,40 @@ test "a tiny recording can be searched with any settings" (length: u8, settings:
 
 test "a recording of one spectrum has no channels to search" {
   expect searched(Scene { ..quiet, length: 1 }) fails TooFewChannels {}
+}
+
+test "a burst in eight or more channels masks none and is found, however bright" (seed: u16) {
+  var rng = random.new(seed)
+  axes = band_of(48, is_rising: rng.below(2) == 0)
+  count = pick(edit rng, [8, 9, 16, 24, 40])
+  first = rng.below(49 - count)
+  dm = 40.0 + 35.0 * rng.float()
+  width = pick(edit rng, [1, 2, 4, 8])
+  for height in [4.0, 6.0, 10.0, 30.0, 1e6] {
+    spectra = spectra_with(axes, 300, seed, [Flash { first, count, start: 100, dm, width, height }])
+    findings = run(recording_of(axes, spectra), usual)
+    expect findings.mask.all(reason => reason is none)
+    if height < 10.0 { continue }  // It may be under the threshold.
+
+    expect findings.candidates.map(one => one.label()) == [:burst]
+
+    // Few channels fix the delay only roughly, so the time is tested in each of them.
+    peak = findings.candidates[0].peak
+    for row in findings.band.rows[first..first + count] {
+      delay = dispersion.delay_seconds(dm, axes.mhz(row.channel), axes.top_mhz())
+      expect F64(peak.start + row.delay(peak.sweep)).is_near(100.0 + 1000.0 * delay, 2.0)
+    }
+  }
+}
+
+test "a bright undelayed spike in part of the band is never a burst" (seed: u16) {
+  var rng = random.new(seed)
+  axes = band_of(128, is_rising: rng.below(2) == 0)
+  count = pick(edit rng, [3, 6, 8, 20, 36, 64, 100])
+  first = rng.below(129 - count)
+  width = pick(edit rng, [1, 3, 8])
+  height = pick(edit rng, [10.0, 30.0, 1e6])
+  spectra = spectra_with(axes, 300, seed, [Flash { first, count, start: 100, width, height }])
+  findings = run(recording_of(axes, spectra), usual)
+  expect findings.candidates.all(one => one.label() == :interference)
 }
