@@ -4,6 +4,8 @@
 - **Which file format does the data center supply?** SPEC.md only says "a grid of power by time and frequency". The command reads SIGPROC filterbank, the usual format for such searches.
 - **Is a pulse with almost no delay interference too?** Noise often moves the peak of an undelayed pulse to a small trial delay, so the rule as written would call much interference a burst. A pulse whose delay can't be told from none is labeled as interference as well.
 - **Should a pulse that runs off the end of the recording be searched for?** Here it isn't: each trial delay is scanned only at times for which every unmasked channel was recorded. A bright one may still show up, at too small a delay. Consecutive files have to overlap by the longest delay.
+- **May labels change, so that a faint undelayed spike in part of the band is never called a burst?** A bright one is masked. One that's too faint to stand out in any channel is searched, and noise can move its peak to a small delay. Its label is left alone, because the candidates for a given mask are to stay as they are.
+- **Is a pulse a burst if it has no measurable delay across its own channels?** In part of the band it looks just like an undelayed spike, so a bright one is masked as one.
 
 ## Rules that must always hold
 1. Masked samples never contribute to a candidate.
@@ -14,9 +16,10 @@
 6. The strongest candidate comes first.
 7. A file whose header is unusable, or doesn't match its data, is refused with a reason.
 8. Noisy channels are masked even when their neighbors are noisy too, up to a third of the band.
+9. Making a burst that fills eight or more adjacent channels brighter never makes it disappear.
 
 ## Other rules
-- Whole channels are masked: `requested` by `--mask`, `invalid` if a sample isn't finite, `dead` if the power never changes, `noisy` as README.md says, and `spiky` if the largest swing is over twice the median of the channels within 32.
+- Whole channels are masked: `requested` by `--mask`, `invalid` if a sample isn't finite, `dead` if the power never changes, and `noisy` or `spiky` as README.md says.
 - Blocks are masked first, then other noisy channels, then spiky ones. Each step treats what's already masked as if `--mask` had listed it. In a median of noise, a gap counts as a straight line between the channels on either side.
 - A search is refused if fewer than two channels are left.
 - A channel's baseline is followed in blocks of at least 2,048 samples and 32 times the widest pulse. Bright pulses are left out of it, and out of the noise if the recording has 256 samples or more. A sample saturates at 512 standard deviations.

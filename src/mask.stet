@@ -3,14 +3,14 @@ import parallel
 import ./noisy
 import ./recording { Recording }
 import ./signal { Signal }
-import ./outlier
+import ./spiky
 
 pub type Reason =
   | requested  // The user listed it.
   | invalid    // It has a sample that's infinite or not a number.
   | dead       // Its power never changes.
   | noisy      // Its noise is far above its neighbors', or its block's is.
-  | spiky      // Its largest swing is far above its neighbors'.
+  | spiky      // Its largest swing is an outlier, and no part of a pulse from the sky.
 
 // A masked channel has no samples, so no later stage can use them by mistake.
 pub type Channel = kept(Signal) | masked(Reason)
@@ -59,9 +59,6 @@ pub fn apply(recording: Recording, requested: [Int], block_size: Size) -> List<C
 
   noises = channels.map(channel => channel.signal()?.noise)
   mask_each(edit channels, noisy.find(noises), :noisy)
-
-  peaks = channels.map(channel => channel.signal()?.peak)
-  is_spiky = List.filled_by(peaks.size, number => outlier.is_above_neighbors(peaks, number))
-  mask_each(edit channels, is_spiky, :spiky)
+  mask_each(edit channels, spiky.find(recording, channels), :spiky)
   channels
 }

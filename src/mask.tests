@@ -219,3 +219,17 @@ test "spikes in adjacent channels are masked unless they're later at lower frequ
 
   expect masked_by(spikes) == spikes.map(spike => "{spike.first} spiky").join(", ")
 }
+
+test "an undelayed spike is masked whole if it's in up to half of the band" {
+  (axes, count) = (band_of(128), each(40, 64, 65))
+  spectra = spectra_with(axes, 300, 1, [Flash { first: 30, count, start: 100, height: 8.0 }])
+  for number, channel in apply(recording_of(axes, spectra), [], 2048) {
+    expect (channel is :masked(:spiky)) == (count <= 64 and 30 <= number < 30 + count)
+  }
+}
+
+test "a wide spike that's too strong to be mistaken for a burst costs no channels" {
+  axes = band_of(128)
+  spectra = spectra_with(axes, 300, 1, [Flash { first: 30, count: 40, start: 100, height: 30.0 }])
+  expect apply(recording_of(axes, spectra), [], 2048).all(channel => channel is :kept(_))
+}

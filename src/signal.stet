@@ -9,6 +9,13 @@ pub data Signal {
   levels: List<i16>,
   noise: F64,  // The standard deviation, in the recording's units.
   peak: F64,   // The largest swing either way, in standard deviations.
+  peak_time: Size,
+}
+
+// The power above the baseline, in standard deviations. There's none outside the recording.
+pub fn Signal.height(self, time: Int) -> F64 {
+  level = @levels.get(time) else return 0.0
+  F64(level) / F64(levels_per_sigma)
 }
 
 // A bright pulse has to be left out of a channel's baseline and noise. That's done a chunk at a
@@ -73,11 +80,10 @@ pub fn Signal.of(take power: List<F64>, block_size: Size) -> Signal? {
   noise = typical_deviation(power)
   if not (noise > 0.0) { return none }
 
-  var swing = 0.0
-  for sample in power { swing = max(swing, sample.abs()) }
+  peak_time = try power.find_max_by(sample => sample.abs())
 
   // A level saturates at 512 standard deviations.
   scale = F64(levels_per_sigma) / noise
   levels = power.map(sample => i16((sample * scale).round().to_int_clamped(-32_767, 32_767)))
-  Signal { levels, noise, peak: swing / noise }
+  Signal { levels, noise, peak: power[peak_time].abs() / noise, peak_time }
 }
