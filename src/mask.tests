@@ -233,3 +233,22 @@ test "a wide spike that's too strong to be mistaken for a burst costs no channel
   spectra = spectra_with(axes, 300, 1, [Flash { first: 30, count: 40, start: 100, height: 30.0 }])
   expect apply(recording_of(axes, spectra), [], 2048).all(channel => channel is :kept(_))
 }
+
+test "in a short recording, a bright burst isn't taken for noise" (seed: u16) {
+  var rng = random.new(seed)
+  length = 64 + rng.below(192)
+  burst = Flash { ..partial, start: rng.below(length - 50), width: 1 + rng.below(8) }
+  for height in [10.0, 30.0, 1e6] {
+    expect masked_in(spectra_with(small_band, length, seed, [Flash { ..burst, height }])) == ""
+  }
+}
+
+test "a short recording's noisy and spiky channels are masked, and its burst's aren't" {
+  var spectra = spectra_with(small_band, 200, 1, [partial])
+  for time in 0..200 {
+    set_sample(edit spectra, 3, time, F64(time % 3) + if time < 80 { 16.0 } else { 0.0 })
+  }
+
+  set_sample(edit spectra, 25, 150, 100.0)
+  expect masked_in(spectra) == "3 noisy, 25 spiky"
+}
