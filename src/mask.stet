@@ -57,7 +57,7 @@ pub fn apply(recording: Recording, requested: [Int], block_size: Size) -> List<C
     inspect(recording.power(number), block_size)
   })
 
-  noises = channels.map(channel => channel.signal()?.noise)
+  noises = channels.map(channel => channel.signal()?.background)
   mask_each(edit channels, noisy.find(noises), :noisy)
   mask_each(edit channels, spiky.find(recording, channels), :spiky)
   channels

@@ -7,26 +7,28 @@ pub const levels_per_sigma = 64
 // A channel's power above its baseline.
 pub data Signal {
   levels: List<i16>,
-  noise: F64,  // The standard deviation, in the recording's units.
-  peak: F64,   // The largest swing either way, in standard deviations.
+  noise: F64,       // The standard deviation, in the recording's units.
+  background: F64,  // The same, but without a bright pulse even in a short recording.
+  peak: F64,        // The largest swing either way, in units of the background.
   peak_time: Size,
 }
 
-// The power above the baseline, in standard deviations. There's none outside the recording.
+// The power above the baseline, in units of the background. There's none outside the recording.
 pub fn Signal.height(self, time: Int) -> F64 {
   level = @levels.get(time) else return 0.0
-  F64(level) / F64(levels_per_sigma)
+  F64(level) / F64(levels_per_sigma) * @noise / @background
 }
 
 // A bright pulse has to be left out of a channel's baseline and noise. That's done a chunk at a
 // time, because dropping single samples of skewed or coarsely rounded noise would leave every
 // channel the same small error, which adds up to false detections.
 fn measure_chunks(samples: [F64], measure: fn([F64]) -> F64) -> List<F64> {
-  measure_parts(samples, (samples.size / enough_chunks).clamp(16, 128), measure)
+  measure_parts(samples, (samples.size / enough_chunks).clamp(least_chunk, 128), measure)
 }
 
 // With fewer, whether a pulse is left out would depend on whether it straddles two chunks.
 const enough_chunks = 16
+const least_chunk = 16
 
 // Splits the samples into nearly equal parts of at least `size`, or just one, and measures each.
 fn measure_parts(samples: [F64], size: Size, measure: fn([F64]) -> F64) -> List<F64> {
@@ -74,16 +76,36 @@ fn subtract_baseline(edit power: [F64], block_size: Size) {
   }
 }
 
+// A recording with too few chunks keeps its pulses in its noise, so a bright one would pass for
+// interference. This measures such a recording with the samples around its highest one cut out.
+// Returns none if it's longer, if they're too many to be a pulse, or if the rest are flat.
+fn short_background(power: [F64], block_size: Size) -> F64? {
+  if power.size >= enough_chunks * least_chunk { return none }
+  top = try power.find_max_by(sample => sample)
+  median = power.sorted()[power.size / 2]
+  var start = top, end = top + 1
+  while start > 0 and power[start - 1] > median { start -= 1 }
+  while end < power.size and power[end] > median { end += 1 }
+  if end - start > power.size / 4 { return none }
+
+  var rest = power[..start] + power[end..]
+  subtract_baseline(edit rest, block_size)
+  background = typical_deviation(rest)
+  if background > 0.0 { background } else { none }
+}
+
 // Returns none if the power, which has to be finite, never leaves its baseline.
 pub fn Signal.of(take power: List<F64>, block_size: Size) -> Signal? {
+  without_pulse = short_background(power, block_size)
   subtract_baseline(edit power, block_size)
   noise = typical_deviation(power)
   if not (noise > 0.0) { return none }
 
+  background = without_pulse else noise
   peak_time = try power.find_max_by(sample => sample.abs())
 
   // A level saturates at 512 standard deviations.
   scale = F64(levels_per_sigma) / noise
   levels = power.map(sample => i16((sample * scale).round().to_int_clamped(-32_767, 32_767)))
-  Signal { levels, noise, peak: power[peak_time].abs() / noise, peak_time }
+  Signal { levels, noise, background, peak: power[peak_time].abs() / background, peak_time }
 }
