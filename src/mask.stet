@@ -10,7 +10,7 @@ pub type Reason =
   | invalid    // It has a sample that's infinite or not a number.
   | dead       // Its power never changes.
   | noisy      // Its noise is far above its neighbors', or its block's is.
-  | spiky      // Its largest swing is an outlier, and no part of a pulse from the sky.
+  | spiky      // It has a swing that's an outlier, and no part of a pulse from the sky.
 
 // A masked channel has no samples, so no later stage can use them by mistake.
 pub type Channel = kept(Signal) | masked(Reason)

@@ -252,3 +252,9 @@ test "a short recording's noisy and spiky channels are masked, and its burst's a
   set_sample(edit spectra, 25, 150, 100.0)
   expect masked_in(spectra) == "3 noisy, 25 spiky"
 }
+
+test "a lone spike is masked though a burst in its channel outshines it" {
+  (channel, start) = (each(10..18), each(20, 200))
+  spike = Flash { first: channel, count: 1, start, height: 20.0 }
+  expect masked_by([Flash { ..partial, dm: each(10.0, 60.0) }, spike]) == "{channel} spiky"
+}

@@ -126,7 +126,8 @@ pub fn find(noises: [F64?]) -> List<Bool> {
   // In a narrow band, a tenfold slope would put an edge's noise too close to twice the median.
   each_side = if noises.size < 96 { 24 } else { outlier.neighbors_each_side }
   List.filled_by(noises.size, channel => {
+    nearby = outlier.neighbors(bridged, channel, each_side)
     noises[channel] is not none
-      and (rest[channel] is none or outlier.is_above_neighbors(bridged, channel, each_side))
+      and (rest[channel] is none or outlier.is_above(rest[channel], nearby))
   })
 }

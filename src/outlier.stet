@@ -11,12 +11,10 @@ pub fn limit(measures: [F64?]) -> F64? {
   ratio * try sorted.get((sorted.size - 1) / 2)
 }
 
-pub fn is_above_neighbors(
-  measures: [F64?],
-  channel: Size,
-  each_side: Size = neighbors_each_side,
-) -> Bool {
-  start = max(channel - each_side, 0)
-  end = min(channel + each_side + 1, measures.size)
-  measures[channel] is some(own) and limit(measures[start..end]) is some(level) and own > level
+pub fn neighbors(measures: [F64?], channel: Size, each_side: Size = neighbors_each_side) -> [F64?] {
+  measures[max(channel - each_side, 0)..min(channel + each_side + 1, measures.size)]
+}
+
+pub fn is_above(measure: F64?, others: [F64?]) -> Bool {
+  measure is some(own) and limit(others) is some(level) and own > level
 }

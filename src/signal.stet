@@ -19,6 +19,17 @@ pub fn Signal.height(self, time: Int) -> F64 {
   F64(level) / F64(levels_per_sigma) * @noise / @background
 }
 
+// The time of the highest level outside the pulse that has the peak, if there's anything outside
+// it.
+pub fn Signal.second_peak_time(self) -> Size? {
+  var start = @peak_time, end = @peak_time + 1
+  while @height(start - 1) > 0.0 { start -= 1 }
+  while @height(end) > 0.0 { end += 1 }
+
+  at = try (@levels[..start] + @levels[end..]).find_max_by(level => level)
+  if at < start { at } else { at + end - start }
+}
+
 // A bright pulse has to be left out of a channel's baseline and noise. That's done a chunk at a
 // time, because dropping single samples of skewed or coarsely rounded noise would leave every
 // channel the same small error, which adds up to false detections.

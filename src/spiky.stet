@@ -1,4 +1,4 @@
-// Finds the channels whose largest swing is an outlier, and isn't part of a pulse from the sky.
+// Finds the channels with a swing that's an outlier, and isn't part of a pulse from the sky.
 import ./dispersion
 import ./mask { Channel }
 import ./outlier
@@ -25,14 +25,17 @@ fn greatest_dm(recording: Recording, channels: [Channel]) -> F64? {
 pub fn find(recording: Recording, channels: [Channel]) -> List<Bool> {
   peaks = channels.map(channel => channel.signal()?.peak)
   unmasked_count = peaks.count(peak => peak is not none)
-  var is_spiky = List.filled_by(peaks.size, number => outlier.is_above_neighbors(peaks, number))
-  band_limit = outlier.limit(peaks) else return is_spiky
-  max_dm = greatest_dm(recording, channels) else return is_spiky
+  is_outlier = List.filled_by(peaks.size, number => {
+    outlier.is_above(peaks[number], outlier.neighbors(peaks, number))
+  })
 
-  var is_judged = List.filled(channels.size, false)
+  band_limit = outlier.limit(peaks) else return is_outlier
+  max_dm = greatest_dm(recording, channels) else return is_outlier
+
+  var is_spiky = copy is_outlier, is_judged = List.filled(channels.size, false)
   for number, channel in channels {
     :kept(own) = channel else continue
-    if is_judged[number] or not (is_spiky[number] or own.peak > band_limit) { continue }
+    if is_judged[number] or not (is_outlier[number] or own.peak > band_limit) { continue }
 
     largest = Swing.at(recording.axes, channels, number, own.peak_time) else continue
     match largest.shape(max_dm) {
@@ -43,7 +46,7 @@ pub fn find(recording: Recording, channels: [Channel]) -> List<Bool> {
         // masked even if it's no outlier, unless it's too strong to be mistaken for a burst.
         patch = largest.patch()
         is_weak = patch.total < surely_labeled_snr * F64(unmasked_count).sqrt()
-        is_spike = (is_spiky[number] or is_weak)
+        is_spike = (is_outlier[number] or is_weak)
           and 2 * patch.channel_count() <= unmasked_count
           and not patch.is_delayed()
         for member in patch.peaking_channels() {
@@ -52,6 +55,17 @@ pub fn find(recording: Recording, channels: [Channel]) -> List<Bool> {
         }
       }
     }
+  }
+
+  // A pulse accounts for one swing, and its channel may have a spike too.
+  for number, channel in channels {
+    :kept(own) = channel else continue
+    if is_spiky[number] or not is_outlier[number] { continue }
+
+    time = own.second_peak_time() else continue
+    is_spiky[number] = outlier.is_above(own.height(time), outlier.neighbors(peaks, number))
+      and Swing.at(recording.axes, channels, number, time) is some(second)
+      and second.shape(max_dm) == :lone
   }
 
   is_spiky
