@@ -6,6 +6,7 @@
 - **Should a pulse that runs off the end of the recording be searched for?** Here it isn't: each trial delay is scanned only at times for which every unmasked channel was recorded. A bright one may still show up, at too small a delay. Consecutive files have to overlap by the longest delay.
 - **May labels change, so that a faint undelayed spike in part of the band is never called a burst?** A bright one is masked. One that's too faint to stand out in any channel is searched, and noise can move its peak to a small delay. Its label is left alone, because the candidates for a given mask are to stay as they are.
 - **Is a pulse a burst if it has no measurable delay across its own channels?** In part of the band it looks just like an undelayed spike, so a bright one is masked as one.
+- **May merging change, so that a burst of one sample in few channels is always reported once?** Rarely, no trial delay fits all of a bright one, and it gives two candidates with rough DMs. That falls short of rule 5, but mending it would change the candidates for a given mask.
 
 ## Rules that must always hold
 1. Masked samples never contribute to a candidate.

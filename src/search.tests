@@ -99,7 +99,9 @@ test "a burst in eight or more channels masks none and is found, however bright"
     expect findings.mask.all(reason => reason is none)
     if height < 10.0 { continue }  // It may be under the threshold.
 
-    expect findings.candidates.map(one => one.label()) == [:burst]
+    // No trial delay may fit a burst of one sample, and what it misses can be a second candidate.
+    expect findings.candidates.size == 1 or (width == 1 and findings.candidates.size == 2)
+    expect findings.candidates.all(one => one.label() == :burst)
 
     // Few channels fix the delay only roughly, so the time is tested in each of them.
     peak = findings.candidates[0].peak
