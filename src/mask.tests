@@ -258,3 +258,12 @@ test "a lone spike is masked though a burst in its channel outshines it" {
   spike = Flash { first: channel, count: 1, start, height: 20.0 }
   expect masked_by([Flash { ..partial, dm: each(10.0, 60.0) }, spike]) == "{channel} spiky"
 }
+
+test "a faint spike across the whole band isn't taken for one in part of it" (seed: u8) {
+  // Noise hides it in some channels, and here makes it an outlier in one.
+  axes = band_of(512)
+  spike = Flash { first: 0, count: 512, start: 30, height: 3.0 }
+  spectra =
+    spectra_with(axes, 64, seed, [spike, Flash { ..spike, first: 256, count: 1, height: 3.5 }])
+  expect apply(recording_of(axes, spectra), [], 2048).count(channel => channel is :masked(_)) < 32
+}
