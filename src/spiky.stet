@@ -46,9 +46,8 @@ pub fn find(recording: Recording, channels: [Channel]) -> List<Bool> {
         // masked even if it's no outlier, unless it's too strong to be mistaken for a burst.
         patch = largest.patch()
         is_weak = patch.total < surely_labeled_snr * F64(unmasked_count).sqrt()
-        is_spike = (is_outlier[number] or is_weak)
-          and 2 * patch.channel_count() <= unmasked_count
-          and not patch.is_delayed()
+        is_spike =
+          (is_outlier[number] or is_weak) and not patch.is_delayed() and not largest.is_broadband()
         for member in patch.peaking_channels() {
           is_spiky[member] = is_spike
           is_judged[member] = true

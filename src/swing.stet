@@ -44,13 +44,13 @@ fn Swing.look(self, channel: Size, soonest: Int, latest: Int) -> Finding {
 }
 
 fn reach(track: [Finding]) -> Size { track.count(finding => finding == :reached) }
+fn misses(track: [Finding]) -> Size { track.count(finding => finding == :missed) }
 
 // Whether the swing fills enough adjacent channels, allowing for some that are masked or missed.
 fn is_pulse(track: [Finding]) -> Bool {
   for start in 0..=track.size - pulse_channels {
     window = track[start..start + pulse_channels]
-    missed = window.count(finding => finding == :missed)
-    if reach(window) > beyond_chance and reach(window) >= 3 * missed { return true }
+    if reach(window) > beyond_chance and reach(window) >= 3 * misses(window) { return true }
   }
 
   false
@@ -92,6 +92,12 @@ pub fn Swing.shape(self, max_dm: F64) -> Shape {
 }
 
 fn whole_samples(delay: F64) -> Int { delay.floor().to_int() else panic("a delay is finite") }
+
+// Whether most of the unmasked channels share the swing, with no delay.
+pub fn Swing.is_broadband(self) -> Bool {
+  track = List.filled_by(@channels.size, channel => @look(channel, 0, 0))
+  reach(track) > misses(track)
+}
 
 // The last channel in one direction that shares the swing, within a sample of its time.
 fn Swing.edge(self, direction: Int) -> Size {
@@ -141,8 +147,6 @@ pub fn Swing.patch(self) -> Patch {
   while math.sum(spectrum(members, after)) > least_total { after += 1 }
   Patch { members, before, after, total: math.sum(spectrum(members, @time)) }
 }
-
-pub fn Patch.channel_count(self) -> Size { @members.size }
 
 // The channels whose largest swing is in the patch.
 pub fn Patch.peaking_channels(self) -> List<Size> {
