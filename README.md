@@ -62,7 +62,7 @@ On four cores, a minute of 1,024 channels at 0.25 ms (1 GB) takes about 35 s for
 
 ## What's only tested
 - That pulses are found, once each and at the right time, DM and S/N, and that noise alone gives no candidates.
-- Which channels are masked and how they're scaled, each channel's share of the delay, and which detections are merged.
+- Which channels are masked, with all of the rules and limits above, and how they're scaled, each channel's share of the delay, and which detections are merged.
 - Reading options and files, refusing damaged ones, generating recordings, and printing the table and JSON.
 
 Most indexes and arithmetic are checked at run time, where the compiler can't show them safe.
