@@ -28,9 +28,25 @@ pub type Band {
   top_mhz: F64,
   bottom_mhz: F64,
 } where rows.size <= 65_536, every row in rows { row.levels.size == length }
+  claim @rows.size >= 2
+
+  // No channel is counted twice.
+  claim every index in 1..@rows.size { @rows[index - 1].channel < @rows[index].channel }
 
 // Returns none if fewer than two channels are kept, since a delay then can't be measured.
 pub fn Band.of(axes: Axes, take channels: List<Channel>) -> Band? {
+  claim (result is none) == ((old channels).count(channel => channel is :kept(_)) < 2)
+  claim if result is some(band) { identical(band.axes, axes) }
+
+  // Every channel that was kept has a row.
+  claim if result is some(band) {
+    every number, channel in old channels {
+      if channel is :kept(_) {
+        any row in band.rows { row.channel == number }
+      }
+    }
+  }
+
   // Every row holds the samples of a channel that was kept.
   claim if result is some(band) {
     every row in band.rows {

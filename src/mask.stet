@@ -31,6 +31,8 @@ pub fn Channel.signal(self) -> read Signal? {
 
 // Judges a channel by its own samples.
 pub fn inspect(take power: List<F64>, block_size: Size) -> Channel {
+  claim if result is :kept(own) { own.levels.size == (old power).size }
+
   if not power.all(sample => sample.is_finite()) { return :masked(:invalid) }
   :kept(Signal.of(power, block_size) else return :masked(:dead))
 }

@@ -52,6 +52,19 @@ pub fn run(recording: Recording, settings: Settings) -> Findings {
     }
   }
 
+  // Every channel that's shown as unmasked is searched, over the whole recording.
+  claim if succeeds {
+    result.mask.size == recording.axes.channel_count and every number, reason in result.mask {
+      if reason is none {
+        any row in result.band.rows { row.channel == number }
+      }
+    }
+  }
+
+  claim if succeeds {
+    identical(result.band.axes, recording.axes) and result.band.length == recording.length()
+  }
+
   // A row is made from its own channel's samples alone.
   claim if succeeds {
     every row in result.band.rows {
