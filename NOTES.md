@@ -1,6 +1,7 @@
 # Notes
 
 ## Open questions
+- **Is it worth losing some real bursts, so that crowded interference is never called a burst?** Where undelayed pulses overlap or lie within a few widths of each other, what the stronger candidates leave of one can peak at a delay, and is then listed as a burst. That falls short of rule 4, in 6 of 4,000 random recordings with two or three such pulses within 60 samples. Comparing the undelayed S/N with the candidate's reduced one mended none of those, and dismissed 1% of the real bursts that cross interference. So the label is left alone. To see it, run `generate` with `--channels 32 --channel-mhz 9.5 --seconds 1 --seed 4366 --pulse 0.4639,0,20,2.4 --pulse 0.4519,0,50,5.9 --pulse 0.4644,0,20,47.7`, and `search` with `--max-dm 200`.
 - **Which file format does the data center supply?** SPEC.md only says "a grid of power by time and frequency". The command reads SIGPROC filterbank, the usual format for such searches.
 - **Is a pulse with almost no delay interference too?** Noise often moves the peak of an undelayed pulse to a small trial delay, so the rule as written would call much interference a burst. A pulse whose delay can't be told from none is labeled as interference as well.
 - **Should a pulse that runs off the end of the recording be searched for?** Here it isn't: each trial delay is scanned only at times for which every unmasked channel was recorded. A bright one may still show up, at too small a delay. Consecutive files have to overlap by the longest delay.
@@ -28,6 +29,7 @@
 - Trial delays are one sample apart across the unmasked band, and further once a pulse smears over more than that within a channel. The range is rounded outward, and delays that don't fit in the recording are left out. The report gives the greatest DM that was tried.
 - A detection is the strongest of a run of consecutive windows that reach the threshold, at one delay and width. A long run gives one for every four widths.
 - A detection starts a candidate only if it reaches the threshold without the samples that stronger candidates cover, and the candidate's S/N leaves those out. So one of its detections can show a higher S/N than it does.
+- A candidate whose run of windows reaches the start or end of the recording covers the samples up to that edge.
 - A pulse that's much wider than `--max-width` gets a rough time and DM, and may give more than one candidate.
 - A candidate is also interference if its delay across the band is no more than its width, or if it's at least 90% as strong with no delay. In JSON that label is `interference`.
 - Files with signed samples, several polarizations or unknown header fields are refused. A file that's cut exactly between spectra is only noticed if its header has `nsamples`.

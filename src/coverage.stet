@@ -19,8 +19,12 @@ pub fn Coverage.new(band: Band) -> Coverage {
 // last, which takes in a bright pulse's edges. A sample more on each side allows for rounded
 // delays.
 pub fn Coverage.add(edit self, band: Band, peak: Detection, candidate: Size) {
-  first = min(peak.start, peak.run_start + peak.width / 2) - 1
-  last = max(peak.start + peak.width, peak.run_end - peak.width / 2)
+  // Where the recording cuts a run short, its pulse may reach the edge. Any of a bright one that
+  // was left uncovered would start another candidate, at whatever delay happened to cross it.
+  lead = if peak.run_start == 0 { 0 } else { peak.width / 2 }
+  trail = if peak.run_end + peak.sweep == band.length { 0 } else { peak.width / 2 }
+  first = min(peak.start, peak.run_start + lead) - 1
+  last = max(peak.start + peak.width, peak.run_end - trail)
   for index, row in band.rows {
     delay = row.delay(peak.sweep)
     start = max(first + delay, 0)

@@ -51,6 +51,29 @@ test "an undelayed pulse is one piece of interference, whatever its width" (seed
   expect findings.candidates.map(one => one.label()) == [:interference]
 }
 
+test "bright interference at either end of the recording leaves no burst behind" {
+  (seed, seconds, snr, width_ms) = each(
+    (2672, 0.9796, 1e4, 17.9),
+    (9316, 0.9863, 1000.0, 9.9),
+    (3340, 0.0079, 1e4, 19.3),
+    (10_784, 0.0105, 300.0, 41.3),
+  )
+  spike = Pulse { seconds, dm: 0.0, snr, width_ms }
+  spectra = spectra_of(Scene { ..quiet, length: 1000, seed, pulses: [spike] })
+  findings = run(small_recording(spectra), Settings { ..usual, max_dm: 200.0, max_width: 64 })
+  expect findings.candidates.map(one => one.label()) == [:interference]
+}
+
+test "an undelayed pulse near either end of the recording is never a burst" (seed: u16) {
+  var rng = random.new(seed)
+  width_ms = 1.0 + 15.0 * rng.float()
+  gap_ms = width_ms * rng.float()
+  seconds = pick(edit rng, [gap_ms, F64(quiet.length) - width_ms - gap_ms]) / 1000.0
+  spike = Pulse { seconds, dm: 0.0, snr: pick(edit rng, [30.0, 1000.0, 1e7]), width_ms }
+  candidates = searched(Scene { ..quiet, seed, pulses: [spike] }).candidates
+  expect not candidates.is_empty() and candidates.all(one => one.label() == :interference)
+}
+
 test "what a masked channel holds makes no difference" (junk: List<(u16, F32)>) {
   settings = Settings { ..usual, masked_channels: [20] }
   var spectra = spectra_of(Scene { ..quiet, pulses: [burst], noisy_channels: [9] })
