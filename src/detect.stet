@@ -22,7 +22,36 @@ pub data Detection {
 
 // The standard deviation of a window's total, if its samples are independent noise.
 pub fn window_noise(band: Band, width: Width) -> Int {
+  claim result == exact_noise(band, width) and result > 0
+
   (levels_per_sigma * levels_per_sigma * band.rows.size * width).isqrt()
+}
+
+spec fn floor_sqrt(n: Int) -> Int {
+  claim result >= 0 and result * result <= max(n, 0) < (result + 1) * (result + 1)
+
+  if n <= 0 { return 0 }
+  root = floor_sqrt(n - 1)
+  if (root + 1) * (root + 1) <= n { root + 1 } else { root }
+}
+
+// The root of the sum of the samples' variances.
+pub spec fn exact_noise(band: Band, width: Int) -> Int {
+  opaque
+
+  claim result > 0
+
+  max(floor_sqrt(band.rows.size * width * levels_per_sigma * levels_per_sigma), 1)
+}
+
+// The sum of the band's levels in a window, once each row's delay is undone.
+pub spec fn window_total(band: Band, sweep: Int, start: Int, width: Int) -> Int {
+  range_list(start, start + width).sum(time => band.rows.sum(row => row.aligned(sweep, time)))
+}
+
+// A window's ratio, in whole hundredths.
+pub spec fn window_snr(band: Band, sweep: Int, start: Int, width: Int) -> Int {
+  100 * window_total(band, sweep, start, width) / exact_noise(band, width)
 }
 
 pub fn snr_of(total: Int, noise: Int) -> Snr { Snr.units(total * 100 / noise) }
@@ -49,8 +78,11 @@ fn scan(
   require noise > 0
   claim every found in result {
     found.sweep == sweep
+      and found.width == width
       and found.start + found.width <= series.size
       and found.total == series[found.start..found.start + found.width].sum()
+      and found.snr.units == 100 * found.total / noise
+      and found.snr >= threshold
   }
 
   var detections = List<Detection>()
@@ -108,12 +140,12 @@ fn share_run_ends(edit pieces: [Detection]) {
   }
 }
 
-// Whether a detection's window lies inside the recording in every channel, and its total is exactly
-// the sum of the band's levels there.
+// Whether a detection's window lies inside the recording in every channel, and its total and ratio
+// are exactly those of the band's levels there.
 pub spec fn Detection.is_from(self, band: Band) -> Bool {
   @start + @width + @sweep <= band.length
-    and @total == range_list(@start, @start + @width)
-      .sum(time => band.rows.sum(row => row.aligned(@sweep, time)))
+    and @total == window_total(band, @sweep, @start, @width)
+    and @snr.units == window_snr(band, @sweep, @start, @width)
 }
 
 fn scan_batch(
@@ -123,6 +155,9 @@ fn scan_batch(
   threshold: Threshold,
 ) -> List<Detection> {
   claim every found in result { found.is_from(band) }
+  claim every found in result {
+    found.snr >= threshold and sweeps.has(found.sweep) and widths.has(found.width)
+  }
 
   var detections = List<Detection>()
   for trial, series in band.dedisperse(sweeps) {
@@ -144,6 +179,9 @@ pub fn find_all(
   threshold: Threshold,
 ) -> List<Detection> {
   claim every found in result { found.is_from(band) }
+  claim every found in result {
+    found.snr >= threshold and sweeps.has(found.sweep) and widths.has(found.width)
+  }
 
   batches = parallel.filled_by(sweeps.size.ceil_div(sweeps_per_batch), index => {
     batch = sweeps[index * sweeps_per_batch..].first_items(sweeps_per_batch)
