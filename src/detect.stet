@@ -85,6 +85,12 @@ fn scan(
       and found.snr >= threshold
   }
 
+  claim every start in 0..series.size - width + 1 {
+    if 100 * series[start..start + width].sum() >= threshold.units * noise {
+      has_piece(result, start, series[start..start + width].sum())
+    }
+  }
+
   var detections = List<Detection>()
   if width > series.size { return detections }
 
@@ -92,6 +98,21 @@ fn scan(
   var total = series[..width - 1].sum(level => Int(level))
   for start in 0..series.size - width + 1 {
     invariant total == series[start..start + width - 1].sum()
+    invariant every piece in detections {
+      piece.sweep == sweep
+        and piece.width == width
+        and piece.start + piece.width <= series.size
+        and piece.total == series[piece.start..piece.start + piece.width].sum()
+        and piece.snr.units == 100 * piece.total / noise
+        and piece.snr >= threshold
+    }
+
+    invariant if detections.last() is some(piece) { piece.spans(piece.run_end - width) }
+    invariant every earlier in 0..start {
+      if 100 * series[earlier..earlier + width].sum() >= needed {
+        has_piece(detections, earlier, series[earlier..earlier + width].sum())
+      }
+    }
 
     end = start + width
     total += series[end - 1]
@@ -119,7 +140,36 @@ fn scan(
 // this many widths, so that a faint pulse on top of it still gets a detection of its own.
 const widths_per_piece = 4
 
+// Whether the window at `start` falls in the same piece of the run as this detection.
+spec fn Detection.spans(self, start: Int) -> Bool {
+  opaque
+
+  claim if result { (start - @start).abs() < widths_per_piece * @width }
+
+  size = widths_per_piece * @width
+  @run_start <= min(start, @start) and (start - @run_start) / size == (@start - @run_start) / size
+}
+
+spec fn has_piece(pieces: [Detection], start: Int, total: Int) -> Bool {
+  any piece in pieces { piece.spans(start) and piece.total >= total }
+}
+
 fn add_window(edit detections: List<Detection>, take window: Detection) {
+  proved require window.run_start == window.start and window.run_end == window.start + window.width
+  proved require if detections.last() is some(piece) {
+    piece.width == window.width and piece.spans(piece.run_end - piece.width)
+  }
+
+  claim detections.last() is some(piece)
+    and piece.run_end == old window.run_end
+    and piece.spans(old window.start)
+    and piece.total >= old window.total
+  claim detections.size >= (old detections).size and every index, piece in old detections {
+    detections[index].total >= piece.total and every start: Size {
+      if piece.spans(start) { detections[index].spans(start) }
+    }
+  }
+
   if edit detections.last() is some(piece) and piece.run_end + 1 == window.run_end {
     window.run_start = piece.run_start
     if (window.start - window.run_start) % (widths_per_piece * window.width) != 0 {
@@ -148,6 +198,95 @@ pub spec fn Detection.is_from(self, band: Band) -> Bool {
     and @snr.units == window_snr(band, @sweep, @start, @width)
 }
 
+// Whether a window lies inside the recording in every channel, and its ratio reaches the threshold.
+pub spec fn reaches(band: Band, sweep: Int, start: Int, width: Int, threshold: Threshold) -> Bool {
+  start + width + sweep <= band.length and window_snr(band, sweep, start, width) >= threshold.units
+}
+
+// Whether a detection has a window's sweep and width, is less than four widths from it, and is at
+// least as strong.
+pub spec fn Detection.stands_for(self, band: Band, sweep: Int, start: Int, width: Int) -> Bool {
+  @sweep == sweep
+    and @width == width
+    and (start - @start).abs() < 4 * width
+    and @snr.units >= window_snr(band, sweep, start, width)
+}
+
+// Whether each window of this sweep and width that reaches the threshold has a detection.
+pub spec fn misses_nothing(
+  detections: [Detection],
+  band: Band,
+  sweep: Int,
+  width: Int,
+  threshold: Threshold,
+) -> Bool {
+  opaque
+  every start in 0..band.length {
+    if reaches(band, sweep, start, width, threshold) {
+      any found in detections { found.stands_for(band, sweep, start, width) }
+    }
+  }
+}
+
+proof fn joining_misses_nothing(
+  first: [Detection],
+  second: [Detection],
+  band: Band,
+  threshold: Threshold,
+) {
+  claim every sweep: Size {
+    every width: Width {
+      if misses_nothing(first, band, sweep, width, threshold)
+          or misses_nothing(second, band, sweep, width, threshold) {
+        misses_nothing(first + second, band, sweep, width, threshold)
+      }
+    }
+  }
+}
+
+fn scan_trial(
+  band: Band,
+  series: [i32],
+  sweep: Size,
+  width: Width,
+  threshold: Threshold,
+) -> List<Detection> {
+  proved require series.size == band.length - sweep and band.is_sum(sweep, series)
+  claim every found in result {
+    found.is_from(band) and found.snr >= threshold and found.sweep == sweep and found.width == width
+  }
+
+  claim misses_nothing(result, band, sweep, width, threshold)
+
+  noise = window_noise(band, width)
+  prove every start in 0..series.size - width + 1 {
+    series[start..start + width].sum() == window_total(band, sweep, start, width)
+  }
+
+  prove every start in 0..band.length {
+    if reaches(band, sweep, start, width, threshold) {
+      100 * window_total(band, sweep, start, width) >= threshold.units * noise
+    }
+  }
+
+  detections = scan(series, sweep, width, noise, threshold)
+  prove every start in 0..band.length {
+    if reaches(band, sweep, start, width, threshold) {
+      has_piece(detections, start, window_total(band, sweep, start, width))
+    }
+  }
+
+  prove every start in 0..band.length {
+    every found in detections {
+      if found.spans(start) and found.total >= window_total(band, sweep, start, width) {
+        found.stands_for(band, sweep, start, width)
+      }
+    }
+  }
+
+  detections
+}
+
 fn scan_batch(
   band: Band,
   sweeps: [Size],
@@ -159,10 +298,28 @@ fn scan_batch(
     found.snr >= threshold and sweeps.has(found.sweep) and widths.has(found.width)
   }
 
+  claim every sweep in sweeps {
+    every width in widths { misses_nothing(result, band, sweep, width, threshold) }
+  }
+
   var detections = List<Detection>()
   for trial, series in band.dedisperse(sweeps) {
-    for width in widths {
-      detections.append(scan(series, sweeps[trial], width, window_noise(band, width), threshold))
+    invariant every sweep in sweeps[..trial] {
+      every tried in widths { misses_nothing(detections, band, sweep, tried, threshold) }
+    }
+
+    for index, width in widths {
+      invariant every sweep in sweeps[..trial] {
+        every tried in widths { misses_nothing(detections, band, sweep, tried, threshold) }
+      }
+
+      invariant every tried in widths[..index] {
+        misses_nothing(detections, band, sweeps[trial], tried, threshold)
+      }
+
+      more = scan_trial(band, series, sweeps[trial], width, threshold)
+      proof joining_misses_nothing(detections, more, band, threshold)
+      detections.append(more)
     }
   }
 
@@ -183,12 +340,39 @@ pub fn find_all(
     found.snr >= threshold and sweeps.has(found.sweep) and widths.has(found.width)
   }
 
+  claim every sweep in sweeps {
+    every width in widths { misses_nothing(result, band, sweep, width, threshold) }
+  }
+
   batches = parallel.filled_by(sweeps.size.ceil_div(sweeps_per_batch), index => {
     batch = sweeps[index * sweeps_per_batch..].first_items(sweeps_per_batch)
     scan_batch(band, batch, widths, threshold)
   })
 
   var detections = List<Detection>()
-  for batch in take batches { detections.append(batch) }
+  spec scanned = batches
+  prove every trial, sweep in sweeps {
+    sweeps[trial / sweeps_per_batch * sweeps_per_batch..].first_items(sweeps_per_batch)[trial
+        % sweeps_per_batch]
+      == sweep
+  }
+
+  prove every trial, sweep in sweeps {
+    every width in widths {
+      misses_nothing(scanned[trial / sweeps_per_batch], band, sweep, width, threshold)
+    }
+  }
+
+  for index, batch in take batches {
+    invariant every trial, sweep in sweeps {
+      if trial / sweeps_per_batch < index {
+        every width in widths { misses_nothing(detections, band, sweep, width, threshold) }
+      }
+    }
+
+    proof joining_misses_nothing(detections, batch, band, threshold)
+    detections.append(batch)
+  }
+
   detections
 }
