@@ -91,6 +91,14 @@ pub fn Band.arrival_seconds(self, sweep: Size, time: Size) -> F64 {
 pub fn Band.trial_sweeps(self, min_dm: F64, max_dm: F64) -> List<Size> {
   // Interference can only be recognized if no delay is tried too.
   claim result.has(0)
+  claim every later in 0..result.size {
+    every earlier in 0..later { result[earlier] < result[later] < @length }
+  }
+
+  // Both ends of the range are tried, once they're rounded outward and cut to fit.
+  spec least = max((min_dm / @dm(1)).floor().to_int_clamped(0, @length), 1)
+  spec greatest = min((max_dm / @dm(1)).ceil().to_int_clamped(0, @length), @length - 1)
+  claim if least <= greatest { result.has(least) and result.has(greatest) }
 
   var sweeps: List<Size> = [0]
   var sweep = max((min_dm / @dm(1)).floor().to_int_clamped(0, @length), 1)
@@ -98,6 +106,9 @@ pub fn Band.trial_sweeps(self, min_dm: F64, max_dm: F64) -> List<Size> {
   channels_spanned = ((@top_mhz - @bottom_mhz) / @axes.step_mhz.abs()).round().to_int()
     else panic("the band is finite")
   while sweep <= last {
+    invariant every tried in sweeps { tried < sweep }
+    invariant if least <= last { sweep <= last and (sweep == least or sweeps.has(least)) }
+
     sweeps.push(sweep)
     if sweep == last { break }
 

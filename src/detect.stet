@@ -58,14 +58,55 @@ pub fn snr_of(total: Int, noise: Int) -> Snr { Snr.units(total * 100 / noise) }
 
 // Returns 1, 2, 4 and so on. A pulse between two of them loses at most a sixth of its ratio.
 pub fn widths_up_to(max_width: Width) -> List<Width> {
+  claim result.first() == 1 and result.last() == max_width
+  claim every index in 1..result.size { result[index] == min(2 * result[index - 1], max_width) }
+  claim every later in 0..result.size {
+    every earlier in 0..later { result[earlier] < result[later] }
+  }
+
   var widths = List<Width>(), width = 1
   while width < max_width {
+    invariant width == if widths.last() is some(widest) { 2 * widest } else { 1 }
+    invariant every tried in widths { tried < width and tried < max_width }
+
     widths.push(width)
     width *= 2
   }
 
   widths.push(max_width)
   widths
+}
+
+// By sweep, then width, then start, with no window listed twice.
+spec fn is_in_order(detections: [Detection]) -> Bool {
+  every later, b in detections {
+    every a in detections[..later] { (a.sweep, a.width, a.start) < (b.sweep, b.width, b.start) }
+  }
+}
+
+proof fn none_is_repeated(detections: [Detection]) {
+  claim if is_in_order(detections) {
+    every found: Detection { detections.count_of(found) <= 1 }
+  }
+
+  if detections.size > 0 { none_is_repeated(detections[..detections.size - 1]) }
+}
+
+proof fn joining_keeps_order(first: [Detection], second: [Detection]) {
+  claim if is_in_order(first) and is_in_order(second) and every a in first {
+    every b in second { (a.sweep, a.width) < (b.sweep, b.width) }
+  } {
+    is_in_order(first + second)
+  }
+}
+
+pub spec fn are_rising(sweeps: [Size], widths: [Width]) -> Bool {
+  every later, sweep in sweeps {
+    every earlier in 0..later { sweeps[earlier] < sweep }
+  }
+    and every later, width in widths {
+      every earlier in 0..later { widths[earlier] < width }
+    }
 }
 
 fn scan(
@@ -76,6 +117,7 @@ fn scan(
   threshold: Threshold,
 ) -> List<Detection> {
   require noise > 0
+  claim is_in_order(result)
   claim every found in result {
     found.sweep == sweep
       and found.width == width
@@ -98,8 +140,10 @@ fn scan(
   var total = series[..width - 1].sum(level => Int(level))
   for start in 0..series.size - width + 1 {
     invariant total == series[start..start + width - 1].sum()
+    invariant is_in_order(detections)
     invariant every piece in detections {
       piece.sweep == sweep
+        and piece.start < start
         and piece.width == width
         and piece.start + piece.width <= series.size
         and piece.total == series[piece.start..piece.start + piece.width].sum()
@@ -252,6 +296,7 @@ fn scan_trial(
   threshold: Threshold,
 ) -> List<Detection> {
   proved require series.size == band.length - sweep and band.is_sum(sweep, series)
+  claim is_in_order(result)
   claim every found in result {
     found.is_from(band) and found.snr >= threshold and found.sweep == sweep and found.width == width
   }
@@ -302,13 +347,23 @@ fn scan_batch(
     every width in widths { misses_nothing(result, band, sweep, width, threshold) }
   }
 
+  claim if are_rising(sweeps, widths) { is_in_order(result) }
+
   var detections = List<Detection>()
   for trial, series in band.dedisperse(sweeps) {
+    invariant if are_rising(sweeps, widths) { is_in_order(detections) }
+    invariant every found in detections { sweeps[..trial].has(found.sweep) }
     invariant every sweep in sweeps[..trial] {
       every tried in widths { misses_nothing(detections, band, sweep, tried, threshold) }
     }
 
     for index, width in widths {
+      invariant if are_rising(sweeps, widths) { is_in_order(detections) }
+      invariant every found in detections {
+        sweeps[..trial].has(found.sweep)
+          or (found.sweep == sweeps[trial] and widths[..index].has(found.width))
+      }
+
       invariant every sweep in sweeps[..trial] {
         every tried in widths { misses_nothing(detections, band, sweep, tried, threshold) }
       }
@@ -319,6 +374,7 @@ fn scan_batch(
 
       more = scan_trial(band, series, sweeps[trial], width, threshold)
       proof joining_misses_nothing(detections, more, band, threshold)
+      proof joining_keeps_order(detections, more)
       detections.append(more)
     }
   }
@@ -344,6 +400,10 @@ pub fn find_all(
     every width in widths { misses_nothing(result, band, sweep, width, threshold) }
   }
 
+  claim if are_rising(sweeps, widths) {
+    every found: Detection { result.count_of(found) <= 1 }
+  }
+
   batches = parallel.filled_by(sweeps.size.ceil_div(sweeps_per_batch), index => {
     batch = sweeps[index * sweeps_per_batch..].first_items(sweeps_per_batch)
     scan_batch(band, batch, widths, threshold)
@@ -363,7 +423,22 @@ pub fn find_all(
     }
   }
 
+  prove every index, batch in scanned {
+    every found in batch {
+      any trial, sweep in sweeps { trial / sweeps_per_batch == index and found.sweep == sweep }
+    }
+  }
+
+  prove if are_rising(sweeps, widths) {
+    every batch in scanned { is_in_order(batch) }
+  }
+
   for index, batch in take batches {
+    invariant if are_rising(sweeps, widths) { is_in_order(detections) }
+    invariant every found in detections {
+      any trial, sweep in sweeps { trial / sweeps_per_batch < index and found.sweep == sweep }
+    }
+
     invariant every trial, sweep in sweeps {
       if trial / sweeps_per_batch < index {
         every width in widths { misses_nothing(detections, band, sweep, width, threshold) }
@@ -371,8 +446,10 @@ pub fn find_all(
     }
 
     proof joining_misses_nothing(detections, batch, band, threshold)
+    proof joining_keeps_order(detections, batch)
     detections.append(batch)
   }
 
+  proof none_is_repeated(detections)
   detections
 }
