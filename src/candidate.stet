@@ -38,6 +38,10 @@ pub spec fn Candidate.is_strongest_undelayed(self) -> Bool {
   }
 }
 
+pub spec fn Candidate.outranks(self, found: Detection) -> Bool {
+  @snr == @peak.snr and (@snr > found.snr or (@snr == found.snr and @peak.sweep <= found.sweep))
+}
+
 // A detection that has no candidate yet, with its ratio when that was last worked out.
 data Waiting { detection: Detection, snr: Snr }
 
@@ -59,6 +63,12 @@ pub fn merge(band: Band, detections: [Detection], threshold: Threshold) -> List<
   }
 
   claim every rank in 1..result.size { result[rank - 1].snr >= result[rank].snr }
+  claim if every found in detections { found.snr >= threshold } {
+    every one in result { threshold <= one.snr <= one.peak.snr }
+  }
+
+  // The first candidate peaks at the strongest detection, and no delay wins a tie.
+  claim every found in detections { result.first() is some(first) and first.outranks(found) }
 
   var queue =
     Heap.of(detections.map(detection => Waiting { detection, snr: detection.snr }), goes_first)
@@ -71,6 +81,23 @@ pub fn merge(band: Band, detections: [Detection], threshold: Threshold) -> List<
     }
 
     invariant is_heap(queue.items(), goes_first)
+    invariant every waiting in queue.items() { waiting.snr <= waiting.detection.snr }
+    invariant if every found in detections { found.snr >= threshold } {
+      every waiting in queue.items() { waiting.snr >= threshold }
+    }
+
+    invariant every found in detections {
+      if candidates.first() is some(first) {
+        first.outranks(found)
+      } else {
+        queue.items().has(Waiting { detection: found, snr: found.snr })
+      }
+    }
+
+    invariant if candidates.is_empty() {
+      covered.is_empty() and every waiting in queue.items() { waiting.snr == waiting.detection.snr }
+    }
+
     invariant if candidates.last() is some(weakest) {
       every waiting in queue.items() { waiting.snr <= weakest.snr }
     }

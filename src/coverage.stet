@@ -10,7 +10,16 @@ const page_size = 256
 // disjoint.
 pub type Coverage { pages: List<List<List<Stretch>>> }
 
+pub spec fn Coverage.is_empty(self) -> Bool {
+  opaque
+  every row in @pages {
+    every page in row { page.is_empty() }
+  }
+}
+
 pub fn Coverage.new(band: Band) -> Coverage {
+  claim result.is_empty()
+
   empty_row = List.filled(band.length.ceil_div(page_size), List<Stretch>())
   Coverage { pages: List.filled(band.rows.size, empty_row) }
 }
@@ -57,6 +66,8 @@ pub data Overlap {
 
 // Returns none if no sample in the detection's window is covered.
 pub fn Coverage.overlap(self, band: Band, detection: Detection) -> Overlap? {
+  claim if @is_empty() { result is none }
+
   var shares = Map<Size, Int>()
   for index, row in band.rows {
     start = detection.start + row.delay(detection.sweep)

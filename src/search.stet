@@ -1,7 +1,9 @@
 // The whole search, from a recording to its candidates.
+part proofs/search
+
 import ./band { Band }
 import ./candidate { Candidate }
-import ./detect { Threshold, Width }
+import ./detect { Detection, Threshold, Width }
 import ./dispersion { Dm }
 import ./mask
 import ./recording { Recording }
@@ -21,6 +23,37 @@ pub data Findings {
   candidates: List<Candidate>,
 }
 
+spec fn Findings.misses_nothing(self, sweep: Int, width: Int, threshold: Threshold) -> Bool {
+  opaque
+  every start in 0..@band.length {
+    if detect.reaches(@band, sweep, start, width, threshold) {
+      any one in @candidates {
+        any found in one.detections { found.stands_for(@band, sweep, start, width) }
+      }
+    }
+  }
+}
+
+spec fn Findings.has_none_above(self, snr: Int, widths: [Width]) -> Bool {
+  every sweep in @sweeps {
+    every width in widths {
+      every start in 0..@band.length - sweep - width + 1 {
+        detect.window_snr(@band, sweep, start, width) <= snr
+      }
+    }
+  }
+}
+
+spec fn Findings.is_strongest_undelayed(self, widths: [Width], threshold: Threshold) -> Bool {
+  opaque
+  any width in widths {
+    any start in 0..@band.length {
+      detect.reaches(@band, 0, start, width, threshold)
+        and @has_none_above(detect.window_snr(@band, 0, start, width), widths)
+    }
+  }
+}
+
 pub data TooFewChannels {}
 
 pub TooFewChannels is Shown {
@@ -29,6 +62,13 @@ pub TooFewChannels is Shown {
 
 fn widest_pulse(recording: Recording, settings: Settings) -> Width {
   min(settings.max_width, recording.length())
+}
+
+fn trial_widths(recording: Recording, settings: Settings) -> List<Width> {
+  claim result.first() == 1 and result.last() == min(settings.max_width, recording.length())
+  claim every index in 1..result.size { result[index] <= 2 * result[index - 1] }
+
+  detect.widths_up_to(widest_pulse(recording, settings))
 }
 
 // Blocks are long enough that the baseline takes only a few percent from the widest pulse.
@@ -74,13 +114,63 @@ pub fn run(recording: Recording, settings: Settings) -> Findings {
     }
   }
 
+  // The range of delays that was asked for is tried, and so is no delay.
+  claim if succeeds {
+    result.sweeps == result.band.trial_sweeps(settings.min_dm, settings.max_dm)
+      and result.sweeps.has(0)
+  }
+
+  // Each window that reaches the threshold, at any trial, has a detection in some candidate.
+  claim if succeeds {
+    every sweep in result.sweeps {
+      every width in trial_widths(recording, settings) {
+        result.misses_nothing(sweep, width, settings.threshold)
+      }
+    }
+  }
+
+  // Each detection that the scan finds is in exactly one candidate, once, and there are no others.
+  claim if succeeds {
+    every found: Detection {
+      result.candidates.sum(one => one.detections.count_of(found)) == Int(
+        detect.find_all(
+          result.band,
+          result.sweeps,
+          trial_widths(recording, settings),
+          settings.threshold,
+        ).has(found)
+      )
+    }
+  }
+
+  // Every candidate reaches the threshold, and the strongest come first.
+  claim if succeeds {
+    every one in result.candidates { settings.threshold <= one.snr <= one.peak.snr }
+  }
+
+  claim if succeeds {
+    every rank in 1..result.candidates.size {
+      result.candidates[rank - 1].snr >= result.candidates[rank].snr
+    }
+  }
+
+  // If no window at any trial is stronger than an undelayed one that reaches the threshold, the
+  // first candidate is interference.
+  claim if succeeds
+      and result.is_strongest_undelayed(trial_widths(recording, settings), settings.threshold) {
+    result.candidates.first() is some(first) and first.label() == :interference
+  }
+
   channels =
     mask.apply(recording, settings.masked_channels, baseline_block_size(recording, settings))
   reasons = channels.map(channel => channel.reason())
   band = Band.of(recording.axes, channels) else fail TooFewChannels {}
   sweeps = band.trial_sweeps(settings.min_dm, settings.max_dm)
-  widths = detect.widths_up_to(widest_pulse(recording, settings))
+  widths = trial_widths(recording, settings)
   detections = detect.find_all(band, sweeps, widths, settings.threshold)
   candidates = candidate.merge(band, detections, settings.threshold)
-  Findings { mask: reasons, band, sweeps, candidates }
+  findings = Findings { mask: reasons, band, sweeps, candidates }
+  proof merging_loses_no_window(findings, detections, widths, settings.threshold)
+  proof strongest_undelayed_is_interference(findings, detections, widths, settings.threshold)
+  findings
 }

@@ -1,0 +1,78 @@
+// Joins what's proved of the scan to what's proved of merging.
+part of search
+
+// Whether these are the detections of the findings' trials, with no window missed.
+spec fn Findings.is_scanned_as(
+  self,
+  detections: [Detection],
+  widths: [Width],
+  threshold: Threshold,
+) -> Bool {
+  (every found in detections {
+    found.is_from(@band) and @sweeps.has(found.sweep) and widths.has(found.width)
+  })
+    and every sweep in @sweeps {
+      every width in widths {
+        detect.misses_nothing(detections, @band, sweep, width, threshold)
+      }
+    }
+}
+
+proof fn merging_loses_no_window(
+  findings: Findings,
+  detections: [Detection],
+  widths: [Width],
+  threshold: Threshold,
+) {
+  require findings.is_scanned_as(detections, widths, threshold)
+  require every found in detections {
+    findings.candidates.sum(one => one.detections.count_of(found)) > 0
+  }
+
+  claim every sweep in findings.sweeps {
+    every width in widths { findings.misses_nothing(sweep, width, threshold) }
+  }
+
+  prove every found in detections {
+    any one in findings.candidates { one.detections.has(found) }
+  }
+
+  prove every sweep in findings.sweeps {
+    every width in widths { findings.misses_nothing(sweep, width, threshold) }
+  } by {
+    unfold detect.misses_nothing(detections, findings.band, sweep, width, threshold)
+    unfold findings.misses_nothing(sweep, width, threshold)
+  }
+}
+
+proof fn strongest_undelayed_is_interference(
+  findings: Findings,
+  detections: [Detection],
+  widths: [Width],
+  threshold: Threshold,
+) {
+  require findings.is_scanned_as(detections, widths, threshold) and findings.sweeps.has(0)
+  require every found in detections {
+    findings.candidates.first() is some(first) and first.outranks(found)
+  }
+
+  require if findings.candidates.first() is some(first) { detections.has(first.peak) }
+  claim if findings.is_strongest_undelayed(widths, threshold) {
+    findings.candidates.first() is some(first) and first.peak.sweep == 0
+  }
+
+  band = findings.band
+  prove every width in widths {
+    every start in 0..band.length {
+      if detect.reaches(band, 0, start, width, threshold) {
+        any found in detections {
+          found.sweep == 0 and found.snr.units >= detect.window_snr(band, 0, start, width)
+        }
+      }
+    }
+  } by {
+    unfold detect.misses_nothing(detections, band, 0, width, threshold)
+  }
+
+  unfold findings.is_strongest_undelayed(widths, threshold)
+}
