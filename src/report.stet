@@ -11,6 +11,12 @@ import ./search { Findings }
 data Measurement { arrival_seconds: F64, dm: F64, width_ms: F64, snr: Snr }
 
 fn Measurement.new(detection: Detection, band: Band) -> Measurement {
+  claim identical(
+    result.arrival_seconds,
+    band.arrival_seconds(detection.sweep, detection.start).round_to(9),
+  )
+  claim identical(result.dm, band.dm(detection.sweep).round_to(6)) and result.snr == detection.snr
+
   Measurement {
     arrival_seconds: band.arrival_seconds(detection.sweep, detection.start).round_to(9),
     dm: band.dm(detection.sweep).round_to(6),
@@ -29,6 +35,10 @@ data Entry {
   detections: List<Measurement>,
 }
 
+spec fn Entry.is_at(self, peak: Measurement) -> Bool {
+  identical((@arrival_seconds, @dm, @width_ms), (peak.arrival_seconds, peak.dm, peak.width_ms))
+}
+
 data MaskedChannel { channel: Size, reason: Reason }
 
 pub type Report {
@@ -45,13 +55,43 @@ pub type Report {
 Report is Json
 
 pub fn Report.new(findings: Findings) -> Report {
-  // The report has each candidate in its place, with its own label, ratio and detections.
+  // The report has each candidate in its place, with its own rank, label, ratio and detections.
   claim result.candidates.size == findings.candidates.size
   claim every index, one in findings.candidates {
-    result.candidates[index].label == one.label()
+    result.candidates[index].rank == index + 1
+      and result.candidates[index].label == one.label()
       and result.candidates[index].snr == one.snr
       and result.candidates[index].detections.size == one.detections.size
   }
+
+  // A candidate's time, dispersion measure and width are those of its peak.
+  claim every index, one in findings.candidates {
+    result.candidates[index].is_at(Measurement(one.peak, findings.band))
+  }
+
+  claim every index, one in findings.candidates {
+    every position, found in one.detections {
+      identical(result.candidates[index].detections[position], Measurement(found, findings.band))
+    }
+  }
+
+  // It lists just the masked channels, in order, and each with its own reason.
+  claim every listed in result.masked {
+    findings.mask.get(listed.channel) is some(some(reason)) and reason == listed.reason
+  }
+
+  claim every channel, verdict in findings.mask {
+    if verdict is not none {
+      any listed in result.masked { listed.channel == channel }
+    }
+  }
+
+  claim every index in 1..result.masked.size {
+    result.masked[index - 1].channel < result.masked[index].channel
+  }
+
+  claim result.channels == findings.band.axes.channel_count
+    and result.trials == findings.sweeps.size
 
   band = findings.band
   var masked = List<MaskedChannel>(), candidates = List<Entry>()
