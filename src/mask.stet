@@ -32,15 +32,58 @@ pub fn Channel.signal(self) -> read Signal? {
 // Judges a channel by its own samples.
 pub fn inspect(take power: List<F64>, block_size: Size) -> Channel {
   claim if result is :kept(own) { own.levels.size == (old power).size }
+  claim (result is :masked(:invalid)) == any sample in old power { not sample.is_finite() }
+  claim if result is :masked(reason) {
+    reason == :invalid or (reason == :dead and Signal.of(old power, block_size) is none)
+  }
 
   if not power.all(sample => sample.is_finite()) { return :masked(:invalid) }
   :kept(Signal.of(power, block_size) else return :masked(:dead))
 }
 
-fn mask_each(edit channels: [Channel], is_bad: [Bool], reason: Reason) {
+fn inspect_all(recording: Recording, requested: [Int], block_size: Size) -> List<Channel> {
+  claim result.size == recording.axes.channel_count
+  claim every number, channel in result {
+    if requested.has(number) {
+      channel is :masked(:requested)
+    } else {
+      identical(channel, inspect(recording.power(number), block_size))
+    }
+  }
+
+  parallel.filled_by(recording.axes.channel_count, number => {
+    if requested.has(number) { return Channel.masked(:requested) }
+    inspect(recording.power(number), block_size)
+  })
+}
+
+fn mask_each(take channels: List<Channel>, is_bad: [Bool], reason: Reason) -> List<Channel> {
+  claim result.size == (old channels).size
+  claim every number, channel in result {
+    identical(
+      channel,
+      if is_bad.get(number) == true { Channel.masked(reason) } else { (old channels)[number] },
+    )
+  }
+
   for number in 0..channels.size {
     if is_bad[number] { channels[number] = :masked(reason) }
   }
+
+  channels
+}
+
+fn noises_of(channels: [Channel]) -> List<F64?> {
+  claim result.size == channels.size
+  claim every number, channel in channels {
+    if channel is :kept(own) {
+      result[number] is some(noise) and identical(noise, own.background)
+    } else {
+      result[number] is none
+    }
+  }
+
+  channels.map(channel => channel.signal()?.background)
 }
 
 pub fn apply(recording: Recording, requested: [Int], block_size: Size) -> List<Channel> {
@@ -54,13 +97,24 @@ pub fn apply(recording: Recording, requested: [Int], block_size: Size) -> List<C
     }
   }
 
-  var channels = parallel.filled_by(recording.axes.channel_count, number => {
-    if requested.has(number) { return Channel.masked(:requested) }
-    inspect(recording.power(number), block_size)
-  })
+  // Just the channels that `noisy.find` names are noisy, and of the rest, just those that
+  // `spiky.find` names are spiky. Every other channel is left as it was inspected.
+  spec at_first = inspect_all(recording, requested, block_size)
+  spec is_noisy = noisy.find(noises_of(at_first))
+  spec is_spiky = spiky.find(recording, mask_each(at_first, is_noisy, :noisy))
+  claim every number, channel in result {
+    (channel is :masked(:noisy)) == is_noisy[number]
+      and (channel is :masked(:spiky)) == is_spiky[number]
+      and if is_noisy[number] or is_spiky[number] {
+        at_first[number] is :kept(_)
+      } else {
+        identical(channel, at_first[number])
+      }
+  }
 
-  noises = channels.map(channel => channel.signal()?.background)
-  mask_each(edit channels, noisy.find(noises), :noisy)
-  mask_each(edit channels, spiky.find(recording, channels), :spiky)
-  channels
+  var channels = inspect_all(recording, requested, block_size)
+  noisy_ones = noisy.find(noises_of(channels))
+  channels = mask_each(channels, noisy_ones, :noisy)
+  spiky_ones = spiky.find(recording, channels)
+  mask_each(channels, spiky_ones, :spiky)
 }

@@ -120,6 +120,11 @@ fn bridge_gaps(take noises: List<F64?>) -> List<F64?> {
 // Returns whether each channel is noisy. Blocks go first, so that the other channels are judged
 // just as if the user had masked those.
 pub fn find(noises: [F64?]) -> List<Bool> {
+  claim result.size == noises.size
+  claim every channel, noise in noises {
+    if noise is none { not result[channel] }
+  }
+
   rest = without(noises, blocks(noises))
   bridged = bridge_gaps(rest)
 

@@ -92,6 +92,20 @@ pub fn run(recording: Recording, settings: Settings) -> Findings {
     }
   }
 
+  // The findings give the mask's own reasons, and a search is refused only if it leaves too little.
+  spec judged =
+    mask.apply(recording, settings.masked_channels, baseline_block_size(recording, settings))
+  claim fails == (judged.count(channel => channel is :kept(_)) < 2)
+  claim if succeeds {
+    every number, channel in judged {
+      if channel is :masked(reason) {
+        result.mask[number] == reason
+      } else {
+        result.mask[number] is none
+      }
+    }
+  }
+
   // Every channel that's shown as unmasked is searched, over the whole recording.
   claim if succeeds {
     result.mask.size == recording.axes.channel_count and every number, reason in result.mask {

@@ -23,6 +23,11 @@ fn greatest_dm(recording: Recording, channels: [Channel]) -> F64? {
 
 // Returns whether each channel is spiky.
 pub fn find(recording: Recording, channels: [Channel]) -> List<Bool> {
+  claim result.size == channels.size
+  claim every number, channel in channels {
+    if channel is :masked(_) { not result[number] }
+  }
+
   peaks = channels.map(channel => channel.signal()?.peak)
   unmasked_count = peaks.count(peak => peak is not none)
   is_outlier = List.filled_by(peaks.size, number => {

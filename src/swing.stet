@@ -134,6 +134,8 @@ fn spectrum(members: [Member], time: Int) -> List<F64> {
 }
 
 pub fn Swing.patch(self) -> Patch {
+  claim every member in result.members { @channels.get(member.channel) is some(:kept(_)) }
+
   var members = List<Member>()
   for channel in @edge(-1)..=@edge(1) {
     if @channels[channel] is :kept(signal) { members.push(Member { channel, signal }) }
