@@ -2,6 +2,8 @@
 // across the band, and interference has edges.
 //
 // In each list of `noises` here, a masked channel has none.
+part proofs/noisy
+
 import ./outlier
 
 // A block has four times the noise around it, and a tenfold slope in gain changes the noise by 2.15
@@ -13,6 +15,17 @@ fn widest_block(noises: [F64?]) -> Size { noises.size / 3 }
 data Reading { channel: Size, noise: F64 }
 
 fn readings_of(noises: [F64?]) -> List<Reading> {
+  claim result.size == rank(noises, noises.size)
+  claim every index, reading in result {
+    reading.is_in(noises) and rank(noises, reading.channel) == index
+  }
+
+  claim every channel, known in noises {
+    if known is not none {
+      result.get(rank(noises, channel)) is some(reading) and reading.channel == channel
+    }
+  }
+
   var readings = List<Reading>()
   for channel, known in noises {
     if known is some(noise) { readings.push(Reading { channel, noise }) }
@@ -26,15 +39,33 @@ data Run { first: Reading, last: Reading, count: Size, noise: F64 }
 
 // Takes the upper quartile, since the gain may fall away under part of a block.
 fn Run.new(readings: [Reading]) -> Run {
+  claim identical(result.first, readings[0]) and identical(result.last, readings[readings.size - 1])
+  claim result.count == readings.size
+    and any reading in readings { identical(reading.noise, result.noise) }
+
   count = readings.size
   noise = readings.map(reading => reading.noise).sorted()[count * 3 / 4]
   Run { first: readings[0], last: readings[count - 1], count, noise }
 }
 
 // Cuts the band wherever the noise steps up or down.
-fn smooth_runs(readings: [Reading]) -> List<Run> {
+fn smooth_runs(noises: [F64?]) -> List<Run> {
+  claim are_consecutive(result, noises, rank(noises, noises.size))
+  claim every channel, known in noises {
+    if known is not none { covers(result, channel) }
+  }
+
+  claim are_uniform(result, noises)
+
+  readings = readings_of(noises)
   var runs = List<Run>(), start = 0
   for index, here in readings {
+    invariant 0 <= start <= index and (index < readings.size or start == index)
+    invariant are_consecutive(runs, noises, start)
+    invariant every reading in readings[..start] { covers(runs, reading.channel) }
+    invariant are_uniform(runs, noises)
+    invariant if index < readings.size { are_alike(readings, start, index, noises) }
+
     is_smooth = readings.get(index + 1) is some(next)
       and max(here.noise, next.noise) <= step_ratio * min(here.noise, next.noise)
     if not is_smooth {
@@ -48,17 +79,34 @@ fn smooth_runs(readings: [Reading]) -> List<Run> {
 
 // Joins each series of smooth runs that are all a step above the channels on both sides of it.
 fn raised_runs(noises: [F64?]) -> List<Run> {
-  runs = smooth_runs(readings_of(noises))
+  claim every floor: F64 {
+    if is_clear_cut(noises, floor) { are_loud_part(result, noises, floor) }
+  }
+
+  runs = smooth_runs(noises)
   var raised = List<Run>()
   for start, opening in runs {
+    invariant are_raised_before(raised, runs, start, noises)
+
     // There's no noise beyond the band's edges.
     before = runs.get(start - 1)?.last.noise else 0.0
     var count = 0, noise = opening.noise
     for index in start..runs.size {
+      invariant are_raised_before(raised, runs, start, noises)
+      invariant is_series_open_or_raised(raised, runs, start, index, noises)
+      invariant if index < runs.size {
+        count == rank(noises, runs[index].first.channel) - rank(noises, opening.first.channel)
+      }
+
+      invariant is_noise_of_series(noise, runs, start, max(index - 1, start), noises)
+
       count += runs[index].count
       noise = min(noise, runs[index].noise)
+      spec joined = Run { first: opening.first, last: runs[index].last, count, noise }
+      proof ending_loses_nothing(raised, joined, runs, start, index, noises)
       if count > widest_block(noises) or noise <= step_ratio * before { break }
 
+      proof series_carries_on(raised, joined, runs, start, index, noises)
       after = runs.get(index + 1)?.first.noise else 0.0
       if noise > step_ratio * after {
         raised.push(Run { first: opening.first, last: runs[index].last, count, noise })
@@ -72,20 +120,48 @@ fn raised_runs(noises: [F64?]) -> List<Run> {
 // Ordinary channels are a step above a weak one too. So a block also has to stand out from half of
 // the channels on one side of it, taking as many as it has itself.
 fn Run.stands_out(self, noises: [F64?]) -> Bool {
-  [(@first, -1), (@last, 1)].any(((edge, direction)) => {
-    var seen = 0, quiet = 0
-    for distance in 1..=widest_block(noises) {
-      some(some(noise)) = noises.get(edge.channel + direction * distance) else continue
-      if min(edge.noise, @noise) > outlier.ratio * noise { quiet += 1 }
-      seen += 1
-      if seen == @count { break }
+  claim every floor: F64 {
+    if @is_gap_in(noises, floor) { result }
+  }
+
+  @stands_out_beyond(@first, -1, noises) or @stands_out_beyond(@last, 1, noises)
+}
+
+fn Run.stands_out_beyond(self, edge: Reading, direction: Int, noises: [F64?]) -> Bool {
+  proved require direction == 1 or direction == -1
+  claim every floor: F64 {
+    if are_quiet(noises, floor)
+        and is_loud(edge.noise, floor)
+        and is_loud(@noise, floor)
+        and count_beyond(noises, edge.channel, direction, noises.size / 3) >= @count {
+      result
+    }
+  }
+
+  var seen = 0, quiet = 0
+  for distance in 1..widest_block(noises) + 1 {
+    invariant seen == count_beyond(noises, edge.channel, direction, distance - 1)
+    invariant every floor: F64 {
+      if are_quiet(noises, floor) and is_loud(edge.noise, floor) and is_loud(@noise, floor) {
+        quiet == seen
+      }
     }
 
-    2 * quiet >= @count
-  })
+    some(some(noise)) = noises.get(edge.channel + direction * distance) else continue
+    if min(edge.noise, @noise) > outlier.ratio * noise { quiet += 1 }
+    seen += 1
+    if seen == @count { break }
+  }
+
+  2 * quiet >= @count
 }
 
 fn without(take noises: List<F64?>, runs: [Run]) -> List<F64?> {
+  claim result.size == (old noises).size
+  claim every channel, known in old noises {
+    if covers(runs, channel) { result[channel] is none } else { identical(result[channel], known) }
+  }
+
   for run in runs {
     for channel in run.first.channel..=run.last.channel { noises[channel] = none }
   }
@@ -94,27 +170,90 @@ fn without(take noises: List<F64?>, runs: [Run]) -> List<F64?> {
 }
 
 fn blocks(noises: [F64?]) -> List<Run> {
+  claim every floor: F64 {
+    if is_clear_cut(noises, floor) { are_loud_part(result, noises, floor) }
+  }
+
   // A block that lies among others stands out only from the channels beyond them. But if most of
   // the band is raised, those are the weak ones.
   raised = raised_runs(noises)
   rest = without(noises, raised)
+  prove every floor: F64 {
+    if is_clear_cut(noises, floor) {
+      2 * rank(rest, rest.size) >= noises.size
+        and every run in raised { run.is_gap_in(rest, floor) }
+    }
+  } by {
+    blocks_leave_gaps(noises, rest, raised, floor)
+  }
+
   is_mostly_level = 2 * readings_of(rest).size >= readings_of(noises).size
   raised.filter(run => run.stands_out(noises) or (is_mostly_level and run.stands_out(rest)))
+}
+
+fn between(left: Reading, right: Reading, channel: Size) -> F64 {
+  proved require left.channel < channel < right.channel
+  claim every floor: F64 {
+    if is_quiet(left.noise, floor) and is_quiet(right.noise, floor) {
+      is_near_or_above(result, floor)
+    }
+  } by {
+    line_stays_up(
+      left.noise,
+      right.noise,
+      F64(channel - left.channel),
+      F64(right.channel - left.channel),
+      floor,
+    )
+  }
+
+  slope = (right.noise - left.noise) / F64(right.channel - left.channel)
+  left.noise + slope * F64(channel - left.channel)
 }
 
 // Draws a straight line across each gap. If the gain is uneven, a median that left a wide gap out
 // would be far from the noise of the channels beside it.
 fn bridge_gaps(take noises: List<F64?>) -> List<F64?> {
+  claim result.size == (old noises).size
+  claim every floor: F64 {
+    if are_quiet(old noises, floor) {
+      every known in result {
+        if known is some(noise) { is_near_or_above(noise, floor) }
+      }
+    }
+  }
+
   readings = readings_of(noises)
   for index in 1..readings.size {
     (left, right) = (readings[index - 1], readings[index])
-    slope = (right.noise - left.noise) / F64(right.channel - left.channel)
     for channel in left.channel + 1..right.channel {
-      noises[channel] = left.noise + slope * F64(channel - left.channel)
+      noises[channel] = between(left, right, channel)
     }
   }
 
   noises
+}
+
+// An ordinary channel's noise is up to 40% above the band's floor.
+spec fn is_quiet(noise: F64, floor: F64) -> Bool {
+  opaque
+  1e-40 <= floor <= 1e40 and floor <= noise <= 1.4 * floor
+}
+
+spec fn is_loud(noise: F64, floor: F64) -> Bool {
+  opaque
+  1e-40 <= floor <= 1e40 and 4.0 * floor <= noise <= 1e50
+}
+
+spec fn has_quiet(known: F64?, floor: F64) -> Bool {
+  known is some(noise) and is_quiet(noise, floor)
+}
+
+// Whether two thirds of the channels are quiet, and each of the others is loud or already masked.
+spec fn is_clear_cut(noises: [F64?], floor: F64) -> Bool {
+  3 * noises.count(known => not has_quiet(known, floor)) <= noises.size and every known in noises {
+    if known is some(noise) { is_quiet(noise, floor) or is_loud(noise, floor) }
+  }
 }
 
 // Returns whether each channel is noisy. Blocks go first, so that the other channels are judged
@@ -125,8 +264,28 @@ pub fn find(noises: [F64?]) -> List<Bool> {
     if noise is none { not result[channel] }
   }
 
+  // Where the gain is even, just the loud channels are noisy, in blocks of any number and shape.
+  claim every floor: F64 {
+    if is_clear_cut(noises, floor) {
+      every channel, known in noises {
+        result[channel] == (known is some(noise) and is_loud(noise, floor))
+      }
+    }
+  }
+
   rest = without(noises, blocks(noises))
+  prove every floor: F64 {
+    if is_clear_cut(noises, floor) { is_quiet_part(rest, noises, floor) }
+  }
+
   bridged = bridge_gaps(rest)
+  prove every floor: F64 {
+    if is_clear_cut(noises, floor) {
+      every known in bridged {
+        if known is some(noise) { is_near_or_above(noise, floor) }
+      }
+    }
+  }
 
   // In a narrow band, a tenfold slope would put an edge's noise too close to twice the median.
   each_side = if noises.size < 96 { 24 } else { outlier.neighbors_each_side }

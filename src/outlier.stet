@@ -7,6 +7,10 @@ pub const neighbors_each_side = 32
 
 // Returns the level above which a measure is an outlier, or none if every channel is masked.
 pub fn limit(measures: [F64?]) -> F64? {
+  claim if result is some(level) {
+    any measure in measures { measure is some(middle) and identical(level, ratio * middle) }
+  }
+
   sorted = measures.filter_map(measure => measure).sorted()
   ratio * try sorted.get((sorted.size - 1) / 2)
 }
