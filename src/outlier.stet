@@ -19,6 +19,12 @@ pub fn neighbors(measures: [F64?], channel: Size, each_side: Size = neighbors_ea
   measures[max(channel - each_side, 0)..min(channel + each_side + 1, measures.size)]
 }
 
+pub spec fn is_over_twice_any(measure: F64?, others: [F64?]) -> Bool {
+  measure is some(own) and any other in others { other is some(level) and own > 2.0 * level }
+}
+
 pub fn is_above(measure: F64?, others: [F64?]) -> Bool {
+  claim if result { is_over_twice_any(measure, others) }
+
   measure is some(own) and limit(others) is some(level) and own > level
 }

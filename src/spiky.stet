@@ -2,8 +2,8 @@
 import ./dispersion
 import ./mask { Channel }
 import ./outlier
-import ./recording { Recording }
-import ./swing { Swing }
+import ./recording { Axes, Recording }
+import ./swing { Shape, Swing }
 
 // A candidate is interference if it's 90% as strong with no delay. From this ratio on, noise can't
 // make up the other tenth.
@@ -21,6 +21,40 @@ fn greatest_dm(recording: Recording, channels: [Channel]) -> F64? {
   F64(recording.length()) * axes.sample_seconds / crossing
 }
 
+fn peaks_of(channels: [Channel]) -> List<F64?> {
+  claim result.size == channels.size
+  claim every number, channel in channels {
+    if channel is :kept(own) {
+      result[number] is some(peak) and identical(peak, own.peak)
+    } else {
+      result[number] is none
+    }
+  }
+
+  channels.map(channel => channel.signal()?.peak)
+}
+
+fn outliers_among(peaks: [F64?]) -> List<Bool> {
+  claim result.size == peaks.size
+  claim every number, peak in peaks {
+    if result[number] { outlier.is_over_twice_any(peak, peaks) }
+  }
+
+  claim every number, peak in peaks {
+    result[number]
+      == outlier.is_above(peak, peaks[max(number - 32, 0)..min(number + 33, peaks.size)])
+  }
+
+  List.filled_by(peaks.size, number => {
+    outlier.is_above(peaks[number], outlier.neighbors(peaks, number))
+  })
+}
+
+// Returns none if the power dips, or the channel is masked.
+fn shape_at(axes: Axes, channels: [Channel], number: Size, time: Size, max_dm: F64) -> Shape? {
+  (try Swing.at(axes, channels, number, time)).shape(max_dm)
+}
+
 // Returns whether each channel is spiky.
 pub fn find(recording: Recording, channels: [Channel]) -> List<Bool> {
   claim result.size == channels.size
@@ -28,25 +62,74 @@ pub fn find(recording: Recording, channels: [Channel]) -> List<Bool> {
     if channel is :masked(_) { not result[number] }
   }
 
-  peaks = channels.map(channel => channel.signal()?.peak)
+  // Nothing is spiky unless some channel's peak is over twice another's.
+  spec all_peaks = peaks_of(channels)
+  claim if result.has(true) {
+    any peak in all_peaks { outlier.is_over_twice_any(peak, all_peaks) }
+  }
+
+  // Only outliers are spiky. One is kept only if its swing is a delayed pulse, and it's then masked
+  // only for a second swing that's lone. This leaves out bands with a large upright swing, whose
+  // patch is judged as a whole.
+  spec outliers = outliers_among(all_peaks)
+  claim if greatest_dm(recording, channels) is some(dm) and every number, channel in channels {
+    if channel is :kept(own) and (outliers[number] or outlier.is_above(own.peak, all_peaks)) {
+      shape_at(recording.axes, channels, number, own.peak_time, dm) != :upright
+    }
+  } {
+    every number, channel in channels {
+      if channel is :kept(own) and outliers[number] {
+        if shape_at(recording.axes, channels, number, own.peak_time, dm) != :slanted {
+          result[number]
+        } else if result[number] {
+          own.second_peak_time() is some(time)
+            and shape_at(recording.axes, channels, number, time, dm) == :lone
+        }
+      } else {
+        not result[number]
+      }
+    }
+  }
+
+  peaks = peaks_of(channels)
   unmasked_count = peaks.count(peak => peak is not none)
-  is_outlier = List.filled_by(peaks.size, number => {
-    outlier.is_above(peaks[number], outlier.neighbors(peaks, number))
-  })
+  is_outlier = outliers_among(peaks)
 
   band_limit = outlier.limit(peaks) else return is_outlier
   max_dm = greatest_dm(recording, channels) else return is_outlier
 
   var is_spiky = copy is_outlier, is_judged = List.filled(channels.size, false)
+  spec var has_met_upright = false
   for number, channel in channels {
+    invariant if has_met_upright {
+      any at, judged in channels {
+        judged is :kept(signal)
+          and (is_outlier[at] or signal.peak > band_limit)
+          and shape_at(recording.axes, channels, at, signal.peak_time, max_dm) == :upright
+      }
+    }
+
+    invariant has_met_upright or every at, judged in channels {
+      not is_judged[at]
+        and is_spiky[at]
+          == (is_outlier[at]
+            and not (at < number
+              and judged is :kept(signal)
+              and shape_at(recording.axes, channels, at, signal.peak_time, max_dm) == :slanted))
+    }
+
     :kept(own) = channel else continue
     if is_judged[number] or not (is_outlier[number] or own.peak > band_limit) { continue }
 
-    largest = Swing.at(recording.axes, channels, number, own.peak_time) else continue
-    match largest.shape(max_dm) {
+    shape = shape_at(recording.axes, channels, number, own.peak_time, max_dm) else continue
+    match shape {
       :lone => {}
       :slanted => is_spiky[number] = false
       :upright => {
+        spec has_met_upright = true
+        largest = Swing.at(recording.axes, channels, number, own.peak_time)
+          else panic("only a swing has a shape")
+
         // The search measures a delay poorly in part of the band. So an undelayed spike there is
         // masked even if it's no outlier, unless it's too strong to be mistaken for a burst.
         patch = largest.patch()
@@ -62,14 +145,24 @@ pub fn find(recording: Recording, channels: [Channel]) -> List<Bool> {
   }
 
   // A pulse accounts for one swing, and its channel may have a spike too.
+  spec by_largest = is_spiky
   for number, channel in channels {
+    invariant is_spiky.size == channels.size
+    invariant every at, judged in channels {
+      is_spiky[at] == by_largest[at]
+        or (is_spiky[at]
+          and is_outlier[at]
+          and judged is :kept(signal)
+          and signal.second_peak_time() is some(second)
+          and shape_at(recording.axes, channels, at, second, max_dm) == :lone)
+    }
+
     :kept(own) = channel else continue
     if is_spiky[number] or not is_outlier[number] { continue }
 
     time = own.second_peak_time() else continue
     is_spiky[number] = outlier.is_above(own.height(time), outlier.neighbors(peaks, number))
-      and Swing.at(recording.axes, channels, number, time) is some(second)
-      and second.shape(max_dm) == :lone
+      and shape_at(recording.axes, channels, number, time, max_dm) == :lone
   }
 
   is_spiky
