@@ -60,8 +60,19 @@ pub NoSuchChannel is Shown {
   }
 }
 
+pub spec fn ChannelList.has(self, channel: Int) -> Bool {
+  any span in @spans { span.first <= channel <= span.last }
+}
+
 // Returns the listed channels of a recording that has `channel_count` of them, in order.
 pub fn ChannelList.channels(self, channel_count: Size) -> List<Int> {
+  claim fails == any span in @spans { span.last >= channel_count }
+  claim if succeeds {
+    every channel: Int {
+      result.has(channel) == (0 <= channel < channel_count and @has(channel))
+    }
+  }
+
   for span in @spans {
     if span.last >= channel_count { fail NoSuchChannel { channel: span.last, channel_count } }
   }

@@ -50,6 +50,13 @@ fn Header.integer(self, name: Str) -> Int {
 fn Header.float(self, name: Str) -> F64 { @floats.get(name) else fail Problem.missing_field(name) }
 
 fn Header.axes(self) -> Axes {
+  claim if succeeds {
+    @integers.get("nchans") == result.channel_count
+      and @floats.get("tsamp") == result.sample_seconds
+      and @floats.get("fch1") == result.first_mhz
+      and @floats.get("foff") == result.step_mhz
+  }
+
   channel_count = ChannelCount.of(@integer("nchans")) else fail Problem.unsupported_value("nchans")
   sample_seconds = SampleSeconds.of(@float("tsamp")) else fail Problem.unsupported_value("tsamp")
   (first_mhz, step_mhz) = (@float("fch1"), @float("foff"))
@@ -58,6 +65,13 @@ fn Header.axes(self) -> Axes {
 }
 
 fn Header.encoding(self) -> Encoding {
+  claim if succeeds {
+    @integers.get("nbits") == result.bits
+      and (@integers.get("nifs") else 1) == 1
+      and (@integers.get("data_type") else 1) == 1
+      and (@integers.get("signed") else 0) == 0
+  }
+
   // Any other value means that the samples aren't one plain grid of power.
   for (name, supported) in [("nifs", 1), ("data_type", 1), ("signed", 0)] {
     if @integers.get(name) is some(value) and value != supported {
@@ -97,6 +111,23 @@ fn read_fields(edit input: cursor.Cursor) -> Header {
 const unknown_length = 0
 
 pub fn decode(file: [u8]) -> Recording {
+  // A file is accepted only if it ends with whole spectra, and as many as its header declares.
+  claim if succeeds {
+    result.length() > 0
+      and 8 * result.spectra.size
+        == result.length() * (result.axes.channel_count * result.encoding.bits)
+      and file.ends_with(result.spectra)
+  }
+
+  claim if succeeds {
+    last read_fields returned fields
+      and fields.integers.get("nchans") == result.axes.channel_count
+      and fields.integers.get("nbits") == result.encoding.bits
+      and if fields.integers.get("nsamples") is some(count) {
+        count == unknown_length or count == result.length()
+      }
+  }
+
   var input = cursor.new(file.strip_prefix(string("HEADER_START")) else fail Problem.not_filterbank)
   header = read_fields(edit input) catch cursor.Error(_) { fail Problem.header_cut_short }
   (axes, encoding) = (header.axes(), header.encoding())

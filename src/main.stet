@@ -71,6 +71,19 @@ const invalid_input: u8 = 2
 const lost_output: u8 = 3
 
 fn search_file(file: Path?, options: Search) -> Report {
+  // The search is run with the user's options, and the report is of its findings.
+  claim before search.run(searched, used) {
+    identical((used.min_dm, used.max_dm), (options.min_dm, options.max_dm))
+      and (used.max_width, used.threshold) == (options.max_width, options.threshold)
+      and every channel in 0..searched.axes.channel_count {
+        used.masked_channels.has(channel) == options.mask.has(channel)
+      }
+  }
+
+  claim if succeeds {
+    last search.run returned findings and identical(result, Report(findings))
+  }
+
   bytes = io.reader_or_stdin(file).read_all()
   input = filterbank.decode(bytes)
   settings = search.Settings {
