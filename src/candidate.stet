@@ -42,6 +42,10 @@ pub spec fn Candidate.outranks(self, found: Detection) -> Bool {
   @snr == @peak.snr and (@snr > found.snr or (@snr == found.snr and @peak.sweep <= found.sweep))
 }
 
+pub spec fn Candidate.is_connected(self, band: Band) -> Bool {
+  every found in @detections { found == @peak or coverage.touches(found, @peak, band) }
+}
+
 // A detection that has no candidate yet, with its ratio when that was last worked out.
 data Waiting { detection: Detection, snr: Snr }
 
@@ -67,6 +71,9 @@ pub fn merge(band: Band, detections: [Detection], threshold: Threshold) -> List<
     every one in result { threshold <= one.snr <= one.peak.snr }
   }
 
+  // A pulse is never swallowed by a candidate that it doesn't touch.
+  claim every one in result { one.is_connected(band) }
+
   // The first candidate peaks at the strongest detection, and no delay wins a tie.
   claim every found in detections { result.first() is some(first) and first.outranks(found) }
 
@@ -78,6 +85,11 @@ pub fn merge(band: Band, detections: [Detection], threshold: Threshold) -> List<
       candidates.sum(candidate => candidate.detections.count_of(found))
           + queue.items().count(waiting => waiting.detection == found)
         == detections.count_of(found)
+    }
+
+    invariant covered.is_around_peaks(band) and covered.peaks.size == candidates.size
+    invariant every index, one in candidates {
+      covered.peaks[index] == one.peak and one.is_connected(band)
     }
 
     invariant is_heap(queue.items(), goes_first)

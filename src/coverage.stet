@@ -1,5 +1,5 @@
 // Records which samples each candidate's pulse covers.
-import ./band { Band }
+import ./band { Band, Row }
 import ./detect { Detection }
 
 data Stretch { start: Size, end: Size, candidate: Size }
@@ -8,7 +8,56 @@ const page_size = 256
 
 // For each row, and each page of time in it, the covered stretches, which are in order and
 // disjoint.
-pub type Coverage { pages: List<List<List<Stretch>>> }
+pub type Coverage {
+  pages: List<List<List<Stretch>>>,
+  pub readonly peaks: ProofOnly<List<Detection>> = proof_only([]),  // Each candidate's peak.
+}
+  claim every row in @pages {
+    every page in row { are_disjoint(page) }
+  }
+
+spec fn are_disjoint(stretches: [Stretch]) -> Bool {
+  every later, stretch in stretches {
+    stretch.start < stretch.end
+      and every earlier in 0..later { stretches[earlier].end <= stretch.start }
+  }
+}
+
+spec fn Stretch.is_part_of(self, whole: Stretch) -> Bool {
+  @candidate == whole.candidate and whole.start <= @start and @end <= whole.end
+}
+
+// Whether a stretch is inside a peak's run, give or take a sample.
+spec fn Stretch.is_around(self, peak: Detection, row: Row) -> Bool {
+  delay = row.exact_delay(peak.sweep)
+  min(peak.start, peak.run_start) + delay - 1 <= @start
+    and @end <= max(peak.start + peak.width, peak.run_end) + delay + 1
+}
+
+pub spec fn Coverage.is_around_peaks(self, band: Band) -> Bool {
+  opaque
+  @pages.size == band.rows.size and every index, row in band.rows {
+    every page in @pages[index] {
+      every stretch in page {
+        @peaks.get(stretch.candidate) is some(peak) and stretch.is_around(peak, row)
+      }
+    }
+  }
+}
+
+// Whether a detection's window overlaps or adjoins a peak's run, in some channel.
+pub spec fn touches(found: Detection, peak: Detection, band: Band) -> Bool {
+  opaque
+  any row in band.rows {
+    start = found.start + row.exact_delay(found.sweep) - row.exact_delay(peak.sweep)
+    min(peak.start, peak.run_start) <= start + found.width
+      and start <= max(peak.start + peak.width, peak.run_end)
+  }
+}
+
+pub spec fn Coverage.is_touched(self, candidate: Size, found: Detection, band: Band) -> Bool {
+  @peaks.get(candidate) is some(peak) and touches(found, peak, band)
+}
 
 pub spec fn Coverage.is_empty(self) -> Bool {
   opaque
@@ -18,7 +67,7 @@ pub spec fn Coverage.is_empty(self) -> Bool {
 }
 
 pub fn Coverage.new(band: Band) -> Coverage {
-  claim result.is_empty()
+  claim result.is_empty() and result.peaks.is_empty() and result.is_around_peaks(band)
 
   empty_row = List.filled(band.length.ceil_div(page_size), List<Stretch>())
   Coverage { pages: List.filled(band.rows.size, empty_row) }
@@ -28,6 +77,13 @@ pub fn Coverage.new(band: Band) -> Coverage {
 // last, which takes in a bright pulse's edges. A sample more on each side allows for rounded
 // delays.
 pub fn Coverage.add(edit self, band: Band, peak: Detection, candidate: Size) {
+  claim @peaks == old @peaks + [peak]
+  claim if (old self).is_around_peaks(band) and candidate == (old @peaks).size {
+    @is_around_peaks(band)
+  }
+
+  @peaks = proof_only(@peaks + [peak])
+
   // Where the recording cuts a run short, its pulse may reach the edge. Any of a bright one that
   // was left uncovered would start another candidate, at whatever delay happened to cross it.
   lead = if peak.run_start == 0 { 0 } else { peak.width / 2 }
@@ -50,8 +106,18 @@ pub fn Coverage.add(edit self, band: Band, peak: Detection, candidate: Size) {
 
 // Adds the parts of `wanted` that no earlier candidate covers.
 fn fill_gaps(edit stretches: List<Stretch>, wanted: Stretch) {
+  proved require are_disjoint(stretches)
+  claim are_disjoint(stretches)
+  claim every stretch in stretches { (old stretches).has(stretch) or stretch.is_part_of(wanted) }
+
   var at = stretches.partition_point(stretch => stretch.end <= wanted.start), start = wanted.start
   while start < wanted.end {
+    invariant are_disjoint(stretches) and start >= wanted.start and 0 <= at <= stretches.size
+    invariant every index, stretch in stretches { (index < at) == (stretch.end <= start) }
+    invariant every stretch in stretches {
+      (old stretches).has(stretch) or stretch.is_part_of(wanted)
+    }
+
     end = min(stretches.get(at)?.start else wanted.end, wanted.end)
     if start < end { stretches.insert(at, Stretch { ..wanted, start, end }) }
     start = stretches[at].end
@@ -67,14 +133,30 @@ pub data Overlap {
 // Returns none if no sample in the detection's window is covered.
 pub fn Coverage.overlap(self, band: Band, detection: Detection) -> Overlap? {
   claim if @is_empty() { result is none }
+  claim if @is_around_peaks(band) and result is some(found) {
+    @is_touched(found.candidate, detection, band)
+  }
 
   var shares = Map<Size, Int>()
   for index, row in band.rows {
+    invariant if @is_around_peaks(band) {
+      every candidate, _ in shares { @is_touched(candidate, detection, band) }
+    }
+
     start = detection.start + row.delay(detection.sweep)
     end = start + detection.width
     for page in @pages[index][start / page_size..end.ceil_div(page_size)] {
+      invariant if @is_around_peaks(band) {
+        every candidate, _ in shares { @is_touched(candidate, detection, band) }
+      }
+
       for stretch in page[page.partition_point(earlier => earlier.end <= start)..] {
+        invariant if @is_around_peaks(band) {
+          every candidate, _ in shares { @is_touched(candidate, detection, band) }
+        }
+
         if stretch.start >= end { break }
+        prove if @is_around_peaks(band) { @is_touched(stretch.candidate, detection, band) }
         shared = row.levels[max(start, stretch.start)..min(end, stretch.end)]
         shares.get_or_insert(stretch.candidate, 0) += shared.sum(level => Int(level))
       }

@@ -157,6 +157,11 @@ pub fn run(recording: Recording, settings: Settings) -> Findings {
     }
   }
 
+  // A candidate holds only detections that touch its own pulse.
+  claim if succeeds {
+    every one in result.candidates { one.is_connected(result.band) }
+  }
+
   // Every candidate reaches the threshold, and the strongest come first.
   claim if succeeds {
     every one in result.candidates { settings.threshold <= one.snr <= one.peak.snr }
