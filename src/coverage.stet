@@ -114,9 +114,6 @@ fn fill_gaps(edit stretches: List<Stretch>, wanted: Stretch) {
   while start < wanted.end {
     invariant are_disjoint(stretches) and start >= wanted.start and 0 <= at <= stretches.size
     invariant every index, stretch in stretches { (index < at) == (stretch.end <= start) }
-    invariant every stretch in stretches {
-      (old stretches).has(stretch) or stretch.is_part_of(wanted)
-    }
 
     end = min(stretches.get(at)?.start else wanted.end, wanted.end)
     if start < end { stretches.insert(at, Stretch { ..wanted, start, end }) }
@@ -146,15 +143,7 @@ pub fn Coverage.overlap(self, band: Band, detection: Detection) -> Overlap? {
     start = detection.start + row.delay(detection.sweep)
     end = start + detection.width
     for page in @pages[index][start / page_size..end.ceil_div(page_size)] {
-      invariant if @is_around_peaks(band) {
-        every candidate, _ in shares { @is_touched(candidate, detection, band) }
-      }
-
       for stretch in page[page.partition_point(earlier => earlier.end <= start)..] {
-        invariant if @is_around_peaks(band) {
-          every candidate, _ in shares { @is_touched(candidate, detection, band) }
-        }
-
         if stretch.start >= end { break }
         prove if @is_around_peaks(band) { @is_touched(stretch.candidate, detection, band) }
         shared = row.levels[max(start, stretch.start)..min(end, stretch.end)]

@@ -67,7 +67,6 @@ pub fn widths_up_to(max_width: Width) -> List<Width> {
   var widths = List<Width>(), width = 1
   while width < max_width {
     invariant width == if widths.last() is some(widest) { 2 * widest } else { 1 }
-    invariant every tried in widths { tried < width and tried < max_width }
 
     widths.push(width)
     width *= 2
@@ -81,22 +80,6 @@ pub fn widths_up_to(max_width: Width) -> List<Width> {
 spec fn is_in_order(detections: [Detection]) -> Bool {
   every later, b in detections {
     every a in detections[..later] { (a.sweep, a.width, a.start) < (b.sweep, b.width, b.start) }
-  }
-}
-
-proof fn none_is_repeated(detections: [Detection]) {
-  claim if is_in_order(detections) {
-    every found: Detection { detections.count_of(found) <= 1 }
-  }
-
-  if detections.size > 0 { none_is_repeated(detections[..detections.size - 1]) }
-}
-
-proof fn joining_keeps_order(first: [Detection], second: [Detection]) {
-  claim if is_in_order(first) and is_in_order(second) and every a in first {
-    every b in second { (a.sweep, a.width) < (b.sweep, b.width) }
-  } {
-    is_in_order(first + second)
   }
 }
 
@@ -151,7 +134,6 @@ fn scan(
         and piece.snr >= threshold
     }
 
-    invariant if detections.last() is some(piece) { piece.spans(piece.run_end - width) }
     invariant every earlier in 0..start {
       if 100 * series[earlier..earlier + width].sum() >= needed {
         has_piece(detections, earlier, series[earlier..earlier + width].sum())
@@ -314,22 +296,7 @@ fn scan_trial(
     }
   }
 
-  detections = scan(series, sweep, width, noise, threshold)
-  prove every start in 0..band.length {
-    if reaches(band, sweep, start, width, threshold) {
-      has_piece(detections, start, window_total(band, sweep, start, width))
-    }
-  }
-
-  prove every start in 0..band.length {
-    every found in detections {
-      if found.spans(start) and found.total >= window_total(band, sweep, start, width) {
-        found.stands_for(band, sweep, start, width)
-      }
-    }
-  }
-
-  detections
+  scan(series, sweep, width, noise, threshold)
 }
 
 fn scan_batch(
@@ -352,29 +319,18 @@ fn scan_batch(
   var detections = List<Detection>()
   for trial, series in band.dedisperse(sweeps) {
     invariant if are_rising(sweeps, widths) { is_in_order(detections) }
-    invariant every found in detections { sweeps[..trial].has(found.sweep) }
     invariant every sweep in sweeps[..trial] {
       every tried in widths { misses_nothing(detections, band, sweep, tried, threshold) }
     }
 
     for index, width in widths {
-      invariant if are_rising(sweeps, widths) { is_in_order(detections) }
       invariant every found in detections {
         sweeps[..trial].has(found.sweep)
           or (found.sweep == sweeps[trial] and widths[..index].has(found.width))
       }
 
-      invariant every sweep in sweeps[..trial] {
-        every tried in widths { misses_nothing(detections, band, sweep, tried, threshold) }
-      }
-
-      invariant every tried in widths[..index] {
-        misses_nothing(detections, band, sweeps[trial], tried, threshold)
-      }
-
       more = scan_trial(band, series, sweeps[trial], width, threshold)
       proof joining_misses_nothing(detections, more, band, threshold)
-      proof joining_keeps_order(detections, more)
       detections.append(more)
     }
   }
@@ -410,29 +366,6 @@ pub fn find_all(
   })
 
   var detections = List<Detection>()
-  spec scanned = batches
-  prove every trial, sweep in sweeps {
-    sweeps[trial / sweeps_per_batch * sweeps_per_batch..].first_items(sweeps_per_batch)[trial
-        % sweeps_per_batch]
-      == sweep
-  }
-
-  prove every trial, sweep in sweeps {
-    every width in widths {
-      misses_nothing(scanned[trial / sweeps_per_batch], band, sweep, width, threshold)
-    }
-  }
-
-  prove every index, batch in scanned {
-    every found in batch {
-      any trial, sweep in sweeps { trial / sweeps_per_batch == index and found.sweep == sweep }
-    }
-  }
-
-  prove if are_rising(sweeps, widths) {
-    every batch in scanned { is_in_order(batch) }
-  }
-
   for index, batch in take batches {
     invariant if are_rising(sweeps, widths) { is_in_order(detections) }
     invariant every found in detections {
@@ -446,10 +379,8 @@ pub fn find_all(
     }
 
     proof joining_misses_nothing(detections, batch, band, threshold)
-    proof joining_keeps_order(detections, batch)
     detections.append(batch)
   }
 
-  proof none_is_repeated(detections)
   detections
 }

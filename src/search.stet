@@ -184,6 +184,10 @@ pub fn run(recording: Recording, settings: Settings) -> Findings {
     mask.apply(recording, settings.masked_channels, baseline_block_size(recording, settings))
   reasons = channels.map(channel => channel.reason())
   band = Band.of(recording.axes, channels) else fail TooFewChannels {}
+
+  // The band is as long as its first row, which is a whole channel.
+  prove judged[band.rows[0].channel] is :kept(whole) and whole.levels.size == recording.length()
+
   sweeps = band.trial_sweeps(settings.min_dm, settings.max_dm)
   widths = trial_widths(recording, settings)
   detections = detect.find_all(band, sweeps, widths, settings.threshold)

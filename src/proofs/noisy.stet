@@ -265,13 +265,6 @@ proof fn stretch_is_lost(noises: [F64?], start: Int, end: Int, floor: F64) {
   if start < end { stretch_is_lost(noises, start, end - 1, floor) }
 }
 
-proof fn quiet_ranks(noises: [F64?], rest: [F64?], channel: Int, floor: F64) {
-  require is_quiet_part(rest, noises, floor) and 0 <= channel <= noises.size
-  claim rank(rest, channel) == channel - lost_before(noises, channel, floor)
-
-  if channel > 0 { quiet_ranks(noises, rest, channel - 1, floor) }
-}
-
 proof fn blocks_leave_gaps(noises: [F64?], rest: [F64?], raised: [Run], floor: F64) {
   require is_clear_cut(noises, floor) and is_quiet_part(rest, noises, floor)
   require every run in raised { run.is_block(noises, floor) }
@@ -282,8 +275,6 @@ proof fn blocks_leave_gaps(noises: [F64?], rest: [F64?], raised: [Run], floor: F
 
   prove every channel in 0..=noises.size {
     rank(rest, channel) == channel - lost_before(noises, channel, floor)
-  } by {
-    quiet_ranks(noises, rest, channel, floor)
   }
 }
 
@@ -337,7 +328,6 @@ proof fn loud_series_is_block(
   }
 
   stretch_is_lost(noises, joined.first.channel, joined.last.channel + 1, floor)
-  prove 3 * lost_before(noises, noises.size, floor) <= noises.size
 }
 
 spec fn Run.ends_search(self, runs: [Run], from: Int, noises: [F64?]) -> Bool {
@@ -374,7 +364,6 @@ proof fn ending_loses_nothing(
     }
   } by {
     loud_series_is_block(joined, runs, from, to, noises, floor)
-    prove from > 0
     edges_are_like_their_run(runs[from - 1], noises, floor)
     prove is_loud(runs[from - 1].noise, floor)
     prove is_series_raised(raised, runs, from - 1, floor)
@@ -408,7 +397,6 @@ proof fn steps_bound_blocks(
     most_are_unmasked(noises, noises.size, floor)
     prove is_quiet(joined.noise, floor)
     prove from == 0
-    prove to + 1 < runs.size
   }
 }
 

@@ -36,13 +36,6 @@ proof fn merging_loses_no_window(
   prove every found in detections {
     any one in findings.candidates { one.detections.has(found) }
   }
-
-  prove every sweep in findings.sweeps {
-    every width in widths { findings.misses_nothing(sweep, width, threshold) }
-  } by {
-    unfold detect.misses_nothing(detections, findings.band, sweep, width, threshold)
-    unfold findings.misses_nothing(sweep, width, threshold)
-  }
 }
 
 proof fn strongest_undelayed_is_interference(
@@ -70,9 +63,5 @@ proof fn strongest_undelayed_is_interference(
         }
       }
     }
-  } by {
-    unfold detect.misses_nothing(detections, band, 0, width, threshold)
   }
-
-  unfold findings.is_strongest_undelayed(widths, threshold)
 }
