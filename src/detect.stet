@@ -1,4 +1,6 @@
 // Scans each trial's sums for pulses of several widths.
+part proofs/detect
+
 import parallel
 import ./band { Band }
 import ./signal { levels_per_sigma }
@@ -74,13 +76,6 @@ pub fn widths_up_to(max_width: Width) -> List<Width> {
 
   widths.push(max_width)
   widths
-}
-
-// By sweep, then width, then start, with no window listed twice.
-spec fn is_in_order(detections: [Detection]) -> Bool {
-  every later, b in detections {
-    every a in detections[..later] { (a.sweep, a.width, a.start) < (b.sweep, b.width, b.start) }
-  }
 }
 
 pub spec fn are_rising(sweeps: [Size], widths: [Width]) -> Bool {
@@ -166,20 +161,6 @@ fn scan(
 // this many widths, so that a faint pulse on top of it still gets a detection of its own.
 const widths_per_piece = 4
 
-// Whether the window at `start` falls in the same piece of the run as this detection.
-spec fn Detection.spans(self, start: Int) -> Bool {
-  opaque
-
-  claim if result { (start - @start).abs() < widths_per_piece * @width }
-
-  size = widths_per_piece * @width
-  @run_start <= min(start, @start) and (start - @run_start) / size == (@start - @run_start) / size
-}
-
-spec fn has_piece(pieces: [Detection], start: Int, total: Int) -> Bool {
-  any piece in pieces { piece.spans(start) and piece.total >= total }
-}
-
 fn add_window(edit detections: List<Detection>, take window: Detection) {
   proved require window.run_start == window.start and window.run_end == window.start + window.width
   proved require if detections.last() is some(piece) {
@@ -250,22 +231,6 @@ pub spec fn misses_nothing(
   every start in 0..band.length {
     if reaches(band, sweep, start, width, threshold) {
       any found in detections { found.stands_for(band, sweep, start, width) }
-    }
-  }
-}
-
-proof fn joining_misses_nothing(
-  first: [Detection],
-  second: [Detection],
-  band: Band,
-  threshold: Threshold,
-) {
-  claim every sweep: Size {
-    every width: Width {
-      if misses_nothing(first, band, sweep, width, threshold)
-          or misses_nothing(second, band, sweep, width, threshold) {
-        misses_nothing(first + second, band, sweep, width, threshold)
-      }
     }
   }
 }
