@@ -122,6 +122,9 @@ pub fn decode(file: [u8]) -> Recording {
   claim if succeeds {
     last read_fields returned fields
       and fields.integers.get("nchans") == result.axes.channel_count
+      and fields.floats.get("fch1") == result.axes.first_mhz
+      and fields.floats.get("foff") == result.axes.step_mhz
+      and fields.floats.get("tsamp") == result.axes.sample_seconds
       and fields.integers.get("nbits") == result.encoding.bits
       and if fields.integers.get("nsamples") is some(count) {
         count == unknown_length or count == result.length()

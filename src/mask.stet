@@ -32,6 +32,10 @@ pub fn Channel.signal(self) -> read Signal? {
 // Judges a channel by its own samples.
 pub fn inspect(take power: List<F64>, block_size: Size) -> Channel {
   claim if result is :kept(own) { own.levels.size == (old power).size }
+  claim if result is :kept(own) {
+    Signal.of(old power, block_size) is some(scaled) and identical(own, scaled)
+  }
+
   claim (result is :masked(:invalid)) == any sample in old power { not sample.is_finite() }
   claim if result is :masked(reason) {
     reason == :invalid or (reason == :dead and Signal.of(old power, block_size) is none)
