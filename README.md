@@ -54,15 +54,36 @@ On four cores, a minute of 1,024 channels at 0.25 ms (1 GB) takes about 35 s for
 - A pulse that lasts over an eighth of the recording, or of 2,048 samples in a longer one, may count as noise.
 
 ## What's proved
-- **Masked samples never contribute.** A detection's total is exactly the sum of its window over unmasked channels, each of which is scaled from its own samples alone. A channel that the search is asked to mask isn't among them.
+These hold for every search that finishes. A *window* is a stretch of time at one trial delay and width.
+
+**Detections**
+- **Masked samples never contribute.** A detection's total is exactly the sum of its window over all of the unmasked channels, each of which is counted once, and scaled from its own samples alone.
 - **Nothing wraps around.** In every channel, that window lies inside the recording.
-- **Each detection belongs to exactly one candidate** after merging, which adds none, and ranks the candidates strongest first.
-- **A candidate whose strongest detection has no delay is labeled as local interference,** even in a tie. One that's delayed by more than its width, and has no undelayed detection, is labeled as a burst. No delay is always among the trials.
+- Its S/N is that total divided by the noise of as many independent samples, each rounded down, and it reaches the threshold. That scaling gives a channel the right noise is only tested.
+- **No window is missed.** If one reaches the threshold, some candidate has a detection of the same delay and width that's at least as strong, and less than four widths away.
+- No delay is always tried, and so are both ends of the range of delays, as far as they fit in the recording. Widths go from 1 to `--max-width`, or the recording's length, at most doubling each time. The spacing of the delays, and how a DM becomes one, are only tested.
+
+**Candidates**
+- **Each detection belongs to exactly one candidate,** and candidates hold nothing else. They're ranked strongest first, and each has an S/N from the threshold up to its peak's.
+- Each of a candidate's detections overlaps or adjoins its peak's run of windows in some channel. Where a run begins and ends, and which of those that touch it are merged, are only tested.
+- **A candidate whose strongest detection has no delay is labeled as local interference,** even in a tie. If the strongest window of the whole search has no delay and reaches the threshold, there's a first candidate, with that label. One that's delayed by more than its width, and has no undelayed detection, is labeled as a burst.
+- That doesn't prove that an undelayed pulse gives only one candidate. Where several are crowded together, a remnant is occasionally listed as a burst (see NOTES.md).
+
+**The mask**
+- A channel that's listed by `--mask`, or has a sample that isn't finite, is masked for that reason. Any other is masked just if it's found dead, noisy or spiky. The search then goes ahead unless fewer than two are left.
+- **Under even gain, just the loud channels are noisy,** in blocks of any number and shape. That's when two thirds of the channels have noise from some floor to 1.4 times it, and each of the rest is already masked or has at least four times it. The floor may be from 1e-40 to 1e40, and noise up to 1e50.
+- Nothing is spiky unless one channel's largest swing is over twice another's.
+- A channel is spiky only if its largest swing is over twice the median of those within 32, given that they're from 0 to 1e50. Such a channel is kept only if that swing is a delayed pulse, and is then masked only for a second one that's a lone spike. This needs two unmasked channels, and leaves out a band in which adjacent channels share a large swing with little or no delay. Telling a pulse from a spike is only tested.
+
+**Input and output**
+- A file is accepted only if its data is a whole number of spectra, and as many as its header declares, if it does. The channels, frequencies and sample format are the header's.
+- The search gets the options that were read, and the report is of its findings. That has each candidate with its own rank, label, S/N and detections, and its peak's time, DM and width. It lists just the masked channels, each with its reason. Converting samples to seconds and DM is only tested.
 - A search changes no file.
 
 ## What's only tested
-- That pulses are found, once each and at the right time, DM and S/N, and that noise alone gives no candidates.
-- Which channels are masked, with all of the rules and limits above, and how they're scaled, each channel's share of the delay, and which detections are merged.
-- Reading options and files, refusing damaged ones, generating recordings, and printing the table and JSON.
+Besides what's named above:
+- That planted pulses are found, once each and at the right time, DM and S/N, however bright they are, and that noise alone gives no candidates.
+- How a channel's baseline, noise and swings are measured, the rest of the mask's rules and limits, and each channel's share of the delay.
+- Parsing options and headers, accepting good files, unpacking samples, generating recordings, and printing the table and JSON.
 
 Most indexes and arithmetic are checked at run time, where the compiler can't show them safe.
