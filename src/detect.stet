@@ -284,6 +284,8 @@ fn scan_batch(
   var detections = List<Detection>()
   for trial, series in band.dedisperse(sweeps) {
     invariant if are_rising(sweeps, widths) { is_in_order(detections) }
+
+    // The earlier trials are complete.
     invariant every sweep in sweeps[..trial] {
       every tried in widths { misses_nothing(detections, band, sweep, tried, threshold) }
     }

@@ -52,11 +52,6 @@ pub fn is_above(measure: F64?, others: [F64?]) -> Bool {
   measure is some(own) and limit(others) is some(level) and own > level
 }
 
-proof fn doubling_keeps_order(a: F64, b: F64) {
-  require 0.0 <= a <= b <= 1e50
-  claim 2.0 * a <= 2.0 * b
-}
-
 proof fn lowest_are_passed_first(sorted: [F64], at: Int, own: F64) {
   require 0 <= at < sorted.size and every measure in sorted { 0.0 <= measure <= 1e50 }
   require every index, measure in sorted {
@@ -66,16 +61,8 @@ proof fn lowest_are_passed_first(sorted: [F64], at: Int, own: F64) {
   claim (own > 2.0 * sorted[at]) == (sorted.count(measure => own > 2.0 * measure) > at)
 
   if own > 2.0 * sorted[at] {
-    prove every measure in sorted[..at + 1] { own > 2.0 * measure } by {
-      doubling_keeps_order(measure, sorted[at])
-    }
-
-    prove sorted[..at + 1].count(measure => own > 2.0 * measure) == at + 1
+    prove every measure in sorted[..at + 1] { own > 2.0 * measure }
   } else {
-    prove every measure in sorted[at..] { not (own > 2.0 * measure) } by {
-      doubling_keeps_order(sorted[at], measure)
-    }
-
     prove sorted[at..].count(measure => own > 2.0 * measure) == 0
   }
 }

@@ -101,6 +101,11 @@ pub fn find(recording: Recording, channels: [Channel]) -> List<Bool> {
   var is_spiky = copy is_outlier, is_judged = List.filled(channels.size, false)
   spec var has_met_upright = false
   for number, channel in channels {
+    // A patch has no masked channels.
+    invariant is_spiky.size == channels.size and every at, judged in channels {
+      if is_spiky[at] { judged is :kept(_) }
+    }
+
     invariant if has_met_upright {
       any at, judged in channels {
         judged is :kept(signal)
