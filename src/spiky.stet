@@ -101,7 +101,6 @@ pub fn find(recording: Recording, channels: [Channel]) -> List<Bool> {
   var is_spiky = copy is_outlier, is_judged = List.filled(channels.size, false)
   spec var has_met_upright = false
   for number, channel in channels {
-    // A patch has no masked channels.
     invariant is_spiky.size == channels.size and every at, judged in channels {
       if is_spiky[at] { judged is :kept(_) }
     }
@@ -142,6 +141,8 @@ pub fn find(recording: Recording, channels: [Channel]) -> List<Bool> {
         is_spike =
           (is_outlier[number] or is_weak) and not patch.is_delayed() and not largest.is_broadband()
         for member in patch.peaking_channels() {
+          // A patch has no masked channels.
+          prove channels.get(member) is some(:kept(_))
           is_spiky[member] = is_spike
           is_judged[member] = true
         }

@@ -152,6 +152,10 @@ pub fn Swing.patch(self) -> Patch {
 
 // The channels whose largest swing is in the patch.
 pub fn Patch.peaking_channels(self) -> List<Size> {
+  claim every channel in result {
+    any member in @members { member.channel == channel }
+  }
+
   @members
     .filter(member => @before < member.signal.peak_time < @after)
     .map(member => member.channel)
