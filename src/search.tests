@@ -1,4 +1,5 @@
 import random
+import ./candidate { Label }
 import ./fixtures {
   Flash, band_of, pick, recording_of, set_sample, small_band, small_recording, spectra_of,
   spectra_with,
@@ -145,4 +146,16 @@ test "a bright undelayed spike in part of the band is never a burst" (seed: u16)
   spectra = spectra_with(axes, 300, seed, [Flash { first, count, start: 100, width, height }])
   findings = run(recording_of(axes, spectra), usual)
   expect findings.candidates.all(one => one.label() == :interference)
+}
+
+test "six bright spikes don't hide a faint burst that comes after them" {
+  spikes = List.filled_by(6, index => {
+    Pulse { seconds: 0.05 + 0.1 * F64(index), dm: 0.0, snr: 2000.0, width_ms: 2.0 }
+  })
+
+  late = Pulse { ..burst, seconds: 0.8 }
+  findings = searched(Scene { ..quiet, length: 1000, pulses: spikes + [late] })
+  expect findings.candidates.map(one => one.label())
+    == List.filled(6, Label.interference) + [Label.burst]
+  expect findings.band.dm(findings.candidates[6].peak.sweep).is_near(burst.dm, 4.0)
 }
