@@ -1,3 +1,6 @@
+import random
+import ./fixtures { pick }
+
 fn alternating(time: Int) -> F64 {
   if time % 2 == 0 { 1.0 } else { -1.0 }
 }
@@ -27,4 +30,31 @@ test "a bright pulse changes neither the baseline nor the noise" {
   signal = Signal.of(power, 1024) else panic("the channel isn't flat")
   expect (signal.noise, signal.peak) == (1.0, 31.0)
   expect (signal.levels[0], signal.levels[1100], signal.levels[2047]) == (64, 31 * 64, -64)
+}
+
+test "the levels between bright pulses or dips are as if there were none" (seed: u16) {
+  var rng = random.new(seed)
+  length = pick(edit rng, [1000, 3000, 7000])
+  clean = List.filled_by(length, time => 100.0 + F64(time) / 4000.0 + rng.normal())
+  height = pick(edit rng, [15.0, 100.0, 1e6, -100.0])
+  width = pick(edit rng, [1, 4, 20])
+  period = 10 * (width + 16) + rng.below(200)
+  count = pick(edit rng, [3, 6, length])
+  first = rng.below(length / 2)
+
+  var pulsed = copy clean
+  for time in first..min(first + count * period, length) {
+    if (time - first) % period < width { pulsed[time] += height }
+  }
+
+  (some(expected), some(found)) =
+    (Signal.of(clean, 2048), Signal.of(pulsed, 2048)) else panic("the channel isn't flat")
+  expect (found.noise / expected.noise).is_near(1.0, 0.05)
+
+  var shift = 0
+  for time in 0..length {
+    if pulsed[time] == clean[time] { shift += Int(found.levels[time]) - expected.levels[time] }
+  }
+
+  expect (F64(shift) / F64(length * levels_per_sigma)).abs() < 0.1
 }
