@@ -24,7 +24,7 @@
 - Whole channels are masked: `requested` by `--mask`, `invalid` if a sample isn't finite, `dead` if the power never changes, and `noisy` or `spiky` as README.md says.
 - Blocks are masked first, then other noisy channels, then spiky ones. Each step treats what's already masked as if `--mask` had listed it. In a median of noise, a gap counts as a straight line between the channels on either side.
 - A search is refused if fewer than two channels are left.
-- A channel's baseline is followed in blocks of at least 2,048 samples and 32 times the widest pulse. Bright pulses are left out of it, and out of the noise if the recording has 256 samples or more. In a shorter one, only the mask leaves out a channel's brightest pulse, so S/N is understated. A sample saturates at 512 standard deviations.
+- A channel's baseline is followed in blocks of at least 2,048 samples and 32 times the widest pulse. Bright pulses and dips are left out of it, and out of the noise if the recording has 256 samples or more, as long as they fall in under a quarter of its stretches of 16 samples. In a shorter one, only the mask leaves out a channel's brightest pulse, so S/N is understated. A sample saturates at 512 standard deviations.
 - S/N supposes that the noise is independent from sample to sample and channel to channel.
 - Trial delays are one sample apart across the unmasked band, and further once a pulse smears over more than that within a channel. The range is rounded outward, and delays that don't fit in the recording are left out. The report gives the greatest DM that was tried.
 - A detection is the strongest of a run of consecutive windows that reach the threshold, at one delay and width. A long run gives one for every four widths.

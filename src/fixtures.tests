@@ -58,7 +58,7 @@ pub fn spectra_by(
 pub fn pick<T: Copy>(edit rng: random.Rng, choices: [T]) -> T { choices[rng.below(choices.size)] }
 
 pub fn kept_channel(take levels: List<i16>) -> Channel {
-  :kept(Signal { levels, noise: 1.0, background: 1.0, peak: 1.0, peak_time: 0 })
+  :kept(Signal { levels, noise: 1.0, background: 1.0, gross: 1.0, peak: 1.0, peak_time: 0 })
 }
 
 // Returns the small band with nothing masked. `level` is given a channel and a time.

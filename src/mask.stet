@@ -81,13 +81,13 @@ fn noises_of(channels: [Channel]) -> List<F64?> {
   claim result.size == channels.size
   claim every number, channel in channels {
     if channel is :kept(own) {
-      result[number] is some(noise) and identical(noise, own.background)
+      result[number] is some(noise) and identical(noise, own.gross)
     } else {
       result[number] is none
     }
   }
 
-  channels.map(channel => channel.signal()?.background)
+  channels.map(channel => channel.signal()?.gross)
 }
 
 pub fn apply(recording: Recording, requested: [Int], block_size: Size) -> List<Channel> {

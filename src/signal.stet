@@ -9,6 +9,7 @@ pub data Signal {
   levels: List<i16>,
   noise: F64,       // The standard deviation, in the recording's units.
   background: F64,  // The same, but without a bright pulse even in a short recording.
+  gross: F64,       // The background, but with pulses counted in if they're frequent.
   peak: F64,        // The largest swing either way, in units of the background.
   peak_time: Size,
 }
@@ -61,10 +62,12 @@ fn typical_power(block: [F64]) -> F64 {
   mean(means[means.size / 4..means.size - means.size / 4])
 }
 
+fn upper_quartile(values: [F64]) -> F64 { values.sorted()[(values.size - 1) * 3 / 4] }
+
 // Leaves out the chunks that have over twice the variance of the upper quartile.
 fn typical_deviation(residuals: [F64]) -> F64 {
   var variances = measure_chunks(residuals, mean_square).sorted()
-  quartile = variances[(variances.size - 1) * 3 / 4]
+  quartile = upper_quartile(variances)
   if variances.size >= enough_chunks and quartile > 0.0 {
     variances.retain(variance => variance <= 2.0 * quartile)
   }
@@ -72,9 +75,8 @@ fn typical_deviation(residuals: [F64]) -> F64 {
   mean(variances).sqrt()
 }
 
-// The baseline is made of straight lines, through the typical power at the middle of each block.
-fn subtract_baseline(edit power: [F64], block_size: Size) {
-  knots = measure_parts(power, block_size, typical_power)
+// The baseline is made of straight lines, through a knot at the middle of each block.
+fn subtract_baseline(edit power: [F64], knots: [F64]) {
   count = knots.size
   blocks_per_sample = F64(count) / F64(power.size)
   for time in 0..power.size {
@@ -87,36 +89,83 @@ fn subtract_baseline(edit power: [F64], block_size: Size) {
   }
 }
 
+data Measures { knots: List<F64>, noise: F64 }
+
+fn Measures.of(take power: List<F64>, block_size: Size) -> Measures {
+  knots = measure_parts(power, block_size, typical_power)
+  subtract_baseline(edit power, knots)
+  Measures { knots, noise: typical_deviation(power) }
+}
+
+fn median(values: [F64]) -> F64 { values.sorted()[values.size / 2] }
+
+// A short chunk is bright if it has this many times the variance of the upper quartile. That takes
+// one sample of 10 standard deviations, which even skewed noise hardly ever gives.
+const bright_ratio = 6.0
+
+// Returns whether each chunk of the least size has a bright pulse or dip in it.
+fn find_bright_chunks(take power: List<F64>, block_size: Size) -> List<Bool> {
+  knots = measure_parts(power, block_size, block => median(measure_parts(block, least_chunk, mean)))
+  subtract_baseline(edit power, knots)
+  variances = power.chunks(least_chunk).map(mean_square)
+  quartile = upper_quartile(variances)
+  variances.map(variance => quartile > 0.0 and variance > bright_ratio * quartile)
+}
+
+// Pulses that fall in many chunks can't be left out a chunk at a time. This writes a quiet stretch
+// from nearby over each one. Returns none if there's no more than one narrow pulse would give.
+fn patched(power: [F64], block_size: Size) -> List<F64>? {
+  if power.is_empty() { return none }
+  is_bright = find_bright_chunks(power, block_size)
+  if is_bright.count(bright => bright) <= 2 { return none }
+
+  var quiet = copy power, source = is_bright.find(false) else panic("most chunks aren't bright")
+  for chunk in 0..is_bright.size {
+    if not is_bright[chunk] {
+      source = chunk
+      continue
+    }
+
+    for time in chunk * least_chunk..min((chunk + 1) * least_chunk, power.size) {
+      quiet[time] = power[source * least_chunk + time % least_chunk]
+    }
+  }
+
+  quiet
+}
+
 // A recording with too few chunks keeps its pulses in its noise, so a bright one would pass for
 // interference. This measures such a recording with the samples around its highest one cut out.
 // Returns none if it's longer, if they're too many to be a pulse, or if the rest are flat.
 fn short_background(power: [F64], block_size: Size) -> F64? {
   if power.size >= enough_chunks * least_chunk { return none }
   top = try power.find_max_by(sample => sample)
-  median = power.sorted()[power.size / 2]
+  middle = median(power)
   var start = top, end = top + 1
-  while start > 0 and power[start - 1] > median { start -= 1 }
-  while end < power.size and power[end] > median { end += 1 }
+  while start > 0 and power[start - 1] > middle { start -= 1 }
+  while end < power.size and power[end] > middle { end += 1 }
   if end - start > power.size / 4 { return none }
 
-  var rest = power[..start] + power[end..]
-  subtract_baseline(edit rest, block_size)
-  background = typical_deviation(rest)
+  background = Measures.of(power[..start] + power[end..], block_size).noise
   if background > 0.0 { background } else { none }
 }
 
 // Returns none if the power, which has to be finite, never leaves its baseline.
 pub fn Signal.of(take power: List<F64>, block_size: Size) -> Signal? {
   without_pulse = short_background(power, block_size)
-  subtract_baseline(edit power, block_size)
-  noise = typical_deviation(power)
+  var measures = Measures.of(power, block_size)
+  gross = without_pulse else measures.noise
+  if patched(power, block_size) is some(quiet) { measures = Measures.of(quiet, block_size) }
+  noise = measures.noise
   if not (noise > 0.0) { return none }
 
+  subtract_baseline(edit power, measures.knots)
   background = without_pulse else noise
   peak_time = try power.find_max_by(sample => sample.abs())
 
   // A level saturates at 512 standard deviations.
   scale = F64(levels_per_sigma) / noise
   levels = power.map(sample => i16((sample * scale).round().to_int_clamped(-32_767, 32_767)))
-  Signal { levels, noise, background, peak: power[peak_time].abs() / background, peak_time }
+  peak = power[peak_time].abs() / background
+  Signal { levels, noise, background, gross, peak, peak_time }
 }
