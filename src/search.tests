@@ -159,3 +159,15 @@ test "six bright spikes don't hide a faint burst that comes after them" {
     == List.filled(6, Label.interference) + [Label.burst]
   expect findings.band.dm(findings.candidates[6].peak.sweep).is_near(burst.dm, 4.0)
 }
+
+test "a source that flashes five times in part of the band is found, however bright" {
+  height = each(10.0, 30.0, 1e6)
+  flashes = List.filled_by(5, index => {
+    Flash { first: 10, count: 8, start: 100 + 150 * index, dm: 50.0, width: 2, height }
+  })
+
+  spectra = spectra_with(small_band, 1000, 1, flashes)
+  findings = run(small_recording(spectra), usual)
+  expect findings.mask.all(reason => reason is none)
+  expect findings.candidates.map(one => one.label()) == List.filled(5, Label.burst)
+}
