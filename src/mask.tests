@@ -267,3 +267,67 @@ test "a faint spike across the whole band isn't taken for one in part of it" (se
     spectra_with(axes, 64, seed, [spike, Flash { ..spike, first: 256, count: 1, height: 3.5 }])
   expect apply(recording_of(axes, spectra), [], 2048).count(channel => channel is :masked(_)) < 32
 }
+
+// Up to an eighth of the recording is pulses, which are unevenly spaced and of uneven brightness.
+fn draw_train(edit rng: random.Rng, length: Size, like: Flash) -> List<Flash> {
+  var flashes = List<Flash>(), start = rng.below(100)
+  while start < length - 100 {
+    flashes.push(Flash { ..like, start, height: like.height * (1.0 + rng.float()) })
+    start += 8 * (like.width + 12) + rng.below(60)
+  }
+
+  flashes
+}
+
+test "a train of bursts in eight or more channels masks none, however bright" (seed: u16) {
+  var rng = random.new(seed)
+  axes = band_of(48, is_rising: rng.below(2) == 0)
+  count = pick(edit rng, [8, 9, 16, 24, 48])
+  first = rng.below(49 - count)
+  dm = 40.0 + 35.0 * rng.float()
+  width = pick(edit rng, [1, 2, 4, 8])
+  height = pick(edit rng, [10.0, 30.0, 100.0, 1e6])
+  flashes = draw_train(edit rng, 1200, Flash { first, count, start: 0, dm, width, height })
+  spectra = spectra_with(axes, 1200, seed, flashes)
+  expect apply(recording_of(axes, spectra), [], 2048).all(channel => channel is :kept(_))
+}
+
+test "a block of frequent pulses is noisy unless they're later at lower frequencies" (seed: u16) {
+  var rng = random.new(seed)
+  axes = band_of(48, is_rising: rng.below(2) == 0)
+  count = pick(edit rng, [1, 8, 16])
+  first = rng.below(49 - count)
+  width = pick(edit rng, [1, 2, 8])
+  period = 100 + rng.below(50)
+  kind = pick(edit rng, ["steady", "ragged", "random", "reversed"])
+  spectra = spectra_by(axes, 1200, seed, (channel, time, noise) => {
+    lead = if kind == "reversed" {
+      ((1500.0 - axes.mhz(channel)) / 6.0).to_int_clamped(0, 50)
+    } else {
+      0
+    }
+
+    is_on = if kind == "random" { rng.below(period) < 2 } else { (time + lead) % period < width }
+    if not (is_on and first <= channel < first + count) { return noise }
+    noise + if kind == "ragged" { 60.0 + 300.0 * rng.float() } else { 100.0 }
+  })
+
+  for number, channel in apply(recording_of(axes, spectra), [], 2048) {
+    expected: Reason? = if first <= number < first + count { :noisy } else { none }
+    expect (number, channel.reason()) == (number, expected)
+  }
+}
+
+test "a noisy block is masked under a bright train that fills the band" {
+  whole = Flash { ..partial, first: 0, count: 32, dm: each(0.0, 60.0), height: 300.0 }
+  flashes = List.filled_by(8, index => Flash { ..whole, start: 110 * index })
+
+  var spectra = spectra_with(small_band, 1000, 1, flashes), rng = random.new(1)
+  for channel in 20..24 {
+    for time, power in small_recording(copy spectra).power(channel) {
+      set_sample(edit spectra, channel, time, power + 5.0 * rng.normal())
+    }
+  }
+
+  expect masked_in(spectra) == "20 noisy, 21 noisy, 22 noisy, 23 noisy"
+}
