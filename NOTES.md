@@ -18,7 +18,7 @@
 6. The strongest candidate comes first.
 7. A file whose header is unusable, or doesn't match its data, is refused with a reason.
 8. Noisy channels are masked even when their neighbors are noisy too, up to a third of the band.
-9. Making a burst that fills eight or more adjacent channels brighter never makes it disappear.
+9. Making a burst that fills eight or more adjacent channels brighter never makes it disappear, even if it repeats.
 
 ## Other rules
 - Whole channels are masked: `requested` by `--mask`, `invalid` if a sample isn't finite, `dead` if the power never changes, and `noisy` or `spiky` as README.md says.

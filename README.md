@@ -45,6 +45,7 @@ On four cores, a minute of 1,024 channels at 0.25 ms (1 GB) takes about 35 s for
 - A step is a factor of 2.7 from one unmasked channel to the next. A wide block with gentler edges counts as gain, and so does one that's wider than a third of the band.
 - Where the gain falls steeply under blocks, a part that's no longer a step above the quiet channels beyond it may be kept.
 - Ordinary channels count as a block if weak ones cut them off, and are at least half as many.
+- Frequent bright pulses count as noise, unless the same train comes later at lower frequencies, as a pulsar's does. They may count anyway if they're delayed by less than about two samples across their channels, or fall in over a quarter of the recording's stretches of 16 samples.
 
 **Spiky channels.** A swing that's shared by adjacent channels, and is later at lower frequencies, is a pulse. Any other is a spike. A channel is masked if its largest swing is over twice the median of those within 32, and is a spike. If it's a pulse, the next highest is judged too. So a dispersed pulse that fills eight or more adjacent channels masks none of them, however bright it is. An undelayed spike that stands out in up to half of the unmasked band is masked whole. A wider one is left to be listed as local interference, and so is one that fills most of those nearby channels and reaches an S/N of 70 in one sample.
 

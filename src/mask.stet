@@ -1,9 +1,10 @@
 // Decides which channels to leave out of the search.
 import parallel
 import ./noisy
-import ./recording { Recording }
+import ./recording { Axes, Recording }
 import ./signal { Signal }
 import ./spiky
+import ./train
 
 pub type Reason =
   | requested  // The user listed it.
@@ -81,13 +82,55 @@ fn noises_of(channels: [Channel]) -> List<F64?> {
   claim result.size == channels.size
   claim every number, channel in channels {
     if channel is :kept(own) {
-      result[number] is some(noise) and identical(noise, own.gross)
+      result[number] is some(noise) and identical(noise, own.background)
     } else {
       result[number] is none
     }
   }
 
-  channels.map(channel => channel.signal()?.gross)
+  channels.map(channel => channel.signal()?.background)
+}
+
+// Frequent pulses count as noise, unless they come from the sky.
+fn noises_with_pulses(axes: Axes, channels: [Channel]) -> List<F64?> {
+  claim result.size == channels.size
+  claim every number, channel in channels {
+    if channel is :kept(own) {
+      result[number] is some(noise)
+        and identical(
+          noise,
+          if train.is_dispersed(axes, channels, number) { own.background } else { own.gross },
+        )
+    } else {
+      result[number] is none
+    }
+  }
+
+  parallel.filled_by(channels.size, number => {
+    channels[number].signal().map(own => if train.is_dispersed(axes, channels, number) {
+      own.background
+    } else {
+      own.gross
+    })
+  })
+}
+
+// Pulses that fill the band would hide a noisy channel, so the noise between them is judged too.
+fn find_noisy(axes: Axes, channels: [Channel]) -> List<Bool> {
+  claim result.size == channels.size
+  claim every number, channel in channels {
+    if channel is :masked(_) { not result[number] }
+  }
+
+  claim every number in 0..channels.size {
+    result[number]
+      == (noisy.find(noises_of(channels))[number]
+        or noisy.find(noises_with_pulses(axes, channels))[number])
+  }
+
+  between_pulses = noisy.find(noises_of(channels))
+  with_pulses = noisy.find(noises_with_pulses(axes, channels))
+  List.filled_by(channels.size, number => between_pulses[number] or with_pulses[number])
 }
 
 pub fn apply(recording: Recording, requested: [Int], block_size: Size) -> List<Channel> {
@@ -101,10 +144,10 @@ pub fn apply(recording: Recording, requested: [Int], block_size: Size) -> List<C
     }
   }
 
-  // Just the channels that `noisy.find` names are noisy, and of the rest, just those that
+  // Just the channels that `find_noisy` names are noisy, and of the rest, just those that
   // `spiky.find` names are spiky. Every other channel is left as it was inspected.
   spec at_first = inspect_all(recording, requested, block_size)
-  spec is_noisy = noisy.find(noises_of(at_first))
+  spec is_noisy = find_noisy(recording.axes, at_first)
   spec is_spiky = spiky.find(recording, mask_each(at_first, is_noisy, :noisy))
   claim every number, channel in result {
     (channel is :masked(:noisy)) == is_noisy[number]
@@ -117,7 +160,7 @@ pub fn apply(recording: Recording, requested: [Int], block_size: Size) -> List<C
   }
 
   var channels = inspect_all(recording, requested, block_size)
-  noisy_ones = noisy.find(noises_of(channels))
+  noisy_ones = find_noisy(recording.axes, channels)
   channels = mask_each(channels, noisy_ones, :noisy)
   spiky_ones = spiky.find(recording, channels)
   mask_each(channels, spiky_ones, :spiky)

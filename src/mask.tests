@@ -312,8 +312,18 @@ test "a block of frequent pulses is noisy unless they're later at lower frequenc
     noise + if kind == "ragged" { 60.0 + 300.0 * rng.float() } else { 100.0 }
   })
 
+  // Chance may give a channel too few random pulses to raise its noise, and they're then spikes.
   for number, channel in apply(recording_of(axes, spectra), [], 2048) {
-    expected: Reason? = if first <= number < first + count { :noisy } else { none }
+    power = recording_of(axes, spectra).power(number)
+    is_rare = power.chunks(75).list().count(chunk => chunk.any(sample => sample > 50.0)) <= 4
+    expected: Reason? = if not (first <= number < first + count) {
+      none
+    } else if is_rare {
+      :spiky
+    } else {
+      :noisy
+    }
+
     expect (number, channel.reason()) == (number, expected)
   }
 }
