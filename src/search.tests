@@ -171,3 +171,13 @@ test "a source that flashes five times in part of the band is found, however bri
   expect findings.mask.all(reason => reason is none)
   expect findings.candidates.map(one => one.label()) == List.filled(5, Label.burst)
 }
+
+test "undelayed pulses that are crowded together leave no burst behind" {
+  pulses = [(0.4639, 20.0, 2.4), (0.4519, 50.0, 5.9), (0.4644, 20.0, 47.7)].map(
+    ((seconds, snr, width_ms)) => Pulse { seconds, dm: 0.0, snr, width_ms }
+  )
+  spectra = spectra_of(Scene { ..quiet, length: 1000, seed: 4366, pulses })
+  findings = run(small_recording(spectra), Settings { ..usual, max_dm: 200.0, max_width: 64 })
+  expect findings.candidates.size > 0
+  expect findings.candidates.all(one => one.label() == :interference)
+}
