@@ -1,8 +1,8 @@
 import random
 import ./candidate { Label }
 import ./fixtures {
-  Flash, band_of, pick, recording_of, set_sample, small_band, small_recording, spectra_of,
-  spectra_with,
+  Flash, band_of, pick, recording_of, set_sample, small_band, small_recording, spectra_by,
+  spectra_of, spectra_with,
 }
 import ./recording { Axes }
 import ./synthetic { Pulse, Scene }
@@ -179,5 +179,33 @@ test "undelayed pulses that are crowded together leave no burst behind" {
   spectra = spectra_of(Scene { ..quiet, length: 1000, seed: 4366, pulses })
   findings = run(small_recording(spectra), Settings { ..usual, max_dm: 200.0, max_width: 64 })
   expect findings.candidates.size > 0
+  expect findings.candidates.all(one => one.label() == :interference)
+}
+
+// A pulse, a swell, a flare that fades or a step, in standard deviations at each time.
+fn draw_profile(edit rng: random.Rng, length: Size) -> List<F64> {
+  start = F64(length) * (0.3 + 0.2 * rng.float())
+  width = pick(edit rng, [3.0, 20.0, 100.0]) * (0.5 + rng.float())
+  height = pick(edit rng, [20.0, 50.0, 300.0]) / (32.0 * width).sqrt()
+  kind = rng.below(4)
+  List.filled_by(length, time => {
+    age = (F64(time) - start) / width
+    height * match kind {
+      0 => if 0.0 <= age < 1.0 { 1.0 } else { 0.0 }
+      1 => (-age * age).exp()
+      2 => if age >= 0.0 { (-age).exp() } else { 0.0 }
+      else => if age >= 0.0 { 1.0 } else { 0.0 }
+    }
+  })
+}
+
+test "power that rises in every channel at once is never a burst, whatever its shape" (seed: u16) {
+  var rng = random.new(seed)
+  profiles = List.filled_by(1 + rng.below(4), _ => draw_profile(edit rng, 600))
+  spectra = spectra_by(small_band, 600, seed, (_, time, noise) => {
+    noise + profiles.sum(profile => profile[time])
+  })
+
+  findings = run(small_recording(spectra), usual)
   expect findings.candidates.all(one => one.label() == :interference)
 }
