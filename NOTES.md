@@ -1,7 +1,7 @@
 # Notes
 
 ## Open questions
-- **Is it worth losing some real bursts, so that crowded interference is never called a burst?** Where undelayed pulses overlap or lie within a few widths of each other, what the stronger candidates leave of one can peak at a delay, and is then listed as a burst. That falls short of rule 4, in 6 of 4,000 random recordings with two or three such pulses within 60 samples. Comparing the undelayed S/N with the candidate's reduced one mended none of those, and dismissed 1% of the real bursts that cross interference. So the label is left alone. To see it, run `generate` with `--channels 32 --channel-mhz 9.5 --seconds 1 --seed 4366 --pulse 0.4639,0,20,2.4 --pulse 0.4519,0,50,5.9 --pulse 0.4644,0,20,47.7`, and `search` with `--max-dm 200`.
+- **Is it worth losing faint bursts, so that noise on top of interference is never called one?** Undelayed power that's wide or crowded lifts the noise, which can then pass the threshold at some delay and be listed as a faint burst. Of 8,192 drawn recordings full of such power, there were 98, the strongest with S/N 9.05. The present rule already dismisses 0.5% of real bursts, nearly all of them faint and wider than `--max-width`. A stricter one would dismiss more.
 - **Which file format does the data center supply?** SPEC.md only says "a grid of power by time and frequency". The command reads SIGPROC filterbank, the usual format for such searches.
 - **Is a pulse with almost no delay interference too?** Noise often moves the peak of an undelayed pulse to a small trial delay, so the rule as written would call much interference a burst. A pulse whose delay can't be told from none is labeled as interference as well.
 - **Should a pulse that runs off the end of the recording be searched for?** Here it isn't: each trial delay is scanned only at times for which every unmasked channel was recorded. A bright one may still show up, at too small a delay. Consecutive files have to overlap by the longest delay.
@@ -31,6 +31,6 @@
 - A detection starts a candidate only if it reaches the threshold without the samples that stronger candidates cover, and the candidate's S/N leaves those out. So one of its detections can show a higher S/N than it does.
 - A candidate whose run of windows reaches the start or end of the recording covers the samples up to that edge.
 - A pulse that's much wider than `--max-width` gets a rough time and DM, and may give more than one candidate.
-- A candidate is also interference if its delay across the band is no more than its width, or if it's at least 90% as strong with no delay. In JSON that label is `interference`.
+- A candidate is also interference if its delay across the band is no more than its width, or if it's at least 90% as strong with no delay. So is one that stands on power which the other channels have at the same times, and rises above that by an S/N of under 5. In JSON that label is `interference`.
 - Files with signed samples, several polarizations or unknown header fields are refused. A file that's cut exactly between spectra is only noticed if its header has `nsamples`.
 - `generate` writes 32-bit floats, and replaces its file all at once. Its pulses are flat-topped, and any part outside the recording is dropped. Its noisy channels have eight times the noise.

@@ -67,8 +67,8 @@ These hold for every search that finishes. A *window* is a stretch of time at on
 **Candidates**
 - **Each detection belongs to exactly one candidate,** and candidates hold nothing else. They're ranked strongest first, and each has an S/N from the threshold up to its peak's.
 - Each of a candidate's detections overlaps or adjoins its peak's run of windows in some channel. Where a run begins and ends, and which of those that touch it are merged, are only tested.
-- **A candidate whose strongest detection has no delay is labeled as local interference,** even in a tie. If the strongest window of the whole search has no delay and reaches the threshold, there's a first candidate, with that label. One that's delayed by more than its width, and has no undelayed detection, is labeled as a burst.
-- That doesn't prove that an undelayed pulse gives only one candidate. Where several are crowded together, a remnant is occasionally listed as a burst (see NOTES.md).
+- **A candidate whose strongest detection has no delay is labeled as local interference,** even in a tie. If the strongest window of the whole search has no delay and reaches the threshold, there's a first candidate, with that label. One that's delayed by more than its width, and has no undelayed detection, is labeled as a burst, unless a check of its own samples finds the delay false.
+- That check is only tested, and so is what becomes of the rest of an undelayed pulse. Noise on top of one is occasionally listed as a faint burst (see NOTES.md).
 
 **The mask**
 - A channel that's listed by `--mask`, or has a sample that isn't finite, is masked for that reason. Any other is masked just if it's found dead, noisy or spiky. The search then goes ahead unless fewer than two are left.

@@ -2,11 +2,13 @@
 import ./band { Band }
 import ./coverage { Coverage }
 import ./detect { Detection, Snr, Threshold }
+import ./undelayed
 
 pub type Candidate {
   pub readonly peak: Detection,  // The detection that fits the pulse best.
   pub readonly snr: Snr,         // The peak's ratio, less what it owes to stronger candidates.
   pub readonly detections: List<Detection>,
+  has_false_delay: Bool,  // Whether its own samples show that the peak's delay isn't real.
 }
   claim @detections.has(@peak)
 
@@ -20,8 +22,11 @@ pub table Label | description: Str {
 pub fn Candidate.label(self) -> Label {
   claim if @is_strongest_undelayed() { result == :interference }
 
-  // A clearly delayed pulse, which wasn't even detected with no delay, is never dismissed.
-  claim if @peak.sweep > @peak.width and @detections.all(found => found.sweep > 0) {
+  // A clearly delayed pulse, which wasn't even detected with no delay, is dismissed only if its own
+  // samples speak against the delay.
+  claim if @peak.sweep > @peak.width
+      and @detections.all(found => found.sweep > 0)
+      and not @has_false_delay {
     result == :burst
   }
 
@@ -29,7 +34,11 @@ pub fn Candidate.label(self) -> Label {
     found.sweep == 0 and (@peak.snr - found.snr) * 10 <= @peak.snr.abs()
   })
 
-  if is_strong_undelayed or @peak.sweep <= @peak.width { :interference } else { :burst }
+  if is_strong_undelayed or @peak.sweep <= @peak.width or @has_false_delay {
+    :interference
+  } else {
+    :burst
+  }
 }
 
 pub spec fn Candidate.is_strongest_undelayed(self) -> Bool {
@@ -130,8 +139,14 @@ pub fn merge(band: Band, detections: [Detection], threshold: Threshold) -> List<
       }
     }
 
+    has_false_delay = undelayed.is_everywhere_at_once(band, covered, detection)
     covered.add(band, detection, candidates.size)
-    candidates.push(Candidate { peak: detection, snr: next.snr, detections: [detection] })
+    candidates.push(Candidate {
+      peak: detection,
+      snr: next.snr,
+      detections: [detection],
+      has_false_delay,
+    })
   }
 
   candidates

@@ -74,7 +74,12 @@ fn label_of(trials: [(Size, Snr)]) -> Label {
     run_end: 4,
   })
 
-  Candidate { peak: detections[0], snr: detections[0].snr, detections }.label()
+  Candidate {
+    peak: detections[0],
+    snr: detections[0].snr,
+    detections,
+    has_false_delay: false,
+  }.label()
 }
 
 test "a pulse is interference unless its delay can be told from none" {

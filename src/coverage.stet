@@ -156,3 +156,20 @@ pub fn Coverage.overlap(self, band: Band, detection: Detection) -> Overlap? {
   largest = try entries.max_by(entry => entry.value)
   Overlap { total: entries.sum(entry => entry.value), candidate: largest.key }
 }
+
+pub data Span { start: Size, end: Size }
+
+// Returns the times from `start` to `end` that no candidate covers, in the band's row at `index`.
+pub fn Coverage.gaps(self, index: Size, start: Size, end: Size) -> List<Span> {
+  var gaps = List<Span>(), from = start
+  for page in @pages[index][start / page_size..end.ceil_div(page_size)] {
+    for stretch in page[page.partition_point(earlier => earlier.end <= start)..] {
+      if stretch.start >= end { break }
+      if from < stretch.start { gaps.push(Span { start: from, end: stretch.start }) }
+      from = stretch.end
+    }
+  }
+
+  if from < end { gaps.push(Span { start: from, end }) }
+  gaps
+}

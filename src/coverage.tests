@@ -34,6 +34,18 @@ test "each sample is credited to the first candidate that covers it" (
     }
   }
 
+  var uncovered = 0, whole = 0
+  for index, row in ramp.rows {
+    start = probe.start + row.delay(probe.sweep)
+    for gap in coverage.gaps(index, start, start + probe.width) {
+      uncovered += row.levels[gap.start..gap.end].sum(level => Int(level))
+    }
+
+    whole += row.levels[start..start + probe.width].sum(level => Int(level))
+  }
+
+  expect uncovered == whole - shares.sum()
+
   found = coverage.overlap(ramp, probe.detection())
   expect (found is none) == (shares.sum() == 0)
   overlap = found else return
