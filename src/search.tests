@@ -217,3 +217,10 @@ test "power that rises in every channel at once gives no clear burst, whatever i
       or (one.snr < 11.0 and one.peak.sweep <= 3 * one.peak.width)
   }
 }
+
+test "a bright burst isn't swallowed by a brighter spike that crosses it" {
+  spike = Pulse { seconds: 0.13, dm: 0.0, snr: 1000.0, width_ms: 4.0 }
+  pulse = Pulse { ..burst, snr: each(30.0, 150.0, 500.0) }
+  findings = searched(Scene { ..quiet, pulses: [pulse, spike] })
+  expect findings.candidates.map(one => one.label()) == [:interference, :burst]
+}
