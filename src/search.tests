@@ -224,3 +224,26 @@ test "a bright burst isn't swallowed by a brighter spike that crosses it" {
   findings = searched(Scene { ..quiet, pulses: [pulse, spike] })
   expect findings.candidates.map(one => one.label()) == [:interference, :burst]
 }
+
+test "a burst and a spike that cross are each listed, however bright either is" (seed: u16) {
+  var rng = random.new(seed)
+  dm = 50.0 + 25.0 * rng.float()
+  pulse = Pulse {
+    ..burst,
+    dm,
+    snr: pick(edit rng, [20.0, 100.0, 300.0, 2000.0]),
+    width_ms: 1.0 + 5.0 * rng.float(),
+  }
+
+  spike = Pulse {
+    seconds: burst.seconds + 0.05 * rng.float(),
+    dm: 0.0,
+    snr: pick(edit rng, [20.0, 100.0, 300.0, 2000.0]),
+    width_ms: 1.0 + 3.0 * rng.float(),
+  }
+
+  findings = searched(Scene { ..quiet, seed, pulses: [pulse, spike] })
+  bursts = findings.candidates.filter(one => one.label() == :burst)
+  expect (bursts.size, findings.candidates.size) == (1, 2)
+  expect findings.band.dm(bursts[0].peak.sweep).is_near(dm, 10.0)
+}
