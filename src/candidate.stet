@@ -9,8 +9,22 @@ pub type Candidate {
   pub readonly snr: Snr,         // The peak's ratio, less what it owes to stronger candidates.
   pub readonly detections: List<Detection>,
   has_false_delay: Bool,  // Whether its own samples show that the peak's delay isn't real.
+
+  // The best ratio of the undelayed detections that joined it, less what each owes to others.
+  undelayed_snr: Snr? = none,
 }
   claim @detections.has(@peak)
+  claim if @undelayed_snr is not none {
+    any found in @detections { found.sweep == 0 }
+  }
+
+// `snr` leaves out what the detection owes to other candidates.
+fn Candidate.join(edit self, found: Detection, snr: Snr) {
+  claim @detections == old @detections + [found] and @peak == old @peak and @snr == old @snr
+
+  @detections.push(found)
+  if found.sweep == 0 { @undelayed_snr = max(@undelayed_snr else snr, snr) }
+}
 
 pub table Label | description: Str {
   burst         | "burst"
@@ -30,9 +44,8 @@ pub fn Candidate.label(self) -> Label {
     result == :burst
   }
 
-  is_strong_undelayed = @detections.any(found => {
-    found.sweep == 0 and (@peak.snr - found.snr) * 10 <= @peak.snr.abs()
-  })
+  is_strong_undelayed = @detections.any(found => found.sweep == 0 and found.snr >= @peak.snr)
+    or (@undelayed_snr is some(snr) and (@peak.snr - snr) * 10 <= @peak.snr.abs())
 
   if is_strong_undelayed or @peak.sweep <= @peak.width or @has_false_delay {
     :interference
@@ -128,7 +141,8 @@ pub fn merge(band: Band, detections: [Detection], threshold: Threshold) -> List<
       noise = detect.window_noise(band, detection.width)
       own_snr = detect.snr_of(detection.total - overlap.total, noise)
       if own_snr < threshold {
-        candidates[overlap.candidate].detections.push(detection)
+        unshared_snr = detect.snr_of(detection.total - overlap.others, noise)
+        candidates[overlap.candidate].join(detection, unshared_snr)
         continue
       }
 

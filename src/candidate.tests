@@ -74,12 +74,10 @@ fn label_of(trials: [(Size, Snr)]) -> Label {
     run_end: 4,
   })
 
-  Candidate {
-    peak: detections[0],
-    snr: detections[0].snr,
-    detections,
-    has_false_delay: false,
-  }.label()
+  peak = detections[0]
+  var candidate = Candidate { peak, snr: peak.snr, detections: [peak], has_false_delay: false }
+  for found in detections[1..] { candidate.join(found, found.snr) }
+  candidate.label()
 }
 
 test "a pulse is interference unless its delay can be told from none" {

@@ -1,6 +1,7 @@
 // Records which samples each candidate's pulse covers.
 import ./band { Band, Row }
 import ./detect { Detection }
+import ./signal { levels_per_sigma }
 
 data Stretch { start: Size, end: Size, candidate: Size }
 
@@ -73,6 +74,33 @@ pub fn Coverage.new(band: Band) -> Coverage {
   Coverage { pages: List.filled(band.rows.size, empty_row) }
 }
 
+// The sum of a row's levels in a window, or in the part of it that's inside the recording.
+fn window_total(row: Row, sweep: Size, start: Int, width: Size) -> Int {
+  from = start + row.delay(sweep)
+  size = row.levels.size
+  row.levels[from.clamp(0, size)..(from + width).clamp(0, size)].sum(level => Int(level))
+}
+
+// Returns how far a pulse reaches beyond its peak's window in these rows, in one direction and up
+// to `most` samples. That's as far as the first window that's no higher than noise.
+fn reach(rows: [Row], peak: Detection, direction: Int, most: Size) -> Size {
+  claim result <= most
+
+  noise = (levels_per_sigma * levels_per_sigma * rows.size * peak.width).isqrt()
+  var distance = 0
+  while distance < most {
+    start = peak.start + direction * (distance + peak.width)
+    if rows.sum(row => window_total(row, peak.sweep, start, peak.width)) <= noise { break }
+    distance += peak.width
+  }
+
+  min(distance, most)
+}
+
+// Another pulse that crosses this one lengthens its run, but adjoins it in only a little of the
+// band. So each of this many parts of the band is covered only as far as the pulse reaches there.
+const band_parts = 16
+
 // Covers the peak's window, and its run from the middle of the first window to the middle of the
 // last, which takes in a bright pulse's edges. A sample more on each side allows for rounded
 // delays.
@@ -88,12 +116,22 @@ pub fn Coverage.add(edit self, band: Band, peak: Detection, candidate: Size) {
   // was left uncovered would start another candidate, at whatever delay happened to cross it.
   lead = if peak.run_start == 0 { 0 } else { peak.width / 2 }
   trail = if peak.run_end + peak.sweep == band.length { 0 } else { peak.width / 2 }
-  first = min(peak.start, peak.run_start + lead) - 1
-  last = max(peak.start + peak.width, peak.run_end - trail)
+  most_before = max(peak.start - (peak.run_start + lead), 0)
+  most_after = max(peak.run_end - trail - (peak.start + peak.width), 0)
+  part_size = band.rows.size.ceil_div(band_parts)
+  var before = 0, after = 0
   for index, row in band.rows {
+    invariant before <= most_before and after <= most_after
+
+    if index % part_size == 0 {
+      rows = band.rows[index..].first_items(part_size)
+      before = reach(rows, peak, -1, most_before)
+      after = reach(rows, peak, 1, most_after)
+    }
+
     delay = row.delay(peak.sweep)
-    start = max(first + delay, 0)
-    end = min(last + delay + 1, band.length)
+    start = max(peak.start + delay - before - 1, 0)
+    end = min(peak.start + delay + peak.width + after + 1, band.length)
     for page in start / page_size..end.ceil_div(page_size) {
       fill_gaps(edit @pages[index][page], Stretch {
         start: max(start, page * page_size),
@@ -125,6 +163,7 @@ fn fill_gaps(edit stretches: List<Stretch>, wanted: Stretch) {
 pub data Overlap {
   total: Int,       // The sum of the covered levels in a detection's window.
   candidate: Size,  // The candidate that supplies most of it.
+  others: Int,      // What the rest of the candidates supply.
 }
 
 // Returns none if no sample in the detection's window is covered.
@@ -154,7 +193,8 @@ pub fn Coverage.overlap(self, band: Band, detection: Detection) -> Overlap? {
 
   entries = shares.entry_list()
   largest = try entries.max_by(entry => entry.value)
-  Overlap { total: entries.sum(entry => entry.value), candidate: largest.key }
+  total = entries.sum(entry => entry.value)
+  Overlap { total, candidate: largest.key, others: total - largest.value }
 }
 
 pub data Span { start: Size, end: Size }

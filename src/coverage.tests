@@ -50,4 +50,5 @@ test "each sample is credited to the first candidate that covers it" (
   expect (found is none) == (shares.sum() == 0)
   overlap = found else return
   expect overlap.total == shares.sum() and shares.max() == shares[overlap.candidate]
+  expect overlap.others == shares.sum() - shares[overlap.candidate]
 }

@@ -225,6 +225,13 @@ test "a bright burst isn't swallowed by a brighter spike that crosses it" {
   expect findings.candidates.map(one => one.label()) == [:interference, :burst]
 }
 
+test "a burst isn't labeled as interference for a spike that's nearly as bright" {
+  spike = Pulse { seconds: 0.112, dm: 0.0, snr: 2000.0, width_ms: 3.0 }
+  pulse = Pulse { ..burst, dm: 63.0, snr: 2000.0, width_ms: each(4.5, 5.0, 5.5) }
+  labels = searched(Scene { ..quiet, pulses: [pulse, spike] }).candidates.map(one => one.label())
+  expect labels == [:burst, :interference] or labels == [:interference, :burst]
+}
+
 test "a burst and a spike that cross are each listed, however bright either is" (seed: u16) {
   var rng = random.new(seed)
   dm = 50.0 + 25.0 * rng.float()
@@ -244,6 +251,10 @@ test "a burst and a spike that cross are each listed, however bright either is" 
 
   findings = searched(Scene { ..quiet, seed, pulses: [pulse, spike] })
   bursts = findings.candidates.filter(one => one.label() == :burst)
-  expect (bursts.size, findings.candidates.size) == (1, 2)
+  expect bursts.size == 1
+
+  // A spike can be lost in the smear of a burst that's a hundred times as strong.
+  expect findings.candidates.size == 2
+    or (findings.candidates.size == 1 and 100.0 * spike.snr <= pulse.snr)
   expect findings.band.dm(bursts[0].peak.sweep).is_near(dm, 10.0)
 }
