@@ -266,3 +266,26 @@ test "a spike in one channel isn't a burst, though a bright pulse keeps it from 
   findings = run(small_recording(spectra), usual)
   expect findings.candidates.map(one => one.label()) == [:interference, :interference]
 }
+
+test "bright undelayed spikes in any channels are never bursts, whatever else is there" (
+  seed: u16,
+) {
+  var rng = random.new(seed)
+  axes = band_of(64, is_rising: rng.below(2) == 0)
+  whole = Flash { first: 0, count: 64, start: 5, height: pick(edit rng, [0.0, 40.0, 400.0]) }
+  var flashes: List<Flash> = [whole]
+  for index in 0..3 {
+    count = pick(edit rng, [1, 2, 4, 8, 20])
+    flashes.push(Flash {
+      first: rng.below(65 - count),
+      count,
+      start: 120 + 110 * index,
+      width: pick(edit rng, [1, 3, 8]),
+      height: pick(edit rng, [12.0, 30.0, 70.0]),
+    })
+  }
+
+  spectra = spectra_with(axes, 500, seed, flashes)
+  findings = run(recording_of(axes, spectra), usual)
+  expect findings.candidates.all(one => one.label() == :interference)
+}
