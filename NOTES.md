@@ -31,6 +31,6 @@
 - A detection starts a candidate only if it reaches the threshold without the samples that stronger candidates cover, and the candidate's S/N leaves those out. So one of its detections can show a higher S/N than it does.
 - A candidate covers its run of windows, but in each sixteenth of the band only as far as its own power reaches there. If the run reaches the start or end of the recording, that may be up to the edge.
 - A pulse that's much wider than `--max-width` gets a rough time and DM, and may give more than one candidate.
-- A candidate is also interference if its delay across the band is no more than its width, or if it's at least 90% as strong with no delay, leaving out what that owes to other candidates. So is one that stands on power which the other channels have at the same times, and rises above that by an S/N of under 5. In JSON that label is `interference`.
+- A candidate is also interference if its delay across the band is no more than its width, or if it's at least 90% as strong with no delay, leaving out what that owes to other candidates. So is one that stands on power which the other channels have at the same times, and rises above that by an S/N of under 5. So is one that's only in channels that each reach an S/N of 5, if those show no delay. In JSON that label is `interference`.
 - Files with signed samples, several polarizations or unknown header fields are refused. A file that's cut exactly between spectra is only noticed if its header has `nsamples`.
 - `generate` writes 32-bit floats, and replaces its file all at once. Its pulses are flat-topped, and any part outside the recording is dropped. Its noisy channels have eight times the noise.

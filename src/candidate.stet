@@ -153,7 +153,7 @@ pub fn merge(band: Band, detections: [Detection], threshold: Threshold) -> List<
       }
     }
 
-    has_false_delay = undelayed.is_everywhere_at_once(band, covered, detection)
+    has_false_delay = undelayed.has_false_delay(band, covered, detection)
     covered.add(band, detection, candidates.size)
     candidates.push(Candidate {
       peak: detection,

@@ -289,3 +289,11 @@ test "bright undelayed spikes in any channels are never bursts, whatever else is
   findings = run(recording_of(axes, spectra), usual)
   expect findings.candidates.all(one => one.label() == :interference)
 }
+
+test "a burst in eight channels isn't taken for a spike, though it's wider than its delay there" {
+  axes = band_of(256, is_rising: each(false, true))
+  flash = Flash { first: 124, count: 8, start: 50, dm: 390.0, width: 16, height: 4.5 }
+  spectra = spectra_with(axes, 600, each(1..9), [flash])
+  findings = run(recording_of(axes, spectra), Settings { ..usual, max_dm: 400.0 })
+  expect findings.candidates.map(one => one.label()) == [:burst]
+}
