@@ -3,6 +3,7 @@ import ./fixtures {
   Flash, band_of, pick, recording_of, set_sample, small_band, small_recording, spectra_by,
   spectra_of, spectra_with,
 }
+import ./recording { Axes }
 import ./synthetic { Pulse, Scene }
 
 const quiet = Scene { axes: small_band, length: 300 }
@@ -340,4 +341,10 @@ test "a noisy block is masked under a bright train that fills the band" {
   }
 
   expect masked_in(spectra) == "20 noisy, 21 noisy, 22 noisy, 23 noisy"
+}
+
+test "a spike is masked beside a masked channel of almost no frequency" {
+  axes = Axes { ..small_band, channel_count: 16, first_mhz: 0.001, step_mhz: 1e5 }
+  spectra = spectra_with(axes, 2000, 1, [Flash { first: 1, count: 1, start: 100, height: 30.0 }])
+  expect apply(recording_of(axes, spectra), [0], 2048)[1].reason() == :spiky
 }
