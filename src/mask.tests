@@ -348,3 +348,18 @@ test "a spike is masked beside a masked channel of almost no frequency" {
   spectra = spectra_with(axes, 2000, 1, [Flash { first: 1, count: 1, start: 100, height: 30.0 }])
   expect apply(recording_of(axes, spectra), [0], 2048)[1].reason() == :spiky
 }
+
+test "a lone spike is masked in any band, whichever of its channels are listed" (seed: u16) {
+  var rng = random.new(seed)
+  axes = Axes {
+    channel_count: 16,
+    first_mhz: pick(edit rng, [0.001, 1.0, 1e6]),
+    step_mhz: pick(edit rng, [1e-6, 1.0, 1e5]),
+    sample_seconds: pick(edit rng, [1e-9, 1.0, 1e6]),
+  }
+
+  first = rng.below(16)
+  requested = List.filled_by(rng.below(12), _ => rng.below(16)).filter(number => number != first)
+  spectra = spectra_with(axes, 2000, seed, [Flash { first, count: 1, start: 100, height: 30.0 }])
+  expect apply(recording_of(axes, spectra), requested, 2048)[first].reason() == :spiky
+}
