@@ -65,7 +65,10 @@ pub type Shape =
 pub fn Swing.shape(self, max_dm: F64) -> Shape {
   first = max(@channel - pulse_channels + 1, 0)
   count = min(@channel + pulse_channels, @channels.size) - first
+
+  // `max_dm` doesn't bound a masked channel's delay, which mustn't decide the number of trials.
   longest = List.filled_by(count, index => {
+    if @channels[first + index] is :masked(_) { return 0.0 }
     dispersion.delay_seconds(max_dm, @axes.mhz(first + index), @axes.mhz(@channel))
       / @axes.sample_seconds
   })
@@ -74,7 +77,9 @@ pub fn Swing.shape(self, max_dm: F64) -> Shape {
   undelayed_reach = reach(track)
 
   // Trials are less than a sample apart across these channels.
-  trials = whole_samples((longest[0] - longest[count - 1]).abs()) + 1
+  (some(earliest), some(latest)) =
+    (longest.min(), longest.max()) else panic("the swing's own channel is among them")
+  trials = whole_samples(latest - earliest) + 1
   for trial in 0..=trials {
     share = F64(trial) / F64(trials)
     for index in 0..count {
