@@ -21,6 +21,9 @@ pub type Candidate {
 // `snr` leaves out what the detection owes to other candidates.
 fn Candidate.join(edit self, found: Detection, snr: Snr) {
   claim @detections == old @detections + [found] and @peak == old @peak and @snr == old @snr
+  claim every other: Detection {
+    @detections.count_of(other) == (old @detections).count_of(other) + Int(other == found)
+  }
 
   @detections.push(found)
   if found.sweep == 0 { @undelayed_snr = max(@undelayed_snr else snr, snr) }
