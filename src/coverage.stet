@@ -6,11 +6,13 @@ import ./signal { levels_per_sigma }
 data Stretch { start: Size, end: Size, candidate: Size }
 
 const page_size = 256
+const group_size = 16
 
 // For each row, and each page of time in it, the covered stretches, which are in order and
 // disjoint.
 pub type Coverage {
   pages: List<List<List<Stretch>>>,
+  is_covered: List<List<Bool>>,  // For each group of rows, and each time, whether any of them is.
   pub readonly peaks: ProofOnly<List<Detection>> = proof_only([]),  // Each candidate's peak.
 }
   claim every row in @pages {
@@ -71,7 +73,10 @@ pub fn Coverage.new(band: Band) -> Coverage {
   claim result.is_empty() and result.peaks.is_empty() and result.is_around_peaks(band)
 
   empty_row = List.filled(band.length.ceil_div(page_size), List<Stretch>())
-  Coverage { pages: List.filled(band.rows.size, empty_row) }
+  Coverage {
+    pages: List.filled(band.rows.size, empty_row),
+    is_covered: List.filled(band.rows.size.ceil_div(group_size), List.filled(band.length, false)),
+  }
 }
 
 // The sum of a row's levels in a window, or in the part of it that's inside the recording.
@@ -132,6 +137,7 @@ pub fn Coverage.add(edit self, band: Band, peak: Detection, candidate: Size) {
     delay = row.delay(peak.sweep)
     start = max(peak.start + delay - before - 1, 0)
     end = min(peak.start + delay + peak.width + after + 1, band.length)
+    for time in start..end { @is_covered[index / group_size][time] = true }
     for page in start / page_size..end.ceil_div(page_size) {
       fill_gaps(edit @pages[index][page], Stretch {
         start: max(start, page * page_size),
@@ -166,6 +172,16 @@ pub data Overlap {
   others: Int,      // What the rest of the candidates supply.
 }
 
+// Bright interference gives millions of detections, and each meets it in only a few rows. This
+// rules out a whole group of them, since delays rise or fall steadily from one row to the next.
+fn Coverage.may_overlap(self, band: Band, group: Size, detection: Detection) -> Bool {
+  rows = band.rows[group * group_size..].first_items(group_size)
+  (first, last) = (rows[0].delay(detection.sweep), rows[rows.size - 1].delay(detection.sweep))
+  @is_covered[group][detection.start..][min(first, last)..max(first, last) + detection.width].has(
+    true
+  )
+}
+
 // Returns none if no sample in the detection's window is covered.
 pub fn Coverage.overlap(self, band: Band, detection: Detection) -> Overlap? {
   claim if @is_empty() { result is none }
@@ -174,19 +190,27 @@ pub fn Coverage.overlap(self, band: Band, detection: Detection) -> Overlap? {
   }
 
   var shares = Map<Size, Int>()
-  for index, row in band.rows {
+  for group in 0..band.rows.size.ceil_div(group_size) {
     invariant if @is_around_peaks(band) {
       every candidate, _ in shares { @is_touched(candidate, detection, band) }
     }
 
-    start = detection.start + row.delay(detection.sweep)
-    end = start + detection.width
-    for page in @pages[index][start / page_size..end.ceil_div(page_size)] {
-      for stretch in page[page.partition_point(earlier => earlier.end <= start)..] {
-        if stretch.start >= end { break }
-        prove if @is_around_peaks(band) { @is_touched(stretch.candidate, detection, band) }
-        shared = row.levels[max(start, stretch.start)..min(end, stretch.end)]
-        shares.get_or_insert(stretch.candidate, 0) += shared.sum(level => Int(level))
+    if not @may_overlap(band, group, detection) { continue }
+    for index in group * group_size..min((group + 1) * group_size, band.rows.size) {
+      invariant if @is_around_peaks(band) {
+        every candidate, _ in shares { @is_touched(candidate, detection, band) }
+      }
+
+      row = band.rows[index]
+      start = detection.start + row.delay(detection.sweep)
+      end = start + detection.width
+      for page in @pages[index][start / page_size..end.ceil_div(page_size)] {
+        for stretch in page[page.partition_point(earlier => earlier.end <= start)..] {
+          if stretch.start >= end { break }
+          prove if @is_around_peaks(band) { @is_touched(stretch.candidate, detection, band) }
+          shared = row.levels[max(start, stretch.start)..min(end, stretch.end)]
+          shares.get_or_insert(stretch.candidate, 0) += shared.sum(level => Int(level))
+        }
       }
     }
   }
