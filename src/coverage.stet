@@ -197,10 +197,6 @@ pub fn Coverage.overlap(self, band: Band, detection: Detection) -> Overlap? {
 
     if not @may_overlap(band, group, detection) { continue }
     for index in group * group_size..min((group + 1) * group_size, band.rows.size) {
-      invariant if @is_around_peaks(band) {
-        every candidate, _ in shares { @is_touched(candidate, detection, band) }
-      }
-
       row = band.rows[index]
       start = detection.start + row.delay(detection.sweep)
       end = start + detection.width

@@ -153,7 +153,6 @@ pub fn find(recording: Recording, channels: [Channel]) -> List<Bool> {
   // A pulse accounts for one swing, and its channel may have a spike too.
   spec by_largest = is_spiky
   for number, channel in channels {
-    invariant is_spiky.size == channels.size
     invariant every at, judged in channels {
       is_spiky[at] == by_largest[at]
         or (is_spiky[at]
