@@ -119,13 +119,20 @@ fn patched(power: [F64], block_size: Size) -> List<F64>? {
   is_bright = find_bright_chunks(power, block_size)
   if is_bright.count(bright => bright) <= 2 { return none }
 
-  var quiet = copy power, source = is_bright.find(false) else panic("most chunks aren't bright")
+  // A wide pulse takes one quiet chunk after another, going back from it, so that none counts
+  // often.
+  sources =
+    List.filled_by(power.size / least_chunk, chunk => chunk).filter(chunk => not is_bright[chunk])
+  var quiet = copy power, passed = 0, next = 0
   for chunk in 0..is_bright.size {
     if not is_bright[chunk] {
-      source = chunk
+      next = passed
+      passed += 1
       continue
     }
 
+    source = sources[next.abs()]
+    next -= 1
     for time in chunk * least_chunk..min((chunk + 1) * least_chunk, power.size) {
       quiet[time] = power[source * least_chunk + time % least_chunk]
     }

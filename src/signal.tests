@@ -32,6 +32,16 @@ test "a bright pulse changes neither the baseline nor the noise" {
   expect (signal.levels[0], signal.levels[1100], signal.levels[2047]) == (64, 31 * 64, -64)
 }
 
+test "one unusual stretch before a wide pulse isn't counted over and over" {
+  power = List.filled_by(2048, time => {
+    if 1024 <= time < 1424 { return 100.0 }
+    alternating(time) * if 1008 <= time < 1024 { 1.4 } else { 1.0 }
+  })
+
+  signal = Signal.of(power, 2048) else panic("the channel isn't flat")
+  expect signal.noise.is_near(1.0, 0.01)
+}
+
 test "the levels between bright pulses or dips are as if there were none" (seed: u16) {
   var rng = random.new(seed)
   length = pick(edit rng, [1000, 3000, 7000])
