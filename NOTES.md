@@ -1,13 +1,17 @@
 # Notes
 
 ## Open questions
-- **Is it worth losing faint bursts, so that noise on top of interference is never called one?** Undelayed power that's wide or crowded lifts the noise, which can then pass the threshold at some delay and be listed as a faint burst. Of 8,192 drawn recordings full of such power, there were 98, the strongest with S/N 9.05. The present rule already dismisses 0.5% of real bursts, nearly all of them faint and wider than `--max-width`. A stricter one would dismiss more.
+- **May very bright undelayed interference be blanked before the search, or its weaker detections be left out?** Today it gives a detection at nearly every time and delay that crosses it, and each has to join a candidate. Five seconds of 1,024 channels at 0.25 ms takes 2 s if it's quiet, 8 s with one spike of S/N 5,000, and nearly four minutes and 4 GB with fifty of S/N 2,000. A minute of that would run out of memory.
+- **Is it worth losing faint bursts, so that noise on top of interference is never called one?** Undelayed power that's wide or crowded lifts the noise, which can then pass the threshold at some delay. About one in a hundred drawn recordings full of such power gives a false burst, with S/N up to 9. The checks for a false delay already dismiss under 1% of real bursts, mostly faint and wide ones. Stricter ones would dismiss more.
 - **Which file format does the data center supply?** SPEC.md only says "a grid of power by time and frequency". The command reads SIGPROC filterbank, the usual format for such searches.
-- **Is a pulse with almost no delay interference too?** Noise often moves the peak of an undelayed pulse to a small trial delay, so the rule as written would call much interference a burst. A pulse whose delay can't be told from none is labeled as interference as well.
-- **Should a pulse that runs off the end of the recording be searched for?** Here it isn't: each trial delay is scanned only at times for which every unmasked channel was recorded. A bright one may still show up, at too small a delay. Consecutive files have to overlap by the longest delay.
-- **May labels change, so that a faint undelayed spike in part of the band is never called a burst?** A bright one is masked. One that's too faint to stand out in any channel is searched, and noise can move its peak to a small delay. Its label is left alone, because the candidates for a given mask are to stay as they are.
+- **Is a pulse with almost no delay interference too?** Noise often moves the peak of an undelayed pulse to a small trial delay, so the rule as written would call much interference a burst. A pulse that's 90% as strong with no delay is labeled as interference as well. That takes in some real bursts whose delay is plain to see, such as one of 40 ms at DM 400 in 16 channels of 256, however bright it is.
+- **Should a pulse that runs off the end of the recording be searched for?** Here it isn't: each trial delay is scanned only at times for which every unmasked channel was recorded. A bright one shows up at too small a delay, often as interference, as `--pulse 9.9,300,500,2` does. Consecutive files have to overlap by the longest delay.
+- **Is it worth losing faint bursts in part of the band, so that a faint undelayed spike there is never called one?** A bright spike is masked or labeled as interference. One that stays under an S/N of 5 in most of its channels can be given a delay by noise: 44 of 200 were listed as bursts, at up to S/N 11.
+- **How should pulses that crowd a channel be told from noise?** Rules 5 and 9 fail where bright pulses fall in over a quarter of a channel's stretches of 16 samples, or where a recording of under 256 samples has several. A bright pulsar with a period of 33 samples in 48 channels of 256 is masked as noisy, though it's found when fainter.
+- **Should a wide block of channels that each have a spike of their own be masked?** None stands out from its neighbors, so most are kept. A delay that crosses two or three of the spikes can then be listed as a burst.
+- **Should trial delays be closer, or `generate` smear its pulses?** The spacing supposes that a pulse is smeared within each channel, as in most real data, but planted ones aren't. In few channels a narrow one can fall between trials: `--channels 32 --channel-mhz 9.5 --pulse 2,495,12,1` is missed. Closer trials would take longer.
 - **Is a pulse a burst if it has no measurable delay across its own channels?** In part of the band it looks just like an undelayed spike, so a bright one is masked as one.
-- **May merging change, so that a burst of one sample in few channels is always reported once?** Rarely, no trial delay fits all of a bright one, and it gives two candidates with rough DMs. That falls short of rule 5, but mending it would change the candidates for a given mask.
+- **May merging change, so that each pulse is always reported once?** Rarely, no trial delay fits all of a bright burst of one sample in few channels, and it gives two candidates with rough DMs. And in few channels, a faint pulse can be lost in the smear of one that crosses it and is a hundred times as strong. Both fall short of rule 5.
 
 ## Rules that must always hold
 1. Masked samples never contribute to a candidate.

@@ -37,7 +37,7 @@ Rank  Arrival (s)      DM  Width (ms)    S/N  Detections  Label
 
 Both take `-` in place of the file. They exit with 0 whether or not anything is found, 2 for bad options or input, and 3 if the output can't be written.
 
-On four cores, a minute of 1,024 channels at 0.25 ms (1 GB) takes about 35 s for 2,948 trial delays, and 1.5 GB of memory. A threshold far below 3 turns noise into millions of detections, and merging those takes many minutes.
+On four cores, a minute of 1,024 channels at 0.25 ms (1 GB) takes about 35 s for 2,948 trial delays, and 1.5 GB of memory. A threshold far below 3 turns noise into millions of detections, and so does each very bright spike. Merging those can take many minutes, and gigabytes of memory.
 
 ## What's masked
 **Noisy channels.** A smooth change in noise across the band is gain, and a sharp step up and back down is interference. A block of channels with four or more times the noise of those around it is masked whole, in the middle of the band or at an edge, as long as the blocks together fill no more than a third of the band. So is a channel with over twice the median noise of those within 32, or within 24 if there are fewer than 96 channels. With 64 or more channels, nothing is masked for gain that slopes by a factor of ten, or rolls off to a tenth over the outer tenths.
@@ -51,7 +51,7 @@ On four cores, a minute of 1,024 channels at 0.25 ms (1 GB) takes about 35 s for
 
 - Noise may hide a pulse in a channel or two, so six of eight adjacent channels are enough, or four if the rest are masked. A narrower pulse counts as a spike.
 - A pulse that's delayed by less than about two samples across its own channels may count as undelayed. Under 6 standard deviations a sample, it may need four or five. One that takes longer than the recording to cross the band may count as a spike.
-- An undelayed spike of under about 8 standard deviations a sample may be left in the search. If it's in part of the band, noise sometimes gives it a delay, and it's then listed as a weak burst.
+- An undelayed spike may be left in the search if it's under about 8 standard deviations a sample, or its neighbors have large swings of their own. It's then listed as local interference. But if it's faint and in part of the band, noise sometimes gives it a delay, and it's listed as a weak burst.
 - A pulse that lasts over an eighth of the recording, or of 2,048 samples in a longer one, may count as noise.
 
 ## What's proved
@@ -66,13 +66,13 @@ These hold for every search that finishes. A *window* is a stretch of time at on
 
 **Candidates**
 - **Each detection belongs to exactly one candidate,** and candidates hold nothing else. They're ranked strongest first, and each has an S/N from the threshold up to its peak's.
-- Each of a candidate's detections overlaps or adjoins its peak's run of windows in some channel. Where a run begins and ends, and which of those that touch it are merged, are only tested.
+- Each of a candidate's detections overlaps or adjoins its peak's run of windows in some channel. Where a run begins and ends, and which of those that touch it are merged, are only tested. So it isn't proved that one pulse never swallows another.
 - **A candidate whose strongest detection has no delay is labeled as local interference,** even in a tie. If the strongest window of the whole search has no delay and reaches the threshold, there's a first candidate, with that label. One that's delayed by more than its width, and has no undelayed detection, is labeled as a burst, unless a check of its own samples finds the delay false.
 - That check is only tested, and so is what becomes of the rest of an undelayed pulse. Noise on top of one is occasionally listed as a faint burst (see NOTES.md).
 
 **The mask**
 - A channel that's listed by `--mask`, or has a sample that isn't finite, is masked for that reason. Any other is masked just if it's found dead, noisy or spiky. The search then goes ahead unless fewer than two are left.
-- **Under even gain, just the loud channels are noisy,** in blocks of any number and shape. That's when two thirds of the channels have noise from some floor to 1.4 times it, and each of the rest is already masked or has at least four times it. The floor may be from 1e-40 to 1e40, and noise up to 1e50.
+- **Under even gain, just the loud channels are noisy,** in blocks of any number and shape. That's when two thirds of the channels have noise from some floor to 1.4 times it, and each of the rest is already masked or has at least four times it. The floor may be from 1e-40 to 1e40, and noise up to 1e50. Noise is judged twice, between frequent pulses and with those that aren't delayed counted in, and a channel is noisy if either says so. Telling whether they're delayed is only tested.
 - Nothing is spiky unless one channel's largest swing is over twice another's.
 - A channel is spiky only if its largest swing is over twice the median of those within 32, given that they're from 0 to 1e50. Such a channel is kept only if that swing is a delayed pulse, and is then masked only for a second one that's a lone spike. This needs two unmasked channels, and leaves out a band in which adjacent channels share a large swing with little or no delay. Telling a pulse from a spike is only tested.
 
