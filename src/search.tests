@@ -297,3 +297,50 @@ test "a burst in eight channels isn't taken for a spike, though it's wider than 
   findings = run(recording_of(axes, spectra), Settings { ..usual, max_dm: 400.0 })
   expect findings.candidates.map(one => one.label()) == [:burst]
 }
+
+// Undelayed pulses in all of the band or most of it, which are flat or fade.
+fn draw_radar(edit rng: random.Rng, channels: Size, starts: [Int]) -> List<Flash> {
+  count = pick(edit rng, [channels, channels * 3 / 4])
+  first = rng.below(channels - count + 1)
+  width = pick(edit rng, [1, 3, 5])
+  fading = pick(edit rng, [1, 3])
+  var flashes = List<Flash>()
+  for start in starts {
+    height = pick(edit rng, [30.0, 100.0, 450.0])
+    for age in 0..fading {
+      flashes.push(Flash {
+        first,
+        count,
+        start: start + age * width,
+        width,
+        height: height / 3.0.powi(age),
+      })
+    }
+  }
+
+  flashes
+}
+
+test "bright undelayed pulses are each listed, with fewer detections than there are trials" (
+  seed: u16,
+) {
+  var rng = random.new(seed)
+  (axes, starts) = (band_of(64, is_rising: rng.below(2) == 0), [100, 300, 500])
+  spectra = spectra_with(axes, 700, seed, draw_radar(edit rng, 64, starts))
+  findings = run(recording_of(axes, spectra), usual)
+  expect findings.candidates.size == starts.size
+  for index, one in findings.candidates.sorted_by(each_one => each_one.peak.start) {
+    expect one.label() == :interference and (one.peak.start - starts[index]).abs() <= 1
+    expect one.detections.size < findings.sweeps.size
+  }
+}
+
+test "a faint burst is found though bright interference crosses it" (seed: u16) {
+  var rng = random.new(seed)
+  axes = band_of(64, is_rising: rng.below(2) == 0)
+  faint = Flash { first: 0, count: 64, start: 100, dm: 70.0, width: 2, height: 1.6 }
+  spectra = spectra_with(axes, 400, seed, draw_radar(edit rng, 64, [100 + seed % 60]) + [faint])
+  findings = run(recording_of(axes, spectra), usual)
+  expect findings.candidates.map(one => one.label()) == [:interference, :burst]
+  expect findings.band.dm(findings.candidates[1].peak.sweep).is_near(faint.dm, 10.0)
+}
