@@ -3,6 +3,7 @@ part proofs/detect
 
 import parallel
 import ./band { Band }
+import ./glare { Glare, no_glare }
 import ./signal { levels_per_sigma }
 
 // A signal-to-noise ratio.
@@ -87,12 +88,14 @@ pub spec fn are_rising(sweeps: [Size], widths: [Width]) -> Bool {
     }
 }
 
+// A window that's `outshone` carries a run on, but is never its detection.
 fn scan(
   series: [i32],
   sweep: Size,
   width: Width,
   noise: Int,
   threshold: Threshold,
+  outshone: [Bool] = [],
 ) -> List<Detection> {
   require noise > 0
   claim is_in_order(result)
@@ -106,7 +109,8 @@ fn scan(
   }
 
   claim every start in 0..series.size - width + 1 {
-    if 100 * series[start..start + width].sum() >= threshold.units * noise {
+    if 100 * series[start..start + width].sum() >= threshold.units * noise
+        and outshone.get(start) != true {
       has_piece(result, start, series[start..start + width].sum())
     }
   }
@@ -124,13 +128,14 @@ fn scan(
         and piece.start < start
         and piece.width == width
         and piece.start + piece.width <= series.size
-        and piece.total == series[piece.start..piece.start + piece.width].sum()
-        and piece.snr.units == 100 * piece.total / noise
-        and piece.snr >= threshold
+        and (piece.total == 0
+          or (piece.total == series[piece.start..piece.start + piece.width].sum()
+            and piece.snr.units == 100 * piece.total / noise
+            and piece.snr >= threshold))
     }
 
     invariant every earlier in 0..start {
-      if 100 * series[earlier..earlier + width].sum() >= needed {
+      if 100 * series[earlier..earlier + width].sum() >= needed and outshone.get(earlier) != true {
         has_piece(detections, earlier, series[earlier..earlier + width].sum())
       }
     }
@@ -138,13 +143,13 @@ fn scan(
     end = start + width
     total += series[end - 1]
     if total * 100 >= needed {
-      snr = snr_of(total, noise)
+      counted = if outshone.get(start) == true { 0 } else { total }
       add_window(edit detections, Detection {
         sweep,
         start,
         width,
-        total,
-        snr,
+        total: counted,
+        snr: snr_of(counted, noise),
         run_start: start,
         run_end: end,
       })
@@ -154,6 +159,7 @@ fn scan(
   }
 
   share_run_ends(edit detections)
+  detections.retain(piece => piece.total > 0)
   detections
 }
 
@@ -219,17 +225,20 @@ pub spec fn Detection.stands_for(self, band: Band, sweep: Int, start: Int, width
     and @snr.units >= window_snr(band, sweep, start, width)
 }
 
-// Whether each window of this sweep and width that reaches the threshold has a detection.
+// Whether each window of this sweep and width that reaches the threshold has a detection, unless
+// it crosses a bright undelayed pulse that outshines it.
 pub spec fn misses_nothing(
   detections: [Detection],
   band: Band,
   sweep: Int,
   width: Int,
   threshold: Threshold,
+  glare: Glare,
 ) -> Bool {
   opaque
   every start in 0..band.length {
-    if reaches(band, sweep, start, width, threshold) {
+    if reaches(band, sweep, start, width, threshold)
+        and not glare.outshines(band, sweep, start, width, threshold) {
       any found in detections { found.stands_for(band, sweep, start, width) }
     }
   }
@@ -241,14 +250,17 @@ fn scan_trial(
   sweep: Size,
   width: Width,
   threshold: Threshold,
+  glare: Glare,
+  shares: [Int],
 ) -> List<Detection> {
   proved require series.size == band.length - sweep and band.is_sum(sweep, series)
+  proved require glare.has_shares(band, sweep, shares)
   claim is_in_order(result)
   claim every found in result {
     found.is_from(band) and found.snr >= threshold and found.sweep == sweep and found.width == width
   }
 
-  claim misses_nothing(result, band, sweep, width, threshold)
+  claim misses_nothing(result, band, sweep, width, threshold, glare)
 
   noise = window_noise(band, width)
   prove every start in 0..series.size - width + 1 {
@@ -261,7 +273,8 @@ fn scan_trial(
     }
   }
 
-  scan(series, sweep, width, noise, threshold)
+  outshone = glare.outshone(band, series, shares, sweep, width, threshold)
+  scan(series, sweep, width, noise, threshold, outshone)
 }
 
 fn scan_batch(
@@ -269,6 +282,7 @@ fn scan_batch(
   sweeps: [Size],
   widths: [Width],
   threshold: Threshold,
+  glare: Glare,
 ) -> List<Detection> {
   claim every found in result { found.is_from(band) }
   claim every found in result {
@@ -276,7 +290,7 @@ fn scan_batch(
   }
 
   claim every sweep in sweeps {
-    every width in widths { misses_nothing(result, band, sweep, width, threshold) }
+    every width in widths { misses_nothing(result, band, sweep, width, threshold, glare) }
   }
 
   claim if are_rising(sweeps, widths) { is_in_order(result) }
@@ -287,17 +301,20 @@ fn scan_batch(
 
     // The earlier trials are complete.
     invariant every sweep in sweeps[..trial] {
-      every tried in widths { misses_nothing(detections, band, sweep, tried, threshold) }
+      every tried in widths {
+        misses_nothing(detections, band, sweep, tried, threshold, glare)
+      }
     }
 
+    shares = glare.shares(band, sweeps[trial])
     for index, width in widths {
       invariant every found in detections {
         sweeps[..trial].has(found.sweep)
           or (found.sweep == sweeps[trial] and widths[..index].has(found.width))
       }
 
-      more = scan_trial(band, series, sweeps[trial], width, threshold)
-      proof joining_misses_nothing(detections, more, band, threshold)
+      more = scan_trial(band, series, sweeps[trial], width, threshold, glare, shares)
+      proof joining_misses_nothing(detections, more, band, threshold, glare)
       detections.append(more)
     }
   }
@@ -313,6 +330,7 @@ pub fn find_all(
   sweeps: [Size],
   widths: [Width],
   threshold: Threshold,
+  glare: Glare = no_glare,
 ) -> List<Detection> {
   claim every found in result { found.is_from(band) }
   claim every found in result {
@@ -320,7 +338,7 @@ pub fn find_all(
   }
 
   claim every sweep in sweeps {
-    every width in widths { misses_nothing(result, band, sweep, width, threshold) }
+    every width in widths { misses_nothing(result, band, sweep, width, threshold, glare) }
   }
 
   claim if are_rising(sweeps, widths) {
@@ -329,7 +347,7 @@ pub fn find_all(
 
   batches = parallel.filled_by(sweeps.size.ceil_div(sweeps_per_batch), index => {
     batch = sweeps[index * sweeps_per_batch..].first_items(sweeps_per_batch)
-    scan_batch(band, batch, widths, threshold)
+    scan_batch(band, batch, widths, threshold, glare)
   })
 
   var detections = List<Detection>()
@@ -341,11 +359,13 @@ pub fn find_all(
 
     invariant every trial, sweep in sweeps {
       if trial / sweeps_per_batch < index {
-        every width in widths { misses_nothing(detections, band, sweep, width, threshold) }
+        every width in widths {
+          misses_nothing(detections, band, sweep, width, threshold, glare)
+        }
       }
     }
 
-    proof joining_misses_nothing(detections, batch, band, threshold)
+    proof joining_misses_nothing(detections, batch, band, threshold, glare)
     detections.append(batch)
   }
 

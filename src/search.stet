@@ -5,6 +5,7 @@ import ./band { Band }
 import ./candidate { Candidate }
 import ./detect { Detection, Threshold, Width }
 import ./dispersion { Dm }
+import ./glare { Glare }
 import ./mask
 import ./recording { Recording }
 
@@ -23,10 +24,17 @@ pub data Findings {
   candidates: List<Candidate>,
 }
 
-spec fn Findings.misses_nothing(self, sweep: Int, width: Int, threshold: Threshold) -> Bool {
+spec fn Findings.misses_nothing(
+  self,
+  sweep: Int,
+  width: Int,
+  threshold: Threshold,
+  glare: Glare,
+) -> Bool {
   opaque
   every start in 0..@band.length {
-    if detect.reaches(@band, sweep, start, width, threshold) {
+    if detect.reaches(@band, sweep, start, width, threshold)
+        and not glare.outshines(@band, sweep, start, width, threshold) {
       any one in @candidates {
         any found in one.detections { found.stands_for(@band, sweep, start, width) }
       }
@@ -134,11 +142,21 @@ pub fn run(recording: Recording, settings: Settings) -> Findings {
       and result.sweeps.has(0)
   }
 
-  // Each window that reaches the threshold, at any trial, has a detection in some candidate.
+  // Each window that reaches the threshold, at any trial, has a detection in some candidate. That
+  // leaves out only those that reach it through a stronger undelayed pulse, of ratio 100 or more.
+  claim if succeeds {
+    Glare(result.band, trial_widths(recording, settings)).is_from(result.band)
+  }
+
   claim if succeeds {
     every sweep in result.sweeps {
       every width in trial_widths(recording, settings) {
-        result.misses_nothing(sweep, width, settings.threshold)
+        result.misses_nothing(
+          sweep,
+          width,
+          settings.threshold,
+          Glare(result.band, trial_widths(recording, settings)),
+        )
       }
     }
   }
@@ -152,6 +170,7 @@ pub fn run(recording: Recording, settings: Settings) -> Findings {
           result.sweeps,
           trial_widths(recording, settings),
           settings.threshold,
+          Glare(result.band, trial_widths(recording, settings)),
         ).has(found)
       )
     }
@@ -190,10 +209,11 @@ pub fn run(recording: Recording, settings: Settings) -> Findings {
 
   sweeps = band.trial_sweeps(settings.min_dm, settings.max_dm)
   widths = trial_widths(recording, settings)
-  detections = detect.find_all(band, sweeps, widths, settings.threshold)
+  glare = Glare(band, widths)
+  detections = detect.find_all(band, sweeps, widths, settings.threshold, glare)
   candidates = candidate.merge(band, detections, settings.threshold)
   findings = Findings { mask: reasons, band, sweeps, candidates }
-  proof merging_loses_no_window(findings, detections, widths, settings.threshold)
-  proof strongest_undelayed_is_interference(findings, detections, widths, settings.threshold)
+  proof merging_loses_no_window(findings, detections, widths, settings.threshold, glare)
+  proof strongest_undelayed_is_interference(findings, detections, widths, settings.threshold, glare)
   findings
 }

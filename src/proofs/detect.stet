@@ -27,12 +27,13 @@ proof fn joining_misses_nothing(
   second: [Detection],
   band: Band,
   threshold: Threshold,
+  glare: Glare,
 ) {
   claim every sweep: Size {
     every width: Width {
-      if misses_nothing(first, band, sweep, width, threshold)
-          or misses_nothing(second, band, sweep, width, threshold) {
-        misses_nothing(first + second, band, sweep, width, threshold)
+      if misses_nothing(first, band, sweep, width, threshold, glare)
+          or misses_nothing(second, band, sweep, width, threshold, glare) {
+        misses_nothing(first + second, band, sweep, width, threshold, glare)
       }
     }
   }

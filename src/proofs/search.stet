@@ -7,13 +7,14 @@ spec fn Findings.is_scanned_as(
   detections: [Detection],
   widths: [Width],
   threshold: Threshold,
+  glare: Glare,
 ) -> Bool {
   (every found in detections {
     found.is_from(@band) and @sweeps.has(found.sweep) and widths.has(found.width)
   })
     and every sweep in @sweeps {
       every width in widths {
-        detect.misses_nothing(detections, @band, sweep, width, threshold)
+        detect.misses_nothing(detections, @band, sweep, width, threshold, glare)
       }
     }
 }
@@ -23,14 +24,15 @@ proof fn merging_loses_no_window(
   detections: [Detection],
   widths: [Width],
   threshold: Threshold,
+  glare: Glare,
 ) {
-  require findings.is_scanned_as(detections, widths, threshold)
+  require findings.is_scanned_as(detections, widths, threshold, glare)
   require every found in detections {
     findings.candidates.sum(one => one.detections.count_of(found)) > 0
   }
 
   claim every sweep in findings.sweeps {
-    every width in widths { findings.misses_nothing(sweep, width, threshold) }
+    every width in widths { findings.misses_nothing(sweep, width, threshold, glare) }
   }
 
   prove every found in detections {
@@ -43,8 +45,9 @@ proof fn strongest_undelayed_is_interference(
   detections: [Detection],
   widths: [Width],
   threshold: Threshold,
+  glare: Glare,
 ) {
-  require findings.is_scanned_as(detections, widths, threshold) and findings.sweeps.has(0)
+  require findings.is_scanned_as(detections, widths, threshold, glare) and findings.sweeps.has(0)
   require every found in detections {
     findings.candidates.first() is some(first) and first.outranks(found)
   }

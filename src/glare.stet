@@ -1,0 +1,300 @@
+// A bright undelayed pulse lifts nearly every window that crosses it over the threshold, at every
+// trial delay. This finds such pulses, and the windows that only reach the threshold through them.
+import math
+import ./band { Band, Row }
+import ./coverage { Span }
+import ./detect { Detection, Snr, Threshold, Width }
+import ./signal { levels_per_sigma }
+
+// Only a pulse of this ratio may lose detections.
+const least_snr: Threshold = 100.0
+
+const sigma = F64(levels_per_sigma)
+
+// A flare is followed in each of this many parts of the band, since a burst may be in the others.
+const band_parts = 16
+
+fn part_of(row: Row, band: Band) -> Int { row.channel * band_parts / band.axes.channel_count }
+
+// A bright undelayed pulse, which lasts from `start` until `end`.
+data Flare { peak: Detection, start: Size, end: Size, parts: [Span; band_parts] }
+
+spec fn are_disjoint(flares: [Flare]) -> Bool {
+  every later, flare in flares {
+    flare.start < flare.end
+      and (every span in flare.parts { flare.start <= span.start and span.end <= flare.end })
+      and every earlier in 0..later { flares[earlier].end <= flare.start }
+  }
+}
+
+pub type Glare { flares: List<Flare> }
+  claim are_disjoint(@flares)
+
+pub const no_glare = Glare { flares: [] }
+
+// Widens a span while the sums are above `floor`, and by a sample more, as far as `room` allows.
+fn widened(span: Span, room: Span, floor: Int, sum_at: fn(Size) -> Int) -> Span {
+  var start = span.start, end = span.end
+  while start > room.start and sum_at(start) > floor { start -= 1 }
+  while end < room.end and sum_at(end - 1) > floor { end += 1 }
+  Span { start, end }
+}
+
+// A flare ends where it's this many times fainter than its peak, so that it doesn't run on along a
+// burst that it crosses. What's left of a very bright pulse may be a flare of its own.
+const fading = 32
+
+// Whether a flare is an undelayed window of ratio 100 or more, the times beside it at which the
+// band is still raised, and at most a sample more on each side.
+spec fn Flare.is_from(self, band: Band) -> Bool {
+  opaque
+  @peak.is_from(band)
+    and @peak.sweep == 0
+    and @peak.snr >= 100.0
+    and @start <= @peak.start < @end
+    and every time in @start + 1..@end - 1 {
+      @peak.start <= time < @peak.start + @peak.width
+        or band.rows.sum(row => row.aligned(0, time)) > @peak.total / (32 * @peak.width)
+    }
+}
+
+fn Flare.new(band: Band, sums: [i32], peak: Detection, room: Span) -> Flare {
+  proved require sums.size == band.length and band.is_sum(0, sums)
+  proved require peak.is_from(band) and peak.sweep == 0 and peak.snr >= 100.0
+  proved require room.start <= peak.start and peak.start + peak.width <= room.end
+  claim result.is_from(band) and room.start <= result.start < result.end <= room.end
+  claim every span in result.parts { result.start <= span.start and span.end <= result.end }
+
+  window = Span { start: peak.start, end: peak.start + peak.width }
+  floor = peak.total / (fading * peak.width)
+  whole = widened(window, room, floor, time => sums[time])
+  prove every time in whole.start + 1..whole.end - 1 {
+    window.start <= time < window.end or (time < sums.size and sums[time] > floor)
+  }
+
+  Flare { peak, start: whole.start, end: whole.end, parts: part_spans(band, window, whole) }
+}
+
+pub spec fn Glare.is_from(self, band: Band) -> Bool {
+  every flare in @flares { flare.is_from(band) }
+}
+
+pub fn Glare.new(band: Band, widths: [Width]) -> Glare {
+  claim result.is_from(band)
+
+  sums = band.dedisperse([0])[0]
+  var flares = List<Flare>()
+  for peak in detect.find_all(band, [0], widths, least_snr).sorted_by(found => -found.snr) {
+    invariant are_disjoint(flares) and every flare in flares { flare.is_from(band) }
+
+    at = flares.partition_point(flare => flare.end <= peak.start)
+    (start, end) = (flares.get(at - 1)?.end else 0, flares.get(at)?.start else band.length)
+    if peak.start + peak.width <= end {
+      flares.insert(at, Flare(band, sums, peak, Span { start, end }))
+    }
+  }
+
+  // A bright burst has strong undelayed windows too.
+  flares.retain(flare => is_undelayed(band, flare.start, flare.end))
+  Glare { flares }
+}
+
+// For each part of the band, the times around a window at which it stays above the noise.
+fn part_spans(band: Band, window: Span, whole: Span) -> [Span; band_parts] {
+  proved require whole.start <= window.start <= window.end <= whole.end
+  claim every span in result { whole.start <= span.start and span.end <= whole.end }
+
+  var spans = [Span { ..window, end: window.start }; band_parts]
+  for rows in band.rows.chunks_by(row => part_of(row, band)) {
+    total = rows.sum(row => row.levels[window.start..window.end].sum(level => Int(level)))
+    noise = (levels_per_sigma * levels_per_sigma * rows.size).isqrt()
+    if total <= 3 * noise * (window.end - window.start).isqrt() { continue }
+
+    spans[part_of(rows[0], band)] =
+      widened(window, whole, noise, time => rows.sum(row => Int(row.levels[time])))
+  }
+
+  spans
+}
+
+// Whether adjacent rows share the power at these times, and it doesn't drift between them, or
+// between adjacent groups of any size. A fast train drifts only between small ones.
+fn is_undelayed(band: Band, start: Size, end: Size) -> Bool {
+  var profiles = band.rows.map(row => row.levels[start..end].map(level => F64(level) / sigma))
+  if not is_shared(profiles) { return false }
+
+  var variance = 1.0
+  while profiles.size > 1 {
+    if drifts(profiles, variance) { return false }
+    profiles = profiles.chunks(2).map(pair => {
+      List.filled_by(end - start, at => pair.sum(profile => profile[at]))
+    })
+
+    variance *= 2.0
+  }
+
+  true
+}
+
+// Whether each profile has in common with the next a third of what it has beyond noise, on average.
+fn is_shared(profiles: [List<F64>]) -> Bool {
+  var own = 0.0, common = 0.0
+  for index, profile in profiles {
+    own += math.dot(profile, profile) - F64(profile.size)
+    if profiles.get(index + 1) is some(next) { common += math.dot(profile, next) }
+  }
+
+  3.0 * common > own
+}
+
+// Whether the power moves in time from each profile to the next, by over a tenth of a sample and by
+// four times what noise of this variance would give.
+fn drifts(profiles: [List<F64>], variance: F64) -> Bool {
+  var drift = 0.0, steepness = 0.0
+  for index, profile in profiles {
+    rises = List.filled_by(profile.size, at => {
+      (profile.get(at + 1) else 0.0) - (profile.get(at - 1) else 0.0)
+    })
+
+    steepness += math.dot(rises, rises)
+    if profiles.get(index + 1) is some(next) { drift += math.dot(rises, next) }
+  }
+
+  drift.abs() > max(steepness / 20.0, 4.0 * (variance * steepness).sqrt())
+}
+
+spec fn is_lit(flares: [Flare], part: Int, time: Int) -> Bool {
+  any flare in flares {
+    flare.parts.get(part) is some(span) and span.start <= time < span.end
+  }
+}
+
+// A row's level at `time`, once its delay is undone, if that sample is in a flare.
+spec fn lit_level(flares: [Flare], band: Band, row: Row, sweep: Int, time: Int) -> Int {
+  is_in = is_lit(flares, part_of(row, band), time + row.exact_delay(sweep))
+  if is_in { row.aligned(sweep, time) } else { 0 }
+}
+
+spec fn Glare.share(self, band: Band, sweep: Int, time: Int) -> Int {
+  band.rows.sum(row => lit_level(@flares, band, row, sweep, time))
+}
+
+pub spec fn Glare.has_shares(self, band: Band, sweep: Int, shares: [Int]) -> Bool {
+  opaque
+  @flares.is_empty()
+    or (shares.size == band.length - sweep
+      and every time in 0..shares.size { shares[time] == @share(band, sweep, time) })
+}
+
+// What the flares add to each sum of a trial's series. It's empty if there are none.
+pub fn Glare.shares(self, band: Band, sweep: Size) -> List<Int> {
+  claim @has_shares(band, sweep, result)
+
+  if @flares.is_empty() { return [] }
+  var shares = List.filled(band.length - sweep, 0)
+  for index, row in band.rows {
+    invariant shares.size == band.length - sweep and every time in 0..shares.size {
+      shares[time] == band.rows[..index].sum(added => lit_level(@flares, band, added, sweep, time))
+    }
+
+    @add_row(edit shares, band, row, sweep)
+  }
+
+  shares
+}
+
+fn Glare.add_row(self, edit shares: [Int], band: Band, row: Row, sweep: Size) {
+  claim every time in 0..shares.size {
+    shares[time] == (old shares)[time] + lit_level(@flares, band, row, sweep, time)
+  }
+
+  (delay, part) = (row.delay(sweep), part_of(row, band))
+  for index, flare in @flares {
+    invariant every at in 0..shares.size {
+      shares[at] == (old shares)[at] + lit_level(@flares[..index], band, row, sweep, at)
+    }
+
+    span = flare.parts[part]
+    for time in max(span.start - delay, 0)..min(span.end - delay, shares.size) {
+      shares[time] += row.levels[time + delay]
+    }
+  }
+}
+
+// Whether a delayed window is weaker than a flare that falls during its sweep, and is under the
+// threshold without the samples that are in flares.
+pub spec fn Glare.outshines(
+  self,
+  band: Band,
+  sweep: Int,
+  start: Int,
+  width: Int,
+  threshold: Threshold,
+) -> Bool {
+  opaque
+
+  claim if result { sweep > 0 }
+
+  (total, noise) = (detect.window_total(band, sweep, start, width), detect.exact_noise(band, width))
+  share = range_list(start, start + width).sum(time => @share(band, sweep, time))
+  sweep > 0
+    and share > 0
+    and 100 * (total - share) < threshold.units * noise
+    and any flare in @flares {
+      start < flare.end
+        and flare.start < start + width + sweep
+        and 100 * total < flare.peak.snr.units * noise
+    }
+}
+
+// Marks the windows of a trial that are outshone, by their starts. It may be empty if none are.
+pub fn Glare.outshone(
+  self,
+  band: Band,
+  series: [i32],
+  shares: [Int],
+  sweep: Size,
+  width: Width,
+  threshold: Threshold,
+) -> List<Bool> {
+  proved require series.size == band.length - sweep and band.is_sum(sweep, series)
+  proved require @has_shares(band, sweep, shares)
+  claim every start, is_marked in result {
+    if is_marked { @outshines(band, sweep, start, width, threshold) }
+  }
+
+  if @flares.is_empty() or sweep == 0 or width > series.size { return [] }
+
+  noise = detect.window_noise(band, width)
+  needed = i128(threshold.units) * noise
+  var marks = List.filled(series.size - width + 1, false)
+  for index, next in @flares {
+    // These are the windows whose sweep meets this flare first.
+    first = max(next.start - sweep - width + 1, @flares.get(index - 1)?.end else 0)
+    if first >= marks.size { break }
+
+    var total = series[first..first + width - 1].sum(level => Int(level))
+    var share = shares[first..first + width - 1].sum()
+    for start in first..min(next.end, marks.size) {
+      invariant total == series[start..start + width - 1].sum()
+      invariant share == shares[start..start + width - 1].sum()
+
+      end = start + width
+      total += series[end - 1]
+      share += shares[end - 1]
+      prove total == detect.window_total(band, sweep, start, width)
+      prove share == range_list(start, end).sum(time => @share(band, sweep, time))
+      if share > 0 and 100 * (total - share) < needed {
+        for flare in @flares[index..] {
+          if marks[start] or flare.start >= end + sweep { break }
+          marks[start] = 100 * total < flare.peak.snr.units * noise
+        }
+      }
+
+      total -= series[start]
+      share -= shares[start]
+    }
+  }
+
+  marks
+}
