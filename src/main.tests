@@ -118,10 +118,9 @@ const partial_burst: [u8] = embed "samples/partial_burst.fil"
 const partial_burst_and_spike: [u8] = embed "samples/partial_burst_and_spike.fil"
 const sloping_gain: [u8] = embed "samples/sloping_gain.fil"
 
-fn expect_table(file: [u8], expected: Str) {
+fn expect_table(file: [u8], expected: Str, options: Str = "--max-dm 60 --max-width 8") {
   write_file("part.fil", file)
-  expect run_command("search part.fil --max-dm 60 --max-width 8")
-    == CommandResult { stdout: "{expected}\n" }
+  expect run_command("search part.fil {options}") == CommandResult { stdout: "{expected}\n" }
 }
 
 test "a bright burst in part of the band is found" with scenarios {
@@ -163,5 +162,22 @@ test "a burst is found under a tenfold slope in gain" with scenarios {
       Rank  Arrival (s)     DM  Width (ms)    S/N  Detections  Label
          1     0.500000  17.84       7.813  15.05          57  burst
       """)
+  })
+}
+
+const separate_spikes: [u8] = embed "samples/separate_spikes.fil"
+
+test "a block of channels that each have a spike of their own is masked" with scenarios {
+  with_tool(() => {
+    expect_table(
+      separate_spikes,
+      """
+        Recording  1.171875 s, 120 channels from 400 to 638 MHz
+        Masked     40-79 (spiky)
+        Searched   122 trial delays, up to DM 30.03
+        Found      0 candidates from 0 detections
+        """,
+      "--max-dm 30 --max-width 8",
+    )
   })
 }
