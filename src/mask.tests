@@ -363,3 +363,43 @@ test "a lone spike is masked in any band, whichever of its channels are listed" 
   spectra = spectra_with(axes, 2000, seed, [Flash { first, count: 1, start: 100, height: 30.0 }])
   expect apply(recording_of(axes, spectra), requested, 2048)[first].reason() == :spiky
 }
+
+test "a lone spike of 20 standard deviations is masked, whatever else is there" (seed: u16) {
+  var rng = random.new(seed)
+  axes = band_of(96, is_rising: rng.below(2) == 0)
+  whole = Flash {
+    first: 0,
+    count: 96,
+    start: 0,
+    dm: pick(edit rng, [0.0, 50.0]),
+    height: pick(edit rng, [20.0, 300.0]),
+  }
+
+  var flashes = List.filled_by(rng.below(4), index => Flash { ..whole, start: 5 + 9 * index })
+  var times = List.filled_by(96, index => 100 + 7 * index)
+  rng.shuffle(edit times)
+  count = pick(edit rng, [1, 20, 40, 80])
+  first = rng.below(97 - count)
+  for channel in first..first + count {
+    height = pick(edit rng, [20.0, 60.0, 1e6])
+    flashes.push(Flash { first: channel, count: 1, start: times[channel], height })
+  }
+
+  spectra = spectra_with(axes, 800, seed, flashes)
+  for number, channel in apply(recording_of(axes, spectra), [], 2048) {
+    expected: Reason? = if first <= number < first + count { :spiky } else { none }
+    expect (number, channel.reason()) == (number, expected)
+  }
+}
+
+test "a bright pulse masks nothing in a band of fewer than eight channels" {
+  axes = band_of(each(2..8))
+  whole = Flash { ..partial, first: 0, count: axes.channel_count, dm: each(0.0, 60.0) }
+  spectra = spectra_with(axes, 300, 1, [whole])
+  expect apply(recording_of(axes, spectra), [], 2048).all(channel => channel is :kept(_))
+}
+
+test "a bright burst masks nothing, though the recording ends before it has crossed the band" {
+  expect masked_by([Flash { ..partial, first: 0, count: 32, start: 5, dm: each(320.0, 500.0) }])
+    == ""
+}
