@@ -259,9 +259,9 @@ test "a burst and a spike that cross are each listed, however bright either is" 
   expect findings.band.dm(bursts[0].peak.sweep).is_near(dm, 10.0)
 }
 
-test "a spike in one channel isn't a burst, though a bright pulse keeps it from being masked" {
+test "a spike in two channels isn't a burst, though a bright pulse keeps it from being masked" {
   whole = Flash { first: 0, count: 32, start: 20, height: 30.0 }
-  lone = Flash { first: 12, count: 1, start: 200, width: 4, height: 30.0 }
+  lone = Flash { first: 12, count: 2, start: 200, width: 8, height: 10.0 }
   spectra = spectra_with(small_band, 400, each(1..5), [whole, lone])
   findings = run(small_recording(spectra), usual)
   expect findings.candidates.map(one => one.label()) == [:interference, :interference]

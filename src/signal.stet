@@ -31,6 +31,18 @@ pub fn Signal.second_peak_time(self) -> Size? {
   if at < start { at } else { at + end - start }
 }
 
+// For each stretch above the baseline that passes this height, the time of its highest level.
+pub fn Signal.swing_times(self, least_height: F64) -> List<Size> {
+  var times = List<Size>(), top: Size? = none
+  for time in 0..=@levels.size {
+    height = @height(time)
+    if height > (top.map(at => @height(at)) else least_height) { top = time }
+    if height <= 0.0 and top.take() is some(at) { times.push(at) }
+  }
+
+  times
+}
+
 // A bright pulse has to be left out of a channel's baseline and noise. That's done a chunk at a
 // time, because dropping single samples of skewed or coarsely rounded noise would leave every
 // channel the same small error, which adds up to false detections.

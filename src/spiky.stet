@@ -1,4 +1,6 @@
-// Finds the channels with a swing that's an outlier, and isn't part of a pulse from the sky.
+// Finds the channels with a swing that's an outlier or is bright, and isn't part of a pulse from
+// the sky.
+import parallel
 import ./dispersion
 import ./mask { Channel }
 import ./outlier
@@ -52,11 +54,53 @@ fn outliers_among(peaks: [F64?]) -> List<Bool> {
 
 // Returns none if the power dips, or the channel is masked.
 fn shape_at(axes: Axes, channels: [Channel], number: Size, time: Size, max_dm: F64) -> Shape? {
-  (try Swing.at(axes, channels, number, time)).shape(max_dm)
+  found = try Swing.at(axes, channels, number, time)
+  shape = found.shape(max_dm)
+  if shape != :slanted and found.ends_train(max_dm) { :slanted } else { shape }
+}
+
+// A spike of 20 standard deviations is masked whatever is around it, and noise may take a few off.
+const bright_height = 15.0
+
+// A bright pulse that takes up to this many recordings to cross the band is in too much of it to be
+// masked.
+const slowest_crossing = 3.0
+
+fn has_bright_spike(recording: Recording, channels: [Channel], number: Size) -> Bool {
+  claim if result { channels[number] is :kept(own) and own.peak > 15.0 }
+
+  own = channels[number].signal() else return false
+  if not (own.peak > bright_height) { return false }
+
+  max_dm = greatest_dm(recording, channels) else return false
+  own.swing_times(bright_height).any(time => {
+    Swing.at(recording.axes, channels, number, time) is some(found)
+      and not found.is_shared(slowest_crossing * max_dm)
+      and not found.ends_train(max_dm)
+  })
 }
 
 // Returns whether each channel is spiky.
 pub fn find(recording: Recording, channels: [Channel]) -> List<Bool> {
+  claim result.size == channels.size
+  claim every number, channel in channels {
+    if channel is :masked(_) { not result[number] }
+  }
+
+  claim every number in 0..channels.size {
+    result[number]
+      == (find_outlying(recording, channels)[number]
+        or has_bright_spike(recording, channels, number))
+  }
+
+  is_outlying = find_outlying(recording, channels)
+  parallel.filled_by(channels.size, number => {
+    is_outlying[number] or has_bright_spike(recording, channels, number)
+  })
+}
+
+// Returns whether each channel has a spike that stands out from the swings of the others.
+fn find_outlying(recording: Recording, channels: [Channel]) -> List<Bool> {
   claim result.size == channels.size
   claim every number, channel in channels {
     if channel is :masked(_) { not result[number] }

@@ -31,7 +31,7 @@ pub fn Swing.at(axes: Axes, channels: [Channel], channel: Size, time: Size) -> S
   Swing { axes, channels, channel, time, threshold: min(own.height(time) / 3.0, noise_peak) }
 }
 
-type Finding = reached | missed | masked
+type Finding = reached | missed | unrecorded | masked
 
 // Looks for the swing in a channel, from `soonest` to `latest` samples after its own time.
 fn Swing.look(self, channel: Size, soonest: Int, latest: Int) -> Finding {
@@ -40,11 +40,11 @@ fn Swing.look(self, channel: Size, soonest: Int, latest: Int) -> Finding {
     if signal.height(time) > @threshold { return :reached }
   }
 
-  :missed
+  if @time + soonest < 0 or @time + latest >= signal.levels.size { :unrecorded } else { :missed }
 }
 
 fn reach(track: [Finding]) -> Size { track.count(finding => finding == :reached) }
-fn misses(track: [Finding]) -> Size { track.count(finding => finding == :missed) }
+fn misses(track: [Finding]) -> Size { track.count(finding => finding is :missed | :unrecorded) }
 
 // Whether the swing fills enough adjacent channels, allowing for some that are masked or missed.
 fn is_pulse(track: [Finding]) -> Bool {
@@ -61,8 +61,10 @@ pub type Shape =
   | slanted  // It's a pulse, and reaches clearly more channels with a delay than with none.
   | upright  // It's a pulse whose delay, if it has one, is too small to see this way.
 
-// Follows the swing at each delay up to `max_dm`.
-pub fn Swing.shape(self, max_dm: F64) -> Shape {
+// The trial delays from 0 to `last`, in the channels near a swing, from `first_channel` on.
+data Trials { first_channel: Size, longest: List<F64>, last: Int }
+
+fn Swing.trials(self, max_dm: F64) -> Trials {
   first = max(@channel - pulse_channels + 1, 0)
   count = min(@channel + pulse_channels, @channels.size) - first
 
@@ -73,20 +75,79 @@ pub fn Swing.shape(self, max_dm: F64) -> Shape {
       / @axes.sample_seconds
   })
 
-  var track = List.filled_by(count, index => @look(first + index, 0, 0)), best_reach = 0
-  undelayed_reach = reach(track)
-
   // Trials are less than a sample apart across these channels.
   (some(earliest), some(latest)) =
     (longest.min(), longest.max()) else panic("the swing's own channel is among them")
-  trials = whole_samples(latest - earliest) + 1
-  for trial in 0..=trials {
-    share = F64(trial) / F64(trials)
-    for index in 0..count {
-      delay = whole_samples(longest[index] * share)
-      track[index] = @look(first + index, delay, delay + 1)
-    }
+  Trials { first_channel: first, longest, last: whole_samples(latest - earliest) + 1 }
+}
 
+fn Swing.track(self, trials: Trials, trial: Int) -> List<Finding> {
+  share = F64(trial) / F64(trials.last)
+  List.filled_by(trials.longest.size, index => {
+    delay = whole_samples(trials.longest[index] * share)
+    @look(trials.first_channel + index, delay, delay + 1)
+  })
+}
+
+// Whether the swing is a pulse at some delay up to `max_dm`, or else is in most of the channels
+// near it, which may be too few for a pulse.
+pub fn Swing.is_shared(self, max_dm: F64) -> Bool {
+  trials = @trials(max_dm)
+  for trial in 0..=trials.last {
+    track = @track(trials, trial)
+    if reach(track) > misses(track) or (reach(track) > beyond_chance and is_pulse(track)) {
+      return true
+    }
+  }
+
+  false
+}
+
+// Whether an end of the recording cuts the swing short, and as far as it goes, it repeats a delayed
+// pulse in the same channel.
+pub fn Swing.ends_train(self, max_dm: F64) -> Bool {
+  trials = @trials(max_dm)
+  if not @track(trials, trials.last).has(:unrecorded) { return false }
+
+  // Of the highest four, at most two are cut short.
+  own = @channels[@channel].signal() else panic("a swing's channel isn't masked")
+  for time in own.swing_times(@threshold).sorted_by(at => -own.height(at)).first_items(4) {
+    whole = Swing { ..self, time }
+    if time != @time and @repeats(whole, trials) and whole.is_delayed(max_dm) { return true }
+  }
+
+  false
+}
+
+fn Swing.repeats(self, whole: Swing, trials: Trials) -> Bool {
+  for trial in 0..=trials.last {
+    model = whole.track(trials, trial)
+    if not is_pulse(model) { continue }
+
+    track = @track(trials, trial)
+    pairs = List.filled_by(track.size, index => (model[index], track[index]))
+    if pairs.has((:reached, :unrecorded)) and not pairs.has((:reached, :missed)) { return true }
+  }
+
+  false
+}
+
+fn Swing.is_delayed(self, max_dm: F64) -> Bool {
+  match @shape(max_dm) {
+    :lone => false
+    :slanted => true
+    :upright => @patch().is_delayed()
+  }
+}
+
+// Follows the swing at each delay up to `max_dm`.
+pub fn Swing.shape(self, max_dm: F64) -> Shape {
+  trials = @trials(max_dm)
+  undelayed_reach =
+    reach(List.filled_by(trials.longest.size, index => @look(trials.first_channel + index, 0, 0)))
+  var best_reach = 0
+  for trial in 0..=trials.last {
+    track = @track(trials, trial)
     if reach(track) > max(best_reach, beyond_chance) and is_pulse(track) {
       best_reach = reach(track)
     }
@@ -113,7 +174,7 @@ fn Swing.edge(self, direction: Int) -> Size {
         edge = channel
         missed = 0
       }
-      :missed => missed += 1
+      :missed | :unrecorded => missed += 1
       :masked => {}
     }
 
