@@ -181,3 +181,23 @@ test "a block of channels that each have a spike of their own is masked" with sc
     )
   })
 }
+
+const notch: [u8] = embed "samples/notch.fil"
+
+test "a burst is found in the channels that a notch filter cuts off" with scenarios {
+  with_tool(() => {
+    expect_table(
+      notch,
+      """
+        Recording  1.171875 s, 96 channels from 400 to 590 MHz
+        Masked     nothing
+        Searched   109 trial delays, up to DM 30.11
+        Found      1 candidate from 299 detections
+
+        Rank  Arrival (s)     DM  Width (ms)    S/N  Detections  Label
+           1     0.398438  20.63       7.813  14.39         299  burst
+        """,
+      "--max-dm 30 --max-width 8",
+    )
+  })
+}
