@@ -403,3 +403,27 @@ test "a bright burst masks nothing, though the recording ends before it has cros
   expect masked_by([Flash { ..partial, first: 0, count: 32, start: 5, dm: each(320.0, 500.0) }])
     == ""
 }
+
+test "wherever weak channels are, just a loud block is masked if most of the band is ordinary" (
+  seed: u16,
+) {
+  var rng = random.new(seed)
+  count = pick(edit rng, [32, 96, 256])
+  var factors = List.filled(count, 1.0), weak = count * 2 / 5
+  for _ in 0..1 + rng.below(3) {
+    any_width = rng.below(weak + 1)
+    width = pick(edit rng, [weak, any_width])
+    start = rng.below(count - width + 1)
+
+    // A shallow notch that adjoined a far deeper one could be a block in its own right.
+    nearby = factors[max(start - count / 16 - 1, 0)..].first_items(width + count / 8 + 2)
+    depth = nearby.first_where(factor => factor < 1.0) else pick(edit rng, [0.01, 0.15, 0.3, 0.45])
+    if nearby.any(factor => factor != 1.0 and factor != depth) { continue }
+    for channel in start..start + width { factors[channel] = depth }
+    weak -= width
+  }
+
+  block = rng.below(count - count / 16)
+  for channel in block..block + pick(edit rng, [0, count / 16]) { factors[channel] = 5.0 }
+  expect_noisy(:flat, factors, seed)
+}
