@@ -169,14 +169,55 @@ fn without(take noises: List<F64?>, runs: [Run]) -> List<F64?> {
   noises
 }
 
-fn blocks(noises: [F64?]) -> List<Run> {
+// Ordinary channels differ by up to this much.
+const usual_ratio = 1.4
+
+// Returns the noise that most of the unmasked channels have, if there is one. They also have to be
+// too many to be blocks.
+fn usual_noise(noises: [F64?]) -> F64? {
+  claim spares_no_block(result, noises)
+
+  sorted = noises.filter_map(known => known).sorted()
+  most = max(sorted.size / 2, widest_block(noises)) + 1
+  if most > sorted.size { return none }
+
+  spreads = List.filled_by(sorted.size - most + 1, at => sorted[at + most - 1] / sorted[at])
+  closest = sorted[try spreads.find_min_by(spread => spread)..][..most]
+  (low, middle) = (closest[0], closest[most / 2])
+  alike = noises.count(known => known is some(noise) and is_just_above(noise, low))
+  if alike < most or not is_just_above(middle, low) { return none }
+
+  prove every floor: F64 {
+    if is_clear_cut(noises, floor) { low <= 1.4 * floor }
+  } by {
+    many_include_a_quiet_one(noises, low, floor)
+  }
+
+  middle
+}
+
+fn is_just_above(noise: F64, low: F64) -> Bool { low <= noise <= usual_ratio * low }
+
+fn is_usual(noise: F64, usual: F64?) -> Bool {
+  usual is some(level) and (is_just_above(noise, level) or is_just_above(level, noise))
+}
+
+// Whether a run has a channel of the usual noise, and is no louder than that.
+fn Run.is_ordinary(self, noises: [F64?], usual: F64?) -> Bool {
+  noises[@first.channel..@last.channel + 1].any(known => {
+    known is some(noise) and is_usual(noise, usual) and @noise <= noise
+  })
+}
+
+fn blocks(noises: [F64?], usual: F64?) -> List<Run> {
+  proved require spares_no_block(usual, noises)
   claim every floor: F64 {
     if is_clear_cut(noises, floor) { are_loud_part(result, noises, floor) }
   }
 
   // A block that lies among others stands out only from the channels beyond them. But if most of
   // the band is raised, those are the weak ones.
-  raised = raised_runs(noises)
+  raised = raised_runs(noises).filter(run => not run.is_ordinary(noises, usual))
   rest = without(noises, raised)
   prove every floor: F64 {
     if is_clear_cut(noises, floor) {
@@ -273,7 +314,9 @@ pub fn find(noises: [F64?]) -> List<Bool> {
     }
   }
 
-  rest = without(noises, blocks(noises))
+  // Ordinary channels stand out from weak ones, such as those in a notch filter.
+  usual = usual_noise(noises)
+  rest = without(noises, blocks(noises, usual))
   prove every floor: F64 {
     if is_clear_cut(noises, floor) { is_quiet_part(rest, noises, floor) }
   }
@@ -291,7 +334,8 @@ pub fn find(noises: [F64?]) -> List<Bool> {
   each_side = if noises.size < 96 { 24 } else { outlier.neighbors_each_side }
   List.filled_by(noises.size, channel => {
     nearby = outlier.neighbors(bridged, channel, each_side)
-    noises[channel] is not none
+    noises[channel] is some(noise)
+      and not is_usual(noise, usual)
       and (rest[channel] is none or outlier.is_above(rest[channel], nearby))
   })
 }

@@ -12,7 +12,10 @@ test "with no steps, just the channels with over twice the nearby median are noi
     below = nearby.count(
       known => (noises[channel], known) is (some(own), some(other)) and own > 2.0 * other
     )
-    expect is_noisy == (2 * below >= nearby.size)
+
+    // The higher levels are alike, and aren't noisy if most of the band has them.
+    is_mostly_high = 2 * noises.count(known => known != 1.0) > count
+    expect is_noisy == (2 * below >= nearby.size and not is_mostly_high)
   }
 }
 

@@ -67,6 +67,28 @@ proof fn sum_stays_up(left: F64, change: F64, floor: F64) {
   claim 0.75 * floor <= left + change <= 1e51 by { cases left >= 1.2 * floor }
 }
 
+// Whether no loud channel of a clear-cut band passes for usual.
+spec fn spares_no_block(usual: F64?, noises: [F64?]) -> Bool {
+  every floor: F64 {
+    every noise: F64 {
+      if is_clear_cut(noises, floor) and is_loud(noise, floor) { not is_usual(noise, usual) }
+    }
+  }
+}
+
+proof fn many_include_a_quiet_one(noises: [F64?], low: F64, floor: F64) {
+  claim low <= 1.4 * floor
+    or noises.count(known => known is some(noise) and is_just_above(noise, low))
+      <= noises.count(known => not has_quiet(known, floor))
+}
+
+proof fn loud_is_unusual(noise: F64, middle: F64, low: F64, floor: F64) {
+  about is_loud(noise, floor), is_just_above(middle, low)
+  claim if is_loud(noise, floor) and low <= 1.4 * floor and is_just_above(middle, low) {
+    not is_usual(noise, middle)
+  }
+}
+
 // The number of unmasked channels before this one.
 spec fn rank(noises: [F64?], channel: Int) -> Int {
   claim 0 <= result <= max(channel, 0)
