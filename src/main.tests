@@ -201,3 +201,20 @@ test "a burst is found in the channels that a notch filter cuts off" with scenar
     )
   })
 }
+
+const fast_pulsar: [u8] = embed "samples/fast_pulsar.fil"
+
+test "a bright, fast pulsar masks nothing" with scenarios {
+  with_tool(() => {
+    expect_table(
+      fast_pulsar,
+      """
+        Recording  2 s, 96 channels from 400 to 590 MHz
+        Masked     nothing
+        Searched   109 trial delays, up to DM 30.11
+        Found      0 candidates from 0 detections
+        """,
+      "--max-dm 30 --max-width 8 --threshold 10000",
+    )
+  })
+}
