@@ -1,4 +1,5 @@
 import random
+import ./dispersion
 import ./fixtures {
   Flash, band_of, pick, recording_of, set_sample, small_band, small_recording, spectra_by,
   spectra_of, spectra_with,
@@ -426,4 +427,49 @@ test "wherever weak channels are, just a loud block is masked if most of the ban
   block = rng.below(count - count / 16)
   for channel in block..block + pick(edit rng, [0, count / 16]) { factors[channel] = 5.0 }
   expect_noisy(:flat, factors, seed)
+}
+
+// A steady train in `count` channels from `first`. Its times needn't be whole samples.
+data Train { first: Size, count: Size, dm: F64, period: F64, phase: F64, width: F64, height: F64 }
+
+fn Train.spectra(self, axes: Axes, length: Size, seed: Int) -> List<u8> {
+  spectra_by(axes, length, seed, (channel, time, noise) => {
+    if not (@first <= channel < @first + @count) { return noise }
+    delay = dispersion.delay_seconds(@dm, axes.mhz(channel), axes.top_mhz()) / axes.sample_seconds
+    turns = (F64(time + 1) - delay) / @period + @phase
+    age = (turns - turns.floor()) * @period
+    noise + @height * max(min(age, @width) - max(age - 1.0, 0.0), 0.0)
+  })
+}
+
+fn draw_fast_train(edit rng: random.Rng) -> Train {
+  count = pick(edit rng, [8, 9, 16, 24, 48])
+  period = pick(edit rng, [32.0, 45.0, 64.0, 120.0]) + pick(edit rng, [0.0, 1.0, 7.3])
+  Train {
+    first: rng.below(49 - count),
+    count,
+    dm: pick(edit rng, [45.0, 100.0]) * (1.0 + rng.float()),
+    period,
+    phase: rng.float(),
+    width: pick(edit rng, [1.0, period / 20.0, period / 10.0]),
+    height: pick(edit rng, [2.0, 4.0, 5.0, 6.0, 7.0, 10.0, 30.0, 1e6]),
+  }
+}
+
+test "a delayed train masks nothing if its period is 32 or more and it fills a tenth" (seed: u16) {
+  var rng = random.new(seed)
+  axes = band_of(48, is_rising: rng.below(2) == 0)
+  spectra = draw_fast_train(edit rng).spectra(axes, pick(edit rng, [256, 512, 1200]), seed)
+  expect apply(recording_of(axes, spectra), [], 2048).all(channel => channel is :kept(_))
+}
+
+test "the same train is noisy if it's bright, and in a block with no delay" (seed: u16) {
+  var rng = random.new(seed)
+  axes = band_of(48, is_rising: rng.below(2) == 0)
+  height = pick(edit rng, [100.0, 1e6])
+  block = Train { ..draw_fast_train(edit rng), first: 20, count: 12, dm: 0.0, height }
+  spectra = block.spectra(axes, 1200, seed)
+  for number, channel in apply(recording_of(axes, spectra), [], 2048) {
+    expect (channel.reason() == :noisy) == (20 <= number < 32)
+  }
 }

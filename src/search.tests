@@ -344,3 +344,14 @@ test "a faint burst is found though bright interference crosses it" (seed: u16) 
   expect findings.candidates.map(one => one.label()) == [:interference, :burst]
   expect findings.band.dm(findings.candidates[1].peak.sweep).is_near(faint.dm, 10.0)
 }
+
+test "each pulse of a fast train in part of the band is found, however bright" {
+  height = each(10.0, 30.0, 1e6)
+  flashes = List.filled_by(12, index => {
+    Flash { first: 10, count: 8, start: 5 + 33 * index, dm: 50.0, width: 3, height }
+  })
+
+  spectra = spectra_with(small_band, 440, 1, flashes)
+  findings = run(small_recording(spectra), usual)
+  expect findings.candidates.map(one => one.label()) == List.filled(12, Label.burst)
+}
