@@ -101,12 +101,18 @@ fn subtract_baseline(edit power: [F64], knots: [F64]) {
   }
 }
 
-data Measures { knots: List<F64>, noise: F64 }
+data Measures {
+  knots: List<F64>,
+  noise: F64,
+  downward_noise: F64,  // What the noise would be if it were like the samples below the baseline.
+}
 
 fn Measures.of(take power: List<F64>, block_size: Size) -> Measures {
   knots = measure_parts(power, block_size, typical_power)
   subtract_baseline(edit power, knots)
-  Measures { knots, noise: typical_deviation(power) }
+  below = math.sum_of(power, sample => if sample < 0.0 { sample * sample } else { 0.0 })
+  downward_noise = (below / F64(power.count(sample => sample < 0.0))).sqrt()
+  Measures { knots, noise: typical_deviation(power), downward_noise }
 }
 
 fn median(values: [F64]) -> F64 { values.sorted()[values.size / 2] }
@@ -130,11 +136,13 @@ fn patched(power: [F64], block_size: Size) -> List<F64>? {
   if power.is_empty() { return none }
   is_bright = find_bright_chunks(power, block_size)
   if is_bright.count(bright => bright) <= 2 { return none }
+  written_over(power, is_bright, least_chunk)
+}
 
-  // A wide pulse takes one quiet chunk after another, going back from it, so that none counts
-  // often.
-  sources =
-    List.filled_by(power.size / least_chunk, chunk => chunk).filter(chunk => not is_bright[chunk])
+// Replaces each bright chunk of this size. A wide pulse takes one quiet chunk after another, going
+// back from it, so that none counts often.
+fn written_over(power: [F64], is_bright: [Bool], size: Size) -> List<F64> {
+  sources = List.filled_by(power.size / size, chunk => chunk).filter(chunk => not is_bright[chunk])
   var quiet = copy power, passed = 0, next = 0
   for chunk in 0..is_bright.size {
     if not is_bright[chunk] {
@@ -145,12 +153,61 @@ fn patched(power: [F64], block_size: Size) -> List<F64>? {
 
     source = sources[next.abs()]
     next -= 1
-    for time in chunk * least_chunk..min((chunk + 1) * least_chunk, power.size) {
-      quiet[time] = power[source * least_chunk + time % least_chunk]
+    for time in chunk * size..min((chunk + 1) * size, power.size) {
+      quiet[time] = power[source * size + time % size]
     }
   }
 
   quiet
+}
+
+// Returns whether each sample, or one beside it, is four standard deviations above the rest.
+fn find_bright_samples(take power: List<F64>, block_size: Size) -> List<Bool> {
+  // Noise that's coarsely rounded may leave its baseline only now and then, by one step.
+  steps = List.filled_by(power.size - 1, time => (power[time + 1] - power[time]).abs())
+  rounding = 1.5 * (steps.filter(step => step > 0.0).min() else 0.0)
+
+  knots = measure_parts(power, block_size, median)
+  subtract_baseline(edit power, knots)
+
+  // The limit starts low, so that it settles below the pulses.
+  var limit = 4.0 * median(power.map(sample => sample.abs())), is_bright = List<Bool>()
+  for _ in 0..5 {
+    is_bright = List.filled_by(power.size, time => {
+      power[max(time - 1, 0)..min(time + 2, power.size)].any(
+        sample => sample > max(limit, rounding)
+      )
+    })
+
+    var rest = List<F64>()
+    for time, sample in power {
+      if not is_bright[time] { rest.push(sample) }
+    }
+
+    middle = mean(rest)
+    limit = middle + 4.0 * mean_square(rest.map(sample => sample - middle)).sqrt()
+  }
+
+  is_bright
+}
+
+// A fast train has to be told from skewed noise, which doesn't lose this much with its tail.
+const train_ratio = 1.5
+
+// A fast train falls in too many chunks for them to be left out, so this measures the samples
+// between its pulses. Returns none if there's no such train, going by what was measured with it
+// left in.
+fn between_fast_pulses(power: [F64], block_size: Size, with_them: Measures) -> Measures? {
+  if power.size < enough_chunks * least_chunk { return none }
+
+  // Pulses add little to the swings below the baseline, which quickly rules out most channels.
+  if with_them.downward_noise > 0.75 * with_them.noise { return none }
+
+  is_bright = find_bright_samples(power, block_size)
+  if 4 * is_bright.count(bright => bright) > power.size { return none }
+
+  between = Measures.of(written_over(power, is_bright, 1), block_size)
+  if 0.0 < train_ratio * between.noise < with_them.noise { between } else { none }
 }
 
 // A recording with too few chunks keeps its pulses in its noise, so a bright one would pass for
@@ -175,6 +232,7 @@ pub fn Signal.of(take power: List<F64>, block_size: Size) -> Signal? {
   var measures = Measures.of(power, block_size)
   gross = without_pulse else measures.noise
   if patched(power, block_size) is some(quiet) { measures = Measures.of(quiet, block_size) }
+  if between_fast_pulses(power, block_size, measures) is some(between) { measures = between }
   noise = measures.noise
   if not (noise > 0.0) { return none }
 

@@ -68,3 +68,15 @@ test "the levels between bright pulses or dips are as if there were none" (seed:
 
   expect (F64(shift) / F64(length * levels_per_sigma)).abs() < 0.1
 }
+
+test "skewed or coarse noise isn't taken for a fast train" (seed: u16) {
+  var rng = random.new(seed)
+  (is_skewed, scale) = (seed % 2 == 0, pick(edit rng, [0.25, 0.3, 0.5]))
+  offset = rng.float()
+  power = List.filled_by(2048, _ => {
+    if is_skewed { -(1.0 - rng.float()).ln() } else { (offset + scale * rng.normal()).round() }
+  })
+
+  signal = Signal.of(power, 2048) else panic("the channel isn't flat")
+  expect signal.noise > 0.85 * signal.gross
+}

@@ -1,27 +1,15 @@
 // Finds the channels with a swing that's an outlier or is bright, and isn't part of a pulse from
 // the sky.
 import parallel
-import ./dispersion
 import ./mask { Channel }
 import ./outlier
 import ./recording { Axes, Recording }
-import ./swing { Shape, Swing }
+import ./swing { Shape, Swing, greatest_dm }
+import ./train
 
 // A candidate is interference if it's 90% as strong with no delay. From this ratio on, noise can't
 // make up the other tenth.
 const surely_labeled_snr = 70.0
-
-// The dispersion measure at which a pulse takes the whole recording to cross the unmasked channels.
-// Returns none if there are fewer than two.
-fn greatest_dm(recording: Recording, channels: [Channel]) -> F64? {
-  first = try channels.find_where(channel => channel is :kept(_))
-  last = try channels.find_last_where(channel => channel is :kept(_))
-  if first == last { return none }
-
-  axes = recording.axes
-  crossing = dispersion.delay_seconds(1.0, axes.mhz(first), axes.mhz(last)).abs()
-  F64(recording.length()) * axes.sample_seconds / crossing
-}
 
 fn peaks_of(channels: [Channel]) -> List<F64?> {
   claim result.size == channels.size
@@ -52,15 +40,19 @@ fn outliers_among(peaks: [F64?]) -> List<Bool> {
   })
 }
 
+// A spike of 20 standard deviations is masked whatever is around it, and noise may take a few off.
+const bright_height = 15.0
+
 // Returns none if the power dips, or the channel is masked.
 fn shape_at(axes: Axes, channels: [Channel], number: Size, time: Size, max_dm: F64) -> Shape? {
   found = try Swing.at(axes, channels, number, time)
   shape = found.shape(max_dm)
-  if shape != :slanted and found.ends_train(max_dm) { :slanted } else { shape }
-}
+  if shape == :slanted or found.ends_train(max_dm) { return :slanted }
 
-// A spike of 20 standard deviations is masked whatever is around it, and noise may take a few off.
-const bright_height = 15.0
+  // Noise can hide the delay of any one pulse of a faint train.
+  is_faint = (try channels[number].signal()).peak <= bright_height
+  if is_faint and train.is_delayed(axes, channels, number) { :slanted } else { shape }
+}
 
 // A bright pulse that takes up to this many recordings to cross the band is in too much of it to be
 // masked.
@@ -72,7 +64,7 @@ fn has_bright_spike(recording: Recording, channels: [Channel], number: Size) -> 
   own = channels[number].signal() else return false
   if not (own.peak > bright_height) { return false }
 
-  max_dm = greatest_dm(recording, channels) else return false
+  max_dm = greatest_dm(recording.axes, channels) else return false
   own.swing_times(bright_height).any(time => {
     Swing.at(recording.axes, channels, number, time) is some(found)
       and not found.is_shared(slowest_crossing * max_dm)
@@ -116,7 +108,7 @@ fn find_outlying(recording: Recording, channels: [Channel]) -> List<Bool> {
   // only for a second swing that's lone. This leaves out bands with a large upright swing, whose
   // patch is judged as a whole.
   spec outliers = outliers_among(all_peaks)
-  claim if greatest_dm(recording, channels) is some(dm) and every number, channel in channels {
+  claim if greatest_dm(recording.axes, channels) is some(dm) and every number, channel in channels {
     if channel is :kept(own) and (outliers[number] or outlier.is_above(own.peak, all_peaks)) {
       shape_at(recording.axes, channels, number, own.peak_time, dm) != :upright
     }
@@ -140,7 +132,7 @@ fn find_outlying(recording: Recording, channels: [Channel]) -> List<Bool> {
   is_outlier = outliers_among(peaks)
 
   band_limit = outlier.limit(peaks) else return is_outlier
-  max_dm = greatest_dm(recording, channels) else return is_outlier
+  max_dm = greatest_dm(recording.axes, channels) else return is_outlier
 
   var is_spiky = copy is_outlier, is_judged = List.filled(channels.size, false)
   spec var has_met_upright = false

@@ -61,6 +61,18 @@ pub type Shape =
   | slanted  // It's a pulse, and reaches clearly more channels with a delay than with none.
   | upright  // It's a pulse whose delay, if it has one, is too small to see this way.
 
+// The dispersion measure at which a pulse takes the whole recording to cross the unmasked channels.
+// Returns none if there are fewer than two.
+pub fn greatest_dm(axes: Axes, channels: [Channel]) -> F64? {
+  first = try channels.find_where(channel => channel is :kept(_))
+  last = try channels.find_last_where(channel => channel is :kept(_))
+  if first == last { return none }
+
+  length = try channels[first].signal()?.levels.size
+  crossing = dispersion.delay_seconds(1.0, axes.mhz(first), axes.mhz(last)).abs()
+  F64(length) * axes.sample_seconds / crossing
+}
+
 // The trial delays from 0 to `last`, in the channels near a swing, from `first_channel` on.
 data Trials { first_channel: Size, longest: List<F64>, last: Int }
 

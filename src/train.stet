@@ -3,67 +3,98 @@
 import ./mask { Channel }
 import ./recording { Axes }
 import ./signal { Signal }
+import ./swing { Swing }
 
-// Another channel shares a bright sample if it's half as high, which allows for noise.
+// A faint train is bright above half of its peak instead.
 const bright_height = 6.0
-const shared_height = 3.0
 
 // More would only take longer.
 const most_times = 1024
 
-// Returns times at which the channel is bright, from all over the recording.
-fn bright_times(own: Signal) -> List<Int> {
-  var times = List<Int>()
+// Times at which a channel is above the height `bright`, from all over the recording. `anchor` is
+// the brightest of the middle half, since a pulse near either end may be cut short.
+data Pulses { bright: F64, times: List<Int>, anchor: Size }
+
+fn Pulses.of(own: Signal) -> Pulses? {
+  bright = min(bright_height, own.peak / 2.0)
+  var all_times = List<Int>()
   for time in 0..own.levels.size {
-    if own.height(time) > bright_height { times.push(time) }
+    if own.height(time) > bright { all_times.push(time) }
   }
 
-  times.chunks(times.size / most_times + 1).map(group => group[0])
+  times = all_times.chunks(all_times.size / most_times + 1).map(group => group[0])
+  anchor = try times[times.size / 4..times.size - times.size / 4].max_by(time => own.height(time))
+  Pulses { bright, times, anchor }
 }
 
-fn misses(times: [Int], other: Signal, lag: Int) -> Size {
-  times.count(time => other.height(time + lag) <= shared_height)
+// Whether `other` is bright at `time`, or a sample further in `direction`, since a delay needn't be
+// whole. It may be far lower, for noise, or if a pulse is split between two samples.
+fn Pulses.is_shared(self, other: Signal, time: Int, direction: Int) -> Bool {
+  2.5 * max(other.height(time), other.height(time + direction)) > @bright
 }
 
-// Returns how far the times have to move in `direction` for `other` to be bright at most of them,
-// and at clearly more than if they stay. It's only tried with `anchor` in the other's next pulse.
-fn shift(other: Signal, times: [Int], anchor: Int, direction: Int) -> Int? {
-  var lag = 0
-  while other.height(anchor + lag) <= bright_height {
-    lag += direction
-    if not (0 <= anchor + lag < other.levels.size) { return none }
+// Whether `other` shares most of the times once they've moved by `lag`, and clearly more than if
+// they stay.
+fn Pulses.fit(self, other: Signal, lag: Int, direction: Int) -> Bool {
+  var recorded = 0, delayed_misses = 0, undelayed_misses = 0
+  for time in @times {
+    if not (0 <= time + lag + direction < other.levels.size) { continue }
+    recorded += 1
+    delayed_misses += Int(not @is_shared(other, time + lag, direction))
+    undelayed_misses += Int(not @is_shared(other, time, -direction))
   }
 
-  undelayed = misses(times, other, 0)
-  while other.height(anchor + lag) > shared_height {
-    delayed = misses(times, other, lag)
-    if 4 * delayed <= times.size and undelayed >= 2 * delayed + 4 { return lag }
+  2 * recorded >= @times.size
+    and 4 * delayed_misses <= recorded
+    and undelayed_misses >= 2 * delayed_misses + 4
+}
+
+// Returns how far the times have to move in `direction` to fit `other`. The anchor goes no further
+// than the end of the other's next bright pulse.
+fn Pulses.shift(self, other: Signal, direction: Int) -> Int? {
+  var lag = 0, has_met_pulse = false
+  while 0 <= @anchor + lag < other.levels.size {
+    if @is_shared(other, @anchor + lag, direction) {
+      if @fit(other, lag, direction) { return lag + direction }
+    } else if has_met_pulse {
+      break
+    }
+
+    has_met_pulse = has_met_pulse or other.height(@anchor + lag) > @bright
     lag += direction
   }
 
   none
 }
 
+fn is_slanted(axes: Axes, channels: [Channel], number: Size, time: Size) -> Bool {
+  max_dm = swing.greatest_dm(axes, channels) else return false
+  Swing.at(axes, channels, number, time)?.shape(max_dm) == :slanted
+}
+
 // Whether a channel has pulses that add to its gross noise, and come later at lower frequencies.
 pub fn is_dispersed(axes: Axes, channels: [Channel], number: Size) -> Bool {
   own = channels[number].signal() else return false
-  if own.gross <= own.background { return false }
+  own.gross > own.background and is_delayed(axes, channels, number)
+}
 
-  // A pulse near either end may be outside the recording in other channels.
-  times = bright_times(own)
-  middle = times[times.size / 4..times.size - times.size / 4]
-  anchor = middle.max_by(time => own.height(time)) else return false
+// Whether a channel has a train of pulses that comes later at lower frequencies.
+pub fn is_delayed(axes: Axes, channels: [Channel], number: Size) -> Bool {
+  own = channels[number].signal() else return false
+  pulses = Pulses.of(own) else return false
 
-  // Each of eight adjacent channels has another that's four away. A small delay shows further off.
-  var distance = 4
+  // A small delay only shows in channels that are further off.
+  var distance = 1
   while distance < channels.size {
     for neighbor in [number - distance, number + distance] {
       some(:kept(other)) = channels.get(neighbor) else continue
 
-      // A regular train fits both ways, so the smaller shift counts.
-      shifts = [1, -1].filter_map(direction => shift(other, times, anchor, direction))
+      // A regular train fits both ways, so the smaller shift counts. That misleads if the delay is
+      // over half of a period, but a single pulse still follows the curve of one.
+      shifts = [1, -1].filter_map(direction => pulses.shift(other, direction))
       lag = shifts.min_by(one => one.abs()) else continue
       return (lag > 0) == (axes.mhz(neighbor) < axes.mhz(number))
+        or is_slanted(axes, channels, number, pulses.anchor)
     }
 
     distance += if distance < 8 { 1 } else { distance / 2 }
