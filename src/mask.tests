@@ -473,3 +473,20 @@ test "the same train is noisy if it's bright, and in a block with no delay" (see
     expect (channel.reason() == :noisy) == (20 <= number < 32)
   }
 }
+
+test "a lone spike is masked, though some delay joins it to pulses of a fast train" (seed: u16) {
+  var rng = random.new(seed)
+  axes = band_of(48, is_rising: rng.below(2) == 0)
+  dm = pick(edit rng, [0.0, 60.0])
+
+  // Wide pulses can line up with a spike in eight adjacent channels, which then do share it.
+  whole = Train { ..draw_fast_train(edit rng), first: 0, count: 48, dm, width: 1.0, height: 30.0 }
+  var spectra = whole.spectra(axes, 2000, seed), time = 100 + rng.below(1700)
+  spiked = rng.below(48)
+  power = recording_of(axes, spectra).power(spiked)
+  while power[time - 8..time + 9].any(sample => sample > 6.0) { time += 1 }
+  spectra.store_le32(4 * (time * 48 + spiked), F32(40.0).bits())
+  for number, channel in apply(recording_of(axes, spectra), [], 2048) {
+    expect (channel is :masked(_)) == (number == spiked)
+  }
+}
