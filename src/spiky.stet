@@ -58,6 +58,10 @@ fn shape_at(axes: Axes, channels: [Channel], number: Size, time: Size, max_dm: F
 // masked.
 const slowest_crossing = 3.0
 
+// It takes this many pulses, and about two samples of delay for each channel, to line up by chance.
+const frequent_pulses = 6
+const large_delay = 30
+
 fn has_bright_spike(recording: Recording, channels: [Channel], number: Size) -> Bool {
   claim if result { channels[number] is :kept(own) and own.peak > 15.0 }
 
@@ -65,9 +69,24 @@ fn has_bright_spike(recording: Recording, channels: [Channel], number: Size) -> 
   if not (own.peak > bright_height) { return false }
 
   max_dm = greatest_dm(recording.axes, channels) else return false
-  own.swing_times(bright_height).any(time => {
-    Swing.at(recording.axes, channels, number, time) is some(found)
-      and not found.is_shared(slowest_crossing * max_dm)
+  slowest_dm = slowest_crossing * max_dm
+  var shared = List<(Int, Swing)>()
+  for time in own.swing_times(bright_height) {
+    found = Swing.at(recording.axes, channels, number, time) else panic("the power rises there")
+    if found.shared_delay(slowest_dm) is some(delay) {
+      shared.push((delay, found))
+    } else if not found.ends_train(max_dm) {
+      return true
+    }
+  }
+
+  // Some large delay often joins a spike to a different pulse of a train in each of several
+  // channels.
+  shared.sort_by(((delay, _)) => delay)
+  (typical, _) = shared.get(shared.size / 2) else return false
+  shared.size >= frequent_pulses and shared.any(((delay, found)) => {
+    delay > 2 * typical + large_delay
+      and not found.is_fully_shared(slowest_dm)
       and not found.ends_train(max_dm)
   })
 }

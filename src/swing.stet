@@ -47,10 +47,12 @@ fn reach(track: [Finding]) -> Size { track.count(finding => finding == :reached)
 fn misses(track: [Finding]) -> Size { track.count(finding => finding is :missed | :unrecorded) }
 
 // Whether the swing fills enough adjacent channels, allowing for some that are masked or missed.
-fn is_pulse(track: [Finding]) -> Bool {
+fn is_pulse(track: [Finding], reach_per_miss: Int = 3) -> Bool {
   for start in 0..=track.size - pulse_channels {
     window = track[start..start + pulse_channels]
-    if reach(window) > beyond_chance and reach(window) >= 3 * misses(window) { return true }
+    if reach(window) > beyond_chance and reach(window) >= reach_per_miss * misses(window) {
+      return true
+    }
   }
 
   false
@@ -101,18 +103,29 @@ fn Swing.track(self, trials: Trials, trial: Int) -> List<Finding> {
   })
 }
 
-// Whether the swing is a pulse at some delay up to `max_dm`, or else is in most of the channels
-// near it, which may be too few for a pulse.
-pub fn Swing.is_shared(self, max_dm: F64) -> Bool {
+// Returns the first trial up to `max_dm` whose track passes the test.
+fn Swing.find_trial(self, max_dm: F64, passes: fn([Finding]) -> Bool) -> Int? {
   trials = @trials(max_dm)
   for trial in 0..=trials.last {
-    track = @track(trials, trial)
-    if reach(track) > misses(track) or (reach(track) > beyond_chance and is_pulse(track)) {
-      return true
-    }
+    if passes(@track(trials, trial)) { return trial }
   }
 
-  false
+  none
+}
+
+// Returns the least delay at which the swing is a pulse, or is in most of the nearby channels,
+// which may be too few for one. It's in samples across those channels.
+pub fn Swing.shared_delay(self, max_dm: F64) -> Int? {
+  @find_trial(max_dm, track => {
+    reach(track) > misses(track) or (reach(track) > beyond_chance and is_pulse(track))
+  })
+}
+
+// Whether the swing is shared more fully than chance would have it, among frequent pulses.
+pub fn Swing.is_fully_shared(self, max_dm: F64) -> Bool {
+  @find_trial(max_dm, track => {
+    reach(track) >= 4 * misses(track) or is_pulse(track, reach_per_miss: pulse_channels)
+  }) is not none
 }
 
 // Whether an end of the recording cuts the swing short, and as far as it goes, it repeats a delayed
