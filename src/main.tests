@@ -218,3 +218,23 @@ test "a bright, fast pulsar masks nothing" with scenarios {
     )
   })
 }
+
+const wide_burst: [u8] = embed "samples/wide_burst.fil"
+
+test "a wide burst in eight channels isn't called interference" with scenarios {
+  with_tool(() => {
+    expect_table(
+      wide_burst,
+      """
+        Recording  2.5 s, 48 channels from 400 to 494 MHz
+        Masked     nothing
+        Searched   117 trial delays, up to DM 60.37
+        Found      1 candidate from 2,565 detections
+
+        Rank  Arrival (s)     DM  Width (ms)     S/N  Detections  Label
+           1     0.742188  31.94     125.000  128.42        2565  burst
+        """,
+      "--max-dm 60",
+    )
+  })
+}
