@@ -355,3 +355,40 @@ test "each pulse of a fast train in part of the band is found, however bright" {
   findings = run(small_recording(spectra), usual)
   expect findings.candidates.map(one => one.label()) == List.filled(12, Label.burst)
 }
+
+// A wide pulse of at least 6 standard deviations in few of 96 channels. It's delayed by at least
+// eight samples across any eight of them.
+fn draw_wide_burst(edit rng: random.Rng) -> Flash {
+  count = pick(edit rng, [8, 9, 16])
+  Flash {
+    first: rng.below(97 - count),
+    count,
+    start: 100,
+    dm: 150.0 + 50.0 * rng.float(),
+    width: 16 + rng.below(49),
+    height: pick(edit rng, [6.0, 20.0, 1e6]),
+  }
+}
+
+const for_wide_bursts = Settings { ..usual, max_dm: 220.0, max_width: 64 }
+
+test "a wide pulse in few channels is a burst if it's plainly delayed across them" (seed: u16) {
+  var rng = random.new(seed)
+  axes = band_of(96, is_rising: rng.below(2) == 0)
+  spectra = spectra_with(axes, 640, seed, [draw_wide_burst(edit rng)])
+  findings = run(recording_of(axes, spectra), for_wide_bursts)
+  expect findings.candidates.size == 1
+
+  // If an undelayed window holds the whole pulse, noise can make that the strongest.
+  one = findings.candidates[0]
+  expect (one.label() == :burst) == (one.peak.sweep > 0)
+}
+
+test "a wide undelayed pulse isn't a burst, though the next channels have one a little later" {
+  axes = band_of(96, is_rising: each(false, true))
+  early = Flash { first: 40, count: 8, start: 200, width: 64, height: each(6.0, 30.0) }
+  late = Flash { ..early, first: if axes.step_mhz > 0.0 { 32 } else { 48 }, start: 206 }
+  spectra = spectra_with(axes, 640, 1, [early, late])
+  findings = run(recording_of(axes, spectra), for_wide_bursts)
+  expect findings.candidates.map(one => one.label()) == [:interference]
+}
