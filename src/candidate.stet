@@ -2,13 +2,15 @@
 import ./band { Band }
 import ./coverage { Coverage }
 import ./detect { Detection, Snr, Threshold }
+import ./slant
 import ./undelayed
 
 pub type Candidate {
   pub readonly peak: Detection,  // The detection that fits the pulse best.
   pub readonly snr: Snr,         // The peak's ratio, less what it owes to stronger candidates.
   pub readonly detections: List<Detection>,
-  has_false_delay: Bool,  // Whether its own samples show that the peak's delay isn't real.
+  has_false_delay: Bool,          // Whether its own samples show that the peak's delay isn't real.
+  has_plain_slant: Bool = false,  // Whether its edges show a delay across eight channels.
 
   // The best ratio of the undelayed detections that joined it, less what each owes to others.
   undelayed_snr: Snr? = none,
@@ -35,7 +37,8 @@ pub table Label | description: Str {
 }
 
 // Noise often moves the peak of an undelayed pulse to a small sweep. So a pulse also counts as
-// interference if its sweep is within its width, or it's at least 90% as strong with no delay.
+// interference if its sweep is within its width, or it's at least 90% as strong with no delay,
+// unless its edges plainly show a delay.
 pub fn Candidate.label(self) -> Label {
   claim if @is_strongest_undelayed() { result == :interference }
 
@@ -47,10 +50,12 @@ pub fn Candidate.label(self) -> Label {
     result == :burst
   }
 
-  is_strong_undelayed = @detections.any(found => found.sweep == 0 and found.snr >= @peak.snr)
+  is_strongest_undelayed = @detections.any(found => found.sweep == 0 and found.snr >= @peak.snr)
+  is_doubtful = @peak.sweep <= @peak.width
+    or @has_false_delay
     or (@undelayed_snr is some(snr) and (@peak.snr - snr) * 10 <= @peak.snr.abs())
 
-  if is_strong_undelayed or @peak.sweep <= @peak.width or @has_false_delay {
+  if is_strongest_undelayed or (is_doubtful and not @has_plain_slant) {
     :interference
   } else {
     :burst
@@ -157,12 +162,14 @@ pub fn merge(band: Band, detections: [Detection], threshold: Threshold) -> List<
     }
 
     has_false_delay = undelayed.has_false_delay(band, covered, detection)
+    has_plain_slant = slant.is_plain(band, covered, detection)
     covered.add(band, detection, candidates.size)
     candidates.push(Candidate {
       peak: detection,
       snr: next.snr,
       detections: [detection],
       has_false_delay,
+      has_plain_slant,
     })
   }
 

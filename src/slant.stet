@@ -1,0 +1,82 @@
+// A wide burst in few channels is nearly as strong with no delay. But if it's bright, its edges
+// show that it comes later in each channel than in the one above.
+import math
+import ./band { Band }
+import ./coverage { Coverage }
+import ./detect { Detection }
+import ./signal { levels_per_sigma }
+
+// A pulse is plainly delayed if it reaches 6 standard deviations in eight adjacent channels, and is
+// delayed by eight samples across them. A window may be wider than the pulse, and noise blurs its
+// edges, so less is asked of what's measured.
+const adjacent_rows = 8
+const least_mean = 3.0 * F64(levels_per_sigma)
+
+// When a pulse begins and ends in one row, in samples.
+data Edges { start: F64, end: F64 }
+
+fn Edges.middle(self) -> F64 { (@start + @end) / 2.0 }
+
+// How long the levels stay high from `time` on, in one direction. It goes by the row's own `mean`,
+// so that a pulse that fades lasts no longer where it's brighter.
+fn duration(levels: [i16], time: Int, direction: Int, mean: F64) -> F64 {
+  var at = time, total = 0.0
+  while levels.get(at) is some(level) and level > 0 {
+    total += (2.0 * F64(level) / mean - 0.5).clamp(0.0, 1.0)
+    at += direction
+  }
+
+  total
+}
+
+// Returns none unless the row is bright in the part of the window that isn't covered.
+fn Edges.of(band: Band, covered: Coverage, found: Detection, index: Size) -> Edges? {
+  levels = band.rows[index].levels
+  start = found.start + band.rows[index].delay(found.sweep)
+  gaps = covered.gaps(index, start, start + found.width)
+  gap = try gaps.max_by(span => span.end - span.start)
+  own = levels[gap.start..gap.end]
+  mean = F64(own.sum(level => Int(level))) / F64(own.size)
+  if mean < least_mean { return none }
+
+  top = gap.start + try own.find_max_by(level => level)
+  Edges {
+    start: F64(top) - duration(levels, top - 1, -1, mean),
+    end: F64(top) + duration(levels, top, 1, mean),
+  }
+}
+
+// How much later the second half of these times is than the first.
+fn lateness(times: [F64]) -> F64 {
+  half = times.size / 2
+  (math.sum(times.last_items(half)) - math.sum(times[..half])) / F64(half)
+}
+
+// Eight samples across the rows put their halves 4.6 apart, and their quarters 2.3. Both edges have
+// to move, and not in a single step, which two undelayed pulses would give.
+fn is_steady_delay(rows: [Edges]) -> Bool {
+  middles = rows.map(edges => edges.middle())
+  lateness(middles) > 3.0
+    and middles.chunks(adjacent_rows / 2).all(half => lateness(half) > 0.75)
+    and lateness(rows.map(edges => edges.start)) > 1.5
+    and lateness(rows.map(edges => edges.end)) > 1.5
+}
+
+// Noise may favor some eight of many rows, so all of them have to show half of the slope too.
+fn is_delayed(rows: [Edges]) -> Bool {
+  if rows.size < adjacent_rows { return false }
+  if lateness(rows.map(edges => edges.middle())) < F64(rows.size) / 4.0 { return false }
+  for first in 0..=rows.size - adjacent_rows {
+    if is_steady_delay(rows[first..first + adjacent_rows]) { return true }
+  }
+
+  false
+}
+
+// Judges a detection that's about to start a candidate.
+pub fn is_plain(band: Band, covered: Coverage, found: Detection) -> Bool {
+  var rows = List.filled_by(band.rows.size, index => Edges.of(band, covered, found, index))
+  if band.axes.step_mhz > 0.0 { rows.reverse() }
+
+  rows.split_where(row => row is none).any(run => is_delayed(run.filter_map(row => row)))
+}
