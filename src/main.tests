@@ -238,3 +238,19 @@ test "a wide burst in eight channels isn't called interference" with scenarios {
     )
   })
 }
+
+const sharp_burst: [u8] = embed "samples/sharp_burst.fil"
+
+test "a burst of one sample that no trial delay fits gives one candidate" with scenarios {
+  with_tool(() => {
+    expect_table(sharp_burst, """
+      Recording  1.5625 s, 48 channels from 400 to 494 MHz
+      Masked     nothing
+      Searched   117 trial delays, up to DM 60.37
+      Found      1 candidate from 573 detections
+
+      Rank  Arrival (s)     DM  Width (ms)    S/N  Detections  Label
+         1     0.414063  42.00       3.906  33.38         573  burst
+      """)
+  })
+}

@@ -42,3 +42,7 @@ expect_text err 'declares 10000 spectra, but 9999 follow'
 
 expect_exit 0 "$PROGRAM" --help
 expect_text out usage
+
+# This pulse runs off the end.
+"$PROGRAM" generate - --pulse 9.8,300,500,2 | expect_exit 0 "$PROGRAM" search -
+expect_text out 'Found      1 candidate '
