@@ -123,9 +123,7 @@ test "a burst in eight or more channels masks none and is found, however bright"
     expect findings.mask.all(reason => reason is none)
     if height < 10.0 { continue }  // It may be under the threshold.
 
-    // No trial delay may fit a burst of one sample, and what it misses can be a second candidate.
-    expect findings.candidates.size == 1 or (width == 1 and findings.candidates.size == 2)
-    expect findings.candidates.all(one => one.label() == :burst)
+    expect findings.candidates.map(one => one.label()) == [:burst]
 
     // Few channels fix the delay only roughly, so the time is tested in each of them.
     peak = findings.candidates[0].peak
@@ -391,4 +389,35 @@ test "a wide undelayed pulse isn't a burst, though the next channels have one a 
   spectra = spectra_with(axes, 640, 1, [early, late])
   findings = run(recording_of(axes, spectra), for_wide_bursts)
   expect findings.candidates.map(one => one.label()) == [:interference]
+}
+
+// A burst in 48 channels of 400 samples, some way through which the recording begins or ends.
+fn draw_cut_burst(edit rng: random.Rng) -> Flash {
+  count = pick(edit rng, [48, 48, 32])
+  dm = 30.0 + 50.0 * rng.float()
+  lead = (dm * rng.float()).to_int_clamped(1, 80)
+  Flash {
+    first: rng.below(49 - count),
+    count,
+    start: pick(edit rng, [0, 400]) - lead,
+    dm,
+    width: pick(edit rng, [1, 2, 5, 12]),
+    height: pick(edit rng, [3.0, 6.0, 12.0, 50.0, 1e6]),
+  }
+}
+
+test "a pulse that either end of the recording cuts gives one burst at most" (seed: u16) {
+  var rng = random.new(seed)
+  axes = band_of(48, is_rising: rng.below(2) == 0)
+  spectra = spectra_with(axes, 400, seed, [draw_cut_burst(edit rng)])
+  settings = Settings { ..usual, max_width: pick(edit rng, [8, 64]) }
+  expect run(recording_of(axes, spectra), settings).candidates.count(one => one.label() == :burst)
+    <= 1
+}
+
+test "a faint burst is found just before a bright one that the recording cuts" (seed: u8) {
+  cut = Pulse { ..burst, seconds: 0.37, snr: 500.0 }
+  findings = searched(Scene { ..quiet, seed, pulses: [Pulse { ..burst, seconds: 0.34 }, cut] })
+  expect findings.candidates.size == 2
+  expect findings.band.dm(findings.candidates[1].peak.sweep).is_near(burst.dm, 4.0)
 }
