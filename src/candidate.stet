@@ -1,14 +1,16 @@
 // Merges detections into ranked candidates, and tells bursts from interference.
 import ./band { Band }
-import ./coverage { Coverage }
+import ./coverage { Coverage, Outline }
 import ./detect { Detection, Snr, Threshold }
 import ./slant
+import ./track { Track }
 import ./undelayed
 
 pub type Candidate {
   pub readonly peak: Detection,  // The detection that fits the pulse best.
   pub readonly snr: Snr,         // The peak's ratio, less what it owes to stronger candidates.
   pub readonly detections: List<Detection>,
+  track: Track? = none,           // Where the pulse lies, if the peak misses part of it.
   has_false_delay: Bool,          // Whether its own samples show that the peak's delay isn't real.
   has_plain_slant: Bool = false,  // Whether its edges show a delay across eight channels.
 
@@ -72,8 +74,11 @@ pub spec fn Candidate.outranks(self, found: Detection) -> Bool {
   @snr == @peak.snr and (@snr > found.snr or (@snr == found.snr and @peak.sweep <= found.sweep))
 }
 
+fn Candidate.outline(self) -> Outline { Outline { peak: @peak, track: @track } }
+
 pub spec fn Candidate.is_connected(self, band: Band) -> Bool {
-  every found in @detections { found == @peak or coverage.touches(found, @peak, band) }
+  (if @track is some(own) { own.crosses(@peak, band) })
+    and every found in @detections { found == @peak or coverage.touches(found, @outline(), band) }
 }
 
 // A detection that has no candidate yet, with its ratio when that was last worked out.
@@ -117,9 +122,9 @@ pub fn merge(band: Band, detections: [Detection], threshold: Threshold) -> List<
         == detections.count_of(found)
     }
 
-    invariant covered.is_around_peaks(band) and covered.peaks.size == candidates.size
+    invariant covered.is_around_outlines(band) and covered.outlines.size == candidates.size
     invariant every index, one in candidates {
-      covered.peaks[index] == one.peak and one.is_connected(band)
+      covered.outlines[index] == one.outline() and one.is_connected(band)
     }
 
     invariant is_heap(queue.items(), goes_first)
@@ -161,16 +166,17 @@ pub fn merge(band: Band, detections: [Detection], threshold: Threshold) -> List<
       }
     }
 
-    has_false_delay = undelayed.has_false_delay(band, covered, detection)
-    has_plain_slant = slant.is_plain(band, covered, detection)
-    covered.add(band, detection, candidates.size)
-    candidates.push(Candidate {
+    started = Candidate {
       peak: detection,
       snr: next.snr,
       detections: [detection],
-      has_false_delay,
-      has_plain_slant,
-    })
+      track: track.follow(band, covered, detection),
+      has_false_delay: undelayed.has_false_delay(band, covered, detection),
+      has_plain_slant: slant.is_plain(band, covered, detection),
+    }
+
+    covered.add(band, started.outline(), candidates.size)
+    candidates.push(started)
   }
 
   candidates

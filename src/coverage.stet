@@ -2,6 +2,7 @@
 import ./band { Band, Row }
 import ./detect { Detection }
 import ./signal { levels_per_sigma }
+import ./track { Track }
 
 data Stretch { start: Size, end: Size, candidate: Size }
 
@@ -13,7 +14,7 @@ const group_size = 16
 pub type Coverage {
   pages: List<List<List<Stretch>>>,
   is_covered: List<List<Bool>>,  // For each group of rows, and each time, whether any of them is.
-  pub readonly peaks: ProofOnly<List<Detection>> = proof_only([]),  // Each candidate's peak.
+  pub readonly outlines: ProofOnly<List<Outline>> = proof_only([]),  // One for each candidate.
 }
   claim every row in @pages {
     every page in row { are_disjoint(page) }
@@ -30,36 +31,66 @@ spec fn Stretch.is_part_of(self, whole: Stretch) -> Bool {
   @candidate == whole.candidate and whole.start <= @start and @end <= whole.end
 }
 
-// Whether a stretch is inside a peak's run, give or take a sample.
-spec fn Stretch.is_around(self, peak: Detection, row: Row) -> Bool {
-  delay = row.exact_delay(peak.sweep)
-  min(peak.start, peak.run_start) + delay - 1 <= @start
-    and @end <= max(peak.start + peak.width, peak.run_end) + delay + 1
+// Where a candidate's pulse lies. It has a track only if the peak misses part of it.
+pub data Outline { peak: Detection, track: Track? = none }
+
+// Whether these times, at this sweep, are inside the peak's run or within a width of the track.
+spec fn Outline.holds(self, sweep: Int, start: Int, end: Int) -> Bool {
+  (sweep == @peak.sweep
+      and min(@peak.start, @peak.run_start) <= start
+      and end <= max(@peak.start + @peak.width, @peak.run_end))
+    or (@track is some(own)
+      and sweep == own.sweep
+      and own.start - own.width <= start
+      and end <= own.start + 2 * own.width)
 }
 
-pub spec fn Coverage.is_around_peaks(self, band: Band) -> Bool {
+// Whether a stretch is inside an outline, give or take a sample.
+spec fn Stretch.is_around(self, outline: Outline, row: Row) -> Bool {
+  @is_held(outline, row, outline.peak.sweep)
+    or (outline.track is some(own) and @is_held(outline, row, own.sweep))
+}
+
+spec fn Stretch.is_held(self, outline: Outline, row: Row, sweep: Int) -> Bool {
+  outline.holds(sweep, @start - row.exact_delay(sweep) + 1, @end - row.exact_delay(sweep) - 1)
+}
+
+pub spec fn Coverage.is_around_outlines(self, band: Band) -> Bool {
   opaque
   @pages.size == band.rows.size and every index, row in band.rows {
     every page in @pages[index] {
       every stretch in page {
-        @peaks.get(stretch.candidate) is some(peak) and stretch.is_around(peak, row)
+        @outlines.get(stretch.candidate) is some(outline) and stretch.is_around(outline, row)
       }
     }
   }
 }
 
-// Whether a detection's window overlaps or adjoins a peak's run, in some channel.
-pub spec fn touches(found: Detection, peak: Detection, band: Band) -> Bool {
+spec fn meets(found: Detection, row: Row, sweep: Int, start: Int, end: Int) -> Bool {
+  own_start = found.start + row.exact_delay(found.sweep) - row.exact_delay(sweep)
+  start <= own_start + found.width and own_start <= end
+}
+
+// Whether in some channel a detection's window overlaps or adjoins a peak's run, or comes within a
+// width of its track.
+pub spec fn touches(found: Detection, outline: Outline, band: Band) -> Bool {
   opaque
+  peak = outline.peak
   any row in band.rows {
-    start = found.start + row.exact_delay(found.sweep) - row.exact_delay(peak.sweep)
-    min(peak.start, peak.run_start) <= start + found.width
-      and start <= max(peak.start + peak.width, peak.run_end)
+    meets(
+      found,
+      row,
+      peak.sweep,
+      min(peak.start, peak.run_start),
+      max(peak.start + peak.width, peak.run_end),
+    )
+      or (outline.track is some(own)
+        and meets(found, row, own.sweep, own.start - own.width, own.start + 2 * own.width))
   }
 }
 
 pub spec fn Coverage.is_touched(self, candidate: Size, found: Detection, band: Band) -> Bool {
-  @peaks.get(candidate) is some(peak) and touches(found, peak, band)
+  @outlines.get(candidate) is some(outline) and touches(found, outline, band)
 }
 
 pub spec fn Coverage.is_empty(self) -> Bool {
@@ -70,7 +101,7 @@ pub spec fn Coverage.is_empty(self) -> Bool {
 }
 
 pub fn Coverage.new(band: Band) -> Coverage {
-  claim result.is_empty() and result.peaks.is_empty() and result.is_around_peaks(band)
+  claim result.is_empty() and result.outlines.is_empty() and result.is_around_outlines(band)
 
   empty_row = List.filled(band.length.ceil_div(page_size), List<Stretch>())
   Coverage {
@@ -86,17 +117,17 @@ fn window_total(row: Row, sweep: Size, start: Int, width: Size) -> Int {
   row.levels[from.clamp(0, size)..(from + width).clamp(0, size)].sum(level => Int(level))
 }
 
-// Returns how far a pulse reaches beyond its peak's window in these rows, in one direction and up
+// Returns how far a pulse reaches beyond a window in these rows, in one direction and up
 // to `most` samples. That's as far as the first window that's no higher than noise.
-fn reach(rows: [Row], peak: Detection, direction: Int, most: Size) -> Size {
+fn reach(rows: [Row], window: Track, direction: Int, most: Size) -> Size {
   claim result <= most
 
-  noise = (levels_per_sigma * levels_per_sigma * rows.size * peak.width).isqrt()
+  noise = (levels_per_sigma * levels_per_sigma * rows.size * window.width).isqrt()
   var distance = 0
   while distance < most {
-    start = peak.start + direction * (distance + peak.width)
-    if rows.sum(row => window_total(row, peak.sweep, start, peak.width)) <= noise { break }
-    distance += peak.width
+    start = window.start + direction * (distance + window.width)
+    if rows.sum(row => window_total(row, window.sweep, start, window.width)) <= noise { break }
+    distance += window.width
   }
 
   min(distance, most)
@@ -107,15 +138,15 @@ fn reach(rows: [Row], peak: Detection, direction: Int, most: Size) -> Size {
 const band_parts = 16
 
 // Covers the peak's window, and its run from the middle of the first window to the middle of the
-// last, which takes in a bright pulse's edges. A sample more on each side allows for rounded
-// delays.
-pub fn Coverage.add(edit self, band: Band, peak: Detection, candidate: Size) {
-  claim @peaks == old @peaks + [peak]
-  claim if (old self).is_around_peaks(band) and candidate == (old @peaks).size {
-    @is_around_peaks(band)
+// last, which takes in a bright pulse's edges. A track's edges are within a width of it.
+pub fn Coverage.add(edit self, band: Band, outline: Outline, candidate: Size) {
+  claim @outlines == old @outlines + [outline]
+  claim if (old self).is_around_outlines(band) and candidate == (old @outlines).size {
+    @is_around_outlines(band)
   }
 
-  @peaks = proof_only(@peaks + [peak])
+  @outlines = proof_only(@outlines + [outline])
+  peak = outline.peak
 
   // Where the recording cuts a run short, its pulse may reach the edge. Any of a bright one that
   // was left uncovered would start another candidate, at whatever delay happened to cross it.
@@ -123,6 +154,32 @@ pub fn Coverage.add(edit self, band: Band, peak: Detection, candidate: Size) {
   trail = if peak.run_end + peak.sweep == band.length { 0 } else { peak.width / 2 }
   most_before = max(peak.start - (peak.run_start + lead), 0)
   most_after = max(peak.run_end - trail - (peak.start + peak.width), 0)
+  window = Track { sweep: peak.sweep, start: peak.start, width: peak.width }
+  @cover(band, window, most_before, most_after, candidate)
+  if outline.track is some(own) { @cover(band, own, own.width, own.width, candidate) }
+}
+
+// Covers a window, and up to so much before and after it. A sample more on each side allows for
+// rounded delays.
+fn Coverage.cover(
+  edit self,
+  band: Band,
+  window: Track,
+  most_before: Size,
+  most_after: Size,
+  candidate: Size,
+) {
+  claim @outlines == old @outlines
+  claim if (old self).is_around_outlines(band)
+      and @outlines.get(candidate) is some(outline)
+      and outline.holds(
+        window.sweep,
+        window.start - most_before,
+        window.start + window.width + most_after,
+      ) {
+    @is_around_outlines(band)
+  }
+
   part_size = band.rows.size.ceil_div(band_parts)
   var before = 0, after = 0
   for index, row in band.rows {
@@ -130,13 +187,15 @@ pub fn Coverage.add(edit self, band: Band, peak: Detection, candidate: Size) {
 
     if index % part_size == 0 {
       rows = band.rows[index..].first_items(part_size)
-      before = reach(rows, peak, -1, most_before)
-      after = reach(rows, peak, 1, most_after)
+      before = reach(rows, window, -1, most_before)
+      after = reach(rows, window, 1, most_after)
     }
 
-    delay = row.delay(peak.sweep)
-    start = max(peak.start + delay - before - 1, 0)
-    end = min(peak.start + delay + peak.width + after + 1, band.length)
+    delay = row.delay(window.sweep)
+    start = max(window.start + delay - before - 1, 0)
+    end = min(window.start + delay + window.width + after + 1, band.length)
+    if start >= end { continue }
+
     for time in start..end { @is_covered[index / group_size][time] = true }
     for page in start / page_size..end.ceil_div(page_size) {
       fill_gaps(edit @pages[index][page], Stretch {
@@ -185,13 +244,13 @@ fn Coverage.may_overlap(self, band: Band, group: Size, detection: Detection) -> 
 // Returns none if no sample in the detection's window is covered.
 pub fn Coverage.overlap(self, band: Band, detection: Detection) -> Overlap? {
   claim if @is_empty() { result is none }
-  claim if @is_around_peaks(band) and result is some(found) {
+  claim if @is_around_outlines(band) and result is some(found) {
     @is_touched(found.candidate, detection, band)
   }
 
   var shares = Map<Size, Int>()
   for group in 0..band.rows.size.ceil_div(group_size) {
-    invariant if @is_around_peaks(band) {
+    invariant if @is_around_outlines(band) {
       every candidate, _ in shares { @is_touched(candidate, detection, band) }
     }
 
@@ -203,7 +262,7 @@ pub fn Coverage.overlap(self, band: Band, detection: Detection) -> Overlap? {
       for page in @pages[index][start / page_size..end.ceil_div(page_size)] {
         for stretch in page[page.partition_point(earlier => earlier.end <= start)..] {
           if stretch.start >= end { break }
-          prove if @is_around_peaks(band) { @is_touched(stretch.candidate, detection, band) }
+          prove if @is_around_outlines(band) { @is_touched(stretch.candidate, detection, band) }
           shared = row.levels[max(start, stretch.start)..min(end, stretch.end)]
           shares.get_or_insert(stretch.candidate, 0) += shared.sum(level => Int(level))
         }
@@ -232,4 +291,14 @@ pub fn Coverage.gaps(self, index: Size, start: Size, end: Size) -> List<Span> {
 
   if from < end { gaps.push(Span { start: from, end }) }
   gaps
+}
+
+// The sum of the levels in those gaps.
+pub fn Coverage.uncovered_total(self, band: Band, index: Size, start: Size, end: Size) -> Int {
+  levels = band.rows[index].levels
+  if not @is_covered[index / group_size][start..end].has(true) {
+    return levels[start..end].sum(level => Int(level))
+  }
+
+  @gaps(index, start, end).sum(gap => levels[gap.start..gap.end].sum(level => Int(level)))
 }

@@ -24,7 +24,10 @@ test "each sample is credited to the first candidate that covers it" (
   probe: Window,
 ) {
   var coverage = Coverage(ramp), shares = [0; 4]
-  for candidate, peak in peaks { coverage.add(ramp, peak.detection(), candidate) }
+  for candidate, peak in peaks {
+    coverage.add(ramp, Outline { peak: peak.detection() }, candidate)
+  }
+
   for row in ramp.rows {
     for offset in 0..probe.width {
       time = probe.start + row.delay(probe.sweep) + offset

@@ -77,10 +77,6 @@ fn is_everywhere_at_once(band: Band, covered: Coverage, found: Detection) -> Boo
     and floor > beyond_chance * sigma * (count * count / weight - count).sqrt()
 }
 
-fn total_in(levels: [i16], spans: [Span]) -> Int {
-  spans.sum(span => levels[span.start..span.end].sum(level => Int(level)))
-}
-
 // A row that's bright by itself in a detection's window, which begins there at `start`.
 data Bright { index: Size, start: Size, total: Int }
 
@@ -140,7 +136,7 @@ fn is_local_spike(band: Band, covered: Coverage, found: Detection) -> Bool {
   var bright = List<Bright>(), rest = 0
   for index, row in band.rows {
     start = found.start + row.delay(found.sweep)
-    total = total_in(row.levels, covered.gaps(index, start, start + found.width))
+    total = covered.uncovered_total(band, index, start, start + found.width)
     if F64(total) > beyond_trials * row_noise {
       bright.push(Bright { index, start, total })
     } else {

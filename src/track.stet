@@ -1,0 +1,157 @@
+// No trial may fit a pulse whole: it can fall between two, or run off an end of the recording. What
+// its peak leaves of it would then start more candidates. This follows it to where it really lies.
+import ./band { Band, Row }
+import ./coverage { Coverage }
+import ./detect { Detection, Snr, Width }
+import ./signal { levels_per_sigma }
+
+// A window at any sweep, which may lie partly outside the recording.
+pub data Track { sweep: Size, start: Int, width: Width }
+
+// Whether the track overlaps or adjoins a peak's window, in some channel.
+pub spec fn Track.crosses(self, peak: Detection, band: Band) -> Bool {
+  opaque
+  any row in band.rows { @crosses_in(peak, row) }
+}
+
+fn Track.crosses_in(self, peak: Detection, row: Row) -> Bool {
+  -@width <= @start + row.delay(@sweep) - (peak.start + row.delay(peak.sweep)) <= peak.width
+}
+
+// For each row, the sum of the track's levels that are recorded and aren't covered.
+fn Track.totals(self, band: Band, covered: Coverage) -> List<Int> {
+  List.filled_by(band.rows.size, index => {
+    start = @start + band.rows[index].delay(@sweep)
+    covered.uncovered_total(
+      band,
+      index,
+      start.clamp(0, band.length),
+      (start + @width).clamp(0, band.length),
+    )
+  })
+}
+
+// The tracks that differ by a turn of any size about one row, and a small shift in time.
+fn Track.neighbors(self, pivot: Row, length: Size) -> List<Track> {
+  var sweeps: List<Size> = [@sweep], turn = 1
+  while turn < 2 * length {
+    sweeps.push(@sweep + turn)
+    if turn <= @sweep { sweeps.push(@sweep - turn) }
+    turn += max(turn / 2, 1)
+  }
+
+  step = max(@width / 4, 1)
+  sweeps.flat_map(sweep => [0, -step, step].map(shift => {
+    Track { sweep, start: @start + pivot.delay(@sweep) - pivot.delay(sweep) + shift, width: @width }
+  }))
+}
+
+fn noise_of(samples: Int) -> Int { (levels_per_sigma * levels_per_sigma * samples).isqrt() }
+
+fn sum_above(totals: [Int], floor: Int) -> Int {
+  totals.sum(total => if total > floor { total } else { 0 })
+}
+
+// The row that has half of the sum before it.
+fn middle_row(totals: [Int], floor: Int) -> Size? {
+  var left = sum_above(totals, floor) / 2
+  for index, total in totals {
+    if total > floor { left -= total }
+    if left < 0 { return index }
+  }
+
+  none
+}
+
+// Looks for the track that holds most of a pulse, among those that cross its peak in the `pivot`
+// row. A row's total counts only if it's above `floor`.
+data Search {
+  band: read Band,
+  covered: read Coverage,
+  peak: Detection,
+  pivot: read Row,
+  floor: Int,
+}
+
+fn Search.total(self, along: Track) -> Int { sum_above(along.totals(@band, @covered), @floor) }
+
+fn Search.climb(self, from: Track) -> Track {
+  claim result == from or result.crosses_in(@peak, @pivot)
+
+  var best = from, most = @total(from), has_moved = true
+  while has_moved {
+    has_moved = false
+    for next in best.neighbors(@pivot, @band.length) {
+      total = @total(next)
+      if total > most and next.crosses_in(@peak, @pivot) {
+        best = next
+        most = total
+        has_moved = true
+      }
+    }
+  }
+
+  best
+}
+
+// A pulse looks wide at the wrong delay. A track that stayed so wide could take in the next pulse.
+fn Search.narrow(self, wide: Track) -> Track {
+  claim result == wide or result.crosses_in(@peak, @pivot)
+
+  whole = @total(wide)
+  var best = wide
+  while best.width > 3 {
+    half = @climb(Track { ..best, start: best.start + best.width / 4, width: best.width / 2 + 1 })
+    if @total(half) < whole - whole / 10 or not half.crosses_in(@peak, @pivot) { break }
+    best = half
+  }
+
+  best
+}
+
+// The sum of the uncovered levels that are in both the track and the peak's window.
+fn Track.shared_total(self, band: Band, covered: Coverage, peak: Detection) -> Int {
+  var total = 0
+  for index, row in band.rows {
+    (own, other) = (@start + row.delay(@sweep), peak.start + row.delay(peak.sweep))
+    (start, end) = (max(own, other), min(own + @width, other + peak.width))
+    if start < end { total += covered.uncovered_total(band, index, start, end) }
+  }
+
+  total
+}
+
+// A weaker peak may be noise, of which a low threshold gives too many to follow.
+const least_snr: Snr = 6.0
+
+// Returns none if the peak's own window fits the pulse.
+pub fn follow(band: Band, covered: Coverage, peak: Detection) -> Track? {
+  claim if result is some(found) { found.crosses(peak, band) }
+
+  if peak.snr < least_snr { return none }
+
+  // A sample more on each side allows for rounded delays.
+  own = Track { sweep: peak.sweep, start: peak.start - 1, width: peak.width + 2 }
+  totals = own.totals(band, covered)
+
+  // If the pulse is mostly in bright rows, the noise in the others would only mislead.
+  bright = 4 * noise_of(own.width)
+  (floor, by_chance) = if 2 * sum_above(totals, bright) > totals.sum() {
+    (bright, 2 * noise_of(totals.size * peak.width))
+  } else {
+    (Int.min_value(), 3 * noise_of(totals.size * own.width))
+  }
+
+  search = Search { band, covered, peak, pivot: band.rows[try middle_row(totals, floor)], floor }
+  best = search.climb(own)
+
+  // A track that leaves most of the peak behind is another pulse's.
+  if search.total(best) > search.total(own) + by_chance
+      and 2 * best.shared_total(band, covered, peak) > own.shared_total(band, covered, peak) {
+    return search.narrow(best)
+  }
+
+  // Beside an end, the peak's run stops where the first channel does, and the pulse may go on.
+  is_at_end = peak.start < peak.width or peak.start + 2 * peak.width + peak.sweep > band.length
+  if is_at_end and peak.sweep > 0 { own } else { none }
+}
