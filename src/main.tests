@@ -254,3 +254,18 @@ test "a burst of one sample that no trial delay fits gives one candidate" with s
       """)
   })
 }
+
+test "a narrow pulse that's planted in few channels is found" with scenarios {
+  with_tool(() => {
+    expect run_command("generate sky --channels 32 --channel-mhz 9.5 --pulse 2,495,12,1") == CommandResult {}
+    expect run_command("search sky").stdout.trim_end() == """
+      Recording  10 s, 32 channels from 1205.5 to 1500 MHz
+      Masked     nothing
+      Searched   159 trial delays, up to DM 1000.03
+      Found      1 candidate from 37 detections
+
+      Rank  Arrival (s)      DM  Width (ms)    S/N  Detections  Label
+         1     2.000000  496.55      32.000  11.58          37  burst
+      """
+  })
+}
