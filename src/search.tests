@@ -421,3 +421,14 @@ test "a faint burst is found just before a bright one that the recording cuts" (
   expect findings.candidates.size == 2
   expect findings.band.dm(findings.candidates[1].peak.sweep).is_near(burst.dm, 4.0)
 }
+
+test "a planted pulse is found with most of its ratio, at any delay and width" (seed: u16) {
+  var rng = random.new(seed)
+  axes = band_of(pick(edit rng, [8, 16, 32]), is_rising: rng.below(2) == 0)
+  width_ms = pick(edit rng, [1.0, 2.0, 10.0])
+  pulse = Pulse { seconds: 0.1, dm: 100.0 + 200.0 * rng.float(), snr: 30.0, width_ms }
+  spectra = spectra_of(Scene { axes, length: 1500, seed, pulses: [pulse] })
+  findings = run(recording_of(axes, spectra), Settings { ..usual, max_dm: 350.0, max_width: 64 })
+  expect findings.candidates.map(one => one.label()) == [:burst]
+  expect 18.0 < findings.candidates[0].snr < 35.0
+}
