@@ -257,7 +257,8 @@ test "a burst of one sample that no trial delay fits gives one candidate" with s
 
 test "a narrow pulse that's planted in few channels is found" with scenarios {
   with_tool(() => {
-    expect run_command("generate sky --channels 32 --channel-mhz 9.5 --pulse 2,495,12,1") == CommandResult {}
+    expect run_command("generate sky --channels 32 --channel-mhz 9.5 --pulse 2,495,12,1")
+      == CommandResult {}
     expect run_command("search sky").stdout.trim_end() == """
       Recording  10 s, 32 channels from 1205.5 to 1500 MHz
       Masked     nothing

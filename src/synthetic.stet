@@ -14,7 +14,7 @@ pub type Strength = F64 where 0.0 < it <= 1e9
 pub type Milliseconds = F64 where 1e-6 <= it <= 1e9
 
 // A flat-topped pulse, which begins at `seconds` in the highest channel. `snr` is what a perfectly
-// matched search of all channels would measure.
+// matched search of all channels would measure, even if its delay makes it wider than `width_ms`.
 pub data Pulse { seconds: F64, dm: Dm, snr: Strength, width_ms: Milliseconds }
 
 pub Pulse is Shown {
@@ -52,7 +52,12 @@ fn Track.new(pulse: Pulse, axes: Axes) -> Track {
     (pulse.seconds + delay) / axes.sample_seconds
   })
 
-  width = pulse.width_ms / 1000.0 / axes.sample_seconds
+  // A telescope smears a pulse by its delay within a channel, and trial delays are spaced for that.
+  lowest = axes.bottom_mhz()
+  smear = dispersion.delay_seconds(pulse.dm, lowest, lowest + axes.step_mhz.abs())
+
+  // The greatest dispersion measures would make it infinite, and its height not a number.
+  width = min(max(pulse.width_ms / 1000.0, smear) / axes.sample_seconds, F64.max_value())
 
   // A pulse that's shorter than a sample still competes with a whole sample's noise.
   area = pulse.snr * noise * (max(width, 1.0) / F64(axes.channel_count)).sqrt()
