@@ -88,3 +88,15 @@ test "a pulse is interference unless its delay can be told from none" {
   expect label_of([(4, 20.0)]) == :interference
   expect label_of([(5, 20.0)]) == :burst
 }
+
+test "a faint pulse is a burst on a floor that noise would give, and interference on a higher one" {
+  // The floor's own ratio is about 2.3 for a level of 10, and 3.7 for one of 16.
+  (floor, expected) = each((0, Label.burst), (10, :burst), (16, :interference))
+  rows = band_filled_by(1, (_, _) => 0).rows
+  band = band_filled_by(100, (channel, time) => {
+    if 0 <= time - 50 - rows[channel].delay(10) < 4 { 40 } else { floor }
+  })
+
+  candidates = merge(band, detect.find_all(band, [0, 10], [4], 7.0), 7.0)
+  expect candidates.map(one => one.label()) == [expected]
+}

@@ -270,3 +270,23 @@ test "a narrow pulse that's planted in few channels is found" with scenarios {
       """
   })
 }
+
+const faint_burst: [u8] = embed "samples/faint_burst.fil"
+
+test "a faint burst with a small delay isn't called interference" with scenarios {
+  with_tool(() => {
+    expect_table(
+      faint_burst,
+      """
+        Recording  1.171875 s, 32 channels from 400 to 462 MHz
+        Masked     nothing
+        Searched   51 trial delays, up to DM 30.08
+        Found      1 candidate from 38 detections
+
+        Rank  Arrival (s)    DM  Width (ms)   S/N  Detections  Label
+           1     0.500000  3.01      15.625  8.91          38  burst
+        """,
+      "--max-dm 30",
+    )
+  })
+}
