@@ -22,6 +22,29 @@ pub type Candidate {
     any found in @detections { found.sweep == 0 }
   }
 
+// Judges a peak by the samples that no stronger candidate covers.
+fn Candidate.new(band: Band, covered: Coverage, peak: Detection, snr: Snr) -> Candidate {
+  proved require covered.is_around_outlines(band)
+  claim result.peak == peak and result.snr == snr and result.is_connected(band)
+  claim every other: Detection { result.detections.count_of(other) == Int(other == peak) }
+
+  spec end = peak.start + peak.sweep + peak.width
+  claim if undelayed.is_on_plain_noise(band, peak)
+      and every outline in covered.outlines { outline.is_apart(peak.start, end) } {
+    not result.has_false_delay
+  }
+
+  proof coverage.apart_is_clear(covered, band, peak.start, end)
+  Candidate {
+    peak,
+    snr,
+    detections: [peak],
+    track: track.follow(band, covered, peak),
+    has_false_delay: undelayed.has_false_delay(band, covered, peak),
+    has_plain_slant: slant.is_plain(band, covered, peak),
+  }
+}
+
 // `snr` leaves out what the detection owes to other candidates.
 fn Candidate.join(edit self, found: Detection, snr: Snr) {
   claim @detections == old @detections + [found] and @peak == old @peak and @snr == old @snr
@@ -44,13 +67,8 @@ pub table Label | description: Str {
 pub fn Candidate.label(self) -> Label {
   claim if @is_strongest_undelayed() { result == :interference }
 
-  // A clearly delayed pulse, which wasn't even detected with no delay, is dismissed only if its own
-  // samples speak against the delay.
-  claim if @peak.sweep > @peak.width
-      and @detections.all(found => found.sweep > 0)
-      and not @has_false_delay {
-    result == :burst
-  }
+  // `merge` says which samples never give a false delay.
+  claim if @is_clearly_delayed() and not @has_false_delay { result == :burst }
 
   is_strongest_undelayed = @detections.any(found => found.sweep == 0 and found.snr >= @peak.snr)
   is_doubtful = @peak.sweep <= @peak.width
@@ -77,8 +95,22 @@ pub spec fn Candidate.outranks(self, found: Detection) -> Bool {
 fn Candidate.outline(self) -> Outline { Outline { peak: @peak, track: @track } }
 
 pub spec fn Candidate.is_connected(self, band: Band) -> Bool {
+  opaque
   (if @track is some(own) { own.crosses(@peak, band) })
     and every found in @detections { found == @peak or coverage.touches(found, @outline(), band) }
+}
+
+// Whether a candidate is a pulse on plain noise, and none of these others lies during its sweep.
+pub spec fn Candidate.stands_clear(self, band: Band, others: [Candidate]) -> Bool {
+  opaque
+  undelayed.is_on_plain_noise(band, @peak) and every other in others {
+    other.outline().is_apart(@peak.start, @peak.start + @peak.sweep + @peak.width)
+  }
+}
+
+// Whether it's delayed by more than its width, and wasn't even detected with no delay.
+pub spec fn Candidate.is_clearly_delayed(self) -> Bool {
+  @peak.sweep > @peak.width and every found in @detections { found.sweep > 0 }
 }
 
 // A detection that has no candidate yet, with its ratio when that was last worked out.
@@ -112,6 +144,11 @@ pub fn merge(band: Band, detections: [Detection], threshold: Threshold) -> List<
   // The first candidate peaks at the strongest detection, and no delay wins a tie.
   claim every found in detections { result.first() is some(first) and first.outranks(found) }
 
+  // A clearly delayed pulse on plain noise is a burst, if it's clear of the stronger ones.
+  claim every rank, one in result {
+    if one.is_clearly_delayed() and one.stands_clear(band, result[..rank]) { one.label() == :burst }
+  }
+
   var queue =
     Heap.of(detections.map(detection => Waiting { detection, snr: detection.snr }), goes_first)
   var candidates = List<Candidate>(), covered = Coverage(band)
@@ -125,6 +162,10 @@ pub fn merge(band: Band, detections: [Detection], threshold: Threshold) -> List<
     invariant covered.is_around_outlines(band) and covered.outlines.size == candidates.size
     invariant every index, one in candidates {
       covered.outlines[index] == one.outline() and one.is_connected(band)
+    }
+
+    invariant every rank, one in candidates {
+      if one.stands_clear(band, candidates[..rank]) { not one.has_false_delay }
     }
 
     invariant is_heap(queue.items(), goes_first)
@@ -166,18 +207,19 @@ pub fn merge(band: Band, detections: [Detection], threshold: Threshold) -> List<
       }
     }
 
-    started = Candidate {
-      peak: detection,
-      snr: next.snr,
-      detections: [detection],
-      track: track.follow(band, covered, detection),
-      has_false_delay: undelayed.has_false_delay(band, covered, detection),
-      has_plain_slant: slant.is_plain(band, covered, detection),
-    }
-
+    started = Candidate(band, covered, detection, next.snr)
     covered.add(band, started.outline(), candidates.size)
+    proof pushing_adds_its_count(candidates, started)
     candidates.push(started)
   }
 
   candidates
+}
+
+proof fn pushing_adds_its_count(earlier: [Candidate], last: Candidate) {
+  claim every found: Detection {
+    (earlier + [last]).sum(candidate => candidate.detections.count_of(found))
+      == earlier.sum(candidate => candidate.detections.count_of(found))
+        + last.detections.count_of(found)
+  }
 }

@@ -278,14 +278,53 @@ pub fn Coverage.overlap(self, band: Band, detection: Detection) -> Overlap? {
 
 pub data Span { start: Size, end: Size }
 
+pub spec fn are_in_order(spans: [Span]) -> Bool {
+  every later, span in spans {
+    every earlier in 0..later { spans[earlier].end <= span.start }
+  }
+}
+
+// Whether nothing is covered from `start` to `end`, in any row.
+pub spec fn Coverage.is_clear(self, start: Int, end: Int) -> Bool {
+  opaque
+  every row in @pages {
+    every page in row {
+      every stretch in page { stretch.end <= start or end <= stretch.start }
+    }
+  }
+}
+
+// Whether, in every channel, an outline is over before `start` or begins after `end`.
+pub spec fn Outline.is_apart(self, start: Int, end: Int) -> Bool {
+  (max(@peak.start + @peak.width, @peak.run_end) + @peak.sweep < start
+      or end < min(@peak.start, @peak.run_start))
+    and if @track is some(own) {
+      own.start + 2 * own.width + own.sweep < start or end < own.start - own.width
+    }
+}
+
+pub proof fn apart_is_clear(covered: Coverage, band: Band, start: Int, end: Int) {
+  require covered.is_around_outlines(band)
+  claim if every outline in covered.outlines { outline.is_apart(start, end) } {
+    covered.is_clear(start, end)
+  }
+
+  prove every row in band.rows {
+    every sweep: Size { 0 <= row.exact_delay(sweep) <= sweep }
+  }
+}
+
 // Returns the times from `start` to `end` that no candidate covers, in the band's row at `index`.
 pub fn Coverage.gaps(self, index: Size, start: Size, end: Size) -> List<Span> {
+  claim are_in_order(result)
+  claim if @is_clear(start, end) and start < end { result == [Span { start, end }] }
+
   var gaps = List<Span>(), from = start
   for page in @pages[index][start / page_size..end.ceil_div(page_size)] {
     for stretch in page[page.partition_point(earlier => earlier.end <= start)..] {
       if stretch.start >= end { break }
       if from < stretch.start { gaps.push(Span { start: from, end: stretch.start }) }
-      from = stretch.end
+      from = max(from, stretch.end)
     }
   }
 
@@ -295,6 +334,10 @@ pub fn Coverage.gaps(self, index: Size, start: Size, end: Size) -> List<Span> {
 
 // The sum of the levels in those gaps.
 pub fn Coverage.uncovered_total(self, band: Band, index: Size, start: Size, end: Size) -> Int {
+  claim if @is_clear(start, end) and start < end {
+    result == band.rows[index].levels[start..end].sum(level => Int(level))
+  }
+
   levels = band.rows[index].levels
   if not @is_covered[index / group_size][start..end].has(true) {
     return levels[start..end].sum(level => Int(level))

@@ -30,7 +30,7 @@ pub fn window_noise(band: Band, width: Width) -> Int {
   (levels_per_sigma * levels_per_sigma * band.rows.size * width).isqrt()
 }
 
-spec fn floor_sqrt(n: Int) -> Int {
+pub spec fn floor_sqrt(n: Int) -> Int {
   claim result >= 0 and result * result <= max(n, 0) < (result + 1) * (result + 1)
 
   if n <= 0 { return 0 }

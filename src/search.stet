@@ -199,6 +199,15 @@ pub fn run(recording: Recording, settings: Settings) -> Findings {
     result.candidates.first() is some(first) and first.label() == :interference
   }
 
+  // A clearly delayed pulse on plain noise is a burst, if it's clear of the stronger candidates.
+  claim if succeeds {
+    every rank, one in result.candidates {
+      if one.is_clearly_delayed() and one.stands_clear(result.band, result.candidates[..rank]) {
+        one.label() == :burst
+      }
+    }
+  }
+
   channels =
     mask.apply(recording, settings.masked_channels, baseline_block_size(recording, settings))
   reasons = channels.map(channel => channel.reason())

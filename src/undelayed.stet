@@ -1,32 +1,122 @@
 // A pulse with no delay can still peak at one: if stronger candidates have taken part of it, if
 // it's much wider than a window, or if it's in so few channels that the noise in the rest decides.
 // This asks the samples that are left whether the delay is real.
-import ./band { Band }
+part proofs/undelayed
+
+import ./band { Band, Row }
 import ./coverage { Coverage, Span }
-import ./detect { Detection }
+import ./detect { Detection, floor_sqrt }
 import ./signal { levels_per_sigma }
 
 const sigma = F64(levels_per_sigma)
 
 // Noise stays under this many standard deviations, even at the best of a pulse's trials.
-const beyond_trials = 5.0
+const beyond_trials = 5
 
 // And under this many in a single trial.
-const beyond_chance = 3.0
+const beyond_chance = 3
+
+const sample_variance = levels_per_sigma * levels_per_sigma
+
+// So many standard deviations of a sum with this variance.
+fn deviations(times: Size, variance: Size) -> Int {
+  claim result == floor_sqrt(times * times * variance)
+
+  (times * times * variance).isqrt()
+}
+
+// The total that gives this many samples a ratio of 5.
+spec fn ratio_of_five(samples: Int) -> Int { floor_sqrt(25 * sample_variance * samples) }
+
+spec fn level_at(row: Row, time: Int) -> Int { row.levels.get(time) else 0 }
+spec fn raised(row: Row, time: Int) -> Int { max(level_at(row, time), 0) }
+
+// The sum of one row's levels in a detection's window.
+spec fn row_total(row: Row, found: Detection) -> Int {
+  start = found.start + row.exact_delay(found.sweep)
+  if start + found.width > row.levels.size { return 0 }
+  row.levels[start..start + found.width].sum(level => Int(level))
+}
+
+// A window's total, less a ratio of 5.
+spec fn clear_total(band: Band, found: Detection) -> Int {
+  band.rows.sum(row => row_total(row, found)) - ratio_of_five(band.rows.size * found.width)
+}
+
+// Whether a window's samples are those of a delayed pulse on plain noise.
+pub spec fn is_on_plain_noise(band: Band, found: Detection) -> Bool {
+  opaque
+
+  clear = clear_total(band, found)
+  end = found.start + found.sweep + found.width
+
+  // At no time during its sweep is the whole band as high as that, sample for sample.
+  is_above_band = every at in 0..found.sweep + found.width {
+    band.rows.sum(row => level_at(row, found.start + at)) <= clear / found.width
+  }
+
+  // Either no channel passes a ratio of 5 by itself, or no choice of channels is 90% as high at any
+  // one time, from a width before the sweep to a width after it.
+  is_faint = every row in band.rows { row_total(row, found) <= ratio_of_five(found.width) }
+  is_spread = every time in found.start - found.width..end + found.width {
+    band.rows.sum(row => raised(row, time)) < clear * 9 / 10 / found.width
+  }
+
+  end <= band.length and 0 < clear <= Int.max_value() and is_above_band and (is_faint or is_spread)
+}
 
 // For each time from `start` on, the total and the count of some of the channels' levels.
-data Tally { start: Size, totals: List<Int>, counts: List<Int> }
+data Tally { start: Size, totals: List<Int>, counts: List<Size> }
 
 fn Tally.new(start: Size, size: Size) -> Tally {
   Tally { start, totals: List.filled(size, 0), counts: List.filled(size, 0) }
 }
 
-fn Tally.add(edit self, levels: [i16], spans: [Span]) {
-  for span in spans {
-    for time in span.start..span.end {
-      @totals[time - @start] += levels[time]
-      @counts[time - @start] += 1
-    }
+fn Tally.add(edit self, row: Row, spans: [Span]) {
+  claim @start == old @start
+    and @totals.size == old @totals.size
+    and @counts.size == old @counts.size
+  claim if spans is [span] and span.start <= span.end <= row.levels.size {
+    @totals.sum() == (old @totals).sum() + row.levels[span.start..span.end].sum(level => Int(level))
+      and @counts.sum() == (old @counts).sum() + span.end - span.start
+  }
+
+  claim if coverage.are_in_order(spans) {
+    (every at in 0..@totals.size {
+      @totals[at]
+        == (old @totals)[at]
+          + if has_time(spans, @start + at) { level_at(row, @start + at) } else { 0 }
+    })
+      and every at in 0..@counts.size {
+        @counts[at] == (old @counts)[at] + Int(has_time(spans, @start + at))
+      }
+  }
+
+  for span in spans { @add_span(row, span) }
+}
+
+fn Tally.add_span(edit self, row: Row, span: Span) {
+  claim @start == old @start
+    and @totals.size == old @totals.size
+    and @counts.size == old @counts.size
+  claim if span.start <= span.end <= row.levels.size {
+    @totals.sum() == (old @totals).sum() + row.levels[span.start..span.end].sum(level => Int(level))
+      and @counts.sum() == (old @counts).sum() + span.end - span.start
+  }
+
+  claim every at in 0..@totals.size {
+    @totals[at]
+      == (old @totals)[at]
+        + if span.start <= @start + at < span.end { level_at(row, @start + at) } else { 0 }
+  }
+
+  claim every at in 0..@counts.size {
+    @counts[at] == (old @counts)[at] + Int(span.start <= @start + at < span.end)
+  }
+
+  for time in span.start..span.end {
+    @totals[time - @start] += row.levels[time]
+    @counts[time - @start] += 1
   }
 }
 
@@ -37,8 +127,14 @@ fn Tally.rise(self, at: Size, step: Size) -> F64 {
 
 // The greatest total of this many consecutive times.
 fn Tally.best_window(self, width: Size) -> Int {
+  claim every limit: Int {
+    if every one in @totals { one <= limit } { result <= width * limit }
+  }
+
   var total = @totals[..width].sum(), best = total
   for at in width..@totals.size {
+    invariant total == @totals[at - width..at].sum()
+
     total += @totals[at] - @totals[at - width]
     best = max(best, total)
   }
@@ -49,32 +145,106 @@ fn Tally.best_window(self, width: Size) -> Int {
 // Whether a detection stands on power that's in the other channels at the same times, and doesn't
 // clearly rise above it.
 fn is_everywhere_at_once(band: Band, covered: Coverage, found: Detection) -> Bool {
+  claim if is_on_plain_noise(band, found)
+      and covered.is_clear(found.start, found.start + found.sweep + found.width) {
+    not result
+  }
+
   size = found.sweep + found.width
-  var inside = Tally(found.start, size), outside = Tally(found.start, size)
+  spec is_clear =
+    covered.is_clear(found.start, found.start + size) and found.start + size <= band.length
+  var inside = Tally(found.start, size), whole = Tally(found.start, size)
   for index, row in band.rows {
+    invariant inside.start == found.start and whole.start == found.start
+    invariant inside.counts.size == size and whole.counts.size == size and whole.totals.size == size
+    invariant if is_clear {
+      inside.totals.sum() == band.rows[..index].sum(added => row_total(added, found))
+        and inside.counts.sum() == index * found.width
+        and every at in 0..size {
+          whole.counts[at] == index
+            and whole.totals[at]
+              == band.rows[..index].sum(added => level_at(added, found.start + at))
+        }
+    }
+
     start = found.start + row.delay(found.sweep)
-    end = start + found.width
-    outside.add(row.levels, covered.gaps(index, found.start, start))
-    inside.add(row.levels, covered.gaps(index, start, end))
-    outside.add(row.levels, covered.gaps(index, end, found.start + size))
+    inside.add(row, covered.gaps(index, start, start + found.width))
+    whole.add(row, covered.gaps(index, found.start, found.start + size))
   }
 
-  // At each time, the difference of the two means is weighted by the inverse of its variance.
-  var excess = 0.0, weight = 0.0
-  for at in 0..size {
-    (ins, outs) = (F64(inside.counts[at]), F64(outside.counts[at]))
-    if ins == 0.0 { continue }
-    excess += (F64(inside.totals[at]) * outs - F64(outside.totals[at]) * ins) / (ins + outs)
-    weight += ins * outs / (ins + outs)
+  excess = inside.excess(whole)
+  spec clear = clear_total(band, found)
+  prove if is_clear and is_on_plain_noise(band, found) {
+    inside.totals.sum() - excess <= clear
+  } by {
+    prove inside.is_part_of(whole, band.rows.size, clear / found.width)
+    shares_fit(band.rows.size, found.width, inside.totals.sum() - excess, clear)
   }
 
-  if weight == 0.0 { return true }
+  inside.stands_on_floor(excess, inside.variance(whole))
+}
 
-  // The floor is the part of the window's total that the excess doesn't account for.
-  count = F64(inside.counts.sum())
-  floor = F64(inside.totals.sum()) - count * excess / weight
-  excess < beyond_trials * sigma * weight.sqrt()
-    and floor > beyond_chance * sigma * (count * count / weight - count).sqrt()
+// Means and shares are counted in this many parts.
+const parts = 256 * sample_variance
+
+// How much more a tally holds than it would at the mean level of the `whole` that it's part of.
+fn Tally.excess(self, whole: Tally) -> Int {
+  claim every rows: Int {
+    every limit: Int {
+      if @is_part_of(whole, rows, limit) {
+        rows * (@totals.sum() - result) <= @counts.sum() * limit
+      }
+    }
+  }
+
+  var expected: i128 = 0
+  for at, count in @counts {
+    invariant every rows: Int {
+      every limit: Int {
+        if @is_part_of(whole, rows, limit) {
+          rows * expected <= @counts[..at].sum() * limit * parts
+        }
+      }
+    }
+
+    if count > 0 {
+      expected += i128(count) * (whole.totals[at] * parts / whole.counts[at])
+    }
+  }
+
+  @totals.sum() - Int(expected / parts)
+}
+
+// The variance that noise gives that excess.
+fn Tally.variance(self, whole: Tally) -> Int {
+  claim result <= @counts.sum() * sample_variance
+
+  var weight = 0
+  for at, count in @counts {
+    invariant weight <= @counts[..at].sum() * parts
+
+    if count > 0 { weight += count * (parts - count * parts / whole.counts[at]) }
+  }
+
+  weight / (parts / sample_variance)
+}
+
+// Whether the excess is within noise, and the rest of the total isn't.
+fn Tally.stands_on_floor(self, excess: Int, variance: Int) -> Bool {
+  claim if variance <= @counts.sum() * sample_variance
+      and excess >= max(ratio_of_five(@counts.sum()), 1) {
+    not result
+  }
+
+  proof roots_rise(25 * variance, 25 * sample_variance * @counts.sum())
+  if excess >= max(deviations(beyond_trials, variance), 1) { return false }
+  if variance == 0 { return true }
+
+  // The floor is the part of the total that the excess doesn't account for.
+  count = F64(@counts.sum())
+  gain = count * F64(sample_variance) / F64(variance)
+  floor = F64(@totals.sum()) - gain * F64(excess)
+  floor > F64(beyond_chance) * sigma * (gain * count - count).sqrt()
 }
 
 // A row that's bright by itself in a detection's window, which begins there at `start`.
@@ -82,17 +252,28 @@ data Bright { index: Size, start: Size, total: Int }
 
 // Whether these rows are as strong with no delay, give or take noise.
 fn is_as_strong_undelayed(band: Band, covered: Coverage, rows: [Bright], width: Size) -> Bool {
-  span = span_around(band, rows, width)
-  var nearby = Tally(span.start, span.end - span.start)
-  for row in rows {
-    // Power that's further from the row's own window may be another pulse's.
-    own = span_around(band, [row], width)
-    nearby.add(band.rows[row.index].levels, covered.gaps(row.index, own.start, own.end))
+  claim every limit: Int {
+    if stay_under(band, rows, width, limit) and 10 * width * limit < 9 * total_of(rows) {
+      not result
+    }
   }
 
-  total = F64(rows.sum(row => row.total))
-  margin = min(beyond_chance * sigma * F64(rows.size * width).sqrt(), total / 10.0)
-  F64(nearby.best_window(width)) >= total - margin
+  span = span_around(band, rows, width)
+  var nearby = Tally(span.start, span.end - span.start)
+  for position, row in rows {
+    invariant nearby.start == span.start and nearby.totals.size == span.end - span.start
+    invariant every at, sum in nearby.totals {
+      sum <= raised_among(band, rows[..position], span.start + at)
+    }
+
+    // Power that's further from the row's own window may be another pulse's.
+    own = span_around(band, [row], width)
+    nearby.add(band.rows[row.index], covered.gaps(row.index, own.start, own.end))
+  }
+
+  total = rows.sum(row => row.total)
+  margin = min(deviations(beyond_chance, rows.size * width * sample_variance), total / 10)
+  nearby.best_window(width) >= total - margin
 }
 
 // The search has picked the delay that noise favors, so a drift has to be more than
@@ -107,7 +288,7 @@ fn drifts(band: Band, covered: Coverage, rows: [Bright], width: Size) -> Bool {
   var halves = List.filled(2, Tally(span.start, size))
   for position, row in rows {
     gaps = covered.gaps(row.index, span.start, span.end)
-    halves[2 * position / rows.size].add(band.rows[row.index].levels, gaps)
+    halves[2 * position / rows.size].add(band.rows[row.index], gaps)
   }
 
   // With no delay the halves are in proportion, and the terms cancel.
@@ -132,26 +313,60 @@ fn span_around(band: Band, rows: [Bright], width: Size) -> Span {
 
 // Whether a detection owes its ratio to channels that are bright by themselves, and show no delay.
 fn is_local_spike(band: Band, covered: Coverage, found: Detection) -> Bool {
-  row_noise = sigma * F64(found.width).sqrt()
+  claim if is_on_plain_noise(band, found)
+      and covered.is_clear(found.start, found.start + found.sweep + found.width) {
+    not result
+  }
+
+  spec is_clear = covered.is_clear(found.start, found.start + found.sweep + found.width)
+  row_variance = found.width * sample_variance
+  least_bright = deviations(beyond_trials, row_variance)
   var bright = List<Bright>(), rest = 0
   for index, row in band.rows {
+    invariant bright.size <= index
+      and every one in bright { found.start <= one.start <= found.start + found.sweep }
+    invariant every time: Int {
+      raised_among(band, bright, time) <= band.rows[..index].sum(seen => raised(seen, time))
+    }
+
+    invariant if is_clear {
+      rest + total_of(bright) == band.rows[..index].sum(seen => row_total(seen, found))
+        and (bright.is_empty() or any seen in band.rows { row_total(seen, found) > least_bright })
+    }
+
     start = found.start + row.delay(found.sweep)
     total = covered.uncovered_total(band, index, start, start + found.width)
-    if F64(total) > beyond_trials * row_noise {
-      bright.push(Bright { index, start, total })
-    } else {
-      rest += total
-    }
+    if total > least_bright { bright.push(Bright { index, start, total }) } else { rest += total }
+  }
+
+  if bright.is_empty()
+      or rest > deviations(beyond_trials, (band.rows.size - bright.size) * row_variance) {
+    return false
   }
 
   bright.sort_by(row => band.rows[row.index].lag)
-  not bright.is_empty()
-    and F64(rest) <= beyond_trials * row_noise * F64(band.rows.size - bright.size).sqrt()
-    and is_as_strong_undelayed(band, covered, bright, found.width)
+  proof roots_rise(
+    25 * (band.rows.size - bright.size) * row_variance,
+    25 * sample_variance * band.rows.size * found.width,
+  )
+  spec limit = clear_total(band, found) * 9 / 10 / found.width - 1
+  prove if is_clear and is_on_plain_noise(band, found) {
+    10 * found.width * limit < 9 * clear_total(band, found)
+      and stay_under(band, bright, found.width, limit)
+  }
+
+  prove if is_clear { total_of(bright) >= clear_total(band, found) }
+
+  is_as_strong_undelayed(band, covered, bright, found.width)
     and not drifts(band, covered, bright, found.width)
 }
 
 // Judges a detection that's about to start a candidate, leaving out the samples that are covered.
 pub fn has_false_delay(band: Band, covered: Coverage, found: Detection) -> Bool {
+  claim if is_on_plain_noise(band, found)
+      and covered.is_clear(found.start, found.start + found.sweep + found.width) {
+    not result
+  }
+
   is_everywhere_at_once(band, covered, found) or is_local_spike(band, covered, found)
 }

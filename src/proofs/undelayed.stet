@@ -1,0 +1,43 @@
+// What the tallies hold where no candidate covers anything.
+part of undelayed
+
+spec fn has_time(spans: [Span], time: Int) -> Bool {
+  any span in spans { span.start <= time < span.end }
+}
+
+// The sum of these rows' levels above the baseline.
+spec fn raised_among(band: Band, rows: [Bright], time: Int) -> Int {
+  rows.sum(one => if band.rows.get(one.index) is some(row) { raised(row, time) } else { 0 })
+}
+
+spec fn total_of(rows: [Bright]) -> Int { rows.sum(row => row.total) }
+
+// Whether `raised_among` is at most `limit` at every time around the rows' windows.
+spec fn stay_under(band: Band, rows: [Bright], width: Int, limit: Int) -> Bool {
+  opaque
+  rows.size > 0 and every time in rows[0].start - width..rows[rows.size - 1].start + 2 * width {
+    raised_among(band, rows, time) <= limit
+  }
+}
+
+// Whether the whole has this many rows at each of the tally's times, and no total above `limit`.
+spec fn Tally.is_part_of(self, whole: Tally, rows: Int, limit: Int) -> Bool {
+  rows > 0 and limit >= 0 and every at in 0..@counts.size {
+    whole.counts.get(at) is some(count)
+      and count == rows
+      and whole.totals.get(at) is some(total)
+      and total <= limit
+  }
+}
+
+proof fn roots_rise(a: Int, b: Int) {
+  claim if a <= b { floor_sqrt(a) <= floor_sqrt(b) }
+}
+
+proof fn shares_fit(rows: Int, width: Int, expected: Int, total: Int) {
+  require rows > 0
+    and width > 0
+    and total >= 0
+    and rows * expected <= rows * width * (total / width)
+  claim expected <= total
+}
