@@ -432,3 +432,13 @@ test "a planted pulse is found with most of its ratio, at any delay and width" (
   expect findings.candidates.map(one => one.label()) == [:burst]
   expect 18.0 < findings.candidates[0].snr < 35.0
 }
+
+test "a faint burst is found just before a bright one that's a little wider than its window" {
+  bright = Flash { first: 0, count: 32, start: 116, dm: 50.0, width: 11, height: 1e6 }
+  spectra = spectra_with(small_band, 400, 1, [
+    bright,
+    Flash { ..bright, start: 103, width: 8, height: 0.8 },
+  ])
+  findings = run(small_recording(spectra), usual)
+  expect findings.candidates.map(one => one.label()) == [:burst, :burst]
+}

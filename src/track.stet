@@ -109,13 +109,14 @@ fn Search.narrow(self, wide: Track) -> Track {
   best
 }
 
-// The sum of the uncovered levels that are in both the track and the peak's window.
-fn Track.shared_total(self, band: Band, covered: Coverage, peak: Detection) -> Int {
+// The sum of the uncovered levels that are in both tracks.
+fn Search.shared_total(self, a: Track, b: Track) -> Int {
   var total = 0
-  for index, row in band.rows {
-    (own, other) = (@start + row.delay(@sweep), peak.start + row.delay(peak.sweep))
-    (start, end) = (max(own, other), min(own + @width, other + peak.width))
-    if start < end { total += covered.uncovered_total(band, index, start, end) }
+  for index, row in @band.rows {
+    (a_start, b_start) = (a.start + row.delay(a.sweep), b.start + row.delay(b.sweep))
+    start = max(max(a_start, b_start), 0)
+    end = min(min(a_start + a.width, b_start + b.width), @band.length)
+    if start < end { total += @covered.uncovered_total(@band, index, start, end) }
   }
 
   total
@@ -145,9 +146,13 @@ pub fn follow(band: Band, covered: Coverage, peak: Detection) -> Track? {
   search = Search { band, covered, peak, pivot: band.rows[try middle_row(totals, floor)], floor }
   best = search.climb(own)
 
-  // A track that leaves most of the peak behind is another pulse's.
-  if search.total(best) > search.total(own) + by_chance
-      and 2 * best.shared_total(band, covered, peak) > own.shared_total(band, covered, peak) {
+  // What's in the peak's run is covered anyway, and a track that leaves most of the peak behind is
+  // another pulse's.
+  start = min(peak.run_start + peak.width / 2, peak.start) - 1
+  end = max(peak.run_end - peak.width / 2, peak.start + peak.width) + 1
+  in_run = search.shared_total(best, Track { ..own, start, width: end - start })
+  gain = min(search.total(best) - search.total(own), best.totals(band, covered).sum() - in_run)
+  if gain > by_chance and 2 * search.shared_total(best, own) > totals.sum() {
     return search.narrow(best)
   }
 
