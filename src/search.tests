@@ -442,3 +442,12 @@ test "a faint burst is found just before a bright one that's a little wider than
   findings = run(small_recording(spectra), usual)
   expect findings.candidates.map(one => one.label()) == [:burst, :burst]
 }
+
+test "a wide spike isn't a burst for the delay of one that passes in the other channels" {
+  axes = band_of(96)
+  spike = Flash { first: 0, count: 72, start: 180, dm: 1.0, width: 20, height: 100.0 }
+  passing = Flash { first: 0, count: 96, start: 100, dm: 100.0, width: 3, height: 20.0 }
+  spectra = spectra_with(axes, 400, 1, [spike, passing])
+  findings = run(recording_of(axes, spectra), for_wide_bursts)
+  expect findings.candidates.map(one => one.label()) == [:interference, :burst]
+}

@@ -12,8 +12,8 @@ import ./signal { levels_per_sigma }
 const adjacent_rows = 8
 const least_mean = 3.0 * F64(levels_per_sigma)
 
-// When a pulse begins and ends in one row, in samples.
-data Edges { start: F64, end: F64 }
+// When a pulse begins and ends in one row, in samples, and its mean level in the window.
+data Edges { start: F64, end: F64, mean: F64 }
 
 fn Edges.middle(self) -> F64 { (@start + @end) / 2.0 }
 
@@ -43,6 +43,7 @@ fn Edges.of(band: Band, covered: Coverage, found: Detection, index: Size) -> Edg
   Edges {
     start: F64(top) - duration(levels, top - 1, -1, mean),
     end: F64(top) + duration(levels, top, 1, mean),
+    mean,
   }
 }
 
@@ -78,5 +79,13 @@ pub fn is_plain(band: Band, covered: Coverage, found: Detection) -> Bool {
   var rows = List.filled_by(band.rows.size, index => Edges.of(band, covered, found, index))
   if band.axes.step_mhz > 0.0 { rows.reverse() }
 
-  rows.split_where(row => row is none).any(run => is_delayed(run.filter_map(row => row)))
+  // Rows that have less than half of the power may be another pulse's.
+  var balance = 0.0
+  for run in rows.split_where(row => row is none) {
+    bright = run.filter_map(row => row)
+    power = math.sum_of(bright, edges => edges.mean)
+    balance += if is_delayed(bright) { power } else { -power }
+  }
+
+  balance > 0.0
 }
