@@ -451,3 +451,9 @@ test "a wide spike isn't a burst for the delay of one that passes in the other c
   findings = run(recording_of(axes, spectra), for_wide_bursts)
   expect findings.candidates.map(one => one.label()) == [:interference, :burst]
 }
+
+test "a burst is found though a wide, bright spike hides nearly half of it" {
+  spike = Pulse { seconds: 0.115, dm: 0.0, snr: 2000.0, width_ms: 20.0 }
+  findings = searched(Scene { ..quiet, pulses: [Pulse { ..burst, snr: each(20.0, 300.0) }, spike] })
+  expect findings.candidates.map(one => one.label()) == [:interference, :burst]
+}
