@@ -457,3 +457,30 @@ test "a burst is found though a wide, bright spike hides nearly half of it" {
   findings = searched(Scene { ..quiet, pulses: [Pulse { ..burst, snr: each(20.0, 300.0) }, spike] })
   expect findings.candidates.map(one => one.label()) == [:interference, :burst]
 }
+
+test "a burst is found if what's outside a bright spike of any width is well above the threshold" (
+  seed: u16,
+) {
+  var rng = random.new(seed)
+  axes = band_of(48, is_rising: rng.below(2) == 0)
+  crossed = Flash {
+    first: 0,
+    count: 48,
+    start: 100,
+    dm: 55.0,
+    width: 4,
+    height: pick(edit rng, [2.5, 15.0]),
+  }
+
+  spike = Flash {
+    ..crossed,
+    start: 95 + rng.below(50),
+    dm: 0.0,
+    width: 1 + rng.below(24),
+    height: pick(edit rng, [50.0, 400.0]),
+  }
+
+  spectra = spectra_with(axes, 400, seed, [crossed, spike])
+  findings = run(recording_of(axes, spectra), Settings { ..usual, max_width: 64 })
+  expect findings.candidates.map(one => one.label()) == [:interference, :burst]
+}
