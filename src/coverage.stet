@@ -1,6 +1,7 @@
 // Records which samples each candidate's pulse covers.
 import ./band { Band, Row }
 import ./detect { Detection }
+import ./glare
 import ./signal { levels_per_sigma }
 import ./track { Track }
 
@@ -133,6 +134,28 @@ fn reach(rows: [Row], window: Track, direction: Int, most: Size) -> Size {
   min(distance, most)
 }
 
+// Cuts a reach short, even to inside the window, where the power falls into the noise within four
+// samples. Beside a wide pulse, whole windows could take in much of a burst that it crosses.
+fn to_sharp_edge(rows: [Row], window: Track, direction: Int, most: Int) -> Int {
+  claim result <= most
+
+  noise = (levels_per_sigma * levels_per_sigma * rows.size).isqrt()
+  whole = rows.sum(row => window_total(row, window.sweep, window.start, window.width))
+  outside = if direction > 0 { window.start + window.width } else { window.start - 1 }
+  var passed = 0
+  for distance in -window.width..most {
+    time = outside + direction * distance
+    level = rows.sum(row => window_total(row, window.sweep, time, 1))
+    passed += level
+    if 2 * distance < -window.width or level > noise or passed < whole - whole / 8 { continue }
+    if rows.sum(row => window_total(row, window.sweep, time - 4 * direction, 1)) > 8 * noise {
+      return distance
+    }
+  }
+
+  most
+}
+
 // Another pulse that crosses this one lengthens its run, but adjoins it in only a little of the
 // band. So each of this many parts of the band is covered only as far as the pulse reaches there.
 const band_parts = 16
@@ -155,7 +178,8 @@ pub fn Coverage.add(edit self, band: Band, outline: Outline, candidate: Size) {
   most_before = max(peak.start - (peak.run_start + lead), 0)
   most_after = max(peak.run_end - trail - (peak.start + peak.width), 0)
   window = Track { sweep: peak.sweep, start: peak.start, width: peak.width }
-  @cover(band, window, most_before, most_after, candidate)
+  is_glaring = peak.sweep <= peak.width and peak.snr >= glare.least_snr
+  @cover(band, window, most_before, most_after, candidate, is_glaring)
   if outline.track is some(own) { @cover(band, own, own.width, own.width, candidate) }
 }
 
@@ -168,6 +192,7 @@ fn Coverage.cover(
   most_before: Size,
   most_after: Size,
   candidate: Size,
+  is_glaring: Bool = false,
 ) {
   claim @outlines == old @outlines
   claim if (old self).is_around_outlines(band)
@@ -189,6 +214,10 @@ fn Coverage.cover(
       rows = band.rows[index..].first_items(part_size)
       before = reach(rows, window, -1, most_before)
       after = reach(rows, window, 1, most_after)
+      if is_glaring {
+        before = to_sharp_edge(rows, window, -1, before)
+        after = to_sharp_edge(rows, window, 1, after)
+      }
     }
 
     delay = row.delay(window.sweep)

@@ -7,7 +7,7 @@ import ./detect { Detection, Snr, Threshold, Width }
 import ./signal { levels_per_sigma }
 
 // Only a pulse of this ratio may lose detections.
-const least_snr: Threshold = 100.0
+pub const least_snr: Threshold = 100.0
 
 const sigma = F64(levels_per_sigma)
 
