@@ -490,3 +490,15 @@ test "a lone spike is masked, though some delay joins it to pulses of a fast tra
     expect (channel is :masked(_)) == (number == spiked)
   }
 }
+
+// A smooth pulse of 6 standard deviations, which is delayed by eight samples across eight channels.
+fn masked_by_swell(half_width: F64, seed: Int) -> Text {
+  masked_in(spectra_by(small_band, 1000, seed, (channel, time, noise) => {
+    age = (F64(time - 400) - F64(channel) * 8.0 / 7.0) / half_width
+    if 10 <= channel < 18 { noise + 6.0 * (-age * age).exp() } else { noise }
+  }))
+}
+
+test "a wide, smooth burst in eight channels masks none" (seed: u8) {
+  expect masked_by_swell(F64(4 + seed % 32), seed) == ""
+}

@@ -253,12 +253,18 @@ pub fn Patch.peaking_channels(self) -> List<Size> {
 }
 
 // Whether the power moves to lower frequencies as time passes, by three times what noise would
-// give. This sees a delay that's far less than the pulse's width.
+// give. This sees a delay that's far less than the pulse's width. A wide, smooth pulse changes too
+// little from one sample to the next, so it gets a second look in longer steps.
 pub fn Patch.is_delayed(self) -> Bool {
+  long_step = (@after - @before) / 4
+  @drifts(1) or (long_step > 1 and @drifts(long_step))
+}
+
+fn Patch.drifts(self, step: Int) -> Bool {
   count = F64(@members.size)
   weights = List.filled_by(@members.size, index => F64(index) - (count - 1.0) / 2.0)
   var totals = List<F64>(), tilts = List<F64>()
-  for time in @before - 1..=@after + 1 {
+  for time in @before - 2 * step + 1..@after + 2 * step {
     heights = spectrum(@members, time)
     totals.push(math.sum(heights))
     tilts.push(math.dot(weights, heights))
@@ -268,10 +274,10 @@ pub fn Patch.is_delayed(self) -> Bool {
   // delay the tilt is in proportion to the total, and the terms cancel.
   var drift = 0.0, variance = 0.0
   tilt_variance = math.dot(weights, weights)
-  for at in 1..totals.size - 1 {
-    fall = totals[at - 1] - totals[at + 1]
+  for at in step..totals.size - step {
+    fall = totals[at - step] - totals[at + step]
     drift += fall * tilts[at]
-    variance += tilt_variance * fall.powi(2) + count * (tilts[at - 1] - tilts[at + 1]).powi(2)
+    variance += tilt_variance * fall.powi(2) + count * (tilts[at - step] - tilts[at + step]).powi(2)
   }
 
   drift > 3.0 * variance.sqrt()
