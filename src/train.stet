@@ -34,28 +34,28 @@ fn Pulses.is_shared(self, other: Signal, time: Int, direction: Int) -> Bool {
 }
 
 // Whether `other` shares most of the times once they've moved by `lag`, and clearly more than if
-// they stay.
-fn Pulses.fit(self, other: Signal, lag: Int, direction: Int) -> Bool {
-  var recorded = 0, delayed_misses = 0, undelayed_misses = 0
+// they stay, when it lacks those that are `missed`.
+fn Pulses.fit(self, other: Signal, lag: Int, direction: Int, missed: [Int]) -> Bool {
+  undelayed_misses = missed.count(time => 0 <= time + lag + direction < other.levels.size)
+  var recorded = 0, misses = 0
   for time in @times {
     if not (0 <= time + lag + direction < other.levels.size) { continue }
     recorded += 1
-    delayed_misses += Int(not @is_shared(other, time + lag, direction))
-    undelayed_misses += Int(not @is_shared(other, time, -direction))
+    misses += Int(not @is_shared(other, time + lag, direction))
+    if undelayed_misses < 2 * misses + 4 { return false }
   }
 
-  2 * recorded >= @times.size
-    and 4 * delayed_misses <= recorded
-    and undelayed_misses >= 2 * delayed_misses + 4
+  2 * recorded >= @times.size and 4 * misses <= recorded
 }
 
 // Returns how far the times have to move in `direction` to fit `other`. The anchor goes no further
 // than the end of the other's next bright pulse.
 fn Pulses.shift(self, other: Signal, direction: Int) -> Int? {
+  missed = @times.filter(time => not @is_shared(other, time, -direction))
   var lag = 0, has_met_pulse = false
   while 0 <= @anchor + lag < other.levels.size {
     if @is_shared(other, @anchor + lag, direction) {
-      if @fit(other, lag, direction) { return lag + direction }
+      if @fit(other, lag, direction, missed) { return lag + direction }
     } else if has_met_pulse {
       break
     }
