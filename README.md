@@ -33,26 +33,35 @@ Rank  Arrival (s)      DM  Width (ms)    S/N  Detections  Label
 | `--mask` | | More channels to mask, such as `7,40-43`, counted from 0 in the file's order. |
 | `--json` | | Prints JSON, with each candidate's detections. |
 
-`generate` plants a pulse for each `--pulse SECONDS,DM,SNR,WIDTH_MS`. Its `--help` lists the options for the grid and the seed.
+`generate` plants a pulse for each `--pulse SECONDS,DM,SNR,WIDTH_MS`. As in a telescope, it's at least as wide as its delay between the two lowest channels. The command's `--help` lists the options for the grid and the seed.
 
 Both take `-` in place of the file. They exit with 0 whether or not anything is found, 2 for bad options or input, and 3 if the output can't be written.
 
-On four cores, a minute of 1,024 channels at 0.25 ms (1 GB) takes about 35 s for 2,948 trial delays, and 1.5 GB of memory. A threshold far below 3 turns noise into millions of detections, and so does each very bright spike. Merging those can take many minutes, and gigabytes of memory.
+On four cores, a minute of 1,024 channels at 0.25 ms (1 GB) takes about 35 s for 2,948 trial delays, and 1.5 GB of memory. Ten bright radar pulses a second about double the time, and add little memory. A threshold far below 3 turns noise into millions of detections, and so do many very bright bursts, as from a pulsar. Merging those can take many minutes, and gigabytes of memory.
 
 ## What's masked
-**Noisy channels.** A smooth change in noise across the band is gain, and a sharp step up and back down is interference. A block of channels with four or more times the noise of those around it is masked whole, in the middle of the band or at an edge, as long as the blocks together fill no more than a third of the band. So is a channel with over twice the median noise of those within 32, or within 24 if there are fewer than 96 channels. With 64 or more channels, nothing is masked for gain that slopes by a factor of ten, or rolls off to a tenth over the outer tenths.
+**Noisy channels.** A smooth change in noise across the band is gain, and a sharp step up and back down is interference. A block of channels with four or more times the noise of those around it is masked whole, in the middle of the band or at an edge, as long as the blocks together fill no more than a third of the band. So is a channel with over twice the median noise of those within 32, or within 24 if there are fewer than 96 channels. With 64 or more channels, nothing is masked for gain that slopes by a factor of ten, or rolls off to a tenth over the outer tenths. Channels with the noise that most of the band has are never noisy, so a notch filter costs none.
 
 - A step is a factor of 2.7 from one unmasked channel to the next. A wide block with gentler edges counts as gain, and so does one that's wider than a third of the band.
 - Where the gain falls steeply under blocks, a part that's no longer a step above the quiet channels beyond it may be kept.
-- Ordinary channels count as a block if weak ones cut them off, and are at least half as many.
-- Frequent bright pulses count as noise, unless the same train comes later at lower frequencies, as a pulsar's does. They may count anyway if they're delayed by less than about two samples across their channels, or fall in over a quarter of the recording's stretches of 16 samples.
+- "Most of the band" is over half of the unmasked channels and a third of them all, within a factor of 1.4. If the gain is too uneven for that, ordinary channels count as a block when weak ones cut them off, and are at least half as many.
+- Frequent bright pulses count as noise, unless the same train comes later at lower frequencies, as a pulsar's does. Such a train in eight or more adjacent channels masks none, if its period is at least 32 samples and its pulses fill at most a tenth of it. It may count as noise if it's faster or fuller, is delayed by less than about three samples across its channels, or is in a recording of under 256 samples. Noise costs a faint one a few channels in about one recording in a thousand.
+- A fast transmitter whose pulses fit some delay from the sky as well may be kept.
 
-**Spiky channels.** A swing that's shared by adjacent channels, and is later at lower frequencies, is a pulse. Any other is a spike. A channel is masked if its largest swing is over twice the median of those within 32, and is a spike. If it's a pulse, the next highest is judged too. So a dispersed pulse that fills eight or more adjacent channels masks none of them, however bright it is. An undelayed spike that stands out in up to half of the unmasked band is masked whole. A wider one is left to be listed as local interference, and so is one that fills most of those nearby channels and reaches an S/N of 70 in one sample.
+**Spiky channels.** A swing that's shared by adjacent channels, and is later at lower frequencies, is a pulse. Any other is a spike. A channel is masked if its largest swing is over twice the median of those within 32, and is a spike. If it's a pulse, the next highest is judged too. So a dispersed pulse that fills eight or more adjacent channels masks none of them, however bright it is. An undelayed spike that stands out in up to half of the unmasked band is masked whole. A wider one is left to be listed as local interference, and so is one that fills most of those nearby channels and reaches an S/N of 70 in one sample. A spike of 20 standard deviations that no nearby channel shares masks its channel, whatever swings its neighbors have.
 
+- To allow for noise, that last rule starts at 15 standard deviations. It leaves out dips. Among frequent wide pulses, one such spike in fifty or so lines up with them at some delay, and so counts as shared.
 - Noise may hide a pulse in a channel or two, so six of eight adjacent channels are enough, or four if the rest are masked. A narrower pulse counts as a spike.
 - A pulse that's delayed by less than about two samples across its own channels may count as undelayed. Under 6 standard deviations a sample, it may need four or five. One that takes longer than the recording to cross the band may count as a spike.
 - An undelayed spike may be left in the search if it's under about 8 standard deviations a sample, or its neighbors have large swings of their own. It's then listed as local interference. But if it's faint and in part of the band, noise sometimes gives it a delay, and it's listed as a weak burst.
 - A pulse that lasts over an eighth of the recording, or of 2,048 samples in a longer one, may count as noise.
+
+## Limits of the search
+- **Faint false bursts.** Noise on top of wide or crowded interference is occasionally listed as a burst, with an S/N of up to about 11. So is about one in five undelayed spikes that are in part of the band, and under an S/N of 5 in most of their channels. The checks against these dismiss under 1% of real bursts, mostly faint and wide ones.
+- **Small delays.** A pulse with no measurable delay across its own channels isn't a burst. Nor is one that's delayed by no more than its width, or is 90% as strong with no delay, unless its edges show a delay. They do if it reaches 6 standard deviations a sample in eight adjacent channels, and is delayed by eight samples across them. Even so, noise now and then makes a wide one strongest with no delay, and it's then interference. Its DM is rough.
+- **The ends of a recording.** A delay is tried only at times for which every unmasked channel was recorded. A pulse that either end cuts gives one burst at most. Its DM may be too low, and it may be missed or listed as interference. So consecutive files should overlap by the longest delay.
+- **Crossing pulses.** In few channels, a pulse can be lost under one that crosses it and is a hundred times as strong.
+- **Fast trains and short recordings** may be masked, as above.
 
 ## What's proved
 These hold for every search that finishes. A *window* is a stretch of time at one trial delay and width.
@@ -61,20 +70,23 @@ These hold for every search that finishes. A *window* is a stretch of time at on
 - **Masked samples never contribute.** A detection's total is exactly the sum of its window over all of the unmasked channels, each of which is counted once, and scaled from its own samples alone.
 - **Nothing wraps around.** In every channel, that window lies inside the recording.
 - Its S/N is that total divided by the noise of as many independent samples, each rounded down, and it reaches the threshold. That scaling gives a channel the right noise is only tested.
-- **No window is missed.** If one reaches the threshold, some candidate has a detection of the same delay and width that's at least as strong, and less than four widths away.
+- **No window is missed.** If one reaches the threshold, some candidate has a detection of the same delay and width that's at least as strong, and less than four widths away. The one exception is a delayed window that crosses an undelayed pulse of S/N 100 or more, is weaker than such a pulse, and is under the threshold without their samples. Such a pulse is an undelayed window of that S/N, with the raised samples beside it. That a burst isn't taken for one is only tested.
 - No delay is always tried, and so are both ends of the range of delays, as far as they fit in the recording. Widths go from 1 to `--max-width`, or the recording's length, at most doubling each time. The spacing of the delays, and how a DM becomes one, are only tested.
 
 **Candidates**
 - **Each detection belongs to exactly one candidate,** and candidates hold nothing else. They're ranked strongest first, and each has an S/N from the threshold up to its peak's.
-- Each of a candidate's detections overlaps or adjoins its peak's run of windows in some channel. Where a run begins and ends, and which of those that touch it are merged, are only tested. So it isn't proved that one pulse never swallows another.
-- **A candidate whose strongest detection has no delay is labeled as local interference,** even in a tie. If the strongest window of the whole search has no delay and reaches the threshold, there's a first candidate, with that label. One that's delayed by more than its width, and has no undelayed detection, is labeled as a burst, unless a check of its own samples finds the delay false.
-- That check is only tested, and so is what becomes of the rest of an undelayed pulse. Noise on top of one is occasionally listed as a faint burst (see NOTES.md).
+- Each of a candidate's detections overlaps or adjoins its peak's run of windows in some channel, or comes within a width of a track that crosses the peak. Where a run or a track lies, and which of those that touch it are merged, are only tested. So it isn't proved that one pulse never swallows another.
+- **A candidate whose strongest detection has no delay is labeled as local interference,** even in a tie. If the strongest window of the whole search has no delay and reaches the threshold, there's a first candidate, with that label.
+- **A clearly delayed pulse on plain noise is labeled as a burst.** That's a candidate that's delayed by more than its width, has no undelayed detection, and has no stronger candidate during its sweep. Its samples have to meet two conditions, given its total less an S/N of 5, per sample of its width:
+  - The sum of the whole band is no higher than that, at any time during its sweep.
+  - Either no channel passes an S/N of 5 by itself, or no choice of channels adds up to 90% of that, at any time within a width of its sweep.
+- Other labels are only tested, and so is what becomes of the rest of an undelayed pulse.
 
 **The mask**
 - A channel that's listed by `--mask`, or has a sample that isn't finite, is masked for that reason. Any other is masked just if it's found dead, noisy or spiky. The search then goes ahead unless fewer than two are left.
 - **Under even gain, just the loud channels are noisy,** in blocks of any number and shape. That's when two thirds of the channels have noise from some floor to 1.4 times it, and each of the rest is already masked or has at least four times it. The floor may be from 1e-40 to 1e40, and noise up to 1e50. Noise is judged twice, between frequent pulses and with those that aren't delayed counted in, and a channel is noisy if either says so. Telling whether they're delayed is only tested.
-- Nothing is spiky unless one channel's largest swing is over twice another's.
-- A channel is spiky only if its largest swing is over twice the median of those within 32, given that they're from 0 to 1e50. Such a channel is kept only if that swing is a delayed pulse, and is then masked only for a second one that's a lone spike. This needs two unmasked channels, and leaves out a band in which adjacent channels share a large swing with little or no delay. Telling a pulse from a spike is only tested.
+- Nothing is spiky unless one channel's largest swing is over twice another's, or over 15 standard deviations.
+- Unless it has a spike that bright, a channel is spiky only if its largest swing is over twice the median of those within 32, given that they're from 0 to 1e50. Such a channel is kept only if that swing is a delayed pulse, and is then masked only for a second one that's a lone spike. This needs two unmasked channels, and leaves out a band in which adjacent channels share a large swing with little or no delay. Telling a pulse from a spike is only tested.
 
 **Input and output**
 - A file is accepted only if its data is a whole number of spectra, and as many as its header declares, if it does. The channels, frequencies and sample format are the header's.
@@ -84,6 +96,7 @@ These hold for every search that finishes. A *window* is a stretch of time at on
 ## What's only tested
 Besides what's named above:
 - That planted pulses are found, once each and at the right time, DM and S/N, however bright they are, and that noise alone gives no candidates.
+- The limits of the search above, and what radar costs in time and memory.
 - How a channel's baseline, noise and swings are measured, the rest of the mask's rules and limits, and each channel's share of the delay.
 - Parsing options and headers, accepting good files, unpacking samples, generating recordings, and printing the table and JSON.
 
