@@ -22,6 +22,10 @@ proof fn loud_is_a_step_up(quiet: F64, loud: F64, floor: F64) {
       and loud > outlier.ratio * quiet
       and loud > quiet
       and quiet <= step_ratio * loud
+  } by {
+    prove step_ratio * quiet < 4.0 * floor
+    prove outlier.ratio * quiet < 4.0 * floor
+    prove quiet < loud <= step_ratio * loud
   }
 }
 
