@@ -337,10 +337,6 @@ pub proof fn apart_is_clear(covered: Coverage, band: Band, start: Int, end: Int)
   claim if every outline in covered.outlines { outline.is_apart(start, end) } {
     covered.is_clear(start, end)
   }
-
-  prove every row in band.rows {
-    every sweep: Size { 0 <= row.exact_delay(sweep) <= sweep }
-  }
 }
 
 // Returns the times from `start` to `end` that no candidate covers, in the band's row at `index`.

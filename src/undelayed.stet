@@ -155,8 +155,6 @@ fn is_everywhere_at_once(band: Band, covered: Coverage, found: Detection) -> Boo
     covered.is_clear(found.start, found.start + size) and found.start + size <= band.length
   var inside = Tally(found.start, size), whole = Tally(found.start, size)
   for index, row in band.rows {
-    invariant inside.start == found.start and whole.start == found.start
-    invariant inside.counts.size == size and whole.counts.size == size and whole.totals.size == size
     invariant if is_clear {
       inside.totals.sum() == band.rows[..index].sum(added => row_total(added, found))
         and inside.counts.sum() == index * found.width
@@ -178,7 +176,6 @@ fn is_everywhere_at_once(band: Band, covered: Coverage, found: Detection) -> Boo
     inside.totals.sum() - excess <= clear
   } by {
     prove inside.is_part_of(whole, band.rows.size, clear / found.width)
-    shares_fit(band.rows.size, found.width, inside.totals.sum() - excess, clear)
   }
 
   inside.stands_on_floor(excess, inside.variance(whole))
@@ -236,7 +233,6 @@ fn Tally.stands_on_floor(self, excess: Int, variance: Int) -> Bool {
     not result
   }
 
-  proof roots_rise(25 * variance, 25 * sample_variance * @counts.sum())
   if excess >= max(deviations(beyond_trials, variance), 1) { return false }
   if variance == 0 { return true }
 

@@ -33,11 +33,3 @@ spec fn Tally.is_part_of(self, whole: Tally, rows: Int, limit: Int) -> Bool {
 proof fn roots_rise(a: Int, b: Int) {
   claim if a <= b { floor_sqrt(a) <= floor_sqrt(b) }
 }
-
-proof fn shares_fit(rows: Int, width: Int, expected: Int, total: Int) {
-  require rows > 0
-    and width > 0
-    and total >= 0
-    and rows * expected <= rows * width * (total / width)
-  claim expected <= total
-}
