@@ -53,7 +53,7 @@ On four cores, a minute of 1,024 channels at 0.25 ms (1 GB) takes about 35 s for
 - To allow for noise, that last rule starts at 15 standard deviations. It leaves out dips. Among frequent wide pulses, one such spike in fifty or so lines up with them at some delay, and so counts as shared.
 - Noise may hide a pulse in a channel or two, so six of eight adjacent channels are enough, or four if the rest are masked. A narrower pulse counts as a spike.
 - A pulse that's delayed by less than about two samples across its own channels may count as undelayed. Under 6 standard deviations a sample, it may need four or five. One that takes longer than the recording to cross the band may count as a spike.
-- An undelayed spike may be left in the search if it's under about 8 standard deviations a sample, or its neighbors have large swings of their own. It's then listed as local interference. But if it's faint and in part of the band, noise sometimes gives it a delay, and it's listed as a weak burst.
+- An undelayed spike may be left in the search if it's under about 8 standard deviations a sample, or if its neighbors have large swings of their own, and it's under 20 or they share it. It's then listed as local interference. But if it's faint and in part of the band, noise sometimes gives it a delay, and it's listed as a weak burst.
 - A pulse that lasts over an eighth of the recording, or of 2,048 samples in a longer one, may count as noise.
 
 ## Limits of the search
@@ -70,7 +70,7 @@ These hold for every search that finishes. A *window* is a stretch of time at on
 - **Masked samples never contribute.** A detection's total is exactly the sum of its window over all of the unmasked channels, each of which is counted once, and scaled from its own samples alone.
 - **Nothing wraps around.** In every channel, that window lies inside the recording.
 - Its S/N is that total divided by the noise of as many independent samples, each rounded down, and it reaches the threshold. That scaling gives a channel the right noise is only tested.
-- **No window is missed.** If one reaches the threshold, some candidate has a detection of the same delay and width that's at least as strong, and less than four widths away. The one exception is a delayed window that crosses an undelayed pulse of S/N 100 or more, is weaker than such a pulse, and is under the threshold without their samples. Such a pulse is an undelayed window of that S/N, with the raised samples beside it. That a burst isn't taken for one is only tested.
+- **No window is missed.** If one reaches the threshold, some candidate has a detection of the same delay and width that's at least as strong, and less than four widths away. The one exception is a delayed window that crosses an undelayed pulse of S/N 100 or more, is weaker than such a pulse, and is under the threshold without their samples. Such a pulse is an undelayed window of that S/N, with the raised samples beside it and one more on each side. That a burst isn't taken for one is only tested.
 - No delay is always tried, and so are both ends of the range of delays, as far as they fit in the recording. Widths go from 1 to `--max-width`, or the recording's length, at most doubling each time. The spacing of the delays, and how a DM becomes one, are only tested.
 
 **Candidates**
