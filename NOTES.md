@@ -1,27 +1,36 @@
 # Notes
 
 ## Open questions
-None.
+1. Under `--clean`, is a channel of nothing but zeros `dead` or `blanked`? It's `blanked`, since its dropout leaves it under 32 samples.
+2. Does a run of zeros, or a spike, carry on past samples that are already blanked? Zeros on either side of a blank are two runs. A spike treats blanked samples as within 3 standard deviations, so a blank of 16 ends it.
+3. Is a channel judged noisy again once its spikes are blanked? No, just once, before any spike. But it's masked as `dead` if its spikes were all that changed.
 
 ## Rules that must always hold
-Rules 5, 8 and 9 hold within the limits that README.md gives.
+Rules 5, 8, 9 and 11 hold within the limits that README.md gives.
 
-1. Masked samples never contribute to a candidate.
+1. Masked and blanked samples never contribute to a candidate.
 2. Shifted data never wraps around the end of the recording.
 3. Each detection belongs to exactly one candidate.
-4. A pulse that's strongest with no delay is always labeled as local interference.
+4. A pulse whose remaining samples are strongest with no delay is always labeled as local interference.
 5. A pulse well above the threshold is reported once, at its own time and delay, even when interference crosses it, as long as what's outside the interference still passes the threshold. Rule 4 comes first.
 6. The strongest candidate comes first.
 7. A file whose header is unusable, or doesn't match its data, is refused with a reason.
 8. Noisy channels are masked even when their neighbors are noisy too, up to a third of the band.
 9. Making a burst that fills eight or more adjacent channels brighter never masks it, hides it or turns it into interference, even if it repeats. A pulse with no measurable delay across its own channels isn't a burst.
+10. In unmasked channels, the report lists exactly the samples that are blanked. Changing samples that `--blank` names changes nothing in it.
+11. `--clean` never takes a burst in eight or more adjacent channels for a spike, however bright it is.
 
 ## Other rules
-- Whole channels are masked: `requested` by `--mask`, `invalid` if a sample isn't finite, `dead` if the power never changes, and `noisy` or `spiky` as README.md says.
+- Whole channels are masked: `requested` by `--mask`, `invalid` if a sample isn't finite, `blanked` if blanking leaves it under 32 samples, `dead` if the power never changes, and `noisy` or `spiky` as README.md says. Only the samples that aren't blanked are judged. With `--clean`, none is `invalid` or `spiky`.
 - Blocks are masked first, then other noisy channels, then spiky ones. Each step treats what's already masked as if `--mask` had listed it. In a median of noise, a gap counts as a straight line between the channels on either side.
+- `--blank` names each sample whose middle is at or after FROM, and before TO. A time that's within rounding error of a middle, a part in 10^15, counts as that middle. Times are digits with at most one point. An empty list after the colon is malformed.
+- A sample has the first reason that applies, of `requested`, `invalid`, `dropout` and `spike`. Each is judged from the samples that the earlier ones leave.
+- A zero is judged by the baseline and noise of its channel's other samples. In coarsely rounded data, one that's only a step below them has to be 6 standard deviations down with the zeros counted in.
+- Spikes are blanked until no channel would be masked as spiky. To follow a swing, a channel that's blanked there counts as masked.
 - A search is refused if fewer than two channels are left.
 - A channel's baseline is followed in blocks of at least 2,048 samples and 32 times the widest pulse. Bright pulses and dips are left out of it, and out of the noise if the recording has 256 samples or more, as long as they fall in under a quarter of its stretches of 16 samples. Faster pulses are left out too, if they raise the noise by half, and with a sample on each side fill at most a quarter of the recording. In a shorter recording, only the mask leaves out a channel's brightest pulse, so S/N is understated. A sample saturates at 512 standard deviations.
-- S/N supposes that the noise is independent from sample to sample and channel to channel.
+- Blocks share out a channel's remaining samples, which keep their own times. A blank that's as long as a block parts the baseline, if 32 samples remain on each side.
+- S/N supposes that the noise is independent from sample to sample and channel to channel. A window's S/N is the total of its remaining samples over the noise of that many. It gives no detection if none remain, or if it's delayed and under a quarter do.
 - Trial delays are one sample apart across the unmasked band, and further once a pulse smears over more than that within a channel. The range is rounded outward, and delays that don't fit in the recording are left out. The report gives the greatest DM that was tried.
 - A detection is the strongest of a run of consecutive windows that reach the threshold, at one delay and width. A long run gives one for every four widths.
 - An undelayed pulse of S/N 100 or more keeps its undelayed detections, and any that are stronger than it. Any other window that crosses it gives one only if it reaches the threshold without that pulse's samples.
@@ -30,5 +39,6 @@ Rules 5, 8 and 9 hold within the limits that README.md gives.
 - If no trial fits a pulse whole, its candidate also covers the track that does, at any delay and past either end of the recording. It's still reported at its peak's time and DM.
 - A pulse that's much wider than `--max-width` gets a rough time and DM, and may give more than one candidate.
 - A candidate is also interference if its delay across the band is no more than its width, or if it's at least 90% as strong with no delay, leaving out what that owes to other candidates. So is one that stands on power which the other channels have at the same times, and rises above that by an S/N of under 5. So is one that's only in channels that each reach an S/N of 5, if those show no delay. None of these counts if both of its edges come steadily later across eight adjacent channels, as they do at 6 standard deviations a sample and a delay of eight samples. In JSON that label is `interference`.
+- With `--blank` or `--clean`, the report counts the blanked samples for each reason, and JSON lists each longest stretch that has one reason. Both leave out masked channels.
 - Files with signed samples, several polarizations or unknown header fields are refused. A file that's cut exactly between spectra is only noticed if its header has `nsamples`.
 - `generate` writes 32-bit floats, and replaces its file all at once. Its pulses are flat-topped, and at least as wide as their delay between the two lowest channels, with the S/N that was asked for. Any part outside the recording is dropped. Its noisy channels have eight times the noise.
