@@ -1,0 +1,96 @@
+// The samples of one channel that are left out, while the rest of it is searched.
+import ./coverage { Span }
+
+// A sample is blanked for the first of these that applies.
+pub type Reason =
+  | requested  // The user named it.
+  | invalid    // It's infinite or not a number.
+  | dropout    // It's a zero where data was lost.
+  | spike      // It's in a swing that would get its channel masked.
+
+// The samples from `start` until `end`.
+pub data Stretch { start: Size, end: Size, reason: Reason }
+
+pub type Blanks { pub readonly stretches: List<Stretch> }
+  claim are_longest(@stretches)
+
+// Whether the stretches are in order and disjoint, and no two that adjoin have the same reason.
+pub spec fn are_longest(stretches: [Stretch]) -> Bool {
+  every later, stretch in stretches {
+    stretch.start < stretch.end and every earlier in stretches[..later] {
+      earlier.end < stretch.start
+        or (earlier.end == stretch.start and earlier.reason != stretch.reason)
+    }
+  }
+}
+
+pub const no_blanks = Blanks { stretches: [] }
+
+pub spec fn covers(stretches: [Stretch], time: Int) -> Bool {
+  any stretch in stretches { stretch.start <= time < stretch.end }
+}
+
+pub spec fn Blanks.covers(self, time: Int) -> Bool { covers(@stretches, time) }
+
+pub fn Blanks.is_empty(self) -> Bool { @stretches.is_empty() }
+
+// Blanks these spans too, in a channel of this length. What's blanked already keeps its reason.
+pub fn Blanks.plus(self, spans: [Span], reason: Reason, length: Size) -> Blanks {
+  if spans.is_empty() { return self }
+
+  var marks: List<Reason?> = List.filled(length, none)
+  for span in spans {
+    for time in span.start..span.end { marks[time] = reason }
+  }
+
+  for stretch in @stretches {
+    for time in stretch.start..stretch.end { marks[time] = stretch.reason }
+  }
+
+  Blanks.of(marks)
+}
+
+fn Blanks.of(marks: [Reason?]) -> Blanks {
+  var stretches = List<Stretch>()
+  for time, mark in marks {
+    reason = mark else continue
+    if edit stretches.last() is some(last) and last.end == time and last.reason == reason {
+      last.end = time + 1
+    } else {
+      stretches.push(Stretch { start: time, end: time + 1, reason })
+    }
+  }
+
+  Blanks { stretches }
+}
+
+// The stretches that end after this time.
+fn Blanks.from(self, time: Int) -> [Stretch] {
+  @stretches[@stretches.partition_point(stretch => stretch.end <= time)..]
+}
+
+// The number of blanked samples from `start` until `end`.
+pub fn Blanks.count(self, start: Int, end: Int) -> Size {
+  var count = 0
+  for stretch in @from(start) {
+    if stretch.start >= end { break }
+    count += max(min(stretch.end, end) - max(stretch.start, start), 0)
+  }
+
+  count
+}
+
+pub fn Blanks.has(self, time: Int) -> Bool { @count(time, time + 1) > 0 }
+
+// The parts of a span that aren't blanked.
+pub fn Blanks.left_of(self, span: Span) -> List<Span> {
+  var left = List<Span>(), start = span.start
+  for stretch in @from(span.start) {
+    if stretch.start >= span.end { break }
+    if start < stretch.start { left.push(Span { start, end: stretch.start }) }
+    start = stretch.end
+  }
+
+  if start < span.end { left.push(Span { start, end: span.end }) }
+  left
+}
