@@ -94,3 +94,32 @@ pub fn Blanks.left_of(self, span: Span) -> List<Span> {
   if start < span.end { left.push(Span { start, end: span.end }) }
   left
 }
+
+// Returns a channel's remaining samples, one after another.
+pub fn Blanks.remove_from(self, take samples: List<F64>) -> List<F64> {
+  if @is_empty() { return samples }
+
+  var rest = List<F64>()
+  rest.reserve(samples.size)
+  for span in @left_of(Span { start: 0, end: samples.size }) {
+    rest.extend(samples[span.start..span.end])
+  }
+
+  rest
+}
+
+// Undoes that for a channel of this length, with a zero for each blanked sample.
+pub fn Blanks.put_back_as_zeros(self, take rest: List<F64>, length: Size) -> List<F64> {
+  if @is_empty() { return rest }
+
+  var samples = List<F64>(), used = 0
+  samples.reserve(length)
+  for span in @left_of(Span { start: 0, end: length }) {
+    samples.grow_to(span.start, 0.0)
+    samples.extend(rest[used..used + span.end - span.start])
+    used += span.end - span.start
+  }
+
+  samples.grow_to(length, 0.0)
+  samples
+}

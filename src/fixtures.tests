@@ -1,6 +1,8 @@
 // Recordings that several modules' tests use.
 import random
 import ./band { Band }
+import ./blank { Blanks, no_blanks }
+import ./coverage { Span }
 import ./dispersion
 import ./mask { Channel }
 import ./recording { Axes, ChannelCount, Recording }
@@ -86,4 +88,21 @@ pub fn spectra_with(axes: Axes, length: Size, seed: Int, flashes: [Flash]) -> Li
 
     power
   })
+}
+
+// Each span is a start and an end.
+pub fn blanks_at(spans: [(Int, Int)], length: Size) -> Blanks {
+  no_blanks.plus(spans.map(((start, end)) => Span { start, end }), :requested, length)
+}
+
+// Up to four blanks, which are short or take up to half of a channel.
+pub fn draw_blanks(edit rng: random.Rng, length: Size) -> Blanks {
+  var spans = List<(Int, Int)>()
+  for _ in 0..rng.below(5) {
+    most = pick(edit rng, [1, length / 20, length / 2])
+    start = rng.below(length)
+    spans.push((start, min(start + 1 + rng.below(most), length)))
+  }
+
+  blanks_at(spans, length)
 }

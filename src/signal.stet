@@ -1,10 +1,12 @@
 // Puts channels on one scale, whatever their gain and however their baseline drifts.
 import math
+import ./baseline { Baseline, Blocks }
+import ./blank { Blanks, no_blanks }
 
 // Levels are integers, so that sums of them are exact, and the same in any order.
 pub const levels_per_sigma = 64
 
-// A channel's power above its baseline.
+// A channel's power above its baseline. A blanked sample has a level of 0, and no part in the rest.
 pub data Signal {
   levels: List<i16>,
   noise: F64,       // The standard deviation, in the recording's units.
@@ -12,6 +14,8 @@ pub data Signal {
   gross: F64,       // The background, but with pulses counted in if they're frequent.
   peak: F64,        // The largest swing either way, in units of the background.
   peak_time: Size,
+  blanks: Blanks = no_blanks,
+  baseline: Baseline = baseline.flat,
 }
 
 // The power above the baseline, in units of the background. There's none outside the recording.
@@ -59,9 +63,7 @@ fn measure_parts(samples: [F64], size: Size, measure: fn([F64]) -> F64) -> List<
   require size > 0
 
   count = max(samples.size / size, 1)
-
-  // Rounding to the nearest keeps the middle parts centered, which matters on a slope.
-  edges = List.filled_by(count + 1, index => (index * samples.size + count / 2) / count)
+  edges = baseline.even_edges(samples.size, count)
   List.filled_by(count, index => measure(samples[edges[index]..edges[index + 1]]))
 }
 
@@ -87,32 +89,18 @@ fn typical_deviation(residuals: [F64]) -> F64 {
   mean(variances).sqrt()
 }
 
-// The baseline is made of straight lines, through a knot at the middle of each block.
-fn subtract_baseline(edit power: [F64], knots: [F64]) {
-  count = knots.size
-  blocks_per_sample = F64(count) / F64(power.size)
-  for time in 0..power.size {
-    position = (F64(time) + 0.5) * blocks_per_sample - 0.5
-
-    // The outermost lines carry on to the ends of the recording.
-    left = position.to_int_clamped(0, max(count - 2, 0))
-    right = min(left + 1, count - 1)
-    power[time] -= knots[left] + (knots[right] - knots[left]) * (position - F64(left))
-  }
-}
-
 data Measures {
-  knots: List<F64>,
+  baseline: Baseline,
   noise: F64,
   downward_noise: F64,  // What the noise would be if it were like the samples below the baseline.
 }
 
-fn Measures.of(take power: List<F64>, block_size: Size) -> Measures {
-  knots = measure_parts(power, block_size, typical_power)
-  subtract_baseline(edit power, knots)
+fn Measures.of(take power: List<F64>, blocks: Blocks) -> Measures {
+  level = blocks.baseline(power, typical_power)
+  blocks.subtract(edit power, level)
   below = math.sum_of(power, sample => if sample < 0.0 { sample * sample } else { 0.0 })
   downward_noise = (below / F64(power.count(sample => sample < 0.0))).sqrt()
-  Measures { knots, noise: typical_deviation(power), downward_noise }
+  Measures { baseline: level, noise: typical_deviation(power), downward_noise }
 }
 
 fn median(values: [F64]) -> F64 { values.sorted()[values.size / 2] }
@@ -122,9 +110,9 @@ fn median(values: [F64]) -> F64 { values.sorted()[values.size / 2] }
 const bright_ratio = 6.0
 
 // Returns whether each chunk of the least size has a bright pulse or dip in it.
-fn find_bright_chunks(take power: List<F64>, block_size: Size) -> List<Bool> {
-  knots = measure_parts(power, block_size, block => median(measure_parts(block, least_chunk, mean)))
-  subtract_baseline(edit power, knots)
+fn find_bright_chunks(take power: List<F64>, blocks: Blocks) -> List<Bool> {
+  level = blocks.baseline(power, block => median(measure_parts(block, least_chunk, mean)))
+  blocks.subtract(edit power, level)
   variances = power.chunks(least_chunk).map(mean_square)
   quartile = upper_quartile(variances)
   variances.map(variance => quartile > 0.0 and variance > bright_ratio * quartile)
@@ -132,9 +120,8 @@ fn find_bright_chunks(take power: List<F64>, block_size: Size) -> List<Bool> {
 
 // Pulses that fall in many chunks can't be left out a chunk at a time. This writes a quiet stretch
 // from nearby over each one. Returns none if there's no more than one narrow pulse would give.
-fn patched(power: [F64], block_size: Size) -> List<F64>? {
-  if power.is_empty() { return none }
-  is_bright = find_bright_chunks(power, block_size)
+fn patched(power: [F64], blocks: Blocks) -> List<F64>? {
+  is_bright = find_bright_chunks(power, blocks)
   if is_bright.count(bright => bright) <= 2 { return none }
   written_over(power, is_bright, least_chunk)
 }
@@ -162,13 +149,13 @@ fn written_over(power: [F64], is_bright: [Bool], size: Size) -> List<F64> {
 }
 
 // Returns whether each sample, or one beside it, is four standard deviations above the rest.
-fn find_bright_samples(take power: List<F64>, block_size: Size) -> List<Bool> {
+fn find_bright_samples(take power: List<F64>, blocks: Blocks) -> List<Bool> {
   // Noise that's coarsely rounded may leave its baseline only now and then, by one step.
   steps = List.filled_by(power.size - 1, time => (power[time + 1] - power[time]).abs())
   rounding = 1.5 * (steps.filter(step => step > 0.0).min() else 0.0)
 
-  knots = measure_parts(power, block_size, median)
-  subtract_baseline(edit power, knots)
+  level = blocks.baseline(power, median)
+  blocks.subtract(edit power, level)
 
   // The limit starts low, so that it settles below the pulses.
   var limit = 4.0 * median(power.map(sample => sample.abs())), is_bright = List<Bool>()
@@ -197,16 +184,16 @@ const train_ratio = 1.5
 // A fast train falls in too many chunks for them to be left out, so this measures the samples
 // between its pulses. Returns none if there's no such train, going by what was measured with it
 // left in.
-fn between_fast_pulses(power: [F64], block_size: Size, with_them: Measures) -> Measures? {
+fn between_fast_pulses(power: [F64], blocks: Blocks, with_them: Measures) -> Measures? {
   if power.size < enough_chunks * least_chunk { return none }
 
   // Pulses add little to the swings below the baseline, which quickly rules out most channels.
   if with_them.downward_noise > 0.75 * with_them.noise { return none }
 
-  is_bright = find_bright_samples(power, block_size)
+  is_bright = find_bright_samples(power, blocks)
   if 4 * is_bright.count(bright => bright) > power.size { return none }
 
-  between = Measures.of(written_over(power, is_bright, 1), block_size)
+  between = Measures.of(written_over(power, is_bright, 1), blocks)
   if 0.0 < train_ratio * between.noise < with_them.noise { between } else { none }
 }
 
@@ -222,27 +209,36 @@ fn short_background(power: [F64], block_size: Size) -> F64? {
   while end < power.size and power[end] > middle { end += 1 }
   if end - start > power.size / 4 { return none }
 
-  background = Measures.of(power[..start] + power[end..], block_size).noise
+  rest = power[..start] + power[end..]
+  background = Measures.of(rest, Blocks.even(rest.size, block_size)).noise
   if background > 0.0 { background } else { none }
 }
 
-// Returns none if the power, which has to be finite, never leaves its baseline.
-pub fn Signal.of(take power: List<F64>, block_size: Size) -> Signal? {
-  without_pulse = short_background(power, block_size)
-  var measures = Measures.of(power, block_size)
+// Returns none if the power never leaves its baseline. It has to be finite where it isn't blanked.
+pub fn Signal.of(take power: List<F64>, block_size: Size, blanks: Blanks = no_blanks) -> Signal? {
+  claim if result is some(own) { own.levels.size == (old power).size and own.blanks == blanks }
+
+  length = power.size
+  var rest = blanks.remove_from(power)
+  if rest.is_empty() { return none }
+
+  blocks = Blocks.around(blanks, length, block_size, typical_power)
+  without_pulse = short_background(rest, block_size)
+  var measures = Measures.of(rest, blocks)
   gross = without_pulse else measures.noise
-  if patched(power, block_size) is some(quiet) { measures = Measures.of(quiet, block_size) }
-  if between_fast_pulses(power, block_size, measures) is some(between) { measures = between }
+  if patched(rest, blocks) is some(quiet) { measures = Measures.of(quiet, blocks) }
+  if between_fast_pulses(rest, blocks, measures) is some(between) { measures = between }
   noise = measures.noise
   if not (noise > 0.0) { return none }
 
-  subtract_baseline(edit power, measures.knots)
+  blocks.subtract(edit rest, measures.baseline)
+  residuals = blanks.put_back_as_zeros(rest, length)
   background = without_pulse else noise
-  peak_time = try power.find_max_by(sample => sample.abs())
+  peak_time = try residuals.find_max_by(sample => sample.abs())
 
   // A level saturates at 512 standard deviations.
   scale = F64(levels_per_sigma) / noise
-  levels = power.map(sample => i16((sample * scale).round().to_int_clamped(-32_767, 32_767)))
-  peak = power[peak_time].abs() / background
-  Signal { levels, noise, background, gross, peak, peak_time }
+  levels = residuals.map(sample => i16((sample * scale).round().to_int_clamped(-32_767, 32_767)))
+  peak = residuals[peak_time].abs() / background
+  Signal { levels, noise, background, gross, peak, peak_time, blanks, baseline: measures.baseline }
 }

@@ -1,5 +1,5 @@
 import random
-import ./fixtures { pick }
+import ./fixtures { blanks_at, draw_blanks, pick }
 
 fn alternating(time: Int) -> F64 {
   if time % 2 == 0 { 1.0 } else { -1.0 }
@@ -79,4 +79,46 @@ test "skewed or coarse noise isn't taken for a fast train" (seed: u16) {
 
   signal = Signal.of(power, 2048) else panic("the channel isn't flat")
   expect signal.noise > 0.85 * signal.gross
+}
+
+test "a blanked sample has a level of 0, and what it held makes no difference" (
+  seed: u16,
+  junk: F64,
+) {
+  var rng = random.new(seed)
+  length = pick(edit rng, [40, 200, 1000])
+  blanks = draw_blanks(edit rng, length)
+  power = List.filled_by(length, _ => 50.0 + rng.normal())
+  spoiled = List.filled_by(length, time => if blanks.has(time) { junk } else { power[time] })
+  signal = Signal.of(power, 128, blanks)
+  expect Signal.of(spoiled, 128, blanks) == signal
+
+  own = signal else return
+  for time, level in own.levels { expect level == 0 or not blanks.has(time) }
+}
+
+test "steady drift is removed on both sides of a blank, whatever its length" {
+  (start, end) = each((0, 64), (500, 502), (384, 512), (256, 1408), (64, 1792), (1024, 2048))
+  power = List.filled_by(2048, time => 0.01 * F64(time) + alternating(time))
+  blanks = blanks_at([(start, end)], 2048)
+  signal = Signal.of(power, 512, blanks) else panic("the channel isn't flat")
+  for time, level in signal.levels {
+    expect blanks.has(time) or F64(level).is_near(64.0 * alternating(time), 2.0)
+    expect blanks.has(time) or signal.baseline.at(time).is_near(0.01 * F64(time), 0.04)
+  }
+}
+
+test "the baseline may jump during a long blank" {
+  power = List.filled_by(3072, time => alternating(time) + if time < 1500 { 0.0 } else { 40.0 })
+  signal =
+    Signal.of(power, 512, blanks_at([(1024, 2048)], 3072)) else panic("the channel isn't flat")
+  expect (signal.noise, signal.peak) == (1.0, 1.0)
+}
+
+test "a few samples that are far from the rest get no wild baseline" (seed: u8) {
+  var rng = random.new(seed)
+  power = List.filled_by(20_000, _ => rng.normal())
+  blanks = blanks_at([(1 + seed % 40, 19_000)], 20_000)
+  signal = Signal.of(power, 256, blanks) else panic("the channel isn't flat")
+  expect signal.baseline.at(0).abs() < 1.0
 }
