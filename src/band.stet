@@ -2,6 +2,7 @@
 //
 // A trial delay is named by its sweep: the number of samples by which the lowest of these channels
 // lags the highest.
+import ./blank { Blanks }
 import ./dispersion
 import ./mask { Channel }
 import ./recording { Axes }
@@ -10,7 +11,8 @@ import ./recording { Axes }
 const whole_sweep = 1 << 24
 type Lag = Int where 0 <= it <= whole_sweep
 
-pub data Row { channel: Size, lag: Lag, levels: List<i16> }
+// A blanked sample has a level of 0, so it adds nothing to a sum.
+pub data Row { channel: Size, lag: Lag, levels: List<i16>, blanks: Blanks }
 
 // Rounds to the nearest sample.
 pub fn Row.delay(self, sweep: Size) -> Size {
@@ -50,7 +52,9 @@ pub fn Band.of(axes: Axes, take channels: List<Channel>) -> Band? {
   // Every row holds the samples of a channel that was kept.
   claim if result is some(band) {
     every row in band.rows {
-      (old channels).get(row.channel) is some(:kept(signal)) and row.levels == signal.levels
+      (old channels).get(row.channel) is some(:kept(signal))
+        and row.levels == signal.levels
+        and row.blanks == signal.blanks
     }
   }
 
@@ -69,7 +73,7 @@ pub fn Band.of(axes: Axes, take channels: List<Channel>) -> Band? {
     share = dispersion.delay_seconds(1.0, axes.mhz(number), top_mhz) / longest_delay
     lag = (share * F64(whole_sweep)).round().to_int(0, whole_sweep)
       else panic("a kept channel is outside the band")
-    rows.push(Row { channel: number, lag, levels: signal.levels })
+    rows.push(Row { channel: number, lag, levels: signal.levels, blanks: signal.blanks })
   }
 
   Band { axes, length: rows[0].levels.size, rows, top_mhz, bottom_mhz }

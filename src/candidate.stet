@@ -192,7 +192,7 @@ pub fn merge(band: Band, detections: [Detection], threshold: Threshold) -> List<
 
     detection = next.detection
     if covered.overlap(band, detection) is some(overlap) {
-      noise = detect.window_noise(band, detection.width)
+      noise = detect.noise_of(detection.samples(band))
       own_snr = detect.snr_of(detection.total - overlap.total, noise)
       if own_snr < threshold {
         unshared_snr = detect.snr_of(detection.total - overlap.others, noise)

@@ -4,6 +4,7 @@ part proofs/detect
 import parallel
 import ./band { Band }
 import ./glare { Glare, no_glare }
+import ./losses { Losses, no_losses }
 import ./signal { levels_per_sigma }
 
 // A signal-to-noise ratio.
@@ -19,16 +20,20 @@ pub data Detection {
   width: Width,
   total: Int,  // The sum of the levels in the window.
   snr: Snr,
-  run_start: Size,  // Where the run's first window starts.
-  run_end: Size,    // Where its last window ends.
+  run_start: Size,   // Where the run's first window starts.
+  run_end: Size,     // Where its last window ends.
+  blanked: Int = 0,  // How many of the window's samples are blanked.
 }
 
-// The standard deviation of a window's total, if its samples are independent noise.
-pub fn window_noise(band: Band, width: Width) -> Int {
-  claim result == exact_noise(band, width) and result > 0
+// The standard deviation of a total of this many samples, if they're independent noise.
+pub fn noise_of(samples: Int) -> Int {
+  claim if samples > 0 { result == exact_noise(samples) }
 
-  (levels_per_sigma * levels_per_sigma * band.rows.size * width).isqrt()
+  (levels_per_sigma * levels_per_sigma * samples).isqrt()
 }
+
+// The number of samples that are left in a detection's window.
+pub fn Detection.samples(self, band: Band) -> Int { band.rows.size * @width - @blanked }
 
 pub spec fn floor_sqrt(n: Int) -> Int {
   claim result >= 0 and result * result <= max(n, 0) < (result + 1) * (result + 1)
@@ -39,12 +44,12 @@ pub spec fn floor_sqrt(n: Int) -> Int {
 }
 
 // The root of the sum of the samples' variances.
-pub spec fn exact_noise(band: Band, width: Int) -> Int {
+pub spec fn exact_noise(samples: Int) -> Int {
   opaque
 
   claim result > 0
 
-  max(floor_sqrt(band.rows.size * width * levels_per_sigma * levels_per_sigma), 1)
+  max(floor_sqrt(samples * levels_per_sigma * levels_per_sigma), 1)
 }
 
 // The sum of the band's levels in a window, once each row's delay is undone.
@@ -52,9 +57,24 @@ pub spec fn window_total(band: Band, sweep: Int, start: Int, width: Int) -> Int 
   range_list(start, start + width).sum(time => band.rows.sum(row => row.aligned(sweep, time)))
 }
 
+// The number of its samples that aren't blanked.
+pub spec fn window_samples(band: Band, sweep: Int, start: Int, width: Int) -> Int {
+  band.rows.size * width - losses.window_blanked(band, sweep, start, width)
+}
+
+pub spec fn window_noise(band: Band, sweep: Int, start: Int, width: Int) -> Int {
+  exact_noise(window_samples(band, sweep, start, width))
+}
+
+// Whether a window lies inside the recording in every channel, and has enough samples left.
+pub spec fn is_usable(band: Band, sweep: Int, start: Int, width: Int) -> Bool {
+  start + width + sweep <= band.length
+    and losses.are_enough(window_samples(band, sweep, start, width), band.rows.size * width, sweep)
+}
+
 // A window's ratio, in whole hundredths.
 pub spec fn window_snr(band: Band, sweep: Int, start: Int, width: Int) -> Int {
-  100 * window_total(band, sweep, start, width) / exact_noise(band, width)
+  100 * window_total(band, sweep, start, width) / window_noise(band, sweep, start, width)
 }
 
 pub fn snr_of(total: Int, noise: Int) -> Snr { Snr.units(total * 100 / noise) }
@@ -88,7 +108,8 @@ pub spec fn are_rising(sweeps: [Size], widths: [Width]) -> Bool {
     }
 }
 
-// A window that's `outshone` carries a run on, but is never its detection.
+// `noise` is that of a window with nothing blanked. One that's `outshone` carries a run on, but is
+// never its detection.
 fn scan(
   series: [i32],
   sweep: Size,
@@ -96,6 +117,7 @@ fn scan(
   noise: Int,
   threshold: Threshold,
   outshone: [Bool] = [],
+  lost: Losses = no_losses,
 ) -> List<Detection> {
   require noise > 0
   claim is_in_order(result)
@@ -104,21 +126,22 @@ fn scan(
       and found.width == width
       and found.start + found.width <= series.size
       and found.total == series[found.start..found.start + found.width].sum()
-      and found.snr.units == 100 * found.total / noise
+      and found.is_scaled_by(lost, noise)
       and found.snr >= threshold
   }
 
   claim every start in 0..series.size - width + 1 {
-    if 100 * series[start..start + width].sum() >= threshold.units * noise
+    if ratio_at(series, start, width, lost, noise) >= threshold.units
         and outshone.get(start) != true {
-      has_piece(result, start, series[start..start + width].sum())
+      has_piece(result, start, ratio_at(series, start, width, lost, noise))
     }
   }
 
   var detections = List<Detection>()
   if width > series.size { return detections }
 
-  needed = i128(threshold.units) * noise
+  // This rules out nearly every window, before its samples are counted.
+  least_needed = i128(threshold.units) * lost.least_noise(width, noise)
   var total = series[..width - 1].sum(level => Int(level))
   for start in 0..series.size - width + 1 {
     invariant total == series[start..start + width - 1].sum()
@@ -128,30 +151,34 @@ fn scan(
         and piece.start < start
         and piece.width == width
         and piece.start + piece.width <= series.size
-        and (piece.total == 0
+        and ((piece.total == 0 and piece.snr == 0)
           or (piece.total == series[piece.start..piece.start + piece.width].sum()
-            and piece.snr.units == 100 * piece.total / noise
+            and piece.is_scaled_by(lost, noise)
             and piece.snr >= threshold))
     }
 
     invariant every earlier in 0..start {
-      if 100 * series[earlier..earlier + width].sum() >= needed and outshone.get(earlier) != true {
-        has_piece(detections, earlier, series[earlier..earlier + width].sum())
+      if ratio_at(series, earlier, width, lost, noise) >= threshold.units
+          and outshone.get(earlier) != true {
+        has_piece(detections, earlier, ratio_at(series, earlier, width, lost, noise))
       }
     }
 
     end = start + width
     total += series[end - 1]
-    if total * 100 >= needed {
+    if total * 100 >= least_needed
+        and lost.noise(start, width, noise) is some(own_noise)
+        and total * 100 >= i128(threshold.units) * own_noise {
       counted = if outshone.get(start) == true { 0 } else { total }
       add_window(edit detections, Detection {
         sweep,
         start,
         width,
         total: counted,
-        snr: snr_of(counted, noise),
+        snr: snr_of(counted, own_noise),
         run_start: start,
         run_end: end,
+        blanked: lost.blanked(start, width),
       })
     }
 
@@ -176,9 +203,9 @@ fn add_window(edit detections: List<Detection>, take window: Detection) {
   claim detections.last() is some(piece)
     and piece.run_end == old window.run_end
     and piece.spans(old window.start)
-    and piece.total >= old window.total
+    and piece.snr >= old window.snr
   claim detections.size >= (old detections).size and every index, piece in old detections {
-    detections[index].total >= piece.total and every start: Size {
+    detections[index].snr >= piece.snr and every start: Size {
       if piece.spans(start) { detections[index].spans(start) }
     }
   }
@@ -186,7 +213,9 @@ fn add_window(edit detections: List<Detection>, take window: Detection) {
   if edit detections.last() is some(piece) and piece.run_end + 1 == window.run_end {
     window.run_start = piece.run_start
     if (window.start - window.run_start) % (widths_per_piece * window.width) != 0 {
-      if window.total > piece.total { piece = window } else { piece.run_end = window.run_end }
+      is_stronger =
+        window.snr > piece.snr or (window.snr == piece.snr and window.total > piece.total)
+      if is_stronger { piece = window } else { piece.run_end = window.run_end }
       return
     }
   }
@@ -203,17 +232,18 @@ fn share_run_ends(edit pieces: [Detection]) {
   }
 }
 
-// Whether a detection's window lies inside the recording in every channel, and its total and ratio
-// are exactly those of the band's levels there.
+// Whether a detection's window is usable, and its total and ratio are exactly those of the band's
+// remaining samples there.
 pub spec fn Detection.is_from(self, band: Band) -> Bool {
-  @start + @width + @sweep <= band.length
+  is_usable(band, @sweep, @start, @width)
+    and @blanked == losses.window_blanked(band, @sweep, @start, @width)
     and @total == window_total(band, @sweep, @start, @width)
     and @snr.units == window_snr(band, @sweep, @start, @width)
 }
 
-// Whether a window lies inside the recording in every channel, and its ratio reaches the threshold.
+// Whether a window is usable, and its ratio reaches the threshold.
 pub spec fn reaches(band: Band, sweep: Int, start: Int, width: Int, threshold: Threshold) -> Bool {
-  start + width + sweep <= band.length and window_snr(band, sweep, start, width) >= threshold.units
+  is_usable(band, sweep, start, width) and window_snr(band, sweep, start, width) >= threshold.units
 }
 
 // Whether a detection has a window's sweep and width, is less than four widths from it, and is at
@@ -252,9 +282,10 @@ fn scan_trial(
   threshold: Threshold,
   glare: Glare,
   shares: [Int],
+  lost: Losses,
 ) -> List<Detection> {
   proved require series.size == band.length - sweep and band.is_sum(sweep, series)
-  proved require glare.has_shares(band, sweep, shares)
+  proved require glare.has_shares(band, sweep, shares) and lost.is_from(band, sweep)
   claim is_in_order(result)
   claim every found in result {
     found.is_from(band) and found.snr >= threshold and found.sweep == sweep and found.width == width
@@ -262,19 +293,12 @@ fn scan_trial(
 
   claim misses_nothing(result, band, sweep, width, threshold, glare)
 
-  noise = window_noise(band, width)
   prove every start in 0..series.size - width + 1 {
     series[start..start + width].sum() == window_total(band, sweep, start, width)
   }
 
-  prove every start in 0..band.length {
-    if reaches(band, sweep, start, width, threshold) {
-      100 * window_total(band, sweep, start, width) >= threshold.units * noise
-    }
-  }
-
-  outshone = glare.outshone(band, series, shares, sweep, width, threshold)
-  scan(series, sweep, width, noise, threshold, outshone)
+  outshone = glare.outshone(band, series, shares, lost, sweep, width, threshold)
+  scan(series, sweep, width, noise_of(band.rows.size * width), threshold, outshone, lost)
 }
 
 fn scan_batch(
@@ -307,13 +331,14 @@ fn scan_batch(
     }
 
     shares = glare.shares(band, sweeps[trial])
+    lost = Losses(band, sweeps[trial])
     for index, width in widths {
       invariant every found in detections {
         sweeps[..trial].has(found.sweep)
           or (found.sweep == sweeps[trial] and widths[..index].has(found.width))
       }
 
-      more = scan_trial(band, series, sweeps[trial], width, threshold, glare, shares)
+      more = scan_trial(band, series, sweeps[trial], width, threshold, glare, shares, lost)
       proof joining_misses_nothing(detections, more, band, threshold, glare)
       detections.append(more)
     }

@@ -1,4 +1,5 @@
-import ./fixtures { band_filled_by }
+import random
+import ./fixtures { band_blanked_by, band_filled_by, blanks_at, draw_blanks, pick }
 
 expect widths_up_to(1) == [1]
 expect widths_up_to(8) == [1, 2, 4, 8]
@@ -56,4 +57,49 @@ test "a pulse that would only line up by wrapping around isn't found" {
     (channel, time) => 64 * Int(time == (arrival + rows[channel].delay(100)) % 200),
   )
   expect find_all(band, [100], [1], 5.6).size == count
+}
+
+test "a delayed window needs a quarter of its samples, and an undelayed one needs one" {
+  (left, sweeps) = each((8, "[0, 5]"), (7, "[0]"), (1, "[0]"), (0, "[]"))
+  blanks = List.filled_by(32, channel => blanks_at([(0, if channel < left { 0 } else { 6 })], 6))
+  found = find_all(band_blanked_by(6, blanks, (_, _) => 640), [0, 5], [1], 7.0)
+  expect "{Set.of(found.map(one => one.sweep)).keys()}" == sweeps
+  expect found.all(one => one.snr == snr_of(640 * left, (4096 * left).isqrt()))
+}
+
+test "a run's detection has the best ratio, though another window has a greater total" {
+  blanks = List.filled_by(32, channel => blanks_at([(1, if channel < 8 { 1 } else { 2 })], 2))
+  band = band_blanked_by(2, blanks, (_, time) => if time == 0 { 128 } else { 320 })
+  expect "{find_all(band, [0], [1], 7.0).map(one => (one.start, one.snr))}" == "[(1, 14.14)]"
+}
+
+// Written from the ticket, a sample at a time. Returns none if the window gives no detection.
+fn slow_ratio(band: Band, sweep: Size, start: Size, width: Size) -> Snr? {
+  var total = 0, count = 0
+  for row in band.rows {
+    for time in start + row.delay(sweep)..start + row.delay(sweep) + width {
+      if row.blanks.stretches.any(stretch => stretch.start <= time < stretch.end) { continue }
+      total += row.levels[time]
+      count += 1
+    }
+  }
+
+  if count == 0 or (sweep > 0 and 4 * count < 32 * width) { return none }
+  Snr.units(100 * total / (64 * 64 * count).isqrt())
+}
+
+test "a window's ratio is its remaining total over the noise of that many samples" (seed: u16) {
+  var rng = random.new(seed)
+  (shared, sweep, width) = (draw_blanks(edit rng, 60), pick(edit rng, [0, 3, 20]), 1 + rng.below(6))
+  blanks =
+    List.filled_by(32, _ => if rng.below(5) > 0 { shared } else { draw_blanks(edit rng, 60) })
+  band = band_blanked_by(60, blanks, (_, _) => rng.below(200) - 90)
+  found = find_all(band, [sweep], [width], 1.0)
+  expect found.all(one => slow_ratio(band, sweep, one.start, width) == one.snr)
+  for start in 0..=60 - sweep - width {
+    runs = found.filter(run => run.run_start <= start and start + width <= run.run_end)
+    ratio = slow_ratio(band, sweep, start, width) else 0.0
+    expect runs.is_empty() == (ratio < 1.0)
+    expect runs.is_empty() or runs.any(run => run.snr >= ratio)
+  }
 }

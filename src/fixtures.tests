@@ -59,14 +59,22 @@ pub fn spectra_by(
 
 pub fn pick<T: Copy>(edit rng: random.Rng, choices: [T]) -> T { choices[rng.below(choices.size)] }
 
-pub fn kept_channel(take levels: List<i16>) -> Channel {
-  :kept(Signal { levels, noise: 1.0, background: 1.0, gross: 1.0, peak: 1.0, peak_time: 0 })
+pub fn kept_channel(take levels: List<i16>, blanks: Blanks = no_blanks) -> Channel {
+  for time in 0..levels.size {
+    if blanks.has(time) { levels[time] = 0 }
+  }
+
+  :kept(Signal { levels, noise: 1.0, background: 1.0, gross: 1.0, peak: 1.0, peak_time: 0, blanks })
 }
 
 // Returns the small band with nothing masked. `level` is given a channel and a time.
 pub fn band_filled_by(length: Size, level: fn(Int, Int) -> Int) -> Band {
+  band_blanked_by(length, List.filled(small_band.channel_count, no_blanks), level)
+}
+
+pub fn band_blanked_by(length: Size, blanks: [Blanks], level: fn(Int, Int) -> Int) -> Band {
   channels = List.filled_by(small_band.channel_count, channel => {
-    kept_channel(List.filled_by(length, time => i16(level(channel, time))))
+    kept_channel(List.filled_by(length, time => i16(level(channel, time))), blanks[channel])
   })
 
   Band.of(small_band, channels) else panic("no channel is masked")

@@ -4,6 +4,7 @@ import math
 import ./band { Band, Row }
 import ./coverage { Span }
 import ./detect { Detection, Snr, Threshold, Width }
+import ./losses { Losses }
 import ./signal { levels_per_sigma }
 
 // Only a pulse of this ratio may lose detections.
@@ -235,7 +236,8 @@ pub spec fn Glare.outshines(
 
   claim if result { sweep > 0 }
 
-  (total, noise) = (detect.window_total(band, sweep, start, width), detect.exact_noise(band, width))
+  total = detect.window_total(band, sweep, start, width)
+  noise = detect.window_noise(band, sweep, start, width)
   share = range_list(start, start + width).sum(time => @share(band, sweep, time))
   sweep > 0
     and share > 0
@@ -253,20 +255,20 @@ pub fn Glare.outshone(
   band: Band,
   series: [i32],
   shares: [Int],
+  lost: Losses,
   sweep: Size,
   width: Width,
   threshold: Threshold,
 ) -> List<Bool> {
   proved require series.size == band.length - sweep and band.is_sum(sweep, series)
-  proved require @has_shares(band, sweep, shares)
+  proved require @has_shares(band, sweep, shares) and lost.is_from(band, sweep)
   claim every start, is_marked in result {
     if is_marked { @outshines(band, sweep, start, width, threshold) }
   }
 
   if @flares.is_empty() or sweep == 0 or width > series.size { return [] }
 
-  noise = detect.window_noise(band, width)
-  needed = i128(threshold.units) * noise
+  whole_noise = detect.noise_of(band.rows.size * width)
   var marks = List.filled(series.size - width + 1, false)
   for index, next in @flares {
     // These are the windows whose sweep meets this flare first.
@@ -284,7 +286,9 @@ pub fn Glare.outshone(
       share += shares[end - 1]
       prove total == detect.window_total(band, sweep, start, width)
       prove share == range_list(start, end).sum(time => @share(band, sweep, time))
-      if share > 0 and 100 * (total - share) < needed {
+      if share > 0
+          and lost.noise(start, width, whole_noise) is some(noise)
+          and 100 * (total - share) < i128(threshold.units) * noise {
         for flare in @flares[index..] {
           if marks[start] or flare.start >= end + sweep { break }
           marks[start] = 100 * total < flare.peak.snr.units * noise

@@ -46,7 +46,9 @@ spec fn Findings.has_none_above(self, snr: Int, widths: [Width]) -> Bool {
   every sweep in @sweeps {
     every width in widths {
       every start in 0..@band.length - sweep - width + 1 {
-        detect.window_snr(@band, sweep, start, width) <= snr
+        if detect.is_usable(@band, sweep, start, width) {
+          detect.window_snr(@band, sweep, start, width) <= snr
+        }
       }
     }
   }

@@ -2,8 +2,7 @@
 // its peak leaves of it would then start more candidates. This follows it to where it really lies.
 import ./band { Band, Row }
 import ./coverage { Coverage }
-import ./detect { Detection, Snr, Width }
-import ./signal { levels_per_sigma }
+import ./detect { Detection, Snr, Width, noise_of }
 
 // A window at any sweep, which may lie partly outside the recording.
 pub data Track { sweep: Size, start: Int, width: Width }
@@ -45,8 +44,6 @@ fn Track.neighbors(self, pivot: Row, length: Size) -> List<Track> {
     Track { sweep, start: @start + pivot.delay(@sweep) - pivot.delay(sweep) + shift, width: @width }
   }))
 }
-
-fn noise_of(samples: Int) -> Int { (levels_per_sigma * levels_per_sigma * samples).isqrt() }
 
 fn sum_above(totals: [Int], floor: Int) -> Int {
   totals.sum(total => if total > floor { total } else { 0 })

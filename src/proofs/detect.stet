@@ -18,8 +18,22 @@ spec fn Detection.spans(self, start: Int) -> Bool {
   @run_start <= min(start, @start) and (start - @run_start) / size == (@start - @run_start) / size
 }
 
-spec fn has_piece(pieces: [Detection], start: Int, total: Int) -> Bool {
-  any piece in pieces { piece.spans(start) and piece.total >= total }
+spec fn has_piece(pieces: [Detection], start: Int, ratio: Int) -> Bool {
+  any piece in pieces { piece.spans(start) and piece.snr.units >= ratio }
+}
+
+// The ratio of a window in a series, in hundredths, or 0 if it has too few samples left.
+spec fn ratio_at(series: [i32], start: Int, width: Int, lost: Losses, whole: Int) -> Int {
+  noise = lost.exact_noise(start, width, whole)
+  if noise <= 0 or start < 0 or width < 0 or start + width > series.size { return 0 }
+  100 * series[start..start + width].sum() / noise
+}
+
+spec fn Detection.is_scaled_by(self, lost: Losses, whole: Int) -> Bool {
+  noise = lost.exact_noise(@start, @width, whole)
+  @blanked == lost.exact_blanked(@start, @width)
+    and noise > 0
+    and @snr.units == 100 * @total / noise
 }
 
 proof fn joining_misses_nothing(
