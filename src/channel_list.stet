@@ -64,6 +64,12 @@ pub spec fn ChannelList.has(self, channel: Int) -> Bool {
   any span in @spans { span.first <= channel <= span.last }
 }
 
+pub fn ChannelList.includes(self, channel: Int) -> Bool {
+  claim result == @has(channel)
+
+  @spans.any(span => span.first <= channel <= span.last)
+}
+
 // Returns the listed channels of a recording that has `channel_count` of them, in order.
 pub fn ChannelList.channels(self, channel_count: Size) -> List<Int> {
   claim fails == any span in @spans { span.last >= channel_count }
@@ -77,7 +83,5 @@ pub fn ChannelList.channels(self, channel_count: Size) -> List<Int> {
     if span.last >= channel_count { fail NoSuchChannel { channel: span.last, channel_count } }
   }
 
-  List
-    .filled_by(channel_count, channel => channel)
-    .filter(channel => @spans.any(span => span.first <= channel <= span.last))
+  List.filled_by(channel_count, channel => channel).filter(channel => @includes(channel))
 }

@@ -5,8 +5,10 @@ import ./channel_list { ChannelList }
 import ./detect { Threshold, Width }
 import ./dispersion { Dm }
 import ./filterbank
+import ./mask { Blanking }
 import ./recording { Axes, ChannelCount, ChannelWidth, Megahertz, SampleSeconds }
 import ./report { Report }
+import ./request { Request }
 import ./search
 import ./synthetic { Pulse, Scene }
 
@@ -16,12 +18,13 @@ type Command =
   | generate(out: cli.FileOrDash, Generate)  // write a filterbank file of noise and planted pulses
 
 data Search {
-  min_dm: Dm = 0.0,                   // the least dispersion measure to try, apart from 0
-  max_dm: Dm = 1000.0,                // the greatest dispersion measure to try
-  max_width: Width = 64,              // the widest pulse to try, in samples
-  threshold: Threshold = 7.0,         // the least signal-to-noise ratio of a detection
+  min_dm: Dm = 0.0,  // the least dispersion measure to try, apart from 0
+  max_dm: Dm = 1000.0,  // the greatest dispersion measure to try
+  max_width: Width = 64,  // the widest pulse to try, in samples
+  threshold: Threshold = 7.0,  // the least signal-to-noise ratio of a detection
   mask: ChannelList = ChannelList(),  // mask these channels too, as in 7,40-43
-  json: Bool,                         // print JSON, with every detection
+  blanks: List<Request>,  // leave out these seconds, as in 1.5-2, or 1.5-2:7,40-43 in some channels
+  json: Bool,  // print JSON, with every detection
 } where min_dm <= max_dm, "--min-dm is above --max-dm"
 
 data Generate {
@@ -36,7 +39,7 @@ data Generate {
 }
 
 Command is cli.Cli
-Search is cli.Cli { mask as "--mask CHANNELS" }
+Search is cli.Cli { mask as "--mask CHANNELS", blanks as "--blank FROM-TO" }
 Generate is cli.Cli { pulses as "--pulse PULSE", noisy as "--noisy CHANNELS" }
 
 table BadScene | message: LogLine {
@@ -75,6 +78,7 @@ fn search_file(file: Path?, options: Search) -> Report {
   claim before search.run(searched, used) {
     identical((used.min_dm, used.max_dm), (options.min_dm, options.max_dm))
       and (used.max_width, used.threshold) == (options.max_width, options.threshold)
+      and identical(used.blanking.requests, options.blanks)
       and every channel in 0..searched.axes.channel_count {
         used.masked_channels.has(channel) == options.mask.has(channel)
       }
@@ -92,6 +96,12 @@ fn search_file(file: Path?, options: Search) -> Report {
     max_width: options.max_width,
     threshold: options.threshold,
     masked_channels: options.mask.channels(input.axes.channel_count),
+    blanking: Blanking { requests: options.blanks },
+  }
+
+  // This refuses a channel that doesn't exist.
+  for one in options.blanks {
+    if one.channels is some(listed) { _ = listed.channels(input.axes.channel_count) }
   }
 
   Report(search.run(input, settings))

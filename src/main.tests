@@ -290,3 +290,100 @@ test "a faint burst with a small delay isn't called interference" with scenarios
     )
   })
 }
+
+const blanked_junk: [u8] = embed "samples/blanked_junk.fil"
+
+test "a burst is found from the samples that a blank leaves" with scenarios {
+  with_tool(() => {
+    expect_table(
+      blanked_junk,
+      """
+        Recording  2 s, 32 channels from 400 to 462 MHz
+        Masked     nothing
+        Blanked    1,024 samples (requested)
+        Searched   70 trial delays, up to DM 45.12
+        Found      1 candidate from 10 detections
+
+        Rank  Arrival (s)     DM  Width (ms)    S/N  Detections  Label
+           1     0.500000  36.10       7.813  60.00          10  burst
+        """,
+      "--max-dm 45 --max-width 4 --threshold 43 --blank 0.625-0.75",
+    )
+  })
+}
+
+const rest_of_spike: [u8] = embed "samples/rest_of_spike.fil"
+
+test "what a blank leaves of an undelayed pulse is interference" with scenarios {
+  with_tool(() => {
+    expect_table(
+      rest_of_spike,
+      """
+        Recording  2 s, 32 channels from 400 to 462 MHz
+        Masked     nothing
+        Blanked    960 samples (requested)
+        Searched   70 trial delays, up to DM 45.12
+        Found      2 candidates from 48 detections
+
+        Rank  Arrival (s)     DM  Width (ms)    S/N  Detections  Label
+           1     0.500000  36.10       7.813  96.00          47  burst
+           2     1.312500   0.00       7.813  20.00           1  local interference
+        """,
+      "--max-dm 45 --max-width 2 --threshold 18 --blank 1.25-1.375:0-14,17-31",
+    )
+  })
+}
+
+const quiet: [u8] = embed "samples/quiet.fil"
+
+test "the JSON lists the longest blanked stretches, but not those of masked channels"
+    with scenarios {
+  blanks = ["0.25-0.5:1-3", "0.4-0.626:2", "0.876-9:6", "0.1-1:4", "5-6"]
+  options = "--max-dm 30 --max-width 4 --mask 3 --json --blank {blanks.join(" --blank ")}"
+  pieces = [
+    `{"channels":8,"bottom_mhz":400,"top_mhz":414,"seconds":1,`,
+    `"masked":[{"channel":3,"reason":"requested"},{"channel":4,"reason":"blanked"}],"blanked":[`,
+    `{"channel":1,"from_seconds":0.25,"to_seconds":0.5,"reason":"requested"},`,
+    `{"channel":2,"from_seconds":0.25,"to_seconds":0.625,"reason":"requested"},`,
+    `{"channel":6,"from_seconds":0.875,"to_seconds":1,"reason":"requested"}],`,
+    `"trials":15,"max_dm":31.719984,"candidates":[]}`,
+  ]
+  with_tool(() => expect_table(quiet, pieces.join(""), options))
+}
+
+test "blanks are reported just if they were asked for, even if there are none" with scenarios {
+  with_tool(() => {
+    write_file("sky", quiet)
+    expect not run_command("search sky --json").stdout.contains("blanked")
+    expect run_command("search sky --json --blank 5-6").stdout.contains(`[],"blanked":[],"trials"`)
+    expect run_command("search sky --blank 5-6").stdout.lines()[2] == "Blanked    nothing"
+    expect run_command("search sky --blank 0-0.002:5").stdout.lines()[2]
+      == "Blanked    1 sample (requested)"
+  })
+}
+
+test "a channel is masked if blanks leave it under 32 samples, unless it's listed" with scenarios {
+  with_tool(() => {
+    write_file("sky", quiet)
+    options = "--blank 0.125-1:1 --blank 0.121-1:2-3 --mask 3"
+    expect run_command("search sky {options}").stdout.lines()[1..3].join("\n") == """
+      Masked     2 (blanked), 3 (requested)
+      Blanked    224 samples (requested)
+      """
+  })
+}
+
+test "a blank that can't be used is refused" with scenarios {
+  with_tool(() => {
+    write_file("sky", quiet)
+    for value in ["1.5-0.5", "1-1", "1", "1e-1-2", "0-1:x"] {
+      result = run_command("search sky --blank {value}")
+      expect result.exit_code == 2 and result.stdout == "" and result.stderr.contains("--blank")
+    }
+
+    expect run_command("search sky --blank 5-6:8")
+      == refused("there's no channel 8: they run from 0 to 7")
+    expect run_command("search sky --blank 0-1")
+      == refused("fewer than two channels are left after masking")
+  })
+}

@@ -1,13 +1,17 @@
 // Decides which channels to leave out of the search.
 import parallel
+import ./baseline { least_samples }
+import ./blank { Blanks, no_blanks }
 import ./noisy
 import ./recording { Axes, Recording }
+import ./request { Request }
 import ./signal { Signal }
 import ./spiky
 import ./train
 
 pub type Reason =
   | requested  // The user listed it.
+  | blanked    // Too few of its samples aren't blanked.
   | invalid    // It has a sample that's infinite or not a number.
   | dead       // Its power never changes.
   | noisy      // Its noise is far above its neighbors', or its block's is.
@@ -30,35 +34,64 @@ pub fn Channel.signal(self) -> read Signal? {
   }
 }
 
-// Judges a channel by its own samples.
-pub fn inspect(take power: List<F64>, block_size: Size) -> Channel {
-  claim if result is :kept(own) { own.levels.size == (old power).size }
+// Which samples to blank.
+pub data Blanking { requests: List<Request> = [] }
+
+// Judges a channel by its own samples that aren't blanked.
+pub fn inspect(take power: List<F64>, block_size: Size, blanks: Blanks = no_blanks) -> Channel {
+  claim if result is :kept(own) { own.levels.size == (old power).size and own.blanks == blanks }
   claim if result is :kept(own) {
-    Signal.of(old power, block_size) is some(scaled) and identical(own, scaled)
+    Signal.of(old power, block_size, blanks) is some(scaled) and identical(own, scaled)
   }
 
-  claim (result is :masked(:invalid)) == any sample in old power { not sample.is_finite() }
+  claim (result is :masked(:blanked))
+    == (not blanks.is_empty() and (old power).size - blanks.count(0, (old power).size) < 32)
+  claim (result is :masked(:invalid))
+    == (result is not :masked(:blanked)
+      and any time, sample in old power { not sample.is_finite() and not blanks.covers(time) })
+
   claim if result is :masked(reason) {
-    reason == :invalid or (reason == :dead and Signal.of(old power, block_size) is none)
+    reason is :blanked | :invalid
+      or (reason == :dead and Signal.of(old power, block_size, blanks) is none)
   }
 
-  if not power.all(sample => sample.is_finite()) { return :masked(:invalid) }
-  :kept(Signal.of(power, block_size) else return :masked(:dead))
+  if not blanks.is_empty() and power.size - blanks.count(0, power.size) < least_samples {
+    return :masked(:blanked)
+  }
+
+  for time, sample in power {
+    if not sample.is_finite() and not blanks.has(time) { return :masked(:invalid) }
+  }
+
+  :kept(Signal.of(power, block_size, blanks) else return :masked(:dead))
 }
 
-fn inspect_all(recording: Recording, requested: [Int], block_size: Size) -> List<Channel> {
+fn inspect_all(
+  recording: Recording,
+  requested: [Int],
+  block_size: Size,
+  blanking: Blanking,
+) -> List<Channel> {
   claim result.size == recording.axes.channel_count
   claim every number, channel in result {
     if requested.has(number) {
       channel is :masked(:requested)
     } else {
-      identical(channel, inspect(recording.power(number), block_size))
+      identical(
+        channel,
+        inspect(
+          recording.power(number),
+          block_size,
+          request.blanks_of(blanking.requests, recording, number),
+        ),
+      )
     }
   }
 
   parallel.filled_by(recording.axes.channel_count, number => {
     if requested.has(number) { return Channel.masked(:requested) }
-    inspect(recording.power(number), block_size)
+    blanks = request.blanks_of(blanking.requests, recording, number)
+    inspect(recording.power(number), block_size, blanks)
   })
 }
 
@@ -133,20 +166,25 @@ fn find_noisy(axes: Axes, channels: [Channel]) -> List<Bool> {
   List.filled_by(channels.size, number => between_pulses[number] or with_pulses[number])
 }
 
-pub fn apply(recording: Recording, requested: [Int], block_size: Size) -> List<Channel> {
+pub fn apply(
+  recording: Recording,
+  requested: [Int],
+  block_size: Size,
+  blanking: Blanking = Blanking {},
+) -> List<Channel> {
   claim result.size == recording.axes.channel_count
 
   // A channel that's kept wasn't listed, and is made from its own samples alone.
   claim every number in 0..result.size {
-    if result[number] is :kept(_) {
+    if result[number] is :kept(own) {
       not requested.has(number)
-        and identical(result[number], inspect(recording.power(number), block_size))
+        and identical(result[number], inspect(recording.power(number), block_size, own.blanks))
     }
   }
 
   // Just the channels that `find_noisy` names are noisy, and of the rest, just those that
   // `spiky.find` names are spiky. Every other channel is left as it was inspected.
-  spec at_first = inspect_all(recording, requested, block_size)
+  spec at_first = inspect_all(recording, requested, block_size, blanking)
   spec is_noisy = find_noisy(recording.axes, at_first)
   spec is_spiky = spiky.find(recording, mask_each(at_first, is_noisy, :noisy))
   claim every number, channel in result {
@@ -159,7 +197,7 @@ pub fn apply(recording: Recording, requested: [Int], block_size: Size) -> List<C
       }
   }
 
-  var channels = inspect_all(recording, requested, block_size)
+  var channels = inspect_all(recording, requested, block_size, blanking)
   noisy_ones = find_noisy(recording.axes, channels)
   channels = mask_each(channels, noisy_ones, :noisy)
   spiky_ones = spiky.find(recording, channels)

@@ -2,6 +2,7 @@
 import json { Json }
 import unicode
 import ./band { Band }
+import ./blank { Stretch }
 import ./candidate { Label }
 import ./channel_list { ChannelList }
 import ./detect { Detection, Snr }
@@ -41,12 +42,42 @@ spec fn Entry.is_at(self, peak: Measurement) -> Bool {
 
 data MaskedChannel { channel: Size, reason: Reason }
 
+// `samples` is for the table.
+data Blanked {
+  channel: Size,
+  from_seconds: F64,
+  to_seconds: F64,
+  reason: blank.Reason,
+  samples: Size = 0,
+}
+
+Blanked is Json { skip samples }
+
+fn seconds_at(time: Size, band: Band) -> F64 { (F64(time) * band.axes.sample_seconds).round_to(9) }
+
+fn Blanked.new(channel: Size, stretch: Stretch, band: Band) -> Blanked {
+  Blanked {
+    channel,
+    from_seconds: seconds_at(stretch.start, band),
+    to_seconds: seconds_at(stretch.end, band),
+    reason: stretch.reason,
+    samples: stretch.end - stretch.start,
+  }
+}
+
+fn list_blanks(band: Band) -> List<Blanked> {
+  band.rows.flat_map(
+    row => row.blanks.stretches.map(stretch => Blanked(row.channel, stretch, band))
+  )
+}
+
 pub type Report {
   channels: Size,
   bottom_mhz: F64,
   top_mhz: F64,
   seconds: F64,
   masked: List<MaskedChannel>,
+  blanked: List<Blanked>?,  // It's none unless blanking was asked for.
   trials: Size,
   max_dm: F64,
   candidates: List<Entry>,
@@ -117,8 +148,9 @@ pub fn Report.new(findings: Findings) -> Report {
     channels: band.axes.channel_count,
     bottom_mhz: band.axes.bottom_mhz().round_to(6),
     top_mhz: band.axes.top_mhz().round_to(6),
-    seconds: (F64(band.length) * band.axes.sample_seconds).round_to(9),
+    seconds: seconds_at(band.length, band),
     masked,
+    blanked: if findings.is_blanking { list_blanks(band) } else { none },
     trials: findings.sweeps.size,
     max_dm: band.dm(findings.sweeps.max() else panic("no delay is always tried")).round_to(6),
     candidates,
@@ -129,9 +161,10 @@ pub fn Report.as_json(self) -> Text { "{json.encode(self)}\n" }
 
 pub fn Report.as_table(self) -> Text {
   detections = @candidates.sum(entry => entry.detections.size).with_noun("detection", "detections")
+  blanked_line = if @blanked is some(listed) { "\nBlanked    {blanked_text(listed)}" } else { "" }
   summary = """
     Recording  {@seconds} s, {@channels} channels from {@bottom_mhz} to {@top_mhz} MHz
-    Masked     {@masked_text()}
+    Masked     {@masked_text()}{blanked_line}
     Searched   {@trials.with_noun("trial delay", "trial delays")}, up to DM {@max_dm.to_fixed(2)}
     Found      {@candidates.size.with_noun("candidate", "candidates")} from {detections}
     """
@@ -144,6 +177,20 @@ fn Report.masked_text(self) -> Text {
     .group_by(masked => masked.reason)
     .map((reason, group) => "{ChannelList.of(group.map(masked => masked.channel))} ({reason.name})")
     .join(", ")
+}
+
+fn blanked_text(listed: [Blanked]) -> Text {
+  if listed.is_empty() { return "nothing" }
+
+  var counts = List<Text>()
+  for reason in blank.Reason.all {
+    samples = listed.sum(one => if one.reason == reason { one.samples } else { 0 })
+    if samples > 0 {
+      counts.push("{samples.with_noun("sample", "samples")} ({reason.name})")
+    }
+  }
+
+  counts.join(", ")
 }
 
 fn Report.candidates_text(self) -> Text {

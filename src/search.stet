@@ -6,7 +6,7 @@ import ./candidate { Candidate }
 import ./detect { Detection, Threshold, Width }
 import ./dispersion { Dm }
 import ./glare { Glare }
-import ./mask
+import ./mask { Blanking }
 import ./recording { Recording }
 
 pub data Settings {
@@ -15,10 +15,12 @@ pub data Settings {
   max_width: Width,
   threshold: Threshold,
   masked_channels: List<Int>,
+  blanking: Blanking = Blanking {},
 }
 
 pub data Findings {
   mask: List<mask.Reason?>,  // For each channel, why it was masked, or none if it was kept.
+  is_blanking: Bool,         // Whether any blanking was asked for.
   band: Band,
   sweeps: List<Size>,
   candidates: List<Candidate>,
@@ -86,6 +88,11 @@ fn baseline_block_size(recording: Recording, settings: Settings) -> Size {
   max(2048, 32 * widest_pulse(recording, settings))
 }
 
+fn masked(recording: Recording, settings: Settings) -> List<mask.Channel> {
+  block_size = baseline_block_size(recording, settings)
+  mask.apply(recording, settings.masked_channels, block_size, settings.blanking)
+}
+
 pub fn run(recording: Recording, settings: Settings) -> Findings {
   // Every detection is a sum over the band's rows, within the recording, and no row is masked.
   claim if succeeds {
@@ -103,8 +110,7 @@ pub fn run(recording: Recording, settings: Settings) -> Findings {
   }
 
   // The findings give the mask's own reasons, and a search is refused only if it leaves too little.
-  spec judged =
-    mask.apply(recording, settings.masked_channels, baseline_block_size(recording, settings))
+  spec judged = masked(recording, settings)
   claim fails == (judged.count(channel => channel is :kept(_)) < 2)
   claim if succeeds {
     every number, channel in judged {
@@ -132,9 +138,11 @@ pub fn run(recording: Recording, settings: Settings) -> Findings {
   // A row is made from its own channel's samples alone.
   claim if succeeds {
     every row in result.band.rows {
-      mask.inspect(recording.power(row.channel), baseline_block_size(recording, settings))
-          is :kept(own)
-        and row.levels == own.levels
+      mask.inspect(
+        recording.power(row.channel),
+        baseline_block_size(recording, settings),
+        row.blanks,
+      ) is :kept(own) and row.levels == own.levels
     }
   }
 
@@ -210,8 +218,7 @@ pub fn run(recording: Recording, settings: Settings) -> Findings {
     }
   }
 
-  channels =
-    mask.apply(recording, settings.masked_channels, baseline_block_size(recording, settings))
+  channels = masked(recording, settings)
   reasons = channels.map(channel => channel.reason())
   band = Band.of(recording.axes, channels) else fail TooFewChannels {}
 
@@ -223,7 +230,8 @@ pub fn run(recording: Recording, settings: Settings) -> Findings {
   glare = Glare(band, widths)
   detections = detect.find_all(band, sweeps, widths, settings.threshold, glare)
   candidates = candidate.merge(band, detections, settings.threshold)
-  findings = Findings { mask: reasons, band, sweeps, candidates }
+  is_blanking = not settings.blanking.requests.is_empty()
+  findings = Findings { mask: reasons, is_blanking, band, sweeps, candidates }
   proof merging_loses_no_window(findings, detections, widths, settings.threshold, glare)
   proof strongest_undelayed_is_interference(findings, detections, widths, settings.threshold, glare)
   findings

@@ -99,7 +99,7 @@ test "the two halves of a pulse, at the end and the start, aren't joined" {
 
 test "a tiny recording can be searched with any settings" (length: u8, settings: Settings) {
   spectra = spectra_of(Scene { ..quiet, length: 2 + length % 8 })
-  channels = mask.apply(small_recording(spectra), settings.masked_channels, 2048)
+  channels = mask.apply(small_recording(spectra), settings.masked_channels, 2048, settings.blanking)
   outcome: Findings? = run(small_recording(spectra), settings) catch TooFewChannels(_) { none }
   expect (outcome is none) == (channels.count(channel => channel is :kept(_)) < 2)
   findings = outcome else return
