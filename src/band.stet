@@ -123,6 +123,15 @@ pub fn Band.trial_sweeps(self, min_dm: F64, max_dm: F64) -> List<Size> {
   sweeps
 }
 
+// The number of samples that aren't blanked in a window of these rows.
+pub fn samples_left(rows: [Row], sweep: Size, start: Int, width: Size) -> Int {
+  rows.sum(row => {
+    if row.blanks.is_empty() { return width }
+    from = start + row.delay(sweep)
+    width - row.blanks.count(from, from + width)
+  })
+}
+
 // The level of a row at `time`, once its delay is undone.
 pub spec fn Row.aligned(self, sweep: Int, time: Int) -> Int {
   @levels.get(time + @exact_delay(sweep)) else 0

@@ -32,6 +32,10 @@ pub spec fn covers(stretches: [Stretch], time: Int) -> Bool {
 
 pub spec fn Blanks.covers(self, time: Int) -> Bool { covers(@stretches, time) }
 
+pub spec fn Blanks.are_outside(self, start: Int, end: Int) -> Bool {
+  every stretch in @stretches { stretch.end <= start or end <= stretch.start }
+}
+
 pub fn Blanks.is_empty(self) -> Bool { @stretches.is_empty() }
 
 // Blanks these spans too, in a channel of this length. What's blanked already keeps its reason.
@@ -71,6 +75,8 @@ fn Blanks.from(self, time: Int) -> [Stretch] {
 
 // The number of blanked samples from `start` until `end`.
 pub fn Blanks.count(self, start: Int, end: Int) -> Size {
+  claim if @are_outside(start, end) { result == 0 }
+
   var count = 0
   for stretch in @from(start) {
     if stretch.start >= end { break }
@@ -82,16 +88,35 @@ pub fn Blanks.count(self, start: Int, end: Int) -> Size {
 
 pub fn Blanks.has(self, time: Int) -> Bool { @count(time, time + 1) > 0 }
 
-// The parts of a span that aren't blanked.
-pub fn Blanks.left_of(self, span: Span) -> List<Span> {
-  var left = List<Span>(), start = span.start
-  for stretch in @from(span.start) {
-    if stretch.start >= span.end { break }
-    if start < stretch.start { left.push(Span { start, end: stretch.start }) }
-    start = stretch.end
+// Returns the nearest time that isn't blanked, from this one on in a direction.
+pub fn Blanks.skip(self, time: Int, direction: Int) -> Int {
+  var at = time
+  while @from(at).first() is some(stretch) and stretch.start <= at {
+    at = if direction > 0 { stretch.end } else { stretch.start - 1 }
   }
 
-  if start < span.end { left.push(Span { start, end: span.end }) }
+  at
+}
+
+// The parts of these spans that aren't blanked.
+pub fn Blanks.left_of(self, spans: [Span]) -> List<Span> {
+  claim if coverage.are_in_order(spans) { coverage.are_in_order(result) }
+  claim if spans is [span] and span.start < span.end and @are_outside(span.start, span.end) {
+    result == [span]
+  }
+
+  var left = List<Span>()
+  for span in spans {
+    var start = span.start
+    for stretch in @from(span.start) {
+      if stretch.start >= span.end { break }
+      if start < stretch.start { left.push(Span { start, end: stretch.start }) }
+      start = stretch.end
+    }
+
+    if start < span.end { left.push(Span { start, end: span.end }) }
+  }
+
   left
 }
 
@@ -101,7 +126,7 @@ pub fn Blanks.remove_from(self, take samples: List<F64>) -> List<F64> {
 
   var rest = List<F64>()
   rest.reserve(samples.size)
-  for span in @left_of(Span { start: 0, end: samples.size }) {
+  for span in @left_of([Span { start: 0, end: samples.size }]) {
     rest.extend(samples[span.start..span.end])
   }
 
@@ -114,7 +139,7 @@ pub fn Blanks.put_back_as_zeros(self, take rest: List<F64>, length: Size) -> Lis
 
   var samples = List<F64>(), used = 0
   samples.reserve(length)
-  for span in @left_of(Span { start: 0, end: length }) {
+  for span in @left_of([Span { start: 0, end: length }]) {
     samples.grow_to(span.start, 0.0)
     samples.extend(rest[used..used + span.end - span.start])
     used += span.end - span.start

@@ -1,8 +1,7 @@
 // Records which samples each candidate's pulse covers.
-import ./band { Band, Row }
-import ./detect { Detection }
+import ./band { Band, Row, samples_left }
+import ./detect { Detection, noise_of }
 import ./glare
-import ./signal { levels_per_sigma }
 import ./track { Track }
 
 data Stretch { start: Size, end: Size, candidate: Size }
@@ -123,11 +122,12 @@ fn window_total(row: Row, sweep: Size, start: Int, width: Size) -> Int {
 fn reach(rows: [Row], window: Track, direction: Int, most: Size) -> Size {
   claim result <= most
 
-  noise = (levels_per_sigma * levels_per_sigma * rows.size * window.width).isqrt()
   var distance = 0
   while distance < most {
     start = window.start + direction * (distance + window.width)
-    if rows.sum(row => window_total(row, window.sweep, start, window.width)) <= noise { break }
+    total = rows.sum(row => window_total(row, window.sweep, start, window.width))
+    samples = samples_left(rows, window.sweep, start, window.width)
+    if samples > 0 and total <= noise_of(samples) { break }
     distance += window.width
   }
 
@@ -139,7 +139,7 @@ fn reach(rows: [Row], window: Track, direction: Int, most: Size) -> Size {
 fn to_sharp_edge(rows: [Row], window: Track, direction: Int, most: Int) -> Int {
   claim result <= most
 
-  noise = (levels_per_sigma * levels_per_sigma * rows.size).isqrt()
+  noise = noise_of(rows.size)
   whole = rows.sum(row => window_total(row, window.sweep, window.start, window.width))
   outside = if direction > 0 { window.start + window.width } else { window.start - 1 }
   var passed = 0
@@ -148,6 +148,9 @@ fn to_sharp_edge(rows: [Row], window: Track, direction: Int, most: Int) -> Int {
     level = rows.sum(row => window_total(row, window.sweep, time, 1))
     passed += level
     if 2 * distance < -window.width or level > noise or passed < whole - whole / 8 { continue }
+
+    // A blank's edge isn't the pulse's.
+    if samples_left(rows, window.sweep, time, 1) < rows.size { continue }
     if rows.sum(row => window_total(row, window.sweep, time - 4 * direction, 1)) > 8 * noise {
       return distance
     }

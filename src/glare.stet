@@ -121,7 +121,11 @@ fn part_spans(band: Band, window: Span, whole: Span) -> [Span; band_parts] {
 // Whether adjacent rows share the power at these times, and it doesn't drift between them, or
 // between adjacent groups of any size. A fast train drifts only between small ones.
 fn is_undelayed(band: Band, start: Size, end: Size) -> Bool {
-  var profiles = band.rows.map(row => row.levels[start..end].map(level => F64(level) / sigma))
+  var profiles = band.rows.filter_map(row => {
+    if row.blanks.count(start, end) == end - start { return none }
+    row.levels[start..end].map(level => F64(level) / sigma)
+  })
+
   if not is_shared(profiles) { return false }
 
   var variance = 1.0

@@ -1,7 +1,7 @@
 // A wide burst in few channels is nearly as strong with no delay. But if it's bright, its edges
 // show that it comes later in each channel than in the one above.
 import math
-import ./band { Band }
+import ./band { Band, Row }
 import ./coverage { Coverage }
 import ./detect { Detection }
 import ./signal { levels_per_sigma }
@@ -17,32 +17,50 @@ data Edges { start: F64, end: F64, mean: F64 }
 
 fn Edges.middle(self) -> F64 { (@start + @end) / 2.0 }
 
-// How long the levels stay high from `time` on, in one direction. It goes by the row's own `mean`,
-// so that a pulse that fades lasts no longer where it's brighter.
-fn duration(levels: [i16], time: Int, direction: Int, mean: F64) -> F64 {
+// How much of a sample a pulse fills. It goes by the row's own `mean`, so that a pulse that fades
+// lasts no longer where it's brighter.
+fn filled(row: Row, time: Int, mean: F64) -> F64 {
+  (2.0 * F64(row.levels.get(time) else 0) / mean - 0.5).clamp(0.0, 1.0)
+}
+
+// How long the levels stay high from `time` on, in one direction. Returns none if they fall during
+// a blank.
+fn duration(row: Row, time: Int, direction: Int, mean: F64) -> F64? {
   var at = time, total = 0.0
-  while levels.get(at) is some(level) and level > 0 {
-    total += (2.0 * F64(level) / mean - 0.5).clamp(0.0, 1.0)
-    at += direction
+  loop {
+    next = row.blanks.skip(at, direction)
+    if next != at {
+      if filled(row, at - direction, mean) == 0.0 { break }
+      if filled(row, next, mean) < 0.5 { return none }
+      total += F64((next - at).abs())
+    }
+
+    if (row.levels.get(next) else 0) <= 0 { break }
+    total += filled(row, next, mean)
+    at = next + direction
   }
 
   total
 }
 
-// Returns none unless the row is bright in the part of the window that isn't covered.
+// Returns none unless the row is bright in the part of the window that isn't covered, and shows
+// both of its edges.
 fn Edges.of(band: Band, covered: Coverage, found: Detection, index: Size) -> Edges? {
-  levels = band.rows[index].levels
-  start = found.start + band.rows[index].delay(found.sweep)
+  row = band.rows[index]
+  start = found.start + row.delay(found.sweep)
   gaps = covered.gaps(index, start, start + found.width)
   gap = try gaps.max_by(span => span.end - span.start)
-  own = levels[gap.start..gap.end]
-  mean = F64(own.sum(level => Int(level))) / F64(own.size)
+  own = row.levels[gap.start..gap.end]
+  samples = own.size - row.blanks.count(gap.start, gap.end)
+  if samples == 0 { return none }
+
+  mean = F64(own.sum(level => Int(level))) / F64(samples)
   if mean < least_mean { return none }
 
   top = gap.start + try own.find_max_by(level => level)
   Edges {
-    start: F64(top) - duration(levels, top - 1, -1, mean),
-    end: F64(top) + duration(levels, top, 1, mean),
+    start: F64(top) - try duration(row, top - 1, -1, mean),
+    end: F64(top) + try duration(row, top, 1, mean),
     mean,
   }
 }
@@ -76,7 +94,16 @@ fn is_delayed(rows: [Edges]) -> Bool {
 
 // Judges a detection that's about to start a candidate.
 pub fn is_plain(band: Band, covered: Coverage, found: Detection) -> Bool {
-  var rows = List.filled_by(band.rows.size, index => Edges.of(band, covered, found, index))
+  var rows = List<Edges?>()
+  for index, row in band.rows {
+    // A row whose edges may be hidden by a blank is passed over, as a masked channel is.
+    start = found.start + row.delay(found.sweep)
+    edges = Edges.of(band, covered, found, index)
+    if edges is not none or row.blanks.count(start - found.width, start + 2 * found.width) == 0 {
+      rows.push(edges)
+    }
+  }
+
   if band.axes.step_mhz > 0.0 { rows.reverse() }
 
   // Rows that have less than half of the power may be another pulse's.

@@ -1,6 +1,6 @@
 // No trial may fit a pulse whole: it can fall between two, or run off an end of the recording. What
 // its peak leaves of it would then start more candidates. This follows it to where it really lies.
-import ./band { Band, Row }
+import ./band { Band, Row, samples_left }
 import ./coverage { Coverage }
 import ./detect { Detection, Snr, Width, noise_of }
 
@@ -135,9 +135,9 @@ pub fn follow(band: Band, covered: Coverage, peak: Detection) -> Track? {
   // If the pulse is mostly in bright rows, the noise in the others would only mislead.
   bright = 4 * noise_of(own.width)
   (floor, by_chance) = if 2 * sum_above(totals, bright) > totals.sum() {
-    (bright, 2 * noise_of(totals.size * peak.width))
+    (bright, 2 * noise_of(peak.samples(band)))
   } else {
-    (Int.min_value(), 3 * noise_of(totals.size * own.width))
+    (Int.min_value(), 3 * noise_of(samples_left(band.rows, own.sweep, own.start, own.width)))
   }
 
   search = Search { band, covered, peak, pivot: band.rows[try middle_row(totals, floor)], floor }

@@ -6,6 +6,7 @@ part proofs/undelayed
 import ./band { Band, Row }
 import ./coverage { Coverage, Span }
 import ./detect { Detection, floor_sqrt }
+import ./drift
 import ./signal { levels_per_sigma }
 
 const sigma = F64(levels_per_sigma)
@@ -43,6 +44,11 @@ spec fn clear_total(band: Band, found: Detection) -> Int {
   band.rows.sum(row => row_total(row, found)) - ratio_of_five(band.rows.size * found.width)
 }
 
+// Whether no sample is blanked from `start` to `end`.
+spec fn is_whole(band: Band, start: Int, end: Int) -> Bool {
+  every row in band.rows { row.blanks.are_outside(start, end) }
+}
+
 // Whether a window's samples are those of a delayed pulse on plain noise.
 pub spec fn is_on_plain_noise(band: Band, found: Detection) -> Bool {
   opaque
@@ -62,7 +68,21 @@ pub spec fn is_on_plain_noise(band: Band, found: Detection) -> Bool {
     band.rows.sum(row => raised(row, time)) < clear * 9 / 10 / found.width
   }
 
-  end <= band.length and 0 < clear <= Int.max_value() and is_above_band and (is_faint or is_spread)
+  end <= band.length
+    and is_whole(band, found.start, end)
+    and 0 < clear <= Int.max_value()
+    and is_above_band
+    and (is_faint or is_spread)
+}
+
+// The times from `start` to `end` that are neither covered nor blanked, in the row at `index`.
+fn free_spans(band: Band, covered: Coverage, index: Size, start: Size, end: Size) -> List<Span> {
+  claim coverage.are_in_order(result)
+  claim if covered.is_clear(start, end) and is_whole(band, start, end) and start < end {
+    result == [Span { start, end }]
+  }
+
+  band.rows[index].blanks.left_of(covered.gaps(index, start, end))
 }
 
 // For each time from `start` on, the total and the count of some of the channels' levels.
@@ -151,8 +171,9 @@ fn is_everywhere_at_once(band: Band, covered: Coverage, found: Detection) -> Boo
   }
 
   size = found.sweep + found.width
-  spec is_clear =
-    covered.is_clear(found.start, found.start + size) and found.start + size <= band.length
+  spec is_clear = covered.is_clear(found.start, found.start + size)
+    and is_whole(band, found.start, found.start + size)
+    and found.start + size <= band.length
   var inside = Tally(found.start, size), whole = Tally(found.start, size)
   for index, row in band.rows {
     invariant if is_clear {
@@ -166,8 +187,8 @@ fn is_everywhere_at_once(band: Band, covered: Coverage, found: Detection) -> Boo
     }
 
     start = found.start + row.delay(found.sweep)
-    inside.add(row, covered.gaps(index, start, start + found.width))
-    whole.add(row, covered.gaps(index, found.start, found.start + size))
+    inside.add(row, free_spans(band, covered, index, start, start + found.width))
+    whole.add(row, free_spans(band, covered, index, found.start, found.start + size))
   }
 
   excess = inside.excess(whole)
@@ -281,6 +302,12 @@ const clear_drift = 4.0
 fn drifts(band: Band, covered: Coverage, rows: [Bright], width: Size) -> Bool {
   span = span_around(band, rows, width)
   size = span.end - span.start
+  step = max(width / 4, 1)
+  if rows.any(row => band.rows[row.index].blanks.count(span.start, span.end) > 0) {
+    profiles = rows.map(row => profile(band, covered, row.index, span))
+    return drift.is_clear(profiles, step, clear_drift)
+  }
+
   var halves = List.filled(2, Tally(span.start, size))
   for position, row in rows {
     gaps = covered.gaps(row.index, span.start, span.end)
@@ -288,15 +315,27 @@ fn drifts(band: Band, covered: Coverage, rows: [Bright], width: Size) -> Bool {
   }
 
   // With no delay the halves are in proportion, and the terms cancel.
-  (high, low, step) = (halves[0], halves[1], max(width / 4, 1))
-  var drift = 0.0, variance = 0.0
+  (high, low) = (halves[0], halves[1])
+  var moved = 0.0, variance = 0.0
   for at in 0..size {
-    drift += F64(high.totals[at]) * low.rise(at, step)
+    moved += F64(high.totals[at]) * low.rise(at, step)
     variance += F64(high.counts[at]) * low.rise(at, step).powi(2)
       + F64(low.counts[at]) * high.rise(at, step).powi(2)
   }
 
-  drift > clear_drift * sigma * variance.sqrt()
+  moved > clear_drift * sigma * variance.sqrt()
+}
+
+// A row's levels in standard deviations, or none where they're covered or blanked.
+fn profile(band: Band, covered: Coverage, index: Size, span: Span) -> List<F64?> {
+  var heights: List<F64?> = List.filled(span.end - span.start, none)
+  for free in free_spans(band, covered, index, span.start, span.end) {
+    for time in free.start..free.end {
+      heights[time - span.start] = F64(band.rows[index].levels[time]) / sigma
+    }
+  }
+
+  heights
 }
 
 // The rows' windows, which are in order, and one more on each side.
@@ -314,10 +353,9 @@ fn is_local_spike(band: Band, covered: Coverage, found: Detection) -> Bool {
     not result
   }
 
-  spec is_clear = covered.is_clear(found.start, found.start + found.sweep + found.width)
-  row_variance = found.width * sample_variance
-  least_bright = deviations(beyond_trials, row_variance)
-  var bright = List<Bright>(), rest = 0
+  spec end = found.start + found.sweep + found.width
+  spec is_clear = covered.is_clear(found.start, end) and is_whole(band, found.start, end)
+  var bright = List<Bright>(), rest = 0, rest_samples: Size = 0
   for index, row in band.rows {
     invariant bright.size <= index
       and every one in bright { found.start <= one.start <= found.start + found.sweep }
@@ -327,22 +365,29 @@ fn is_local_spike(band: Band, covered: Coverage, found: Detection) -> Bool {
 
     invariant if is_clear {
       rest + total_of(bright) == band.rows[..index].sum(seen => row_total(seen, found))
-        and (bright.is_empty() or any seen in band.rows { row_total(seen, found) > least_bright })
+        and rest_samples <= index * found.width
+        and (bright.is_empty()
+          or any seen in band.rows { row_total(seen, found) > ratio_of_five(found.width) })
     }
 
     start = found.start + row.delay(found.sweep)
     total = covered.uncovered_total(band, index, start, start + found.width)
-    if total > least_bright { bright.push(Bright { index, start, total }) } else { rest += total }
+    samples = found.width - row.blanks.count(start, start + found.width)
+    if total > deviations(beyond_trials, samples * sample_variance) {
+      bright.push(Bright { index, start, total })
+    } else {
+      rest += total
+      rest_samples += samples
+    }
   }
 
-  if bright.is_empty()
-      or rest > deviations(beyond_trials, (band.rows.size - bright.size) * row_variance) {
+  if bright.is_empty() or rest > deviations(beyond_trials, rest_samples * sample_variance) {
     return false
   }
 
   bright.sort_by(row => band.rows[row.index].lag)
   proof roots_rise(
-    25 * (band.rows.size - bright.size) * row_variance,
+    25 * rest_samples * sample_variance,
     25 * sample_variance * band.rows.size * found.width,
   )
   spec limit = clear_total(band, found) * 9 / 10 / found.width - 1

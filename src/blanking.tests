@@ -1,0 +1,111 @@
+// Whole searches in which samples are blanked.
+import random
+import ./candidate { Label }
+import ./channel_list { ChannelList }
+import ./fixtures { Flash, band_of, pick, recording_of, spectra_with }
+import ./mask { Blanking }
+import ./recording { Axes }
+import ./report { Report }
+import ./request { Request }
+import ./search { Findings, Settings }
+
+const usual = Settings {
+  min_dm: 0.0,
+  max_dm: 80.0,
+  max_width: 64,
+  threshold: 7.0,
+  masked_channels: [],
+}
+
+// A blank of `width` samples from `start`, in `count` channels from `first`.
+data Hole { first: Size, count: Size, start: Size, width: Size }
+
+fn Hole.has(self, channel: Int, time: Int) -> Bool {
+  @first <= channel < @first + @count and @start <= time < @start + @width
+}
+
+fn Hole.request(self) -> Request {
+  Request {
+    from: F64(@start) / 1000.0,
+    to: F64(@start + @width) / 1000.0,
+    channels: ChannelList.of(List.filled_by(@count, index => Size(@first + index))),
+  }
+}
+
+// One to three holes that begin within `spread` samples of `start`.
+fn draw_holes(edit rng: random.Rng, channels: Size, start: Size, spread: Size) -> List<Hole> {
+  var holes = List<Hole>()
+  for _ in 0..1 + rng.below(3) {
+    count = pick(edit rng, [channels, channels, channels - 2, channels / 2, 4, 1])
+    holes.push(Hole {
+      first: rng.below(channels - count + 1),
+      count,
+      start: start + rng.below(spread),
+      width: pick(edit rng, [1, 3, 10, 25]),
+    })
+  }
+
+  holes
+}
+
+fn searched(axes: Axes, spectra: [u8], holes: [Hole], settings: Settings = usual) -> Findings {
+  blanking = Blanking { ..settings.blanking, requests: holes.map(hole => hole.request()) }
+  search.run(recording_of(axes, spectra), Settings { ..settings, blanking })
+}
+
+fn labels(findings: Findings) -> List<Label> { findings.candidates.map(one => one.label()) }
+
+fn draw_spike(edit rng: random.Rng) -> Flash {
+  count = pick(edit rng, [48, 48, 36, 20, 8])
+  Flash {
+    first: rng.below(49 - count),
+    count,
+    start: 150,
+    width: pick(edit rng, [1, 3, 8, 20, 40]),
+    height: pick(edit rng, [10.0, 30.0, 400.0]),
+  }
+}
+
+test "an undelayed pulse is never a burst, however blanks cut it" (seed: u16) {
+  var rng = random.new(seed)
+  axes = band_of(48, is_rising: rng.below(2) == 0)
+  spike = draw_spike(edit rng)
+  holes = draw_holes(edit rng, 48, 130, 25 + spike.width)
+  expect not labels(searched(axes, spectra_with(axes, 400, seed, [spike]), holes)).has(:burst)
+}
+
+test "blanks that slant across a wide undelayed pulse don't give it a delay" {
+  axes = band_of(48)
+  spike = Flash { first: 0, count: 48, start: 150, width: 60, height: 30.0 }
+  holes = List.filled_by(48, channel => channel).flat_map(channel => {
+    early = Hole { first: channel, count: 1, start: 140, width: 10 + channel / 2 }
+    [early, Hole { ..early, start: 186 + channel / 2, width: 30 }]
+  })
+
+  expect labels(searched(axes, spectra_with(axes, 800, 1, [spike]), holes)) == [:interference]
+}
+
+test "what --blank names makes no difference, and the report lists just that" (
+  seed: u16,
+  junk: [F32; 3],
+) {
+  var rng = random.new(seed)
+  axes = band_of(48, is_rising: rng.below(2) == 0)
+  burst = Flash { first: 0, count: 48, start: 100, dm: 60.0, width: 2, height: 3.0 }
+  var spectra = spectra_with(axes, 300, seed, [burst, draw_spike(edit rng)])
+  holes = draw_holes(edit rng, 48, 90, 100)
+  findings = searched(axes, spectra, holes)
+  for row in findings.band.rows {
+    for time in 0..300 {
+      expect row.blanks.has(time) == holes.any(hole => hole.has(row.channel, time))
+    }
+  }
+
+  for index in 0..48 * 300 {
+    if holes.any(hole => hole.has(index % 48, index / 48)) {
+      spectra.store_le32(4 * index, pick(edit rng, junk[..] + [0.0, F32.nan()]).bits())
+    }
+  }
+
+  expect Report(searched(axes, spectra, holes)) == Report(findings)
+}
