@@ -17,6 +17,9 @@ const usual = Settings {
   masked_channels: [],
 }
 
+// This is for tests of the mask alone.
+const brief = Settings { ..usual, max_dm: 0.0, max_width: 1, threshold: 1e6 }
+
 // A blank of `width` samples from `start`, in `count` channels from `first`.
 data Hole { first: Size, count: Size, start: Size, width: Size }
 
@@ -108,4 +111,46 @@ test "what --blank names makes no difference, and the report lists just that" (
   }
 
   expect Report(searched(axes, spectra, holes)) == Report(findings)
+}
+
+fn draw_burst(edit rng: random.Rng) -> Flash {
+  Flash {
+    first: 0,
+    count: 48,
+    start: 100,
+    dm: 55.0 + 20.0 * rng.float(),
+    width: pick(edit rng, [1, 2, 4, 12]),
+    height: pick(edit rng, [5.0, 12.0, 50.0, 400.0]),
+  }
+}
+
+test "a burst is listed once, however blanks cut it" (seed: u16) {
+  var rng = random.new(seed)
+  axes = band_of(48, is_rising: rng.below(2) == 0)
+  burst = draw_burst(edit rng)
+  holes = draw_holes(edit rng, 48, 85, 90)
+  findings = searched(axes, spectra_with(axes, 400, seed, [burst]), holes)
+  expect labels(findings) == [:burst]
+}
+
+test "a burst in eight channels masks none, though a blank hides it in all but two" {
+  axes = band_of(48, is_rising: each(false, true))
+  burst = Flash { first: 20, count: 8, start: 100, dm: 140.0, width: each(1, 4), height: 30.0 }
+  spectra = spectra_with(axes, 400, 1, [burst])
+
+  // It's about three samples later in each channel, and crosses them from time 152 to 177.
+  for start in 135..190 {
+    findings = searched(axes, spectra, [Hole { first: 0, count: 48, start, width: 14 }], brief)
+    expect findings.mask.all(reason => reason is none)
+  }
+}
+
+// Noise beside it looks like the rest of a hidden pulse about once in 2,500 draws.
+test "a lone spike is masked, whatever is blanked around it" (seed: u8) {
+  var rng = random.new(seed)
+  axes = band_of(48, is_rising: rng.below(2) == 0)
+  spike = Flash { first: rng.below(48), count: 1, start: 150, height: pick(edit rng, [12.0, 99.0]) }
+  holes = draw_holes(edit rng, 48, 120, 60).filter(hole => not hole.has(spike.first, spike.start))
+  findings = searched(axes, spectra_with(axes, 400, seed, [spike]), holes, brief)
+  expect findings.mask[spike.first] == :spiky
 }

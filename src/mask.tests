@@ -502,3 +502,16 @@ fn masked_by_swell(half_width: F64, seed: Int) -> Text {
 test "a wide, smooth burst in eight channels masks none" (seed: u8) {
   expect masked_by_swell(F64(4 + seed % 32), seed) == ""
 }
+
+test "a delayed train masks nothing, though a blank comes every so often" (seed: u16) {
+  var rng = random.new(seed)
+  axes = band_of(48, is_rising: rng.below(2) == 0)
+  spectra = Train { ..draw_fast_train(edit rng), height: 30.0 }.spectra(axes, 1200, seed)
+  (first, width) = (0.3 * rng.float(), pick(edit rng, [0.002, 0.01, 0.05]))
+  requests = List
+    .filled_by(4, index => first + 0.3 * F64(index))
+    .map(from => { Request { from, to: from + width } })
+
+  channels = apply(recording_of(axes, spectra), [], 2048, Blanking { requests })
+  expect channels.all(channel => channel is :kept(_))
+}

@@ -24,6 +24,11 @@ pub fn Signal.height(self, time: Int) -> F64 {
   F64(level) / F64(levels_per_sigma) * @noise / @background
 }
 
+// The height, or none if the sample is blanked.
+pub fn Signal.known_height(self, time: Int) -> F64? {
+  if @blanks.has(time) { none } else { @height(time) }
+}
+
 // The time of the highest level outside the pulse that has the peak, if there's anything outside
 // it.
 pub fn Signal.second_peak_time(self) -> Size? {

@@ -47,7 +47,7 @@ const bright_height = 15.0
 fn shape_at(axes: Axes, channels: [Channel], number: Size, time: Size, max_dm: F64) -> Shape? {
   found = try Swing.at(axes, channels, number, time)
   shape = found.shape(max_dm)
-  if shape == :slanted or found.ends_train(max_dm) { return :slanted }
+  if shape == :slanted or found.is_cut_short(max_dm) { return :slanted }
 
   // Noise can hide the delay of any one pulse of a faint train.
   is_faint = (try channels[number].signal()).peak <= bright_height
@@ -75,7 +75,7 @@ fn has_bright_spike(recording: Recording, channels: [Channel], number: Size) -> 
     found = Swing.at(recording.axes, channels, number, time) else panic("the power rises there")
     if found.shared_delay(slowest_dm) is some(delay) {
       shared.push((delay, found))
-    } else if not found.ends_train(max_dm) {
+    } else if not found.is_cut_short(max_dm) {
       return true
     }
   }
@@ -87,7 +87,7 @@ fn has_bright_spike(recording: Recording, channels: [Channel], number: Size) -> 
   shared.size >= frequent_pulses and shared.any(((delay, found)) => {
     delay > 2 * typical + large_delay
       and not found.is_fully_shared(slowest_dm)
-      and not found.ends_train(max_dm)
+      and not found.is_cut_short(max_dm)
   })
 }
 

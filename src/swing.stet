@@ -2,6 +2,7 @@
 // them too, and later at lower frequencies.
 import math
 import ./dispersion
+import ./drift
 import ./mask { Channel }
 import ./recording { Axes }
 import ./signal { Signal }
@@ -27,11 +28,13 @@ pub fn Swing.at(axes: Axes, channels: [Channel], channel: Size, time: Size) -> S
 
   // A faint pulse is well below its highest peak in most channels. For a bright one, whatever its
   // spectrum, it's enough to pass the highest peak that noise would give.
-  noise_peak = (2.0 * F64(own.levels.size).ln()).sqrt()
-  Swing { axes, channels, channel, time, threshold: min(own.height(time) / 3.0, noise_peak) }
+  Swing { axes, channels, channel, time, threshold: min(own.height(time) / 3.0, noise_peak(own)) }
 }
 
-type Finding = reached | missed | unrecorded | masked
+fn noise_peak(own: Signal) -> F64 { (2.0 * F64(own.levels.size).ln()).sqrt() }
+
+// A channel that's masked or blanked counts neither for a pulse nor against one.
+type Finding = reached | missed | unrecorded | masked | blanked
 
 // Looks for the swing in a channel, from `soonest` to `latest` samples after its own time.
 fn Swing.look(self, channel: Size, soonest: Int, latest: Int) -> Finding {
@@ -40,11 +43,13 @@ fn Swing.look(self, channel: Size, soonest: Int, latest: Int) -> Finding {
     if signal.height(time) > @threshold { return :reached }
   }
 
+  if signal.blanks.count(@time + soonest, @time + latest + 1) > 0 { return :blanked }
   if @time + soonest < 0 or @time + latest >= signal.levels.size { :unrecorded } else { :missed }
 }
 
 fn reach(track: [Finding]) -> Size { track.count(finding => finding == :reached) }
-fn misses(track: [Finding]) -> Size { track.count(finding => finding is :missed | :unrecorded) }
+fn is_miss(finding: Finding) -> Bool { finding is :missed | :unrecorded }
+fn misses(track: [Finding]) -> Size { track.count(is_miss) }
 
 // Whether the swing fills enough adjacent channels, allowing for some that are masked or missed.
 fn is_pulse(track: [Finding], reach_per_miss: Int = 3) -> Bool {
@@ -78,9 +83,9 @@ pub fn greatest_dm(axes: Axes, channels: [Channel]) -> F64? {
 // The trial delays from 0 to `last`, in the channels near a swing, from `first_channel` on.
 data Trials { first_channel: Size, longest: List<F64>, last: Int }
 
-fn Swing.trials(self, max_dm: F64) -> Trials {
-  first = max(@channel - pulse_channels + 1, 0)
-  count = min(@channel + pulse_channels, @channels.size) - first
+fn Swing.trials(self, max_dm: F64, each_side: Size = pulse_channels - 1) -> Trials {
+  first = max(@channel - each_side, 0)
+  count = min(@channel + each_side + 1, @channels.size) - first
 
   // `max_dm` doesn't bound a masked channel's delay, which mustn't decide the number of trials.
   longest = List.filled_by(count, index => {
@@ -103,9 +108,12 @@ fn Swing.track(self, trials: Trials, trial: Int) -> List<Finding> {
   })
 }
 
-// Returns the first trial up to `max_dm` whose track passes the test.
-fn Swing.find_trial(self, max_dm: F64, passes: fn([Finding]) -> Bool) -> Int? {
-  trials = @trials(max_dm)
+fn Swing.undelayed_reach(self, trials: Trials) -> Size {
+  reach(List.filled_by(trials.longest.size, index => @look(trials.first_channel + index, 0, 0)))
+}
+
+// Returns the first trial whose track passes the test.
+fn Swing.find_trial(self, trials: Trials, passes: fn([Finding]) -> Bool) -> Int? {
   for trial in 0..=trials.last {
     if passes(@track(trials, trial)) { return trial }
   }
@@ -116,21 +124,26 @@ fn Swing.find_trial(self, max_dm: F64, passes: fn([Finding]) -> Bool) -> Int? {
 // Returns the least delay at which the swing is a pulse, or is in most of the nearby channels,
 // which may be too few for one. It's in samples across those channels.
 pub fn Swing.shared_delay(self, max_dm: F64) -> Int? {
-  @find_trial(max_dm, track => {
+  @find_trial(@trials(max_dm), track => {
     reach(track) > misses(track) or (reach(track) > beyond_chance and is_pulse(track))
   })
 }
 
 // Whether the swing is shared more fully than chance would have it, among frequent pulses.
 pub fn Swing.is_fully_shared(self, max_dm: F64) -> Bool {
-  @find_trial(max_dm, track => {
+  @find_trial(@trials(max_dm), track => {
     reach(track) >= 4 * misses(track) or is_pulse(track, reach_per_miss: pulse_channels)
   }) is not none
 }
 
+// Whether the swing is a delayed pulse that an end of the recording or a blank hides much of.
+pub fn Swing.is_cut_short(self, max_dm: F64) -> Bool {
+  @ends_train(max_dm) or @is_partly_hidden(max_dm)
+}
+
 // Whether an end of the recording cuts the swing short, and as far as it goes, it repeats a delayed
 // pulse in the same channel.
-pub fn Swing.ends_train(self, max_dm: F64) -> Bool {
+fn Swing.ends_train(self, max_dm: F64) -> Bool {
   trials = @trials(max_dm)
   if not @track(trials, trials.last).has(:unrecorded) { return false }
 
@@ -142,6 +155,44 @@ pub fn Swing.ends_train(self, max_dm: F64) -> Bool {
   }
 
   false
+}
+
+// Counts what's reached around the channel at `at`, as far as the first miss on each side. Returns
+// 0 unless that's enough channels for a pulse, and some are blanked.
+fn reach_among_blanks(track: [Finding], at: Size) -> Size {
+  start = (track[..at].find_last_where(is_miss) else -1) + 1
+  end = at + (track[at..].find_where(is_miss) else (track.size - at))
+  if end - start >= pulse_channels and track[start..end].has(:blanked) {
+    reach(track[start..end])
+  } else {
+    0
+  }
+}
+
+fn Swing.reaches_among_blanks(self, trials: Trials, least: Size) -> Bool {
+  at = @channel - trials.first_channel
+  @find_trial(trials, track => reach_among_blanks(track, at) >= least) is not none
+}
+
+// A pulse is followed through blanks for up to this many channels.
+const farthest_channel = 32
+
+// Whether blanks may hide most of a pulse, and what's left of it shows a delay.
+fn Swing.is_partly_hidden(self, max_dm: F64) -> Bool {
+  near = @trials(max_dm)
+  nearby = @channels[near.first_channel..].first_items(near.longest.size)
+  if not nearby.any(other => other.signal()?.blanks.is_empty() == false) { return false }
+
+  // So few channels have to be clear of the noise.
+  own = @channels[@channel].signal() else panic("a swing's channel isn't masked")
+  strict = Swing { ..self, threshold: noise_peak(own) }
+  if not strict.reaches_among_blanks(near, 1) { return false }
+
+  // The pulse may come out again on the far side, where chance has more channels to pick from.
+  far = @trials(max_dm, farthest_channel)
+  @patch().is_delayed()
+    or strict.reaches_among_blanks(near, strict.undelayed_reach(near) + 1)
+    or strict.reaches_among_blanks(far, strict.undelayed_reach(far) + 2)
 }
 
 fn Swing.repeats(self, whole: Swing, trials: Trials) -> Bool {
@@ -168,8 +219,6 @@ fn Swing.is_delayed(self, max_dm: F64) -> Bool {
 // Follows the swing at each delay up to `max_dm`.
 pub fn Swing.shape(self, max_dm: F64) -> Shape {
   trials = @trials(max_dm)
-  undelayed_reach =
-    reach(List.filled_by(trials.longest.size, index => @look(trials.first_channel + index, 0, 0)))
   var best_reach = 0
   for trial in 0..=trials.last {
     track = @track(trials, trial)
@@ -179,7 +228,7 @@ pub fn Swing.shape(self, max_dm: F64) -> Shape {
   }
 
   if best_reach == 0 { return :lone }
-  if best_reach >= undelayed_reach + beyond_chance { :slanted } else { :upright }
+  if best_reach >= @undelayed_reach(trials) + beyond_chance { :slanted } else { :upright }
 }
 
 fn whole_samples(delay: F64) -> Int { delay.floor().to_int() else panic("a delay is finite") }
@@ -200,7 +249,7 @@ fn Swing.edge(self, direction: Int) -> Size {
         missed = 0
       }
       :missed | :unrecorded => missed += 1
-      :masked => {}
+      :masked | :blanked => {}
     }
 
     channel += direction
@@ -224,6 +273,20 @@ fn spectrum(members: [Member], time: Int) -> List<F64> {
   members.map(member => member.signal.height(time))
 }
 
+// The first time in one direction at which the members have fallen to this total. They may stay
+// high across a blank that they all have.
+fn end_of(members: [Member], from: Int, direction: Int, least_total: F64) -> Int {
+  var time = from + direction
+  loop {
+    next = members
+        .map(member => member.signal.blanks.skip(time, direction))
+        .min_by(at => (at - time).abs())
+      else panic("the swing's own channel is a member")
+    if not (math.sum(spectrum(members, next)) > least_total) { return time }
+    time = next + direction
+  }
+}
+
 pub fn Swing.patch(self) -> Patch {
   claim every member in result.members { @channels.get(member.channel) is some(:kept(_)) }
 
@@ -235,9 +298,8 @@ pub fn Swing.patch(self) -> Patch {
   if @axes.step_mhz > 0.0 { members.reverse() }
 
   least_total = @threshold * F64(members.size).sqrt()
-  var before = @time - 1, after = @time + 1
-  while math.sum(spectrum(members, before)) > least_total { before -= 1 }
-  while math.sum(spectrum(members, after)) > least_total { after += 1 }
+  (before, after) =
+    (end_of(members, @time, -1, least_total), end_of(members, @time, 1, least_total))
   Patch { members, before, after, total: math.sum(spectrum(members, @time)) }
 }
 
@@ -261,10 +323,19 @@ pub fn Patch.is_delayed(self) -> Bool {
 }
 
 fn Patch.drifts(self, step: Int) -> Bool {
+  (start, end) = (@before - 2 * step + 1, @after + 2 * step)
+  if @members.any(member => member.signal.blanks.count(start, end) > 0) {
+    profiles = @members.map(member => {
+      List.filled_by(end - start, at => member.signal.known_height(start + at))
+    })
+
+    return drift.is_clear(profiles, step, 3.0)
+  }
+
   count = F64(@members.size)
   weights = List.filled_by(@members.size, index => F64(index) - (count - 1.0) / 2.0)
   var totals = List<F64>(), tilts = List<F64>()
-  for time in @before - 2 * step + 1..@after + 2 * step {
+  for time in start..end {
     heights = spectrum(@members, time)
     totals.push(math.sum(heights))
     tilts.push(math.dot(weights, heights))
@@ -272,13 +343,13 @@ fn Patch.drifts(self, step: Int) -> Bool {
 
   // The spectrum tilts to high frequencies as its total rises, and to low ones as it falls. With no
   // delay the tilt is in proportion to the total, and the terms cancel.
-  var drift = 0.0, variance = 0.0
+  var moved = 0.0, variance = 0.0
   tilt_variance = math.dot(weights, weights)
   for at in step..totals.size - step {
     fall = totals[at - step] - totals[at + step]
-    drift += fall * tilts[at]
+    moved += fall * tilts[at]
     variance += tilt_variance * fall.powi(2) + count * (tilts[at - step] - tilts[at + step]).powi(2)
   }
 
-  drift > 3.0 * variance.sqrt()
+  moved > 3.0 * variance.sqrt()
 }

@@ -33,6 +33,11 @@ fn Pulses.is_shared(self, other: Signal, time: Int, direction: Int) -> Bool {
   2.5 * max(other.height(time), other.height(time + direction)) > @bright
 }
 
+// Whether either of those samples is blanked.
+fn is_hidden(other: Signal, time: Int, direction: Int) -> Bool {
+  other.blanks.has(time) or other.blanks.has(time + direction)
+}
+
 // Whether `other` shares most of the times once they've moved by `lag`, and clearly more than if
 // they stay, when it lacks those that are `missed`.
 fn Pulses.fit(self, other: Signal, lag: Int, direction: Int, missed: [Int]) -> Bool {
@@ -40,8 +45,10 @@ fn Pulses.fit(self, other: Signal, lag: Int, direction: Int, missed: [Int]) -> B
   var recorded = 0, misses = 0
   for time in @times {
     if not (0 <= time + lag + direction < other.levels.size) { continue }
+    is_missed = not @is_shared(other, time + lag, direction)
+    if is_missed and is_hidden(other, time + lag, direction) { continue }
     recorded += 1
-    misses += Int(not @is_shared(other, time + lag, direction))
+    misses += Int(is_missed)
     if undelayed_misses < 2 * misses + 4 { return false }
   }
 
@@ -51,10 +58,13 @@ fn Pulses.fit(self, other: Signal, lag: Int, direction: Int, missed: [Int]) -> B
 // Returns how far the times have to move in `direction` to fit `other`. The anchor goes no further
 // than the end of the other's next bright pulse.
 fn Pulses.shift(self, other: Signal, direction: Int) -> Int? {
-  missed = @times.filter(time => not @is_shared(other, time, -direction))
+  missed = @times.filter(time => {
+    not @is_shared(other, time, -direction) and not is_hidden(other, time, -direction)
+  })
+
   var lag = 0, has_met_pulse = false
   while 0 <= @anchor + lag < other.levels.size {
-    if @is_shared(other, @anchor + lag, direction) {
+    if @is_shared(other, @anchor + lag, direction) or is_hidden(other, @anchor + lag, direction) {
       if @fit(other, lag, direction, missed) { return lag + direction }
     } else if has_met_pulse {
       break
