@@ -24,6 +24,7 @@ data Search {
   threshold: Threshold = 7.0,  // the least signal-to-noise ratio of a detection
   mask: ChannelList = ChannelList(),  // mask these channels too, as in 7,40-43
   blanks: List<Request>,  // leave out these seconds, as in 1.5-2, or 1.5-2:7,40-43 in some channels
+  clean: Bool,  // blank invalid samples, dropouts and spikes, and keep their channels
   json: Bool,  // print JSON, with every detection
 } where min_dm <= max_dm, "--min-dm is above --max-dm"
 
@@ -79,6 +80,7 @@ fn search_file(file: Path?, options: Search) -> Report {
     identical((used.min_dm, used.max_dm), (options.min_dm, options.max_dm))
       and (used.max_width, used.threshold) == (options.max_width, options.threshold)
       and identical(used.blanking.requests, options.blanks)
+      and used.blanking.cleans == options.clean
       and every channel in 0..searched.axes.channel_count {
         used.masked_channels.has(channel) == options.mask.has(channel)
       }
@@ -96,7 +98,7 @@ fn search_file(file: Path?, options: Search) -> Report {
     max_width: options.max_width,
     threshold: options.threshold,
     masked_channels: options.mask.channels(input.axes.channel_count),
-    blanking: Blanking { requests: options.blanks },
+    blanking: Blanking { requests: options.blanks, cleans: options.clean },
   }
 
   // This refuses a channel that doesn't exist.

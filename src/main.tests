@@ -387,3 +387,24 @@ test "a blank that can't be used is refused" with scenarios {
       == refused("fewer than two channels are left after masking")
   })
 }
+
+const lost_data: [u8] = embed "samples/lost_data.fil"
+
+test "--clean blanks lost data, and the burst that it crosses is found" with scenarios {
+  with_tool(() => {
+    expect_table(
+      lost_data,
+      """
+        Recording  2 s, 32 channels from 400 to 462 MHz
+        Masked     nothing
+        Blanked    896 samples (dropout)
+        Searched   70 trial delays, up to DM 45.12
+        Found      1 candidate from 13 detections
+
+        Rank  Arrival (s)     DM  Width (ms)    S/N  Detections  Label
+           1     0.500000  36.10       7.813  70.14          13  burst
+        """,
+      "--max-dm 45 --max-width 4 --threshold 47 --clean",
+    )
+  })
+}

@@ -2,6 +2,7 @@
 import parallel
 import ./baseline { least_samples }
 import ./blank { Blanks, no_blanks }
+import ./clean
 import ./noisy
 import ./recording { Axes, Recording }
 import ./request { Request }
@@ -35,7 +36,7 @@ pub fn Channel.signal(self) -> read Signal? {
 }
 
 // Which samples to blank.
-pub data Blanking { requests: List<Request> = [] }
+pub data Blanking { requests: List<Request> = [], cleans: Bool = false }
 
 // Judges a channel by its own samples that aren't blanked.
 pub fn inspect(take power: List<F64>, block_size: Size, blanks: Blanks = no_blanks) -> Channel {
@@ -66,6 +67,20 @@ pub fn inspect(take power: List<F64>, block_size: Size, blanks: Blanks = no_blan
   :kept(Signal.of(power, block_size, blanks) else return :masked(:dead))
 }
 
+fn inspect_one(
+  recording: Recording,
+  number: Size,
+  block_size: Size,
+  blanking: Blanking,
+) -> Channel {
+  blanks = request.blanks_of(blanking.requests, recording, number)
+  if blanking.cleans {
+    clean.inspect(recording.power(number), block_size, blanks)
+  } else {
+    inspect(recording.power(number), block_size, blanks)
+  }
+}
+
 fn inspect_all(
   recording: Recording,
   requested: [Int],
@@ -77,21 +92,13 @@ fn inspect_all(
     if requested.has(number) {
       channel is :masked(:requested)
     } else {
-      identical(
-        channel,
-        inspect(
-          recording.power(number),
-          block_size,
-          request.blanks_of(blanking.requests, recording, number),
-        ),
-      )
+      identical(channel, inspect_one(recording, number, block_size, blanking))
     }
   }
 
   parallel.filled_by(recording.axes.channel_count, number => {
     if requested.has(number) { return Channel.masked(:requested) }
-    blanks = request.blanks_of(blanking.requests, recording, number)
-    inspect(recording.power(number), block_size, blanks)
+    inspect_one(recording, number, block_size, blanking)
   })
 }
 

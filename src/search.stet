@@ -230,7 +230,7 @@ pub fn run(recording: Recording, settings: Settings) -> Findings {
   glare = Glare(band, widths)
   detections = detect.find_all(band, sweeps, widths, settings.threshold, glare)
   candidates = candidate.merge(band, detections, settings.threshold)
-  is_blanking = not settings.blanking.requests.is_empty()
+  is_blanking = settings.blanking.cleans or not settings.blanking.requests.is_empty()
   findings = Findings { mask: reasons, is_blanking, band, sweeps, candidates }
   proof merging_loses_no_window(findings, detections, widths, settings.threshold, glare)
   proof strongest_undelayed_is_interference(findings, detections, widths, settings.threshold, glare)

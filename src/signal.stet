@@ -153,12 +153,21 @@ fn written_over(power: [F64], is_bright: [Bool], size: Size) -> List<F64> {
   quiet
 }
 
+// Noise that's coarsely rounded may leave its baseline only now and then, by one step. Returns a
+// distance that's clearly more than that.
+pub fn rounding_of(power: [F64]) -> F64 {
+  var least = F64.infinity()
+  for time in 1..power.size {
+    step = (power[time] - power[time - 1]).abs()
+    if 0.0 < step < least { least = step }
+  }
+
+  if least.is_finite() { 1.5 * least } else { 0.0 }
+}
+
 // Returns whether each sample, or one beside it, is four standard deviations above the rest.
 fn find_bright_samples(take power: List<F64>, blocks: Blocks) -> List<Bool> {
-  // Noise that's coarsely rounded may leave its baseline only now and then, by one step.
-  steps = List.filled_by(power.size - 1, time => (power[time + 1] - power[time]).abs())
-  rounding = 1.5 * (steps.filter(step => step > 0.0).min() else 0.0)
-
+  rounding = rounding_of(power)
   level = blocks.baseline(power, median)
   blocks.subtract(edit power, level)
 
