@@ -2,12 +2,13 @@
 import random
 import ./candidate { Label }
 import ./channel_list { ChannelList }
-import ./fixtures { Flash, band_of, pick, recording_of, spectra_with }
+import ./fixtures { Flash, band_of, pick, recording_of, spectra_by, spectra_with }
 import ./mask { Blanking }
 import ./recording { Axes }
 import ./report { Report }
 import ./request { Request }
 import ./search { Findings, Settings }
+import ./dispersion
 
 const usual = Settings {
   min_dm: 0.0,
@@ -97,10 +98,13 @@ test "what --blank names makes no difference, and the report lists just that" (
   burst = Flash { first: 0, count: 48, start: 100, dm: 60.0, width: 2, height: 3.0 }
   var spectra = spectra_with(axes, 300, seed, [burst, draw_spike(edit rng)])
   holes = draw_holes(edit rng, 48, 90, 100)
-  findings = searched(axes, spectra, holes)
+  settings = Settings { ..usual, blanking: Blanking { cleans: seed % 2 == 0 } }
+  findings = searched(axes, spectra, holes, settings)
   for row in findings.band.rows {
+    requested = row.blanks.stretches.filter(one => one.reason == :requested)
     for time in 0..300 {
-      expect row.blanks.has(time) == holes.any(hole => hole.has(row.channel, time))
+      expect requested.any(one => one.start <= time < one.end)
+        == holes.any(hole => hole.has(row.channel, time))
     }
   }
 
@@ -110,7 +114,7 @@ test "what --blank names makes no difference, and the report lists just that" (
     }
   }
 
-  expect Report(searched(axes, spectra, holes)) == Report(findings)
+  expect Report(searched(axes, spectra, holes, settings)) == Report(findings)
 }
 
 fn draw_burst(edit rng: random.Rng) -> Flash {
@@ -153,4 +157,73 @@ test "a lone spike is masked, whatever is blanked around it" (seed: u8) {
   holes = draw_holes(edit rng, 48, 120, 60).filter(hole => not hole.has(spike.first, spike.start))
   findings = searched(axes, spectra_with(axes, 400, seed, [spike]), holes, brief)
   expect findings.mask[spike.first] == :spiky
+}
+
+const cleaning = Settings { ..brief, blanking: Blanking { cleans: true } }
+
+// Whether any sample of a flash is blanked as a spike.
+fn is_taken(flash: Flash, findings: Findings) -> Bool {
+  axes = findings.band.axes
+  findings.band.rows.any(row => {
+    delay = dispersion.delay_seconds(flash.dm, axes.mhz(row.channel), axes.top_mhz())
+    start = flash.start + (1000.0 * delay).round().to_int_clamped(0, 1000)
+    flash.first <= row.channel < flash.first + flash.count and row.blanks.stretches.any(one => {
+      one.reason == :spike and one.start < start + flash.width and start < one.end
+    })
+  })
+}
+
+// Bright spikes in up to three channels each, which are 7 samples apart from `start` on.
+fn draw_blips(edit rng: random.Rng, channels: Size, start: Size, count: Size) -> List<Flash> {
+  var blips = List<Flash>()
+  for index in 0..count {
+    blips.push(Flash {
+      first: rng.below(channels),
+      count: 1 + rng.below(3),
+      start: start + 7 * index,
+      width: 1 + rng.below(3),
+      height: pick(edit rng, [20.0, 60.0, 1e6]),
+    })
+  }
+
+  blips
+}
+
+test "--clean takes the blips and never the burst, however bright either is" (seed: u16) {
+  var rng = random.new(seed)
+  axes = band_of(48, is_rising: rng.below(2) == 0)
+  count = pick(edit rng, [8, 9, 16, 24, 48])
+  burst = Flash {
+    ..draw_burst(edit rng),
+    first: rng.below(49 - count),
+    count,
+    height: pick(edit rng, [4.0, 6.0, 10.0, 30.0, 1e6]),
+  }
+
+  blips = draw_blips(edit rng, 48, 300, rng.below(20))
+  findings = searched(axes, spectra_with(axes, 1200, seed, blips + [burst]), [], cleaning)
+  expect findings.mask.all(reason => reason is none)
+  expect not is_taken(burst, findings) and blips.all(blip => is_taken(blip, findings))
+}
+
+test "--clean leaves a wide spike to be listed as interference" {
+  axes = band_of(128)
+  wide = Flash { first: 30, count: each(40, 98), start: 100, height: 30.0 }
+  spectra = spectra_with(axes, 600, 1, [wide, Flash { ..wide, count: 2, start: 300, height: 90.0 }])
+  findings = searched(axes, spectra, [], Settings { ..usual, blanking: cleaning.blanking })
+  expect labels(findings) == [:interference] and not is_taken(wide, findings)
+}
+
+test "--clean still masks dead and noisy channels whole, and keeps one with a NaN" {
+  spectra = spectra_by(band_of(48), 600, 1, (channel, time, noise) => match channel {
+    3 => 7.0
+    4 => if time == 50 { 9.0 } else { 7.0 }
+    20 | 21 => if time == 90 { 500.0 } else { 8.0 * noise }
+    else => if time == 300 { F64.nan() } else { noise }
+  })
+
+  lines =
+    Report(searched(band_of(48), spectra, [], cleaning)).as_table().lines().map(line => Text(line))
+  expect lines[1] == "Masked     3-4 (dead), 20-21 (noisy)"
+  expect lines[2] == "Blanked    44 samples (invalid)"
 }

@@ -1,8 +1,11 @@
 // Finds the samples that `--clean` blanks.
+import parallel
 import ./blank { Blanks }
 import ./coverage { Span }
 import ./mask { Channel }
+import ./recording { Recording }
 import ./signal { Signal }
+import ./spiky
 
 // The longest spans of samples that pass a test.
 fn runs_of(power: [F64], passes: fn(F64) -> Bool) -> List<Span> {
@@ -68,5 +71,70 @@ pub fn inspect(power: [F64], block_size: Size, requested: Blanks) -> Channel {
     channel = mask.inspect(power, block_size, blanks)
     lost = deep_among(blanks.left_of(short), channel.signal() else return channel, 0.0)
     if lost.is_empty() { return channel }
+  }
+}
+
+// A spike ends where this many samples in a row are within this many standard deviations of the
+// baseline.
+const quiet_run = 16
+const quiet_height = 3.0
+
+// The last time in one direction that's part of a spike. It may be just outside the recording.
+fn edge_of(own: Signal, from: Int, direction: Int) -> Int {
+  var last = from, time = from
+  while (time - last).abs() < quiet_run {
+    time += direction
+    if own.height(time).abs() > quiet_height { last = time }
+  }
+
+  last + direction
+}
+
+fn spike_around(own: Signal, span: Span) -> Span {
+  Span {
+    start: max(edge_of(own, span.start, -1), 0),
+    end: min(edge_of(own, span.end - 1, 1) + 1, own.levels.size),
+  }
+}
+
+// A short recording has its highest pulse in its baseline, and in the scale of its levels. So a
+// spike there is followed from its top half, in a signal that's measured without that.
+fn spike_in_short(own: Signal, time: Size, power: [F64], block_size: Size) -> Span? {
+  if own.noise == own.background { return none }
+
+  var start = time, end = time + 1
+  while own.height(start - 1) / own.height(time) > 0.5 { start -= 1 }
+  while own.height(end) / own.height(time) > 0.5 { end += 1 }
+  top = Span { start, end }
+  spike_around(try Signal.of(power, block_size, own.blanks.plus([top], :spike, power.size)), top)
+}
+
+// Blanks the spikes at these times, and judges the channel again by the rest.
+fn without_spikes(own: Signal, times: [Size], power: [F64], block_size: Size) -> Channel {
+  var spikes = List<Span>()
+  for time in times.sorted() {
+    if spikes.last() is some(last) and time < last.end - 1 { continue }
+    spikes.push(spike_in_short(own, time, power, block_size)
+      else spike_around(own, Span { start: time, end: time + 1 }))
+  }
+
+  mask.inspect(power, block_size, own.blanks.plus(spikes, :spike, power.size))
+}
+
+// Blanks each swing that would get its channel masked as spiky, until none would.
+pub fn blank_spikes(
+  recording: Recording,
+  take channels: List<Channel>,
+  block_size: Size,
+) -> List<Channel> {
+  loop {
+    times = spiky.find_times(recording, channels)
+    if times.all(found => found.is_empty()) { return channels }
+
+    parallel.each_index(channels.size, number => {
+      if not times[number].is_empty() and channels[number] is :kept(own) {
+        channels[number] = without_spikes(own, times[number], recording.power(number), block_size)
+      }
+    })
   }
 }

@@ -1,6 +1,7 @@
 import random
 import ./blank { no_blanks }
-import ./fixtures { blanks_at, pick }
+import ./fixtures { blanks_at, pick, small_band, small_recording, spectra_by }
+import ./mask { Blanking }
 
 fn described(channel: Channel) -> Text {
   match channel {
@@ -62,4 +63,38 @@ test "a channel is masked if what's left of it is too little, or flat" {
   expect cleaned(9.0, [(31, 512, each(0.0, F64.nan()))]) == "masked blanked"
   expect cleaned(9.0, [(32, 512, 0.0)]) == "32..512 dropout"
   expect cleaned(9.0, [(100, 102, 0.0), (0, 512, 9.0)]) == "masked dead"
+}
+
+// The noise is exactly 1, and each change adds a height at one time of channel 9.
+fn despiked(changes: [(Int, F64)], length: Size = 1024) -> Text {
+  spectra = spectra_by(small_band, length, 1, (channel, time, _) => {
+    added = if channel == 9 { changes.first_where(((at, _)) => at == time)?.1 } else { none }
+    50.0 + (added else F64(time % 2 * 2 - 1))
+  })
+
+  channels = mask.apply(small_recording(spectra), [], 2048, Blanking { cleans: true })
+  expect channels.count(channel => described(channel) != "") <= 1
+  described(channels[9])
+}
+
+test "a spike extends until 16 samples in a row are quiet, and takes one of them" {
+  height = each(30.0, -30.0, 1e6)
+  expect despiked([(100, height)]) == "99..102 spike"
+  expect despiked([(100, height), (116, 3.5), (84, -3.5)]) == "83..118 spike"
+  expect despiked([(0, height), (1023, height)]) == "0..2 spike, 1022..1024 spike"
+}
+
+test "spikes are blanked until no swing would get the channel masked" {
+  expect despiked([(100, 30.0), (117, 8.0), (300, -5.0), (400, -2.5), (500, -1.9)])
+    == "99..102 spike, 116..119 spike, 299..302 spike, 399..402 spike"
+}
+
+test "a spike that's bright enough to move a short recording's baseline costs no more" {
+  expect despiked([(20, each(100.0, 1e6))], each(48, 200)) == "19..22 spike"
+}
+
+test "a spike leaves an earlier reason alone, and may cost a short channel its last samples" {
+  expect despiked([(100, 30.0), (101, F64.nan()), (102, 5.0)])
+    == "99..101 spike, 101..102 invalid, 102..104 spike"
+  expect despiked([(20, 100.0)], 34) == "masked blanked"
 }

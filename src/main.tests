@@ -408,3 +408,68 @@ test "--clean blanks lost data, and the burst that it crosses is found" with sce
     )
   })
 }
+
+const partial_spike: [u8] = embed "samples/partial_spike.fil"
+
+test "--clean blanks a spike in part of the band, and keeps its channels for a burst"
+    with scenarios {
+  with_tool(() => {
+    expect_table(
+      partial_spike,
+      """
+        Recording  2 s, 32 channels from 400 to 462 MHz
+        Masked     nothing
+        Blanked    56 samples (spike)
+        Searched   70 trial delays, up to DM 45.12
+        Found      1 candidate from 31 detections
+
+        Rank  Arrival (s)     DM  Width (ms)    S/N  Detections  Label
+           1     0.500000  36.10       7.813  30.00          31  burst
+        """,
+      "--max-dm 45 --max-width 4 --threshold 20 --clean",
+    )
+  })
+}
+
+const bright_burst: [u8] = embed "samples/bright_burst.fil"
+
+test "--clean leaves a bright burst in eight channels alone" with scenarios {
+  with_tool(() => {
+    expect_table(
+      bright_burst,
+      """
+        Recording  2 s, 32 channels from 400 to 462 MHz
+        Masked     nothing
+        Blanked    nothing
+        Searched   70 trial delays, up to DM 45.12
+        Found      1 candidate from 9 detections
+
+        Rank  Arrival (s)     DM  Width (ms)    S/N  Detections  Label
+           1     0.500000  36.10       7.813  56.00           9  burst
+        """,
+      "--max-dm 45 --max-width 4 --threshold 45 --clean",
+    )
+  })
+}
+
+const mixed_faults: [u8] = embed "samples/mixed_faults.fil"
+
+test "each blanked sample is reported with its first reason" with scenarios {
+  options = "--max-dm 30 --max-width 4 --blank 0.25-0.375:6 --clean"
+  pieces = [
+    `{"channels":16,"bottom_mhz":400,"top_mhz":430,"seconds":2,"masked":[],"blanked":[`,
+    `{"channel":3,"from_seconds":0.38671875,"to_seconds":0.4765625,"reason":"spike"},`,
+    `{"channel":3,"from_seconds":1.16796875,"to_seconds":1.1796875,"reason":"spike"},`,
+    `{"channel":6,"from_seconds":0.25,"to_seconds":0.375,"reason":"requested"},`,
+    `{"channel":6,"from_seconds":0.78125,"to_seconds":0.78515625,"reason":"invalid"},`,
+    `{"channel":9,"from_seconds":1,"to_seconds":1.125,"reason":"dropout"},`,
+    `{"channel":12,"from_seconds":1.9921875,"to_seconds":2,"reason":"spike"}],`,
+    `"trials":28,"max_dm":30.203551,"candidates":[]}`,
+  ]
+  with_tool(() => {
+    expect_table(mixed_faults, pieces.join(""), "{options} --json")
+    expect run_command("search part.fil {options}").stdout.lines()[2]
+      == "Blanked    32 samples (requested), 1 sample (invalid), 32 samples (dropout), "
+        + "28 samples (spike)"
+  })
+}

@@ -194,19 +194,29 @@ pub fn apply(
   spec at_first = inspect_all(recording, requested, block_size, blanking)
   spec is_noisy = find_noisy(recording.axes, at_first)
   spec is_spiky = spiky.find(recording, mask_each(at_first, is_noisy, :noisy))
-  claim every number, channel in result {
-    (channel is :masked(:noisy)) == is_noisy[number]
-      and (channel is :masked(:spiky)) == is_spiky[number]
-      and if is_noisy[number] or is_spiky[number] {
-        at_first[number] is :kept(_)
-      } else {
-        identical(channel, at_first[number])
-      }
+  claim every number, channel in result { (channel is :masked(:noisy)) == is_noisy[number] }
+  claim if not blanking.cleans {
+    every number, channel in result {
+      (channel is :masked(:spiky)) == is_spiky[number]
+        and if is_noisy[number] or is_spiky[number] {
+          at_first[number] is :kept(_)
+        } else {
+          identical(channel, at_first[number])
+        }
+    }
+  }
+
+  // Cleaning leaves no channel that's invalid or spiky, or would be.
+  claim if blanking.cleans {
+    not spiky.find(recording, result).has(true)
+      and every channel in result { channel is not :masked(:invalid | :spiky) }
   }
 
   var channels = inspect_all(recording, requested, block_size, blanking)
   noisy_ones = find_noisy(recording.axes, channels)
   channels = mask_each(channels, noisy_ones, :noisy)
+  if blanking.cleans { return clean.blank_spikes(recording, channels, block_size) }
+
   spiky_ones = spiky.find(recording, channels)
   mask_each(channels, spiky_ones, :spiky)
 }

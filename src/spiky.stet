@@ -4,7 +4,7 @@ import parallel
 import ./mask { Channel }
 import ./outlier
 import ./recording { Axes, Recording }
-import ./swing { Shape, Swing, greatest_dm }
+import ./swing { Patch, Shape, Swing, greatest_dm }
 import ./train
 
 // A candidate is interference if it's 90% as strong with no delay. From this ratio on, noise can't
@@ -62,33 +62,53 @@ const slowest_crossing = 3.0
 const frequent_pulses = 6
 const large_delay = 30
 
-fn has_bright_spike(recording: Recording, channels: [Channel], number: Size) -> Bool {
-  claim if result { channels[number] is :kept(own) and own.peak > 15.0 }
+// Returns the times of a channel's bright spikes, or of just the first.
+fn bright_spikes(
+  recording: Recording,
+  channels: [Channel],
+  number: Size,
+  finds_all: Bool,
+) -> List<Size> {
+  claim if not result.is_empty() { channels[number] is :kept(own) and own.peak > 15.0 }
 
-  own = channels[number].signal() else return false
-  if not (own.peak > bright_height) { return false }
+  own = channels[number].signal() else return []
+  if not (own.peak > bright_height) { return [] }
 
-  max_dm = greatest_dm(recording.axes, channels) else return false
+  max_dm = greatest_dm(recording.axes, channels) else return []
   slowest_dm = slowest_crossing * max_dm
-  var shared = List<(Int, Swing)>()
+  var spikes = List<Size>(), shared = List<(Int, Size, Swing)>()
   for time in own.swing_times(bright_height) {
     found = Swing.at(recording.axes, channels, number, time) else panic("the power rises there")
     if found.shared_delay(slowest_dm) is some(delay) {
-      shared.push((delay, found))
+      shared.push((delay, time, found))
     } else if not found.is_cut_short(max_dm) {
-      return true
+      spikes.push(time)
+      if not finds_all { break }
     }
   }
 
+  if not spikes.is_empty() or shared.size < frequent_pulses { return spikes }
+
   // Some large delay often joins a spike to a different pulse of a train in each of several
   // channels.
-  shared.sort_by(((delay, _)) => delay)
-  (typical, _) = shared.get(shared.size / 2) else return false
-  shared.size >= frequent_pulses and shared.any(((delay, found)) => {
-    delay > 2 * typical + large_delay
-      and not found.is_fully_shared(slowest_dm)
-      and not found.is_cut_short(max_dm)
-  })
+  shared.sort_by(((delay, _, _)) => delay)
+  typical = shared[shared.size / 2].0
+  for (delay, time, found) in shared {
+    if delay > 2 * typical + large_delay
+        and not found.is_fully_shared(slowest_dm)
+        and not found.is_cut_short(max_dm) {
+      spikes.push(time)
+      if not finds_all { break }
+    }
+  }
+
+  spikes
+}
+
+fn has_bright_spike(recording: Recording, channels: [Channel], number: Size) -> Bool {
+  claim if result { channels[number] is :kept(own) and own.peak > 15.0 }
+
+  not bright_spikes(recording, channels, number, false).is_empty()
 }
 
 // Returns whether each channel is spiky.
@@ -100,26 +120,51 @@ pub fn find(recording: Recording, channels: [Channel]) -> List<Bool> {
 
   claim every number in 0..channels.size {
     result[number]
-      == (find_outlying(recording, channels)[number]
+      == (find_outlying(recording, channels)[number] is not none
         or has_bright_spike(recording, channels, number))
   }
 
-  is_outlying = find_outlying(recording, channels)
+  outlying = find_outlying(recording, channels)
   parallel.filled_by(channels.size, number => {
-    is_outlying[number] or has_bright_spike(recording, channels, number)
+    outlying[number] is not none or has_bright_spike(recording, channels, number)
   })
 }
 
-// Returns whether each channel has a spike that stands out from the swings of the others.
-fn find_outlying(recording: Recording, channels: [Channel]) -> List<Bool> {
+// Returns the times of swings that make each channel spiky. Others may do so once those are gone.
+pub fn find_times(recording: Recording, channels: [Channel]) -> List<List<Size>> {
+  claim result.size == channels.size
+  claim every number, is_spiky in find(recording, channels) {
+    is_spiky == not result[number].is_empty()
+  }
+
+  outlying = find_outlying(recording, channels)
+  parallel.filled_by(channels.size, number => {
+    if outlying[number] is none and not has_bright_spike(recording, channels, number) { return [] }
+
+    var times = bright_spikes(recording, channels, number, true)
+    if outlying[number] is some(time) { times.push(time) }
+    if times.is_empty() { panic("a spiky channel has a spike") }
+    times
+  })
+}
+
+// The search measures a delay poorly in part of the band. So an undelayed spike there is masked
+// even if it's no outlier, unless it's too strong to be mistaken for a burst.
+fn is_upright_spike(found: Swing, patch: Patch, is_outlier: Bool, unmasked_count: Size) -> Bool {
+  is_weak = patch.total < surely_labeled_snr * F64(unmasked_count).sqrt()
+  (is_outlier or is_weak) and not patch.is_delayed() and not found.is_broadband()
+}
+
+// For each channel, the time of a spike that stands out from the swings of the others, if any does.
+fn find_outlying(recording: Recording, channels: [Channel]) -> List<Size?> {
   claim result.size == channels.size
   claim every number, channel in channels {
-    if channel is :masked(_) { not result[number] }
+    if channel is :masked(_) { result[number] is none }
   }
 
   // Nothing is spiky unless some channel's peak is over twice another's.
   spec all_peaks = peaks_of(channels)
-  claim if result.has(true) {
+  claim if any time in result { time is not none } {
     any peak in all_peaks { outlier.is_over_twice_any(peak, all_peaks) }
   }
 
@@ -135,13 +180,13 @@ fn find_outlying(recording: Recording, channels: [Channel]) -> List<Bool> {
     every number, channel in channels {
       if channel is :kept(own) and outliers[number] {
         if shape_at(recording.axes, channels, number, own.peak_time, dm) != :slanted {
-          result[number]
-        } else if result[number] {
+          result[number] is not none
+        } else if result[number] is not none {
           own.second_peak_time() is some(time)
             and shape_at(recording.axes, channels, number, time, dm) == :lone
         }
       } else {
-        not result[number]
+        result[number] is none
       }
     }
   }
@@ -150,8 +195,8 @@ fn find_outlying(recording: Recording, channels: [Channel]) -> List<Bool> {
   unmasked_count = peaks.count(peak => peak is not none)
   is_outlier = outliers_among(peaks)
 
-  band_limit = outlier.limit(peaks) else return is_outlier
-  max_dm = greatest_dm(recording.axes, channels) else return is_outlier
+  band_limit = outlier.limit(peaks) else return peak_times(channels, is_outlier)
+  max_dm = greatest_dm(recording.axes, channels) else return peak_times(channels, is_outlier)
 
   var is_spiky = copy is_outlier, is_judged = List.filled(channels.size, false)
   spec var has_met_upright = false
@@ -188,13 +233,8 @@ fn find_outlying(recording: Recording, channels: [Channel]) -> List<Bool> {
         spec has_met_upright = true
         largest = Swing.at(recording.axes, channels, number, own.peak_time)
           else panic("only a swing has a shape")
-
-        // The search measures a delay poorly in part of the band. So an undelayed spike there is
-        // masked even if it's no outlier, unless it's too strong to be mistaken for a burst.
         patch = largest.patch()
-        is_weak = patch.total < surely_labeled_snr * F64(unmasked_count).sqrt()
-        is_spike =
-          (is_outlier[number] or is_weak) and not patch.is_delayed() and not largest.is_broadband()
+        is_spike = is_upright_spike(largest, patch, is_outlier[number], unmasked_count)
         for member in patch.peaking_channels() {
           // A patch has no masked channels.
           prove channels.get(member) is some(:kept(_))
@@ -206,11 +246,11 @@ fn find_outlying(recording: Recording, channels: [Channel]) -> List<Bool> {
   }
 
   // A pulse accounts for one swing, and its channel may have a spike too.
-  spec by_largest = is_spiky
+  var times = peak_times(channels, is_spiky)
   for number, channel in channels {
-    invariant every at, judged in channels {
-      is_spiky[at] == by_largest[at]
-        or (is_spiky[at]
+    invariant times.size == channels.size and every at, judged in channels {
+      (times[at] is not none) == is_spiky[at]
+        or (times[at] is not none
           and is_outlier[at]
           and judged is :kept(signal)
           and signal.second_peak_time() is some(second)
@@ -221,9 +261,22 @@ fn find_outlying(recording: Recording, channels: [Channel]) -> List<Bool> {
     if is_spiky[number] or not is_outlier[number] { continue }
 
     time = own.second_peak_time() else continue
-    is_spiky[number] = outlier.is_above(own.height(time), outlier.neighbors(peaks, number))
-      and shape_at(recording.axes, channels, number, time, max_dm) == :lone
+    if outlier.is_above(own.height(time), outlier.neighbors(peaks, number))
+        and shape_at(recording.axes, channels, number, time, max_dm) == :lone {
+      times[number] = time
+    }
   }
 
-  is_spiky
+  times
+}
+
+fn peak_times(channels: [Channel], is_wanted: [Bool]) -> List<Size?> {
+  claim result.size == channels.size
+  claim every number, channel in channels {
+    (result[number] is not none) == (is_wanted.get(number) == true and channel is :kept(_))
+  }
+
+  List.filled_by(channels.size, number => {
+    if is_wanted[number] { channels[number].signal()?.peak_time } else { none }
+  })
 }
