@@ -88,6 +88,14 @@ pub fn Blanks.count(self, start: Int, end: Int) -> Size {
 
 pub fn Blanks.has(self, time: Int) -> Bool { @count(time, time + 1) > 0 }
 
+// Returns the nearest time that's blanked, from this one on in a direction.
+pub fn Blanks.next(self, time: Int, direction: Int) -> Int? {
+  if direction > 0 { return max(try @from(time).first()?.start, time) }
+
+  begun = @stretches.partition_point(stretch => stretch.start <= time)
+  min((try @stretches.get(begun - 1)).end - 1, time)
+}
+
 // Returns the nearest time that isn't blanked, from this one on in a direction.
 pub fn Blanks.skip(self, time: Int, direction: Int) -> Int {
   var at = time

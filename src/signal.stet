@@ -29,6 +29,23 @@ pub fn Signal.known_height(self, time: Int) -> F64? {
   if @blanks.has(time) { none } else { @height(time) }
 }
 
+// Counts up to `most` samples, from this time on in a direction, that aren't blanked and are
+// clearly under a positive height. It's much quicker than asking for each one's.
+pub fn Signal.low_run(self, from: Int, direction: Int, most: Size, height: F64) -> Size {
+  low = (height * F64(levels_per_sigma) * @background / @noise).to_int_clamped(1, 32_768) - 1
+  run = min(@blanks.next(from, direction).map(time => (time - from).abs()) else most, most)
+  first = if direction > 0 { from } else { from + 1 - run }
+  start = first.clamp(0, @levels.size)
+  way = @levels[start..(first + run).clamp(0, @levels.size)]
+  high = if direction > 0 {
+    way.find_where(level => level > low)
+  } else {
+    way.find_last_where(level => level > low)
+  }
+
+  (start + (high else return run) - from).abs()
+}
+
 // The time of the highest level outside the pulse that has the peak, if there's anything outside
 // it.
 pub fn Signal.second_peak_time(self) -> Size? {

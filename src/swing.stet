@@ -112,26 +112,59 @@ fn Swing.undelayed_reach(self, trials: Trials) -> Size {
   reach(List.filled_by(trials.longest.size, index => @look(trials.first_channel + index, 0, 0)))
 }
 
-// Returns the first trial whose track passes the test.
-fn Swing.find_trial(self, trials: Trials, passes: fn([Finding]) -> Bool) -> Int? {
-  for trial in 0..=trials.last {
-    if passes(@track(trials, trial)) { return trial }
+// Returns a trial from this one on, before which the channel at `index` is neither reached nor
+// blanked.
+fn Swing.next_chance(self, trials: Trials, index: Size, trial: Int) -> Int {
+  other = @channels[trials.first_channel + index].signal() else return trials.last + 1
+  longest = trials.longest[index]
+  (from, to) = (whole_samples(longest * F64(trial) / F64(trials.last)), whole_samples(longest))
+
+  // A track looks at two samples, and this allows one more for rounding.
+  direction = if longest > 0.0 { 1 } else { -1 }
+  run = other.low_run(@time + from - 2 * direction, direction, (to - from).abs() + 6, @threshold)
+  delay = from + (run - 4) * direction
+  if delay * direction <= max(from * direction, 0) { return trial }
+  if longest == 0.0 { return trials.last + 1 }
+  max((F64(delay) / longest * F64(trials.last)).to_int_clamped(0, trials.last + 1), trial)
+}
+
+// Returns the first trial whose track passes a test. To pass, it has to be reached or blanked in
+// over half of its unmasked channels, or in more than chance would give. A long recording has very
+// many trials, so this leaps over those that aren't.
+fn Swing.find_trial(self, trials: Trials, passes: fn(Int, [Finding]) -> Bool) -> Int? {
+  nearby = @channels[trials.first_channel..].first_items(trials.longest.size)
+  needed = min(nearby.count(other => other is :kept(_)) / 2, beyond_chance) + 1
+  var chances = List.filled(nearby.size, -1), trial = 0
+  while trial <= trials.last {
+    if passes(trial, @track(trials, trial)) { return trial }
+
+    trial += 1
+    while trial <= trials.last and chances.count(chance => 0 <= trial - chance <= stride) < needed {
+      for index in 0..chances.size {
+        if chances[index] < trial { chances[index] = @next_chance(trials, index, trial) }
+      }
+
+      trial = chances.sorted()[needed - 1]
+    }
   }
 
   none
 }
 
+// Where a swing may well be shared, it's quicker to try this many trials than to look ahead again.
+const stride = 8
+
 // Returns the least delay at which the swing is a pulse, or is in most of the nearby channels,
 // which may be too few for one. It's in samples across those channels.
 pub fn Swing.shared_delay(self, max_dm: F64) -> Int? {
-  @find_trial(@trials(max_dm), track => {
+  @find_trial(@trials(max_dm), (_, track) => {
     reach(track) > misses(track) or (reach(track) > beyond_chance and is_pulse(track))
   })
 }
 
 // Whether the swing is shared more fully than chance would have it, among frequent pulses.
 pub fn Swing.is_fully_shared(self, max_dm: F64) -> Bool {
-  @find_trial(@trials(max_dm), track => {
+  @find_trial(@trials(max_dm), (_, track) => {
     reach(track) >= 4 * misses(track) or is_pulse(track, reach_per_miss: pulse_channels)
   }) is not none
 }
@@ -162,16 +195,14 @@ fn Swing.ends_train(self, max_dm: F64) -> Bool {
 fn reach_among_blanks(track: [Finding], at: Size) -> Size {
   start = (track[..at].find_last_where(is_miss) else -1) + 1
   end = at + (track[at..].find_where(is_miss) else (track.size - at))
-  if end - start >= pulse_channels and track[start..end].has(:blanked) {
-    reach(track[start..end])
-  } else {
-    0
-  }
+  around = track[start..end]
+  is_wide = around.size >= pulse_channels and around.count(one => one != :masked) > beyond_chance
+  if is_wide and around.has(:blanked) { reach(around) } else { 0 }
 }
 
 fn Swing.reaches_among_blanks(self, trials: Trials, least: Size) -> Bool {
   at = @channel - trials.first_channel
-  @find_trial(trials, track => reach_among_blanks(track, at) >= least) is not none
+  @find_trial(trials, (_, track) => reach_among_blanks(track, at) >= least) is not none
 }
 
 // A pulse is followed through blanks for up to this many channels.
@@ -196,16 +227,13 @@ fn Swing.is_partly_hidden(self, max_dm: F64) -> Bool {
 }
 
 fn Swing.repeats(self, whole: Swing, trials: Trials) -> Bool {
-  for trial in 0..=trials.last {
-    model = whole.track(trials, trial)
-    if not is_pulse(model) { continue }
+  whole.find_trial(trials, (trial, model) => {
+    if not is_pulse(model) { return false }
 
     track = @track(trials, trial)
     pairs = List.filled_by(track.size, index => (model[index], track[index]))
-    if pairs.has((:reached, :unrecorded)) and not pairs.has((:reached, :missed)) { return true }
-  }
-
-  false
+    pairs.has((:reached, :unrecorded)) and not pairs.has((:reached, :missed))
+  }) is not none
 }
 
 fn Swing.is_delayed(self, max_dm: F64) -> Bool {
@@ -220,12 +248,13 @@ fn Swing.is_delayed(self, max_dm: F64) -> Bool {
 pub fn Swing.shape(self, max_dm: F64) -> Shape {
   trials = @trials(max_dm)
   var best_reach = 0
-  for trial in 0..=trials.last {
-    track = @track(trials, trial)
+  _ = @find_trial(trials, (_, track) => {
     if reach(track) > max(best_reach, beyond_chance) and is_pulse(track) {
       best_reach = reach(track)
     }
-  }
+
+    best_reach == track.size
+  })
 
   if best_reach == 0 { return :lone }
   if best_reach >= @undelayed_reach(trials) + beyond_chance { :slanted } else { :upright }

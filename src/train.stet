@@ -27,16 +27,20 @@ fn Pulses.of(own: Signal) -> Pulses? {
   Pulses { bright, times, anchor }
 }
 
+const lower = 2.5
+
 // Whether `other` is bright at `time`, or a sample further in `direction`, since a delay needn't be
 // whole. It may be far lower, for noise, or if a pulse is split between two samples.
 fn Pulses.is_shared(self, other: Signal, time: Int, direction: Int) -> Bool {
-  2.5 * max(other.height(time), other.height(time + direction)) > @bright
+  lower * max(other.height(time), other.height(time + direction)) > @bright
 }
 
 // Whether either of those samples is blanked.
 fn is_hidden(other: Signal, time: Int, direction: Int) -> Bool {
   other.blanks.has(time) or other.blanks.has(time + direction)
 }
+
+const least_missed = 4
 
 // Whether `other` shares most of the times once they've moved by `lag`, and clearly more than if
 // they stay, when it lacks those that are `missed`.
@@ -49,7 +53,7 @@ fn Pulses.fit(self, other: Signal, lag: Int, direction: Int, missed: [Int]) -> B
     if is_missed and is_hidden(other, time + lag, direction) { continue }
     recorded += 1
     misses += Int(is_missed)
-    if undelayed_misses < 2 * misses + 4 { return false }
+    if undelayed_misses < 2 * misses + least_missed or 4 * misses > @times.size { return false }
   }
 
   2 * recorded >= @times.size and 4 * misses <= recorded
@@ -62,12 +66,18 @@ fn Pulses.shift(self, other: Signal, direction: Int) -> Int? {
     not @is_shared(other, time, -direction) and not is_hidden(other, time, -direction)
   })
 
+  if missed.size < least_missed { return none }
+
   var lag = 0, has_met_pulse = false
   while 0 <= @anchor + lag < other.levels.size {
     if @is_shared(other, @anchor + lag, direction) or is_hidden(other, @anchor + lag, direction) {
       if @fit(other, lag, direction, missed) { return lag + direction }
     } else if has_met_pulse {
       break
+    } else {
+      ahead = @anchor + lag + 2 * direction
+      lag += direction * (1 + other.low_run(ahead, direction, other.levels.size, @bright / lower))
+      continue
     }
 
     has_met_pulse = has_met_pulse or other.height(@anchor + lag) > @bright
