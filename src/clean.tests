@@ -1,6 +1,6 @@
 import random
 import ./blank { no_blanks }
-import ./fixtures { blanks_at, pick, small_band, small_recording, spectra_by }
+import ./fixtures { Flash, blanks_at, pick, small_band, small_recording, spectra_by, spectra_with }
 import ./mask { Blanking }
 
 fn described(channel: Channel) -> Text {
@@ -97,4 +97,29 @@ test "a spike leaves an earlier reason alone, and may cost a short channel its l
   expect despiked([(100, 30.0), (101, F64.nan()), (102, 5.0)])
     == "99..101 spike, 101..102 invalid, 102..104 spike"
   expect despiked([(20, 100.0)], 34) == "masked blanked"
+}
+
+test "a channel's many faint spikes are blanked, and its burst isn't" {
+  burst = Flash {
+    first: 5,
+    count: 8,
+    start: 4000,
+    dm: 60.0,
+    width: 2,
+    height: each(7.0, 13.0, 99.0),
+  }
+
+  blips = List.filled_by(12, index => {
+    Flash {
+      first: 9,
+      count: 1,
+      start: 100 + 300 * index,
+      height: if index < 6 { 12.0 } else { 60.0 },
+    }
+  })
+
+  spectra = spectra_with(small_band, 4200, 1, [burst] + blips)
+  channels = mask.apply(small_recording(spectra), [], 2048, Blanking { cleans: true })
+  own = channels[9].signal() else panic("the channel is masked")
+  expect own.blanks.stretches.size == 12 and blips.all(blip => own.blanks.has(blip.start))
 }

@@ -57,12 +57,13 @@ pub fn Signal.second_peak_time(self) -> Size? {
   if at < start { at } else { at + end - start }
 }
 
-// For each stretch above the baseline that passes this height, the time of its highest level.
-pub fn Signal.swing_times(self, least_height: F64) -> List<Size> {
+// For each stretch above the baseline that passes this height, the time of its highest level. A
+// `sign` of -1 finds dips instead.
+pub fn Signal.swing_times(self, least_height: F64, sign: F64 = 1.0) -> List<Size> {
   var times = List<Size>(), top: Size? = none
   for time in 0..=@levels.size {
-    height = @height(time)
-    if height > (top.map(at => @height(at)) else least_height) { top = time }
+    height = sign * @height(time)
+    if height > (top.map(at => sign * @height(at)) else least_height) { top = time }
     if height <= 0.0 and top.take() is some(at) { times.push(at) }
   }
 

@@ -43,15 +43,22 @@ fn outliers_among(peaks: [F64?]) -> List<Bool> {
 // A spike of 20 standard deviations is masked whatever is around it, and noise may take a few off.
 const bright_height = 15.0
 
+fn own_shape(found: Swing, max_dm: F64) -> Shape {
+  shape = found.shape(max_dm)
+  if shape == :slanted or found.is_cut_short(max_dm) { :slanted } else { shape }
+}
+
+// Noise can hide the delay of any one pulse of a faint train.
+fn is_faint_train(axes: Axes, channels: [Channel], number: Size) -> Bool {
+  channels[number] is :kept(own)
+    and own.peak <= bright_height
+    and train.is_delayed(axes, channels, number)
+}
+
 // Returns none if the power dips, or the channel is masked.
 fn shape_at(axes: Axes, channels: [Channel], number: Size, time: Size, max_dm: F64) -> Shape? {
-  found = try Swing.at(axes, channels, number, time)
-  shape = found.shape(max_dm)
-  if shape == :slanted or found.is_cut_short(max_dm) { return :slanted }
-
-  // Noise can hide the delay of any one pulse of a faint train.
-  is_faint = (try channels[number].signal()).peak <= bright_height
-  if is_faint and train.is_delayed(axes, channels, number) { :slanted } else { shape }
+  shape = own_shape(try Swing.at(axes, channels, number, time), max_dm)
+  if shape == :slanted or is_faint_train(axes, channels, number) { :slanted } else { shape }
 }
 
 // A bright pulse that takes up to this many recordings to cross the band is in too much of it to be
@@ -137,15 +144,69 @@ pub fn find_times(recording: Recording, channels: [Channel]) -> List<List<Size>>
     is_spiky == not result[number].is_empty()
   }
 
-  outlying = find_outlying(recording, channels)
+  (outlying, peaks) = (find_outlying(recording, channels), peaks_of(channels))
+  band_limit = outlier.limit(peaks) else F64.infinity()
   parallel.filled_by(channels.size, number => {
     if outlying[number] is none and not has_bright_spike(recording, channels, number) { return [] }
 
     var times = bright_spikes(recording, channels, number, true)
-    if outlying[number] is some(time) { times.push(time) }
+    if outlying[number] is some(time) {
+      times += next_in_line(recording.axes, channels, peaks, band_limit, number, time, times)
+        + [time]
+    }
+
     if times.is_empty() { panic("a spiky channel has a spike") }
     times
   })
+}
+
+// Returns the swings that would make a channel spiky in turn, once the one at `first` was gone.
+// Finding them now saves measuring the channel again for each. The `known` ones aren't judged.
+fn next_in_line(
+  axes: Axes,
+  channels: [Channel],
+  peaks: [F64?],
+  band_limit: F64,
+  number: Size,
+  first: Size,
+  known: [Size],
+) -> List<Size> {
+  own = channels[number].signal() else return []
+  max_dm = greatest_dm(axes, channels) else return []
+  limit = outlier.limit(outlier.neighbors(peaks, number)) else return []
+
+  // A short recording's highest pulse moves its baseline, and so its other swings.
+  if own.noise != own.background { return [] }
+
+  // Faint swings may be a train's, which is only looked for once the bright ones are gone.
+  least = max(min(limit, band_limit), if own.peak > bright_height { bright_height } else { 0.0 })
+  is_peak = first == own.peak_time
+  swings = (own.swing_times(least) + if is_peak { own.swing_times(least, -1.0) } else { [] })
+    .filter(time => time != first and own.height(time).abs() <= own.height(first).abs())
+    .sorted_by(time => -own.height(time).abs())
+  if swings.is_empty() or is_faint_train(axes, channels, number) { return [] }
+
+  (unmasked_count, skipped) = (peaks.count(peak => peak is not none), Set.of(known))
+  var times = List<Size>()
+  for time in swings {
+    if skipped.has(time) { continue }
+
+    is_outlier = own.height(time).abs() > limit
+    is_spike = if Swing.at(axes, channels, number, time) is some(found) {
+      match own_shape(found, max_dm) {
+        :lone => is_outlier
+        :slanted => false
+        :upright => is_peak and is_upright_spike(found, found.patch(), is_outlier, unmasked_count)
+      }
+    } else {
+      is_outlier
+    }
+
+    if not is_spike { break }
+    times.push(time)
+  }
+
+  times
 }
 
 // The search measures a delay poorly in part of the band. So an undelayed spike there is masked
