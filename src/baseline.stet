@@ -66,24 +66,35 @@ pub fn Blocks.baseline(self, power: [F64], knot: fn([F64]) -> F64) -> Baseline {
   Baseline { middles: @middles, knots }
 }
 
+// The last time at which this knot and the next are the nearest two.
+fn Baseline.last_nearest(self, left: Size) -> F64 {
+  (@middles[left] + (@middles.get(left + 2) else return F64.infinity())) / 2.0
+}
+
 // Returns the first of the two knots that are nearest to a time. It's no earlier than `from`.
 fn Baseline.nearest(self, time: F64, from: Size) -> Size {
   var left = from
-  while @middles.get(left + 2) is some(next) and next - time < time - @middles[left] { left += 1 }
+  while time > @last_nearest(left) { left += 1 }
   left
+}
+
+data Line { time: F64, level: F64, length: F64 = 0.0, slope: F64 = 0.0 }
+
+fn Baseline.line(self, left: Size) -> Line {
+  level = Line { time: @middles[left], level: @knots[left] }
+  length = (@middles.get(left + 1) else return level) - level.time
+  Line { ..level, length, slope: (@knots[left + 1] - level.level) / length }
 }
 
 // A line carries on past its knots, up to an end or a long blank. It levels off after its own
 // length, since its slope is partly noise.
-fn Baseline.along(self, left: Size, time: F64) -> F64 {
-  right = @knots.get(left + 1) else return @knots[left]
-  position = (time - @middles[left]) / (@middles[left + 1] - @middles[left])
-  @knots[left] + (right - @knots[left]) * position.clamp(-1.0, 2.0)
+fn Line.at(self, time: F64) -> F64 {
+  @level + @slope * min(max(time - @time, -@length), 2.0 * @length)
 }
 
 pub fn Baseline.at(self, time: Size) -> F64 {
   passed = @middles.partition_point(middle => middle <= F64(time))
-  @along(@nearest(F64(time), max(passed - 2, 0)), F64(time))
+  @line(@nearest(F64(time), max(passed - 2, 0))).at(F64(time))
 }
 
 pub fn Blocks.subtract(self, edit power: [F64], baseline: Baseline) {
@@ -91,10 +102,15 @@ pub fn Blocks.subtract(self, edit power: [F64], baseline: Baseline) {
 
   var at = 0, left = 0
   for span in @left {
-    for time in span.start..span.end {
+    var time = span.start
+    while time < span.end {
       left = baseline.nearest(F64(time), left)
-      power[at] -= baseline.along(left, F64(time))
-      at += 1
+      end = baseline.last_nearest(left).floor().to_int_clamped(time, span.end - 1) + 1
+      line = baseline.line(left)
+      for index, edit sample in power[at..at + end - time] { sample -= line.at(F64(time + index)) }
+
+      at += end - time
+      time = end
     }
   }
 }

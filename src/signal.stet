@@ -16,7 +16,10 @@ pub data Signal {
   peak_time: Size,
   blanks: Blanks = no_blanks,
   baseline: Baseline = baseline.flat,
+  page_tops: List<i16> = [],  // The highest level in each page, if that's known.
 }
+
+const page_size = 128
 
 // The power above the baseline, in units of the background. There's none outside the recording.
 pub fn Signal.height(self, time: Int) -> F64 {
@@ -34,16 +37,23 @@ pub fn Signal.known_height(self, time: Int) -> F64? {
 pub fn Signal.low_run(self, from: Int, direction: Int, most: Size, height: F64) -> Size {
   low = (height * F64(levels_per_sigma) * @background / @noise).to_int_clamped(1, 32_768) - 1
   run = min(@blanks.next(from, direction).map(time => (time - from).abs()) else most, most)
-  first = if direction > 0 { from } else { from + 1 - run }
-  start = first.clamp(0, @levels.size)
-  way = @levels[start..(first + run).clamp(0, @levels.size)]
-  high = if direction > 0 {
-    way.find_where(level => level > low)
-  } else {
-    way.find_last_where(level => level > low)
+  var passed = 0
+  while passed < run {
+    time = from + direction * passed
+    if not (0 <= time < @levels.size) {
+      // There's nothing before the recording, or after it.
+      ahead = if direction > 0 { -time } else { time + 1 - @levels.size }
+      passed = if ahead > 0 { passed + ahead } else { run }
+    } else if @page_tops.get(time / page_size) is some(top) and top <= low {
+      passed += if direction > 0 { page_size - time % page_size } else { time % page_size + 1 }
+    } else if @levels[time] <= low {
+      passed += 1
+    } else {
+      break
+    }
   }
 
-  (start + (high else return run) - from).abs()
+  min(passed, run)
 }
 
 // The time of the highest level outside the pulse that has the peak, if there's anything outside
@@ -61,10 +71,14 @@ pub fn Signal.second_peak_time(self) -> Size? {
 // `sign` of -1 finds dips instead.
 pub fn Signal.swing_times(self, least_height: F64, sign: F64 = 1.0) -> List<Size> {
   var times = List<Size>(), top: Size? = none
-  for time in 0..=@levels.size {
+  var time = 0
+  while time <= @levels.size {
     height = sign * @height(time)
     if height > (top.map(at => sign * @height(at)) else least_height) { top = time }
     if height <= 0.0 and top.take() is some(at) { times.push(at) }
+
+    time += 1
+    if top is none and sign > 0.0 { time += @low_run(time, 1, @levels.size, least_height) }
   }
 
   times
@@ -271,6 +285,17 @@ pub fn Signal.of(take power: List<F64>, block_size: Size, blanks: Blanks = no_bl
   // A level saturates at 512 standard deviations.
   scale = F64(levels_per_sigma) / noise
   levels = residuals.map(sample => i16((sample * scale).round().to_int_clamped(-32_767, 32_767)))
+  page_tops = levels.chunks(page_size).filter_map(page => page.max())
   peak = residuals[peak_time].abs() / background
-  Signal { levels, noise, background, gross, peak, peak_time, blanks, baseline: measures.baseline }
+  Signal {
+    levels,
+    noise,
+    background,
+    gross,
+    peak,
+    peak_time,
+    blanks,
+    baseline: measures.baseline,
+    page_tops,
+  }
 }

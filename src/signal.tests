@@ -122,3 +122,17 @@ test "a few samples that are far from the rest get no wild baseline" (seed: u8) 
   signal = Signal.of(power, 256, blanks) else panic("the channel isn't flat")
   expect signal.baseline.at(0).abs() < 1.0
 }
+
+test "a low run ends at the first sample that's blanked or isn't clearly low" (seed: u16) {
+  var rng = random.new(seed)
+  power = List.filled_by(700, _ => rng.normal())
+  signal = Signal.of(power, 2048, draw_blanks(edit rng, 700)) else return
+  (from, direction, height) =
+    (rng.below(800) - 50, pick(edit rng, [1, -1]), 4.0 * rng.float() + 0.1)
+  run = signal.low_run(from, direction, 600, height)
+  for passed in 0..run {
+    expect signal.known_height(from + direction * passed) is some(own) and own <= height
+  }
+
+  expect run == 600 or (signal.known_height(from + direction * run) else height) > height - 0.05
+}

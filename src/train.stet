@@ -45,7 +45,8 @@ const least_missed = 4
 // Whether `other` shares most of the times once they've moved by `lag`, and clearly more than if
 // they stay, when it lacks those that are `missed`.
 fn Pulses.fit(self, other: Signal, lag: Int, direction: Int, missed: [Int]) -> Bool {
-  undelayed_misses = missed.count(time => 0 <= time + lag + direction < other.levels.size)
+  undelayed_misses = missed.partition_point(time => time + lag + direction < other.levels.size)
+    - missed.partition_point(time => time + lag + direction < 0)
   var recorded = 0, misses = 0
   for time in @times {
     if not (0 <= time + lag + direction < other.levels.size) { continue }
