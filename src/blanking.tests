@@ -159,6 +159,26 @@ test "a lone spike is masked, whatever is blanked around it" (seed: u8) {
   expect findings.mask[spike.first] == :spiky
 }
 
+test "a wide burst in eight channels is listed once, though a blank cuts it or hides an edge" {
+  axes = band_of(96, is_rising: each(false, true))
+  burst = Flash { first: 44, count: 8, start: 50, dm: 180.0, width: 40, height: 20.0 }
+
+  // It reaches those channels from time 120 to 133.
+  (start, width) = each((125, 1), (115, 25), (135, 25), (140, 10), (160, 10))
+  hole = Hole { first: 0, count: 96, start, width }
+  spectra = spectra_with(axes, 640, 1, [burst])
+  expect labels(searched(axes, spectra, [hole], Settings { ..usual, max_dm: 220.0 })) == [:burst]
+}
+
+test "interference on both sides of a long blank doesn't swallow a burst in the other channels" {
+  axes = band_of(48)
+  jam = Flash { first: 0, count: 28, start: 100, width: 408, height: 30.0 }
+  burst = Flash { first: 0, count: 48, start: 280, dm: 60.0, width: 2, height: 4.0 }
+  hole = Hole { first: 0, count: 28, start: 104, width: 400 }
+  findings = searched(axes, spectra_with(axes, 1200, 1, [jam, burst]), [hole])
+  expect labels(findings) == [:interference, :interference, :burst]
+}
+
 const cleaning = Settings { ..brief, blanking: Blanking { cleans: true } }
 
 // Whether any sample of a flash is blanked as a spike.

@@ -13,7 +13,8 @@ const adjacent_rows = 8
 const least_mean = 3.0 * F64(levels_per_sigma)
 
 // When a pulse begins and ends in one row, in samples, and its mean level in the window.
-data Edges { start: F64, end: F64, mean: F64 }
+// A blank may hide one edge, which is then in its middle, give or take the `doubt`.
+data Edges { start: F64, end: F64, mean: F64, start_doubt: F64, end_doubt: F64 }
 
 fn Edges.middle(self) -> F64 { (@start + @end) / 2.0 }
 
@@ -23,16 +24,17 @@ fn filled(row: Row, time: Int, mean: F64) -> F64 {
   (2.0 * F64(row.levels.get(time) else 0) / mean - 0.5).clamp(0.0, 1.0)
 }
 
-// How long the levels stay high from `time` on, in one direction. Returns none if they fall during
-// a blank.
-fn duration(row: Row, time: Int, direction: Int, mean: F64) -> F64? {
+// How long the levels stay high from `time` on, in one direction, give or take the second number.
+fn duration(row: Row, time: Int, direction: Int, mean: F64) -> (F64, F64) {
   var at = time, total = 0.0
   loop {
     next = row.blanks.skip(at, direction)
     if next != at {
       if filled(row, at - direction, mean) == 0.0 { break }
-      if filled(row, next, mean) < 0.5 { return none }
-      total += F64((next - at).abs())
+
+      hidden = F64((next - at).abs())
+      if filled(row, next, mean) < 0.5 { return (total + hidden / 2.0, hidden / 2.0) }
+      total += hidden
     }
 
     if (row.levels.get(next) else 0) <= 0 { break }
@@ -40,11 +42,11 @@ fn duration(row: Row, time: Int, direction: Int, mean: F64) -> F64? {
     at = next + direction
   }
 
-  total
+  (total, 0.0)
 }
 
 // Returns none unless the row is bright in the part of the window that isn't covered, and shows
-// both of its edges.
+// one of its edges.
 fn Edges.of(band: Band, covered: Coverage, found: Detection, index: Size) -> Edges? {
   row = band.rows[index]
   start = found.start + row.delay(found.sweep)
@@ -58,11 +60,25 @@ fn Edges.of(band: Band, covered: Coverage, found: Detection, index: Size) -> Edg
   if mean < least_mean { return none }
 
   top = gap.start + try own.find_max_by(level => level)
-  Edges {
-    start: F64(top) - try duration(row, top - 1, -1, mean),
-    end: F64(top) + try duration(row, top, 1, mean),
-    mean,
-  }
+  (before, start_doubt) = duration(row, top - 1, -1, mean)
+  (after, end_doubt) = duration(row, top, 1, mean)
+  if start_doubt > 0.0 and end_doubt > 0.0 { return none }
+  Edges { start: F64(top) - before, end: F64(top) + after, mean, start_doubt, end_doubt }
+}
+
+// Moves each hidden edge within its blank, to make the pulse as long as it is in the other rows.
+fn with_hidden_edges_placed(rows: [Edges]) -> List<Edges> {
+  shown = rows.filter(edges => edges.start_doubt + edges.end_doubt == 0.0)
+  lengths = (if shown.is_empty() { rows } else { shown[..] }).map(edges => edges.end - edges.start)
+  usual = lengths.sorted().get(lengths.size / 2) else return []
+  rows.map(edges => {
+    excess = edges.end - edges.start - usual
+    Edges {
+      ..edges,
+      start: edges.start + excess.clamp(-edges.start_doubt, edges.start_doubt),
+      end: edges.end - excess.clamp(-edges.end_doubt, edges.end_doubt),
+    }
+  })
 }
 
 // How much later the second half of these times is than the first.
@@ -96,7 +112,7 @@ fn is_delayed(rows: [Edges]) -> Bool {
 pub fn is_plain(band: Band, covered: Coverage, found: Detection) -> Bool {
   var rows = List<Edges?>()
   for index, row in band.rows {
-    // A row whose edges may be hidden by a blank is passed over, as a masked channel is.
+    // A row in which blanks may hide the pulse is passed over, as a masked channel is.
     start = found.start + row.delay(found.sweep)
     edges = Edges.of(band, covered, found, index)
     if edges is not none or row.blanks.count(start - found.width, start + 2 * found.width) == 0 {
@@ -109,7 +125,7 @@ pub fn is_plain(band: Band, covered: Coverage, found: Detection) -> Bool {
   // Rows that have less than half of the power may be another pulse's.
   var balance = 0.0
   for run in rows.split_where(row => row is none) {
-    bright = run.filter_map(row => row)
+    bright = with_hidden_edges_placed(run.filter_map(row => row))
     power = math.sum_of(bright, edges => edges.mean)
     balance += if is_delayed(bright) { power } else { -power }
   }

@@ -358,7 +358,8 @@ fn Patch.drifts(self, step: Int) -> Bool {
       List.filled_by(end - start, at => member.signal.known_height(start + at))
     })
 
-    return drift.is_clear(profiles, step, 3.0)
+    // The blank may hide one of the pulse's two edges, and with it half of the evidence.
+    return drift.is_clear(profiles, step, 3.0 / 2.0.sqrt())
   }
 
   count = F64(@members.size)

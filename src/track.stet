@@ -17,17 +17,19 @@ fn Track.crosses_in(self, peak: Detection, row: Row) -> Bool {
   -@width <= @start + row.delay(@sweep) - (peak.start + row.delay(peak.sweep)) <= peak.width
 }
 
-// For each row, the sum of the track's levels that are recorded and aren't covered.
+// The sum of the track's levels in one row that are recorded and aren't covered.
+fn Track.total_in(self, band: Band, covered: Coverage, index: Size) -> Int {
+  start = @start + band.rows[index].delay(@sweep)
+  covered.uncovered_total(
+    band,
+    index,
+    start.clamp(0, band.length),
+    (start + @width).clamp(0, band.length),
+  )
+}
+
 fn Track.totals(self, band: Band, covered: Coverage) -> List<Int> {
-  List.filled_by(band.rows.size, index => {
-    start = @start + band.rows[index].delay(@sweep)
-    covered.uncovered_total(
-      band,
-      index,
-      start.clamp(0, band.length),
-      (start + @width).clamp(0, band.length),
-    )
-  })
+  List.filled_by(band.rows.size, index => @total_in(band, covered, index))
 }
 
 // The tracks that differ by a turn of any size about one row, and a small shift in time.
@@ -122,14 +124,67 @@ fn Search.shared_total(self, a: Track, b: Track) -> Int {
 // A weaker peak may be noise, of which a low threshold gives too many to follow.
 const least_snr: Snr = 6.0
 
+// A track covers every row, so one that crossed a long blank in a few could swallow other pulses.
+const farthest_beyond = 64
+
+// How far the pulse in a track stays high past one of its sides, if a blank comes on the way.
+fn Track.beyond_blanks(self, band: Band, covered: Coverage, direction: Int) -> Size {
+  // It's followed in the rows that show it by themselves, or else in them all.
+  totals = @totals(band, covered)
+  all_rows = List.filled_by(totals.size, index => Size(index))
+  bright = all_rows.filter(index => totals[index] > 4 * noise_of(@width))
+  rows = if 2 * bright.sum(index => totals[index]) > totals.sum() { bright } else { all_rows }
+  (whole, whole_samples) = @measure(band, covered, rows)
+
+  step = max(@width / 4, 1)
+  var distance = 0, found = 0, has_met_blank = false
+  while distance < max(@width, farthest_beyond) {
+    start = if direction > 0 { @start + @width + distance } else { @start - distance - step }
+    (total, samples) = Track { ..self, start, width: step }.measure(band, covered, rows)
+    has_met_blank = has_met_blank or samples < rows.size * step
+    distance += step
+    if samples == 0 { continue }
+    if total <= 2 * noise_of(samples) or 4 * total * whole_samples <= whole * samples { break }
+    if has_met_blank { found = distance }
+  }
+
+  found
+}
+
+// The total that isn't covered in some of the rows, and the number of samples that aren't blanked.
+fn Track.measure(self, band: Band, covered: Coverage, rows: [Size]) -> (Int, Int) {
+  (
+    rows.sum(index => @total_in(band, covered, index)),
+    rows.sum(index => samples_left(band.rows[index..index + 1], @sweep, @start, @width)),
+  )
+}
+
+// A sample more on each side allows for rounded delays.
+fn Track.around(peak: Detection) -> Track {
+  Track { sweep: peak.sweep, start: peak.start - 1, width: peak.width + 2 }
+}
+
 // Returns none if the peak's own window fits the pulse.
 pub fn follow(band: Band, covered: Coverage, peak: Detection) -> Track? {
   claim if result is some(found) { found.crosses(peak, band) }
 
   if peak.snr < least_snr { return none }
 
-  // A sample more on each side allows for rounded delays.
-  own = Track { sweep: peak.sweep, start: peak.start - 1, width: peak.width + 2 }
+  fitted = fit(band, covered, peak)
+  if band.rows.all(row => row.blanks.is_empty()) { return fitted }
+
+  // A blank may cut a wide pulse in two, and its peak's run with it.
+  piece = fitted else Track.around(peak)
+  (before, after) = (piece.beyond_blanks(band, covered, -1), piece.beyond_blanks(band, covered, 1))
+  if before + after == 0 { return fitted }
+  Track { ..piece, start: piece.start - before, width: before + piece.width + after }
+}
+
+// Looks for a track of the peak's width that holds more of the pulse.
+fn fit(band: Band, covered: Coverage, peak: Detection) -> Track? {
+  claim if result is some(found) { found.crosses(peak, band) }
+
+  own = Track.around(peak)
   totals = own.totals(band, covered)
 
   // If the pulse is mostly in bright rows, the noise in the others would only mislead.
