@@ -29,7 +29,7 @@ pub fn Blocks.even(length: Size, size: Size) -> Blocks {
 pub fn Blocks.around(blanks: Blanks, length: Size, size: Size, middle: fn([F64]) -> F64) -> Blocks {
   if blanks.is_empty() { return Blocks.even(length, size) }
 
-  left = blanks.left_of([Span { start: 0, end: length }])
+  left = blanks.left_in(Span { start: 0, end: length })
   remaining = left.sum(span => span.end - span.start)
   var edges: List<Size> = [0], middles = List<F64>(), times = List<F64>(), first = 0
   for index, span in left {

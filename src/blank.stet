@@ -32,6 +32,38 @@ pub spec fn covers(stretches: [Stretch], time: Int) -> Bool {
 
 pub spec fn Blanks.covers(self, time: Int) -> Bool { covers(@stretches, time) }
 
+spec fn gives(stretches: [Stretch], time: Int, reason: Reason) -> Bool {
+  any stretch in stretches {
+    stretch.start <= time < stretch.end and stretch.reason == reason
+  }
+}
+
+pub spec fn Blanks.gives(self, time: Int, reason: Reason) -> Bool {
+  gives(@stretches, time, reason)
+}
+
+// Whether this has all of the `earlier` blanks of a channel, and just the same `requested` ones.
+pub spec fn Blanks.adds_to(self, earlier: Blanks, length: Int) -> Bool {
+  opaque
+  every time in 0..length {
+    (if earlier.covers(time) { @covers(time) })
+      and @gives(time, :requested) == earlier.gives(time, :requested)
+  }
+}
+
+pub spec fn Blanks.hides_invalid(self, power: [F64]) -> Bool {
+  every time, sample in power { sample.is_finite() or @covers(time) }
+}
+
+pub spec fn Blanks.are_zero_in(self, levels: [i16]) -> Bool {
+  opaque
+  every time, level in levels { level == 0 or not @covers(time) }
+}
+
+pub spec fn has_time(spans: [Span], time: Int) -> Bool {
+  any span in spans { span.start <= time < span.end }
+}
+
 pub spec fn Blanks.are_outside(self, start: Int, end: Int) -> Bool {
   every stretch in @stretches { stretch.end <= start or end <= stretch.start }
 }
@@ -40,24 +72,74 @@ pub fn Blanks.is_empty(self) -> Bool { @stretches.is_empty() }
 
 // Blanks these spans too, in a channel of this length. What's blanked already keeps its reason.
 pub fn Blanks.plus(self, spans: [Span], reason: Reason, length: Size) -> Blanks {
+  claim every time in 0..length {
+    result.covers(time) == (@covers(time) or has_time(spans, time))
+  }
+
+  claim every time in 0..length {
+    every given: Reason {
+      result.gives(time, given)
+        == if @covers(time) {
+          @gives(time, given)
+        } else {
+          given == reason and has_time(spans, time)
+        }
+    }
+  }
+
+  claim if reason != :requested { result.adds_to(self, length) }
+  claim if spans.is_empty() { result == self }
+
   if spans.is_empty() { return self }
 
   var marks: List<Reason?> = List.filled(length, none)
-  for span in spans {
-    for time in span.start..span.end { marks[time] = reason }
+  for index, span in spans {
+    invariant marks.size == length and every time in 0..length {
+      if has_time(spans[..index], time) { marks[time] == reason } else { marks[time] is none }
+    }
+
+    mark(edit marks, span.start, span.end, reason)
   }
 
-  for stretch in @stretches {
-    for time in stretch.start..stretch.end { marks[time] = stretch.reason }
+  spec added = marks
+  for index, stretch in @stretches {
+    invariant marks.size == length and every time in 0..length {
+      if covers(@stretches[..index], time) {
+        marks[time] is some(given) and @gives(time, given)
+      } else {
+        marks[time] == added[time]
+      }
+    }
+
+    mark(edit marks, stretch.start, stretch.end, stretch.reason)
   }
 
   Blanks.of(marks)
 }
 
+fn mark(edit marks: [Reason?], start: Size, end: Size, reason: Reason) {
+  claim every time, own in marks {
+    if start <= time < end { own == reason } else { own == (old marks)[time] }
+  }
+
+  for time in start..end { marks[time] = reason }
+}
+
 fn Blanks.of(marks: [Reason?]) -> Blanks {
+  claim every time, own in marks {
+    result.covers(time) == (own is not none)
+      and every given: Reason { result.gives(time, given) == (own == given) }
+  }
+
   var stretches = List<Stretch>()
-  for time, mark in marks {
-    reason = mark else continue
+  for time, own in marks {
+    invariant are_longest(stretches) and every stretch in stretches {
+      stretch.end <= time and every at in stretch.start..stretch.end { marks[at] == stretch.reason }
+    }
+
+    invariant every at in 0..time { marks[at] is none or covers(stretches, at) }
+
+    reason = own else continue
     if edit stretches.last() is some(last) and last.end == time and last.reason == reason {
       last.end = time + 1
     } else {
@@ -86,7 +168,11 @@ pub fn Blanks.count(self, start: Int, end: Int) -> Size {
   count
 }
 
-pub fn Blanks.has(self, time: Int) -> Bool { @count(time, time + 1) > 0 }
+pub fn Blanks.has(self, time: Int) -> Bool {
+  claim result == @covers(time)
+
+  @from(time).first() is some(stretch) and stretch.start <= time
+}
 
 // Returns the nearest time that's blanked, from this one on in a direction.
 pub fn Blanks.next(self, time: Int, direction: Int) -> Int? {
@@ -114,17 +200,44 @@ pub fn Blanks.left_of(self, spans: [Span]) -> List<Span> {
   }
 
   var left = List<Span>()
-  for span in spans {
-    var start = span.start
-    for stretch in @from(span.start) {
-      if stretch.start >= span.end { break }
-      if start < stretch.start { left.push(Span { start, end: stretch.start }) }
-      start = stretch.end
+  for index, span in spans {
+    invariant if coverage.are_in_order(spans) {
+      coverage.are_in_order(left) and every part in left {
+        any whole in spans[..index] { part.end <= whole.end }
+      }
     }
 
-    if start < span.end { left.push(Span { start, end: span.end }) }
+    left.append(@left_in(span))
   }
 
+  left
+}
+
+pub fn Blanks.left_in(self, span: Span) -> List<Span> {
+  claim coverage.are_in_order(result)
+  claim every part in result {
+    span.start <= part.start and part.end <= span.end and @are_outside(part.start, part.end)
+  }
+
+  claim if span.start < span.end and @are_outside(span.start, span.end) { result == [span] }
+
+  var left = List<Span>(), start = span.start
+  var at = @stretches.partition_point(stretch => stretch.end <= span.start)
+  while @stretches.get(at) is some(stretch) and stretch.start < span.end {
+    invariant 0 <= at <= @stretches.size and start >= span.start
+    invariant every index, other in @stretches { (index < at) == (other.end <= start) }
+    invariant coverage.are_in_order(left) and every part in left {
+      span.start <= part.start
+        and part.end <= min(start, span.end)
+        and @are_outside(part.start, part.end)
+    }
+
+    if start < stretch.start { left.push(Span { start, end: stretch.start }) }
+    start = stretch.end
+    at += 1
+  }
+
+  if start < span.end { left.push(Span { start, end: span.end }) }
   left
 }
 
@@ -134,25 +247,35 @@ pub fn Blanks.remove_from(self, take samples: List<F64>) -> List<F64> {
 
   var rest = List<F64>()
   rest.reserve(samples.size)
-  for span in @left_of([Span { start: 0, end: samples.size }]) {
+  for span in @left_in(Span { start: 0, end: samples.size }) {
     rest.extend(samples[span.start..span.end])
   }
 
   rest
 }
 
-// Undoes that for a channel of this length, with a zero for each blanked sample.
-pub fn Blanks.put_back_as_zeros(self, take rest: List<F64>, length: Size) -> List<F64> {
+// Puts each remaining sample's level at its own time, in a channel of this length.
+pub fn Blanks.spread(self, take rest: List<i16>, length: Size) -> List<i16> {
+  require not @is_empty() or rest.size == length
+  claim result.size == length and @are_zero_in(result)
+
   if @is_empty() { return rest }
 
-  var samples = List<F64>(), used = 0
-  samples.reserve(length)
-  for span in @left_of([Span { start: 0, end: length }]) {
-    samples.grow_to(span.start, 0.0)
-    samples.extend(rest[used..used + span.end - span.start])
+  var levels = List.filled(length, i16(0)), used = 0
+  for span in @left_in(Span { start: 0, end: length }) {
+    for time in span.start..span.end { levels[time] = rest[used + time - span.start] }
     used += span.end - span.start
   }
 
-  samples.grow_to(length, 0.0)
-  samples
+  levels
+}
+
+// The time of the remaining sample that has this many before it.
+pub fn Blanks.time_of(self, index: Size) -> Size {
+  var time = index
+  for stretch in @stretches {
+    if stretch.start <= time { time += stretch.end - stretch.start }
+  }
+
+  time
 }

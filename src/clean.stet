@@ -9,8 +9,13 @@ import ./spiky
 
 // The longest spans of samples that pass a test.
 fn runs_of(power: [F64], passes: fn(F64) -> Bool) -> List<Span> {
+  claim every time, sample in power { blank.has_time(result, time) == passes(sample) }
+
   var runs = List<Span>()
   for time, sample in power {
+    invariant every run in runs { run.start < run.end <= time }
+    invariant every at in 0..time { blank.has_time(runs, at) == passes(power[at]) }
+
     if not passes(sample) { continue }
     if edit runs.last() is some(run) and run.end == time {
       run.end = time + 1
@@ -46,12 +51,15 @@ fn deep_among(zeros: [Span], own: Signal, least: F64) -> List<Span> {
 pub fn inspect(power: [F64], block_size: Size, requested: Blanks) -> Channel {
   claim if result is :kept(own) {
     identical(result, mask.inspect(power, block_size, own.blanks))
+      and own.has_levels_for(power.size)
+      and own.blanks.adds_to(requested, power.size)
   }
 
   claim if result is :masked(reason) { reason is :blanked | :dead }
 
   length = power.size
   var blanks = requested.plus(runs_of(power, sample => not sample.is_finite()), :invalid, length)
+  prove blanks.hides_invalid(power)
   zeros = blanks.left_of(runs_of(power, sample => sample == 0.0))
 
   // Zeros would raise the noise that they're judged by, so they're left out at first.
@@ -67,6 +75,8 @@ pub fn inspect(power: [F64], block_size: Size, requested: Blanks) -> Channel {
   }
 
   loop {
+    invariant blanks.hides_invalid(power) and blanks.adds_to(requested, length)
+
     blanks = blanks.plus(lost, :dropout, length)
     channel = mask.inspect(power, block_size, blanks)
     lost = deep_among(blanks.left_of(short), channel.signal() else return channel, 0.0)
@@ -109,8 +119,7 @@ fn spike_in_short(own: Signal, time: Size, power: [F64], block_size: Size) -> Sp
   spike_around(try Signal.of(power, block_size, own.blanks.plus([top], :spike, power.size)), top)
 }
 
-// Blanks the spikes at these times, and judges the channel again by the rest.
-fn without_spikes(own: Signal, times: [Size], power: [F64], block_size: Size) -> Channel {
+fn spikes_at(own: Signal, times: [Size], power: [F64], block_size: Size) -> List<Span> {
   var spikes = List<Span>()
   for time in times.sorted() {
     if spikes.last() is some(last) and time < last.end - 1 { continue }
@@ -118,7 +127,42 @@ fn without_spikes(own: Signal, times: [Size], power: [F64], block_size: Size) ->
       else spike_around(own, Span { start: time, end: time + 1 }))
   }
 
-  mask.inspect(power, block_size, own.blanks.plus(spikes, :spike, power.size))
+  spikes
+}
+
+// Whether a channel, if it's kept, is made from its own remaining samples alone.
+pub spec fn is_inspected(
+  channel: Channel,
+  recording: Recording,
+  number: Size,
+  block_size: Size,
+) -> Bool {
+  opaque
+  if channel is :kept(own) {
+    number < recording.axes.channel_count
+      and own.blanks.hides_invalid(recording.power(number))
+      and identical(channel, mask.inspect(recording.power(number), block_size, own.blanks))
+  }
+}
+
+// Blanks the spikes at these times, and judges the channel again by the rest.
+fn blank_at(
+  edit channel: Channel,
+  times: [Size],
+  recording: Recording,
+  number: Size,
+  block_size: Size,
+) {
+  claim if is_inspected(old channel, recording, number, block_size) {
+    is_inspected(channel, recording, number, block_size)
+      and channel.is_cleaned_from(old channel, recording.length())
+  }
+
+  if not times.is_empty() and channel is :kept(own) {
+    power = recording.power(number)
+    spikes = spikes_at(own, times, power, block_size)
+    channel = mask.inspect(power, block_size, own.blanks.plus(spikes, :spike, power.size))
+  }
 }
 
 // Blanks each swing that would get its channel masked as spiky, until none would.
@@ -127,14 +171,32 @@ pub fn blank_spikes(
   take channels: List<Channel>,
   block_size: Size,
 ) -> List<Channel> {
+  proved require every number, channel in channels {
+    is_inspected(channel, recording, number, block_size)
+  }
+
+  claim result.size == (old channels).size and not spiky.find(recording, result).has(true)
+  claim every number, channel in result {
+    is_inspected(channel, recording, number, block_size)
+      and channel.is_cleaned_from((old channels)[number], recording.length())
+  }
+
   loop {
+    invariant channels.size == (old channels).size and every at, channel in channels {
+      is_inspected(channel, recording, at, block_size)
+        and channel.is_cleaned_from((old channels)[at], recording.length())
+    }
+
     times = spiky.find_times(recording, channels)
     if times.all(found => found.is_empty()) { return channels }
 
     parallel.each_index(channels.size, number => {
-      if not times[number].is_empty() and channels[number] is :kept(own) {
-        channels[number] = without_spikes(own, times[number], recording.power(number), block_size)
+      invariant channels.size == (old channels).size and every at, channel in channels {
+        is_inspected(channel, recording, at, block_size)
+          and channel.is_cleaned_from((old channels)[at], recording.length())
       }
+
+      blank_at(edit channels[number], times[number], recording, number, block_size)
     })
   }
 }

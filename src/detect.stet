@@ -235,6 +235,7 @@ fn share_run_ends(edit pieces: [Detection]) {
 // Whether a detection's window is usable, and its total and ratio are exactly those of the band's
 // remaining samples there.
 pub spec fn Detection.is_from(self, band: Band) -> Bool {
+  opaque
   is_usable(band, @sweep, @start, @width)
     and @blanked == losses.window_blanked(band, @sweep, @start, @width)
     and @total == window_total(band, @sweep, @start, @width)

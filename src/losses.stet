@@ -49,22 +49,71 @@ pub fn Losses.new(band: Band, sweep: Size) -> Losses {
 
   // Marking just the ends of each stretch makes a long one as cheap as a short one.
   var changes = List.filled(band.length - sweep, 0)
-  for row in band.rows {
+  for index, row in band.rows {
+    invariant changes.size == band.length - sweep and every time in 0..changes.size {
+      changes[time]
+        == lost_in(band.rows[..index], sweep, time) - lost_in(band.rows[..index], sweep, time - 1)
+    }
+
     mark_ends(edit changes, row.blanks.stretches, row.delay(sweep))
   }
 
   var before = List.filled(changes.size + 1, 0), lost = 0
   for time, change in changes {
+    invariant before.size == changes.size + 1 and lost == lost_in(band.rows, sweep, time - 1)
+    invariant before[0] == 0
+      and every at in 0..time { before[at + 1] == before[at] + lost_in(band.rows, sweep, at) }
+
     lost += change
     before[time + 1] = before[time] + lost
+  }
+
+  prove every start: Size {
+    every width: Width {
+      if start + width + sweep <= band.length {
+        before[start + width] - before[start] == window_blanked(band, sweep, start, width)
+      }
+    }
+  } by {
+    steps_add_up(band, sweep, before, start, width)
   }
 
   Losses { rows: band.rows.size, sweep, before }
 }
 
+proof fn steps_add_up(band: Band, sweep: Int, before: [Int], start: Int, width: Int) {
+  require every at in 0..before.size - 1 {
+    before[at + 1] == before[at] + lost_in(band.rows, sweep, at)
+  }
+
+  claim if start >= 0 and width >= 0 and start + width < before.size {
+    before[start + width] - before[start] == window_blanked(band, sweep, start, width)
+  }
+
+  if width > 0 { steps_add_up(band, sweep, before, start, width - 1) }
+}
+
 fn mark_ends(edit changes: [Int], stretches: [Stretch], delay: Size) {
-  for stretch in stretches {
+  proved require blank.are_longest(stretches)
+  claim every time, change in changes {
+    change
+      == (old changes)[time] + is_lost(stretches, delay, time) - is_lost(stretches, delay, time - 1)
+  }
+
+  for index, stretch in stretches {
+    invariant every time, change in changes {
+      change
+        == (old changes)[time]
+          + is_lost(stretches[..index], delay, time)
+          - is_lost(stretches[..index], delay, time - 1)
+    }
+
     (start, end) = (max(stretch.start - delay, 0), max(stretch.end - delay, 0))
+    prove every time: Int {
+      is_lost(stretches[..index + 1], delay, time)
+        == is_lost(stretches[..index], delay, time) + Int(start <= time < end)
+    }
+
     if start < changes.size { changes[start] += 1 }
     if end < changes.size { changes[end] -= 1 }
   }

@@ -35,12 +35,26 @@ pub fn Channel.signal(self) -> read Signal? {
   }
 }
 
+// Whether this is an earlier channel with more blanked, which may have left too little of it.
+pub spec fn Channel.is_cleaned_from(self, earlier: Channel, length: Int) -> Bool {
+  match (earlier, self) {
+    (:masked(before), :masked(reason)) => reason == before
+    (:masked(_), :kept(_)) => false
+    (:kept(_), :masked(reason)) => reason is :blanked | :dead
+    (:kept(before), :kept(own)) => own.blanks.adds_to(before.blanks, length)
+      and (own.has_levels_for(length) or not before.has_levels_for(length))
+  }
+}
+
 // Which samples to blank.
 pub data Blanking { requests: List<Request> = [], cleans: Bool = false }
 
 // Judges a channel by its own samples that aren't blanked.
 pub fn inspect(take power: List<F64>, block_size: Size, blanks: Blanks = no_blanks) -> Channel {
-  claim if result is :kept(own) { own.levels.size == (old power).size and own.blanks == blanks }
+  claim if result is :kept(own) {
+    own.has_levels_for((old power).size) and own.blanks == blanks
+  }
+
   claim if result is :kept(own) {
     Signal.of(old power, block_size, blanks) is some(scaled) and identical(own, scaled)
   }
@@ -73,6 +87,16 @@ fn inspect_one(
   block_size: Size,
   blanking: Blanking,
 ) -> Channel {
+  spec named = request.blanks_of(blanking.requests, recording, number)
+  claim if result is :kept(own) {
+    own.has_levels_for(recording.length())
+      and own.blanks.adds_to(named, recording.length())
+      and (blanking.cleans or own.blanks == named)
+  }
+
+  claim clean.is_inspected(result, recording, number, block_size)
+  claim blanking.cleans or identical(result, inspect(recording.power(number), block_size, named))
+
   blanks = request.blanks_of(blanking.requests, recording, number)
   if blanking.cleans {
     clean.inspect(recording.power(number), block_size, blanks)
@@ -189,6 +213,19 @@ pub fn apply(
     }
   }
 
+  // It has a level of 0 wherever it's blanked, and the requested blanks are just those named.
+  claim every number, channel in result {
+    if channel is :kept(own) {
+      own.has_levels_for(recording.length())
+        and own.blanks.adds_to(
+          request.blanks_of(blanking.requests, recording, number),
+          recording.length(),
+        )
+        and (blanking.cleans
+          or own.blanks == request.blanks_of(blanking.requests, recording, number))
+    }
+  }
+
   // Just the channels that `find_noisy` names are noisy, and of the rest, just those that
   // `spiky.find` names are spiky. Every other channel is left as it was inspected.
   spec at_first = inspect_all(recording, requested, block_size, blanking)
@@ -208,8 +245,10 @@ pub fn apply(
 
   // Cleaning leaves no channel that's invalid or spiky, or would be.
   claim if blanking.cleans {
-    not spiky.find(recording, result).has(true)
-      and every channel in result { channel is not :masked(:invalid | :spiky) }
+    not spiky.find(recording, result).has(true) and every number, channel in result {
+      channel is not :masked(:invalid | :spiky)
+        and (is_noisy[number] or channel.is_cleaned_from(at_first[number], recording.length()))
+    }
   }
 
   var channels = inspect_all(recording, requested, block_size, blanking)

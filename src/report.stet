@@ -65,7 +65,30 @@ fn Blanked.new(channel: Size, stretch: Stretch, band: Band) -> Blanked {
   }
 }
 
+spec fn Blanked.is_of(self, channel: Size, stretch: Stretch, band: Band) -> Bool {
+  @channel == channel
+    and @reason == stretch.reason
+    and @samples == stretch.end - stretch.start
+    and identical(@from_seconds, seconds_at(stretch.start, band))
+    and identical(@to_seconds, seconds_at(stretch.end, band))
+}
+
+// Lists each blanked stretch of the unmasked channels once, and nothing else.
 fn list_blanks(band: Band) -> List<Blanked> {
+  claim every row in band.rows {
+    every stretch in row.blanks.stretches {
+      any listed in result { listed.is_of(row.channel, stretch, band) }
+    }
+  }
+
+  claim every listed in result {
+    any row in band.rows {
+      any stretch in row.blanks.stretches { listed.is_of(row.channel, stretch, band) }
+    }
+  }
+
+  claim result.size == band.rows.sum(row => row.blanks.stretches.size)
+
   band.rows.flat_map(
     row => row.blanks.stretches.map(stretch => Blanked(row.channel, stretch, band))
   )
@@ -119,6 +142,12 @@ pub fn Report.new(findings: Findings) -> Report {
 
   claim every index in 1..result.masked.size {
     result.masked[index - 1].channel < result.masked[index].channel
+  }
+
+  claim if findings.is_blanking {
+    result.blanked is some(listed) and identical(listed, list_blanks(findings.band))
+  } else {
+    result.blanked is none
   }
 
   claim result.channels == findings.band.axes.channel_count

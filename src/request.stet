@@ -62,6 +62,15 @@ pub fn Request.span(self, recording: Recording, channel: Size) -> Span {
 }
 
 pub fn blanks_of(requests: [Request], recording: Recording, channel: Size) -> Blanks {
+  claim every time in 0..recording.length() {
+    result.covers(time) == result.gives(time, :requested)
+      and result.covers(time) == any one in requests {
+        one.span(recording, channel).start <= time < one.span(recording, channel).end
+      }
+  }
+
+  claim if requests.is_empty() { result.is_empty() }
+
   spans = requests.map(one => one.span(recording, channel)).filter(span => span.start < span.end)
   no_blanks.plus(spans, :requested, recording.length())
 }

@@ -8,6 +8,7 @@ import ./dispersion { Dm }
 import ./glare { Glare }
 import ./mask { Blanking }
 import ./recording { Recording }
+import ./request
 
 pub data Settings {
   min_dm: Dm,
@@ -88,11 +89,6 @@ fn baseline_block_size(recording: Recording, settings: Settings) -> Size {
   max(2048, 32 * widest_pulse(recording, settings))
 }
 
-fn masked(recording: Recording, settings: Settings) -> List<mask.Channel> {
-  block_size = baseline_block_size(recording, settings)
-  mask.apply(recording, settings.masked_channels, block_size, settings.blanking)
-}
-
 pub fn run(recording: Recording, settings: Settings) -> Findings {
   // Every detection is a sum over the band's rows, within the recording, and no row is masked.
   claim if succeeds {
@@ -110,7 +106,12 @@ pub fn run(recording: Recording, settings: Settings) -> Findings {
   }
 
   // The findings give the mask's own reasons, and a search is refused only if it leaves too little.
-  spec judged = masked(recording, settings)
+  spec judged = mask.apply(
+    recording,
+    settings.masked_channels,
+    baseline_block_size(recording, settings),
+    settings.blanking,
+  )
   claim fails == (judged.count(channel => channel is :kept(_)) < 2)
   claim if succeeds {
     every number, channel in judged {
@@ -144,6 +145,24 @@ pub fn run(recording: Recording, settings: Settings) -> Findings {
         row.blanks,
       ) is :kept(own) and row.levels == own.levels
     }
+  }
+
+  // A blanked sample adds nothing to a sum. Those that were requested are just those that the
+  // requests name, and only cleaning blanks any others.
+  claim if succeeds {
+    every row in result.band.rows {
+      row.blanks.are_zero_in(row.levels)
+        and row.blanks.adds_to(
+          request.blanks_of(settings.blanking.requests, recording, row.channel),
+          recording.length(),
+        )
+        and (settings.blanking.cleans
+          or row.blanks == request.blanks_of(settings.blanking.requests, recording, row.channel))
+    }
+  }
+
+  claim if succeeds {
+    result.is_blanking == (settings.blanking.cleans or settings.blanking.requests.size > 0)
   }
 
   // The range of delays that was asked for is tried, and so is no delay.
@@ -218,7 +237,12 @@ pub fn run(recording: Recording, settings: Settings) -> Findings {
     }
   }
 
-  channels = masked(recording, settings)
+  channels = mask.apply(
+    recording,
+    settings.masked_channels,
+    baseline_block_size(recording, settings),
+    settings.blanking,
+  )
   reasons = channels.map(channel => channel.reason())
   band = Band.of(recording.axes, channels) else fail TooFewChannels {}
 

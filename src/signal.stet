@@ -21,6 +21,11 @@ pub data Signal {
 
 const page_size = 128
 
+// Whether there's a level for each of a channel's samples, and it's 0 for those that are blanked.
+pub spec fn Signal.has_levels_for(self, length: Int) -> Bool {
+  @levels.size == length and @blanks.are_zero_in(@levels)
+}
+
 // The power above the baseline, in units of the background. There's none outside the recording.
 pub fn Signal.height(self, time: Int) -> F64 {
   level = @levels.get(time) else return 0.0
@@ -262,7 +267,9 @@ fn short_background(power: [F64], block_size: Size) -> F64? {
 
 // Returns none if the power never leaves its baseline. It has to be finite where it isn't blanked.
 pub fn Signal.of(take power: List<F64>, block_size: Size, blanks: Blanks = no_blanks) -> Signal? {
-  claim if result is some(own) { own.levels.size == (old power).size and own.blanks == blanks }
+  claim if result is some(own) {
+    own.has_levels_for((old power).size) and own.blanks == blanks
+  }
 
   length = power.size
   var rest = blanks.remove_from(power)
@@ -278,22 +285,21 @@ pub fn Signal.of(take power: List<F64>, block_size: Size, blanks: Blanks = no_bl
   if not (noise > 0.0) { return none }
 
   blocks.subtract(edit rest, measures.baseline)
-  residuals = blanks.put_back_as_zeros(rest, length)
   background = without_pulse else noise
-  peak_time = try residuals.find_max_by(sample => sample.abs())
+  top = try rest.find_max_by(sample => sample.abs())
 
   // A level saturates at 512 standard deviations.
   scale = F64(levels_per_sigma) / noise
-  levels = residuals.map(sample => i16((sample * scale).round().to_int_clamped(-32_767, 32_767)))
+  scaled = rest.map(sample => i16((sample * scale).round().to_int_clamped(-32_767, 32_767)))
+  levels = blanks.spread(scaled, length)
   page_tops = levels.chunks(page_size).filter_map(page => page.max())
-  peak = residuals[peak_time].abs() / background
   Signal {
     levels,
     noise,
     background,
     gross,
-    peak,
-    peak_time,
+    peak: rest[top].abs() / background,
+    peak_time: blanks.time_of(top),
     blanks,
     baseline: measures.baseline,
     page_tops,

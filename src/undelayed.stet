@@ -4,6 +4,7 @@
 part proofs/undelayed
 
 import ./band { Band, Row }
+import ./blank { has_time }
 import ./coverage { Coverage, Span }
 import ./detect { Detection, floor_sqrt }
 import ./drift

@@ -1,10 +1,6 @@
 // What the tallies hold where no candidate covers anything.
 part of undelayed
 
-spec fn has_time(spans: [Span], time: Int) -> Bool {
-  any span in spans { span.start <= time < span.end }
-}
-
 // The sum of these rows' levels above the baseline.
 spec fn raised_among(band: Band, rows: [Bright], time: Int) -> Int {
   rows.sum(one => if band.rows.get(one.index) is some(row) { raised(row, time) } else { 0 })
