@@ -137,9 +137,11 @@ pub spec fn Losses.exact_noise(self, start: Int, width: Int, whole: Int) -> Int 
 }
 
 // Returns none if the window has too few samples left to give a detection.
-pub fn Losses.noise(self, start: Size, width: Width, whole: Int) -> Int? {
+pub inline fn Losses.noise(self, start: Size, width: Width, whole: Int) -> Int? {
   require whole > 0
   claim (result else 0) == @exact_noise(start, width, whole) and result != 0
+
+  if @before.is_empty() { return whole }
 
   blanked = @blanked(start, width)
   if blanked == 0 { return whole }
