@@ -26,7 +26,7 @@ Rules 5, 8, 9 and 11 hold within the limits that README.md gives.
 - `--blank` names each sample whose middle is at or after FROM, and before TO. A time that's within rounding error of a middle, a part in 10^15, counts as that middle. Times are digits with at most one point. An empty list after the colon is malformed.
 - A sample has the first reason that applies, of `requested`, `invalid`, `dropout` and `spike`. Each is judged from the samples that the earlier ones leave.
 - A zero is judged by the baseline and noise of its channel's other samples. In coarsely rounded data, one that's only a step below them has to be 6 standard deviations down with the zeros counted in.
-- Spikes are blanked until no channel would be masked as spiky. To follow a swing, a channel that's blanked there counts as masked.
+- Spikes are blanked until no channel would be masked as spiky. To follow a swing, a channel that's blanked there counts as masked. If blanks may hide the rest of a pulse, two channels that show a delay are enough.
 - A search is refused if fewer than two channels are left.
 - A channel's baseline is followed in blocks of at least 2,048 samples and 32 times the widest pulse. Bright pulses and dips are left out of it, and out of the noise if the recording has 256 samples or more, as long as they fall in under a quarter of its stretches of 16 samples. Faster pulses are left out too, if they raise the noise by half, and with a sample on each side fill at most a quarter of the recording. In a shorter recording, only the mask leaves out a channel's brightest pulse, so S/N is understated. A sample saturates at 512 standard deviations.
 - Blocks share out a channel's remaining samples, which keep their own times. A blank that's as long as a block parts the baseline, if 32 samples remain on each side.
@@ -36,9 +36,9 @@ Rules 5, 8, 9 and 11 hold within the limits that README.md gives.
 - An undelayed pulse of S/N 100 or more keeps its undelayed detections, and any that are stronger than it. Any other window that crosses it gives one only if it reaches the threshold without that pulse's samples.
 - A detection starts a candidate only if it reaches the threshold without the samples that stronger candidates cover, and the candidate's S/N leaves those out. So one of its detections can show a higher S/N than it does.
 - A candidate covers its run of windows, but in each sixteenth of the band only as far as its own power reaches there. If the run reaches the start or end of the recording, that may be up to the edge. Interference of S/N 100 or more covers nothing beyond a sharp edge.
-- If no trial fits a pulse whole, its candidate also covers the track that does, at any delay and past either end of the recording. It's still reported at its peak's time and DM.
+- If no trial fits a pulse whole, its candidate also covers the track that does, at any delay and past either end of the recording. It's still reported at its peak's time and DM. A pulse that carries on past a blank is covered for up to 64 samples more, or its own width.
 - A pulse that's much wider than `--max-width` gets a rough time and DM, and may give more than one candidate.
-- A candidate is also interference if its delay across the band is no more than its width, or if it's at least 90% as strong with no delay, leaving out what that owes to other candidates. So is one that stands on power which the other channels have at the same times, and rises above that by an S/N of under 5. So is one that's only in channels that each reach an S/N of 5, if those show no delay. None of these counts if both of its edges come steadily later across eight adjacent channels, as they do at 6 standard deviations a sample and a delay of eight samples. In JSON that label is `interference`.
+- A candidate is also interference if its delay across the band is no more than its width, or if it's at least 90% as strong with no delay, leaving out what that owes to other candidates. So is one that stands on power which the other channels have at the same times, and rises above that by an S/N of under 5. So is one that's only in channels that each reach an S/N of 5, if those show no delay. None of these counts if both of its edges come steadily later across eight adjacent channels, as they do at 6 standard deviations a sample and a delay of eight samples. If a blank hides one edge, the other decides. In JSON that label is `interference`.
 - With `--blank` or `--clean`, the report counts the blanked samples for each reason, and JSON lists each longest stretch that has one reason. Both leave out masked channels.
 - Files with signed samples, several polarizations or unknown header fields are refused. A file that's cut exactly between spectra is only noticed if its header has `nsamples`.
 - `generate` writes 32-bit floats, and replaces its file all at once. Its pulses are flat-topped, and at least as wide as their delay between the two lowest channels, with the S/N that was asked for. Any part outside the recording is dropped. Its noisy channels have eight times the noise.

@@ -1,6 +1,6 @@
 # Radio Burst Search
 
-`burst` searches radio telescope data for faint pulses that arrive later at lower frequencies. It masks noisy channels, undoes a range of trial delays, scans each sum with several pulse widths, and merges related detections into ranked candidates.
+`burst` searches radio telescope data for faint pulses that arrive later at lower frequencies. It masks noisy channels, can blank bad samples, undoes a range of trial delays, scans each sum with several pulse widths, and merges related detections into ranked candidates.
 
 ## Running it
 Build it, make a recording with a burst, an undelayed spike and four noisy channels, and search that:
@@ -31,6 +31,8 @@ Rank  Arrival (s)      DM  Width (ms)    S/N  Detections  Label
 | `--max-width` | 64 | Tries widths of 1, 2, 4 and so on, up to this many samples. |
 | `--threshold` | 7 | The least S/N of a detection. |
 | `--mask` | | More channels to mask, such as `7,40-43`, counted from 0 in the file's order. |
+| `--blank` | | Seconds to leave out, such as `1.5-2`, or `1.5-2:7,40-43` for some channels. It may be repeated. |
+| `--clean` | | Blanks invalid samples, dropouts and spikes, and keeps the rest of their channels. |
 | `--json` | | Prints JSON, with each candidate's detections. |
 
 `generate` plants a pulse for each `--pulse SECONDS,DM,SNR,WIDTH_MS`. As in a telescope, it's at least as wide as its delay between the two lowest channels. The command's `--help` lists the options for the grid and the seed.
@@ -56,47 +58,68 @@ On four cores, a minute of 1,024 channels at 0.25 ms (1 GB) takes about 35 s for
 - An undelayed spike may be left in the search if it's under about 8 standard deviations a sample, or if its neighbors have large swings of their own, and it's under 20 or they share it. It's then listed as local interference. But if it's faint and in part of the band, noise sometimes gives it a delay, and it's listed as a weak burst.
 - A pulse that lasts over an eighth of the recording, or of 2,048 samples in a longer one, may count as noise.
 
+## What's blanked
+A blanked sample has no part in a baseline, a noise, the judging of channels, a sum or a label. The rest of its channel is searched as usual.
+
+`--blank FROM-TO` takes seconds from the recording's start, with no delay undone. It blanks each sample whose middle is at or after FROM, and before TO, as `requested`. `--clean` then blanks these in order, each from what's left:
+
+1. `invalid`: samples that aren't finite.
+2. `dropout`: zeros, where a channel has 16 or more in a row, or where zero is over 6 standard deviations below its baseline.
+3. `spike`: each swing that would get its channel masked as spiky, until none would. It extends each way until 16 samples in a row are within 3 standard deviations of the baseline, and includes the first of those.
+
+Dead and noisy channels are still masked whole, before spikes are judged, and a spike that wouldn't mask its channels is left in the search. A channel that blanking leaves with under 32 samples is masked as `blanked`.
+
+A window's S/N is the total of its remaining samples, over the noise of that many. It gives no detection if none remain, or if it's delayed and under a quarter do.
+
+With either option the table has a line such as `Blanked    1,024 samples (dropout), 1 sample (spike)`, and JSON has `blanked`, which lists each stretch's `channel`, `from_seconds`, `to_seconds` and `reason`. Both leave out masked channels.
+
+Two narrow blips or one dropout a second add under half to the time of a minute's search in 256 channels, and little memory. Blips cost more the longer the recording and the fewer the channels: about 70% for 1,000 s of 16 channels.
+
 ## Limits of the search
 - **Faint false bursts.** Noise on top of wide or crowded interference is occasionally listed as a burst, with an S/N of up to about 11. So is about one in five undelayed spikes that are in part of the band, and under an S/N of 5 in most of their channels. The checks against these dismiss under 1% of real bursts, mostly faint and wide ones.
 - **Small delays.** A pulse with no measurable delay across its own channels isn't a burst. Nor is one that's delayed by no more than its width, or is 90% as strong with no delay, unless its edges show a delay. They do if it reaches 6 standard deviations a sample in eight adjacent channels, and is delayed by eight samples across them. Even so, noise now and then makes a wide one strongest with no delay, and it's then interference. Its DM is rough.
 - **The ends of a recording.** A delay is tried only at times for which every unmasked channel was recorded. A pulse that either end cuts gives one burst at most. Its DM may be too low, and it may be missed or listed as interference. So consecutive files should overlap by the longest delay.
 - **Crossing pulses.** In few channels, a pulse can be lost under one that crosses it and is a hundred times as strong.
+- **Pulses that blanks cut.** What's left of a burst may count as a spike if it's in just one channel, or shows no delay. A wide one in few channels is occasionally listed twice or as interference, and at 6 standard deviations a sample, about one in 500 counts as a spike. A blank of over 64 samples, or the pulse's width, may part it in two. About one lone spike in 2,500 that's beside a blank passes for part of a hidden burst, and is left in.
 - **Fast trains and short recordings** may be masked, as above.
 
 ## What's proved
 These hold for every search that finishes. A *window* is a stretch of time at one trial delay and width.
 
 **Detections**
-- **Masked samples never contribute.** A detection's total is exactly the sum of its window over all of the unmasked channels, each of which is counted once, and scaled from its own samples alone.
+- **Masked samples never contribute, and blanked ones add nothing.** A detection's total is exactly the sum of its window over all of the unmasked channels, each of which is counted once, and scaled from its own samples alone. A blanked sample counts as 0. That it has no part in the scaling, the mask or a label is only tested.
 - **Nothing wraps around.** In every channel, that window lies inside the recording.
-- Its S/N is that total divided by the noise of as many independent samples, each rounded down, and it reaches the threshold. That scaling gives a channel the right noise is only tested.
-- **No window is missed.** If one reaches the threshold, some candidate has a detection of the same delay and width that's at least as strong, and less than four widths away. The one exception is a delayed window that crosses an undelayed pulse of S/N 100 or more, is weaker than such a pulse, and is under the threshold without their samples. Such a pulse is an undelayed window of that S/N, with the raised samples beside it and one more on each side. That a burst isn't taken for one is only tested.
+- Its S/N is that total divided by the noise of as many independent samples as aren't blanked, each rounded down, and it reaches the threshold. The window has enough samples left: one, and a quarter of them if it's delayed. That scaling gives a channel the right noise is only tested.
+- **No window is missed.** If one has enough samples left and reaches the threshold, some candidate has a detection of the same delay and width that's at least as strong, and less than four widths away. The one exception is a delayed window that crosses an undelayed pulse of S/N 100 or more, is weaker than such a pulse, and is under the threshold without their samples. Such a pulse is an undelayed window of that S/N, with the raised samples beside it and one more on each side. That a burst isn't taken for one is only tested.
 - No delay is always tried, and so are both ends of the range of delays, as far as they fit in the recording. Widths go from 1 to `--max-width`, or the recording's length, at most doubling each time. The spacing of the delays, and how a DM becomes one, are only tested.
 
 **Candidates**
 - **Each detection belongs to exactly one candidate,** and candidates hold nothing else. They're ranked strongest first, and each has an S/N from the threshold up to its peak's.
 - Each of a candidate's detections overlaps or adjoins its peak's run of windows in some channel, or comes within a width of a track that crosses the peak. Where a run or a track lies, and which of those that touch it are merged, are only tested. So it isn't proved that one pulse never swallows another.
-- **A candidate whose strongest detection has no delay is labeled as local interference,** even in a tie. If the strongest window of the whole search has no delay and reaches the threshold, there's a first candidate, with that label.
-- **A clearly delayed pulse on plain noise is labeled as a burst.** That's a candidate that's delayed by more than its width, has no undelayed detection, and has no stronger candidate during its sweep. Its samples have to meet two conditions, given its total less an S/N of 5, per sample of its width:
+- **A candidate whose strongest detection has no delay is labeled as local interference,** even in a tie. If the strongest window of the whole search, among those with enough samples left, has no delay and reaches the threshold, there's a first candidate, with that label.
+- **A clearly delayed pulse on plain noise is labeled as a burst.** That's a candidate that's delayed by more than its width, has no undelayed detection, and has no stronger candidate or blanked sample during its sweep. Its samples have to meet two conditions, given its total less an S/N of 5, per sample of its width:
   - The sum of the whole band is no higher than that, at any time during its sweep.
   - Either no channel passes an S/N of 5 by itself, or no choice of channels adds up to 90% of that, at any time within a width of its sweep.
 - Other labels are only tested, and so is what becomes of the rest of an undelayed pulse.
 
 **The mask**
-- A channel that's listed by `--mask`, or has a sample that isn't finite, is masked for that reason. Any other is masked just if it's found dead, noisy or spiky. The search then goes ahead unless fewer than two are left.
+- A channel that's listed by `--mask` is masked for that reason. Without `--clean`, so is one that has too little left by `--blank`, or else has a remaining sample that isn't finite, and any other is masked just if it's found dead, noisy or spiky. Counting what's left is only tested. The search then goes ahead unless fewer than two are left.
+- **With `--clean`, no channel is masked as invalid or spiky,** and none that's kept would be. Noisy channels are those found before any spike is blanked. Which samples it blanks, and that it spares bursts, are only tested.
+- In an unmasked channel, the samples that are blanked as `requested` are just those that `--blank` names, and without `--clean` no others are blanked. Converting its seconds to samples is only tested.
 - **Under even gain, just the loud channels are noisy,** in blocks of any number and shape. That's when two thirds of the channels have noise from some floor to 1.4 times it, and each of the rest is already masked or has at least four times it. The floor may be from 1e-40 to 1e40, and noise up to 1e50. Noise is judged twice, between frequent pulses and with those that aren't delayed counted in, and a channel is noisy if either says so. Telling whether they're delayed is only tested.
 - Nothing is spiky unless one channel's largest swing is over twice another's, or over 15 standard deviations.
 - Unless it has a spike that bright, a channel is spiky only if its largest swing is over twice the median of those within 32, given that they're from 0 to 1e50. Such a channel is kept only if that swing is a delayed pulse, and is then masked only for a second one that's a lone spike. This needs two unmasked channels, and leaves out a band in which adjacent channels share a large swing with little or no delay. Telling a pulse from a spike is only tested.
 
 **Input and output**
 - A file is accepted only if its data is a whole number of spectra, and as many as its header declares, if it does. The channels, frequencies and sample format are the header's.
-- The search gets the options that were read, and the report is of its findings. That has each candidate with its own rank, label, S/N and detections, and its peak's time, DM and width. It lists just the masked channels, each with its reason. Converting samples to seconds and DM is only tested.
+- The search gets the options that were read, and the report is of its findings. That has each candidate with its own rank, label, S/N and detections, and its peak's time, DM and width. It lists just the masked channels, each with its reason. With `--blank` or `--clean`, it lists just the blanked stretches of the other channels, each as long as it can be with one reason. Converting samples to seconds and DM is only tested.
 - A search changes no file.
 
 ## What's only tested
 Besides what's named above:
 - That planted pulses are found, once each and at the right time, DM and S/N, however bright they are, and that noise alone gives no candidates.
-- The limits of the search above, and what radar costs in time and memory.
+- That changing the samples which `--blank` names changes nothing in the report.
+- The limits of the search above, and what radar, blips and dropouts cost in time and memory.
 - How a channel's baseline, noise and swings are measured, the rest of the mask's rules and limits, and each channel's share of the delay.
 - Parsing options and headers, accepting good files, unpacking samples, generating recordings, and printing the table and JSON.
 
