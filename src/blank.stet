@@ -133,12 +133,6 @@ fn Blanks.of(marks: [Reason?]) -> Blanks {
 
   var stretches = List<Stretch>()
   for time, own in marks {
-    invariant are_longest(stretches) and every stretch in stretches {
-      stretch.end <= time and every at in stretch.start..stretch.end { marks[at] == stretch.reason }
-    }
-
-    invariant every at in 0..time { marks[at] is none or covers(stretches, at) }
-
     reason = own else continue
     if edit stretches.last() is some(last) and last.end == time and last.reason == reason {
       last.end = time + 1

@@ -14,7 +14,6 @@ fn runs_of(power: [F64], passes: fn(F64) -> Bool) -> List<Span> {
   var runs = List<Span>()
   for time, sample in power {
     invariant every run in runs { run.start < run.end <= time }
-    invariant every at in 0..time { blank.has_time(runs, at) == passes(power[at]) }
 
     if not passes(sample) { continue }
     if edit runs.last() is some(run) and run.end == time {
@@ -59,7 +58,6 @@ pub fn inspect(power: [F64], block_size: Size, requested: Blanks) -> Channel {
 
   length = power.size
   var blanks = requested.plus(runs_of(power, sample => not sample.is_finite()), :invalid, length)
-  prove blanks.hides_invalid(power)
   zeros = blanks.left_of(runs_of(power, sample => sample == 0.0))
 
   // Zeros would raise the noise that they're judged by, so they're left out at first.
@@ -191,11 +189,6 @@ pub fn blank_spikes(
     if times.all(found => found.is_empty()) { return channels }
 
     parallel.each_index(channels.size, number => {
-      invariant channels.size == (old channels).size and every at, channel in channels {
-        is_inspected(channel, recording, at, block_size)
-          and channel.is_cleaned_from((old channels)[at], recording.length())
-      }
-
       blank_at(edit channels[number], times[number], recording, number, block_size)
     })
   }

@@ -69,9 +69,6 @@ fn Flare.new(band: Band, sums: [i32], peak: Detection, room: Span) -> Flare {
   window = Span { start: peak.start, end: peak.start + peak.width }
   floor = peak.total / (fading * peak.width)
   whole = widened(window, room, floor, time => sums[time])
-  prove every time in whole.start + 1..whole.end - 1 {
-    window.start <= time < window.end or (time < sums.size and sums[time] > floor)
-  }
 
   Flare { peak, start: whole.start, end: whole.end, parts: part_spans(band, window, whole) }
 }

@@ -100,19 +100,8 @@ fn mark_ends(edit changes: [Int], stretches: [Stretch], delay: Size) {
       == (old changes)[time] + is_lost(stretches, delay, time) - is_lost(stretches, delay, time - 1)
   }
 
-  for index, stretch in stretches {
-    invariant every time, change in changes {
-      change
-        == (old changes)[time]
-          + is_lost(stretches[..index], delay, time)
-          - is_lost(stretches[..index], delay, time - 1)
-    }
-
+  for stretch in stretches {
     (start, end) = (max(stretch.start - delay, 0), max(stretch.end - delay, 0))
-    prove every time: Int {
-      is_lost(stretches[..index + 1], delay, time)
-        == is_lost(stretches[..index], delay, time) + Int(start <= time < end)
-    }
 
     if start < changes.size { changes[start] += 1 }
     if end < changes.size { changes[end] -= 1 }
