@@ -103,7 +103,7 @@ These hold for every search that finishes. A *window* is a stretch of time at on
 - Other labels are only tested, and so is what becomes of the rest of an undelayed pulse.
 
 **The mask**
-- A channel that's listed by `--mask` is masked for that reason. Without `--clean`, so is one that has too little left by `--blank`, or else has a remaining sample that isn't finite, and any other is masked just if it's found dead, noisy or spiky. Counting what's left is only tested. The search then goes ahead unless fewer than two are left.
+- A channel that's listed by `--mask` is masked for that reason. Without `--clean`, any other is `blanked` if `--blank` leaves it under 32 samples, or else `invalid` if one that remains isn't finite, and is otherwise masked just if it's found dead, noisy or spiky. Counting what's left is only tested. A search goes ahead unless fewer than two are left.
 - **With `--clean`, no channel is masked as invalid or spiky,** and none that's kept would be. Noisy channels are those found before any spike is blanked. Which samples it blanks, and that it spares bursts, are only tested.
 - In an unmasked channel, the samples that are blanked as `requested` are just those that `--blank` names, and without `--clean` no others are blanked. Converting its seconds to samples is only tested.
 - **Under even gain, just the loud channels are noisy,** in blocks of any number and shape. That's when two thirds of the channels have noise from some floor to 1.4 times it, and each of the rest is already masked or has at least four times it. The floor may be from 1e-40 to 1e40, and noise up to 1e50. Noise is judged twice, between frequent pulses and with those that aren't delayed counted in, and a channel is noisy if either says so. Telling whether they're delayed is only tested.

@@ -169,6 +169,9 @@ fn scan(
     if total * 100 >= least_needed
         and lost.noise(start, width, noise) is some(own_noise)
         and total * 100 >= i128(threshold.units) * own_noise {
+      // These steps keep the proof short.
+      prove own_noise == lost.exact_noise(start, width, noise) and own_noise > 0
+      prove total == series[start..end].sum() and 100 * total / own_noise >= threshold.units
       counted = if outshone.get(start) == true { 0 } else { total }
       add_window(edit detections, Detection {
         sweep,
