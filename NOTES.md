@@ -1,9 +1,8 @@
 # Notes
 
 ## Open questions
-1. Under `--clean`, is a channel of nothing but zeros `dead` or `blanked`? It's `blanked`, since its dropout leaves it under 32 samples.
-2. Does a run of zeros, or a spike, carry on past samples that are already blanked? Zeros on either side of a blank are two runs. A spike treats blanked samples as within 3 standard deviations, so a blank of 16 ends it.
-3. Is a channel judged noisy again once its spikes are blanked? No, just once, before any spike. But it's masked as `dead` if its spikes were all that changed.
+1. Under `--zero-dm`, is an undelayed pulse that's uneven across the band still interference? What the filter leaves of it is strongest at some delay. Rule 4 comes first, so it's interference.
+2. Does a sample saturate before the filter, or after it? Both. So power of over 512 standard deviations in every channel hides whatever part of a burst lies under it.
 
 ## Rules that must always hold
 Rules 5, 8, 9 and 11 hold within the limits that README.md gives.
@@ -19,17 +18,20 @@ Rules 5, 8, 9 and 11 hold within the limits that README.md gives.
 9. Making a burst that fills eight or more adjacent channels brighter never masks it, hides it or turns it into interference, even if it repeats. A pulse with no measurable delay across its own channels isn't a burst.
 10. In unmasked channels, the report lists exactly the samples that are blanked. Changing samples that `--blank` names changes nothing in it.
 11. `--clean` never takes a burst in eight or more adjacent channels for a spike, however bright it is.
+12. With `--zero-dm`, power that's equal in every channel, once scaled, gives no candidate and hides no burst.
+13. The zero-DM filter changes no mask, blank or trial delay. Without `--zero-dm`, it costs no time and changes no answer.
 
 ## Other rules
 - Whole channels are masked: `requested` by `--mask`, `invalid` if a sample isn't finite, `blanked` if blanking leaves it under 32 samples, `dead` if the power never changes, and `noisy` or `spiky` as README.md says. Only the samples that aren't blanked are judged. With `--clean`, none is `invalid` or `spiky`.
 - Blocks are masked first, then other noisy channels, then spiky ones. Each step treats what's already masked as if `--mask` had listed it. In a median of noise, a gap counts as a straight line between the channels on either side.
 - `--blank` names each sample whose middle is at or after FROM, and before TO. A time that's within rounding error of a middle, a part in 10^15, counts as that middle. Times are digits with at most one point. An empty list after the colon is malformed.
-- A sample has the first reason that applies, of `requested`, `invalid`, `dropout` and `spike`. Each is judged from the samples that the earlier ones leave.
+- A sample has the first reason that applies, of `requested`, `invalid`, `dropout` and `spike`. Each is judged from the samples that the earlier ones leave, so zeros on either side of a blank are two runs. Under `--clean`, a channel of nothing but zeros is `blanked`, and not `dead`.
 - A zero is judged by the baseline and noise of its channel's other samples. In coarsely rounded data, one that's only a step below them has to be 6 standard deviations down with the zeros counted in.
-- Spikes are blanked until no channel would be masked as spiky. To follow a swing, a channel that's blanked there counts as masked. If blanks may hide the rest of a pulse, two channels that show a delay are enough.
+- Spikes are blanked until no channel would be masked as spiky. A spike treats blanked samples as within 3 standard deviations, so a blank of 16 ends it. A channel is judged noisy just once, before any spike, but is masked as `dead` if its spikes were all that changed. To follow a swing, a channel that's blanked there counts as masked. If blanks may hide the rest of a pulse, two channels that show a delay are enough.
 - A search is refused if fewer than two channels are left.
 - A channel's baseline is followed in blocks of at least 2,048 samples and 32 times the widest pulse. Bright pulses and dips are left out of it, and out of the noise if the recording has 256 samples or more, as long as they fall in under a quarter of its stretches of 16 samples. Faster pulses are left out too, if they raise the noise by half, and with a sample on each side fill at most a quarter of the recording. In a shorter recording, only the mask leaves out a channel's brightest pulse, so S/N is understated. A sample saturates at 512 standard deviations.
 - Blocks share out a channel's remaining samples, which keep their own times. A blank that's as long as a block parts the baseline, if 32 samples remain on each side.
+- `--zero-dm` takes from each scaled sample the mean of its spectrum, rounded by up to a 64th of a standard deviation. Masked and blanked samples have no part in a mean, and a blanked one stays blanked. Detections and their S/N come from the filtered samples, and noise isn't measured again.
 - S/N supposes that the noise is independent from sample to sample and channel to channel. A window's S/N is the total of its remaining samples over the noise of that many. It gives no detection if none remain, or if it's delayed and under a quarter do.
 - Trial delays are one sample apart across the unmasked band, and further once a pulse smears over more than that within a channel. The range is rounded outward, and delays that don't fit in the recording are left out. The report gives the greatest DM that was tried.
 - A detection is the strongest of a run of consecutive windows that reach the threshold, at one delay and width. A long run gives one for every four widths.
