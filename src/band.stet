@@ -6,6 +6,7 @@ import ./blank { Blanks }
 import ./dispersion
 import ./mask { Channel }
 import ./recording { Axes }
+import ./zero_dm
 
 // A channel's share of the sweep, from 0 in the highest channel to `whole_sweep` in the lowest.
 const whole_sweep = 1 << 24
@@ -29,6 +30,7 @@ pub type Band {
   pub readonly rows: List<Row>,
   top_mhz: F64,
   bottom_mhz: F64,
+  pub readonly is_filtered: Bool = false,  // Whether each spectrum's mean has been taken from it.
 } where rows.size <= 65_536, every row in rows { row.levels.size == length }
   claim @rows.size >= 2
 
@@ -77,6 +79,14 @@ pub fn Band.of(axes: Axes, take channels: List<Channel>) -> Band? {
   }
 
   Band { axes, length: rows[0].levels.size, rows, top_mhz, bottom_mhz }
+}
+
+// Applies the zero-DM filter.
+pub fn Band.filtered(take self) -> Band {
+  means = zero_dm.means_of(self)
+  @rows.parallel_each((_, edit row) => zero_dm.subtract(edit row, means))
+  @is_filtered = true
+  self
 }
 
 // The dispersion measure that delays a pulse by this sweep.
