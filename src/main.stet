@@ -25,6 +25,7 @@ data Search {
   mask: ChannelList = ChannelList(),  // mask these channels too, as in 7,40-43
   blanks: List<Request>,  // leave out these seconds, as in 1.5-2, or 1.5-2:7,40-43 in some channels
   clean: Bool,  // blank invalid samples, dropouts and spikes, and keep their channels
+  zero_dm: Bool,  // take from each sample the mean of the channels at that moment
   json: Bool,  // print JSON, with every detection
 } where min_dm <= max_dm, "--min-dm is above --max-dm"
 
@@ -81,6 +82,7 @@ fn search_file(file: Path?, options: Search) -> Report {
       and (used.max_width, used.threshold) == (options.max_width, options.threshold)
       and identical(used.blanking.requests, options.blanks)
       and used.blanking.cleans == options.clean
+      and used.zero_dm == options.zero_dm
       and every channel in 0..searched.axes.channel_count {
         used.masked_channels.has(channel) == options.mask.has(channel)
       }
@@ -99,6 +101,7 @@ fn search_file(file: Path?, options: Search) -> Report {
     threshold: options.threshold,
     masked_channels: options.mask.channels(input.axes.channel_count),
     blanking: Blanking { requests: options.blanks, cleans: options.clean },
+    zero_dm: options.zero_dm,
   }
 
   // This refuses a channel that doesn't exist.

@@ -473,3 +473,125 @@ test "each blanked sample is reported with its first reason" with scenarios {
         + "28 samples (spike)"
   })
 }
+
+const plain_burst: [u8] = embed "samples/plain_burst.fil"
+
+test "--zero-dm takes from a burst the part that's in the mean" with scenarios {
+  with_tool(() => {
+    expect_table(
+      plain_burst,
+      """
+        Recording  2 s, 32 channels from 400 to 462 MHz
+        Masked     nothing
+        Filter     zero-DM
+        Searched   70 trial delays, up to DM 45.12
+        Found      1 candidate from 15 detections
+
+        Rank  Arrival (s)     DM  Width (ms)    S/N  Detections  Label
+           1     0.500000  36.10       7.813  77.18          15  burst
+        """,
+      "--max-dm 45 --max-width 4 --threshold 45 --zero-dm",
+    )
+  })
+}
+
+const swell: [u8] = embed "samples/swell.fil"
+
+test "a burst on a swell is measured without it, just under --zero-dm" with scenarios {
+  with_tool(() => {
+    expect_table(
+      swell,
+      """
+        Recording  2 s, 32 channels from 400 to 462 MHz
+        Masked     nothing
+        Filter     zero-DM
+        Searched   70 trial delays, up to DM 45.12
+        Found      1 candidate from 15 detections
+
+        Rank  Arrival (s)     DM  Width (ms)    S/N  Detections  Label
+           1     0.500000  36.10       7.813  46.31          15  burst
+        """,
+      "--max-dm 45 --max-width 4 --threshold 27 --zero-dm",
+    )
+    expect_table(
+      swell,
+      """
+        Recording  2 s, 32 channels from 400 to 462 MHz
+        Masked     nothing
+        Searched   70 trial delays, up to DM 45.12
+        Found      1 candidate from 2,933 detections
+
+        Rank  Arrival (s)     DM  Width (ms)     S/N  Detections  Label
+           1     0.500000  34.90      15.625  113.14        2933  burst
+        """,
+      "--max-dm 45 --max-width 4 --threshold 27",
+    )
+  })
+}
+
+const uneven_gain: [u8] = embed "samples/uneven_gain.fil"
+
+test "--zero-dm takes the mean once each channel is scaled" with scenarios {
+  with_tool(() => {
+    expect_table(
+      uneven_gain,
+      """
+        Recording  2 s, 32 channels from 400 to 462 MHz
+        Masked     nothing
+        Blanked    nothing
+        Filter     zero-DM
+        Searched   70 trial delays, up to DM 45.12
+        Found      1 candidate from 15 detections
+
+        Rank  Arrival (s)     DM  Width (ms)    S/N  Detections  Label
+           1     0.500000  30.08       7.813  53.59          15  burst
+        """,
+      "--max-dm 45 --max-width 4 --threshold 32 --clean --zero-dm",
+    )
+  })
+}
+
+const near_burst: [u8] = embed "samples/near_burst.fil"
+
+test "a burst of small delay is still a burst under --zero-dm" with scenarios {
+  with_tool(() => {
+    expect_table(
+      near_burst,
+      """
+        Recording  2 s, 32 channels from 400 to 462 MHz
+        Masked     nothing
+        Filter     zero-DM
+        Searched   70 trial delays, up to DM 45.12
+        Found      1 candidate from 6 detections
+
+        Rank  Arrival (s)    DM  Width (ms)    S/N  Detections  Label
+           1     0.500000  9.63      15.625  52.60           6  burst
+        """,
+      "--max-dm 45 --max-width 4 --threshold 40 --zero-dm",
+    )
+  })
+}
+
+const hum: [u8] = embed "samples/hum.fil"
+
+test "--zero-dm leaves nothing of hum, and says so in the table and the JSON" with scenarios {
+  with_tool(() => {
+    expect_table(
+      hum,
+      """
+        Recording  2 s, 32 channels from 400 to 462 MHz
+        Masked     nothing
+        Filter     zero-DM
+        Searched   70 trial delays, up to DM 45.12
+        Found      0 candidates from 0 detections
+        """,
+      "--max-dm 45 --max-width 4 --threshold 7 --zero-dm",
+    )
+    expect_table(
+      hum,
+      `{"channels":32,"bottom_mhz":400,"top_mhz":462,"seconds":2,"masked":[],"blanked":[],`
+        + `"zero_dm":true,"trials":70,"max_dm":45.123517,"candidates":[]}`,
+      "--max-dm 45 --max-width 4 --threshold 7 --clean --zero-dm --json",
+    )
+  })
+}

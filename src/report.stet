@@ -101,6 +101,7 @@ pub type Report {
   seconds: F64,
   masked: List<MaskedChannel>,
   blanked: List<Blanked>?,  // It's none unless blanking was asked for.
+  zero_dm: Bool?,           // It's none unless the filter was applied.
   trials: Size,
   max_dm: F64,
   candidates: List<Entry>,
@@ -150,6 +151,7 @@ pub fn Report.new(findings: Findings) -> Report {
     result.blanked is none
   }
 
+  claim result.zero_dm == if findings.band.is_filtered { true } else { none }
   claim result.channels == findings.band.axes.channel_count
     and result.trials == findings.sweeps.size
 
@@ -180,6 +182,7 @@ pub fn Report.new(findings: Findings) -> Report {
     seconds: seconds_at(band.length, band),
     masked,
     blanked: if findings.is_blanking { list_blanks(band) } else { none },
+    zero_dm: if band.is_filtered { true } else { none },
     trials: findings.sweeps.size,
     max_dm: band.dm(findings.sweeps.max() else panic("no delay is always tried")).round_to(6),
     candidates,
@@ -191,9 +194,10 @@ pub fn Report.as_json(self) -> Text { "{json.encode(self)}\n" }
 pub fn Report.as_table(self) -> Text {
   detections = @candidates.sum(entry => entry.detections.size).with_noun("detection", "detections")
   blanked_line = if @blanked is some(listed) { "\nBlanked    {blanked_text(listed)}" } else { "" }
+  filter_line = if @zero_dm == true { "\nFilter     zero-DM" } else { "" }
   summary = """
     Recording  {@seconds} s, {@channels} channels from {@bottom_mhz} to {@top_mhz} MHz
-    Masked     {@masked_text()}{blanked_line}
+    Masked     {@masked_text()}{blanked_line}{filter_line}
     Searched   {@trials.with_noun("trial delay", "trial delays")}, up to DM {@max_dm.to_fixed(2)}
     Found      {@candidates.size.with_noun("candidate", "candidates")} from {detections}
     """

@@ -17,6 +17,7 @@ pub data Settings {
   threshold: Threshold,
   masked_channels: List<Int>,
   blanking: Blanking = Blanking {},
+  zero_dm: Bool = false,
 }
 
 pub data Findings {
@@ -244,11 +245,12 @@ pub fn run(recording: Recording, settings: Settings) -> Findings {
     settings.blanking,
   )
   reasons = channels.map(channel => channel.reason())
-  band = Band.of(recording.axes, channels) else fail TooFewChannels {}
+  scaled = Band.of(recording.axes, channels) else fail TooFewChannels {}
 
   // The band is as long as its first row, which is a whole channel.
-  prove judged[band.rows[0].channel] is :kept(whole) and whole.levels.size == recording.length()
+  prove judged[scaled.rows[0].channel] is :kept(whole) and whole.levels.size == recording.length()
 
+  band = if settings.zero_dm { scaled.filtered() } else { scaled }
   sweeps = band.trial_sweeps(settings.min_dm, settings.max_dm)
   widths = trial_widths(recording, settings)
   glare = Glare(band, widths)
