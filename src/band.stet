@@ -30,7 +30,8 @@ pub type Band {
   pub readonly rows: List<Row>,
   top_mhz: F64,
   bottom_mhz: F64,
-  pub readonly is_filtered: Bool = false,  // Whether each spectrum's mean has been taken from it.
+  // What the zero-DM filter took at each time, if it's applied.
+  pub readonly means: List<Int> = [],
 } where rows.size <= 65_536, every row in rows { row.levels.size == length }
   claim @rows.size >= 2
 
@@ -85,8 +86,16 @@ pub fn Band.of(axes: Axes, take channels: List<Channel>) -> Band? {
 pub fn Band.filtered(take self) -> Band {
   means = zero_dm.means_of(self)
   @rows.parallel_each((_, edit row) => zero_dm.subtract(edit row, means))
-  @is_filtered = true
+  @means = means
   self
+}
+
+pub fn Band.is_filtered(self) -> Bool { not @means.is_empty() }
+
+// A row's level before any filter. It's 0 outside the recording.
+pub fn Band.unfiltered_level(self, row: Row, time: Int) -> Int {
+  level = row.levels.get(time) else return 0
+  if @is_filtered() and not row.blanks.has(time) { level + @means[time] } else { level }
 }
 
 // The dispersion measure that delays a pulse by this sweep.

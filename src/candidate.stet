@@ -2,6 +2,8 @@
 import ./band { Band }
 import ./coverage { Coverage, Outline }
 import ./detect { Detection, Snr, Threshold }
+import ./hollow
+import ./remnant
 import ./slant
 import ./track { Track }
 import ./undelayed
@@ -35,13 +37,18 @@ fn Candidate.new(band: Band, covered: Coverage, peak: Detection, snr: Snr) -> Ca
   }
 
   proof coverage.apart_is_clear(covered, band, peak.start, end)
+
+  // These two are none without the zero-DM filter.
+  whole = hollow.whole_pulse(band, covered, peak)
+  has_plain_slant = slant.is_plain(band, covered, whole else Track.of(peak))
+  source = if has_plain_slant { none } else { remnant.source_of(band, covered, peak) }
   Candidate {
     peak,
     snr,
     detections: [peak],
-    track: track.follow(band, covered, peak),
-    has_false_delay: undelayed.has_false_delay(band, covered, peak),
-    has_plain_slant: slant.is_plain(band, covered, peak),
+    track: source else whole else track.follow(band, covered, peak),
+    has_false_delay: source is not none or undelayed.has_false_delay(band, covered, peak),
+    has_plain_slant,
   }
 }
 

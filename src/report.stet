@@ -151,7 +151,7 @@ pub fn Report.new(findings: Findings) -> Report {
     result.blanked is none
   }
 
-  claim result.zero_dm == if findings.band.is_filtered { true } else { none }
+  claim result.zero_dm == if findings.band.is_filtered() { true } else { none }
   claim result.channels == findings.band.axes.channel_count
     and result.trials == findings.sweeps.size
 
@@ -182,7 +182,7 @@ pub fn Report.new(findings: Findings) -> Report {
     seconds: seconds_at(band.length, band),
     masked,
     blanked: if findings.is_blanking { list_blanks(band) } else { none },
-    zero_dm: if band.is_filtered { true } else { none },
+    zero_dm: if band.is_filtered() { true } else { none },
     trials: findings.sweeps.size,
     max_dm: band.dm(findings.sweeps.max() else panic("no delay is always tried")).round_to(6),
     candidates,

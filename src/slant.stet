@@ -1,10 +1,11 @@
 // A wide burst in few channels is nearly as strong with no delay. But if it's bright, its edges
-// show that it comes later in each channel than in the one above.
+// show that it comes later in each channel than in the one above. They're measured without the
+// zero-DM filter, which would blur them.
 import math
 import ./band { Band, Row }
 import ./coverage { Coverage }
-import ./detect { Detection }
 import ./signal { levels_per_sigma }
+import ./track { Track }
 
 // A pulse is plainly delayed if it reaches 6 standard deviations in eight adjacent channels, and is
 // delayed by eight samples across them. A window may be wider than the pulse, and noise blurs its
@@ -20,25 +21,25 @@ fn Edges.middle(self) -> F64 { (@start + @end) / 2.0 }
 
 // How much of a sample a pulse fills. It goes by the row's own `mean`, so that a pulse that fades
 // lasts no longer where it's brighter.
-fn filled(row: Row, time: Int, mean: F64) -> F64 {
-  (2.0 * F64(row.levels.get(time) else 0) / mean - 0.5).clamp(0.0, 1.0)
+fn filled(band: Band, row: Row, time: Int, mean: F64) -> F64 {
+  (2.0 * F64(band.unfiltered_level(row, time)) / mean - 0.5).clamp(0.0, 1.0)
 }
 
 // How long the levels stay high from `time` on, in one direction, give or take the second number.
-fn duration(row: Row, time: Int, direction: Int, mean: F64) -> (F64, F64) {
+fn duration(band: Band, row: Row, time: Int, direction: Int, mean: F64) -> (F64, F64) {
   var at = time, total = 0.0
   loop {
     next = row.blanks.skip(at, direction)
     if next != at {
-      if filled(row, at - direction, mean) == 0.0 { break }
+      if filled(band, row, at - direction, mean) == 0.0 { break }
 
       hidden = F64((next - at).abs())
-      if filled(row, next, mean) < 0.5 { return (total + hidden / 2.0, hidden / 2.0) }
+      if filled(band, row, next, mean) < 0.5 { return (total + hidden / 2.0, hidden / 2.0) }
       total += hidden
     }
 
-    if (row.levels.get(next) else 0) <= 0 { break }
-    total += filled(row, next, mean)
+    if band.unfiltered_level(row, next) <= 0 { break }
+    total += filled(band, row, next, mean)
     at = next + direction
   }
 
@@ -47,21 +48,22 @@ fn duration(row: Row, time: Int, direction: Int, mean: F64) -> (F64, F64) {
 
 // Returns none unless the row is bright in the part of the window that isn't covered, and shows
 // one of its edges.
-fn Edges.of(band: Band, covered: Coverage, found: Detection, index: Size) -> Edges? {
+fn Edges.of(band: Band, covered: Coverage, found: Track, index: Size) -> Edges? {
   row = band.rows[index]
   start = found.start + row.delay(found.sweep)
-  gaps = covered.gaps(index, start, start + found.width)
+  gaps =
+    covered.gaps(index, start.clamp(0, band.length), (start + found.width).clamp(0, band.length))
   gap = try gaps.max_by(span => span.end - span.start)
-  own = row.levels[gap.start..gap.end]
+  own = List.filled_by(gap.end - gap.start, at => band.unfiltered_level(row, gap.start + at))
   samples = own.size - row.blanks.count(gap.start, gap.end)
   if samples == 0 { return none }
 
-  mean = F64(own.sum(level => Int(level))) / F64(samples)
+  mean = F64(own.sum()) / F64(samples)
   if mean < least_mean { return none }
 
   top = gap.start + try own.find_max_by(level => level)
-  (before, start_doubt) = duration(row, top - 1, -1, mean)
-  (after, end_doubt) = duration(row, top, 1, mean)
+  (before, start_doubt) = duration(band, row, top - 1, -1, mean)
+  (after, end_doubt) = duration(band, row, top, 1, mean)
   if start_doubt > 0.0 and end_doubt > 0.0 { return none }
   Edges { start: F64(top) - before, end: F64(top) + after, mean, start_doubt, end_doubt }
 }
@@ -108,8 +110,8 @@ fn is_delayed(rows: [Edges]) -> Bool {
   false
 }
 
-// Judges a detection that's about to start a candidate.
-pub fn is_plain(band: Band, covered: Coverage, found: Detection) -> Bool {
+// Judges the window of a pulse that's about to start a candidate.
+pub fn is_plain(band: Band, covered: Coverage, found: Track) -> Bool {
   var rows = List<Edges?>()
   for index, row in band.rows {
     // A row in which blanks may hide the pulse is passed over, as a masked channel is.

@@ -7,6 +7,10 @@ import ./detect { Detection, Snr, Width, noise_of }
 // A window at any sweep, which may lie partly outside the recording.
 pub data Track { sweep: Size, start: Int, width: Width }
 
+pub fn Track.of(found: Detection) -> Track {
+  Track { sweep: found.sweep, start: found.start, width: found.width }
+}
+
 // Whether the track overlaps or adjoins a peak's window, in some channel.
 pub spec fn Track.crosses(self, peak: Detection, band: Band) -> Bool {
   opaque
@@ -15,6 +19,13 @@ pub spec fn Track.crosses(self, peak: Detection, band: Band) -> Bool {
 
 fn Track.crosses_in(self, peak: Detection, row: Row) -> Bool {
   -@width <= @start + row.delay(@sweep) - (peak.start + row.delay(peak.sweep)) <= peak.width
+}
+
+// Returns the track if it crosses the peak, as a candidate's has to.
+pub fn Track.if_crossing(self, peak: Detection, band: Band) -> Track? {
+  claim if result is some(found) { found.crosses(peak, band) }
+
+  if band.rows.any(row => @crosses_in(peak, row)) { self } else { none }
 }
 
 // The sum of the track's levels in one row that are recorded and aren't covered.
@@ -122,7 +133,7 @@ fn Search.shared_total(self, a: Track, b: Track) -> Int {
 }
 
 // A weaker peak may be noise, of which a low threshold gives too many to follow.
-const least_snr: Snr = 6.0
+pub const least_snr: Snr = 6.0
 
 // A track covers every row, so one that crossed a long blank in a few could swallow other pulses.
 const farthest_beyond = 64

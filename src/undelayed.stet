@@ -13,7 +13,7 @@ import ./signal { levels_per_sigma }
 const sigma = F64(levels_per_sigma)
 
 // Noise stays under this many standard deviations, even at the best of a pulse's trials.
-const beyond_trials = 5
+pub const beyond_trials = 5
 
 // And under this many in a single trial.
 const beyond_chance = 3
@@ -77,7 +77,13 @@ pub spec fn is_on_plain_noise(band: Band, found: Detection) -> Bool {
 }
 
 // The times from `start` to `end` that are neither covered nor blanked, in the row at `index`.
-fn free_spans(band: Band, covered: Coverage, index: Size, start: Size, end: Size) -> List<Span> {
+pub fn free_spans(
+  band: Band,
+  covered: Coverage,
+  index: Size,
+  start: Size,
+  end: Size,
+) -> List<Span> {
   claim coverage.are_in_order(result)
   claim if covered.is_clear(start, end) and is_whole(band, start, end) and start < end {
     result == [Span { start, end }]
@@ -296,7 +302,7 @@ fn is_as_strong_undelayed(band: Band, covered: Coverage, rows: [Bright], width: 
 
 // The search has picked the delay that noise favors, so a drift has to be more than
 // `beyond_chance`.
-const clear_drift = 4.0
+pub const clear_drift = 4.0
 
 // Whether the power comes later in the second half of these rows than in the first, by more than
 // noise would give. This sees a delay that's far less than the pulse's width.
@@ -328,7 +334,7 @@ fn drifts(band: Band, covered: Coverage, rows: [Bright], width: Size) -> Bool {
 }
 
 // A row's levels in standard deviations, or none where they're covered or blanked.
-fn profile(band: Band, covered: Coverage, index: Size, span: Span) -> List<F64?> {
+pub fn profile(band: Band, covered: Coverage, index: Size, span: Span) -> List<F64?> {
   var heights: List<F64?> = List.filled(span.end - span.start, none)
   for free in free_spans(band, covered, index, span.start, span.end) {
     for time in free.start..free.end {

@@ -1,0 +1,105 @@
+// The zero-DM filter hollows out a wide pulse of small delay, and leaves mostly its edges. Its peak
+// then has just one of them, or runs from the first in the highest row to the last in the lowest.
+// This finds the whole pulse, so that the rest of it starts no more candidates.
+import math
+import ./band { Band }
+import ./coverage { Coverage, Span }
+import ./detect { Detection }
+import ./signal { levels_per_sigma }
+import ./track { Track }
+import ./undelayed { beyond_trials, free_spans }
+
+// A pulse may have its own height in each of this many parts of the band.
+const band_parts = 16
+
+// The square of the ratio with which the filtered samples match a flat pulse along this track, once
+// that's filtered too. Its heights are those before the filter, so power that's equal in every row
+// may spoil a match, but never makes one.
+fn match_of(along: Track, band: Band, covered: Coverage) -> F64 {
+  var sums = List.filled(along.sweep + along.width, 0.0), matched = 0.0, energy = 0.0
+  part_size = band.rows.size.ceil_div(band_parts)
+  for first in 0..band.rows.size by part_size {
+    var total = 0, taken = 0, spans = List<Span>()
+    for index in first..min(first + part_size, band.rows.size) {
+      row = band.rows[index]
+      start = along.start + row.delay(along.sweep)
+      (from, to) = (start.clamp(0, band.length), (start + along.width).clamp(0, band.length))
+      for span in free_spans(band, covered, index, from, to) {
+        total += row.levels[span.start..span.end].sum(level => Int(level))
+        taken += band.means[span.start..span.end].sum()
+        spans.push(span)
+      }
+    }
+
+    if total + taken <= 0 { continue }
+    count = F64(spans.sum(span => span.end - span.start))
+    height = F64(total + taken) / count
+    matched += height * F64(total) / F64(levels_per_sigma)
+    energy += height * height * count
+    for span in spans {
+      for edit sum in sums[span.start - along.start..span.end - along.start] { sum += height }
+    }
+  }
+
+  // The filter leaves only rounding errors of a pulse that's even and undelayed.
+  left = energy - math.dot(sums, sums) / F64(band.rows.size)
+  if matched > 0.0 and left > energy * 1e-9 { matched * matched / left } else { 0.0 }
+}
+
+// The changes in sweep, start and width that move a track's edge, or turn it about a corner, its
+// middle or an edge's middle.
+const moves: [(Int, Int, Int); 8] = [
+  (0, 0, 1),
+  (0, -1, 1),
+  (1, 0, 0),
+  (1, -1, 0),
+  (-1, 0, 1),
+  (-2, 1, 0),
+  (-2, 0, 1),
+  (-2, 1, 1),
+]
+
+// The tracks that differ by one of those, made up to `most` times either way.
+fn neighbors(from: Track, most: Size) -> List<Track> {
+  var tracks = List<Track>(), step = 1
+  while step <= most {
+    for (turn, shift, growth) in moves {
+      for times in [step, -step] {
+        (sweep, width) = (from.sweep + turn * times, from.width + growth * times)
+        if sweep >= 0 and width >= 1 {
+          tracks.push(Track { sweep, start: from.start + shift * times, width })
+        }
+      }
+    }
+
+    step += max(step / 2, 1)
+  }
+
+  tracks
+}
+
+// The filter takes little of a pulse that's delayed by over this many times its width.
+const most_widths = 8
+
+// A narrow peak may be one edge of a pulse, whose other edge is looked for this far away.
+const farthest_edge = 64
+
+// Returns the track that matches a peak's pulse best, or none if the filter can't have hollowed it.
+pub fn whole_pulse(band: Band, covered: Coverage, peak: Detection) -> Track? {
+  claim if result is some(found) { band.is_filtered() and found.crosses(peak, band) }
+
+  if not band.is_filtered() or peak.snr < track.least_snr { return none }
+  if not (0 < peak.sweep <= most_widths * peak.width) { return none }
+
+  var best = Track.of(peak), most = match_of(best, band, covered), has_moved = true
+  while has_moved {
+    has_moved = false
+    for next in neighbors(best, max(peak.width, farthest_edge)) {
+      matched = match_of(next, band, covered)
+      if matched > most { (best, most, has_moved) = (next, matched, true) }
+    }
+  }
+
+  // A sample more on each side allows for rounded delays.
+  Track { ..best, start: best.start - 1, width: best.width + 2 }.if_crossing(peak, band)
+}
