@@ -82,9 +82,8 @@ pub fn Band.of(axes: Axes, take channels: List<Channel>) -> Band? {
   Band { axes, length: rows[0].levels.size, rows, top_mhz, bottom_mhz }
 }
 
-// Applies the zero-DM filter.
-pub fn Band.filtered(take self) -> Band {
-  means = zero_dm.means_of(self)
+// Takes from each sample what the zero-DM filter does at its time.
+pub fn Band.filtered(take self, take means: List<Int>) -> Band {
   @rows.parallel_each((_, edit row) => zero_dm.subtract(edit row, means))
   @means = means
   self

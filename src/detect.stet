@@ -110,7 +110,7 @@ pub spec fn are_rising(sweeps: [Size], widths: [Width]) -> Bool {
 
 // `noise` is that of a window with nothing blanked. One that's `outshone` carries a run on, but is
 // never its detection.
-fn scan(
+pub fn scan(
   series: [i32],
   sweep: Size,
   width: Width,

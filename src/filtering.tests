@@ -196,3 +196,14 @@ test "two bursts on one swell are each listed" {
   swell = Flash { first: 0, count: 48, start: 90, width: 110, height: each(3.0, 10.0) }
   expect labels(searched(axes, spectra_with(axes, 1000, 1, bursts + [swell]))) == [:burst, :burst]
 }
+
+test "a bright spike in most of the band hides no burst that crosses it in the rest" (seed: u16) {
+  var rng = random.new(seed)
+  (axes, common) = (band_of(48), draw_common(edit rng, 600))
+  (start, height) = (145 + rng.below(15), pick(edit rng, [60.0, 400.0]))
+  spike = Flash { first: 0, count: 36, start, width: 2 + rng.below(4), height }
+  spectra = spectra_with(axes, 600, seed, [spike, Flash { ..faint, height: 2.0 }])
+  findings = searched(axes, with_power(axes, spectra, (_, time) => common[time]))
+  expect labels(findings) == [:interference, :burst]
+  expect_faint_burst(findings)
+}

@@ -97,6 +97,44 @@ pub fn Glare.new(band: Band, widths: [Width]) -> Glare {
   Glare { flares }
 }
 
+// Returns the times of each undelayed pulse that's so uneven across the band that it would still
+// have a ratio of 100 once these means were taken, in the parts of the band that it raises.
+pub fn uneven_pulses(band: Band, means: [Int], widths: [Width]) -> List<Span> {
+  raised = raised_sums(band, means)
+  peaks = widths.flat_map(
+    width => detect.scan(raised, 0, width, detect.noise_of(band.rows.size * width), least_snr)
+  )
+
+  var spans = List<Span>()
+  for peak in peaks.sorted_by(found => -found.snr) {
+    window = Span { start: peak.start, end: peak.start + peak.width }
+    at = spans.partition_point(span => span.end <= window.start)
+    room = Span { start: spans.get(at - 1)?.end else 0, end: spans.get(at)?.start else band.length }
+    if window.end <= room.end {
+      spans.insert(at, widened(window, room, 0, time => raised[time]))
+    }
+  }
+
+  spans.filter(span => is_undelayed(band, span.start, span.end, means))
+}
+
+// For each time, how far the parts of the band are above the mean, beyond twice their noise.
+fn raised_sums(band: Band, means: [Int]) -> List<i32> {
+  var raised = List.filled(band.length, i32(0))
+  for rows in band.rows.chunks_by(row => part_of(row, band)) {
+    var sums = List.filled(band.length, -2 * detect.noise_of(rows.size))
+    for row in rows {
+      for span in row.blanks.left_in(Span { start: 0, end: band.length }) {
+        for time in span.start..span.end { sums[time] += row.levels[time] - means[time] }
+      }
+    }
+
+    for time, sum in sums { raised[time] += i32(max(sum, 0)) }
+  }
+
+  raised
+}
+
 // For each part of the band, the times around a window at which it stays above the noise.
 fn part_spans(band: Band, window: Span, whole: Span) -> [Span; band_parts] {
   proved require whole.start <= window.start <= window.end <= whole.end
@@ -116,11 +154,15 @@ fn part_spans(band: Band, window: Span, whole: Span) -> [Span; band_parts] {
 }
 
 // Whether adjacent rows share the power at these times, and it doesn't drift between them, or
-// between adjacent groups of any size. A fast train drifts only between small ones.
-fn is_undelayed(band: Band, start: Size, end: Size) -> Bool {
+// between adjacent groups of any size. A fast train drifts only between small ones. Any `means` are
+// taken first.
+fn is_undelayed(band: Band, start: Size, end: Size, means: [Int] = []) -> Bool {
   var profiles = band.rows.filter_map(row => {
     if row.blanks.count(start, end) == end - start { return none }
-    row.levels[start..end].map(level => F64(level) / sigma)
+    List.filled_by(end - start, at => {
+      taken = if means.is_empty() or row.blanks.has(start + at) { 0 } else { means[start + at] }
+      F64(row.levels[start + at] - taken) / sigma
+    })
   })
 
   if not is_shared(profiles) { return false }

@@ -1,13 +1,15 @@
 // The zero-DM filter, which takes from each sample the mean of its spectrum.
 import ./band { Band, Row }
 import ./coverage { Span }
+import ./detect { Width }
+import ./glare
 import ./losses { Losses }
 
 // The mean level at each time, of the samples that aren't blanked.
 //
 // A rounding error is the same in every channel. In tens of thousands of them, one that lasted
 // would add up to a detection, so what's rounded off one mean is made up in the next.
-pub fn means_of(band: Band) -> List<Int> {
+fn means_of(band: Band) -> List<Int> {
   lost = Losses(band, 0)
   var means = List<Int>(), owed = 0.0
   for time, total in band.dedisperse([0])[0] {
@@ -23,6 +25,15 @@ pub fn means_of(band: Band) -> List<Int> {
     means.push(Int(total).floor_div(count) + Int(rounds_up))
   }
 
+  means
+}
+
+// What the filter takes at each time. That's the mean, except during an undelayed pulse of which it
+// would leave a ratio of 100. There it would lower some rows so far as to hide any burst that
+// crosses them, and give a flood of detections in the others, so it takes nothing.
+pub fn to_take(band: Band, widths: [Width]) -> List<Int> {
+  var means = means_of(band)
+  for span in glare.uneven_pulses(band, means, widths) { means[span.start..span.end].fill(0) }
   means
 }
 
