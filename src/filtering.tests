@@ -60,8 +60,9 @@ const faint = Flash { first: 0, count: 48, start: 100, dm: 60.0, width: 4, heigh
 fn expect_faint_burst(findings: Findings) {
   bursts = findings.candidates.filter(one => one.label() == :burst)
   expect bursts.size == 1
-  expect findings.band.dm(bursts[0].peak.sweep).is_near(faint.dm, 8.0)
-  expect (bursts[0].peak.start - faint.start).abs() <= faint.width
+  peak = bursts[0].peak
+  expect findings.band.dm(peak.sweep).is_near(faint.dm, 8.0)
+  expect findings.band.arrival_seconds(peak.sweep, peak.start).is_near(0.1, 0.0045)
 }
 
 test "power that's equal in every channel gives no candidate" (seed: u16) {
@@ -206,4 +207,11 @@ test "a bright spike in most of the band hides no burst that crosses it in the r
   findings = searched(axes, with_power(axes, spectra, (_, time) => common[time]))
   expect labels(findings) == [:interference, :burst]
   expect_faint_burst(findings)
+}
+
+test "a swell gives no candidate beside a bright dip that the filter spares" {
+  dip = Flash { first: 0, count: 36, start: 130, width: 2, height: -400.0 }
+  swell = Flash { first: 0, count: 48, start: 110, width: 40, height: 7.0 }
+  axes = band_of(48)
+  expect searched(axes, spectra_with(axes, 600, each(1..4), [dip, swell])).candidates.is_empty()
 }

@@ -29,11 +29,20 @@ fn means_of(band: Band) -> List<Int> {
 }
 
 // What the filter takes at each time. That's the mean, except during an undelayed pulse of which it
-// would leave a ratio of 100. There it would lower some rows so far as to hide any burst that
-// crosses them, and give a flood of detections in the others, so it takes nothing.
+// would leave a ratio of 100. The mean would lower some rows so far as to hide any burst that
+// crosses them, and give a flood of detections in the others. So there it takes a straight line
+// between the means on either side, and the pulse is left to be found with no delay.
 pub fn to_take(band: Band, widths: [Width]) -> List<Int> {
   var means = means_of(band)
-  for span in glare.uneven_pulses(band, means, widths) { means[span.start..span.end].fill(0) }
+  for span in glare.uneven_pulses(band, means, widths) {
+    // Past either end of the recording, there's only the baseline.
+    (before, after) = (means.get(span.start - 1) else 0, means.get(span.end) else 0)
+    for time in span.start..span.end {
+      means[time] =
+        before + (after - before) * (time + 1 - span.start) / (span.end + 1 - span.start)
+    }
+  }
+
   means
 }
 
