@@ -2,7 +2,7 @@
 
 ## Open questions
 1. Under `--zero-dm`, is an undelayed pulse that's uneven across the band still interference? What the filter leaves of it is strongest at some delay. Rule 4 comes first, so it's interference.
-2. Is such a pulse filtered however bright it is? The filter would lower the other channels so far as to hide a burst that crosses them, against rule 5. So the filter spares it if it would keep an S/N of 100. Under that, the ticket is followed, and a faint burst is occasionally lost.
+2. Is such a pulse always filtered? Its mean lowers the other channels, which can hide a burst that crosses it there. Rule 5 comes first, so the filter then spares the pulse. It also spares one that would keep an S/N of 100, and flood the search with detections.
 3. Does a sample saturate before the filter, or after it? Both. So power of over 512 standard deviations in every channel hides whatever part of a burst lies under it.
 
 ## Rules that must always hold
@@ -33,7 +33,7 @@ Rules 5, 8, 9 and 11 hold within the limits that README.md gives.
 - A channel's baseline is followed in blocks of at least 2,048 samples and 32 times the widest pulse. Bright pulses and dips are left out of it, and out of the noise if the recording has 256 samples or more, as long as they fall in under a quarter of its stretches of 16 samples. Faster pulses are left out too, if they raise the noise by half, and with a sample on each side fill at most a quarter of the recording. In a shorter recording, only the mask leaves out a channel's brightest pulse, so S/N is understated. A sample saturates at 512 standard deviations.
 - Blocks share out a channel's remaining samples, which keep their own times. A blank that's as long as a block parts the baseline, if 32 samples remain on each side.
 - `--zero-dm` takes from each scaled sample the mean of its spectrum, rounded by up to a 64th of a standard deviation. Masked and blanked samples have no part in a mean, and a blanked one stays blanked. Detections and their S/N come from the filtered samples, and noise isn't measured again.
-- The filter spares an undelayed pulse or dip that's so uneven that the sixteenths of the band which it leaves raised would have an S/N of 100. That lasts until none is over 2 standard deviations above the mean. Meanwhile it takes a straight line between the means on either side.
+- The filter spares an undelayed pulse or dip if the sixteenths of the band that it would leave raised have an S/N of 100. From an S/N of 25, it spares one that would take the strongest detection that crosses it under the threshold, take a quarter from it, or double it. During a spared pulse, it takes a straight line between the means on either side.
 - S/N supposes that the noise is independent from sample to sample and channel to channel. A window's S/N is the total of its remaining samples over the noise of that many. It gives no detection if none remain, or if it's delayed and under a quarter do.
 - Trial delays are one sample apart across the unmasked band, and further once a pulse smears over more than that within a channel. The range is rounded outward, and delays that don't fit in the recording are left out. The report gives the greatest DM that was tried.
 - A detection is the strongest of a run of consecutive windows that reach the threshold, at one delay and width. A long run gives one for every four widths.
@@ -43,7 +43,7 @@ Rules 5, 8, 9 and 11 hold within the limits that README.md gives.
 - If no trial fits a pulse whole, its candidate also covers the track that does, at any delay and past either end of the recording. It's still reported at its peak's time and DM. A pulse that carries on past a blank is covered for up to 64 samples more, or its own width.
 - A pulse that's much wider than `--max-width` gets a rough time and DM, and may give more than one candidate.
 - A candidate is also interference if its delay across the band is no more than its width, or if it's at least 90% as strong with no delay, leaving out what that owes to other candidates. So is one that stands on power which the other channels have at the same times, and rises above that by an S/N of under 5. So is one that's only in channels that each reach an S/N of 5, if those show no delay. None of these counts if both of its edges come steadily later across eight adjacent channels, as they do at 6 standard deviations a sample and a delay of eight samples. If a blank hides one edge, the other decides. In JSON that label is `interference`.
-- With `--zero-dm`, a candidate is also interference if an undelayed pulse that's uneven across the band is at least 90% as strong, shows no delay in the channels that it raises, and gives the candidate half of its S/N or all but 5. It then covers that pulse. Any other that's delayed by at most eight widths covers the track that best matches its pulse before the filter. Edges are judged without the filter.
+- With `--zero-dm`, a candidate is also interference if an undelayed pulse that's uneven across the band is at least 90% as strong, shows no delay in the channels that it raises, and gives the candidate a third of its S/N or all but 5. It then covers that pulse. Any other that's delayed by at most eight widths covers the track that best matches its pulse before the filter. Edges are judged without the filter.
 - With `--blank` or `--clean`, the report counts the blanked samples for each reason, and JSON lists each longest stretch that has one reason. Both leave out masked channels.
 - Files with signed samples, several polarizations or unknown header fields are refused. A file that's cut exactly between spectra is only noticed if its header has `nsamples`.
 - `generate` writes 32-bit floats, and replaces its file all at once. Its pulses are flat-topped, and at least as wide as their delay between the two lowest channels, with the S/N that was asked for. Any part outside the recording is dropped. Its noisy channels have eight times the noise.

@@ -2,7 +2,8 @@
 //
 // A trial delay is named by its sweep: the number of samples by which the lowest of these channels
 // lags the highest.
-import ./blank { Blanks }
+import ./blank { Blanks, no_blanks }
+import ./coverage { Span }
 import ./dispersion
 import ./mask { Channel }
 import ./recording { Axes }
@@ -87,6 +88,19 @@ pub fn Band.filtered(take self, take means: List<Int>) -> Band {
   @rows.parallel_each((_, edit row) => zero_dm.subtract(edit row, means))
   @means = means
   self
+}
+
+// A band of just these times, with the levels that `level` gives for a row and a time.
+pub fn Band.excerpt(self, times: Span, level: fn(Row, Size) -> i16) -> Band {
+  length = times.end - times.start
+  rows = @rows.map(row => Row {
+    channel: row.channel,
+    lag: row.lag,
+    levels: List.filled_by(length, at => level(row, times.start + at)),
+    blanks: no_blanks,
+  })
+
+  Band { axes: @axes, length, rows, top_mhz: @top_mhz, bottom_mhz: @bottom_mhz }
 }
 
 pub fn Band.is_filtered(self) -> Bool { not @means.is_empty() }

@@ -201,7 +201,7 @@ test "two bursts on one swell are each listed" {
 test "a bright spike in most of the band hides no burst that crosses it in the rest" (seed: u16) {
   var rng = random.new(seed)
   (axes, common) = (band_of(48), draw_common(edit rng, 600))
-  (start, height) = (145 + rng.below(15), pick(edit rng, [60.0, 400.0]))
+  (start, height) = (145 + rng.below(15), pick(edit rng, [30.0, 60.0, 400.0]))
   spike = Flash { first: 0, count: 36, start, width: 2 + rng.below(4), height }
   spectra = spectra_with(axes, 600, seed, [spike, Flash { ..faint, height: 2.0 }])
   findings = searched(axes, with_power(axes, spectra, (_, time) => common[time]))

@@ -97,25 +97,34 @@ pub fn Glare.new(band: Band, widths: [Width]) -> Glare {
   Glare { flares }
 }
 
-// Returns the times of each undelayed pulse that's so uneven across the band that it would still
-// have a ratio of 100 once these means were taken, in the parts of the band that it raises.
-pub fn uneven_pulses(band: Band, means: [Int], widths: [Width]) -> List<Span> {
+// An undelayed pulse that's uneven across the band. Its ratio is what the zero-DM filter would
+// leave of it, in the parts of the band that it raises.
+pub data Uneven { start: Size, end: Size, snr: Snr }
+
+// Returns those that reach the `least` ratio once these means are taken, in order of time.
+pub fn uneven_pulses(band: Band, means: [Int], widths: [Width], least: Threshold) -> List<Uneven> {
   raised = raised_sums(band, means)
   peaks = widths.flat_map(
-    width => detect.scan(raised, 0, width, detect.noise_of(band.rows.size * width), least_snr)
+    width => detect.scan(raised, 0, width, detect.noise_of(band.rows.size * width), least)
   )
 
-  var spans = List<Span>()
+  noise = detect.noise_of(band.rows.size)
+  var pulses = List<Uneven>()
   for peak in peaks.sorted_by(found => -found.snr) {
     window = Span { start: peak.start, end: peak.start + peak.width }
-    at = spans.partition_point(span => span.end <= window.start)
-    room = Span { start: spans.get(at - 1)?.end else 0, end: spans.get(at)?.start else band.length }
+    at = pulses.partition_point(pulse => pulse.end <= window.start)
+    room = Span {
+      start: pulses.get(at - 1)?.end else 0,
+      end: pulses.get(at)?.start else band.length,
+    }
+
     if window.end <= room.end {
-      spans.insert(at, widened(window, room, 0, time => raised[time]))
+      Span { start, end } = widened(window, room, noise, time => raised[time])
+      pulses.insert(at, Uneven { start, end, snr: peak.snr })
     }
   }
 
-  spans.filter(span => is_undelayed(band, span.start, span.end, means))
+  pulses.filter(pulse => is_undelayed(band, pulse.start, pulse.end, means))
 }
 
 // For each time, how far the parts of the band are above the mean, beyond twice their noise.

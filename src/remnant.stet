@@ -99,18 +99,20 @@ fn Free.profile(self, span: Span, spectrum: Spectrum) -> Profile {
   Profile { start: span.start, sums }
 }
 
-// The times around its top in an undelayed window, at which a profile stays above its noise.
+// The times around its top in an undelayed window, at which a profile stays above a sixth of that.
+// A long tail would take in too much of any burst that crosses it.
 fn Profile.pulse_at(self, window: Track) -> Track? {
   first = window.start - @start
   top = first + try @sums[first..first + window.width].find_max_by(sum => sum.total)
   var start = top, end = top + 1
-  while @sums.get(start - 1) is some(sum) and sum.total > sum.variance.sqrt() { start -= 1 }
-  while @sums.get(end) is some(sum) and sum.total > sum.variance.sqrt() { end += 1 }
+  floor = @sums[top].fit() / 6.0
+  while @sums.get(start - 1) is some(sum) and sum.fit() > floor { start -= 1 }
+  while @sums.get(end) is some(sum) and sum.fit() > floor { end += 1 }
   Track { sweep: 0, start: @start + start, width: end - start }
 }
 
-// Whether undelayed power of this spectrum and profile gives a window half of its total, or all but
-// what noise could. A burst that only crosses such power keeps more.
+// Whether undelayed power of this spectrum and profile gives a window a third of its total, or all
+// but what noise could. A burst that only crosses such power keeps more.
 fn Free.is_owed_to(self, window: Track, spectrum: Spectrum, profile: Profile) -> Bool {
   var owed = 0.0, rest = Sum {}
   @each_in(window, (index, time, height) => {
@@ -119,7 +121,7 @@ fn Free.is_owed_to(self, window: Track, spectrum: Spectrum, profile: Profile) ->
     rest.add(height - fitted)
   })
 
-  rest.total <= max(owed, F64(beyond_trials) * rest.variance.sqrt())
+  rest.total <= max(2.0 * owed, F64(beyond_trials) * rest.variance.sqrt())
 }
 
 // A burst that crosses a bright remnant drifts too, but by less than this much of the remnant's

@@ -9,6 +9,7 @@ import ./glare { Glare }
 import ./mask { Blanking }
 import ./recording { Recording }
 import ./request
+import ./spare { Trials }
 import ./zero_dm
 
 pub data Settings {
@@ -251,9 +252,10 @@ pub fn run(recording: Recording, settings: Settings) -> Findings {
   // The band is as long as its first row, which is a whole channel.
   prove judged[scaled.rows[0].channel] is :kept(whole) and whole.levels.size == recording.length()
 
+  sweeps = scaled.trial_sweeps(settings.min_dm, settings.max_dm)
   widths = trial_widths(recording, settings)
-  band = if settings.zero_dm { scaled.filtered(zero_dm.to_take(scaled, widths)) } else { scaled }
-  sweeps = band.trial_sweeps(settings.min_dm, settings.max_dm)
+  trials = Trials { sweeps, widths, threshold: settings.threshold }
+  band = if settings.zero_dm { scaled.filtered(zero_dm.to_take(scaled, trials)) } else { scaled }
   glare = Glare(band, widths)
   detections = detect.find_all(band, sweeps, widths, settings.threshold, glare)
   candidates = candidate.merge(band, detections, settings.threshold)

@@ -1,9 +1,8 @@
 // The zero-DM filter, which takes from each sample the mean of its spectrum.
 import ./band { Band, Row }
 import ./coverage { Span }
-import ./detect { Width }
-import ./glare
 import ./losses { Losses }
+import ./spare { Trials }
 
 // The mean level at each time, of the samples that aren't blanked.
 //
@@ -28,29 +27,29 @@ fn means_of(band: Band) -> List<Int> {
   means
 }
 
-// What the filter takes at each time. That's the mean, except during an undelayed pulse of which it
-// would leave a ratio of 100. The mean would lower some rows so far as to hide any burst that
-// crosses them, and give a flood of detections in the others. So there it takes a straight line
-// between the means on either side, and the pulse is left to be found with no delay.
-pub fn to_take(band: Band, widths: [Width]) -> List<Int> {
+// What the filter takes at each time. That's the mean, except during an undelayed pulse that it
+// spares. There it takes a straight line between the means on either side, and the pulse is left to
+// be found with no delay.
+pub fn to_take(band: Band, trials: Trials) -> List<Int> {
   var means = means_of(band)
-  for span in glare.uneven_pulses(band, means, widths) {
+  for pulse in spare.pulses_in(band, means, trials) {
     // Past either end of the recording, there's only the baseline.
-    (before, after) = (means.get(span.start - 1) else 0, means.get(span.end) else 0)
-    for time in span.start..span.end {
-      means[time] =
-        before + (after - before) * (time + 1 - span.start) / (span.end + 1 - span.start)
+    (before, after) = (means.get(pulse.start - 1) else 0, means.get(pulse.end) else 0)
+    steps = pulse.end - pulse.start + 1
+    for step in 1..steps {
+      means[pulse.start + step - 1] = before + (after - before) * step / steps
     }
   }
 
   means
 }
 
-// A blanked sample stays 0. The others saturate, as they do when they're scaled.
+// A level saturates, as it does when it's scaled.
+pub fn less(level: i16, mean: Int) -> i16 { i16((level - mean).clamp(-32_767, 32_767)) }
+
+// A blanked sample stays 0.
 pub fn subtract(edit row: Row, means: [Int]) {
   for span in row.blanks.left_in(Span { start: 0, end: row.levels.size }) {
-    for time in span.start..span.end {
-      row.levels[time] = i16((row.levels[time] - means[time]).clamp(-32_767, 32_767))
-    }
+    for time in span.start..span.end { row.levels[time] = less(row.levels[time], means[time]) }
   }
 }

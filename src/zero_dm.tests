@@ -47,7 +47,9 @@ fn spared_times(flashes: [Flash]) -> List<Int> {
   recording = recording_of(axes, spectra)
   channels = List.filled_by(32, number => mask.inspect(recording.power(number), 2048))
   band = Band.of(axes, channels) else panic("no channel is masked")
-  (taken, means) = (to_take(band, [1, 2, 4, 8, 16]), means_of(band))
+  sweeps = band.trial_sweeps(0.0, 80.0)
+  trials = Trials { sweeps, widths: [1, 2, 4, 8, 16], threshold: 7.0 }
+  (taken, means) = (to_take(band, trials), means_of(band))
   List.filled_by(600, time => time).filter(time => taken[time] != means[time])
 }
 
@@ -72,4 +74,18 @@ test "no burst is spared however bright it is, even on a pulse that's in every c
 
   even = Flash { first: 0, count: 32, start: 102, width: 2, height: each(0.0, 300.0) }
   expect spared_times([burst, even]).is_empty()
+}
+
+test "a fainter pulse is spared just if it would hide a burst" {
+  spike = Flash { first: 0, count: 24, start: 152, width: 3, height: 40.0 }
+  burst = Flash { first: 0, count: 32, start: 100, dm: 60.0, width: 4, height: 1.5 }
+  expect spared_times([spike, burst]).has(153)
+
+  // These are too bright to be hidden, are over before it, and cross it where it's raised.
+  other = each(
+    Flash { ..burst, height: 15.0 },
+    Flash { ..burst, start: 60 },
+    Flash { ..burst, start: 130 },
+  )
+  expect spared_times([spike, other]).is_empty()
 }
