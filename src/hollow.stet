@@ -2,6 +2,7 @@
 // then has just one of them, or runs from the first in the highest row to the last in the lowest.
 // This finds the whole pulse, so that the rest of it starts no more candidates.
 import math
+import parallel
 import ./band { Band }
 import ./coverage { Coverage, Span }
 import ./detect { Detection }
@@ -94,9 +95,9 @@ pub fn whole_pulse(band: Band, covered: Coverage, peak: Detection) -> Track? {
   var best = Track.of(peak), most = match_of(best, band, covered), has_moved = true
   while has_moved {
     has_moved = false
-    for next in neighbors(best, max(peak.width, farthest_edge)) {
-      matched = match_of(next, band, covered)
-      if matched > most { (best, most, has_moved) = (next, matched, true) }
+    tracks = neighbors(best, max(peak.width, farthest_edge))
+    for index, matched in parallel.map(tracks, next => match_of(next, band, covered)) {
+      if matched > most { (best, most, has_moved) = (tracks[index], matched, true) }
     }
   }
 
