@@ -42,7 +42,7 @@ pub type Band {
 // Returns none if fewer than two channels are kept, since a delay then can't be measured.
 pub fn Band.of(axes: Axes, take channels: List<Channel>) -> Band? {
   claim (result is none) == ((old channels).count(channel => channel is :kept(_)) < 2)
-  claim if result is some(band) { identical(band.axes, axes) }
+  claim if result is some(band) { identical(band.axes, axes) and not band.is_filtered() }
 
   // Every channel that was kept has a row.
   claim if result is some(band) {
@@ -83,8 +83,23 @@ pub fn Band.of(axes: Axes, take channels: List<Channel>) -> Band? {
   Band { axes, length: rows[0].levels.size, rows, top_mhz, bottom_mhz }
 }
 
+// Whether only the levels differ, and those by this band's means.
+pub spec fn Band.is_filtered_from(self, before: Band) -> Bool {
+  identical((@axes, @top_mhz, @bottom_mhz), (before.axes, before.top_mhz, before.bottom_mhz))
+    and @length == before.length
+    and @rows.size == before.rows.size
+    and every index, row in @rows {
+      row.channel == before.rows[index].channel
+        and row.lag == before.rows[index].lag
+        and row.blanks == before.rows[index].blanks
+        and zero_dm.is_filtered_from(row, before.rows[index].levels, @means)
+    }
+}
+
 // Takes from each sample what the zero-DM filter does at its time.
 pub fn Band.filtered(take self, take means: List<Int>) -> Band {
+  claim result.is_filtered_from(old self) and result.means == old means
+
   @rows.parallel_each((_, edit row) => zero_dm.subtract(edit row, means))
   @means = means
   self

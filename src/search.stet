@@ -139,15 +139,38 @@ pub fn run(recording: Recording, settings: Settings) -> Findings {
     identical(result.band.axes, recording.axes) and result.band.length == recording.length()
   }
 
-  // A row is made from its own channel's samples alone.
+  // A row is made from its own channel's samples alone, less what any filter takes.
   claim if succeeds {
     every row in result.band.rows {
       mask.inspect(
         recording.power(row.channel),
         baseline_block_size(recording, settings),
         row.blanks,
-      ) is :kept(own) and row.levels == own.levels
+      ) is :kept(own)
+        and if settings.zero_dm {
+          zero_dm.is_filtered_from(row, own.levels, result.band.means)
+        } else {
+          row.levels == own.levels
+        }
     }
+  }
+
+  // The filter is applied just if it's asked for. It takes the means of the unmasked channels, and
+  // changes no blank or trial delay.
+  claim if succeeds {
+    result.band.is_filtered() == settings.zero_dm
+      and Band.of(recording.axes, judged) is some(plain)
+      and result.sweeps == plain.trial_sweeps(settings.min_dm, settings.max_dm)
+      and if settings.zero_dm {
+        result.band.is_filtered_from(plain)
+          and zero_dm.are_taken_from(result.band.means, plain, Trials {
+            sweeps: result.sweeps,
+            widths: trial_widths(recording, settings),
+            threshold: settings.threshold,
+          })
+      } else {
+        identical(result.band, plain)
+      }
   }
 
   // A blanked sample adds nothing to a sum. Those that were requested are just those that the
