@@ -6,7 +6,7 @@
 3. Does a sample saturate before the filter, or after it? Both. So power of over 512 standard deviations in every channel hides whatever part of a burst lies under it.
 
 ## Rules that must always hold
-Rules 5, 8, 9 and 11 hold within the limits that README.md gives.
+Rules 5, 8, 9, 11 and 12 hold within the limits that README.md gives.
 
 1. Masked and blanked samples never contribute to a candidate.
 2. Shifted data never wraps around the end of the recording.
@@ -32,7 +32,7 @@ Rules 5, 8, 9 and 11 hold within the limits that README.md gives.
 - A search is refused if fewer than two channels are left.
 - A channel's baseline is followed in blocks of at least 2,048 samples and 32 times the widest pulse. Bright pulses and dips are left out of it, and out of the noise if the recording has 256 samples or more, as long as they fall in under a quarter of its stretches of 16 samples. Faster pulses are left out too, if they raise the noise by half, and with a sample on each side fill at most a quarter of the recording. In a shorter recording, only the mask leaves out a channel's brightest pulse, so S/N is understated. A sample saturates at 512 standard deviations.
 - Blocks share out a channel's remaining samples, which keep their own times. A blank that's as long as a block parts the baseline, if 32 samples remain on each side.
-- `--zero-dm` takes from each scaled sample the mean of its spectrum, rounded by up to a 64th of a standard deviation. Masked and blanked samples have no part in a mean, and a blanked one stays blanked. Detections and their S/N come from the filtered samples, and noise isn't measured again.
+- The zero-DM filter rounds each mean up or down, so that the errors don't add up over time.
 - The filter spares an undelayed pulse or dip if the sixteenths of the band that it would leave raised have an S/N of 100. From an S/N of 25, it spares one that would take the strongest detection that crosses it under the threshold, take a quarter from it, or double it. During a spared pulse, it takes a straight line between the means on either side.
 - S/N supposes that the noise is independent from sample to sample and channel to channel. A window's S/N is the total of its remaining samples over the noise of that many. It gives no detection if none remain, or if it's delayed and under a quarter do.
 - Trial delays are one sample apart across the unmasked band, and further once a pulse smears over more than that within a channel. The range is rounded outward, and delays that don't fit in the recording are left out. The report gives the greatest DM that was tried.

@@ -1,6 +1,6 @@
 # Radio Burst Search
 
-`burst` searches radio telescope data for faint pulses that arrive later at lower frequencies. It masks noisy channels, can blank bad samples, undoes a range of trial delays, scans each sum with several pulse widths, and merges related detections into ranked candidates.
+`burst` searches radio telescope data for faint pulses that arrive later at lower frequencies. It masks noisy channels, can blank bad samples and filter out what all channels share, undoes a range of trial delays, scans each sum with several pulse widths, and merges related detections into ranked candidates.
 
 ## Running it
 Build it, make a recording with a burst, an undelayed spike and four noisy channels, and search that:
@@ -33,6 +33,7 @@ Rank  Arrival (s)      DM  Width (ms)    S/N  Detections  Label
 | `--mask` | | More channels to mask, such as `7,40-43`, counted from 0 in the file's order. |
 | `--blank` | | Seconds to leave out, such as `1.5-2`, or `1.5-2:7,40-43` for some channels. It may be repeated. |
 | `--clean` | | Blanks invalid samples, dropouts and spikes, and keeps the rest of their channels. |
+| `--zero-dm` | | Takes from each sample the mean of the channels at that moment. |
 | `--json` | | Prints JSON, with each candidate's detections. |
 
 `generate` plants a pulse for each `--pulse SECONDS,DM,SNR,WIDTH_MS`. As in a telescope, it's at least as wide as its delay between the two lowest channels. The command's `--help` lists the options for the grid and the seed.
@@ -75,19 +76,35 @@ With either option the table has a line such as `Blanked    1,024 samples (dropo
 
 Two narrow blips or one dropout a second add under half to the time of a minute's search in 256 channels, and little memory. Blips cost more the longer the recording and the fewer the channels: about 70% for 1,000 s of 16 channels.
 
+## The zero-DM filter
+Power that moves in all channels together, such as mains hum or a wandering level, hides faint bursts and fills the list with interference. `--zero-dm` removes it. Once each channel is scaled by its baseline and noise, it takes from each sample the mean of its spectrum, to within a 64th of a standard deviation. Masked and blanked samples have no part in a mean. Detections and their S/N come from the filtered samples, and noise isn't measured again. The mask, the blanks and the trial delays stay the same.
+
+The table then has the line `Filter     zero-DM`, and JSON has `"zero_dm":true`.
+
+**Bursts lose the part of themselves that's in the mean, so wide ones of small delay lose most.** One that fills the band loses about its width over its delay across the band: a tenth of its S/N if it's delayed by ten widths, and two thirds if by one. Where the delay is less than the width, little but its edges is left. Its time and width may then be those of one edge, or its DM several times too high.
+
+**Uneven interference isn't removed.** What's left of an undelayed pulse that's stronger in some channels than in others is listed as local interference. It's at a DM above 0, since filtered samples add up to nothing with no delay. The filter spares such a pulse if it would keep an S/N of 100, or if its mean would hide a burst that crosses it. It's then listed as it is without the filter, and only a straight line between the means on either side is taken.
+
+The filter adds nothing measurable to a minute's search of 1,024 channels, about a sixth to the time of one in 16, and little memory. Ten uneven pulses a second that are too faint to be spared make it take up to about twice as long as it does without.
+
 ## Limits of the search
 - **Faint false bursts.** Noise on top of wide or crowded interference is occasionally listed as a burst, with an S/N of up to about 11. So is about one in five undelayed spikes that are in part of the band, and under an S/N of 5 in most of their channels. The checks against these dismiss under 1% of real bursts, mostly faint and wide ones.
 - **Small delays.** A pulse with no measurable delay across its own channels isn't a burst. Nor is one that's delayed by no more than its width, or is 90% as strong with no delay, unless its edges show a delay. They do if it reaches 6 standard deviations a sample in eight adjacent channels, and is delayed by eight samples across them. Even so, noise now and then makes a wide one strongest with no delay, and it's then interference. Its DM is rough.
 - **The ends of a recording.** A delay is tried only at times for which every unmasked channel was recorded. A pulse that either end cuts gives one burst at most. Its DM may be too low, and it may be missed or listed as interference. So consecutive files should overlap by the longest delay.
 - **Crossing pulses.** In few channels, a pulse can be lost under one that crosses it and is a hundred times as strong.
 - **Pulses that blanks cut.** What's left of a burst may count as a spike if it's in just one channel, or shows no delay. A wide one in few channels is occasionally listed twice or as interference, and at 6 standard deviations a sample, about one in 500 counts as a spike. A blank of over 64 samples, or the pulse's width, may part it in two. About one lone spike in 2,500 that's beside a blank passes for part of a hidden burst, and is left in.
+- **With `--zero-dm`:**
+  - A sample saturates at 512 standard deviations, so anything brighter in every channel hides what's under it. Noise is never measured exactly, so a pulse of 50 or more in every channel may leave some interference. A wide one can then hide a faint burst.
+  - Hum that's much stronger in some channels than in others leaves interference, and occasionally a burst with an S/N of up to about 11.
+  - An uneven pulse that keeps an S/N of under 25 is never spared, and may hide a burst near the threshold. One that lasts for much of a burst's sweep hides it about as often as it does without the filter.
+  - About one in 50 wide, bright bursts of small delay is listed twice. On a bright swell, about one in 30 is listed as interference.
 - **Fast trains and short recordings** may be masked, as above.
 
 ## What's proved
 These hold for every search that finishes. A *window* is a stretch of time at one trial delay and width.
 
 **Detections**
-- **Masked samples never contribute, and blanked ones add nothing.** A detection's total is exactly the sum of its window over all of the unmasked channels, each of which is counted once, and scaled from its own samples alone. A blanked sample counts as 0. That it has no part in the scaling, the mask or a label is only tested.
+- **Masked samples never contribute, and blanked ones add nothing.** A detection's total is exactly the sum of its window over all of the unmasked channels, each of which is counted once, and scaled from its own samples alone, less what `--zero-dm` takes. A blanked sample counts as 0. That it has no part in the scaling, the mask or a label is only tested.
 - **Nothing wraps around.** In every channel, that window lies inside the recording.
 - Its S/N is that total divided by the noise of as many independent samples as aren't blanked, each rounded down, and it reaches the threshold. The window has enough samples left: one, and a quarter of them if it's delayed. That scaling gives a channel the right noise is only tested.
 - **No window is missed.** If one has enough samples left and reaches the threshold, some candidate has a detection of the same delay and width that's at least as strong, and less than four widths away. The one exception is a delayed window that crosses an undelayed pulse of S/N 100 or more, is weaker than such a pulse, and is under the threshold without their samples. Such a pulse is an undelayed window of that S/N, with the raised samples beside it and one more on each side. That a burst isn't taken for one is only tested.
@@ -97,10 +114,16 @@ These hold for every search that finishes. A *window* is a stretch of time at on
 - **Each detection belongs to exactly one candidate,** and candidates hold nothing else. They're ranked strongest first, and each has an S/N from the threshold up to its peak's.
 - Each of a candidate's detections overlaps or adjoins its peak's run of windows in some channel, or comes within a width of a track that crosses the peak. Where a run or a track lies, and which of those that touch it are merged, are only tested. So it isn't proved that one pulse never swallows another.
 - **A candidate whose strongest detection has no delay is labeled as local interference,** even in a tie. If the strongest window of the whole search, among those with enough samples left, has no delay and reaches the threshold, there's a first candidate, with that label.
-- **A clearly delayed pulse on plain noise is labeled as a burst.** That's a candidate that's delayed by more than its width, has no undelayed detection, and has no stronger candidate or blanked sample during its sweep. Its samples have to meet two conditions, given its total less an S/N of 5, per sample of its width:
+- **A clearly delayed pulse on plain noise is labeled as a burst,** without `--zero-dm`. That's a candidate that's delayed by more than its width, has no undelayed detection, and has no stronger candidate or blanked sample during its sweep. Its samples have to meet two conditions, given its total less an S/N of 5, per sample of its width:
   - The sum of the whole band is no higher than that, at any time during its sweep.
   - Either no channel passes an S/N of 5 by itself, or no choice of channels adds up to 90% of that, at any time within a width of its sweep.
 - Other labels are only tested, and so is what becomes of the rest of an undelayed pulse.
+
+**The zero-DM filter**
+- It's applied, and reported, just if it's asked for. Otherwise each channel is searched as it was scaled.
+- **It takes the same from every sample at one time, and leaves blanked ones at 0.** What's left saturates at 512 standard deviations. Outside the pulses that it spares, it takes the mean of the samples that aren't masked or blanked, to within a 64th of a standard deviation. So it leaves nothing of a spectrum whose samples are all the same. Which pulses it spares, and what it takes during them, are only tested.
+- **It changes no mask, blank or trial delay.**
+- What's proved above of detections and candidates is then true of the filtered samples. That equal power gives no candidate and hides no burst is only tested. So is that what's left of an uneven, undelayed pulse is labeled as interference.
 
 **The mask**
 - A channel that's listed by `--mask` is masked for that reason. Without `--clean`, any other is `blanked` if `--blank` leaves it under 32 samples, or else `invalid` if one that remains isn't finite, and is otherwise masked just if it's found dead, noisy or spiky. Counting what's left is only tested. A search goes ahead unless fewer than two are left.
@@ -119,7 +142,7 @@ These hold for every search that finishes. A *window* is a stretch of time at on
 Besides what's named above:
 - That planted pulses are found, once each and at the right time, DM and S/N, however bright they are, and that noise alone gives no candidates.
 - That changing the samples which `--blank` names changes nothing in the report.
-- The limits of the search above, and what radar, blips and dropouts cost in time and memory.
+- The limits of the search above, and what radar, blips, dropouts and the filter cost in time and memory.
 - How a channel's baseline, noise and swings are measured, the rest of the mask's rules and limits, and each channel's share of the delay.
 - Parsing options and headers, accepting good files, unpacking samples, generating recordings, and printing the table and JSON.
 
