@@ -95,9 +95,10 @@ The filter adds nothing measurable to a minute's search of 1,024 channels, about
 - **Pulses that blanks cut.** What's left of a burst may count as a spike if it's in just one channel, or shows no delay. A wide one in few channels is occasionally listed twice or as interference, and at 6 standard deviations a sample, about one in 500 counts as a spike. A blank of over 64 samples, or the pulse's width, may part it in two. About one lone spike in 2,500 that's beside a blank passes for part of a hidden burst, and is left in.
 - **With `--zero-dm`:**
   - A sample saturates at 512 standard deviations, so anything brighter in every channel hides what's under it. Noise is never measured exactly, so a pulse of 50 or more in every channel may leave some interference. A wide one can then hide a faint burst.
+  - A spike in every channel that falls on an uneven pulse isn't removed if that's spared. Rarely, the two together hide a burst that crosses them.
   - Hum that's much stronger in some channels than in others leaves interference, and occasionally a burst with an S/N of up to about 11.
   - An uneven pulse that keeps an S/N of under 25 is never spared, and may hide a burst near the threshold. One that lasts for much of a burst's sweep hides it about as often as it does without the filter.
-  - About one in 50 wide, bright bursts of small delay is listed twice. On a bright swell, about one in 30 is listed as interference.
+  - A few percent of wide bursts of small delay are listed twice. On a bright swell, about one in 30 is listed as interference.
 - **Fast trains and short recordings** may be masked, as above.
 
 ## What's proved

@@ -41,8 +41,14 @@ fn Candidate.new(band: Band, covered: Coverage, peak: Detection, snr: Snr) -> Ca
 
   // These two are none without the zero-DM filter.
   whole = hollow.whole_pulse(band, covered, peak)
-  has_plain_slant = slant.is_plain(band, covered, whole else Track.of(peak))
-  source = if has_plain_slant { none } else { remnant.source_of(band, covered, peak) }
+  var source = remnant.source_of(band, covered, peak)
+
+  // A window that runs along an undelayed pulse's tail can seem to show a delay at its edges.
+  window = whole else Track.of(peak)
+  is_astray = source is some(pulse)
+    and hollow.match_of(pulse, band, covered) > hollow.match_of(window, band, covered)
+  has_plain_slant = not is_astray and slant.is_plain(band, covered, window)
+  if has_plain_slant { source = none }
   Candidate {
     peak,
     snr,

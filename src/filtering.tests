@@ -145,13 +145,24 @@ fn with_uneven_pulse(
   })
 }
 
-test "an uneven undelayed pulse or dip is listed once at most, as interference" (seed: u16) {
+fn expect_only_interference(seed: Int) {
   var rng = random.new(seed)
   (axes, common) = (draw_band(edit rng, 48), draw_common(edit rng, 600))
   under = spectra_by(axes, 600, seed, (_, time, noise) => noise + common[time])
   height = pick(edit rng, [4.0, 10.0, 30.0, 400.0, -10.0, -400.0])
   findings = searched(axes, with_uneven_pulse(edit rng, axes, under, 130, height))
-  expect labels(findings) == [] or labels(findings) == [:interference]
+  expect labels(findings).all(label => label == :interference)
+
+  // The brightest are spared, and so is any spike that falls on them, which is then listed too.
+  if height.abs() <= 30.0 { expect findings.candidates.size <= 1 }
+}
+
+test "an uneven undelayed pulse or dip is never a burst, and is listed once at most" (seed: u16) {
+  expect_only_interference(seed)
+}
+
+test "a ragged pulse that saturates as it fades isn't a burst" {
+  expect_only_interference(each(8178, 7681))
 }
 
 test "what the filter leaves of a spike in most of the band is interference" {
@@ -162,7 +173,7 @@ test "what the filter leaves of a spike in most of the band is interference" {
   expect labels(findings) == [:interference] and findings.candidates[0].peak.sweep > 0
 }
 
-test "a burst is found though an uneven undelayed pulse crosses it" (seed: u16) {
+fn expect_crossed_burst(seed: Int) {
   var rng = random.new(seed)
   axes = draw_band(edit rng, 48)
   height = pick(edit rng, [4.0, 10.0])
@@ -170,6 +181,14 @@ test "a burst is found though an uneven undelayed pulse crosses it" (seed: u16) 
   expect_faint_burst(
     searched(axes, with_uneven_pulse(edit rng, axes, spectra, 100 + seed % 60, height))
   )
+}
+
+test "a burst is found though an uneven undelayed pulse crosses it" (seed: u16) {
+  expect_crossed_burst(seed)
+}
+
+test "a burst is found though a remnant gives it a third of its ratio, or has a long tail" {
+  expect_crossed_burst(each(6004, 1512))
 }
 
 test "a burst in eight or more channels is listed once as a burst, however bright" (seed: u16) {

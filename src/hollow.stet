@@ -16,7 +16,7 @@ const band_parts = 16
 // The square of the ratio with which the filtered samples match a flat pulse along this track, once
 // that's filtered too. Its heights are those before the filter, so power that's equal in every row
 // may spoil a match, but never makes one.
-fn match_of(along: Track, band: Band, covered: Coverage) -> F64 {
+pub fn match_of(along: Track, band: Band, covered: Coverage) -> F64 {
   var sums = List.filled(along.sweep + along.width, 0.0), matched = 0.0, energy = 0.0
   part_size = band.rows.size.ceil_div(band_parts)
   for first in 0..band.rows.size by part_size {

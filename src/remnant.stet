@@ -111,7 +111,7 @@ fn Profile.pulse_at(self, window: Track) -> Track? {
   Track { sweep: 0, start: @start + start, width: end - start }
 }
 
-// Whether undelayed power of this spectrum and profile gives a window a third of its total, or all
+// Whether undelayed power of this spectrum and profile gives a window half of its total, or all
 // but what noise could. A burst that only crosses such power keeps more.
 fn Free.is_owed_to(self, window: Track, spectrum: Spectrum, profile: Profile) -> Bool {
   var owed = 0.0, rest = Sum {}
@@ -121,7 +121,7 @@ fn Free.is_owed_to(self, window: Track, spectrum: Spectrum, profile: Profile) ->
     rest.add(height - fitted)
   })
 
-  rest.total <= max(2.0 * owed, F64(beyond_trials) * rest.variance.sqrt())
+  rest.total <= max(owed, F64(beyond_trials) * rest.variance.sqrt())
 }
 
 // A burst that crosses a bright remnant drifts too, but by less than this much of the remnant's
