@@ -113,23 +113,26 @@ These hold for every search that finishes. A *window* is a stretch of time at on
 
 **Candidates**
 - **Each detection belongs to exactly one candidate,** and candidates hold nothing else. They're ranked strongest first, and each has an S/N from the threshold up to its peak's.
-- Each of a candidate's detections overlaps or adjoins its peak's run of windows in some channel, or comes within a width of a track that crosses the peak. Where a run or a track lies, and which of those that touch it are merged, are only tested. So it isn't proved that one pulse never swallows another.
+- Each of a candidate's detections overlaps or adjoins its peak's run of windows in some channel, or comes within a width of a track that crosses the peak. Where a run or a track lies, and which of those that touch it are merged, are only tested. So it isn't proved that one pulse never swallows another, or that each is listed just once (REVIEWS.md, bug 2).
 - **A candidate whose strongest detection has no delay is labeled as local interference,** even in a tie. If the strongest window of the whole search, among those with enough samples left, has no delay and reaches the threshold, there's a first candidate, with that label.
-- **A clearly delayed pulse on plain noise is labeled as a burst,** without `--zero-dm`. That's a candidate that's delayed by more than its width, has no undelayed detection, and has no stronger candidate or blanked sample during its sweep. Its samples have to meet two conditions, given its total less an S/N of 5, per sample of its width:
-  - The sum of the whole band is no higher than that, at any time during its sweep.
-  - Either no channel passes an S/N of 5 by itself, or no choice of channels adds up to 90% of that, at any time within a width of its sweep.
-- Other labels are only tested, and so is what becomes of the rest of an undelayed pulse.
+- **A clearly delayed pulse on plain noise is labeled as a burst,** without `--zero-dm`. Take an S/N of 5 from its total, divide by its width, and call that its *height*. It has to meet all of these:
+  - It's delayed by more than its width, and has no undelayed detection.
+  - While it crosses the band, there's no stronger candidate or blanked sample, and no spectrum adds up to more than its height. Noise alone usually breaks this for a faint or wide burst.
+  - Either no channel passes an S/N of 5 by itself, or no choice of channels adds up to 90% of its height at any one time, from a width before it to a width after.
+- Other labels are only tested, including those of most faint or wide bursts. So it isn't proved that a pulse with no delay is never called a burst: what masking or blanking leaves of one can be strongest at a delay (REVIEWS.md, bug 1).
 
 **The zero-DM filter**
 - It's applied, and reported, just if it's asked for. Otherwise each channel is searched as it was scaled.
-- **It takes the same from every sample at one time, and leaves blanked ones at 0.** What's left saturates at 512 standard deviations. Outside the pulses that it spares, it takes the mean of the samples that aren't masked or blanked, to within a 64th of a standard deviation. So it leaves nothing of a spectrum whose samples are all the same. Which pulses it spares, and what it takes during them, are only tested.
+- **It takes the same from every scaled sample at one time, and leaves blanked ones at 0.** What's left saturates at 512 standard deviations.
+- Outside the pulses that it spares, it takes the mean of the samples that aren't masked or blanked, to within a 64th of a standard deviation. So it leaves nothing of a spectrum whose scaled samples are all the same. Which pulses it spares, and what it takes during them, are only tested.
 - **It changes no mask, blank or trial delay.**
-- What's proved above of detections and candidates is then true of the filtered samples. That equal power gives no candidate and hides no burst is only tested. So is that what's left of an uneven, undelayed pulse is labeled as interference.
+- What's proved above of detections and candidates is then true of the filtered samples. The label of an uneven, undelayed pulse is only tested.
+- That equal power gives no candidate and hides no burst is only tested, and for hum and wandering levels, only faint ones. They still count in the noise that each channel is scaled by, so strong ones lower every S/N, and can hide a burst.
 
 **The mask**
 - A channel that's listed by `--mask` is masked for that reason. Without `--clean`, any other is `blanked` if `--blank` leaves it under 32 samples, or else `invalid` if one that remains isn't finite, and is otherwise masked just if it's found dead, noisy or spiky. Counting what's left is only tested. A search goes ahead unless fewer than two are left.
-- **With `--clean`, no channel is masked as invalid or spiky,** and none that's kept would be. Noisy channels are those found before any spike is blanked. Which samples it blanks, and that it spares bursts, are only tested.
-- In an unmasked channel, the samples that are blanked as `requested` are just those that `--blank` names, and without `--clean` no others are blanked. Converting its seconds to samples is only tested.
+- **With `--clean`, no channel is masked as invalid or spiky,** and none that's kept would be. Noisy channels are those found before any spike is blanked. Which samples it blanks, which channels it masks as blanked or dead, and that it spares bursts, are only tested.
+- In an unmasked channel, the samples that are blanked as `requested` are just those that `--blank` names, and without `--clean` no others are blanked. Working out those samples from its seconds and channels is only tested.
 - **Under even gain, just the loud channels are noisy,** in blocks of any number and shape. That's when two thirds of the channels have noise from some floor to 1.4 times it, and each of the rest is already masked or has at least four times it. The floor may be from 1e-40 to 1e40, and noise up to 1e50. Noise is judged twice, between frequent pulses and with those that aren't delayed counted in, and a channel is noisy if either says so. Telling whether they're delayed is only tested.
 - Nothing is spiky unless one channel's largest swing is over twice another's, or over 15 standard deviations.
 - Unless it has a spike that bright, a channel is spiky only if its largest swing is over twice the median of those within 32, given that they're from 0 to 1e50. Such a channel is kept only if that swing is a delayed pulse, and is then masked only for a second one that's a lone spike. This needs two unmasked channels, and leaves out a band in which adjacent channels share a large swing with little or no delay. Telling a pulse from a spike is only tested.
@@ -141,7 +144,7 @@ These hold for every search that finishes. A *window* is a stretch of time at on
 
 ## What's only tested
 Besides what's named above:
-- That planted pulses are found, once each and at the right time, DM and S/N, however bright they are, and that noise alone gives no candidates.
+- That planted pulses are found, once each and at the right time, DM and S/N, however bright they are, and that noise alone gives no candidates. REVIEWS.md has cases that the tests miss.
 - That changing the samples which `--blank` names changes nothing in the report.
 - The limits of the search above, and what radar, blips, dropouts and the filter cost in time and memory.
 - How a channel's baseline, noise and swings are measured, the rest of the mask's rules and limits, and each channel's share of the delay.
