@@ -66,3 +66,85 @@ These are limits that README.md or NOTES.md already gives, and that lose a burst
 7. **The ends of a recording.** `GEN --pulse 9.85,300,50,4` gives no candidate, though over half of the burst was recorded.
 8. **Wide bursts of small delay.** `GEN --pulse 2.5,30,30,32` is listed as interference.
 9. **A file with no `nsamples` that's cut between spectra** is searched as a shorter one, with exit code 0.
+
+## 2027-01-08, second review, at 031a991
+Four more bugs. They and the owner's items are numbered on from those above, which I didn't try again.
+
+I tried noise that changes with time, filled and lost data, bursts outside the range of DM, 700 pairs of bursts, pulsars, scintillating and drifting bursts, transmitters that switch on and off, bursts in 1 to 8 bits, band edges that are rounded almost flat, scattered NaNs, and `generate` through a link and to a pipe or a full disk. 600 single bursts in bands from 110 MHz to 8 GHz, with steep spectra, wide or comb-like masks and blanks, were each found once. 4,000 random small recordings with random options gave no panic and no search of over 10 s.
+
+`GEN` is as above. Save this as set.py. It replaces each sample `x` with a formula.
+
+```python
+import sys, struct
+data = bytearray(sys.stdin.buffer.read())
+n = struct.unpack_from("<i", data, data.index(b"nchans") + 6)[0]
+grid = memoryview(data)[data.index(b"HEADER_END") + 10:].cast("f")
+power = eval("lambda x, t, c: " + sys.argv[1])
+for i in range(len(grid)): grid[i] = power(grid[i], i // n, i % n)
+sys.stdout.buffer.write(data)
+```
+
+### Bug 3: channels that are filled with their mean for most of a recording give hundreds of strong bursts
+```sh
+GEN | python3 set.py '100 if t>=2000 and c<32 else x' | burst search -
+```
+A quarter of the band is lost after 2 s, and filled with its mean, as a recorder or an earlier flagging step may do. The rest is plain noise.
+
+**Right answer:** no candidates, as with `--blank 2-10:0-31`. README.md says that noise alone gives none, and limits false bursts to an S/N of about 11.
+
+**What it did:** it masked only 11 of those channels, and listed **747 bursts, at up to S/N 749**. That took about 15 s, against under 1 s with the blank. Seeds 2 to 4 give 307 to 411 bursts. A real burst (`--pulse 1,300,15,4`) is one of 685, at DM 289 and S/N 668. Of seeds 1 to 4:
+
+| Formula | Bursts | Highest S/N | With `--clean` |
+|-|-|-|-|
+| `100 if t>=2000 and c<32 else x` | 307 to 747 | 749 | 641 for seed 1, and none for the others |
+| `100 if t>=2000 else x` | 844 to 1,039 | 2,337 | much the same |
+| `0 if t>=2000 else x-100` | the same | 2,337 | none |
+| `100 if t>=3000 else x` | 40 to 59 | 10.78 | the same |
+| `100 if t>=4000 else x` | 9 to 17 | 9.33 | the same |
+
+It was milder in 60 s. Filling after 12 s gave 4 candidates for a quarter of the band, and 676 at up to S/N 13.74 for all of it.
+
+### Bug 4: a stretch of louder noise is listed as many bursts, above all under `--zero-dm`
+```sh
+GEN | python3 set.py 'x*5 if 5000<=t<5100 else x' | burst search - --zero-dm
+```
+The power is five times as high in every channel for 0.1 s, and so is its noise. That's what a jump in gain, or a noise-like source that fills the band, does in a radiometer. Nothing is delayed.
+
+**Right answer:** local interference, as it is without the filter, or nothing. README.md says that noise on top of wide interference is only occasionally a burst, with an S/N of up to about 11.
+
+**What it did:** it listed **21 bursts, the first at DM 117 and S/N 19.58**, and no interference to warn of them. Seeds 2 to 4 give 15 to 28, at up to S/N 22.58, and `--clean` doesn't help. `x*3 if 5000<=t<6000 else x` gives 74 to 124.
+
+It happens with no options if the level is held steady. `100+(x-100)*3 if 5000<=t<6000 else x` gives 116 to 125 bursts at up to S/N 15.16, and `*2` gives about 30.
+
+### Bug 5: a burst swallows a separate one that follows it
+```sh
+burst generate - --seconds 2 --pulse 0.5,400,100,32 --pulse 0.556,400,30,16 | burst search -
+```
+In every channel, 24 ms of plain noise lie between the two.
+
+**Right answer:** two bursts (rule 5). Alone, the second has an S/N of 28.35. NOTES.md says that a candidate covers only as far as its own power reaches, and no limit in README.md fits.
+
+**What it did:** it listed **one burst, 32 ms wide at 0.500 s**, for 10 seeds of 10. The second is lost even at S/N 70, and is listed if it comes 8 ms later. A 60 ms burst swallows one that begins 48 ms after its end (`--pulse 0.5,400,100,60 --pulse 0.608,400,30,16`), and a 16 ms one does so across 8 ms. In the random pairs, fainter bursts just before a bright one were lost too.
+
+### Bug 6: a bright burst outside the range of DM is listed as several
+```sh
+burst generate - --seconds 5 --pulse 1,2000,1000,4 | burst search -
+```
+**Right answer:** one candidate at most. NOTES.md says that if no trial fits a pulse whole, its candidate covers the track that does, "at any delay". Real bursts do pass the default `--max-dm` of 1,000.
+
+**What it did:** it listed **five bursts, at 1.009, 1.217, 1.467, 1.733 and 1.724 s, with S/N 20 to 37**. Four are at DM 977 to 999, so they'd pass for a repeating source inside the range. Of seeds 1 to 10:
+
+| `--pulse` | Options | Bursts listed |
+|-|-|-|
+| `1,1300,300,4` | | 2 or 3, every time |
+| `1,1500,1000,4` | | 3, every time (seed 1 gives one with `--max-dm 2000`) |
+| `1,2600,1000,4` | | 6 or 7 |
+| `1,560,1000,4` | `--max-dm 200` | 2, every time |
+
+It happens below the range too. `--pulse 1,300,300,4` with `--min-dm 600` gives interference and two bursts, at DM 606 and 802, both before the pulse arrives.
+
+### For the owner to decide
+10. **A second `--mask` replaces the first, without warning.** `--mask 0-127 --mask 200` masks only channel 200, and searches the others. `--blank` adds up when it's repeated, so a user may expect the same.
+11. **A range of DM that doesn't fit in the recording isn't refused.** `--min-dm 2500 --max-dm 3000` on 2 s of the default band tries only DM 0, finds nothing, and exits with 0. The `Searched` line is the only sign.
+12. **A scintillating burst masks its own brightest channels.** With an exponentially distributed strength in each of 256 channels, a burst of S/N 15 masks none, one of 60 masks 6 to 10, and one of 200 masks 5 to 20. It was still found each time. Does such a burst "fill" its channels, under rule 9?
+13. **A bright burst in under eight channels can be lost,** as README.md allows. One of 9 standard deviations a sample in five of 128 channels got three of them masked as spiky, and gave no candidate.
