@@ -595,3 +595,48 @@ test "--zero-dm leaves nothing of hum, and says so in the table and the JSON" wi
     )
   })
 }
+
+const filled_noise: [u8] = embed "samples/filled_noise.fil"
+const filled_quarter: [u8] = embed "samples/filled_quarter.fil"
+const filled_band: [u8] = embed "samples/filled_band.fil"
+
+test "filled channels aren't masked, and change no burst's ratio" with scenarios {
+  with_tool(() => {
+    expect_table(
+      filled_noise,
+      """
+        Recording  8 s, 32 channels from 400 to 462 MHz
+        Masked     nothing
+        Searched   70 trial delays, up to DM 45.12
+        Found      0 candidates from 0 detections
+        """,
+      "--max-dm 45 --max-width 4 --threshold 7",
+    )
+    expect_table(
+      filled_quarter,
+      """
+        Recording  4 s, 32 channels from 400 to 462 MHz
+        Masked     nothing
+        Searched   70 trial delays, up to DM 45.12
+        Found      1 candidate from 15 detections
+
+        Rank  Arrival (s)     DM  Width (ms)    S/N  Detections  Label
+           1     0.507813  30.08       7.813  64.00          15  burst
+        """,
+      "--max-dm 45 --max-width 4 --threshold 40",
+    )
+    expect_table(
+      filled_band,
+      """
+        Recording  4 s, 32 channels from 400 to 462 MHz
+        Masked     nothing
+        Searched   70 trial delays, up to DM 45.12
+        Found      1 candidate from 15 detections
+
+        Rank  Arrival (s)     DM  Width (ms)    S/N  Detections  Label
+           1     0.507813  30.08       7.813  64.00          15  burst
+        """,
+      "--max-dm 45 --max-width 4 --threshold 40",
+    )
+  })
+}
