@@ -1,0 +1,110 @@
+// Whole searches in which the noise stops or gets louder for a while.
+import random
+import ./candidate { Label }
+import ./channel_list { ChannelList }
+import ./fixtures { Flash, band_of, pick, recording_of, spectra_with }
+import ./mask { Blanking }
+import ./recording { Axes }
+import ./request { Request }
+import ./search { Findings, Settings }
+
+const usual = Settings {
+  min_dm: 0.0,
+  max_dm: 80.0,
+  max_width: 64,
+  threshold: 7.0,
+  masked_channels: [],
+}
+
+fn searched(axes: Axes, spectra: [u8], settings: Settings = usual) -> Findings {
+  search.run(recording_of(axes, spectra), settings)
+}
+
+fn labels(findings: Findings) -> List<Label> { findings.candidates.map(one => one.label()) }
+
+// Replaces each sample. `changed` is given a channel, a time and the sample.
+fn with_each(axes: Axes, take spectra: List<u8>, changed: fn(Int, Int, F64) -> F64) -> List<u8> {
+  for index in 0..spectra.size / 4 {
+    power = F64(F32.from_bits(spectra.load_le32(4 * index)))
+    (channel, time) = (index % axes.channel_count, index / axes.channel_count)
+    spectra.store_le32(4 * index, F32(changed(channel, time, power)).bits())
+  }
+
+  spectra
+}
+
+// Its ratio is about 23.
+const burst = Flash { first: 0, count: 32, start: 100, dm: 60.0, width: 4, height: 2.0 }
+
+// Lost data in some channels, from `start` until `end`.
+data Loss { channels: List<Size>, start: Size, end: Size }
+
+fn Loss.has(self, channel: Int, time: Int) -> Bool {
+  @start <= time < @end and @channels.has(channel)
+}
+
+fn Loss.request(self) -> Request {
+  Request {
+    from: F64(@start) / 1000.0,
+    to: F64(@end) / 1000.0,
+    channels: ChannelList.of(@channels),
+  }
+}
+
+// It's after the burst, and takes most of 2,000 samples or just some.
+fn draw_loss(edit rng: random.Rng) -> Loss {
+  (count, step) = pick(edit rng, [(1, 1), (8, 1), (16, 2), (32, 1)])
+  start = 300 + rng.below(500)
+  Loss {
+    channels: List.filled_by(count, index => Size(step * index)),
+    start,
+    end: pick(edit rng, [start + 100, 1900, 2000]),
+  }
+}
+
+test "filled samples leave the findings as they are when those are blanked" (seed: u16) {
+  var rng = random.new(seed)
+  (axes, loss) = (band_of(32, is_rising: rng.below(2) == 0), draw_loss(edit rng))
+  (fill, is_rounded) = (pick(edit rng, [0.0, 0.0, 0.3, -2.0]), rng.below(2) == 0)
+  spectra = with_each(axes, spectra_with(axes, 2000, seed, [burst]), (channel, time, power) => {
+    own = 100.0 + 2.0 * if loss.has(channel, time) { fill } else { power }
+    if is_rounded { own.round() } else { own }
+  })
+
+  settings = Settings { ..usual, zero_dm: rng.below(2) == 0 }
+  blanking = Blanking { cleans: rng.below(2) == 0 }
+  filled = searched(axes, spectra, Settings { ..settings, blanking })
+  blanked = searched(axes, spectra, Settings {
+    ..settings,
+    blanking: Blanking { ..blanking, requests: [loss.request()] },
+  })
+
+  expect labels(filled) == [:burst]
+  expect filled.mask.all(reason => reason is none)
+  expect filled.band.rows.all(row => row.blanks.is_empty())
+
+  // A rounded sample beside the fill may have the same value, and is then left out with it.
+  difference = (filled.candidates[0].snr - blanked.candidates[0].snr).abs()
+  expect difference == 0 or (is_rounded and difference < 0.2)
+}
+
+test "a bright burst masks nothing, though most of the channels that it crosses are filled" {
+  axes = band_of(32)
+  bright = Flash { ..burst, start: 600, height: each(10.0, 100.0) }
+  spectra = with_each(axes, spectra_with(axes, 1000, 1, [bright]), (channel, time, power) => {
+    if time >= 500 and channel % 2 == 1 { 0.0 } else { power }
+  })
+
+  findings = searched(axes, spectra)
+  expect labels(findings) == [:burst] and findings.mask.all(reason => reason is none)
+}
+
+test "a wide burst that saturates isn't taken for a fill" {
+  (axes, top) = (band_of(32), each(1.0, 3.0, 15.0))
+  wide = Flash { ..burst, dm: 200.0, width: 60, height: 50.0 }
+  spectra = with_each(axes, spectra_with(axes, 2000, 1, [wide]), (_, _, power) => {
+    (power + top / 2.0).round().clamp(0.0, top)
+  })
+
+  expect labels(searched(axes, spectra, Settings { ..usual, max_dm: 220.0 })) == [:burst]
+}
