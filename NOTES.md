@@ -1,12 +1,10 @@
 # Notes
 
 ## Open questions
-1. Under `--zero-dm`, is an undelayed pulse that's uneven across the band still interference? What the filter leaves of it is strongest at some delay. Rule 4 comes first, so it's interference.
-2. Is such a pulse always filtered? Its mean lowers the other channels, which can hide a burst that crosses it there. Rule 5 comes first, so the filter then spares the pulse. It also spares one that would keep an S/N of 100, and flood the search with detections.
-3. Does a sample saturate before the filter, or after it? Both. So power of over 512 standard deviations in every channel hides whatever part of a burst lies under it.
+None.
 
 ## Rules that must always hold
-Rules 5, 8, 9, 11 and 12 hold within the limits that README.md gives.
+Rules 5, 8, 9, 11, 12 and 14 hold within the limits that README.md gives.
 
 1. Masked and blanked samples never contribute to a candidate.
 2. Shifted data never wraps around the end of the recording.
@@ -21,6 +19,7 @@ Rules 5, 8, 9, 11 and 12 hold within the limits that README.md gives.
 11. `--clean` never takes a burst in eight or more adjacent channels for a spike, however bright it is.
 12. With `--zero-dm`, power that's equal in every channel, once scaled, gives no candidate and hides no burst.
 13. The zero-DM filter changes no mask, blank or trial delay. Without `--zero-dm`, it costs no time and changes no answer.
+14. Noise alone gives no burst, even if it stops for a while.
 
 ## Other rules
 - Whole channels are masked: `requested` by `--mask`, `invalid` if a sample isn't finite, `blanked` if blanking leaves it under 32 samples, `dead` if the power never changes, and `noisy` or `spiky` as README.md says. Only the samples that aren't blanked are judged. With `--clean`, none is `invalid` or `spiky`.
@@ -31,6 +30,7 @@ Rules 5, 8, 9, 11 and 12 hold within the limits that README.md gives.
 - Spikes are blanked until no channel would be masked as spiky. A spike treats blanked samples as within 3 standard deviations, so a blank of 16 ends it. A channel is judged noisy just once, before any spike, but is masked as `dead` if its spikes were all that changed. To follow a swing, a channel that's blanked there counts as masked. If blanks may hide the rest of a pulse, two channels that show a delay are enough.
 - A search is refused if fewer than two channels are left.
 - A channel's baseline is followed in blocks of at least 2,048 samples and 32 times the widest pulse. Bright pulses and dips are left out of it, and out of the noise if the recording has 256 samples or more, as long as they fall in under a quarter of its stretches of 16 samples. Faster pulses are left out too, if they raise the noise by half, and with a sample on each side fill at most a quarter of the recording. In a shorter recording, only the mask leaves out a channel's brightest pulse, so S/N is understated. A sample saturates at 512 standard deviations.
+- A filled sample counts as its channel's baseline, and is still one of a window's samples and a spectrum's. To follow a swing or a train, it counts as blanked. A blank parts a run of one value in two.
 - Blocks share out a channel's remaining samples, which keep their own times. A blank that's as long as a block parts the baseline, if 32 samples remain on each side.
 - The zero-DM filter rounds each mean up or down, so that the errors don't add up over time.
 - The filter spares an undelayed pulse or dip if the sixteenths of the band that it would leave raised have an S/N of 100. From an S/N of 25, it spares one that would take the strongest detection that crosses it under the threshold, take a quarter from it, or double it. During a spared pulse, it takes a straight line between the means on either side.

@@ -76,6 +76,12 @@ With either option the table has a line such as `Blanked    1,024 samples (dropo
 
 Two narrow blips or one dropout a second add under half to the time of a minute's search in 256 channels, and little memory. Blips cost more the longer the recording and the fewer the channels: about 70% for 1,000 s of 16 channels.
 
+## Noise that changes
+**Filled samples.** A recorder may fill lost data with one value, such as a channel's mean. Those samples have no part in the channel's baseline or noise, so a burst at other times has the S/N that it has when they're blanked. Nothing is masked, blanked or listed for them. A stretch of one value counts as filled if it lasts 16 samples, and 16 times as long as three quarters of the channel's runs of one value. It also has to be under the highest of the other samples, and within 6 standard deviations of their mean.
+
+- Other flat stretches count as noise, and may give false bursts if they take up much of a recording. In coarsely rounded data, that goes for those of up to hundreds of samples, and for any at the top value, such as ones in 1 bit. They can't be told from noise, or from a burst that saturates. Use `--blank` for them, or `--clean` for zeros.
+- A window's filled samples still count toward its noise, so a burst that crosses them has a lower S/N than it does with `--blank`. They're in the zero-DM filter's means too, so hum in the other channels is then uneven.
+
 ## The zero-DM filter
 Power that moves in all channels together, such as mains hum or a wandering level, hides faint bursts and fills the list with interference. `--zero-dm` removes it. Once each channel is scaled by its baseline and noise, it takes from each sample the mean of its spectrum, to within a 64th of a standard deviation. Masked and blanked samples have no part in a mean. Detections and their S/N come from the filtered samples, and noise isn't measured again. The mask, the blanks and the trial delays stay the same.
 

@@ -64,7 +64,16 @@ pub fn kept_channel(take levels: List<i16>, blanks: Blanks = no_blanks) -> Chann
     if blanks.has(time) { levels[time] = 0 }
   }
 
-  :kept(Signal { levels, noise: 1.0, background: 1.0, gross: 1.0, peak: 1.0, peak_time: 0, blanks })
+  :kept(Signal {
+    levels,
+    noise: 1.0,
+    background: 1.0,
+    gross: 1.0,
+    peak: 1.0,
+    peak_time: 0,
+    blanks,
+    unknown: blanks,
+  })
 }
 
 // Returns the small band with nothing masked. `level` is given a channel and a time.

@@ -2,11 +2,13 @@
 import math
 import ./baseline { Baseline, Blocks }
 import ./blank { Blanks, no_blanks }
+import ./fill
 
 // Levels are integers, so that sums of them are exact, and the same in any order.
 pub const levels_per_sigma = 64
 
-// A channel's power above its baseline. A blanked sample has a level of 0, and no part in the rest.
+// A channel's power above its baseline. A sample that's blanked or filled has a level of 0, and no
+// part in the rest.
 pub data Signal {
   levels: List<i16>,
   noise: F64,       // The standard deviation, in the recording's units.
@@ -15,6 +17,7 @@ pub data Signal {
   peak: F64,        // The largest swing either way, in units of the background.
   peak_time: Size,
   blanks: Blanks = no_blanks,
+  unknown: Blanks = no_blanks,  // The samples that are blanked or filled.
   baseline: Baseline = baseline.flat,
   page_tops: List<i16> = [],  // The highest level in each page, if that's known.
 }
@@ -32,16 +35,16 @@ pub fn Signal.height(self, time: Int) -> F64 {
   F64(level) / F64(levels_per_sigma) * @noise / @background
 }
 
-// The height, or none if the sample is blanked.
+// The height, or none if the sample is blanked or filled.
 pub fn Signal.known_height(self, time: Int) -> F64? {
-  if @blanks.has(time) { none } else { @height(time) }
+  if @unknown.has(time) { none } else { @height(time) }
 }
 
-// Counts up to `most` samples, from this time on in a direction, that aren't blanked and are
+// Counts up to `most` samples, from this time on in a direction, that are known and are
 // clearly under a positive height. It's much quicker than asking for each one's.
 pub fn Signal.low_run(self, from: Int, direction: Int, most: Size, height: F64) -> Size {
   low = (height * F64(levels_per_sigma) * @background / @noise).to_int_clamped(1, 32_768) - 1
-  run = min(@blanks.next(from, direction).map(time => (time - from).abs()) else most, most)
+  run = min(@unknown.next(from, direction).map(time => (time - from).abs()) else most, most)
   var passed = 0
   while passed < run {
     time = from + direction * passed
@@ -272,10 +275,11 @@ pub fn Signal.of(take power: List<F64>, block_size: Size, blanks: Blanks = no_bl
   }
 
   length = power.size
-  var rest = blanks.remove_from(power)
+  unknown = fill.added_to(blanks, power)
+  var rest = unknown.remove_from(power)
   if rest.is_empty() { return none }
 
-  blocks = Blocks.around(blanks, length, block_size, typical_power)
+  blocks = Blocks.around(unknown, length, block_size, typical_power)
   without_pulse = short_background(rest, block_size)
   var measures = Measures.of(rest, blocks)
   gross = without_pulse else measures.noise
@@ -291,7 +295,7 @@ pub fn Signal.of(take power: List<F64>, block_size: Size, blanks: Blanks = no_bl
   // A level saturates at 512 standard deviations.
   scale = F64(levels_per_sigma) / noise
   scaled = rest.map(sample => i16((sample * scale).round().to_int_clamped(-32_767, 32_767)))
-  levels = blanks.spread(scaled, length)
+  levels = unknown.spread(scaled, length)
   page_tops = levels.chunks(page_size).filter_map(page => page.max())
   Signal {
     levels,
@@ -299,8 +303,9 @@ pub fn Signal.of(take power: List<F64>, block_size: Size, blanks: Blanks = no_bl
     background,
     gross,
     peak: rest[top].abs() / background,
-    peak_time: blanks.time_of(top),
+    peak_time: unknown.time_of(top),
     blanks,
+    unknown,
     baseline: measures.baseline,
     page_tops,
   }

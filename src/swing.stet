@@ -33,7 +33,8 @@ pub fn Swing.at(axes: Axes, channels: [Channel], channel: Size, time: Size) -> S
 
 fn noise_peak(own: Signal) -> F64 { (2.0 * F64(own.levels.size).ln()).sqrt() }
 
-// A channel that's masked or blanked counts neither for a pulse nor against one.
+// A channel that's masked or blanked counts neither for a pulse nor against one. Here a filled
+// sample is as good as blanked.
 type Finding = reached | missed | unrecorded | masked | blanked
 
 // Looks for the swing in a channel, from `soonest` to `latest` samples after its own time.
@@ -43,7 +44,7 @@ fn Swing.look(self, channel: Size, soonest: Int, latest: Int) -> Finding {
     if signal.height(time) > @threshold { return :reached }
   }
 
-  if signal.blanks.count(@time + soonest, @time + latest + 1) > 0 { return :blanked }
+  if signal.unknown.count(@time + soonest, @time + latest + 1) > 0 { return :blanked }
   if @time + soonest < 0 or @time + latest >= signal.levels.size { :unrecorded } else { :missed }
 }
 
@@ -212,7 +213,7 @@ const farthest_channel = 32
 fn Swing.is_partly_hidden(self, max_dm: F64) -> Bool {
   near = @trials(max_dm)
   nearby = @channels[near.first_channel..].first_items(near.longest.size)
-  if not nearby.any(other => other.signal()?.blanks.is_empty() == false) { return false }
+  if not nearby.any(other => other.signal()?.unknown.is_empty() == false) { return false }
 
   // So few channels have to be clear of the noise.
   own = @channels[@channel].signal() else panic("a swing's channel isn't masked")
@@ -308,7 +309,7 @@ fn end_of(members: [Member], from: Int, direction: Int, least_total: F64) -> Int
   var time = from + direction
   loop {
     next = members
-        .map(member => member.signal.blanks.skip(time, direction))
+        .map(member => member.signal.unknown.skip(time, direction))
         .min_by(at => (at - time).abs())
       else panic("the swing's own channel is a member")
     if not (math.sum(spectrum(members, next)) > least_total) { return time }
@@ -353,7 +354,7 @@ pub fn Patch.is_delayed(self) -> Bool {
 
 fn Patch.drifts(self, step: Int) -> Bool {
   (start, end) = (@before - 2 * step + 1, @after + 2 * step)
-  if @members.any(member => member.signal.blanks.count(start, end) > 0) {
+  if @members.any(member => member.signal.unknown.count(start, end) > 0) {
     profiles = @members.map(member => {
       List.filled_by(end - start, at => member.signal.known_height(start + at))
     })

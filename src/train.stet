@@ -35,9 +35,9 @@ fn Pulses.is_shared(self, other: Signal, time: Int, direction: Int) -> Bool {
   lower * max(other.height(time), other.height(time + direction)) > @bright
 }
 
-// Whether either of those samples is blanked.
+// Whether either of those samples is blanked or filled.
 fn is_hidden(other: Signal, time: Int, direction: Int) -> Bool {
-  other.blanks.has(time) or other.blanks.has(time + direction)
+  other.unknown.has(time) or other.unknown.has(time + direction)
 }
 
 const least_missed = 4
