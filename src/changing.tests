@@ -108,3 +108,13 @@ test "a wide burst that saturates isn't taken for a fill" {
 
   expect labels(searched(axes, spectra, Settings { ..usual, max_dm: 220.0 })) == [:burst]
 }
+
+test "a tenth of a second of five times the power, or a second of louder noise, gives no burst" {
+  (end, gain, rise, zero_dm) = each((600, 5.0, 400.0, true), (1500, 3.0, 0.0, false))
+  axes = band_of(128)
+  spectra = with_each(axes, spectra_with(axes, 5000, 1, []), (_, time, power) => {
+    if 500 <= time < end { rise + gain * power } else { power }
+  })
+
+  expect not labels(searched(axes, spectra, Settings { ..usual, zero_dm })).has(:burst)
+}

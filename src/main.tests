@@ -640,3 +640,23 @@ test "filled channels aren't masked, and change no burst's ratio" with scenarios
     )
   })
 }
+
+const louder_noise: [u8] = embed "samples/louder_noise.fil"
+
+test "louder noise changes no burst's ratio at other times" with scenarios {
+  with_tool(() => {
+    expect_table(
+      louder_noise,
+      """
+        Recording  4 s, 32 channels from 400 to 462 MHz
+        Masked     nothing
+        Searched   70 trial delays, up to DM 45.12
+        Found      1 candidate from 15 detections
+
+        Rank  Arrival (s)     DM  Width (ms)    S/N  Detections  Label
+           1     0.507813  30.08       7.813  64.00          15  burst
+        """,
+      "--max-dm 45 --max-width 4 --threshold 40",
+    )
+  })
+}
