@@ -118,3 +118,51 @@ test "a tenth of a second of five times the power, or a second of louder noise, 
 
   expect not labels(searched(axes, spectra, Settings { ..usual, zero_dm })).has(:burst)
 }
+
+// Noise that's louder across the band from `start` until `end`, on a level that may rise with it.
+data Roar { start: Size, end: Size, gain: F64, rise: F64 }
+
+// It's after the burst, and lasts from 100 samples to most of 2,000.
+fn draw_roar(edit rng: random.Rng) -> Roar {
+  (start, gain) = (300 + rng.below(300), pick(edit rng, [1.5, 2.0, 3.0, 5.0]))
+  Roar {
+    start,
+    end: min(start + pick(edit rng, [100, 150, 400, 1000, 2000]), 2000),
+    gain,
+    rise: pick(edit rng, [0.0, 100.0 * (gain - 1.0)]),
+  }
+}
+
+fn Roar.applied(self, axes: Axes, take spectra: List<u8>) -> List<u8> {
+  with_each(axes, spectra, (_, time, power) => {
+    if @start <= time < @end { @rise + @gain * power } else { power }
+  })
+}
+
+test "louder noise gives no burst, and one at another time keeps its ratio" (seed: u16) {
+  var rng = random.new(seed)
+  (axes, roar) = (band_of(32, is_rising: rng.below(2) == 0), draw_roar(edit rng))
+  settings = Settings { ..usual, zero_dm: rng.below(2) == 0 }
+  spectra = spectra_with(axes, 2000, seed, [burst])
+  steady = searched(axes, spectra, settings).candidates[0]
+  findings = searched(axes, roar.applied(axes, spectra), settings)
+  bursts = findings.candidates.filter(one => one.label() == :burst)
+  expect bursts.size == 1
+
+  // The noise is measured from fewer samples, and a loud swing may get a channel masked.
+  expect (bursts[0].snr - steady.snr).abs() < 2.0
+}
+
+test "a burst that stands well above louder noise is listed once, as a burst" (seed: u16) {
+  var rng = random.new(seed)
+  axes = band_of(32, is_rising: rng.below(2) == 0)
+  roar = Roar { ..draw_roar(edit rng), rise: 0.0 }
+
+  // It may be inside the louder noise, or cross either end of it.
+  start = min(roar.start - 60 + rng.below(roar.end - roar.start + 60), 1900)
+  spectra = spectra_with(axes, 2000, seed, [Flash { ..burst, start }])
+  findings =
+    searched(axes, roar.applied(axes, spectra), Settings { ..usual, zero_dm: seed % 2 == 0 })
+  bursts = findings.candidates.filter(one => one.label() == :burst)
+  expect bursts.size == 1 and findings.band.dm(bursts[0].peak.sweep).is_near(burst.dm, 8.0)
+}
