@@ -19,7 +19,7 @@ Rules 5, 8, 9, 11, 12 and 14 hold within the limits that README.md gives.
 11. `--clean` never takes a burst in eight or more adjacent channels for a spike, however bright it is.
 12. With `--zero-dm`, power that's equal in every channel, once scaled, gives no candidate and hides no burst.
 13. The zero-DM filter changes no mask, blank or trial delay. Without `--zero-dm`, it costs no time and changes no answer.
-14. Noise alone gives no burst, even if it stops for a while.
+14. Noise alone gives no burst, even if it stops or gets louder for a while.
 
 ## Other rules
 - Whole channels are masked: `requested` by `--mask`, `invalid` if a sample isn't finite, `blanked` if blanking leaves it under 32 samples, `dead` if the power never changes, and `noisy` or `spiky` as README.md says. Only the samples that aren't blanked are judged. With `--clean`, none is `invalid` or `spiky`.
@@ -32,6 +32,7 @@ Rules 5, 8, 9, 11, 12 and 14 hold within the limits that README.md gives.
 - A channel's baseline is followed in blocks of at least 2,048 samples and 32 times the widest pulse. Bright pulses and dips are left out of it, and out of the noise if the recording has 256 samples or more, as long as they fall in under a quarter of its stretches of 16 samples. Faster pulses are left out too, if they raise the noise by half, and with a sample on each side fill at most a quarter of the recording. In a shorter recording, only the mask leaves out a channel's brightest pulse, so S/N is understated. A sample saturates at 512 standard deviations.
 - A filled sample counts as its channel's baseline, and is still one of a window's samples and a spectrum's. To follow a swing or a train, it counts as blanked. A blank parts a run of one value in two.
 - Blocks share out a channel's remaining samples, which keep their own times. A blank that's as long as a block parts the baseline, if 32 samples remain on each side.
+- Louder noise is judged in blocks of 16 samples, in up to 128 channels from across the band, against the quietest eighth or more of the recording. It's scaled after masking and blanking, and before the zero-DM filter.
 - The zero-DM filter rounds each mean up or down, so that the errors don't add up over time.
 - The filter spares an undelayed pulse or dip if the sixteenths of the band that it would leave raised have an S/N of 100. From an S/N of 25, it spares one that would take the strongest detection that crosses it under the threshold, take a quarter from it, or double it. During a spared pulse, it takes a straight line between the means on either side.
 - S/N supposes that the noise is independent from sample to sample and channel to channel. A window's S/N is the total of its remaining samples over the noise of that many. It gives no detection if none remain, or if it's delayed and under a quarter do.

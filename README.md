@@ -82,6 +82,13 @@ Two narrow blips or one dropout a second add under half to the time of a minute'
 - Other flat stretches count as noise, and may give false bursts if they take up much of a recording. In coarsely rounded data, that goes for those of up to hundreds of samples, and for any at the top value, such as ones in 1 bit. They can't be told from noise, or from a burst that saturates. Use `--blank` for them, or `--clean` for zeros.
 - A window's filled samples still count toward its noise, so a burst that crosses them has a lower S/N than it does with `--blank`. They're in the zero-DM filter's means too, so hum in the other channels is then uneven.
 
+**Louder noise.** Where noise is louder across the band for 100 samples or more, those samples are scaled down by as much, alike in every channel. A burst there has its S/N against the louder noise. The other times are scaled as if those were blanked, so a burst there keeps its S/N. A level that rises with the noise is listed as interference, unless `--zero-dm` removes it.
+
+- Noise that's louder for a shorter time, in only part of the band, or by over five times, may still give false bursts. So may a slight rise in fewer than about 16 channels, where it's hard to measure.
+- A rise of under about a quarter, or one that lasts over seven eighths of the recording, may count in the channels' noise and lower every S/N. So may a rise in level that lasts over about a quarter of it, which can also get channels masked.
+- A swing of the louder noise that passes 15 standard deviations gets a channel or two masked as spiky now and then.
+- Bright pulses that come every 64 samples or sooner, in only part of a recording, may count as louder noise. They then lose up to about a quarter of their S/N.
+
 ## The zero-DM filter
 Power that moves in all channels together, such as mains hum or a wandering level, hides faint bursts and fills the list with interference. `--zero-dm` removes it. Once each channel is scaled by its baseline and noise, it takes from each sample the mean of its spectrum, to within a 64th of a standard deviation. Masked and blanked samples have no part in a mean. Detections and their S/N come from the filtered samples, and noise isn't measured again. The mask, the blanks and the trial delays stay the same.
 

@@ -5,8 +5,9 @@
 import ./blank { Blanks, no_blanks }
 import ./coverage { Span }
 import ./dispersion
+import ./louder
 import ./mask { Channel }
-import ./recording { Axes }
+import ./recording { Axes, Recording }
 import ./zero_dm
 
 // A channel's share of the sweep, from 0 in the highest channel to `whole_sweep` in the lowest.
@@ -31,6 +32,7 @@ pub type Band {
   pub readonly rows: List<Row>,
   top_mhz: F64,
   bottom_mhz: F64,
+  pub readonly loud: List<louder.Stretch> = [],  // Where louder noise was scaled down.
   // What the zero-DM filter took at each time, if it's applied.
   pub readonly means: List<Int> = [],
 } where rows.size <= 65_536, every row in rows { row.levels.size == length }
@@ -83,17 +85,62 @@ pub fn Band.of(axes: Axes, take channels: List<Channel>) -> Band? {
   Band { axes, length: rows[0].levels.size, rows, top_mhz, bottom_mhz }
 }
 
+// Whether only the levels differ.
+pub spec fn Band.is_laid_out_as(self, other: Band) -> Bool {
+  identical((@axes, @top_mhz, @bottom_mhz), (other.axes, other.top_mhz, other.bottom_mhz))
+    and @length == other.length
+    and @rows.size == other.rows.size
+    and every index, row in @rows {
+      row.channel == other.rows[index].channel
+        and row.lag == other.rows[index].lag
+        and row.blanks == other.rows[index].blanks
+    }
+}
+
+// Scales down any noise that's louder across the band for a while.
+pub fn Band.steadied(take self, recording: Recording, block_size: Size) -> Band {
+  require @length == recording.length()
+  require every row in @rows { row.channel < recording.axes.channel_count }
+  claim result.is_laid_out_as(old self) and result.means == old @means
+  claim result.loud == louder.find(old self)
+  claim if result.loud.is_empty() { result.rows == old @rows }
+  claim result.loud.is_empty() or every index, row in result.rows {
+    row.levels == louder.steadied(
+      (old @rows)[index].levels,
+      row.blanks,
+      recording.power(row.channel),
+      block_size,
+      result.loud,
+    )
+  }
+
+  loud = louder.find(self)
+  if not loud.is_empty() {
+    @rows.parallel_each((at, edit row) => {
+      invariant every index in 0..at {
+        @rows[index].levels == louder.steadied(
+          (old @rows)[index].levels,
+          (old @rows)[index].blanks,
+          recording.power((old @rows)[index].channel),
+          block_size,
+          loud,
+        )
+      }
+
+      row.levels =
+        louder.steadied(row.levels, row.blanks, recording.power(row.channel), block_size, loud)
+    })
+  }
+
+  @loud = loud
+  self
+}
+
 // Whether only the levels differ, and those by this band's means.
 pub spec fn Band.is_filtered_from(self, before: Band) -> Bool {
-  identical((@axes, @top_mhz, @bottom_mhz), (before.axes, before.top_mhz, before.bottom_mhz))
-    and @length == before.length
-    and @rows.size == before.rows.size
-    and every index, row in @rows {
-      row.channel == before.rows[index].channel
-        and row.lag == before.rows[index].lag
-        and row.blanks == before.rows[index].blanks
-        and zero_dm.is_filtered_from(row, before.rows[index].levels, @means)
-    }
+  @is_laid_out_as(before) and @loud == before.loud and every index, row in @rows {
+    zero_dm.is_filtered_from(row, before.rows[index].levels, @means)
+  }
 }
 
 // Takes from each sample what the zero-DM filter does at its time.

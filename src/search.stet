@@ -1,12 +1,13 @@
 // The whole search, from a recording to its candidates.
 part proofs/search
 
-import ./band { Band }
+import ./band { Band, Row }
 import ./candidate { Candidate }
 import ./detect { Detection, Threshold, Width }
 import ./dispersion { Dm }
 import ./glare { Glare }
-import ./mask { Blanking }
+import ./louder
+import ./mask { Blanking, Channel }
 import ./recording { Recording }
 import ./request
 import ./spare { Trials }
@@ -70,6 +71,14 @@ spec fn Findings.is_strongest_undelayed(self, widths: [Width], threshold: Thresh
   }
 }
 
+spec fn is_made_from(row: Row, levels: [i16], band: Band) -> Bool {
+  if band.is_filtered() {
+    zero_dm.is_filtered_from(row, levels, band.means)
+  } else {
+    row.levels == levels
+  }
+}
+
 pub data TooFewChannels {}
 
 pub TooFewChannels is Shown {
@@ -90,6 +99,11 @@ fn trial_widths(recording: Recording, settings: Settings) -> List<Width> {
 // Blocks are long enough that the baseline takes only a few percent from the widest pulse.
 fn baseline_block_size(recording: Recording, settings: Settings) -> Size {
   max(2048, 32 * widest_pulse(recording, settings))
+}
+
+fn steady_band(recording: Recording, take channels: List<Channel>, settings: Settings) -> Band? {
+  scaled = try Band.of(recording.axes, channels)
+  scaled.steadied(recording, baseline_block_size(recording, settings))
 }
 
 pub fn run(recording: Recording, settings: Settings) -> Findings {
@@ -139,7 +153,8 @@ pub fn run(recording: Recording, settings: Settings) -> Findings {
     identical(result.band.axes, recording.axes) and result.band.length == recording.length()
   }
 
-  // A row is made from its own channel's samples alone, less what any filter takes.
+  // A row is made from its own channel's samples alone, but for how far louder noise is scaled
+  // down, and what any filter takes.
   claim if succeeds {
     every row in result.band.rows {
       mask.inspect(
@@ -147,10 +162,20 @@ pub fn run(recording: Recording, settings: Settings) -> Findings {
         baseline_block_size(recording, settings),
         row.blanks,
       ) is :kept(own)
-        and if settings.zero_dm {
-          zero_dm.is_filtered_from(row, own.levels, result.band.means)
+        and if result.band.loud.is_empty() {
+          is_made_from(row, own.levels, result.band)
         } else {
-          row.levels == own.levels
+          is_made_from(
+            row,
+            louder.steadied(
+              own.levels,
+              row.blanks,
+              recording.power(row.channel),
+              baseline_block_size(recording, settings),
+              result.band.loud,
+            ),
+            result.band,
+          )
         }
     }
   }
@@ -159,7 +184,7 @@ pub fn run(recording: Recording, settings: Settings) -> Findings {
   // changes no blank or trial delay.
   claim if succeeds {
     result.band.is_filtered() == settings.zero_dm
-      and Band.of(recording.axes, judged) is some(plain)
+      and steady_band(recording, judged, settings) is some(plain)
       and result.sweeps == plain.trial_sweeps(settings.min_dm, settings.max_dm)
       and if settings.zero_dm {
         result.band.is_filtered_from(plain)
@@ -270,15 +295,15 @@ pub fn run(recording: Recording, settings: Settings) -> Findings {
     settings.blanking,
   )
   reasons = channels.map(channel => channel.reason())
-  scaled = Band.of(recording.axes, channels) else fail TooFewChannels {}
+  steady = steady_band(recording, channels, settings) else fail TooFewChannels {}
 
   // The band is as long as its first row, which is a whole channel.
-  prove judged[scaled.rows[0].channel] is :kept(whole) and whole.levels.size == recording.length()
+  prove judged[steady.rows[0].channel] is :kept(whole) and whole.levels.size == recording.length()
 
-  sweeps = scaled.trial_sweeps(settings.min_dm, settings.max_dm)
+  sweeps = steady.trial_sweeps(settings.min_dm, settings.max_dm)
   widths = trial_widths(recording, settings)
   trials = Trials { sweeps, widths, threshold: settings.threshold }
-  band = if settings.zero_dm { scaled.filtered(zero_dm.to_take(scaled, trials)) } else { scaled }
+  band = if settings.zero_dm { steady.filtered(zero_dm.to_take(steady, trials)) } else { steady }
   glare = Glare(band, widths)
   detections = detect.find_all(band, sweeps, widths, settings.threshold, glare)
   candidates = candidate.merge(band, detections, settings.threshold)
