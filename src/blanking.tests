@@ -247,3 +247,25 @@ test "--clean still masks dead and noisy channels whole, and keeps one with a Na
   expect lines[1] == "Masked     3-4 (dead), 20-21 (noisy)"
   expect lines[2] == "Blanked    44 samples (invalid)"
 }
+
+// An undelayed pulse that fades away from one channel, by a factor of e at `spread` channels from
+// it. It does the same in time, `width` samples from its top, or else has a sharp rise and a tail.
+data Swell { height: F64, channel: Int = 0, spread: F64, width: F64, has_tail: Bool = false }
+
+fn Swell.spectra(self, axes: Axes, seed: Int) -> List<u8> {
+  spectra_by(axes, 3000, seed, (channel, time, noise) => {
+    age = F64(time - 1500) / @width
+    fading = if not @has_tail { age * age } else if age >= 0.0 { age } else { return noise }
+    noise + @height * (-(F64(channel - @channel) / @spread).powi(2) - fading).exp()
+  })
+}
+
+const far_and_clean = Settings { ..usual, max_dm: 400.0, blanking: Blanking { cleans: true } }
+
+test "what's left of a smooth undelayed pulse at the top of the band isn't a burst" {
+  axes = Axes { ..band_of(128), step_mhz: -2.0 }
+  (width, cleans, seed) = each((30.0, true, 2), (10.0, false, 8))
+  spectra = Swell { height: 15.0, spread: 34.0, width }.spectra(axes, seed)
+  settings = Settings { ..far_and_clean, blanking: Blanking { cleans } }
+  expect not labels(searched(axes, spectra, [], settings)).has(:burst)
+}
