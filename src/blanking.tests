@@ -269,3 +269,35 @@ test "what's left of a smooth undelayed pulse at the top of the band isn't a bur
   settings = Settings { ..far_and_clean, blanking: Blanking { cleans } }
   expect not labels(searched(axes, spectra, [], settings)).has(:burst)
 }
+
+fn expect_no_strong_burst(seed: Int) {
+  var rng = random.new(seed)
+  axes = band_of(48, is_rising: rng.below(2) == 0)
+  swell = Swell {
+    height: pick(edit rng, [6.0, 15.0, 15.0, 100.0]),
+    channel: pick(edit rng, [0, 47, rng.below(48)]),
+    spread: pick(edit rng, [7.0, 13.0, 25.0]),
+    width: pick(edit rng, [3.0, 10.0, 30.0]),
+    has_tail: rng.below(4) == 0,
+  }
+
+  holes = if rng.below(2) == 0 { [] } else { draw_holes(edit rng, 48, 1470, 50) }
+  first = rng.below(48)
+  settings = Settings {
+    ..usual,
+    max_dm: 200.0,
+    masked_channels: List.filled_by(pick(edit rng, [0, 0, 12]), at => (first + at) % 48),
+    blanking: Blanking { cleans: rng.below(2) == 0 },
+    zero_dm: rng.below(3) == 0,
+  }
+
+  for one in searched(axes, swell.spectra(axes, seed), holes, settings).candidates {
+    expect one.label() == :interference or one.snr < 11.0
+  }
+}
+
+test "an undelayed pulse of any shape is never a strong burst, whatever is masked or blanked" (
+  seed: u16,
+) {
+  expect_no_strong_burst(seed)
+}
