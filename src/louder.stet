@@ -91,7 +91,7 @@ const least_blocks = 5
 fn is_loud(run: [Loudness], usual: Int) -> Bool {
   excess = F64(run.sum(block => block.jitter - usual)) / F64(usual)
   by_chance = 10.0 * F64(run.size) / F64(run.sum(block => block.count)).sqrt()
-  run.size >= least_blocks and excess > max(by_chance, 1.5)
+  run.size >= least_blocks and excess > max(by_chance, 2.5)
 }
 
 // Where in a block the jitter most likely steps from one mean to another.
@@ -118,9 +118,12 @@ pub fn find(band: Band) -> List<Stretch> {
   measured = parallel.map(blocks, block => Loudness.of(jitters_in(live_rows(band, block), block)))
 
   // A median keeps a stretch's edges, and drops a pulse's.
-  smooth = List.filled_by(blocks.size, at => Loudness {
-    ..measured[at],
-    jitter: median(measured[max(at - 2, 0)..min(at + 3, blocks.size)].map(one => one.jitter)),
+  smooth = List.filled_by(blocks.size, at => {
+    reach = min(min(at, blocks.size - 1 - at), 2)
+    Loudness {
+      ..measured[at],
+      jitter: median(measured[at - reach..at + reach + 1].map(one => one.jitter)),
+    }
   })
 
   usual = usual_of(smooth.map(one => one.jitter)) else return []

@@ -9,7 +9,7 @@ fn found_in(seed: Int, level: fn(Int, Int, F64) -> F64) -> List<Stretch> {
   }))
 }
 
-test "noise is measured to within a quarter, but for a few samples where it changes" (seed: u16) {
+fn expect_measured(seed: Int) {
   var rng = random.new(seed)
   (start, gain) = (rng.below(500), pick(edit rng, [3.0, 5.0]))
   end = start + pick(edit rng, [100, 500])
@@ -22,8 +22,19 @@ test "noise is measured to within a quarter, but for a few samples where it chan
   wrong = List
     .filled_by(1000, time => time)
     .filter(time => not (measured[time] / gains[time]).is_near(1.0, 0.25))
-  expect wrong.size <= block_size
-  expect wrong.all(time => min((time - start).abs(), (time - end).abs()) <= 2 * block_size)
+
+  // Beside a change, the median is just the highest or lowest of three blocks.
+  expect wrong.size <= 2 * block_size
+  expect wrong.count(time => measured[time] < gains[time] / 2.0) <= 4
+  expect wrong.all(time => min((time - start).abs(), (time - end).abs()) <= 3 * block_size)
+}
+
+test "noise is measured to within a quarter, but for a few samples where it changes" (seed: u16) {
+  expect_measured(seed)
+}
+
+test "the start of a recording isn't scaled with louder noise that soon follows" {
+  expect_measured(100)
 }
 
 test "no burst is taken for louder noise, whatever its height, width and delay" (seed: u16) {
