@@ -4,7 +4,7 @@
 None.
 
 ## Rules that must always hold
-Rules 5, 8, 9, 11, 12 and 14 hold within the limits that README.md gives.
+Rules 5, 8, 9, 11, 12, 14 and 15 hold within the limits that README.md gives.
 
 1. Masked and blanked samples never contribute to a candidate.
 2. Shifted data never wraps around the end of the recording.
@@ -20,6 +20,7 @@ Rules 5, 8, 9, 11, 12 and 14 hold within the limits that README.md gives.
 12. With `--zero-dm`, power that's equal in every channel, once scaled, gives no candidate and hides no burst.
 13. The zero-DM filter changes no mask, blank or trial delay. Without `--zero-dm`, it costs no time and changes no answer.
 14. Noise alone gives no burst, even if it stops or gets louder for a while.
+15. A pulse with no delay is never listed as a strong burst, whatever is masked or blanked.
 
 ## Other rules
 - Whole channels are masked: `requested` by `--mask`, `invalid` if a sample isn't finite, `blanked` if blanking leaves it under 32 samples, `dead` if the power never changes, and `noisy` or `spiky` as README.md says. Only the samples that aren't blanked are judged. With `--clean`, none is `invalid` or `spiky`.
@@ -43,7 +44,7 @@ Rules 5, 8, 9, 11, 12 and 14 hold within the limits that README.md gives.
 - A candidate covers its run of windows, but in each sixteenth of the band only as far as its own power reaches there. If the run reaches the start or end of the recording, that may be up to the edge. Interference of S/N 100 or more covers nothing beyond a sharp edge.
 - If no trial fits a pulse whole, its candidate also covers the track that does, at any delay and past either end of the recording. It's still reported at its peak's time and DM. A pulse that carries on past a blank is covered for up to 64 samples more, or its own width.
 - A pulse that's much wider than `--max-width` gets a rough time and DM, and may give more than one candidate.
-- A candidate is also interference if its delay across the band is no more than its width, or if it's at least 90% as strong with no delay, leaving out what that owes to other candidates. So is one that stands on power which the other channels have at the same times, and rises above that by an S/N of under 5. So is one that's only in channels that each reach an S/N of 5, if those show no delay. None of these counts if both of its edges come steadily later across eight adjacent channels, as they do at 6 standard deviations a sample and a delay of eight samples. If a blank hides one edge, the other decides. In JSON that label is `interference`.
+- A candidate is also interference if its delay across the band is no more than its width, or if it's at least 90% as strong with no delay, leaving out what that owes to other candidates. So is one that stands on power which the other channels have at the same times, and rises above that by an S/N of under 5. So is one that's only in channels that each reach an S/N of 5, if those show no delay. So is one whose samples fit one spectrum that rises and falls with no delay, as well as they fit one with the candidate's delay, or a half or a quarter of it, give or take noise. Noise is allowed more if anything is masked or blanked. None of these counts if both of its edges come steadily later across eight adjacent channels, as they do at 6 standard deviations a sample and a delay of eight samples. If a blank hides one edge, the other decides, and the power has to drift from channel to channel too. In JSON that label is `interference`.
 - With `--zero-dm`, a candidate is also interference if an undelayed pulse that's uneven across the band is at least 90% as strong, shows no delay in the channels that it raises, and gives the candidate half of its S/N or all but 5. It then covers that pulse. Any other that's delayed by at most eight widths covers the track that best matches its pulse before the filter. Edges are judged without the filter.
 - With `--blank` or `--clean`, the report counts the blanked samples for each reason, and JSON lists each longest stretch that has one reason. Both leave out masked channels.
 - Files with signed samples, several polarizations or unknown header fields are refused. A file that's cut exactly between spectra is only noticed if its header has `nsamples`.

@@ -85,7 +85,7 @@ Two narrow blips or one dropout a second add under half to the time of a minute'
 **Louder noise.** Where noise is louder across the band for 100 samples or more, those samples are scaled down by as much, alike in every channel. A burst there has its S/N against the louder noise. The other times are scaled as if those were blanked, so a burst there keeps its S/N. A level that rises with the noise is listed as interference, unless `--zero-dm` removes it.
 
 - Noise that's louder for a shorter time, in only part of the band, or by over five times, may still give false bursts. So may a slight rise in fewer than about 16 channels, where it's hard to measure.
-- A rise of under about a quarter, or one that lasts over seven eighths of the recording, may count in the channels' noise and lower every S/N. So may a rise in level that lasts over about a quarter of it, which can also get channels masked.
+- A slight rise, or one that lasts over seven eighths of the recording, may count in the channels' noise and lower every S/N. So may a rise in level that lasts over about a quarter of it, which can also get channels masked.
 - A swing of the louder noise that passes 15 standard deviations gets a channel or two masked as spiky now and then.
 - Bright pulses that come every 64 samples or sooner, in only part of a recording, may count as louder noise. They then lose up to about a quarter of their S/N.
 
@@ -101,11 +101,11 @@ The table then has the line `Filter     zero-DM`, and JSON has `"zero_dm":true`.
 The filter adds nothing measurable to a minute's search of 1,024 channels, about a sixth to the time of one in 16, and little memory. Ten uneven pulses a second that are too faint to be spared make it take up to about twice as long as it does without.
 
 ## Limits of the search
-- **Faint false bursts.** Noise on top of wide or crowded interference is occasionally listed as a burst, with an S/N of up to about 11. So is about one in five undelayed spikes that are in part of the band, and under an S/N of 5 in most of their channels. The checks against these dismiss under 1% of real bursts, mostly faint and wide ones.
+- **Faint false bursts.** Noise on top of wide or crowded interference is occasionally listed as a burst, with an S/N of up to about 11. So is about one in five undelayed spikes that are in part of the band, and under an S/N of 5 in most of their channels, and about one in 500 smooth undelayed pulses whose brightest part is masked or blanked. The checks against these dismiss under 1% of real bursts, mostly faint and wide ones.
 - **Small delays.** A pulse with no measurable delay across its own channels isn't a burst. Nor is one that's delayed by no more than its width, or is 90% as strong with no delay, unless its edges show a delay. They do if it reaches 6 standard deviations a sample in eight adjacent channels, and is delayed by eight samples across them. Even so, noise now and then makes a wide one strongest with no delay, and it's then interference. Its DM is rough.
 - **The ends of a recording.** A delay is tried only at times for which every unmasked channel was recorded. A pulse that either end cuts gives one burst at most. Its DM may be too low, and it may be missed or listed as interference. So consecutive files should overlap by the longest delay.
 - **Crossing pulses.** In few channels, a pulse can be lost under one that crosses it and is a hundred times as strong.
-- **Pulses that blanks cut.** What's left of a burst may count as a spike if it's in just one channel, or shows no delay. A wide one in few channels is occasionally listed twice or as interference, and at 6 standard deviations a sample, about one in 500 counts as a spike. A blank of over 64 samples, or the pulse's width, may part it in two. About one lone spike in 2,500 that's beside a blank passes for part of a hidden burst, and is left in.
+- **Pulses that blanks cut.** What's left of a burst may count as a spike if it's in just one channel, or shows no delay. A wide one in few channels is occasionally listed twice or as interference. So is one that's delayed by under about two widths across its own channels, if it's faint or a blank hides much of it. And at 6 standard deviations a sample, about one in 500 counts as a spike. A blank of over 64 samples, or the pulse's width, may part it in two. About one lone spike in 2,500 that's beside a blank passes for part of a hidden burst, and is left in.
 - **With `--zero-dm`:**
   - A sample saturates at 512 standard deviations, so anything brighter in every channel hides what's under it. Noise is never measured exactly, so a pulse of 50 or more in every channel may leave some interference. A wide one can then hide a faint burst.
   - A spike in every channel that falls on an uneven pulse isn't removed if that's spared. Rarely, the two together hide a burst that crosses them.

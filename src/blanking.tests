@@ -301,3 +301,21 @@ test "an undelayed pulse of any shape is never a strong burst, whatever is maske
 ) {
   expect_no_strong_burst(seed)
 }
+
+test "the tail that a blank leaves of a smooth pulse doesn't seem to end later" {
+  axes = band_of(32)
+  swell = Swell { height: 10.0, channel: 17, spread: 8.0, width: 60.0 }
+  hole = Hole { first: 18, count: 8, start: 1396, width: 136 }
+  expect not labels(searched(axes, swell.spectra(axes, each(1..9)), [hole])).has(:burst)
+}
+
+test "a burst of small delay in part of the band is still one, though a blank cuts it" (seed: u8) {
+  axes = band_of(48)
+  near = Flash { first: 12, count: 24, start: 150, dm: 40.0, width: 8, height: 2.0 }
+  hole = Hole { first: 0, count: 48, start: 150 + seed % 40, width: 4 }
+  expect labels(searched(axes, spectra_with(axes, 400, seed, [near]), [hole])) == [:burst]
+}
+
+test "the little that three blanks leave of an undelayed pulse isn't a strong burst" {
+  expect_no_strong_burst(each(471, 823, 4961))
+}

@@ -7,6 +7,7 @@ import ./remnant
 import ./slant
 import ./track { Track }
 import ./undelayed
+import ./upright
 
 pub type Candidate {
   pub readonly peak: Detection,  // The detection that fits the pulse best.
@@ -54,7 +55,9 @@ fn Candidate.new(band: Band, covered: Coverage, peak: Detection, snr: Snr) -> Ca
     snr,
     detections: [peak],
     track: source else whole else track.follow(band, covered, peak),
-    has_false_delay: source is not none or undelayed.has_false_delay(band, covered, peak),
+    has_false_delay: source is not none
+      or undelayed.has_false_delay(band, covered, peak)
+      or upright.fits(band, covered, peak),
     has_plain_slant,
   }
 }

@@ -3,9 +3,11 @@
 // zero-DM filter, which would blur them.
 import math
 import ./band { Band, Row }
-import ./coverage { Coverage }
+import ./coverage { Coverage, Span }
+import ./drift
 import ./signal { levels_per_sigma }
 import ./track { Track }
+import ./undelayed
 
 // A pulse is plainly delayed if it reaches 6 standard deviations in eight adjacent channels, and is
 // delayed by eight samples across them. A window may be wider than the pulse, and noise blurs its
@@ -15,7 +17,7 @@ const least_mean = 3.0 * F64(levels_per_sigma)
 
 // When a pulse begins and ends in one row, in samples, and its mean level in the window.
 // A blank may hide one edge, which is then in its middle, give or take the `doubt`.
-data Edges { start: F64, end: F64, mean: F64, start_doubt: F64, end_doubt: F64 }
+data Edges { index: Size, start: F64, end: F64, mean: F64, start_doubt: F64, end_doubt: F64 }
 
 fn Edges.middle(self) -> F64 { (@start + @end) / 2.0 }
 
@@ -65,7 +67,7 @@ fn Edges.of(band: Band, covered: Coverage, found: Track, index: Size) -> Edges? 
   (before, start_doubt) = duration(band, row, top - 1, -1, mean)
   (after, end_doubt) = duration(band, row, top, 1, mean)
   if start_doubt > 0.0 and end_doubt > 0.0 { return none }
-  Edges { start: F64(top) - before, end: F64(top) + after, mean, start_doubt, end_doubt }
+  Edges { index, start: F64(top) - before, end: F64(top) + after, mean, start_doubt, end_doubt }
 }
 
 // Moves each hidden edge within its blank, to make the pulse as long as it is in the other rows.
@@ -110,6 +112,25 @@ fn is_delayed(rows: [Edges]) -> Bool {
   false
 }
 
+// Where a blank leaves only the tail of a smooth pulse, that seems to end later. So among blanks,
+// the power itself has to move from row to row.
+fn is_owed_to_blanks(band: Band, covered: Coverage, rows: [Edges], width: Size) -> Bool {
+  step = max(width / 8, 1)
+  (some(first), some(last)) =
+    (rows.min_by(edges => edges.start), rows.max_by(edges => edges.end)) else return false
+  span = Span {
+    start: (first.start - F64(step)).to_int_clamped(0, band.length),
+    end: (last.end + F64(step + 1)).to_int_clamped(0, band.length),
+  }
+
+  if rows.all(edges => band.rows[edges.index].blanks.count(span.start, span.end) == 0) {
+    return false
+  }
+
+  profiles = rows.map(edges => undelayed.profile(band, covered, edges.index, span))
+  not drift.is_clear(profiles, step, undelayed.clear_drift)
+}
+
 // Judges the window of a pulse that's about to start a candidate.
 pub fn is_plain(band: Band, covered: Coverage, found: Track) -> Bool {
   var rows = List<Edges?>()
@@ -129,7 +150,11 @@ pub fn is_plain(band: Band, covered: Coverage, found: Track) -> Bool {
   for run in rows.split_where(row => row is none) {
     bright = with_hidden_edges_placed(run.filter_map(row => row))
     power = math.sum_of(bright, edges => edges.mean)
-    balance += if is_delayed(bright) { power } else { -power }
+    balance += if is_delayed(bright) and not is_owed_to_blanks(band, covered, bright, found.width) {
+      power
+    } else {
+      -power
+    }
   }
 
   balance > 0.0

@@ -169,6 +169,44 @@ fn Tally.best_window(self, width: Size) -> Int {
   best
 }
 
+pub fn has_blanks(band: Band, span: Span) -> Bool {
+  claim if is_whole(band, span.start, span.end) { not result }
+
+  band.rows.any(row => row.blanks.count(span.start, span.end) > 0)
+}
+
+// Whether a detection is too high for any undelayed pulse to have given it, since no spectrum
+// during its sweep comes near it. A blank could hide one that does.
+pub fn is_above_every_spectrum(band: Band, covered: Coverage, found: Detection) -> Bool {
+  claim if not band.is_filtered()
+      and is_on_plain_noise(band, found)
+      and covered.is_clear(found.start, found.start + found.sweep + found.width) {
+    result
+  }
+
+  span = Span { start: found.start, end: found.start + found.sweep + found.width }
+  if band.is_filtered() or has_blanks(band, span) { return false }
+
+  var total = 0, spectra = Tally(span.start, span.end - span.start)
+  for index, row in band.rows {
+    invariant spectra.start == span.start and spectra.totals.size == span.end - span.start
+    invariant every at, sum in spectra.totals {
+      sum == band.rows[..index].sum(added => level_at(added, span.start + at))
+    }
+
+    invariant if covered.is_clear(span.start, span.end) and span.end <= band.length {
+      total == band.rows[..index].sum(added => row_total(added, found))
+    }
+
+    start = found.start + row.delay(found.sweep)
+    total += covered.uncovered_total(band, index, start, start + found.width)
+    spectra.add_span(row, span)
+  }
+
+  clear = total - deviations(beyond_trials, band.rows.size * found.width * sample_variance)
+  spectra.totals.all(sum => sum <= clear / found.width)
+}
+
 // Whether a detection stands on power that's in the other channels at the same times, and doesn't
 // clearly rise above it.
 fn is_everywhere_at_once(band: Band, covered: Coverage, found: Detection) -> Bool {

@@ -1,0 +1,168 @@
+// Masks and blanks may take the heart out of an undelayed pulse, so that what's left is strongest
+// at a delay. But it still has one spectrum, which rises and falls at the same times in every row.
+// This fits such a pulse to the samples that are left, with no delay and with a peak's.
+import ./band { Band }
+import ./coverage { Coverage, Span }
+import ./detect { Detection, noise_of }
+import ./signal { levels_per_sigma }
+import ./track
+import ./undelayed { beyond_trials, free_spans }
+
+// A pulse has a height for each of this many parts of the band, and for each step in time.
+const band_parts = 32
+
+// Finer steps fit a sharp edge better, and noise too. So a width has as many as the peak's ratio.
+fn step_for(peak: Detection) -> Size { peak.width.ceil_div(peak.snr.units / 100) }
+
+// The unfiltered levels of some samples that are neither blanked nor covered.
+data Cell { total: F64 = 0.0, count: F64 = 0.0 }
+
+// The samples in a span, with the delays of this sweep undone.
+data Grid { span: Span, sweep: Size, step: Size, part_size: Size, cells: List<List<Cell>> }
+
+fn Grid.new(band: Band, covered: Coverage, peak: Detection, sweep: Size) -> Grid {
+  span = Span {
+    start: max(peak.start - peak.width, 0),
+    end: min(peak.start + peak.sweep + 2 * peak.width, band.length),
+  }
+
+  (step, part_size) = (step_for(peak), band.rows.size.ceil_div(band_parts))
+  steps = List.filled((span.end - span.start + sweep).ceil_div(step), Cell {})
+  var grid = Grid {
+    span,
+    sweep,
+    step,
+    part_size,
+    cells: List.filled(band.rows.size.ceil_div(part_size), steps),
+  }
+
+  for index, row in band.rows {
+    delay = row.delay(sweep)
+    for free in free_spans(band, covered, index, span.start, span.end) {
+      for time in free.start..free.end {
+        at = grid.step_at(time - delay)
+        edit cell = grid.cells[index / part_size][at]
+        cell.total += F64(band.unfiltered_level(row, time))
+        cell.count += 1.0
+      }
+    }
+  }
+
+  grid
+}
+
+fn Grid.step_at(self, time: Int) -> Size { (time + @sweep - @span.start) / @step }
+
+// The multiple of some weights that fits their cells best.
+data Fit { matched: F64 = 0.0, norm: F64 = 0.0 }
+
+fn Fit.add(edit self, cell: Cell, weight: F64) {
+  @matched += weight * cell.total
+  @norm += weight * weight * cell.count
+}
+
+fn Fit.multiple(self) -> F64 {
+  if @norm > 0.0 { @matched / @norm } else { 0.0 }
+}
+
+// The square of its ratio, less what noise would give.
+fn Fit.energy(self) -> F64 {
+  if @norm > 0.0 {
+    @matched * @multiple() / F64(levels_per_sigma * levels_per_sigma) - 1.0
+  } else {
+    0.0
+  }
+}
+
+// Its level is a part's height in the spectrum, times a step's in the profile.
+data Pulse { spectrum: List<F64>, profile: List<F64>, energy: F64 }
+
+const rounds = 20
+
+// Fits the profile and the spectrum in turn, starting from this spectrum.
+fn Grid.pulse(self, spectrum: [F64]) -> Pulse {
+  var pulse = Pulse { spectrum: copy spectrum, profile: [], energy: 0.0 }
+  for _ in 0..rounds {
+    var fits = List.filled(@cells[0].size, Fit {})
+    for part, cells in @cells {
+      for at, cell in cells { fits[at].add(cell, pulse.spectrum[part]) }
+    }
+
+    pulse.profile = fits.map(fit => fit.multiple())
+    pulse.energy = fits.sum(fit => fit.energy())
+    for part, cells in @cells {
+      var fit = Fit {}
+      for at, cell in cells { fit.add(cell, pulse.profile[at]) }
+      pulse.spectrum[part] = fit.multiple()
+    }
+  }
+
+  pulse
+}
+
+// A part's mean level in the peak's own window.
+fn Grid.spectrum_at(self, peak: Detection) -> List<F64> {
+  @cells.map(cells => {
+    var fit = Fit {}
+    for cell in cells[@step_at(peak.start)..@step_at(peak.start + peak.width - 1) + 1] {
+      fit.add(cell, 1.0)
+    }
+
+    fit.multiple()
+  })
+}
+
+// Whether an undelayed pulse gives a peak's window all of its total but a tenth, or what noise
+// could.
+fn Grid.is_owed_to(self, pulse: Pulse, band: Band, covered: Coverage, peak: Detection) -> Bool {
+  var total = 0, rest = 0.0
+  for index, row in band.rows {
+    start = peak.start + row.delay(peak.sweep)
+    for free in free_spans(band, covered, index, start, start + peak.width) {
+      for time in free.start..free.end {
+        total += row.levels[time]
+        rest += F64(band.unfiltered_level(row, time))
+          - pulse.spectrum[index / @part_size] * pulse.profile[@step_at(time)]
+      }
+    }
+  }
+
+  by_noise = min(beyond_trials * noise_of(peak.samples(band)), total / 2)
+  rest <= F64(max(total / 10, by_noise))
+}
+
+// How much more energy a delay may fit by chance. A mask or a blank may leave little to tell it
+// from none. The less of its window a pulse then fills, the more the noise has picked that window.
+fn by_chance(energy: F64, band: Band, peak: Detection, is_cut: Bool) -> F64 {
+  filling = (F64(peak.total) / F64(noise_of(band.rows.size * peak.width))).powi(2)
+  energy / 50.0 + if is_cut { ((energy - filling) / 4.0).clamp(0.0, 80.0) } else { 0.0 }
+}
+
+// The fit to a fainter pulse is mostly noise.
+const least_energy = 120.0
+
+// Whether a detection that's about to start a candidate is part of an undelayed pulse.
+pub fn fits(band: Band, covered: Coverage, peak: Detection) -> Bool {
+  claim if not band.is_filtered()
+      and undelayed.is_on_plain_noise(band, peak)
+      and covered.is_clear(peak.start, peak.start + peak.sweep + peak.width) {
+    not result
+  }
+
+  if peak.sweep == 0 or peak.snr < track.least_snr { return false }
+  if undelayed.is_above_every_spectrum(band, covered, peak) { return false }
+
+  spectrum = Grid(band, covered, peak, peak.sweep).spectrum_at(peak)
+  at_once = Grid(band, covered, peak, 0)
+  pulse = at_once.pulse(spectrum)
+  if pulse.energy < least_energy or not at_once.is_owed_to(pulse, band, covered, peak) {
+    return false
+  }
+
+  // The peak of a burst in part of the band may be at several times its delay.
+  is_cut = band.rows.size < band.axes.channel_count or undelayed.has_blanks(band, at_once.span)
+  [1, 2, 4].all(times => {
+    energy = Grid(band, covered, peak, peak.sweep / times).pulse(spectrum).energy
+    energy <= pulse.energy + by_chance(energy, band, peak, is_cut)
+  })
+}
