@@ -660,3 +660,39 @@ test "louder noise changes no burst's ratio at other times" with scenarios {
     )
   })
 }
+
+const faint_after: [u8] = embed "samples/faint_after.fil"
+const faint_before: [u8] = embed "samples/faint_before.fil"
+
+test "two bursts that plain noise parts are each listed, in either order" with scenarios {
+  with_tool(() => {
+    expect_table(
+      faint_after,
+      """
+        Recording  4 s, 32 channels from 400 to 462 MHz
+        Masked     nothing
+        Searched   70 trial delays, up to DM 45.12
+        Found      2 candidates from 180 detections
+
+        Rank  Arrival (s)     DM  Width (ms)     S/N  Detections  Label
+           1     1.000000  36.10      62.500  181.03         156  burst
+           2     1.093750  36.10      31.250   96.00          24  burst
+        """,
+      "--max-dm 45 --max-width 16 --threshold 66",
+    )
+    expect_table(
+      faint_before,
+      """
+        Recording  4 s, 32 channels from 400 to 462 MHz
+        Masked     nothing
+        Searched   70 trial delays, up to DM 45.12
+        Found      2 candidates from 180 detections
+
+        Rank  Arrival (s)     DM  Width (ms)     S/N  Detections  Label
+           1     1.062500  36.10      62.500  181.03         156  burst
+           2     1.000000  36.10      31.250   96.00          24  burst
+        """,
+      "--max-dm 45 --max-width 16 --threshold 66",
+    )
+  })
+}
