@@ -1,0 +1,47 @@
+// Whole searches in which each burst has to be listed just once.
+import random
+import ./dispersion
+import ./fixtures { Flash, band_of, pick, recording_of, spectra_with }
+import ./search { Findings, Settings }
+
+const usual = Settings {
+  min_dm: 0.0,
+  max_dm: 330.0,
+  max_width: 64,
+  threshold: 7.0,
+  masked_channels: [],
+}
+
+// Whether a burst's window holds the middle of a flash, halfway down the band.
+fn is_listed(flash: Flash, findings: Findings) -> Bool {
+  row = findings.band.rows[findings.band.rows.size / 2]
+  axes = findings.band.axes
+  delay = dispersion.delay_seconds(flash.dm, axes.mhz(row.channel), axes.top_mhz())
+  middle = F64(flash.start) + 1000.0 * delay + F64(flash.width) / 2.0
+  findings.candidates.any(one => {
+    age = middle - F64(one.peak.start + row.delay(one.peak.sweep))
+    one.label() == :burst and -2.0 <= age <= F64(one.peak.width + 2)
+  })
+}
+
+fn expect_both(seed: Int) {
+  var rng = random.new(seed)
+  axes = band_of(64, is_rising: rng.below(2) == 0)
+  (width, other_width) = (8 + rng.below(41), 4 + rng.below(29))
+  gap = max((max(width, other_width) + 1) / 2, 4) + pick(edit rng, [0, 0, 2, 10])
+
+  // Their ratios are 120 and 30, so they aren't strongest as one wide pulse.
+  height = 15.0 / F64(width).sqrt()
+  bright = Flash { first: 0, count: 64, start: 300, dm: 300.0, width, height }
+  start = pick(edit rng, [300 + width + gap, 300 - gap - other_width])
+  faint = Flash { ..bright, start, width: other_width, height: 3.75 / F64(other_width).sqrt() }
+  spectra = spectra_with(axes, 1500, seed, [bright, faint])
+  findings =
+    search.run(recording_of(axes, spectra), Settings { ..usual, zero_dm: rng.below(3) == 0 })
+  expect findings.candidates.size == 2
+  expect is_listed(bright, findings) and is_listed(faint, findings)
+}
+
+test "two bursts are each listed if noise parts them by half of the wider one's width" (seed: u16) {
+  expect_both(seed)
+}
