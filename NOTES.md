@@ -4,7 +4,7 @@
 None.
 
 ## Rules that must always hold
-Rules 5, 8, 9, 11, 12, 14 and 15 hold within the limits that README.md gives.
+Rules 5, 8, 9, 11, 12 and 14 to 16 hold within the limits that README.md gives.
 
 1. Masked and blanked samples never contribute to a candidate.
 2. Shifted data never wraps around the end of the recording.
@@ -21,6 +21,7 @@ Rules 5, 8, 9, 11, 12, 14 and 15 hold within the limits that README.md gives.
 13. The zero-DM filter changes no mask, blank or trial delay. Without `--zero-dm`, it costs no time and changes no answer.
 14. Noise alone gives no burst, even if it stops or gets louder for a while.
 15. A pulse with no delay is never listed as a strong burst, whatever is masked or blanked.
+16. Each burst that's well above the threshold and clear of its neighbors is listed once, with or without `--zero-dm`.
 
 ## Other rules
 - Whole channels are masked: `requested` by `--mask`, `invalid` if a sample isn't finite, `blanked` if blanking leaves it under 32 samples, `dead` if the power never changes, and `noisy` or `spiky` as README.md says. Only the samples that aren't blanked are judged. With `--clean`, none is `invalid` or `spiky`.
@@ -41,7 +42,7 @@ Rules 5, 8, 9, 11, 12, 14 and 15 hold within the limits that README.md gives.
 - A detection is the strongest of a run of consecutive windows that reach the threshold, at one delay and width. A long run gives one for every four widths.
 - An undelayed pulse of S/N 100 or more keeps its undelayed detections, and any that are stronger than it. Any other window that crosses it gives one only if it reaches the threshold without that pulse's samples.
 - A detection starts a candidate only if it reaches the threshold without the samples that stronger candidates cover, and the candidate's S/N leaves those out. So one of its detections can show a higher S/N than it does.
-- A candidate covers its run of windows, but in each sixteenth of the band only as far as its own power reaches there. If the run reaches the start or end of the recording, that may be up to the edge. Interference of S/N 100 or more covers nothing beyond a sharp edge.
+- A candidate covers its run of windows, but in each sixteenth of the band only as far as its own power reaches there. If it's delayed by more than its width, it stops in the middle of any gap of plain noise that has a pulse of S/N 5 beyond it. If the run reaches the start or end of the recording, that may be up to the edge. Interference of S/N 100 or more covers nothing beyond a sharp edge.
 - If no trial fits a pulse whole, its candidate also covers the track that does, at any delay and past either end of the recording. It's still reported at its peak's time and DM. A pulse that carries on past a blank is covered for up to 64 samples more, or its own width.
 - A pulse that's much wider than `--max-width` gets a rough time and DM, and may give more than one candidate.
 - A candidate is also interference if its delay across the band is no more than its width, or if it's at least 90% as strong with no delay, leaving out what that owes to other candidates. So is one that stands on power which the other channels have at the same times, and rises above that by an S/N of under 5. So is one that's only in channels that each reach an S/N of 5, if those show no delay. So is one whose samples fit one spectrum that rises and falls with no delay, as well as they fit one with the candidate's delay, or a half or a quarter of it, give or take noise. Noise is allowed more if anything is masked or blanked. None of these counts if both of its edges come steadily later across eight adjacent channels, as they do at 6 standard deviations a sample and a delay of eight samples. If a blank hides one edge, the other decides, and the power has to drift from channel to channel too. In JSON that label is `interference`.

@@ -2,6 +2,7 @@
 import ./band { Band, Row, samples_left }
 import ./detect { Detection, noise_of }
 import ./glare
+import ./neighbor
 import ./track { Track }
 
 data Stretch { start: Size, end: Size, candidate: Size }
@@ -186,8 +187,8 @@ pub fn Coverage.add(edit self, band: Band, outline: Outline, candidate: Size) {
   if outline.track is some(own) { @cover(band, own, own.width, own.width, candidate) }
 }
 
-// Covers a window, and up to so much before and after it. A sample more on each side allows for
-// rounded delays.
+// Covers a window, and up to so much before and after it, short of any other pulse. A sample more
+// on each side allows for rounded delays.
 fn Coverage.cover(
   edit self,
   band: Band,
@@ -209,14 +210,16 @@ fn Coverage.cover(
   }
 
   part_size = band.rows.size.ceil_div(band_parts)
+  room_before = neighbor.room(band, self, window, -1, most_before)
+  room_after = neighbor.room(band, self, window, 1, most_after)
   var before = 0, after = 0
   for index, row in band.rows {
     invariant before <= most_before and after <= most_after
 
     if index % part_size == 0 {
       rows = band.rows[index..].first_items(part_size)
-      before = reach(rows, window, -1, most_before)
-      after = reach(rows, window, 1, most_after)
+      before = reach(rows, window, -1, room_before)
+      after = reach(rows, window, 1, room_after)
       if is_glaring {
         before = to_sharp_edge(rows, window, -1, before)
         after = to_sharp_edge(rows, window, 1, after)
