@@ -696,3 +696,39 @@ test "two bursts that plain noise parts are each listed, in either order" with s
     )
   })
 }
+
+const bright_flat: [u8] = embed "samples/bright_flat.fil"
+const bright_tail: [u8] = embed "samples/bright_tail.fil"
+
+test "a bright burst is listed once under --zero-dm, with or without a tail" with scenarios {
+  with_tool(() => {
+    expect_table(
+      bright_flat,
+      """
+        Recording  4 s, 32 channels from 400 to 462 MHz
+        Masked     nothing
+        Filter     zero-DM
+        Searched   96 trial delays, up to DM 90.25
+        Found      1 candidate from 2,378 detections
+
+        Rank  Arrival (s)     DM  Width (ms)     S/N  Detections  Label
+           1     1.000000  79.42      62.500  591.29        2378  burst
+        """,
+      "--max-dm 90 --max-width 16 --threshold 10 --zero-dm",
+    )
+    expect_table(
+      bright_tail,
+      """
+        Recording  4 s, 32 channels from 400 to 462 MHz
+        Masked     nothing
+        Filter     zero-DM
+        Searched   96 trial delays, up to DM 90.25
+        Found      1 candidate from 1,584 detections
+
+        Rank  Arrival (s)     DM  Width (ms)     S/N  Detections  Label
+           1     1.000000  60.16      62.500  324.96        1584  burst
+        """,
+      "--max-dm 90 --max-width 16 --threshold 10 --zero-dm",
+    )
+  })
+}
