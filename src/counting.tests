@@ -1,7 +1,7 @@
 // Whole searches in which each burst has to be listed just once.
 import random
 import ./dispersion
-import ./fixtures { Flash, band_of, pick, recording_of, spectra_with }
+import ./fixtures { Flash, band_of, pick, recording_of, spectra_by, spectra_with }
 import ./search { Findings, Settings }
 
 const usual = Settings {
@@ -44,4 +44,30 @@ fn expect_both(seed: Int) {
 
 test "two bursts are each listed if noise parts them by half of the wider one's width" (seed: u16) {
   expect_both(seed)
+}
+
+// A bright burst that's flat, or has a scattering tail, or rises and falls smoothly.
+fn expect_once(seed: Int) {
+  var rng = random.new(seed)
+  axes = band_of(64, is_rising: rng.below(2) == 0)
+  (kind, dm, width) = (rng.below(3), 100.0 + 220.0 * rng.float(), 5.0 + 20.0 * rng.float())
+  height = pick(edit rng, [5.0, 20.0, 80.0])
+  spectra = spectra_by(axes, 2000, seed, (channel, time, noise) => {
+    delay = dispersion.delay_seconds(dm, axes.mhz(channel), axes.top_mhz())
+    age = (F64(time - 300) - 1000.0 * delay) / width
+    noise
+      + height * match kind {
+        0 => F64(Int(0.0 <= age < 2.0))
+        1 => if age >= 0.0 { (-age).exp() } else { 0.0 }
+        else => (-age * age).exp()
+      }
+  })
+
+  findings =
+    search.run(recording_of(axes, spectra), Settings { ..usual, zero_dm: rng.below(4) > 0 })
+  expect findings.candidates.map(one => one.label()) == [:burst]
+}
+
+test "a bright burst of any shape is listed once, with or without the filter" (seed: u16) {
+  expect_once(seed)
 }
