@@ -42,7 +42,7 @@ Rules 5, 8, 9, 11, 12 and 14 to 16 hold within the limits that README.md gives.
 - A detection is the strongest of a run of consecutive windows that reach the threshold, at one delay and width. A long run gives one for every four widths.
 - An undelayed pulse of S/N 100 or more keeps its undelayed detections, and any that are stronger than it. Any other window that crosses it gives one only if it reaches the threshold without that pulse's samples.
 - A detection starts a candidate only if it reaches the threshold without the samples that stronger candidates cover, and the candidate's S/N leaves those out. So one of its detections can show a higher S/N than it does.
-- A candidate covers its run of windows, but in each sixteenth of the band only as far as its own power reaches there. If it's delayed by more than its width, it stops in the middle of any gap of plain noise that has a pulse of S/N 5 beyond it. If the run reaches the start or end of the recording, that may be up to the edge. Interference of S/N 100 or more covers nothing beyond a sharp edge.
+- A candidate covers its run of windows, but in each sixteenth of the band only as far as its own power reaches there. If it's delayed by more than its width, it stops in the middle of any gap of plain noise that has a pulse of S/N 5 beyond it. If the run reaches the start or end of the recording, that may be up to the edge. With `--zero-dm`, power counts if it's there before the filter or after it, and a candidate also covers any tail that halves within four widths. Interference of S/N 100 or more covers nothing beyond a sharp edge.
 - If no trial fits a pulse whole, its candidate also covers the track that does, at any delay and past either end of the recording. It's still reported at its peak's time and DM. A pulse that carries on past a blank is covered for up to 64 samples more, or its own width.
 - A pulse that's much wider than `--max-width` gets a rough time and DM, and may give more than one candidate.
 - A candidate is also interference if its delay across the band is no more than its width, or if it's at least 90% as strong with no delay, leaving out what that owes to other candidates. So is one that stands on power which the other channels have at the same times, and rises above that by an S/N of under 5. So is one that's only in channels that each reach an S/N of 5, if those show no delay. So is one whose samples fit one spectrum that rises and falls with no delay, as well as they fit one with the candidate's delay, or a half or a quarter of it, give or take noise. Noise is allowed more if anything is masked or blanked. None of these counts if both of its edges come steadily later across eight adjacent channels, as they do at 6 standard deviations a sample and a delay of eight samples. If a blank hides one edge, the other decides, and the power has to drift from channel to channel too. In JSON that label is `interference`.

@@ -104,7 +104,7 @@ The filter adds nothing measurable to a minute's search of 1,024 channels, about
 - **Faint false bursts.** Noise on top of wide or crowded interference is occasionally listed as a burst, with an S/N of up to about 11. So is about one in five undelayed spikes that are in part of the band, and under an S/N of 5 in most of their channels, and about one in 500 smooth undelayed pulses whose brightest part is masked or blanked. The checks against these dismiss under 1% of real bursts, mostly faint and wide ones.
 - **Small delays.** A pulse with no measurable delay across its own channels isn't a burst. Nor is one that's delayed by no more than its width, or is 90% as strong with no delay, unless its edges show a delay. They do if it reaches 6 standard deviations a sample in eight adjacent channels, and is delayed by eight samples across them. Even so, noise now and then makes a wide one strongest with no delay, and it's then interference. Its DM is rough.
 - **The ends of a recording.** A delay is tried only at times for which every unmasked channel was recorded. A pulse that either end cuts gives one burst at most. Its DM may be too low, and it may be missed or listed as interference. So consecutive files should overlap by the longest delay.
-- **Close pairs.** Two bursts are each listed if plain noise parts them by half of the wider one's width, and at least four samples. A detection that overlaps both stays with the one that it owes most to. A closer pair may be listed as one, and so may one that's strongest as one wide pulse, or is delayed by no more than its width.
+- **Close pairs.** Two bursts are each listed if plain noise parts them by half of the wider one's width, and at least four samples. A detection that overlaps both may stay with the brighter, so the fainter may get a rough width and too low an S/N. A closer pair may be listed as one, and so may one that's strongest as one wide pulse, or is delayed by no more than its width.
 - **Crossing pulses.** In few channels, a pulse can be lost under one that crosses it and is a hundred times as strong.
 - **Pulses that blanks cut.** What's left of a burst may count as a spike if it's in just one channel, or shows no delay. A wide one in few channels is occasionally listed twice or as interference. So is one that's delayed by under about two widths across its own channels, if it's faint or a blank hides much of it. And at 6 standard deviations a sample, about one in 500 counts as a spike. A blank of over 64 samples, or the pulse's width, may part it in two. About one lone spike in 2,500 that's beside a blank passes for part of a hidden burst, and is left in.
 - **With `--zero-dm`:**

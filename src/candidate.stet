@@ -54,7 +54,8 @@ fn Candidate.new(band: Band, covered: Coverage, peak: Detection, snr: Snr) -> Ca
     peak,
     snr,
     detections: [peak],
-    track: source else whole else track.follow(band, covered, peak),
+    track: source
+      else hollow.with_tail(whole else track.follow(band, covered, peak), band, covered, peak),
     has_false_delay: source is not none
       or undelayed.has_false_delay(band, covered, peak)
       or upright.fits(band, covered, peak),

@@ -1,8 +1,10 @@
 // Whole searches in which each burst has to be listed just once.
 import random
+import ./band { Band }
+import ./candidate { Candidate }
 import ./dispersion
 import ./fixtures { Flash, band_of, pick, recording_of, spectra_by, spectra_with }
-import ./search { Findings, Settings }
+import ./search { Settings }
 
 const usual = Settings {
   min_dm: 0.0,
@@ -12,16 +14,12 @@ const usual = Settings {
   masked_channels: [],
 }
 
-// Whether a burst's window holds the middle of a flash, halfway down the band.
-fn is_listed(flash: Flash, findings: Findings) -> Bool {
-  row = findings.band.rows[findings.band.rows.size / 2]
-  axes = findings.band.axes
-  delay = dispersion.delay_seconds(flash.dm, axes.mhz(row.channel), axes.top_mhz())
-  middle = F64(flash.start) + 1000.0 * delay + F64(flash.width) / 2.0
-  findings.candidates.any(one => {
-    age = middle - F64(one.peak.start + row.delay(one.peak.sweep))
-    one.label() == :burst and -2.0 <= age <= F64(one.peak.width + 2)
-  })
+// Whether this candidate is a burst whose window overlaps a flash, halfway down the band.
+fn is_at(one: Candidate, flash: Flash, band: Band) -> Bool {
+  row = band.rows[band.rows.size / 2]
+  delay = dispersion.delay_seconds(flash.dm, band.axes.mhz(row.channel), band.axes.top_mhz())
+  late = F64(one.peak.start + row.delay(one.peak.sweep) - flash.start) - 1000.0 * delay
+  one.label() == :burst and -F64(one.peak.width) < late < F64(flash.width)
 }
 
 fn expect_both(seed: Int) {
@@ -39,11 +37,16 @@ fn expect_both(seed: Int) {
   findings =
     search.run(recording_of(axes, spectra), Settings { ..usual, zero_dm: rng.below(3) == 0 })
   expect findings.candidates.size == 2
-  expect is_listed(bright, findings) and is_listed(faint, findings)
+  expect is_at(findings.candidates[0], bright, findings.band)
+  expect is_at(findings.candidates[1], faint, findings.band)
 }
 
 test "two bursts are each listed if noise parts them by half of the wider one's width" (seed: u16) {
   expect_both(seed)
+}
+
+test "the short edge that a burst's window leaves out isn't another burst" {
+  expect_both(each(170, 340))
 }
 
 // A bright burst that's flat, or has a scattering tail, or rises and falls smoothly.
@@ -70,4 +73,16 @@ fn expect_once(seed: Int) {
 
 test "a bright burst of any shape is listed once, with or without the filter" (seed: u16) {
   expect_once(seed)
+}
+
+test "power that stays on in a few channels after a burst isn't its tail, and hides no other" {
+  axes = band_of(64)
+  bright = Flash { first: 0, count: 64, start: 300, dm: 300.0, width: 8, height: 20.0 }
+  lasting = Flash { ..bright, first: 60, count: 4, width: 250, height: 3.0 }
+  later = Flash { ..bright, start: 500, height: 3.0 }
+  spectra = spectra_with(axes, 3000, 1, [bright, lasting, later])
+  findings = search.run(recording_of(axes, spectra), Settings { ..usual, zero_dm: true })
+  expect [bright, later].all(
+    flash => findings.candidates.any(one => is_at(one, flash, findings.band))
+  )
 }

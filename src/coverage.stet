@@ -118,18 +118,51 @@ fn window_total(row: Row, sweep: Size, start: Int, width: Size) -> Int {
   row.levels[from.clamp(0, size)..(from + width).clamp(0, size)].sum(level => Int(level))
 }
 
+// What the zero-DM filter took from these rows in a window.
+fn taken_from(band: Band, rows: [Row], window: Track) -> Int {
+  if not band.is_filtered() { return 0 }
+
+  rows.sum(row => {
+    from = window.start + row.delay(window.sweep)
+    times = Span {
+      start: from.clamp(0, band.length),
+      end: (from + window.width).clamp(0, band.length),
+    }
+
+    row.blanks.left_in(times).sum(span => band.means[span.start..span.end].sum())
+  })
+}
+
+// Whether a window of these rows is above so many standard deviations, or is all blanked. The
+// zero-DM filter digs a trough around a bright pulse, so it's enough to be that high without it.
+fn is_raised(band: Band, rows: [Row], window: Track, deviations: Int) -> Bool {
+  total = rows.sum(row => window_total(row, window.sweep, window.start, window.width))
+  samples = samples_left(rows, window.sweep, window.start, window.width)
+  samples == 0 or total + max(taken_from(band, rows, window), 0) > deviations * noise_of(samples)
+}
+
 // Returns how far a pulse reaches beyond a window in these rows, in one direction and up
-// to `most` samples. That's as far as the first window that's no higher than noise.
-fn reach(rows: [Row], window: Track, direction: Int, most: Size) -> Size {
+// to `most` samples. That's as far as the first window that's no higher than noise, and for a
+// delayed pulse, then over any clear edge that was too short to raise that.
+fn reach(band: Band, rows: [Row], window: Track, direction: Int, most: Size) -> Size {
   claim result <= most
 
-  var distance = 0
-  while distance < most {
-    start = window.start + direction * (distance + window.width)
-    total = rows.sum(row => window_total(row, window.sweep, start, window.width))
-    samples = samples_left(rows, window.sweep, start, window.width)
-    if samples > 0 and total <= noise_of(samples) { break }
-    distance += window.width
+  var distance = 0, width = window.width
+  while distance < most and width > 0 {
+    start = if direction > 0 {
+      window.start + window.width + distance
+    } else {
+      window.start - distance - width
+    }
+
+    deviations = if width == window.width { 1 } else { 2 }
+    if is_raised(band, rows, Track { ..window, start, width }, deviations) {
+      distance += width
+    } else if window.sweep > window.width {
+      width /= 2
+    } else {
+      break
+    }
   }
 
   min(distance, most)
@@ -177,8 +210,10 @@ pub fn Coverage.add(edit self, band: Band, outline: Outline, candidate: Size) {
 
   // Where the recording cuts a run short, its pulse may reach the edge. Any of a bright one that
   // was left uncovered would start another candidate, at whatever delay happened to cross it.
-  lead = if peak.run_start == 0 { 0 } else { peak.width / 2 }
-  trail = if peak.run_end + peak.sweep == band.length { 0 } else { peak.width / 2 }
+  // The zero-DM filter's trough cuts a run short too.
+  half = if band.is_filtered() and peak.sweep > peak.width { 0 } else { peak.width / 2 }
+  lead = if peak.run_start == 0 { 0 } else { half }
+  trail = if peak.run_end + peak.sweep == band.length { 0 } else { half }
   most_before = max(peak.start - (peak.run_start + lead), 0)
   most_after = max(peak.run_end - trail - (peak.start + peak.width), 0)
   window = Track { sweep: peak.sweep, start: peak.start, width: peak.width }
@@ -218,8 +253,8 @@ fn Coverage.cover(
 
     if index % part_size == 0 {
       rows = band.rows[index..].first_items(part_size)
-      before = reach(rows, window, -1, room_before)
-      after = reach(rows, window, 1, room_after)
+      before = reach(band, rows, window, -1, room_before)
+      after = reach(band, rows, window, 1, room_after)
       if is_glaring {
         before = to_sharp_edge(rows, window, -1, before)
         after = to_sharp_edge(rows, window, 1, after)

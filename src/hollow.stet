@@ -104,3 +104,42 @@ pub fn whole_pulse(band: Band, covered: Coverage, peak: Detection) -> Track? {
   // A sample more on each side allows for rounded delays.
   Track { ..best, start: best.start - 1, width: best.width + 2 }.if_crossing(peak, band)
 }
+
+// A tail halves within this many widths. Power that stays up is something else, and a track that
+// followed it would swallow the bursts in the other rows.
+const slowest_halving = 4.0
+
+// How long the filtered levels of these rows stay clearly raised after a track, as they fade.
+fn tail_in(rows: [Size], along: Track, band: Band, covered: Coverage) -> Size {
+  step = max(along.width / 4, 1)
+  var length = 0, first: Int? = none
+  loop {
+    next = Track { ..along, start: along.start + along.width + length, width: step }
+    (total, samples) = next.measure(band, covered, rows)
+    by_chance = 3 * detect.noise_of(samples)
+    fading = 0.5.pow(F64(length) / (slowest_halving * F64(along.width)))
+    if total <= by_chance or F64(total - by_chance) > F64(first else total) * fading {
+      return length
+    }
+
+    first = first else total
+    length += step
+  }
+}
+
+// The filter sinks a long tail in the rows that a pulse reaches first, which ends its peak's run.
+// In the last rows, the tail goes on. This lengthens the pulse's track to take that in.
+pub fn with_tail(found: Track?, band: Band, covered: Coverage, peak: Detection) -> Track? {
+  claim result == found or (result is some(longer) and longer.crosses(peak, band))
+
+  if not band.is_filtered() or peak.sweep == 0 or peak.snr < track.least_snr { return found }
+
+  own = found else Track.of(peak)
+  rows = List.filled_by(band.rows.size, index => Size(index))
+  parts = rows.chunks(rows.size.ceil_div(band_parts))
+  tail = parts.map(part => tail_in(part, own, band, covered)).max() else return found
+
+  // Half a width is covered anyway.
+  if 2 * tail <= own.width { return found }
+  Track { ..own, width: own.width + tail }.if_crossing(peak, band) else found
+}

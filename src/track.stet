@@ -163,7 +163,7 @@ fn Track.beyond_blanks(self, band: Band, covered: Coverage, direction: Int) -> S
 }
 
 // The total that isn't covered in some of the rows, and the number of samples that aren't blanked.
-fn Track.measure(self, band: Band, covered: Coverage, rows: [Size]) -> (Int, Int) {
+pub fn Track.measure(self, band: Band, covered: Coverage, rows: [Size]) -> (Int, Int) {
   (
     rows.sum(index => @total_in(band, covered, index)),
     rows.sum(index => samples_left(band.rows[index..index + 1], @sweep, @start, @width)),
