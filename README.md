@@ -119,21 +119,22 @@ The filter adds nothing measurable to a minute's search of 1,024 channels, about
 These hold for every search that finishes. A *window* is a stretch of time at one trial delay and width.
 
 **Detections**
-- **Masked samples never contribute, and blanked ones add nothing.** A detection's total is exactly the sum of its window over all of the unmasked channels, each of which is counted once, and scaled from its own samples alone, less what `--zero-dm` takes. A blanked sample counts as 0. That it has no part in the scaling, the mask or a label is only tested.
+- **Masked samples never contribute, and blanked ones add nothing.** A detection's total is exactly the sum of its window over all of the unmasked channels, each of which is counted once, and scaled from its own samples alone, but for how far louder noise is scaled down, and what `--zero-dm` takes. Finding louder noise, and scaling around it, are only tested. A blanked sample counts as 0. That it has no part in the scaling, the mask or a label is only tested.
 - **Nothing wraps around.** In every channel, that window lies inside the recording.
-- Its S/N is that total divided by the noise of as many independent samples as aren't blanked, each rounded down, and it reaches the threshold. The window has enough samples left: one, and a quarter of them if it's delayed. That scaling gives a channel the right noise is only tested.
+- Its S/N is that total divided by the noise of as many independent samples as aren't blanked, each rounded down, and it reaches the threshold. The window has enough samples left: one, and a quarter of them if it's delayed. That scaling gives a channel the right noise, and leaves out filled samples, is only tested.
 - **No window is missed.** If one has enough samples left and reaches the threshold, some candidate has a detection of the same delay and width that's at least as strong, and less than four widths away. The one exception is a delayed window that crosses an undelayed pulse of S/N 100 or more, is weaker than such a pulse, and is under the threshold without their samples. Such a pulse is an undelayed window of that S/N, with the raised samples beside it and one more on each side. That a burst isn't taken for one is only tested.
 - No delay is always tried, and so are both ends of the range of delays, as far as they fit in the recording. Widths go from 1 to `--max-width`, or the recording's length, at most doubling each time. The spacing of the delays, and how a DM becomes one, are only tested.
 
 **Candidates**
 - **Each detection belongs to exactly one candidate,** and candidates hold nothing else. They're ranked strongest first, and each has an S/N from the threshold up to its peak's.
-- Each of a candidate's detections overlaps or adjoins its peak's run of windows in some channel, or comes within a width of a track that crosses the peak. Where a run or a track lies, and which of those that touch it are merged, are only tested. So it isn't proved that one pulse never swallows another, or that each is listed just once (REVIEWS.md, bug 2).
+- Each of a candidate's detections overlaps or adjoins its peak's run of windows in some channel, or comes within a width of a track that crosses the peak. Where a run or a track lies, and which of those that touch it are merged, are only tested. So it isn't proved that one pulse never swallows another, or that each is listed just once.
 - **A candidate whose strongest detection has no delay is labeled as local interference,** even in a tie. If the strongest window of the whole search, among those with enough samples left, has no delay and reaches the threshold, there's a first candidate, with that label.
-- **A clearly delayed pulse on plain noise is labeled as a burst,** without `--zero-dm`. Take an S/N of 5 from its total, divide by its width, and call that its *height*. It has to meet all of these:
+- **A clearly delayed pulse on plain noise is labeled as a burst.** Take an S/N of 5 from its total, divide by its width, and call that its *height*. It has to meet all of these:
   - It's delayed by more than its width, and has no undelayed detection.
   - While it crosses the band, there's no stronger candidate or blanked sample, and no spectrum adds up to more than its height. Noise alone usually breaks this for a faint or wide burst.
   - Either no channel passes an S/N of 5 by itself, or no choice of channels adds up to 90% of its height at any one time, from a width before it to a width after.
-- Other labels are only tested, including those of most faint or wide bursts. So it isn't proved that a pulse with no delay is never called a burst: what masking or blanking leaves of one can be strongest at a delay (REVIEWS.md, bug 1).
+  - With `--zero-dm`, these are of the filtered samples, and while it crosses the band, no choice of channels adds up to over half of its height at any one time. That takes a burst of about 2 standard deviations a sample, delayed by several widths.
+- Other labels are only tested, including those of most faint or wide bursts. So it isn't proved that a pulse with no delay is never called a burst: what masking or blanking leaves of one can be strongest at a delay.
 
 **The zero-DM filter**
 - It's applied, and reported, just if it's asked for. Otherwise each channel is searched as it was scaled.

@@ -32,8 +32,7 @@ fn Candidate.new(band: Band, covered: Coverage, peak: Detection, snr: Snr) -> Ca
   claim every other: Detection { result.detections.count_of(other) == Int(other == peak) }
 
   spec end = peak.start + peak.sweep + peak.width
-  claim if not band.is_filtered()
-      and undelayed.is_on_plain_noise(band, peak)
+  claim if undelayed.is_on_plain_noise(band, peak)
       and every outline in covered.outlines { outline.is_apart(peak.start, end) } {
     not result.has_false_delay
   }
@@ -119,10 +118,9 @@ pub spec fn Candidate.is_connected(self, band: Band) -> Bool {
 }
 
 // Whether a candidate is a pulse on plain noise, and none of these others lies during its sweep.
-// What the zero-DM filter leaves of an undelayed pulse can look just the same.
 pub spec fn Candidate.stands_clear(self, band: Band, others: [Candidate]) -> Bool {
   opaque
-  not band.is_filtered() and undelayed.is_on_plain_noise(band, @peak) and every other in others {
+  undelayed.is_on_plain_noise(band, @peak) and every other in others {
     other.outline().is_apart(@peak.start, @peak.start + @peak.sweep + @peak.width)
   }
 }

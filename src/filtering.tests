@@ -2,12 +2,14 @@
 import random
 import ./candidate { Label }
 import ./channel_list { ChannelList }
+import ./coverage { Coverage }
 import ./fixtures { Flash, band_of, pick, recording_of, spectra_by, spectra_with }
 import ./mask { Blanking }
 import ./recording { Axes }
 import ./report { Report }
 import ./request { Request }
 import ./search { Findings, Settings }
+import ./undelayed
 
 const usual = Settings {
   min_dm: 0.0,
@@ -233,4 +235,13 @@ test "a swell gives no candidate beside a bright dip that the filter spares" {
   swell = Flash { first: 0, count: 48, start: 110, width: 40, height: 7.0 }
   axes = band_of(48)
   expect searched(axes, spectra_with(axes, 600, each(1..4), [dip, swell])).candidates.is_empty()
+}
+
+test "a bright, narrow burst is above every filtered spectrum, and a remnant isn't" {
+  axes = band_of(48)
+  spike = Flash { first: 0, count: 36, start: 100, width: 4, height: 12.0 }
+  (flash, expected) = each((Flash { ..faint, height: 3.0 }, true), (spike, false))
+  findings = searched(axes, spectra_with(axes, 400, 1, [flash]))
+  peak = findings.candidates[0].peak
+  expect undelayed.is_above_every_spectrum(findings.band, Coverage(findings.band), peak) == expected
 }

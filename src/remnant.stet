@@ -157,8 +157,13 @@ fn Free.around(self, window: Track, margin: Size) -> Span {
 // remnant.
 pub fn source_of(band: Band, covered: Coverage, peak: Detection) -> Track? {
   claim if result is some(found) { band.is_filtered() and found.crosses(peak, band) }
+  claim if undelayed.is_on_plain_noise(band, peak)
+      and covered.is_clear(peak.start, peak.start + peak.sweep + peak.width) {
+    result is none
+  }
 
   if not band.is_filtered() or peak.sweep == 0 { return none }
+  if undelayed.is_above_every_spectrum(band, covered, peak) { return none }
 
   free = Free { band, covered }
   own = Track.of(peak)

@@ -102,6 +102,40 @@ fn baseline_block_size(recording: Recording, settings: Settings) -> Size {
 }
 
 fn steady_band(recording: Recording, take channels: List<Channel>, settings: Settings) -> Band? {
+  claim (result is none) == ((old channels).count(channel => channel is :kept(_)) < 2)
+  claim if result is some(band) {
+    identical(band.axes, recording.axes)
+      and band.length == recording.length()
+      and not band.is_filtered()
+  }
+
+  claim if result is some(band) {
+    every number, channel in old channels {
+      if channel is :kept(_) {
+        any row in band.rows { row.channel == number }
+      }
+    }
+  }
+
+  claim if result is some(band) {
+    every row in band.rows {
+      (old channels).get(row.channel) is some(:kept(own))
+        and row.blanks == own.blanks
+        and (if own.blanks.are_zero_in(own.levels) { row.blanks.are_zero_in(row.levels) })
+        and if band.loud.is_empty() {
+          row.levels == own.levels
+        } else {
+          row.levels == louder.steadied(
+            own.levels,
+            row.blanks,
+            recording.power(row.channel),
+            baseline_block_size(recording, settings),
+            band.loud,
+          )
+        }
+    }
+  }
+
   scaled = try Band.of(recording.axes, channels)
   scaled.steadied(recording, baseline_block_size(recording, settings))
 }
@@ -296,19 +330,22 @@ pub fn run(recording: Recording, settings: Settings) -> Findings {
   )
   reasons = channels.map(channel => channel.reason())
   steady = steady_band(recording, channels, settings) else fail TooFewChannels {}
-
-  // The band is as long as its first row, which is a whole channel.
-  prove judged[steady.rows[0].channel] is :kept(whole) and whole.levels.size == recording.length()
-
+  prove every row in steady.rows { row.blanks.are_zero_in(row.levels) }
   sweeps = steady.trial_sweeps(settings.min_dm, settings.max_dm)
   widths = trial_widths(recording, settings)
   trials = Trials { sweeps, widths, threshold: settings.threshold }
   band = if settings.zero_dm { steady.filtered(zero_dm.to_take(steady, trials)) } else { steady }
+  prove every row in band.rows { row.blanks.are_zero_in(row.levels) }
+  prove every row in band.rows {
+    judged.get(row.channel) is some(:kept(own)) and row.blanks == own.blanks
+  }
+
   glare = Glare(band, widths)
   detections = detect.find_all(band, sweeps, widths, settings.threshold, glare)
   candidates = candidate.merge(band, detections, settings.threshold)
   is_blanking = settings.blanking.cleans or not settings.blanking.requests.is_empty()
   findings = Findings { mask: reasons, is_blanking, band, sweeps, candidates }
+  proof merging_adds_no_window(findings, detections)
   proof merging_loses_no_window(findings, detections, widths, settings.threshold, glare)
   proof strongest_undelayed_is_interference(findings, detections, widths, settings.threshold, glare)
   findings

@@ -69,11 +69,18 @@ pub spec fn is_on_plain_noise(band: Band, found: Detection) -> Bool {
     band.rows.sum(row => raised(row, time)) < clear * 9 / 10 / found.width
   }
 
+  // The zero-DM filter makes every spectrum add up to nothing, so there no choice of channels may
+  // be half as high. Uneven hum raises some of them at one time, and the others at the next.
+  is_above_any_choice = every at in 0..found.sweep + found.width {
+    2 * band.rows.sum(row => raised(row, found.start + at)) <= clear / found.width
+  }
+
   end <= band.length
     and is_whole(band, found.start, end)
     and 0 < clear <= Int.max_value()
     and is_above_band
     and (is_faint or is_spread)
+    and (is_above_any_choice or not band.is_filtered())
 }
 
 // The times from `start` to `end` that are neither covered nor blanked, in the row at `index`.
@@ -175,36 +182,61 @@ pub fn has_blanks(band: Band, span: Span) -> Bool {
   band.rows.any(row => row.blanks.count(span.start, span.end) > 0)
 }
 
+// The most that an undelayed pulse in a spectrum can give a window, for each sample of its width.
+fn most_from(band: Band, time: Size) -> Int {
+  claim result
+    == if band.is_filtered() {
+      2 * band.rows.sum(row => raised(row, time))
+    } else {
+      band.rows.sum(row => level_at(row, time))
+    }
+
+  if band.is_filtered() {
+    2 * band.rows.sum(row => max(Int(row.levels[time]), 0))
+  } else {
+    band.rows.sum(row => Int(row.levels[time]))
+  }
+}
+
 // Whether a detection is too high for any undelayed pulse to have given it, since no spectrum
 // during its sweep comes near it. A blank could hide one that does.
 pub fn is_above_every_spectrum(band: Band, covered: Coverage, found: Detection) -> Bool {
-  claim if not band.is_filtered()
-      and is_on_plain_noise(band, found)
+  claim if is_on_plain_noise(band, found)
       and covered.is_clear(found.start, found.start + found.sweep + found.width) {
     result
   }
 
   span = Span { start: found.start, end: found.start + found.sweep + found.width }
-  if band.is_filtered() or has_blanks(band, span) { return false }
+  prove if is_on_plain_noise(band, found) { is_whole(band, span.start, span.end) }
+  if has_blanks(band, span) { return false }
 
-  var total = 0, spectra = Tally(span.start, span.end - span.start)
+  var total = 0
   for index, row in band.rows {
-    invariant spectra.start == span.start and spectra.totals.size == span.end - span.start
-    invariant every at, sum in spectra.totals {
-      sum == band.rows[..index].sum(added => level_at(added, span.start + at))
-    }
-
     invariant if covered.is_clear(span.start, span.end) and span.end <= band.length {
       total == band.rows[..index].sum(added => row_total(added, found))
     }
 
     start = found.start + row.delay(found.sweep)
     total += covered.uncovered_total(band, index, start, start + found.width)
-    spectra.add_span(row, span)
   }
 
   clear = total - deviations(beyond_trials, band.rows.size * found.width * sample_variance)
-  spectra.totals.all(sum => sum <= clear / found.width)
+  spec is_plain = is_on_plain_noise(band, found) and covered.is_clear(span.start, span.end)
+  prove if is_plain { clear == clear_total(band, found) }
+  limit = clear / found.width
+  for at in 0..found.sweep + found.width {
+    prove if is_plain {
+      band.rows.sum(row => level_at(row, found.start + at)) <= limit
+    }
+
+    prove if is_plain and band.is_filtered() {
+      2 * band.rows.sum(row => raised(row, found.start + at)) <= limit
+    }
+
+    if most_from(band, found.start + at) > limit { return false }
+  }
+
+  true
 }
 
 // Whether a detection stands on power that's in the other channels at the same times, and doesn't

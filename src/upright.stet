@@ -143,8 +143,7 @@ const least_energy = 120.0
 
 // Whether a detection that's about to start a candidate is part of an undelayed pulse.
 pub fn fits(band: Band, covered: Coverage, peak: Detection) -> Bool {
-  claim if not band.is_filtered()
-      and undelayed.is_on_plain_noise(band, peak)
+  claim if undelayed.is_on_plain_noise(band, peak)
       and covered.is_clear(peak.start, peak.start + peak.sweep + peak.width) {
     not result
   }

@@ -19,6 +19,17 @@ spec fn Findings.is_scanned_as(
     }
 }
 
+proof fn merging_adds_no_window(findings: Findings, detections: [Detection]) {
+  require every found in detections { found.is_from(findings.band) }
+  require every found: Detection {
+    findings.candidates.sum(one => one.detections.count_of(found)) == detections.count_of(found)
+  }
+
+  claim every one in findings.candidates {
+    every found in one.detections { found.is_from(findings.band) }
+  }
+}
+
 proof fn merging_loses_no_window(
   findings: Findings,
   detections: [Detection],
