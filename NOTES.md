@@ -48,5 +48,5 @@ Rules 5, 8, 9, 11, 12 and 14 to 16 hold within the limits that README.md gives.
 - A candidate is also interference if its delay across the band is no more than its width, or if it's at least 90% as strong with no delay, leaving out what that owes to other candidates. So is one that stands on power which the other channels have at the same times, and rises above that by an S/N of under 5. So is one that's only in channels that each reach an S/N of 5, if those show no delay. So is one whose samples fit one spectrum that rises and falls with no delay, as well as they fit one with the candidate's delay, or a half or a quarter of it, give or take noise. Noise is allowed more if anything is masked or blanked. None of these counts if both of its edges come steadily later across eight adjacent channels, as they do at 6 standard deviations a sample and a delay of eight samples. If a blank hides one edge, the other decides, and the power has to drift from channel to channel too. In JSON that label is `interference`.
 - With `--zero-dm`, a candidate is also interference if an undelayed pulse that's uneven across the band is at least 90% as strong, shows no delay in the channels that it raises, and gives the candidate half of its S/N or all but 5. It then covers that pulse. Any other that's delayed by at most eight widths covers the track that best matches its pulse before the filter. Edges are judged without the filter.
 - With `--blank` or `--clean`, the report counts the blanked samples for each reason, and JSON lists each longest stretch that has one reason. Both leave out masked channels.
-- Files with signed samples, several polarizations or unknown header fields are refused. A file that's cut exactly between spectra is only noticed if its header has `nsamples`.
+- Files with signed samples, several polarizations or unknown header fields are refused.
 - `generate` writes 32-bit floats, and replaces its file all at once. Its pulses are flat-topped, and at least as wide as their delay between the two lowest channels, with the S/N that was asked for. Any part outside the recording is dropped. Its noisy channels have eight times the noise.

@@ -30,7 +30,7 @@ Rank  Arrival (s)      DM  Width (ms)    S/N  Detections  Label
 | `--min-dm`, `--max-dm` | 0, 1000 | The range of trial delays. No delay is always tried too. |
 | `--max-width` | 64 | Tries widths of 1, 2, 4 and so on, up to this many samples. |
 | `--threshold` | 7 | The least S/N of a detection. |
-| `--mask` | | More channels to mask, such as `7,40-43`, counted from 0 in the file's order. |
+| `--mask` | | More channels to mask, such as `7,40-43`, counted from 0 in the file's order. A second `--mask` replaces the first. |
 | `--blank` | | Seconds to leave out, such as `1.5-2`, or `1.5-2:7,40-43` for some channels. It may be repeated. |
 | `--clean` | | Blanks invalid samples, dropouts and spikes, and keeps the rest of their channels. |
 | `--zero-dm` | | Takes from each sample the mean of the channels at that moment. |
@@ -82,11 +82,11 @@ Two narrow blips or one dropout a second add under half to the time of a minute'
 - Other flat stretches count as noise, and may give false bursts if they take up much of a recording. In coarsely rounded data, that goes for those of up to hundreds of samples, and for any at the top value, such as ones in 1 bit. They can't be told from noise, or from a burst that saturates. Use `--blank` for them, or `--clean` for zeros.
 - A window's filled samples still count toward its noise, so a burst that crosses them has a lower S/N than it does with `--blank`. They're in the zero-DM filter's means too, so hum in the other channels is then uneven.
 
-**Louder noise.** Where noise is louder across the band for 100 samples or more, those samples are scaled down by as much, alike in every channel. A burst there has its S/N against the louder noise. The other times are scaled as if those were blanked, so a burst there keeps its S/N. A level that rises with the noise is listed as interference, unless `--zero-dm` removes it.
+**Louder noise.** Where noise is louder across the band for 100 samples or more, those samples are scaled down by as much, alike in every channel. A burst there has its S/N against the louder noise. The other times are scaled as if those were blanked, so a burst there keeps its S/N. A level that rises with the noise is listed as interference, and hides a burst that's wholly under it, unless `--zero-dm` removes it.
 
 - Noise that's louder for a shorter time, in only part of the band, or by over five times, may still give false bursts. So may a slight rise in fewer than about 16 channels, where it's hard to measure.
-- A slight rise, or one that lasts over seven eighths of the recording, may count in the channels' noise and lower every S/N. So may a rise in level that lasts over about a quarter of it, which can also get channels masked.
-- A swing of the louder noise that passes 15 standard deviations gets a channel or two masked as spiky now and then.
+- A slight rise, or one that lasts over seven eighths of the recording, may count in the channels' noise and lower every S/N. So may a rise in level that lasts over about a quarter of it, which can also get channels masked, and now and then give a false burst.
+- A swing of the louder noise that passes 15 standard deviations gets a channel or two masked as spiky now and then, or many if the noise is strongly skewed.
 - Bright pulses that come every 64 samples or sooner, in only part of a recording, may count as louder noise. They then lose up to about a quarter of their S/N.
 
 ## The zero-DM filter
@@ -104,10 +104,17 @@ The filter adds nothing measurable to a minute's search of 1,024 channels, about
 - **Faint false bursts.** Noise on top of wide or crowded interference is occasionally listed as a burst, with an S/N of up to about 11. So is about one in five undelayed spikes that are in part of the band, and under an S/N of 5 in most of their channels, and about one in 500 smooth undelayed pulses whose brightest part is masked or blanked. The checks against these dismiss under 1% of real bursts, mostly faint and wide ones.
 - **Small delays.** A pulse with no measurable delay across its own channels isn't a burst. Nor is one that's delayed by no more than its width, or is 90% as strong with no delay, unless its edges show a delay. They do if it reaches 6 standard deviations a sample in eight adjacent channels, and is delayed by eight samples across them. Even so, noise now and then makes a wide one strongest with no delay, and it's then interference. Its DM is rough.
 - **The ends of a recording.** A delay is tried only at times for which every unmasked channel was recorded. A pulse that either end cuts gives one burst at most. Its DM may be too low, and it may be missed or listed as interference. So consecutive files should overlap by the longest delay.
+- **The range of DM.** A bright burst outside it may be listed as several bursts, mostly near the end of the range. Delays that don't fit in the recording are left out without warning, so a search may try only DM 0, and still exit with 0. The `Searched` line shows what was tried.
+- **Cut files.** One with no `nsamples` that's cut between spectra is searched as a shorter recording.
+- **Dips.** A short, deep dip in much of the band can hide a burst that crosses it, with nothing masked or listed. `--blank` gets it back.
+- **Bursts that get masked.** A bright one that scintillates may have its brightest channels masked as spiky. One in under eight channels may be lost that way.
 - **Close pairs.** Two bursts are each listed if plain noise parts them by half of the wider one's width, and at least four samples. A detection that overlaps both may stay with the brighter, so the fainter may get a rough width and too low an S/N. A closer pair may be listed as one, and so may one that's strongest as one wide pulse, or is delayed by no more than its width.
 - **Crossing pulses.** In few channels, a pulse can be lost under one that crosses it and is a hundred times as strong.
-- **Pulses that blanks cut.** What's left of a burst may count as a spike if it's in just one channel, or shows no delay. A wide one in few channels is occasionally listed twice or as interference. So is one that's delayed by under about two widths across its own channels, if it's faint or a blank hides much of it. And at 6 standard deviations a sample, about one in 500 counts as a spike. A blank of over 64 samples, or the pulse's width, may part it in two. About one lone spike in 2,500 that's beside a blank passes for part of a hidden burst, and is left in.
+- **Pulses that blanks cut.** What's left of a burst may count as a spike if it's in just one channel, or shows no delay. A wide one in few channels is occasionally listed twice or as interference, and at 6 standard deviations a sample, about one in 500 counts as a spike. One that's delayed by under about two widths across its own channels may be listed as interference, if a blank hides much of it, or it's faint and anything is masked or blanked. A blank of over 64 samples, or the pulse's width, may part it in two. About one lone spike in 2,500 that's beside a blank passes for part of a hidden burst, and is left in.
 - **With `--zero-dm`:**
+  - Strong hum or a wandering level still counts in each channel's noise, so it lowers every S/N. Hum of 3 standard deviations hides a burst of S/N 12.
+  - A bright burst lowers the other channels while it crosses the band, which can hide a fainter one beside it.
+  - Blanking part of the band for long can let some equal power through, as interference.
   - A sample saturates at 512 standard deviations, so anything brighter in every channel hides what's under it. Noise is never measured exactly, so a pulse of 50 or more in every channel may leave some interference. A wide one can then hide a faint burst.
   - A spike in every channel that falls on an uneven pulse isn't removed if that's spared. Rarely, the two together hide a burst that crosses them.
   - Hum that's much stronger in some channels than in others leaves interference, and occasionally a burst with an S/N of up to about 11.
@@ -159,7 +166,7 @@ These hold for every search that finishes. A *window* is a stretch of time at on
 
 ## What's only tested
 Besides what's named above:
-- That planted pulses are found, once each and at the right time, DM and S/N, however bright they are, and that noise alone gives no candidates. REVIEWS.md has cases that the tests miss.
+- That planted pulses are found, once each and at the right time, DM and S/N, however bright they are, even in close pairs or with a scattering tail. That noise alone gives no candidates, and no burst if it stops or gets louder.
 - That changing the samples which `--blank` names changes nothing in the report.
 - The limits of the search above, and what radar, blips, dropouts and the filter cost in time and memory.
 - How a channel's baseline, noise and swings are measured, the rest of the mask's rules and limits, and each channel's share of the delay.

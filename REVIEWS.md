@@ -1,4 +1,5 @@
 # Reviews
+Bugs 1 to 5 have since been fixed. Bug 6 and the owner's items stay, and README.md gives each as a limit.
 
 ## 2027-01-08, at 89eab7e
 Two bugs, and some gaps for the owner to decide on.

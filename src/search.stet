@@ -137,6 +137,8 @@ fn steady_band(recording: Recording, take channels: List<Channel>, settings: Set
   }
 
   scaled = try Band.of(recording.axes, channels)
+
+  // allow(slow-guard): it's one pass over the rows, once in a search.
   scaled.steadied(recording, baseline_block_size(recording, settings))
 }
 
