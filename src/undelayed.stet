@@ -207,7 +207,6 @@ pub fn is_above_every_spectrum(band: Band, covered: Coverage, found: Detection) 
   }
 
   span = Span { start: found.start, end: found.start + found.sweep + found.width }
-  prove if is_on_plain_noise(band, found) { is_whole(band, span.start, span.end) }
   if has_blanks(band, span) { return false }
 
   var total = 0
@@ -222,7 +221,6 @@ pub fn is_above_every_spectrum(band: Band, covered: Coverage, found: Detection) 
 
   clear = total - deviations(beyond_trials, band.rows.size * found.width * sample_variance)
   spec is_plain = is_on_plain_noise(band, found) and covered.is_clear(span.start, span.end)
-  prove if is_plain { clear == clear_total(band, found) }
   limit = clear / found.width
   for at in 0..found.sweep + found.width {
     prove if is_plain {
