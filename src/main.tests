@@ -732,3 +732,161 @@ test "a bright burst is listed once under --zero-dm, with or without a tail" wit
     )
   })
 }
+
+const burst_and_spike: [u8] = embed "samples/burst_and_spike.fil"
+
+test "the JSON has each candidate's detections, strongest first" with scenarios {
+  pieces = [
+    `{"channels":32,"bottom_mhz":400,"top_mhz":462,"seconds":2,"masked":[],`,
+    `"trials":70,"max_dm":45.123517,"candidates":[`,
+    `{"rank":1,"label":"burst","arrival_seconds":0.5078125,"dm":30.082345,`,
+    `"width_ms":7.8125,"snr":64.00,`,
+    `"detections":[`,
+    `{"arrival_seconds":0.5078125,"dm":30.082345,"width_ms":7.8125,"snr":64.00},`,
+    `{"arrival_seconds":0.5078125,"dm":29.480698,"width_ms":7.8125,"snr":51.00},`,
+    `{"arrival_seconds":0.51171875,"dm":28.879051,"width_ms":7.8125,"snr":49.00},`,
+    `{"arrival_seconds":0.5078125,"dm":30.683991,"width_ms":7.8125,"snr":49.00},`,
+    `{"arrival_seconds":0.50390625,"dm":31.285638,"width_ms":7.8125,"snr":47.00},`,
+    `{"arrival_seconds":0.5078125,"dm":30.683991,"width_ms":3.90625,"snr":46.32},`,
+    `{"arrival_seconds":0.51171875,"dm":30.082345,"width_ms":3.90625,"snr":45.96},`,
+    `{"arrival_seconds":0.51171875,"dm":29.480698,"width_ms":3.90625,"snr":45.61},`,
+    `{"arrival_seconds":0.51171875,"dm":28.277404,"width_ms":7.8125,"snr":39.00},`,
+    `{"arrival_seconds":0.50390625,"dm":31.887285,"width_ms":7.8125,"snr":38.00},`,
+    `{"arrival_seconds":0.51171875,"dm":28.879051,"width_ms":3.90625,"snr":37.83},`,
+    `{"arrival_seconds":0.5078125,"dm":31.285638,"width_ms":3.90625,"snr":36.41}]},`,
+    `{"rank":2,"label":"interference","arrival_seconds":1.3828125,"dm":0,`,
+    `"width_ms":3.90625,"snr":39.60,`,
+    `"detections":[`,
+    `{"arrival_seconds":1.3828125,"dm":0,"width_ms":3.90625,"snr":39.60}]}]}`,
+  ]
+  options = "--max-dm 45 --max-width 2 --threshold 36 --json"
+  with_tool(() => expect_table(burst_and_spike, pieces.join(""), options))
+}
+
+const wider_pulses: [u8] = embed "samples/wider_pulses.fil"
+
+test "a range of DM may start above 0, and the widest pulse needn't be a power of two"
+    with scenarios {
+  with_tool(() => {
+    expect_table(
+      wider_pulses,
+      """
+        Recording  2 s, 32 channels from 400 to 462 MHz
+        Masked     nothing
+        Searched   20 trial delays, up to DM 35.50
+        Found      2 candidates from 17 detections
+
+        Rank  Arrival (s)     DM  Width (ms)    S/N  Detections  Label
+           1     0.507813  30.08      11.719  77.98          15  burst
+           2     1.382813   0.00       7.813  64.00           2  local interference
+        """,
+      "--max-dm 35 --max-width 3 --threshold 50 --min-dm 25",
+    )
+  })
+}
+
+const short_recording: [u8] = embed "samples/short_recording.fil"
+
+test "a range of DM that doesn't fit in the recording leaves only no delay" with scenarios {
+  with_tool(() => {
+    expect_table(
+      short_recording,
+      """
+        Recording  2 s, 32 channels from 400 to 462 MHz
+        Masked     nothing
+        Searched   1 trial delay, up to DM 0.00
+        Found      0 candidates from 0 detections
+        """,
+      "--max-dm 600 --max-width 4 --threshold 20 --min-dm 500",
+    )
+  })
+}
+
+const dead_channel: [u8] = embed "samples/dead_channel.fil"
+
+test "a second --mask replaces the first" with scenarios {
+  with_tool(() => {
+    expect_table(
+      dead_channel,
+      """
+        Recording  2 s, 32 channels from 400 to 462 MHz
+        Masked     5 (dead), 30-31 (requested)
+        Searched   66 trial delays, up to DM 45.08
+        Found      1 candidate from 13 detections
+
+        Rank  Arrival (s)     DM  Width (ms)    S/N  Detections  Label
+           1     0.509354  29.84       7.813  54.66          13  burst
+        """,
+      "--max-dm 45 --max-width 4 --threshold 40 --mask 0-3 --mask 30-31",
+    )
+  })
+}
+
+const four_bits: [u8] = embed "samples/four_bits.fil"
+
+test "four-bit samples in a falling band are read from standard input" with scenarios {
+  expected = """
+    Recording  2 s, 32 channels from 120.25 to 128 MHz
+    Masked     nothing
+    Searched   53 trial delays, up to DM 6.03
+    Found      1 candidate from 16 detections
+
+    Rank  Arrival (s)    DM  Width (ms)    S/N  Detections  Label
+       1     0.500000  4.64       7.813  40.00          16  burst
+    """
+  with_tool(() => {
+    expect run_command("search - --max-dm 6 --max-width 4 --threshold 25", input: four_bits)
+      == CommandResult { stdout: "{expected}\n" }
+  })
+}
+
+const radar: [u8] = embed "samples/radar.fil"
+
+test "a bright undelayed pulse keeps only its undelayed detections" with scenarios {
+  with_tool(() => {
+    expect_table(
+      radar,
+      """
+        Recording  2 s, 32 channels from 400 to 462 MHz
+        Masked     nothing
+        Searched   70 trial delays, up to DM 45.12
+        Found      2 candidates from 18 detections
+
+        Rank  Arrival (s)     DM  Width (ms)     S/N  Detections  Label
+           1     1.382813   0.00       7.813  200.00           3  local interference
+           2     0.507813  30.08       7.813   64.00          15  burst
+        """,
+      "--max-dm 45 --max-width 4 --threshold 40",
+    )
+  })
+}
+
+const uneven_spike: [u8] = embed "samples/uneven_spike.fil"
+
+test "what --zero-dm leaves of an uneven pulse is interference, at a DM above 0" with scenarios {
+  with_tool(() => {
+    expect_table(
+      uneven_spike,
+      """
+        Recording  2 s, 32 channels from 400 to 462 MHz
+        Masked     nothing
+        Filter     zero-DM
+        Searched   70 trial delays, up to DM 45.12
+        Found      1 candidate from 27 detections
+
+        Rank  Arrival (s)    DM  Width (ms)    S/N  Detections  Label
+           1     1.382813  1.20       7.813  23.25          27  local interference
+        """,
+      "--max-dm 45 --max-width 4 --threshold 12 --zero-dm",
+    )
+  })
+}
+
+const cut_short: [u8] = embed "samples/cut_short.fil"
+
+test "a file with fewer spectra than its header declares is refused" with scenarios {
+  with_tool(() => {
+    write_file("cut.fil", cut_short)
+    expect run_command("search cut.fil") == refused("the header declares 65 spectra, but 64 follow")
+  })
+}
