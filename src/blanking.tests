@@ -1,40 +1,15 @@
 // Whole searches in which samples are blanked.
 import random
-import ./candidate { Label }
-import ./channel_list { ChannelList }
-import ./fixtures { Flash, band_of, pick, recording_of, spectra_by, spectra_with }
+import ./dispersion
+import ./fixtures { Flash, band_of, pick, spectra_by, spectra_with }
 import ./mask { Blanking }
 import ./recording { Axes }
 import ./report { Report }
-import ./request { Request }
 import ./search { Findings, Settings }
-import ./dispersion
-
-const usual = Settings {
-  min_dm: 0.0,
-  max_dm: 80.0,
-  max_width: 64,
-  threshold: 7.0,
-  masked_channels: [],
-}
+import ./searches { Hole, labels, searched, usual }
 
 // This is for tests of the mask alone.
 const brief = Settings { ..usual, max_dm: 0.0, max_width: 1, threshold: 1e6 }
-
-// A blank of `width` samples from `start`, in `count` channels from `first`.
-data Hole { first: Size, count: Size, start: Size, width: Size }
-
-fn Hole.has(self, channel: Int, time: Int) -> Bool {
-  @first <= channel < @first + @count and @start <= time < @start + @width
-}
-
-fn Hole.request(self) -> Request {
-  Request {
-    from: F64(@start) / 1000.0,
-    to: F64(@start + @width) / 1000.0,
-    channels: ChannelList.of(List.filled_by(@count, index => Size(@first + index))),
-  }
-}
 
 // One to three holes that begin within `spread` samples of `start`.
 fn draw_holes(edit rng: random.Rng, channels: Size, start: Size, spread: Size) -> List<Hole> {
@@ -52,13 +27,6 @@ fn draw_holes(edit rng: random.Rng, channels: Size, start: Size, spread: Size) -
   holes
 }
 
-fn searched(axes: Axes, spectra: [u8], holes: [Hole], settings: Settings = usual) -> Findings {
-  blanking = Blanking { ..settings.blanking, requests: holes.map(hole => hole.request()) }
-  search.run(recording_of(axes, spectra), Settings { ..settings, blanking })
-}
-
-fn labels(findings: Findings) -> List<Label> { findings.candidates.map(one => one.label()) }
-
 fn draw_spike(edit rng: random.Rng) -> Flash {
   count = pick(edit rng, [48, 48, 36, 20, 8])
   Flash {
@@ -75,7 +43,8 @@ test "an undelayed pulse is never a burst, however blanks cut it" (seed: u16) {
   axes = band_of(48, is_rising: rng.below(2) == 0)
   spike = draw_spike(edit rng)
   holes = draw_holes(edit rng, 48, 130, 25 + spike.width)
-  expect not labels(searched(axes, spectra_with(axes, 400, seed, [spike]), holes)).has(:burst)
+  expect not labels(searched(axes, spectra_with(axes, 400, seed, [spike]), usual, holes))
+    .has(:burst)
 }
 
 test "blanks that slant across a wide undelayed pulse don't give it a delay" {
@@ -86,7 +55,8 @@ test "blanks that slant across a wide undelayed pulse don't give it a delay" {
     [early, Hole { ..early, start: 186 + channel / 2, width: 30 }]
   })
 
-  expect labels(searched(axes, spectra_with(axes, 800, 1, [spike]), holes)) == [:interference]
+  expect labels(searched(axes, spectra_with(axes, 800, 1, [spike]), usual, holes))
+    == [:interference]
 }
 
 test "what --blank names makes no difference, and the report lists just that" (
@@ -99,7 +69,7 @@ test "what --blank names makes no difference, and the report lists just that" (
   var spectra = spectra_with(axes, 300, seed, [burst, draw_spike(edit rng)])
   holes = draw_holes(edit rng, 48, 90, 100)
   settings = Settings { ..usual, blanking: Blanking { cleans: seed % 2 == 0 } }
-  findings = searched(axes, spectra, holes, settings)
+  findings = searched(axes, spectra, settings, holes)
   for row in findings.band.rows {
     requested = row.blanks.stretches.filter(one => one.reason == :requested)
     for time in 0..300 {
@@ -114,7 +84,7 @@ test "what --blank names makes no difference, and the report lists just that" (
     }
   }
 
-  expect Report(searched(axes, spectra, holes, settings)) == Report(findings)
+  expect Report(searched(axes, spectra, settings, holes)) == Report(findings)
 }
 
 fn draw_burst(edit rng: random.Rng) -> Flash {
@@ -133,7 +103,7 @@ test "a burst is listed once, however blanks cut it" (seed: u16) {
   axes = band_of(48, is_rising: rng.below(2) == 0)
   burst = draw_burst(edit rng)
   holes = draw_holes(edit rng, 48, 85, 90)
-  findings = searched(axes, spectra_with(axes, 400, seed, [burst]), holes)
+  findings = searched(axes, spectra_with(axes, 400, seed, [burst]), usual, holes)
   expect labels(findings) == [:burst]
 }
 
@@ -144,7 +114,7 @@ test "a burst in eight channels masks none, though a blank hides it in all but t
 
   // It's about three samples later in each channel, and crosses them from time 152 to 177.
   for start in 135..190 {
-    findings = searched(axes, spectra, [Hole { first: 0, count: 48, start, width: 14 }], brief)
+    findings = searched(axes, spectra, brief, [Hole { first: 0, count: 48, start, width: 14 }])
     expect findings.mask.all(reason => reason is none)
   }
 }
@@ -155,7 +125,7 @@ test "a lone spike is masked, whatever is blanked around it" (seed: u8) {
   axes = band_of(48, is_rising: rng.below(2) == 0)
   spike = Flash { first: rng.below(48), count: 1, start: 150, height: pick(edit rng, [12.0, 99.0]) }
   holes = draw_holes(edit rng, 48, 120, 60).filter(hole => not hole.has(spike.first, spike.start))
-  findings = searched(axes, spectra_with(axes, 400, seed, [spike]), holes, brief)
+  findings = searched(axes, spectra_with(axes, 400, seed, [spike]), brief, holes)
   expect findings.mask[spike.first] == :spiky
 }
 
@@ -167,7 +137,7 @@ test "a wide burst in eight channels is listed once, though a blank cuts it or h
   (start, width) = each((125, 1), (115, 25), (135, 25), (140, 10), (160, 10))
   hole = Hole { first: 0, count: 96, start, width }
   spectra = spectra_with(axes, 640, 1, [burst])
-  expect labels(searched(axes, spectra, [hole], Settings { ..usual, max_dm: 220.0 })) == [:burst]
+  expect labels(searched(axes, spectra, Settings { ..usual, max_dm: 220.0 }, [hole])) == [:burst]
 }
 
 test "interference on both sides of a long blank doesn't swallow a burst in the other channels" {
@@ -175,7 +145,7 @@ test "interference on both sides of a long blank doesn't swallow a burst in the 
   jam = Flash { first: 0, count: 28, start: 100, width: 408, height: 30.0 }
   burst = Flash { first: 0, count: 48, start: 280, dm: 60.0, width: 2, height: 4.0 }
   hole = Hole { first: 0, count: 28, start: 104, width: 400 }
-  findings = searched(axes, spectra_with(axes, 1200, 1, [jam, burst]), [hole])
+  findings = searched(axes, spectra_with(axes, 1200, 1, [jam, burst]), usual, [hole])
   expect labels(findings) == [:interference, :interference, :burst]
 }
 
@@ -221,7 +191,7 @@ test "--clean takes the blips and never the burst, however bright either is" (se
   }
 
   blips = draw_blips(edit rng, 48, 300, rng.below(20))
-  findings = searched(axes, spectra_with(axes, 1200, seed, blips + [burst]), [], cleaning)
+  findings = searched(axes, spectra_with(axes, 1200, seed, blips + [burst]), cleaning)
   expect findings.mask.all(reason => reason is none)
   expect not is_taken(burst, findings) and blips.all(blip => is_taken(blip, findings))
 }
@@ -230,7 +200,7 @@ test "--clean leaves a wide spike to be listed as interference" {
   axes = band_of(128)
   wide = Flash { first: 30, count: each(40, 98), start: 100, height: 30.0 }
   spectra = spectra_with(axes, 600, 1, [wide, Flash { ..wide, count: 2, start: 300, height: 90.0 }])
-  findings = searched(axes, spectra, [], Settings { ..usual, blanking: cleaning.blanking })
+  findings = searched(axes, spectra, Settings { ..usual, blanking: cleaning.blanking })
   expect labels(findings) == [:interference] and not is_taken(wide, findings)
 }
 
@@ -243,7 +213,7 @@ test "--clean still masks dead and noisy channels whole, and keeps one with a Na
   })
 
   lines =
-    Report(searched(band_of(48), spectra, [], cleaning)).as_table().lines().map(line => Text(line))
+    Report(searched(band_of(48), spectra, cleaning)).as_table().lines().map(line => Text(line))
   expect lines[1] == "Masked     3-4 (dead), 20-21 (noisy)"
   expect lines[2] == "Blanked    44 samples (invalid)"
 }
@@ -267,7 +237,7 @@ test "what's left of a smooth undelayed pulse at the top of the band isn't a bur
   (width, cleans, seed) = each((30.0, true, 2), (10.0, false, 8))
   spectra = Swell { height: 15.0, spread: 34.0, width }.spectra(axes, seed)
   settings = Settings { ..far_and_clean, blanking: Blanking { cleans } }
-  expect not labels(searched(axes, spectra, [], settings)).has(:burst)
+  expect not labels(searched(axes, spectra, settings)).has(:burst)
 }
 
 fn expect_no_strong_burst(seed: Int) {
@@ -291,7 +261,7 @@ fn expect_no_strong_burst(seed: Int) {
     zero_dm: rng.below(3) == 0,
   }
 
-  for one in searched(axes, swell.spectra(axes, seed), holes, settings).candidates {
+  for one in searched(axes, swell.spectra(axes, seed), settings, holes).candidates {
     expect one.label() == :interference or one.snr < 11.0
   }
 }
@@ -306,14 +276,14 @@ test "the tail that a blank leaves of a smooth pulse doesn't seem to end later" 
   axes = band_of(32)
   swell = Swell { height: 10.0, channel: 17, spread: 8.0, width: 60.0 }
   hole = Hole { first: 18, count: 8, start: 1396, width: 136 }
-  expect not labels(searched(axes, swell.spectra(axes, each(1..9)), [hole])).has(:burst)
+  expect not labels(searched(axes, swell.spectra(axes, each(1..9)), usual, [hole])).has(:burst)
 }
 
 test "a burst of small delay in part of the band is still one, though a blank cuts it" (seed: u8) {
   axes = band_of(48)
   near = Flash { first: 12, count: 24, start: 150, dm: 40.0, width: 8, height: 2.0 }
   hole = Hole { first: 0, count: 48, start: 150 + seed % 40, width: 4 }
-  expect labels(searched(axes, spectra_with(axes, 400, seed, [near]), [hole])) == [:burst]
+  expect labels(searched(axes, spectra_with(axes, 400, seed, [near]), usual, [hole])) == [:burst]
 }
 
 test "the little that three blanks leave of an undelayed pulse isn't a strong burst" {

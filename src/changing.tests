@@ -1,65 +1,19 @@
 // Whole searches in which the noise stops or gets louder for a while.
 import random
-import ./candidate { Label }
-import ./channel_list { ChannelList }
-import ./fixtures { Flash, band_of, pick, recording_of, spectra_with }
+import ./fixtures { Flash, band_of, pick, spectra_with, with_each }
 import ./mask { Blanking }
 import ./recording { Axes }
-import ./request { Request }
-import ./search { Findings, Settings }
-
-const usual = Settings {
-  min_dm: 0.0,
-  max_dm: 80.0,
-  max_width: 64,
-  threshold: 7.0,
-  masked_channels: [],
-}
-
-fn searched(axes: Axes, spectra: [u8], settings: Settings = usual) -> Findings {
-  search.run(recording_of(axes, spectra), settings)
-}
-
-fn labels(findings: Findings) -> List<Label> { findings.candidates.map(one => one.label()) }
-
-// Replaces each sample. `changed` is given a channel, a time and the sample.
-fn with_each(axes: Axes, take spectra: List<u8>, changed: fn(Int, Int, F64) -> F64) -> List<u8> {
-  for index in 0..spectra.size / 4 {
-    power = F64(F32.from_bits(spectra.load_le32(4 * index)))
-    (channel, time) = (index % axes.channel_count, index / axes.channel_count)
-    spectra.store_le32(4 * index, F32(changed(channel, time, power)).bits())
-  }
-
-  spectra
-}
+import ./search { Settings }
+import ./searches { Hole, labels, searched, usual }
 
 // Its ratio is about 23.
 const burst = Flash { first: 0, count: 32, start: 100, dm: 60.0, width: 4, height: 2.0 }
 
-// Lost data in some channels, from `start` until `end`.
-data Loss { channels: List<Size>, start: Size, end: Size }
-
-fn Loss.has(self, channel: Int, time: Int) -> Bool {
-  @start <= time < @end and @channels.has(channel)
-}
-
-fn Loss.request(self) -> Request {
-  Request {
-    from: F64(@start) / 1000.0,
-    to: F64(@end) / 1000.0,
-    channels: ChannelList.of(@channels),
-  }
-}
-
-// It's after the burst, and takes most of 2,000 samples or just some.
-fn draw_loss(edit rng: random.Rng) -> Loss {
+// Data that's lost after the burst, for most of 2,000 samples or just some.
+fn draw_loss(edit rng: random.Rng) -> Hole {
   (count, step) = pick(edit rng, [(1, 1), (8, 1), (16, 2), (32, 1)])
   start = 300 + rng.below(500)
-  Loss {
-    channels: List.filled_by(count, index => Size(step * index)),
-    start,
-    end: pick(edit rng, [start + 100, 1900, 2000]),
-  }
+  Hole { first: 0, count, step, start, width: pick(edit rng, [start + 100, 1900, 2000]) - start }
 }
 
 test "filled samples leave the findings as they are when those are blanked" (seed: u16) {
@@ -71,14 +25,10 @@ test "filled samples leave the findings as they are when those are blanked" (see
     if is_rounded { own.round() } else { own }
   })
 
-  settings = Settings { ..usual, zero_dm: rng.below(2) == 0 }
-  blanking = Blanking { cleans: rng.below(2) == 0 }
-  filled = searched(axes, spectra, Settings { ..settings, blanking })
-  blanked = searched(axes, spectra, Settings {
-    ..settings,
-    blanking: Blanking { ..blanking, requests: [loss.request()] },
-  })
-
+  zero_dm = rng.below(2) == 0
+  settings = Settings { ..usual, zero_dm, blanking: Blanking { cleans: rng.below(2) == 0 } }
+  filled = searched(axes, spectra, settings)
+  blanked = searched(axes, spectra, settings, holes: [loss])
   expect labels(filled) == [:burst]
   expect filled.mask.all(reason => reason is none)
   expect filled.band.rows.all(row => row.blanks.is_empty())

@@ -3,16 +3,11 @@ import random
 import ./band { Band }
 import ./candidate { Candidate }
 import ./dispersion
-import ./fixtures { Flash, band_of, pick, recording_of, spectra_by, spectra_with }
+import ./fixtures { Flash, band_of, pick, spectra_by, spectra_with }
 import ./search { Settings }
+import ./searches { labels, searched, usual }
 
-const usual = Settings {
-  min_dm: 0.0,
-  max_dm: 330.0,
-  max_width: 64,
-  threshold: 7.0,
-  masked_channels: [],
-}
+const far = Settings { ..usual, max_dm: 330.0 }
 
 // Whether this candidate is a burst whose window overlaps a flash, halfway down the band.
 fn is_at(one: Candidate, flash: Flash, band: Band) -> Bool {
@@ -34,8 +29,7 @@ fn expect_both(seed: Int) {
   start = pick(edit rng, [300 + width + gap, 300 - gap - other_width])
   faint = Flash { ..bright, start, width: other_width, height: 3.75 / F64(other_width).sqrt() }
   spectra = spectra_with(axes, 1500, seed, [bright, faint])
-  findings =
-    search.run(recording_of(axes, spectra), Settings { ..usual, zero_dm: rng.below(3) == 0 })
+  findings = searched(axes, spectra, Settings { ..far, zero_dm: rng.below(3) == 0 })
   expect findings.candidates.size == 2
   expect is_at(findings.candidates[0], bright, findings.band)
   expect is_at(findings.candidates[1], faint, findings.band)
@@ -66,9 +60,8 @@ fn expect_once(seed: Int) {
       }
   })
 
-  findings =
-    search.run(recording_of(axes, spectra), Settings { ..usual, zero_dm: rng.below(4) > 0 })
-  expect findings.candidates.map(one => one.label()) == [:burst]
+  findings = searched(axes, spectra, Settings { ..far, zero_dm: rng.below(4) > 0 })
+  expect labels(findings) == [:burst]
 }
 
 test "a bright burst of any shape is listed once, with or without the filter" (seed: u16) {
@@ -81,7 +74,7 @@ test "power that stays on in a few channels after a burst isn't its tail, and hi
   lasting = Flash { ..bright, first: 60, count: 4, width: 250, height: 3.0 }
   later = Flash { ..bright, start: 500, height: 3.0 }
   spectra = spectra_with(axes, 3000, 1, [bright, lasting, later])
-  findings = search.run(recording_of(axes, spectra), Settings { ..usual, zero_dm: true })
+  findings = searched(axes, spectra, Settings { ..far, zero_dm: true })
   expect [bright, later].all(
     flash => findings.candidates.any(one => is_at(one, flash, findings.band))
   )

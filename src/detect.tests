@@ -73,7 +73,8 @@ test "a run's detection has the best ratio, though another window has a greater 
   expect "{find_all(band, [0], [1], 7.0).map(one => (one.start, one.snr))}" == "[(1, 14.14)]"
 }
 
-// Written from the ticket, a sample at a time. Returns none if the window gives no detection.
+// A slow model of README.md's rule for a window's S/N, which goes a sample at a time. Returns none
+// if the window gives no detection.
 fn slow_ratio(band: Band, sweep: Size, start: Size, width: Size) -> Snr? {
   var total = 0, count = 0
   for row in band.rows {

@@ -1,44 +1,20 @@
 // Whole searches with the zero-DM filter.
 import random
-import ./candidate { Label }
 import ./channel_list { ChannelList }
 import ./coverage { Coverage }
-import ./fixtures { Flash, band_of, pick, recording_of, spectra_by, spectra_with }
+import ./fixtures { Flash, band_of, pick, spectra_by, spectra_with, with_each }
 import ./mask { Blanking }
 import ./recording { Axes }
 import ./report { Report }
 import ./request { Request }
 import ./search { Findings, Settings }
+import ./searches { labels, searched, usual }
 import ./undelayed
 
-const usual = Settings {
-  min_dm: 0.0,
-  max_dm: 80.0,
-  max_width: 64,
-  threshold: 7.0,
-  masked_channels: [],
-  zero_dm: true,
-}
-
-fn searched(axes: Axes, spectra: [u8], settings: Settings = usual) -> Findings {
-  search.run(recording_of(axes, spectra), settings)
-}
-
-fn labels(findings: Findings) -> List<Label> { findings.candidates.map(one => one.label()) }
+const filtering = Settings { ..usual, zero_dm: true }
 
 fn draw_band(edit rng: random.Rng, channels: Size) -> Axes {
   band_of(channels, is_rising: rng.below(2) == 0)
-}
-
-// Adds power to each sample. `extra` is given a channel and a time.
-fn with_power(axes: Axes, take spectra: List<u8>, extra: fn(Int, Int) -> F64) -> List<u8> {
-  for index in 0..spectra.size / 4 {
-    power = F64(F32.from_bits(spectra.load_le32(4 * index)))
-      + extra(index % axes.channel_count, index / axes.channel_count)
-    spectra.store_le32(4 * index, F32(power).bits())
-  }
-
-  spectra
 }
 
 // Hum, a level that wanders, a swell or a spike, in standard deviations at each time.
@@ -71,14 +47,17 @@ test "power that's equal in every channel gives no candidate" (seed: u16) {
   var rng = random.new(seed)
   (axes, common) = (draw_band(edit rng, 48), draw_common(edit rng, 800))
   spectra = spectra_by(axes, 800, seed, (_, time, noise) => noise + common[time])
-  expect searched(axes, spectra).candidates.is_empty()
+  expect searched(axes, spectra, filtering).candidates.is_empty()
 }
 
 test "power that's equal in every channel hides no burst" (seed: u16) {
   var rng = random.new(seed)
   (axes, common) = (draw_band(edit rng, 48), draw_common(edit rng, 800))
-  spectra = with_power(axes, spectra_with(axes, 800, seed, [faint]), (_, time) => common[time])
-  findings = searched(axes, spectra)
+  spectra = with_each(axes, spectra_with(axes, 800, seed, [faint]), (_, time, power) => {
+    power + common[time]
+  })
+
+  findings = searched(axes, spectra, filtering)
   expect findings.candidates.size == 1
   expect_faint_burst(findings)
 }
@@ -87,7 +66,12 @@ const blanked = Request { from: 0.11, to: 0.14, channels: ChannelList.of([20, 21
 
 test "masked and blanked samples have no part in a mean" (junk: List<(u16, F32)>) {
   axes = band_of(48)
-  settings = Settings { ..usual, masked_channels: [5], blanking: Blanking { requests: [blanked] } }
+  settings = Settings {
+    ..filtering,
+    masked_channels: [5],
+    blanking: Blanking { requests: [blanked] },
+  }
+
   var spectra = spectra_with(axes, 300, 1, [faint])
   before = searched(axes, spectra, settings)
   expect_faint_burst(before)
@@ -103,13 +87,13 @@ test "masked and blanked samples have no part in a mean" (junk: List<(u16, F32)>
 test "the filter changes no mask, blank or trial delay" {
   axes = band_of(48)
   spike = Flash { first: 30, count: 3, start: 200, width: 2, height: 40.0 }
-  spectra = with_power(axes, spectra_with(axes, 300, 1, [faint, spike]), (channel, time) => {
-    if channel == 47 { F64(time % 2) * 20.0 } else { 0.5 * F64(time).sin() }
+  spectra = with_each(axes, spectra_with(axes, 300, 1, [faint, spike]), (channel, time, power) => {
+    power + if channel == 47 { F64(time % 2) * 20.0 } else { 0.5 * F64(time).sin() }
   })
 
   blanking = Blanking { requests: [blanked], cleans: each(false, true) }
-  filtered = searched(axes, spectra, Settings { ..usual, blanking })
-  plain = searched(axes, spectra, Settings { ..usual, blanking, zero_dm: false })
+  filtered = searched(axes, spectra, Settings { ..filtering, blanking })
+  plain = searched(axes, spectra, Settings { ..filtering, blanking, zero_dm: false })
   expect plain.mask[47] == :noisy and plain.mask[30] == if blanking.cleans { none } else { :spiky }
   expect filtered.mask == plain.mask and filtered.sweeps == plain.sweeps
   expect filtered.band.rows.map(row => row.blanks) == plain.band.rows.map(row => row.blanks)
@@ -140,10 +124,10 @@ fn with_uneven_pulse(
   height: F64,
 ) -> List<u8> {
   (shares, width, fades) = (draw_shares(edit rng), pick(edit rng, [1, 2, 5]), rng.below(3) == 0)
-  with_power(axes, spectra, (channel, time) => {
+  with_each(axes, spectra, (channel, time, power) => {
     age = F64(time - start) / F64(width)
     shape = if age < 0.0 { 0.0 } else if fades { (-age).exp() } else { F64(Int(age < 1.0)) }
-    height * shares[channel] * shape
+    power + height * shares[channel] * shape
   })
 }
 
@@ -152,7 +136,7 @@ fn expect_only_interference(seed: Int) {
   (axes, common) = (draw_band(edit rng, 48), draw_common(edit rng, 600))
   under = spectra_by(axes, 600, seed, (_, time, noise) => noise + common[time])
   height = pick(edit rng, [4.0, 10.0, 30.0, 400.0, -10.0, -400.0])
-  findings = searched(axes, with_uneven_pulse(edit rng, axes, under, 130, height))
+  findings = searched(axes, with_uneven_pulse(edit rng, axes, under, 130, height), filtering)
   expect labels(findings).all(label => label == :interference)
 
   // The brightest are spared, and so is any spike that falls on them, which is then listed too.
@@ -171,7 +155,7 @@ test "what the filter leaves of a spike in most of the band is interference" {
   axes = band_of(48, is_rising: each(false, true))
   spike = Flash { first: each(0, 6, 12), count: 36, start: 100, width: each(2, 8), height: 12.0 }
   blanking = Blanking { requests: each([], [Request { ..blanked, from: 0.09, to: 0.101 }]) }
-  findings = searched(axes, spectra_with(axes, 400, 1, [spike]), Settings { ..usual, blanking })
+  findings = searched(axes, spectra_with(axes, 400, 1, [spike]), Settings { ..filtering, blanking })
   expect labels(findings) == [:interference] and findings.candidates[0].peak.sweep > 0
 }
 
@@ -181,7 +165,7 @@ fn expect_crossed_burst(seed: Int) {
   height = pick(edit rng, [4.0, 10.0])
   spectra = spectra_with(axes, 600, seed, [Flash { ..faint, height: 2.0 }])
   expect_faint_burst(
-    searched(axes, with_uneven_pulse(edit rng, axes, spectra, 100 + seed % 60, height))
+    searched(axes, with_uneven_pulse(edit rng, axes, spectra, 100 + seed % 60, height), filtering)
   )
 }
 
@@ -200,7 +184,7 @@ test "a burst in eight or more channels is listed once as a burst, however brigh
   (first, dm, width) = (rng.below(49 - count), 40.0 + 35.0 * rng.float(), 1 << rng.below(4))
   for height in [10.0, 30.0, 1e6] {
     spectra = spectra_with(axes, 300, seed, [Flash { first, count, start: 100, dm, width, height }])
-    expect labels(searched(axes, spectra)) == [:burst]
+    expect labels(searched(axes, spectra, filtering)) == [:burst]
   }
 }
 
@@ -208,7 +192,8 @@ test "a wide burst that the filter hollows out is listed once, as a burst" {
   axes = band_of(16, is_rising: each(false, true))
   (first, count) = each((0, 16), (4, 9))
   wide = Flash { first, count, start: 200, dm: 28.0, width: each(32, 60), height: each(6.0, 1e6) }
-  findings = searched(axes, spectra_with(axes, 800, 1, [wide]), Settings { ..usual, max_dm: 220.0 })
+  findings =
+    searched(axes, spectra_with(axes, 800, 1, [wide]), Settings { ..filtering, max_dm: 220.0 })
   expect labels(findings) == [:burst]
 }
 
@@ -216,7 +201,8 @@ test "two bursts on one swell are each listed" {
   axes = band_of(48)
   bursts = [100, each(130, 160)].map(start => Flash { ..faint, start, dm: 20.0, height: 2.0 })
   swell = Flash { first: 0, count: 48, start: 90, width: 110, height: each(3.0, 10.0) }
-  expect labels(searched(axes, spectra_with(axes, 1000, 1, bursts + [swell]))) == [:burst, :burst]
+  expect labels(searched(axes, spectra_with(axes, 1000, 1, bursts + [swell]), filtering))
+    == [:burst, :burst]
 }
 
 test "a bright spike in most of the band hides no burst that crosses it in the rest" (seed: u16) {
@@ -225,7 +211,8 @@ test "a bright spike in most of the band hides no burst that crosses it in the r
   (start, height) = (145 + rng.below(15), pick(edit rng, [30.0, 60.0, 400.0]))
   spike = Flash { first: 0, count: 36, start, width: 2 + rng.below(4), height }
   spectra = spectra_with(axes, 600, seed, [spike, Flash { ..faint, height: 2.0 }])
-  findings = searched(axes, with_power(axes, spectra, (_, time) => common[time]))
+  findings =
+    searched(axes, with_each(axes, spectra, (_, time, power) => power + common[time]), filtering)
   expect labels(findings) == [:interference, :burst]
   expect_faint_burst(findings)
 }
@@ -234,14 +221,15 @@ test "a swell gives no candidate beside a bright dip that the filter spares" {
   dip = Flash { first: 0, count: 36, start: 130, width: 2, height: -400.0 }
   swell = Flash { first: 0, count: 48, start: 110, width: 40, height: 7.0 }
   axes = band_of(48)
-  expect searched(axes, spectra_with(axes, 600, each(1..4), [dip, swell])).candidates.is_empty()
+  expect searched(axes, spectra_with(axes, 600, each(1..4), [dip, swell]), filtering).candidates
+    .is_empty()
 }
 
 test "a bright, narrow burst is above every filtered spectrum, and a remnant isn't" {
   axes = band_of(48)
   spike = Flash { first: 0, count: 36, start: 100, width: 4, height: 12.0 }
   (flash, expected) = each((Flash { ..faint, height: 3.0 }, true), (spike, false))
-  findings = searched(axes, spectra_with(axes, 400, 1, [flash]))
+  findings = searched(axes, spectra_with(axes, 400, 1, [flash]), filtering)
   peak = findings.candidates[0].peak
   expect undelayed.is_above_every_spectrum(findings.band, Coverage(findings.band), peak) == expected
 }

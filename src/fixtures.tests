@@ -57,6 +57,21 @@ pub fn spectra_by(
   spectra
 }
 
+// Replaces each sample. `changed` is given a channel, a time and the sample.
+pub fn with_each(
+  axes: Axes,
+  take spectra: List<u8>,
+  changed: fn(Int, Int, F64) -> F64,
+) -> List<u8> {
+  for index in 0..spectra.size / 4 {
+    power = F64(F32.from_bits(spectra.load_le32(4 * index)))
+    (channel, time) = (index % axes.channel_count, index / axes.channel_count)
+    spectra.store_le32(4 * index, F32(changed(channel, time, power)).bits())
+  }
+
+  spectra
+}
+
 pub fn pick<T: Copy>(edit rng: random.Rng, choices: [T]) -> T { choices[rng.below(choices.size)] }
 
 pub fn kept_channel(take levels: List<i16>, blanks: Blanks = no_blanks) -> Channel {

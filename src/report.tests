@@ -1,7 +1,9 @@
 import random
-import ./fixtures { Flash, band_of, kept_channel, pick, recording_of, spectra_with }
+import ./fixtures { Flash, band_of, kept_channel, pick, spectra_with }
 import ./mask { Channel }
 import ./recording { Axes }
+import ./search { Settings }
+import ./searches { searched, usual }
 
 // Written from README.md, with none of the program's code.
 fn seconds_late(dm: F64, mhz: F64) -> F64 { 4148.808 * dm / (mhz * mhz) }
@@ -36,15 +38,8 @@ test "the JSON and the table show what's in the report" {
   axes = band_of(16, is_rising: each(false, true))
   burst = Flash { first: 0, count: 16, start: 40, dm: 30.0, width: 2, height: 4.0 }
   spectra = spectra_with(axes, 300, 1, [burst, Flash { ..burst, start: 200, dm: 0.0, width: 1 }])
-  settings = search.Settings {
-    min_dm: 0.0,
-    max_dm: 50.0,
-    max_width: 4,
-    threshold: 7.0,
-    masked_channels: [0, 15],
-  }
-
-  report = Report(search.run(recording_of(axes, spectra), settings))
+  settings = Settings { ..usual, max_dm: 50.0, max_width: 4, masked_channels: [0, 15] }
+  report = Report(searched(axes, spectra, settings))
   expect report.candidates.map(entry => entry.label) == [:burst, :interference]
   expect json.decode<Report>(report.as_json()) == report
 

@@ -1,36 +1,27 @@
 import random
 import ./candidate { Label }
 import ./fixtures {
-  Flash, band_of, pick, recording_of, set_sample, small_band, small_recording, spectra_by,
-  spectra_of, spectra_with,
+  Flash, band_of, pick, set_sample, small_band, small_recording, spectra_by, spectra_of,
+  spectra_with,
 }
 import ./recording { Axes }
+import ./searches { labels, searched, usual }
 import ./synthetic { Pulse, Scene }
 
-const usual = Settings {
-  min_dm: 0.0,
-  max_dm: 80.0,
-  max_width: 16,
-  threshold: 7.0,
-  masked_channels: [],
-}
-
+const narrow = Settings { ..usual, max_width: 16 }
 const quiet = Scene { axes: small_band, length: 400 }
 const burst = Pulse { seconds: 0.1, dm: 50.0, snr: 20.0, width_ms: 4.0 }
 
-fn searched(scene: Scene) -> Findings {
-  spectra = spectra_of(scene)
-  run(small_recording(spectra), usual)
-}
+fn search_scene(scene: Scene) -> Findings { searched(small_band, spectra_of(scene), narrow) }
 
 test "noise alone gives no candidates" (seed: u8) {
-  expect searched(Scene { ..quiet, seed, noisy_channels: [4, 5] }).candidates.is_empty()
+  expect search_scene(Scene { ..quiet, seed, noisy_channels: [4, 5] }).candidates.is_empty()
 }
 
 test "a burst is found once, where it was planted, though interference crosses it" (seed: u8) {
   spike = Pulse { seconds: 0.13, dm: 0.0, snr: 40.0, width_ms: 1.0 }
-  findings = searched(Scene { ..quiet, seed, pulses: [burst, spike], noisy_channels: [0, 9] })
-  expect findings.candidates.map(one => one.label()) == [:interference, :burst]
+  findings = search_scene(Scene { ..quiet, seed, pulses: [burst, spike], noisy_channels: [0, 9] })
+  expect labels(findings) == [:interference, :burst]
 
   peak = findings.candidates[1].peak
   expect findings.band.dm(peak.sweep).is_near(burst.dm, 4.0)
@@ -41,15 +32,15 @@ test "a burst is found under interference that outshines it at its own delay" {
   spike = Pulse { seconds: 0.11, dm: 0.0, snr: 1000.0, width_ms: 8.0 }
   axes = Axes { ..small_band, channel_count: 256, step_mhz: -1.15 }
   spectra = spectra_of(Scene { ..quiet, axes, pulses: [burst, spike] })
-  findings = run(Recording { ..small_recording(spectra), axes }, usual)
-  expect findings.candidates.map(one => one.label()) == [:interference, :burst]
+  findings = searched(axes, spectra, narrow)
+  expect labels(findings) == [:interference, :burst]
   expect findings.band.dm(findings.candidates[1].peak.sweep).is_near(burst.dm, 4.0)
 }
 
 test "an undelayed pulse is one piece of interference, whatever its width" (seed: u8) {
   spike = Pulse { seconds: 0.2, dm: 0.0, snr: 20.0, width_ms: F64(1 + seed % 24) }
-  findings = searched(Scene { ..quiet, seed, pulses: [spike] })
-  expect findings.candidates.map(one => one.label()) == [:interference]
+  findings = search_scene(Scene { ..quiet, seed, pulses: [spike] })
+  expect labels(findings) == [:interference]
 }
 
 test "bright interference at either end of the recording leaves no burst behind" {
@@ -61,8 +52,8 @@ test "bright interference at either end of the recording leaves no burst behind"
   )
   spike = Pulse { seconds, dm: 0.0, snr, width_ms }
   spectra = spectra_of(Scene { ..quiet, length: 1000, seed, pulses: [spike] })
-  findings = run(small_recording(spectra), Settings { ..usual, max_dm: 200.0, max_width: 64 })
-  expect findings.candidates.map(one => one.label()) == [:interference]
+  findings = searched(small_band, spectra, Settings { ..usual, max_dm: 200.0 })
+  expect labels(findings) == [:interference]
 }
 
 test "an undelayed pulse near either end of the recording is never a burst" (seed: u16) {
@@ -71,14 +62,14 @@ test "an undelayed pulse near either end of the recording is never a burst" (see
   gap_ms = width_ms * rng.float()
   seconds = pick(edit rng, [gap_ms, F64(quiet.length) - width_ms - gap_ms]) / 1000.0
   spike = Pulse { seconds, dm: 0.0, snr: pick(edit rng, [30.0, 1000.0, 1e7]), width_ms }
-  candidates = searched(Scene { ..quiet, seed, pulses: [spike] }).candidates
+  candidates = search_scene(Scene { ..quiet, seed, pulses: [spike] }).candidates
   expect not candidates.is_empty() and candidates.all(one => one.label() == :interference)
 }
 
 test "what a masked channel holds makes no difference" (junk: List<(u16, F32)>) {
-  settings = Settings { ..usual, masked_channels: [20] }
+  settings = Settings { ..narrow, masked_channels: [20] }
   var spectra = spectra_of(Scene { ..quiet, pulses: [burst], noisy_channels: [9] })
-  before = run(small_recording(spectra), settings).candidates
+  before = searched(small_band, spectra, settings).candidates
   expect before.size == 1
 
   for (time, power) in junk {
@@ -86,28 +77,28 @@ test "what a masked channel holds makes no difference" (junk: List<(u16, F32)>) 
   }
 
   for time in 100..130 { set_sample(edit spectra, 9, time, 1e6) }
-  expect run(small_recording(spectra), settings).candidates == before
+  expect searched(small_band, spectra, settings).candidates == before
 }
 
 test "the two halves of a pulse, at the end and the start, aren't joined" {
   // Joined, they'd have a ratio near 10.
   whole = Pulse { ..burst, snr: 10.0 }
   halves = [0.378, -0.022].map(seconds => Pulse { ..whole, seconds })
-  expect searched(Scene { ..quiet, pulses: [whole] }).candidates.size == 1
-  expect searched(Scene { ..quiet, pulses: halves }).candidates.is_empty()
+  expect search_scene(Scene { ..quiet, pulses: [whole] }).candidates.size == 1
+  expect search_scene(Scene { ..quiet, pulses: halves }).candidates.is_empty()
 }
 
 test "a tiny recording can be searched with any settings" (length: u8, settings: Settings) {
   spectra = spectra_of(Scene { ..quiet, length: 2 + length % 8 })
   channels = mask.apply(small_recording(spectra), settings.masked_channels, 2048, settings.blanking)
-  outcome: Findings? = run(small_recording(spectra), settings) catch TooFewChannels(_) { none }
+  outcome: Findings? = searched(small_band, spectra, settings) catch TooFewChannels(_) { none }
   expect (outcome is none) == (channels.count(channel => channel is :kept(_)) < 2)
   findings = outcome else return
   expect findings.candidates.all(one => one.snr >= settings.threshold)
 }
 
 test "a recording of one spectrum has no channels to search" {
-  expect searched(Scene { ..quiet, length: 1 }) fails TooFewChannels {}
+  expect search_scene(Scene { ..quiet, length: 1 }) fails TooFewChannels {}
 }
 
 test "a burst in eight or more channels masks none and is found, however bright" (seed: u16) {
@@ -119,11 +110,11 @@ test "a burst in eight or more channels masks none and is found, however bright"
   width = pick(edit rng, [1, 2, 4, 8])
   for height in [4.0, 6.0, 10.0, 30.0, 1e6] {
     spectra = spectra_with(axes, 300, seed, [Flash { first, count, start: 100, dm, width, height }])
-    findings = run(recording_of(axes, spectra), usual)
+    findings = searched(axes, spectra, narrow)
     expect findings.mask.all(reason => reason is none)
     if height < 10.0 { continue }  // It may be under the threshold.
 
-    expect findings.candidates.map(one => one.label()) == [:burst]
+    expect labels(findings) == [:burst]
 
     // Few channels fix the delay only roughly, so the time is tested in each of them.
     peak = findings.candidates[0].peak
@@ -142,7 +133,7 @@ test "a bright undelayed spike in part of the band is never a burst" (seed: u16)
   width = pick(edit rng, [1, 3, 8])
   height = pick(edit rng, [10.0, 30.0, 1e6])
   spectra = spectra_with(axes, 300, seed, [Flash { first, count, start: 100, width, height }])
-  findings = run(recording_of(axes, spectra), usual)
+  findings = searched(axes, spectra, narrow)
   expect findings.candidates.all(one => one.label() == :interference)
 }
 
@@ -152,9 +143,8 @@ test "six bright spikes don't hide a faint burst that comes after them" {
   })
 
   late = Pulse { ..burst, seconds: 0.8 }
-  findings = searched(Scene { ..quiet, length: 1000, pulses: spikes + [late] })
-  expect findings.candidates.map(one => one.label())
-    == List.filled(6, Label.interference) + [Label.burst]
+  findings = search_scene(Scene { ..quiet, length: 1000, pulses: spikes + [late] })
+  expect labels(findings) == List.filled(6, Label.interference) + [Label.burst]
   expect findings.band.dm(findings.candidates[6].peak.sweep).is_near(burst.dm, 4.0)
 }
 
@@ -165,9 +155,9 @@ test "a source that flashes five times in part of the band is found, however bri
   })
 
   spectra = spectra_with(small_band, 1000, 1, flashes)
-  findings = run(small_recording(spectra), usual)
+  findings = searched(small_band, spectra, narrow)
   expect findings.mask.all(reason => reason is none)
-  expect findings.candidates.map(one => one.label()) == List.filled(5, Label.burst)
+  expect labels(findings) == List.filled(5, Label.burst)
 }
 
 test "undelayed pulses that are crowded together leave no burst behind" {
@@ -175,7 +165,7 @@ test "undelayed pulses that are crowded together leave no burst behind" {
     ((seconds, snr, width_ms)) => Pulse { seconds, dm: 0.0, snr, width_ms }
   )
   spectra = spectra_of(Scene { ..quiet, length: 1000, seed: 4366, pulses })
-  findings = run(small_recording(spectra), Settings { ..usual, max_dm: 200.0, max_width: 64 })
+  findings = searched(small_band, spectra, Settings { ..usual, max_dm: 200.0 })
   expect findings.candidates.size > 0
   expect findings.candidates.all(one => one.label() == :interference)
 }
@@ -208,7 +198,7 @@ test "power that rises in every channel at once gives no clear burst, whatever i
 
   // On top of such power, noise can pass the threshold by a little, just as a faint burst would.
   // That's hardest to see through at a delay that's little more than the window's width.
-  findings = run(small_recording(spectra), Settings { ..usual, max_width: pick(edit rng, [4, 16]) })
+  findings = searched(small_band, spectra, Settings { ..usual, max_width: pick(edit rng, [4, 16]) })
   for one in findings.candidates {
     expect one.label() == :interference
       or one.snr < 8.5
@@ -219,15 +209,15 @@ test "power that rises in every channel at once gives no clear burst, whatever i
 test "a bright burst isn't swallowed by a brighter spike that crosses it" {
   spike = Pulse { seconds: 0.13, dm: 0.0, snr: 1000.0, width_ms: 4.0 }
   pulse = Pulse { ..burst, snr: each(30.0, 150.0, 500.0) }
-  findings = searched(Scene { ..quiet, pulses: [pulse, spike] })
-  expect findings.candidates.map(one => one.label()) == [:interference, :burst]
+  findings = search_scene(Scene { ..quiet, pulses: [pulse, spike] })
+  expect labels(findings) == [:interference, :burst]
 }
 
 test "a burst isn't labeled as interference for a spike that's nearly as bright" {
   spike = Pulse { seconds: 0.112, dm: 0.0, snr: 2000.0, width_ms: 3.0 }
   pulse = Pulse { ..burst, dm: 63.0, snr: 2000.0, width_ms: each(4.5, 5.0, 5.5) }
-  labels = searched(Scene { ..quiet, pulses: [pulse, spike] }).candidates.map(one => one.label())
-  expect labels == [:burst, :interference] or labels == [:interference, :burst]
+  listed = labels(search_scene(Scene { ..quiet, pulses: [pulse, spike] }))
+  expect listed == [:burst, :interference] or listed == [:interference, :burst]
 }
 
 test "a burst and a spike that cross are each listed, however bright either is" (seed: u16) {
@@ -247,7 +237,7 @@ test "a burst and a spike that cross are each listed, however bright either is" 
     width_ms: 1.0 + 3.0 * rng.float(),
   }
 
-  findings = searched(Scene { ..quiet, seed, pulses: [pulse, spike] })
+  findings = search_scene(Scene { ..quiet, seed, pulses: [pulse, spike] })
   bursts = findings.candidates.filter(one => one.label() == :burst)
   expect bursts.size == 1
 
@@ -261,8 +251,8 @@ test "a spike in two channels isn't a burst, though a bright pulse keeps it from
   whole = Flash { first: 0, count: 32, start: 20, height: 30.0 }
   lone = Flash { first: 12, count: 2, start: 200, width: 8, height: 10.0 }
   spectra = spectra_with(small_band, 400, each(1..5), [whole, lone])
-  findings = run(small_recording(spectra), usual)
-  expect findings.candidates.map(one => one.label()) == [:interference, :interference]
+  findings = searched(small_band, spectra, narrow)
+  expect labels(findings) == [:interference, :interference]
 }
 
 test "bright undelayed spikes in any channels are never bursts, whatever else is there" (
@@ -284,7 +274,7 @@ test "bright undelayed spikes in any channels are never bursts, whatever else is
   }
 
   spectra = spectra_with(axes, 500, seed, flashes)
-  findings = run(recording_of(axes, spectra), usual)
+  findings = searched(axes, spectra, narrow)
   expect findings.candidates.all(one => one.label() == :interference)
 }
 
@@ -292,8 +282,8 @@ test "a burst in eight channels isn't taken for a spike, though it's wider than 
   axes = band_of(256, is_rising: each(false, true))
   flash = Flash { first: 124, count: 8, start: 50, dm: 390.0, width: 16, height: 4.5 }
   spectra = spectra_with(axes, 600, each(1..9), [flash])
-  findings = run(recording_of(axes, spectra), Settings { ..usual, max_dm: 400.0 })
-  expect findings.candidates.map(one => one.label()) == [:burst]
+  findings = searched(axes, spectra, Settings { ..narrow, max_dm: 400.0 })
+  expect labels(findings) == [:burst]
 }
 
 // Undelayed pulses in all of the band or most of it, which are flat or fade.
@@ -325,7 +315,7 @@ test "bright undelayed pulses are each listed, with fewer detections than there 
   var rng = random.new(seed)
   (axes, starts) = (band_of(64, is_rising: rng.below(2) == 0), [100, 300, 500])
   spectra = spectra_with(axes, 700, seed, draw_radar(edit rng, 64, starts))
-  findings = run(recording_of(axes, spectra), usual)
+  findings = searched(axes, spectra, narrow)
   expect findings.candidates.size == starts.size
   for index, one in findings.candidates.sorted_by(each_one => each_one.peak.start) {
     expect one.label() == :interference and (one.peak.start - starts[index]).abs() <= 1
@@ -338,8 +328,8 @@ test "a faint burst is found though bright interference crosses it" (seed: u16) 
   axes = band_of(64, is_rising: rng.below(2) == 0)
   faint = Flash { first: 0, count: 64, start: 100, dm: 70.0, width: 2, height: 1.6 }
   spectra = spectra_with(axes, 400, seed, draw_radar(edit rng, 64, [100 + seed % 60]) + [faint])
-  findings = run(recording_of(axes, spectra), usual)
-  expect findings.candidates.map(one => one.label()) == [:interference, :burst]
+  findings = searched(axes, spectra, narrow)
+  expect labels(findings) == [:interference, :burst]
   expect findings.band.dm(findings.candidates[1].peak.sweep).is_near(faint.dm, 10.0)
 }
 
@@ -350,8 +340,8 @@ test "each pulse of a fast train in part of the band is found, however bright" {
   })
 
   spectra = spectra_with(small_band, 440, 1, flashes)
-  findings = run(small_recording(spectra), usual)
-  expect findings.candidates.map(one => one.label()) == List.filled(12, Label.burst)
+  findings = searched(small_band, spectra, narrow)
+  expect labels(findings) == List.filled(12, Label.burst)
 }
 
 // A wide pulse of at least 6 standard deviations in few of 96 channels. It's delayed by at least
@@ -368,13 +358,13 @@ fn draw_wide_burst(edit rng: random.Rng) -> Flash {
   }
 }
 
-const for_wide_bursts = Settings { ..usual, max_dm: 220.0, max_width: 64 }
+const for_wide_bursts = Settings { ..usual, max_dm: 220.0 }
 
 test "a wide pulse in few channels is a burst if it's plainly delayed across them" (seed: u16) {
   var rng = random.new(seed)
   axes = band_of(96, is_rising: rng.below(2) == 0)
   spectra = spectra_with(axes, 640, seed, [draw_wide_burst(edit rng)])
-  findings = run(recording_of(axes, spectra), for_wide_bursts)
+  findings = searched(axes, spectra, for_wide_bursts)
   expect findings.candidates.size == 1
 
   // If an undelayed window holds the whole pulse, noise can make that the strongest.
@@ -387,8 +377,8 @@ test "a wide undelayed pulse isn't a burst, though the next channels have one a 
   early = Flash { first: 40, count: 8, start: 200, width: 64, height: each(6.0, 30.0) }
   late = Flash { ..early, first: if axes.step_mhz > 0.0 { 32 } else { 48 }, start: 206 }
   spectra = spectra_with(axes, 640, 1, [early, late])
-  findings = run(recording_of(axes, spectra), for_wide_bursts)
-  expect findings.candidates.map(one => one.label()) == [:interference]
+  findings = searched(axes, spectra, for_wide_bursts)
+  expect labels(findings) == [:interference]
 }
 
 // A burst in 48 channels of 400 samples, some way through which the recording begins or ends.
@@ -411,13 +401,12 @@ test "a pulse that either end of the recording cuts gives one burst at most" (se
   axes = band_of(48, is_rising: rng.below(2) == 0)
   spectra = spectra_with(axes, 400, seed, [draw_cut_burst(edit rng)])
   settings = Settings { ..usual, max_width: pick(edit rng, [8, 64]) }
-  expect run(recording_of(axes, spectra), settings).candidates.count(one => one.label() == :burst)
-    <= 1
+  expect searched(axes, spectra, settings).candidates.count(one => one.label() == :burst) <= 1
 }
 
 test "a faint burst is found just before a bright one that the recording cuts" (seed: u8) {
   cut = Pulse { ..burst, seconds: 0.37, snr: 500.0 }
-  findings = searched(Scene { ..quiet, seed, pulses: [Pulse { ..burst, seconds: 0.34 }, cut] })
+  findings = search_scene(Scene { ..quiet, seed, pulses: [Pulse { ..burst, seconds: 0.34 }, cut] })
   expect findings.candidates.size == 2
   expect findings.band.dm(findings.candidates[1].peak.sweep).is_near(burst.dm, 4.0)
 }
@@ -428,8 +417,8 @@ test "a planted pulse is found with most of its ratio, at any delay and width" (
   width_ms = pick(edit rng, [1.0, 2.0, 10.0])
   pulse = Pulse { seconds: 0.1, dm: 100.0 + 200.0 * rng.float(), snr: 30.0, width_ms }
   spectra = spectra_of(Scene { axes, length: 1500, seed, pulses: [pulse] })
-  findings = run(recording_of(axes, spectra), Settings { ..usual, max_dm: 350.0, max_width: 64 })
-  expect findings.candidates.map(one => one.label()) == [:burst]
+  findings = searched(axes, spectra, Settings { ..usual, max_dm: 350.0 })
+  expect labels(findings) == [:burst]
   expect 18.0 < findings.candidates[0].snr < 35.0
 }
 
@@ -439,8 +428,8 @@ test "a faint burst is found just before a bright one that's a little wider than
     bright,
     Flash { ..bright, start: 103, width: 8, height: 0.8 },
   ])
-  findings = run(small_recording(spectra), usual)
-  expect findings.candidates.map(one => one.label()) == [:burst, :burst]
+  findings = searched(small_band, spectra, narrow)
+  expect labels(findings) == [:burst, :burst]
 }
 
 test "a wide spike isn't a burst for the delay of one that passes in the other channels" {
@@ -448,14 +437,15 @@ test "a wide spike isn't a burst for the delay of one that passes in the other c
   spike = Flash { first: 0, count: 72, start: 180, dm: 1.0, width: 20, height: 100.0 }
   passing = Flash { first: 0, count: 96, start: 100, dm: 100.0, width: 3, height: 20.0 }
   spectra = spectra_with(axes, 400, 1, [spike, passing])
-  findings = run(recording_of(axes, spectra), for_wide_bursts)
-  expect findings.candidates.map(one => one.label()) == [:interference, :burst]
+  findings = searched(axes, spectra, for_wide_bursts)
+  expect labels(findings) == [:interference, :burst]
 }
 
 test "a burst is found though a wide, bright spike hides nearly half of it" {
   spike = Pulse { seconds: 0.115, dm: 0.0, snr: 2000.0, width_ms: 20.0 }
-  findings = searched(Scene { ..quiet, pulses: [Pulse { ..burst, snr: each(20.0, 300.0) }, spike] })
-  expect findings.candidates.map(one => one.label()) == [:interference, :burst]
+  findings =
+    search_scene(Scene { ..quiet, pulses: [Pulse { ..burst, snr: each(20.0, 300.0) }, spike] })
+  expect labels(findings) == [:interference, :burst]
 }
 
 test "a burst is found if what's outside a bright spike of any width is well above the threshold" (
@@ -481,6 +471,6 @@ test "a burst is found if what's outside a bright spike of any width is well abo
   }
 
   spectra = spectra_with(axes, 400, seed, [crossed, spike])
-  findings = run(recording_of(axes, spectra), Settings { ..usual, max_width: 64 })
-  expect findings.candidates.map(one => one.label()) == [:interference, :burst]
+  findings = searched(axes, spectra)
+  expect labels(findings) == [:interference, :burst]
 }
