@@ -1,9 +1,9 @@
 #!/usr/bin/env python3
 # With --clean, two blips or one dropout a second may cost at most twice the time and memory of a
 # quiet recording, and none of its faint bursts.
-import os, random, struct, subprocess
+import random, struct, subprocess
+from timing import PROGRAM, rows_of, timed_search
 
-PROGRAM = os.environ["PROGRAM"]
 SECONDS, CHANNELS = 60, 256
 BURSTS = [2.1 + 5.8 * index for index in range(10)]
 
@@ -22,26 +22,16 @@ def spoil(changes):
             file.write(struct.pack(f"<{len(powers)}f", *powers))
 
 
-# Returns the table's lines, the processor time, which other work hardly changes, and the memory.
-def search(*options):
-    command = [PROGRAM, "search", "sky.fil", *options]
-    child = subprocess.Popen(command, stdout=subprocess.PIPE, text=True)
-    lines = child.stdout.read().splitlines()
-    _, status, usage = os.wait4(child.pid, 0)
-    assert status == 0, status
-    return lines, usage.ru_utime + usage.ru_stime, usage.ru_maxrss
-
-
 generate([])
-_, quiet_seconds, quiet_memory = search()
+_, quiet_seconds, quiet_memory = timed_search()
 
 
 def check(changes, blanked):
     generate(BURSTS)
     spoil(changes)
-    lines, seconds, memory = search("--clean")
+    lines, seconds, memory = timed_search("--clean")
     assert lines[1] == "Masked     nothing" and lines[2].endswith(blanked), lines
-    rows = [line.split() for line in lines[7:]]
+    rows = rows_of(lines)
     assert sorted(round(float(row[1]), 1) for row in rows) == [round(t, 1) for t in BURSTS], lines
     assert all(row[-1] == "burst" for row in rows), lines
     assert seconds <= 2 * quiet_seconds, (seconds, quiet_seconds)

@@ -29,12 +29,13 @@ def check_same(found, expected):
     assert found[0][0] == expected[0][0] and abs(found[0][1] - expected[0][1]) < 0.3, found
 
 
-# These are the ticket's examples.
+# A quarter of the band is filled with its mean from 2 s on.
 header, grid = generate(ORDINARY)
 for time in range(2000, 10000):
     grid[128 * time : 128 * time + 32] = array.array("f", [100] * 32)
 assert bursts(header, grid) == bursts(header, grid, "--blank", "2-10:0-31") != []
 
+# The power jumps fivefold for 0.1 s, or the noise is three times as loud for 1 s.
 for times, changed, options in [
     (range(5000, 5100), lambda power: 5 * power, ["--zero-dm"]),
     (range(5000, 6000), lambda power: 3 * power - 200, []),

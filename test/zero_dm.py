@@ -1,8 +1,8 @@
 #!/usr/bin/env python3
 # --zero-dm finds a faint burst under a wandering level, hum and radar, and costs little.
-import array, math, os, subprocess
+import array, math, subprocess
+from timing import PROGRAM, rows_of, timed_search
 
-PROGRAM = os.environ["PROGRAM"]
 SECONDS = 10
 
 
@@ -20,23 +20,13 @@ def generate(channels, extra, count):
                 file.write(array.array("f", [power + height for power in powers]))
 
 
-# Returns the table's rows, the processor time, which other work hardly changes, and the memory.
-def search(*options):
-    command = [PROGRAM, "search", "sky.fil", *options]
-    child = subprocess.Popen(command, stdout=subprocess.PIPE, text=True)
-    rows = [line.split() for line in child.stdout if line.split()[:1] and line.split()[0].isdigit()]
-    _, status, usage = os.wait4(child.pid, 0)
-    assert status == 0, status
-    return rows, usage.ru_utime + usage.ru_stime, usage.ru_maxrss
-
-
 def check_burst(rows):
     bursts = [row for row in rows if row[-1] == "burst"]
     assert len(bursts) == 1, bursts
     assert abs(float(bursts[0][1]) - 4.02) < 0.003 and abs(float(bursts[0][2]) - 300) < 5, bursts
 
 
-# These are the ticket's examples.
+# Each of these fills the list with interference, unless the filter takes it out.
 def wander(seconds):
     return 0.3 * (math.sin(7 * seconds) + math.sin(23 * seconds))
 
@@ -47,8 +37,8 @@ def hum(seconds):
 
 for common in wander, hum:
     generate(128, common, 128)
-    assert len(search()[0]) > 20
-    rows = search("--zero-dm")[0]
+    assert len(rows_of(timed_search()[0])) > 20
+    rows = rows_of(timed_search("--zero-dm")[0])
     assert len(rows) == 1, rows
     check_burst(rows)
 
@@ -56,8 +46,9 @@ for common in wander, hum:
 # aren't spared, and cost a second search.
 for height, pulses, most in (0, 0, 1.5), (7, 100, 3), (100, 100, 2):
     generate(1024, lambda seconds: height * (round(1000 * seconds) % 100 == 50), 768)
-    _, plain_seconds, plain_memory = search()
-    rows, seconds, memory = search("--zero-dm")
+    _, plain_seconds, plain_memory = timed_search()
+    lines, seconds, memory = timed_search("--zero-dm")
+    rows = rows_of(lines)
     assert len(rows) == pulses + 1, rows
     check_burst(rows)
     assert seconds <= most * plain_seconds, (height, seconds, plain_seconds)
