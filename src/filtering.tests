@@ -205,6 +205,10 @@ test "two bursts on one swell are each listed" {
     == [:burst, :burst]
 }
 
+// Seed 12106 fails, with the burst lost, and so will any run that draws it. There `draw_common`
+// gives a spike in every channel that overlaps the uneven one. README.md's limits of `--zero-dm`
+// allow that: such a spike isn't removed while the uneven pulse is spared, and rarely the two
+// together hide a burst that crosses them.
 test "a bright spike in most of the band hides no burst that crosses it in the rest" (seed: u16) {
   var rng = random.new(seed)
   (axes, common) = (band_of(48), draw_common(edit rng, 600))
