@@ -3,11 +3,11 @@
 // A trial delay is named by its sweep: the number of samples by which the lowest of these channels
 // lags the highest.
 import ./blank { Blanks, no_blanks }
-import ./coverage { Span }
 import ./dispersion
 import ./louder
 import ./mask { Channel }
 import ./recording { Axes, Recording }
+import ./span { Span }
 import ./zero_dm
 
 // A channel's share of the sweep, from 0 in the highest channel to `whole_sweep` in the lowest.
@@ -154,7 +154,7 @@ pub fn Band.filtered(take self, take means: List<Int>) -> Band {
 
 // A band of just these times, with the levels that `level` gives for a row and a time.
 pub fn Band.excerpt(self, times: Span, level: fn(Row, Size) -> i16) -> Band {
-  length = times.end - times.start
+  length = times.size()
   rows = @rows.map(row => Row {
     channel: row.channel,
     lag: row.lag,

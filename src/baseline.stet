@@ -1,6 +1,6 @@
 // A channel's baseline is made of straight lines, through a knot at the middle of each block.
 import ./blank { Blanks }
-import ./coverage { Span }
+import ./span { Span }
 
 // A channel with fewer samples than this can't be measured, if blanks have taken the others.
 pub const least_samples = 32
@@ -30,7 +30,7 @@ pub fn Blocks.around(blanks: Blanks, length: Size, size: Size, middle: fn([F64])
   if blanks.is_empty() { return Blocks.even(length, size) }
 
   left = blanks.left_in(Span { start: 0, end: length })
-  remaining = left.sum(span => span.end - span.start)
+  remaining = left.sum(span => span.size())
   var edges: List<Size> = [0], middles = List<F64>(), times = List<F64>(), first = 0
   for index, span in left {
     for time in span.start..span.end { times.push(F64(time)) }

@@ -1,5 +1,5 @@
 // The samples of one channel that are left out, while the rest of it is searched.
-import ./coverage { Span }
+import ./span { Span, are_in_order, has_time }
 
 // A sample is blanked for the first of these that applies.
 pub type Reason =
@@ -58,10 +58,6 @@ pub spec fn Blanks.hides_invalid(self, power: [F64]) -> Bool {
 pub spec fn Blanks.are_zero_in(self, levels: [i16]) -> Bool {
   opaque
   every time, level in levels { level == 0 or not @covers(time) }
-}
-
-pub spec fn has_time(spans: [Span], time: Int) -> Bool {
-  any span in spans { span.start <= time < span.end }
 }
 
 pub spec fn Blanks.are_outside(self, start: Int, end: Int) -> Bool {
@@ -188,15 +184,15 @@ pub fn Blanks.skip(self, time: Int, direction: Int) -> Int {
 
 // The parts of these spans that aren't blanked.
 pub fn Blanks.left_of(self, spans: [Span]) -> List<Span> {
-  claim if coverage.are_in_order(spans) { coverage.are_in_order(result) }
+  claim if are_in_order(spans) { are_in_order(result) }
   claim if spans is [span] and span.start < span.end and @are_outside(span.start, span.end) {
     result == [span]
   }
 
   var left = List<Span>()
   for index, span in spans {
-    invariant if coverage.are_in_order(spans) {
-      coverage.are_in_order(left) and every part in left {
+    invariant if are_in_order(spans) {
+      are_in_order(left) and every part in left {
         any whole in spans[..index] { part.end <= whole.end }
       }
     }
@@ -208,7 +204,7 @@ pub fn Blanks.left_of(self, spans: [Span]) -> List<Span> {
 }
 
 pub fn Blanks.left_in(self, span: Span) -> List<Span> {
-  claim coverage.are_in_order(result)
+  claim are_in_order(result)
   claim every part in result {
     span.start <= part.start and part.end <= span.end and @are_outside(part.start, part.end)
   }
@@ -220,7 +216,7 @@ pub fn Blanks.left_in(self, span: Span) -> List<Span> {
   while @stretches.get(at) is some(stretch) and stretch.start < span.end {
     invariant 0 <= at <= @stretches.size and start >= span.start
     invariant every index, other in @stretches { (index < at) == (other.end <= start) }
-    invariant coverage.are_in_order(left) and every part in left {
+    invariant are_in_order(left) and every part in left {
       span.start <= part.start
         and part.end <= min(start, span.end)
         and @are_outside(part.start, part.end)

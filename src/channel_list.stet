@@ -1,31 +1,32 @@
 // Channel numbers as a user writes them, such as 7,40-43.
 
-data Span { first: Int, last: Int }
+// It includes both ends.
+data ChannelRange { first: Int, last: Int }
 
-pub type ChannelList { spans: List<Span> }
+pub type ChannelList { ranges: List<ChannelRange> }
 
-pub fn ChannelList.new() -> ChannelList { ChannelList { spans: [] } }
+pub fn ChannelList.new() -> ChannelList { ChannelList { ranges: [] } }
 
 pub fn ChannelList.of(channels: [Size]) -> ChannelList {
-  var spans = List<Span>()
+  var ranges = List<ChannelRange>()
   for channel in channels {
-    if edit spans.last() is some(span) and span.last + 1 == channel {
-      span.last = channel
+    if edit ranges.last() is some(range) and range.last + 1 == channel {
+      range.last = channel
     } else {
-      spans.push(Span { first: channel, last: channel })
+      ranges.push(ChannelRange { first: channel, last: channel })
     }
   }
 
-  ChannelList { spans }
+  ChannelList { ranges }
 }
 
 pub ChannelList is Shown {
   fn text(self) -> Text {
-    @spans
-      .map(span => if span.first == span.last {
-        "{span.first}"
+    @ranges
+      .map(range => if range.first == range.last {
+        "{range.first}"
       } else {
-        "{span.first}-{span.last}"
+        "{range.first}-{range.last}"
       })
       .join(",")
   }
@@ -35,20 +36,20 @@ pub ChannelList is FromText {
   misfit = "has to be channel numbers and ranges, such as 7,40-43"
 
   fn read(text: Str) -> ChannelList? {
-    var spans = List<Span>()
-    if text.is_empty() { return ChannelList { spans } }
+    var ranges = List<ChannelRange>()
+    if text.is_empty() { return ChannelList { ranges } }
     for part in text.split(',') {
       (first, last) = part.cut('-')
-      span = Span {
+      range = ChannelRange {
         first: try first.parse_digits(10),
         last: try (last else first).parse_digits(10),
       }
 
-      if span.last < span.first { return none }
-      spans.push(span)
+      if range.last < range.first { return none }
+      ranges.push(range)
     }
 
-    ChannelList { spans }
+    ChannelList { ranges }
   }
 }
 
@@ -61,26 +62,26 @@ pub NoSuchChannel is Shown {
 }
 
 pub spec fn ChannelList.has(self, channel: Int) -> Bool {
-  any span in @spans { span.first <= channel <= span.last }
+  any range in @ranges { range.first <= channel <= range.last }
 }
 
 pub fn ChannelList.includes(self, channel: Int) -> Bool {
   claim result == @has(channel)
 
-  @spans.any(span => span.first <= channel <= span.last)
+  @ranges.any(range => range.first <= channel <= range.last)
 }
 
 // Returns the listed channels of a recording that has `channel_count` of them, in order.
 pub fn ChannelList.channels(self, channel_count: Size) -> List<Int> {
-  claim fails == any span in @spans { span.last >= channel_count }
+  claim fails == any range in @ranges { range.last >= channel_count }
   claim if succeeds {
     every channel: Int {
       result.has(channel) == (0 <= channel < channel_count and @has(channel))
     }
   }
 
-  for span in @spans {
-    if span.last >= channel_count { fail NoSuchChannel { channel: span.last, channel_count } }
+  for range in @ranges {
+    if range.last >= channel_count { fail NoSuchChannel { channel: range.last, channel_count } }
   }
 
   List.filled_by(channel_count, channel => channel).filter(channel => @includes(channel))

@@ -1,15 +1,15 @@
 // Finds the samples that `--clean` blanks.
 import parallel
 import ./blank { Blanks }
-import ./coverage { Span }
 import ./mask { Channel }
 import ./recording { Recording }
 import ./signal { Signal }
+import ./span { Span, has_time }
 import ./spiky
 
 // The longest spans of samples that pass a test.
 fn runs_of(power: [F64], passes: fn(F64) -> Bool) -> List<Span> {
-  claim every time, sample in power { blank.has_time(result, time) == passes(sample) }
+  claim every time, sample in power { has_time(result, time) == passes(sample) }
 
   var runs = List<Span>()
   for time, sample in power {
@@ -31,7 +31,7 @@ fn runs_of(power: [F64], passes: fn(F64) -> Bool) -> List<Span> {
 const dropout_run = 16
 const dropout_depth = 6.0
 
-fn size_of(spans: [Span]) -> Int { spans.sum(span => span.end - span.start) }
+fn size_of(spans: [Span]) -> Int { spans.sum(span => span.size()) }
 
 // Returns each of these zeros that's deep enough to be a dropout, and is over `least` down too.
 fn deep_among(zeros: [Span], own: Signal, least: F64) -> List<Span> {
@@ -62,10 +62,10 @@ pub fn inspect(power: [F64], block_size: Size, requested: Blanks) -> Channel {
 
   // Zeros would raise the noise that they're judged by, so they're left out at first.
   between = mask.inspect(power, block_size, blanks.plus(zeros, :dropout, length))
-  short = zeros.filter(run => run.end - run.start < dropout_run)
+  short = zeros.filter(run => run.size() < dropout_run)
   if short.is_empty() { return between }
 
-  var lost = zeros.filter(run => run.end - run.start >= dropout_run)
+  var lost = zeros.filter(run => run.size() >= dropout_run)
   if between is :kept(own) {
     // That would leave coarsely rounded noise with too little, if zero is one of its usual values.
     lost += deep_among(short, own, signal.rounding_of(own.blanks.remove_from(power)))

@@ -3,6 +3,7 @@ import ./band { Band, Row, samples_left }
 import ./detect { Detection, noise_of }
 import ./glare
 import ./neighbor
+import ./span { Span, are_in_order }
 import ./track { Track }
 
 data Stretch { start: Size, end: Size, candidate: Size }
@@ -344,14 +345,6 @@ pub fn Coverage.overlap(self, band: Band, detection: Detection) -> Overlap? {
   largest = try entries.max_by(entry => entry.value)
   total = entries.sum(entry => entry.value)
   Overlap { total, candidate: largest.key, others: total - largest.value }
-}
-
-pub data Span { start: Size, end: Size }
-
-pub spec fn are_in_order(spans: [Span]) -> Bool {
-  every later, span in spans {
-    every earlier in 0..later { spans[earlier].end <= span.start }
-  }
 }
 
 // Whether nothing is covered from `start` to `end`, in any row.

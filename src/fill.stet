@@ -1,7 +1,7 @@
 // Finds where a recorder has filled a channel's lost data with one value, such as its mean.
 import math
 import ./blank { Blanks }
-import ./coverage { Span }
+import ./span { Span }
 
 // A flat stretch is this many times as long as three quarters of a channel's runs of one value.
 // Coarsely rounded noise has long runs of its own.
@@ -9,8 +9,6 @@ const least_ratio = 16
 
 // A stretch that's over this many standard deviations from the other samples is a dip or a pulse.
 const farthest = 6.0
-
-fn size_of(run: Span) -> Size { run.end - run.start }
 
 // Passes on each longest run of one value, among the samples that aren't blanked.
 fn each_run(power: [F64], blanks: Blanks, visit: fn(Span)) {
@@ -27,13 +25,13 @@ fn each_run(power: [F64], blanks: Blanks, visit: fn(Span)) {
 
 fn flat_stretches(power: [F64], blanks: Blanks) -> List<Span> {
   var long = List<Span>()
-  each_run(power, blanks, run => if size_of(run) >= least_ratio { long.push(run) })
+  each_run(power, blanks, run => if run.size() >= least_ratio { long.push(run) })
   if long.is_empty() { return long }
 
   var sizes = List<Size>()
-  each_run(power, blanks, run => sizes.push(size_of(run)))
+  each_run(power, blanks, run => sizes.push(run.size()))
   sizes.sort_by_int(size => size)
-  long.filter(run => size_of(run) >= least_ratio * sizes[sizes.size * 3 / 4])
+  long.filter(run => run.size() >= least_ratio * sizes[sizes.size * 3 / 4])
 }
 
 // Returns the blanks, with the filled samples added as if they were dropouts.

@@ -2,11 +2,11 @@
 import random
 import ./band { Band }
 import ./blank { Blanks, no_blanks }
-import ./coverage { Span }
 import ./dispersion
 import ./mask { Channel }
 import ./recording { Axes, ChannelCount, Recording }
 import ./signal { Signal }
+import ./span { Span }
 import ./synthetic { Scene }
 
 // A dispersion measure of 100 delays the lowest of these channels by about 100 samples.

@@ -2,10 +2,10 @@
 // trial delay. This finds such pulses, and the windows that only reach the threshold through them.
 import math
 import ./band { Band, Row }
-import ./coverage { Span }
 import ./detect { Detection, Snr, Threshold, Width }
 import ./losses { Losses }
 import ./signal { levels_per_sigma }
+import ./span { Span }
 
 // Only a pulse of this ratio may lose detections.
 pub const least_snr: Threshold = 100.0

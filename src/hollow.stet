@@ -4,9 +4,10 @@
 import math
 import parallel
 import ./band { Band }
-import ./coverage { Coverage, Span }
+import ./coverage { Coverage }
 import ./detect { Detection }
 import ./signal { levels_per_sigma }
+import ./span { Span }
 import ./track { Track }
 import ./undelayed { beyond_trials, free_spans }
 

@@ -3,8 +3,8 @@ import parallel
 import ./band { Band }
 import ./baseline
 import ./blank { Blanks }
-import ./coverage { Span }
 import ./mask
+import ./span { Span }
 
 const block_size = 16
 
@@ -40,7 +40,7 @@ fn live_rows(band: Band, block: Span) -> List<[i16]> {
 
 fn jitters_in(rows: [[i16]], times: Span) -> List<Int> {
   var jitters = List<Int>()
-  jitters.reserve(rows.size * (times.end - times.start))
+  jitters.reserve(rows.size * times.size())
   for index in 1..rows.size {
     (row, next) = (rows[index - 1], rows[index])
     for time in max(times.start, 1)..min(times.end, row.size - 1) {

@@ -4,10 +4,11 @@
 //
 // It reads only filtered samples, which power that's equal in every channel doesn't change.
 import ./band { Band }
-import ./coverage { Coverage, Span }
+import ./coverage { Coverage }
 import ./detect { Detection }
 import ./drift
 import ./signal { levels_per_sigma }
+import ./span { Span }
 import ./track { Track }
 import ./undelayed { beyond_trials, clear_drift, free_spans }
 

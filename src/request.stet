@@ -1,8 +1,8 @@
 // Samples that a user asks to have blanked, such as 1.5-2:7,40-43.
 import ./blank { Blanks, no_blanks }
 import ./channel_list { ChannelList }
-import ./coverage { Span }
 import ./recording { Recording }
+import ./span { Span }
 
 // Times are in seconds from the recording's start. With no list, it's for every channel.
 pub data Request { from: F64, to: F64, channels: ChannelList? = none }

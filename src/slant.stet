@@ -3,9 +3,10 @@
 // zero-DM filter, which would blur them.
 import math
 import ./band { Band, Row }
-import ./coverage { Coverage, Span }
+import ./coverage { Coverage }
 import ./drift
 import ./signal { levels_per_sigma }
+import ./span { Span }
 import ./track { Track }
 import ./undelayed
 
@@ -55,8 +56,8 @@ fn Edges.of(band: Band, covered: Coverage, found: Track, index: Size) -> Edges? 
   start = found.start + row.delay(found.sweep)
   gaps =
     covered.gaps(index, start.clamp(0, band.length), (start + found.width).clamp(0, band.length))
-  gap = try gaps.max_by(span => span.end - span.start)
-  own = List.filled_by(gap.end - gap.start, at => band.unfiltered_level(row, gap.start + at))
+  gap = try gaps.max_by(span => span.size())
+  own = List.filled_by(gap.size(), at => band.unfiltered_level(row, gap.start + at))
   samples = own.size - row.blanks.count(gap.start, gap.end)
   if samples == 0 { return none }
 

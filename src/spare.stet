@@ -2,9 +2,9 @@
 // crosses it there. The zero-DM filter spares a pulse if that would hide a burst, or if it's so
 // bright that its other rows would give a flood of detections.
 import ./band { Band, Row }
-import ./coverage { Span }
 import ./detect { Detection, Threshold, Width }
 import ./glare { Uneven }
+import ./span { Span }
 import ./zero_dm
 
 // The windows that a search tries, and the ratio that they have to reach.

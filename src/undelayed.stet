@@ -4,11 +4,11 @@
 part proofs/undelayed
 
 import ./band { Band, Row }
-import ./blank { has_time }
-import ./coverage { Coverage, Span }
+import ./coverage { Coverage }
 import ./detect { Detection, floor_sqrt }
 import ./drift
 import ./signal { levels_per_sigma }
+import ./span { Span, are_in_order, has_time }
 
 const sigma = F64(levels_per_sigma)
 
@@ -91,7 +91,7 @@ pub fn free_spans(
   start: Size,
   end: Size,
 ) -> List<Span> {
-  claim coverage.are_in_order(result)
+  claim are_in_order(result)
   claim if covered.is_clear(start, end) and is_whole(band, start, end) and start < end {
     result == [Span { start, end }]
   }
@@ -115,7 +115,7 @@ fn Tally.add(edit self, row: Row, spans: [Span]) {
       and @counts.sum() == (old @counts).sum() + span.end - span.start
   }
 
-  claim if coverage.are_in_order(spans) {
+  claim if are_in_order(spans) {
     (every at in 0..@totals.size {
       @totals[at]
         == (old @totals)[at]

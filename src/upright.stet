@@ -2,9 +2,10 @@
 // at a delay. But it still has one spectrum, which rises and falls at the same times in every row.
 // This fits such a pulse to the samples that are left, with no delay and with a peak's.
 import ./band { Band }
-import ./coverage { Coverage, Span }
+import ./coverage { Coverage }
 import ./detect { Detection, noise_of }
 import ./signal { levels_per_sigma }
+import ./span { Span }
 import ./track
 import ./undelayed { beyond_trials, free_spans }
 
