@@ -32,7 +32,7 @@ pub type Band {
   pub readonly rows: List<Row>,
   top_mhz: F64,
   bottom_mhz: F64,
-  pub readonly loud: List<louder.Stretch> = [],  // Where louder noise was scaled down.
+  pub readonly loud: List<louder.LoudSpan> = [],  // Where louder noise was scaled down.
   // What the zero-DM filter took at each time, if it's applied.
   pub readonly means: List<Int> = [],
 } where rows.size <= 65_536, every row in rows { row.levels.size == length }

@@ -7,7 +7,7 @@ import ./remnant
 import ./slant
 import ./track { Track }
 import ./undelayed
-import ./upright
+import ./pulse_fit
 
 pub type Candidate {
   pub readonly peak: Detection,  // The detection that fits the pulse best.
@@ -57,7 +57,7 @@ fn Candidate.new(band: Band, covered: Coverage, peak: Detection, snr: Snr) -> Ca
       else hollow.with_tail(whole else track.follow(band, covered, peak), band, covered, peak),
     has_false_delay: source is not none
       or undelayed.has_false_delay(band, covered, peak)
-      or upright.fits(band, covered, peak),
+      or pulse_fit.fits(band, covered, peak),
     has_plain_slant,
   }
 }

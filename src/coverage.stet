@@ -6,7 +6,7 @@ import ./neighbor
 import ./span { Span, are_in_order }
 import ./track { Track }
 
-data Stretch { start: Size, end: Size, candidate: Size }
+data CoveredSpan { start: Size, end: Size, candidate: Size }
 
 const page_size = 256
 const group_size = 16
@@ -14,7 +14,7 @@ const group_size = 16
 // For each row, and each page of time in it, the covered stretches, which are in order and
 // disjoint.
 pub type Coverage {
-  pages: List<List<List<Stretch>>>,
+  pages: List<List<List<CoveredSpan>>>,
   is_covered: List<List<Bool>>,  // For each group of rows, and each time, whether any of them is.
   pub readonly outlines: ProofOnly<List<Outline>> = proof_only([]),  // One for each candidate.
 }
@@ -22,14 +22,14 @@ pub type Coverage {
     every page in row { are_disjoint(page) }
   }
 
-spec fn are_disjoint(stretches: [Stretch]) -> Bool {
+spec fn are_disjoint(stretches: [CoveredSpan]) -> Bool {
   every later, stretch in stretches {
     stretch.start < stretch.end
       and every earlier in 0..later { stretches[earlier].end <= stretch.start }
   }
 }
 
-spec fn Stretch.is_part_of(self, whole: Stretch) -> Bool {
+spec fn CoveredSpan.is_part_of(self, whole: CoveredSpan) -> Bool {
   @candidate == whole.candidate and whole.start <= @start and @end <= whole.end
 }
 
@@ -48,12 +48,12 @@ spec fn Outline.holds(self, sweep: Int, start: Int, end: Int) -> Bool {
 }
 
 // Whether a stretch is inside an outline, give or take a sample.
-spec fn Stretch.is_around(self, outline: Outline, row: Row) -> Bool {
+spec fn CoveredSpan.is_around(self, outline: Outline, row: Row) -> Bool {
   @is_held(outline, row, outline.peak.sweep)
     or (outline.track is some(own) and @is_held(outline, row, own.sweep))
 }
 
-spec fn Stretch.is_held(self, outline: Outline, row: Row, sweep: Int) -> Bool {
+spec fn CoveredSpan.is_held(self, outline: Outline, row: Row, sweep: Int) -> Bool {
   outline.holds(sweep, @start - row.exact_delay(sweep) + 1, @end - row.exact_delay(sweep) - 1)
 }
 
@@ -105,7 +105,7 @@ pub spec fn Coverage.is_empty(self) -> Bool {
 pub fn Coverage.new(band: Band) -> Coverage {
   claim result.is_empty() and result.outlines.is_empty() and result.is_around_outlines(band)
 
-  empty_row = List.filled(band.length.ceil_div(page_size), List<Stretch>())
+  empty_row = List.filled(band.length.ceil_div(page_size), List<CoveredSpan>())
   Coverage {
     pages: List.filled(band.rows.size, empty_row),
     is_covered: List.filled(band.rows.size.ceil_div(group_size), List.filled(band.length, false)),
@@ -218,7 +218,7 @@ pub fn Coverage.add(edit self, band: Band, outline: Outline, candidate: Size) {
   most_before = max(peak.start - (peak.run_start + lead), 0)
   most_after = max(peak.run_end - trail - (peak.start + peak.width), 0)
   window = Track { sweep: peak.sweep, start: peak.start, width: peak.width }
-  is_glaring = peak.sweep <= peak.width and peak.snr >= glare.least_snr
+  is_glaring = peak.sweep <= peak.width and peak.snr >= glare.flare_snr
   @cover(band, window, most_before, most_after, candidate, is_glaring)
   if outline.track is some(own) { @cover(band, own, own.width, own.width, candidate) }
 }
@@ -269,7 +269,7 @@ fn Coverage.cover(
 
     for time in start..end { @is_covered[index / group_size][time] = true }
     for page in start / page_size..end.ceil_div(page_size) {
-      fill_gaps(edit @pages[index][page], Stretch {
+      fill_gaps(edit @pages[index][page], CoveredSpan {
         start: max(start, page * page_size),
         end: min(end, (page + 1) * page_size),
         candidate,
@@ -279,7 +279,7 @@ fn Coverage.cover(
 }
 
 // Adds the parts of `wanted` that no earlier candidate covers.
-fn fill_gaps(edit stretches: List<Stretch>, wanted: Stretch) {
+fn fill_gaps(edit stretches: List<CoveredSpan>, wanted: CoveredSpan) {
   proved require are_disjoint(stretches)
   claim are_disjoint(stretches)
   claim every stretch in stretches { (old stretches).has(stretch) or stretch.is_part_of(wanted) }
@@ -290,7 +290,7 @@ fn fill_gaps(edit stretches: List<Stretch>, wanted: Stretch) {
     invariant every index, stretch in stretches { (index < at) == (stretch.end <= start) }
 
     end = min(stretches.get(at)?.start else wanted.end, wanted.end)
-    if start < end { stretches.insert(at, Stretch { ..wanted, start, end }) }
+    if start < end { stretches.insert(at, CoveredSpan { ..wanted, start, end }) }
     start = stretches[at].end
     at += 1
   }

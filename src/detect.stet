@@ -12,6 +12,9 @@ pub type Snr = Decimal(2)
 pub type Threshold = Snr where it > 0, "has to be above 0"
 pub type Width = Int where it >= 1
 
+// The windows that a search tries, and the ratio that they have to reach.
+pub data Trials { sweeps: [Size], widths: [Width], threshold: Threshold }
+
 // The strongest of a run of consecutive windows that reach the threshold, at one sweep and width,
 // or of one piece of a long run. Times are in samples, at the highest unmasked channel.
 pub data Detection {

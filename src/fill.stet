@@ -8,7 +8,7 @@ import ./span { Span }
 const least_ratio = 16
 
 // A stretch that's over this many standard deviations from the other samples is a dip or a pulse.
-const farthest = 6.0
+const most_deviations = 6.0
 
 // Passes on each longest run of one value, among the samples that aren't blanked.
 fn each_run(power: [F64], blanks: Blanks, visit: fn(Span)) {
@@ -50,7 +50,7 @@ pub fn added_to(blanks: Blanks, power: [F64]) -> Blanks {
 
   // A burst that saturates is flat too, and in 1 or 2 bits it's no higher than the noise.
   fills = flat.filter(run => {
-    power[run.start] < top and (power[run.start] - mean).abs() <= farthest * deviation
+    power[run.start] < top and (power[run.start] - mean).abs() <= most_deviations * deviation
   })
 
   blanks.plus(fills, :dropout, power.size)

@@ -4,13 +4,11 @@ import math
 import ./band { Band, Row }
 import ./detect { Detection, Snr, Threshold, Width }
 import ./losses { Losses }
-import ./signal { levels_per_sigma }
+import ./signal { sigma }
 import ./span { Span }
 
 // Only a pulse of this ratio may lose detections.
-pub const least_snr: Threshold = 100.0
-
-const sigma = F64(levels_per_sigma)
+pub const flare_snr: Threshold = 100.0
 
 // A flare is followed in each of this many parts of the band, since a burst may be in the others.
 const band_parts = 16
@@ -82,7 +80,7 @@ pub fn Glare.new(band: Band, widths: [Width]) -> Glare {
 
   sums = band.dedisperse([0])[0]
   var flares = List<Flare>()
-  for peak in detect.find_all(band, [0], widths, least_snr).sorted_by(found => -found.snr) {
+  for peak in detect.find_all(band, [0], widths, flare_snr).sorted_by(found => -found.snr) {
     invariant are_disjoint(flares) and every flare in flares { flare.is_from(band) }
 
     at = flares.partition_point(flare => flare.end <= peak.start)
@@ -152,7 +150,7 @@ fn part_spans(band: Band, window: Span, whole: Span) -> [Span; band_parts] {
   var spans = [Span { ..window, end: window.start }; band_parts]
   for rows in band.rows.chunks_by(row => part_of(row, band)) {
     total = rows.sum(row => row.levels[window.start..window.end].sum(level => Int(level)))
-    noise = (levels_per_sigma * levels_per_sigma * rows.size).isqrt()
+    noise = detect.noise_of(rows.size)
     if total <= 3 * noise * (window.end - window.start).isqrt() { continue }
 
     spans[part_of(rows[0], band)] =

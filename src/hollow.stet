@@ -6,10 +6,10 @@ import parallel
 import ./band { Band }
 import ./coverage { Coverage }
 import ./detect { Detection }
-import ./signal { levels_per_sigma }
+import ./signal { sigma }
 import ./span { Span }
 import ./track { Track }
-import ./undelayed { beyond_trials, free_spans }
+import ./undelayed { free_spans }
 
 // A pulse may have its own height in each of this many parts of the band.
 const band_parts = 16
@@ -36,7 +36,7 @@ pub fn match_of(along: Track, band: Band, covered: Coverage) -> F64 {
     if total + taken <= 0 { continue }
     count = F64(spans.sum(span => span.end - span.start))
     height = F64(total + taken) / count
-    matched += height * F64(total) / F64(levels_per_sigma)
+    matched += height * F64(total) / sigma
     energy += height * height * count
     for span in spans {
       for edit sum in sums[span.start - along.start..span.end - along.start] { sum += height }
@@ -90,7 +90,7 @@ const farthest_edge = 64
 pub fn whole_pulse(band: Band, covered: Coverage, peak: Detection) -> Track? {
   claim if result is some(found) { band.is_filtered() and found.crosses(peak, band) }
 
-  if not band.is_filtered() or peak.snr < track.least_snr { return none }
+  if not band.is_filtered() or peak.snr < track.least_followed_snr { return none }
   if not (0 < peak.sweep <= most_widths * peak.width) { return none }
 
   var best = Track.of(peak), most = match_of(best, band, covered), has_moved = true
@@ -133,7 +133,9 @@ fn tail_in(rows: [Size], along: Track, band: Band, covered: Coverage) -> Size {
 pub fn with_tail(found: Track?, band: Band, covered: Coverage, peak: Detection) -> Track? {
   claim result == found or (result is some(longer) and longer.crosses(peak, band))
 
-  if not band.is_filtered() or peak.sweep == 0 or peak.snr < track.least_snr { return found }
+  if not band.is_filtered() or peak.sweep == 0 or peak.snr < track.least_followed_snr {
+    return found
+  }
 
   own = found else Track.of(peak)
   rows = List.filled_by(band.rows.size, index => Size(index))

@@ -110,9 +110,9 @@ fn step_in(band: Band, block: Span, before: Int, after: Int) -> Size {
 }
 
 // Louder noise, with its mean jitter.
-pub data Stretch { times: Span, jitter: Int }
+pub data LoudSpan { times: Span, jitter: Int }
 
-pub fn find(band: Band) -> List<Stretch> {
+pub fn find(band: Band) -> List<LoudSpan> {
   edges = baseline.even_edges(band.length, band.length.ceil_div(block_size))
   blocks = List.filled_by(edges.size - 1, at => Span { start: edges[at], end: edges[at + 1] })
   measured = parallel.map(blocks, block => Loudness.of(jitters_in(live_rows(band, block), block)))
@@ -132,16 +132,16 @@ pub fn find(band: Band) -> List<Stretch> {
   })
 
   // The noise may change anywhere in a block, so each part takes the jitter of the block beside it.
-  var stretches = List<Stretch>()
+  var stretches = List<LoudSpan>()
   for at, block in blocks {
     (before, after) = (jitters[max(at - 1, 0)], jitters[min(at + 1, blocks.size - 1)])
     step = if before == after { block.start } else { step_in(band, block, before, after) }
     if before > usual {
-      stretches.push(Stretch { times: Span { ..block, end: step }, jitter: before })
+      stretches.push(LoudSpan { times: Span { ..block, end: step }, jitter: before })
     }
 
     if after > usual {
-      stretches.push(Stretch { times: Span { ..block, start: step }, jitter: after })
+      stretches.push(LoudSpan { times: Span { ..block, start: step }, jitter: after })
     }
   }
 
@@ -155,7 +155,7 @@ pub fn steadied(
   blanks: Blanks,
   power: [F64],
   baseline_block: Size,
-  loud: [Stretch],
+  loud: [LoudSpan],
 ) -> List<i16> {
   require power.size == levels.size
   claim result.size == levels.size

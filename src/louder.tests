@@ -2,7 +2,7 @@ import random
 import ./fixtures { band_filled_by, pick }
 
 // `level` is given a channel, a time and a sample of standard noise, in standard deviations.
-fn found_in(seed: Int, level: fn(Int, Int, F64) -> F64) -> List<Stretch> {
+fn found_in(seed: Int, level: fn(Int, Int, F64) -> F64) -> List<LoudSpan> {
   var rng = random.new(seed)
   find(band_filled_by(1000, (channel, time) => {
     (64.0 * level(channel, time, rng.normal())).round().to_int_clamped(-32_767, 32_767)

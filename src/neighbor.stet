@@ -1,14 +1,14 @@
 // A run of windows carries on across a gap that's shorter than they are, and into the next pulse.
 // This finds such a gap, so that a candidate can stop there.
 import ./band { Band }
+import ./chance { beyond_trials }
 import ./coverage { Coverage }
 import ./detect { noise_of }
 import ./track { Track }
-import ./undelayed { beyond_trials }
 
 // The band's sums along a window's sweep, added up from its middle outward in one direction. Those
 // that are `free` leave out what stronger candidates cover.
-data Profile { totals: List<Int>, free: List<Int>, noise: F64 }
+data Flank { totals: List<Int>, free: List<Int>, noise: F64 }
 
 fn added_up(take sums: List<Int>, direction: Int) -> List<Int> {
   if direction < 0 { sums.reverse() }
@@ -19,13 +19,7 @@ fn added_up(take sums: List<Int>, direction: Int) -> List<Int> {
 }
 
 // A blank would pass for a gap, so rows that have one there are left out. Returns none if all do.
-fn Profile.of(
-  band: Band,
-  covered: Coverage,
-  window: Track,
-  direction: Int,
-  size: Size,
-) -> Profile? {
+fn Flank.of(band: Band, covered: Coverage, window: Track, direction: Int, size: Size) -> Flank? {
   first = if direction > 0 {
     window.start + window.width - window.width / 2
   } else {
@@ -46,7 +40,7 @@ fn Profile.of(
   }
 
   if rows == 0 { return none }
-  Profile {
+  Flank {
     totals: added_up(sums, direction),
     free: added_up(free, direction),
     noise: F64(noise_of(rows)),
@@ -54,7 +48,7 @@ fn Profile.of(
 }
 
 // The ratio of so many consecutive sums.
-fn Profile.ratio(self, totals: [Int], start: Size, size: Size) -> F64 {
+fn Flank.ratio(self, totals: [Int], start: Size, size: Size) -> F64 {
   F64(totals[start + size] - totals[start]) / (F64(size).sqrt() * @noise)
 }
 
@@ -68,7 +62,7 @@ const plain_noise = 3.0
 const least_rise = 4.0
 
 // Returns the middle of the clearest gap that has a pulse between it and `end`.
-fn Profile.gap_before(self, end: Size) -> Size? {
+fn Flank.gap_before(self, end: Size) -> Size? {
   var found: Size? = none, clearest = least_rise
   for size in gap_sizes {
     for start in 0..end - size {
@@ -99,7 +93,7 @@ pub fn room(band: Band, covered: Coverage, window: Track, direction: Int, most: 
 
   inside = window.width / 2
   var end = inside + most + farthest
-  profile = Profile.of(band, covered, window, direction, end) else return most
-  while end > inside and profile.gap_before(end) is some(middle) { end = middle }
+  flank = Flank.of(band, covered, window, direction, end) else return most
+  while end > inside and flank.gap_before(end) is some(middle) { end = middle }
   (end - inside).clamp(0, most)
 }

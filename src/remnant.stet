@@ -4,15 +4,14 @@
 //
 // It reads only filtered samples, which power that's equal in every channel doesn't change.
 import ./band { Band }
+import ./chance { beyond_trials }
 import ./coverage { Coverage }
 import ./detect { Detection }
 import ./drift
-import ./signal { levels_per_sigma }
+import ./signal { sigma }
 import ./span { Span }
 import ./track { Track }
-import ./undelayed { beyond_trials, clear_drift, free_spans }
-
-const sigma = F64(levels_per_sigma)
+import ./undelayed { clear_drift, free_spans }
 
 // A total of samples, in standard deviations, and the variance that noise gives it.
 data Sum { total: F64 = 0.0, variance: F64 = 0.0 }

@@ -3,14 +3,13 @@ part proofs/search
 
 import ./band { Band, Row }
 import ./candidate { Candidate }
-import ./detect { Detection, Threshold, Width }
+import ./detect { Detection, Threshold, Trials, Width }
 import ./dispersion { Dm }
 import ./glare { Glare }
 import ./louder
 import ./mask { Blanking, Channel }
 import ./recording { Recording }
 import ./request
-import ./spare { Trials }
 import ./zero_dm
 
 pub data Settings {

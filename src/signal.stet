@@ -7,6 +7,10 @@ import ./fill
 // Levels are integers, so that sums of them are exact, and the same in any order.
 pub const levels_per_sigma = 64
 
+// The standard deviation and the variance of one sample of noise, in levels.
+pub const sigma = F64(levels_per_sigma)
+pub const sample_variance = levels_per_sigma * levels_per_sigma
+
 // A channel's power above its baseline. A sample that's blanked or filled has a level of 0, and no
 // part in the rest.
 pub data Signal {
@@ -32,7 +36,7 @@ pub spec fn Signal.has_levels_for(self, length: Int) -> Bool {
 // The power above the baseline, in units of the background. There's none outside the recording.
 pub fn Signal.height(self, time: Int) -> F64 {
   level = @levels.get(time) else return 0.0
-  F64(level) / F64(levels_per_sigma) * @noise / @background
+  F64(level) / sigma * @noise / @background
 }
 
 // The height, or none if the sample is blanked or filled.
@@ -43,7 +47,7 @@ pub fn Signal.known_height(self, time: Int) -> F64? {
 // Counts up to `most` samples, from this time on in a direction, that are known and are
 // clearly under a positive height. It's much quicker than asking for each one's.
 pub fn Signal.low_run(self, from: Int, direction: Int, most: Size, height: F64) -> Size {
-  low = (height * F64(levels_per_sigma) * @background / @noise).to_int_clamped(1, 32_768) - 1
+  low = (height * sigma * @background / @noise).to_int_clamped(1, 32_768) - 1
   run = min(@unknown.next(from, direction).map(time => (time - from).abs()) else most, most)
   var passed = 0
   while passed < run {
@@ -293,7 +297,7 @@ pub fn Signal.of(take power: List<F64>, block_size: Size, blanks: Blanks = no_bl
   top = try rest.find_max_by(sample => sample.abs())
 
   // A level saturates at 512 standard deviations.
-  scale = F64(levels_per_sigma) / noise
+  scale = sigma / noise
   scaled = rest.map(sample => i16((sample * scale).round().to_int_clamped(-32_767, 32_767)))
   levels = unknown.spread(scaled, length)
   page_tops = levels.chunks(page_size).filter_map(page => page.max())

@@ -5,7 +5,7 @@ import math
 import ./band { Band, Row }
 import ./coverage { Coverage }
 import ./drift
-import ./signal { levels_per_sigma }
+import ./signal { sigma }
 import ./span { Span }
 import ./track { Track }
 import ./undelayed
@@ -14,7 +14,7 @@ import ./undelayed
 // delayed by eight samples across them. A window may be wider than the pulse, and noise blurs its
 // edges, so less is asked of what's measured.
 const adjacent_rows = 8
-const least_mean = 3.0 * F64(levels_per_sigma)
+const least_mean = 3.0 * sigma
 
 // When a pulse begins and ends in one row, in samples, and its mean level in the window.
 // A blank may hide one edge, which is then in its middle, give or take the `doubt`.
@@ -24,7 +24,7 @@ fn Edges.middle(self) -> F64 { (@start + @end) / 2.0 }
 
 // How much of a sample a pulse fills. It goes by the row's own `mean`, so that a pulse that fades
 // lasts no longer where it's brighter.
-fn filled(band: Band, row: Row, time: Int, mean: F64) -> F64 {
+fn share_lit(band: Band, row: Row, time: Int, mean: F64) -> F64 {
   (2.0 * F64(band.unfiltered_level(row, time)) / mean - 0.5).clamp(0.0, 1.0)
 }
 
@@ -34,15 +34,15 @@ fn duration(band: Band, row: Row, time: Int, direction: Int, mean: F64) -> (F64,
   loop {
     next = row.blanks.skip(at, direction)
     if next != at {
-      if filled(band, row, at - direction, mean) == 0.0 { break }
+      if share_lit(band, row, at - direction, mean) == 0.0 { break }
 
       hidden = F64((next - at).abs())
-      if filled(band, row, next, mean) < 0.5 { return (total + hidden / 2.0, hidden / 2.0) }
+      if share_lit(band, row, next, mean) < 0.5 { return (total + hidden / 2.0, hidden / 2.0) }
       total += hidden
     }
 
     if band.unfiltered_level(row, next) <= 0 { break }
-    total += filled(band, row, next, mean)
+    total += share_lit(band, row, next, mean)
     at = next + direction
   }
 

@@ -2,25 +2,22 @@
 // crosses it there. The zero-DM filter spares a pulse if that would hide a burst, or if it's so
 // bright that its other rows would give a flood of detections.
 import ./band { Band, Row }
-import ./detect { Detection, Threshold, Width }
+import ./detect { Detection, Threshold, Trials }
 import ./glare { Uneven }
 import ./span { Span }
 import ./zero_dm
 
-// The windows that a search tries, and the ratio that they have to reach.
-pub data Trials { sweeps: [Size], widths: [Width], threshold: Threshold }
-
 // A fainter pulse takes too little from a burst to be worth a second look.
-const least_snr: Threshold = 25.0
+const second_look_snr: Threshold = 25.0
 
 // Returns the pulses to spare, in order of time.
 pub fn pulses_in(band: Band, means: [Int], trials: Trials) -> List<Uneven> {
-  pulses = glare.uneven_pulses(band, means, trials.widths, least_snr)
+  pulses = glare.uneven_pulses(band, means, trials.widths, second_look_snr)
   var is_in_pulse = List.filled(band.length, false)
   for pulse in pulses { is_in_pulse[pulse.start..pulse.end].fill(true) }
 
-  var spared = pulses.filter(pulse => pulse.snr >= glare.least_snr)
-  fainter = pulses.filter(pulse => pulse.snr < glare.least_snr)
+  var spared = pulses.filter(pulse => pulse.snr >= glare.flare_snr)
+  fainter = pulses.filter(pulse => pulse.snr < glare.flare_snr)
 
   // Nearby pulses share one search, of the times that a window could share with them.
   reach = (trials.sweeps.max() else 0) + (trials.widths.max() else 0)
@@ -31,15 +28,17 @@ pub fn pulses_in(band: Band, means: [Int], trials: Trials) -> List<Uneven> {
       if is_in_pulse[time] { 0 } else { filtered_level(row, time, means) }
     })
 
-    found = trials.search(rest).map(one => Detection { ..one, start: start + one.start })
+    found = detections_in(rest, trials).map(one => Detection { ..one, start: start + one.start })
     spared += group.filter(pulse => hides(pulse, found, band, means, trials.threshold))
   }
 
   spared.sorted_by(pulse => pulse.start)
 }
 
-fn Trials.search(self, band: Band) -> List<Detection> {
-  detect.find_all(band, @sweeps.filter(sweep => sweep < band.length), @widths, @threshold)
+// An excerpt may be too short for the longest sweeps.
+fn detections_in(excerpt: Band, trials: Trials) -> List<Detection> {
+  sweeps = trials.sweeps.filter(sweep => sweep < excerpt.length)
+  detect.find_all(excerpt, sweeps, trials.widths, trials.threshold)
 }
 
 fn filtered_level(row: Row, time: Size, means: [Int]) -> i16 {

@@ -11,7 +11,7 @@ import ./signal { Signal }
 const pulse_channels = 8
 
 // Noise can fake or hide a swing in fewer channels than this.
-const beyond_chance = 3
+const chance_channels = 3
 
 pub type Swing {
   axes: Axes,
@@ -56,7 +56,7 @@ fn misses(track: [Finding]) -> Size { track.count(is_miss) }
 fn is_pulse(track: [Finding], reach_per_miss: Int = 3) -> Bool {
   for start in 0..=track.size - pulse_channels {
     window = track[start..start + pulse_channels]
-    if reach(window) > beyond_chance and reach(window) >= reach_per_miss * misses(window) {
+    if reach(window) > chance_channels and reach(window) >= reach_per_miss * misses(window) {
       return true
     }
   }
@@ -82,9 +82,9 @@ pub fn greatest_dm(axes: Axes, channels: [Channel]) -> F64? {
 }
 
 // The trial delays from 0 to `last`, in the channels near a swing, from `first_channel` on.
-data Trials { first_channel: Size, longest: List<F64>, last: Int }
+data NearbyDelays { first_channel: Size, longest: List<F64>, last: Int }
 
-fn Swing.trials(self, max_dm: F64, each_side: Size = pulse_channels - 1) -> Trials {
+fn Swing.delays(self, max_dm: F64, each_side: Size = pulse_channels - 1) -> NearbyDelays {
   first = max(@channel - each_side, 0)
   count = min(@channel + each_side + 1, @channels.size) - first
 
@@ -98,51 +98,51 @@ fn Swing.trials(self, max_dm: F64, each_side: Size = pulse_channels - 1) -> Tria
   // Trials are less than a sample apart across these channels.
   (some(earliest), some(latest)) =
     (longest.min(), longest.max()) else panic("the swing's own channel is among them")
-  Trials { first_channel: first, longest, last: whole_samples(latest - earliest) + 1 }
+  NearbyDelays { first_channel: first, longest, last: whole_samples(latest - earliest) + 1 }
 }
 
-fn Swing.track(self, trials: Trials, trial: Int) -> List<Finding> {
-  share = F64(trial) / F64(trials.last)
-  List.filled_by(trials.longest.size, index => {
-    delay = whole_samples(trials.longest[index] * share)
-    @look(trials.first_channel + index, delay, delay + 1)
+fn Swing.track(self, delays: NearbyDelays, trial: Int) -> List<Finding> {
+  share = F64(trial) / F64(delays.last)
+  List.filled_by(delays.longest.size, index => {
+    delay = whole_samples(delays.longest[index] * share)
+    @look(delays.first_channel + index, delay, delay + 1)
   })
 }
 
-fn Swing.undelayed_reach(self, trials: Trials) -> Size {
-  reach(List.filled_by(trials.longest.size, index => @look(trials.first_channel + index, 0, 0)))
+fn Swing.undelayed_reach(self, delays: NearbyDelays) -> Size {
+  reach(List.filled_by(delays.longest.size, index => @look(delays.first_channel + index, 0, 0)))
 }
 
 // Returns a trial from this one on, before which the channel at `index` is neither reached nor
 // blanked.
-fn Swing.next_chance(self, trials: Trials, index: Size, trial: Int) -> Int {
-  other = @channels[trials.first_channel + index].signal() else return trials.last + 1
-  longest = trials.longest[index]
-  (from, to) = (whole_samples(longest * F64(trial) / F64(trials.last)), whole_samples(longest))
+fn Swing.next_chance(self, delays: NearbyDelays, index: Size, trial: Int) -> Int {
+  other = @channels[delays.first_channel + index].signal() else return delays.last + 1
+  longest = delays.longest[index]
+  (from, to) = (whole_samples(longest * F64(trial) / F64(delays.last)), whole_samples(longest))
 
   // A track looks at two samples, and this allows one more for rounding.
   direction = if longest > 0.0 { 1 } else { -1 }
   run = other.low_run(@time + from - 2 * direction, direction, (to - from).abs() + 6, @threshold)
   delay = from + (run - 4) * direction
   if delay * direction <= max(from * direction, 0) { return trial }
-  if longest == 0.0 { return trials.last + 1 }
-  max((F64(delay) / longest * F64(trials.last)).to_int_clamped(0, trials.last + 1), trial)
+  if longest == 0.0 { return delays.last + 1 }
+  max((F64(delay) / longest * F64(delays.last)).to_int_clamped(0, delays.last + 1), trial)
 }
 
 // Returns the first trial whose track passes a test. To pass, it has to be reached or blanked in
 // over half of its unmasked channels, or in more than chance would give. A long recording has very
 // many trials, so this leaps over those that aren't.
-fn Swing.find_trial(self, trials: Trials, passes: fn(Int, [Finding]) -> Bool) -> Int? {
-  nearby = @channels[trials.first_channel..].first_items(trials.longest.size)
-  needed = min(nearby.count(other => other is :kept(_)) / 2, beyond_chance) + 1
+fn Swing.find_trial(self, delays: NearbyDelays, passes: fn(Int, [Finding]) -> Bool) -> Int? {
+  nearby = @channels[delays.first_channel..].first_items(delays.longest.size)
+  needed = min(nearby.count(other => other is :kept(_)) / 2, chance_channels) + 1
   var chances = List.filled(nearby.size, -1), trial = 0
-  while trial <= trials.last {
-    if passes(trial, @track(trials, trial)) { return trial }
+  while trial <= delays.last {
+    if passes(trial, @track(delays, trial)) { return trial }
 
     trial += 1
-    while trial <= trials.last and chances.count(chance => 0 <= trial - chance <= stride) < needed {
+    while trial <= delays.last and chances.count(chance => 0 <= trial - chance <= stride) < needed {
       for index in 0..chances.size {
-        if chances[index] < trial { chances[index] = @next_chance(trials, index, trial) }
+        if chances[index] < trial { chances[index] = @next_chance(delays, index, trial) }
       }
 
       trial = chances.sorted()[needed - 1]
@@ -158,14 +158,14 @@ const stride = 8
 // Returns the least delay at which the swing is a pulse, or is in most of the nearby channels,
 // which may be too few for one. It's in samples across those channels.
 pub fn Swing.shared_delay(self, max_dm: F64) -> Int? {
-  @find_trial(@trials(max_dm), (_, track) => {
-    reach(track) > misses(track) or (reach(track) > beyond_chance and is_pulse(track))
+  @find_trial(@delays(max_dm), (_, track) => {
+    reach(track) > misses(track) or (reach(track) > chance_channels and is_pulse(track))
   })
 }
 
 // Whether the swing is shared more fully than chance would have it, among frequent pulses.
 pub fn Swing.is_fully_shared(self, max_dm: F64) -> Bool {
-  @find_trial(@trials(max_dm), (_, track) => {
+  @find_trial(@delays(max_dm), (_, track) => {
     reach(track) >= 4 * misses(track) or is_pulse(track, reach_per_miss: pulse_channels)
   }) is not none
 }
@@ -178,14 +178,14 @@ pub fn Swing.is_cut_short(self, max_dm: F64) -> Bool {
 // Whether an end of the recording cuts the swing short, and as far as it goes, it repeats a delayed
 // pulse in the same channel.
 fn Swing.ends_train(self, max_dm: F64) -> Bool {
-  trials = @trials(max_dm)
-  if not @track(trials, trials.last).has(:unrecorded) { return false }
+  delays = @delays(max_dm)
+  if not @track(delays, delays.last).has(:unrecorded) { return false }
 
   // Of the highest four, at most two are cut short.
   own = @channels[@channel].signal() else panic("a swing's channel isn't masked")
   for time in own.swing_times(@threshold).sorted_by(at => -own.height(at)).first_items(4) {
     whole = Swing { ..self, time }
-    if time != @time and @repeats(whole, trials) and whole.is_delayed(max_dm) { return true }
+    if time != @time and @repeats(whole, delays) and whole.is_delayed(max_dm) { return true }
   }
 
   false
@@ -197,13 +197,13 @@ fn reach_among_blanks(track: [Finding], at: Size) -> Size {
   start = (track[..at].find_last_where(is_miss) else -1) + 1
   end = at + (track[at..].find_where(is_miss) else (track.size - at))
   around = track[start..end]
-  is_wide = around.size >= pulse_channels and around.count(one => one != :masked) > beyond_chance
+  is_wide = around.size >= pulse_channels and around.count(one => one != :masked) > chance_channels
   if is_wide and around.has(:blanked) { reach(around) } else { 0 }
 }
 
-fn Swing.reaches_among_blanks(self, trials: Trials, least: Size) -> Bool {
-  at = @channel - trials.first_channel
-  @find_trial(trials, (_, track) => reach_among_blanks(track, at) >= least) is not none
+fn Swing.reaches_among_blanks(self, delays: NearbyDelays, least: Size) -> Bool {
+  at = @channel - delays.first_channel
+  @find_trial(delays, (_, track) => reach_among_blanks(track, at) >= least) is not none
 }
 
 // A pulse is followed through blanks for up to this many channels.
@@ -211,7 +211,7 @@ const farthest_channel = 32
 
 // Whether blanks may hide most of a pulse, and what's left of it shows a delay.
 fn Swing.is_partly_hidden(self, max_dm: F64) -> Bool {
-  near = @trials(max_dm)
+  near = @delays(max_dm)
   nearby = @channels[near.first_channel..].first_items(near.longest.size)
   if not nearby.any(other => other.signal()?.unknown.is_empty() == false) { return false }
 
@@ -221,17 +221,17 @@ fn Swing.is_partly_hidden(self, max_dm: F64) -> Bool {
   if not strict.reaches_among_blanks(near, 1) { return false }
 
   // The pulse may come out again on the far side, where chance has more channels to pick from.
-  far = @trials(max_dm, farthest_channel)
+  far = @delays(max_dm, farthest_channel)
   @patch().is_delayed()
     or strict.reaches_among_blanks(near, strict.undelayed_reach(near) + 1)
     or strict.reaches_among_blanks(far, strict.undelayed_reach(far) + 2)
 }
 
-fn Swing.repeats(self, whole: Swing, trials: Trials) -> Bool {
-  whole.find_trial(trials, (trial, model) => {
+fn Swing.repeats(self, whole: Swing, delays: NearbyDelays) -> Bool {
+  whole.find_trial(delays, (trial, model) => {
     if not is_pulse(model) { return false }
 
-    track = @track(trials, trial)
+    track = @track(delays, trial)
     pairs = List.filled_by(track.size, index => (model[index], track[index]))
     pairs.has((:reached, :unrecorded)) and not pairs.has((:reached, :missed))
   }) is not none
@@ -247,10 +247,10 @@ fn Swing.is_delayed(self, max_dm: F64) -> Bool {
 
 // Follows the swing at each delay up to `max_dm`.
 pub fn Swing.shape(self, max_dm: F64) -> Shape {
-  trials = @trials(max_dm)
+  delays = @delays(max_dm)
   var best_reach = 0
-  _ = @find_trial(trials, (_, track) => {
-    if reach(track) > max(best_reach, beyond_chance) and is_pulse(track) {
+  _ = @find_trial(delays, (_, track) => {
+    if reach(track) > max(best_reach, chance_channels) and is_pulse(track) {
       best_reach = reach(track)
     }
 
@@ -258,7 +258,7 @@ pub fn Swing.shape(self, max_dm: F64) -> Shape {
   })
 
   if best_reach == 0 { return :lone }
-  if best_reach >= @undelayed_reach(trials) + beyond_chance { :slanted } else { :upright }
+  if best_reach >= @undelayed_reach(delays) + chance_channels { :slanted } else { :upright }
 }
 
 fn whole_samples(delay: F64) -> Int { delay.floor().to_int() else panic("a delay is finite") }
@@ -272,7 +272,7 @@ pub fn Swing.is_broadband(self) -> Bool {
 // The last channel in one direction that shares the swing, within a sample of its time.
 fn Swing.edge(self, direction: Int) -> Size {
   var edge = @channel, channel = @channel + direction, missed = 0
-  while 0 <= channel < @channels.size and missed < beyond_chance {
+  while 0 <= channel < @channels.size and missed < chance_channels {
     match @look(channel, -1, 1) {
       :reached => {
         edge = channel

@@ -19,16 +19,16 @@ test "no trial that a swing may pass is leapt over" (seed: u16) {
   })
 
   found = Swing.at(axes, channels, number, time) else panic("the power rises there")
-  trials = found.trials(pick(edit rng, [3.0, 400.0, 1200.0]))
+  delays = found.delays(pick(edit rng, [3.0, 400.0, 1200.0]))
   var tried = Set<Int>()
-  _ = found.find_trial(trials, (trial, _) => {
+  _ = found.find_trial(delays, (trial, _) => {
     tried.add(trial)
     false
   })
 
-  for trial in 0..=trials.last {
-    track = found.track(trials, trial)
+  for trial in 0..=delays.last {
+    track = found.track(delays, trial)
     open = track.count(finding => finding is :reached | :blanked)
-    expect tried.has(trial) or (open <= beyond_chance and open <= misses(track))
+    expect tried.has(trial) or (open <= chance_channels and open <= misses(track))
   }
 }

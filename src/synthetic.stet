@@ -44,9 +44,9 @@ pub data Scene {
 }
 
 // A pulse on the grid. Times are in samples, and there's a start for each channel.
-data Track { starts: List<F64>, width: F64, height: F64 }
+data Footprint { starts: List<F64>, width: F64, height: F64 }
 
-fn Track.new(pulse: Pulse, axes: Axes) -> Track {
+fn Footprint.new(pulse: Pulse, axes: Axes) -> Footprint {
   starts = List.filled_by(axes.channel_count, channel => {
     delay = dispersion.delay_seconds(pulse.dm, axes.mhz(channel), axes.top_mhz())
     (pulse.seconds + delay) / axes.sample_seconds
@@ -61,10 +61,10 @@ fn Track.new(pulse: Pulse, axes: Axes) -> Track {
 
   // A pulse that's shorter than a sample still competes with a whole sample's noise.
   area = pulse.snr * noise * (max(width, 1.0) / F64(axes.channel_count)).sqrt()
-  Track { starts, width, height: area / width }
+  Footprint { starts, width, height: area / width }
 }
 
-fn Track.power(self, channel: Size, time: Size) -> F64 {
+fn Footprint.power(self, channel: Size, time: Size) -> F64 {
   start = @starts[channel]
   overlap = min(start + @width, F64(time + 1)) - max(start, F64(time))
   if overlap > 0.0 { overlap * @height } else { 0.0 }
@@ -72,7 +72,7 @@ fn Track.power(self, channel: Size, time: Size) -> F64 {
 
 // Passes each spectrum to `add`, in `encoding`. The same scene always gives the same bytes.
 pub fn Scene.each_spectrum<E>(self, add: fn([u8]) fails E) {
-  tracks = @pulses.map(pulse => Track(pulse, @axes))
+  footprints = @pulses.map(pulse => Footprint(pulse, @axes))
   var noises = List.filled(@axes.channel_count, noise)
   for channel in @noisy_channels { noises[channel] = loud_noise }
 
@@ -81,7 +81,7 @@ pub fn Scene.each_spectrum<E>(self, add: fn([u8]) fails E) {
     spectrum.clear()
     for channel, deviation in noises {
       var power = mean_power + deviation * rng.normal()
-      for track in tracks { power += track.power(channel, time) }
+      for footprint in footprints { power += footprint.power(channel, time) }
       spectrum.put_le32(F32(power).bits())
     }
 

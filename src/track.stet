@@ -75,7 +75,7 @@ fn middle_row(totals: [Int], floor: Int) -> Size? {
 
 // Looks for the track that holds most of a pulse, among those that cross its peak in the `pivot`
 // row. A row's total counts only if it's above `floor`.
-data Search {
+data Pursuit {
   band: read Band,
   covered: read Coverage,
   peak: Detection,
@@ -83,9 +83,9 @@ data Search {
   floor: Int,
 }
 
-fn Search.total(self, along: Track) -> Int { sum_above(along.totals(@band, @covered), @floor) }
+fn Pursuit.total(self, along: Track) -> Int { sum_above(along.totals(@band, @covered), @floor) }
 
-fn Search.climb(self, from: Track) -> Track {
+fn Pursuit.climb(self, from: Track) -> Track {
   claim result == from or result.crosses_in(@peak, @pivot)
 
   var best = from, most = @total(from), has_moved = true
@@ -105,7 +105,7 @@ fn Search.climb(self, from: Track) -> Track {
 }
 
 // A pulse looks wide at the wrong delay. A track that stayed so wide could take in the next pulse.
-fn Search.narrow(self, wide: Track) -> Track {
+fn Pursuit.narrow(self, wide: Track) -> Track {
   claim result == wide or result.crosses_in(@peak, @pivot)
 
   whole = @total(wide)
@@ -120,7 +120,7 @@ fn Search.narrow(self, wide: Track) -> Track {
 }
 
 // The sum of the uncovered levels that are in both tracks.
-fn Search.shared_total(self, a: Track, b: Track) -> Int {
+fn Pursuit.shared_total(self, a: Track, b: Track) -> Int {
   var total = 0
   for index, row in @band.rows {
     (a_start, b_start) = (a.start + row.delay(a.sweep), b.start + row.delay(b.sweep))
@@ -133,7 +133,7 @@ fn Search.shared_total(self, a: Track, b: Track) -> Int {
 }
 
 // A weaker peak may be noise, of which a low threshold gives too many to follow.
-pub const least_snr: Snr = 6.0
+pub const least_followed_snr: Snr = 6.0
 
 // A track covers every row, so one that crossed a long blank in a few could swallow other pulses.
 const farthest_beyond = 64
@@ -179,7 +179,7 @@ fn Track.around(peak: Detection) -> Track {
 pub fn follow(band: Band, covered: Coverage, peak: Detection) -> Track? {
   claim if result is some(found) { found.crosses(peak, band) }
 
-  if peak.snr < least_snr { return none }
+  if peak.snr < least_followed_snr { return none }
 
   fitted = fit(band, covered, peak)
   if band.rows.all(row => row.blanks.is_empty()) { return fitted }
@@ -206,17 +206,17 @@ fn fit(band: Band, covered: Coverage, peak: Detection) -> Track? {
     (Int.min_value(), 3 * noise_of(samples_left(band.rows, own.sweep, own.start, own.width)))
   }
 
-  search = Search { band, covered, peak, pivot: band.rows[try middle_row(totals, floor)], floor }
-  best = search.climb(own)
+  pursuit = Pursuit { band, covered, peak, pivot: band.rows[try middle_row(totals, floor)], floor }
+  best = pursuit.climb(own)
 
   // What's in the peak's run is covered anyway, and a track that leaves most of the peak behind is
   // another pulse's.
   start = min(peak.run_start + peak.width / 2, peak.start) - 1
   end = max(peak.run_end - peak.width / 2, peak.start + peak.width) + 1
-  in_run = search.shared_total(best, Track { ..own, start, width: end - start })
-  gain = min(search.total(best) - search.total(own), best.totals(band, covered).sum() - in_run)
-  if gain > by_chance and 2 * search.shared_total(best, own) > totals.sum() {
-    return search.narrow(best)
+  in_run = pursuit.shared_total(best, Track { ..own, start, width: end - start })
+  gain = min(pursuit.total(best) - pursuit.total(own), best.totals(band, covered).sum() - in_run)
+  if gain > by_chance and 2 * pursuit.shared_total(best, own) > totals.sum() {
+    return pursuit.narrow(best)
   }
 
   // Beside an end, the peak's run stops where the first channel does, and the pulse may go on.

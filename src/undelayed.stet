@@ -4,28 +4,12 @@
 part proofs/undelayed
 
 import ./band { Band, Row }
+import ./chance { beyond_chance, beyond_trials, deviations }
 import ./coverage { Coverage }
 import ./detect { Detection, floor_sqrt }
 import ./drift
-import ./signal { levels_per_sigma }
+import ./signal { sample_variance, sigma }
 import ./span { Span, are_in_order, has_time }
-
-const sigma = F64(levels_per_sigma)
-
-// Noise stays under this many standard deviations, even at the best of a pulse's trials.
-pub const beyond_trials = 5
-
-// And under this many in a single trial.
-const beyond_chance = 3
-
-const sample_variance = levels_per_sigma * levels_per_sigma
-
-// So many standard deviations of a sum with this variance.
-fn deviations(times: Size, variance: Size) -> Int {
-  claim result == floor_sqrt(times * times * variance)
-
-  (times * times * variance).isqrt()
-}
 
 // The total that gives this many samples a ratio of 5.
 spec fn ratio_of_five(samples: Int) -> Int { floor_sqrt(25 * sample_variance * samples) }

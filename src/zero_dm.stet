@@ -1,8 +1,8 @@
 // The zero-DM filter, which takes from each sample the mean of its spectrum.
 import ./band { Band, Row }
-import ./detect
+import ./detect { Trials }
 import ./losses { Losses }
-import ./spare { Trials }
+import ./spare
 
 // Whether this is less than one level, a 64th of a standard deviation, from the mean of the samples
 // at a time that aren't blanked. It's exact if they're all the same.

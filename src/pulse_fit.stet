@@ -2,12 +2,13 @@
 // at a delay. But it still has one spectrum, which rises and falls at the same times in every row.
 // This fits such a pulse to the samples that are left, with no delay and with a peak's.
 import ./band { Band }
+import ./chance { beyond_trials }
 import ./coverage { Coverage }
 import ./detect { Detection, noise_of }
-import ./signal { levels_per_sigma }
+import ./signal { sample_variance }
 import ./span { Span }
 import ./track
-import ./undelayed { beyond_trials, free_spans }
+import ./undelayed { free_spans }
 
 // A pulse has a height for each of this many parts of the band, and for each step in time.
 const band_parts = 32
@@ -68,21 +69,17 @@ fn Fit.multiple(self) -> F64 {
 
 // The square of its ratio, less what noise would give.
 fn Fit.energy(self) -> F64 {
-  if @norm > 0.0 {
-    @matched * @multiple() / F64(levels_per_sigma * levels_per_sigma) - 1.0
-  } else {
-    0.0
-  }
+  if @norm > 0.0 { @matched * @multiple() / F64(sample_variance) - 1.0 } else { 0.0 }
 }
 
 // Its level is a part's height in the spectrum, times a step's in the profile.
-data Pulse { spectrum: List<F64>, profile: List<F64>, energy: F64 }
+data Model { spectrum: List<F64>, profile: List<F64>, energy: F64 }
 
 const rounds = 20
 
 // Fits the profile and the spectrum in turn, starting from this spectrum.
-fn Grid.pulse(self, spectrum: [F64]) -> Pulse {
-  var pulse = Pulse { spectrum: copy spectrum, profile: [], energy: 0.0 }
+fn Grid.pulse(self, spectrum: [F64]) -> Model {
+  var pulse = Model { spectrum: copy spectrum, profile: [], energy: 0.0 }
   for _ in 0..rounds {
     var fits = List.filled(@cells[0].size, Fit {})
     for part, cells in @cells {
@@ -115,7 +112,7 @@ fn Grid.spectrum_at(self, peak: Detection) -> List<F64> {
 
 // Whether an undelayed pulse gives a peak's window all of its total but a tenth, or what noise
 // could.
-fn Grid.is_owed_to(self, pulse: Pulse, band: Band, covered: Coverage, peak: Detection) -> Bool {
+fn Grid.is_owed_to(self, pulse: Model, band: Band, covered: Coverage, peak: Detection) -> Bool {
   var total = 0, rest = 0.0
   for index, row in band.rows {
     start = peak.start + row.delay(peak.sweep)
@@ -149,7 +146,7 @@ pub fn fits(band: Band, covered: Coverage, peak: Detection) -> Bool {
     not result
   }
 
-  if peak.sweep == 0 or peak.snr < track.least_snr { return false }
+  if peak.sweep == 0 or peak.snr < track.least_followed_snr { return false }
   if undelayed.is_above_every_spectrum(band, covered, peak) { return false }
 
   spectrum = Grid(band, covered, peak, peak.sweep).spectrum_at(peak)
