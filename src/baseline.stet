@@ -1,12 +1,12 @@
 // A channel's baseline is made of straight lines, through a knot at the middle of each block.
-import ./blank { Blanks }
 import ./span { Span }
+import ./time_set { TimeSet }
 
-// A channel with fewer samples than this can't be measured, if blanks have taken the others.
+// A channel with fewer samples than this can't be measured, if the others are left out.
 pub const least_samples = 32
 
 // Divides a channel's remaining samples into blocks. The samples are numbered one after another,
-// and `left` gives their times, unless none are blanked.
+// and `left` gives their times, unless none are left out.
 pub type Blocks { edges: List<Size>, middles: List<F64>, left: List<Span> = [] }
 
 // The edges of nearly equal parts. Rounding to the nearest keeps the middle ones centered, which
@@ -24,12 +24,17 @@ pub fn Blocks.even(length: Size, size: Size) -> Blocks {
   }
 }
 
-// Makes about as many blocks as there'd be with nothing blanked, but none across a long blank.
+// Makes about as many blocks as there'd be with nothing left out, but none across a long gap.
 // `middle` is the average that's used for power, and is given a block's times.
-pub fn Blocks.around(blanks: Blanks, length: Size, size: Size, middle: fn([F64]) -> F64) -> Blocks {
-  if blanks.is_empty() { return Blocks.even(length, size) }
+pub fn Blocks.around(
+  left_out: TimeSet,
+  length: Size,
+  size: Size,
+  middle: fn([F64]) -> F64,
+) -> Blocks {
+  if left_out.is_empty() { return Blocks.even(length, size) }
 
-  left = blanks.left_in(Span { start: 0, end: length })
+  left = left_out.left_in(Span { start: 0, end: length })
   remaining = left.sum(span => span.size())
   var edges: List<Size> = [0], middles = List<F64>(), times = List<F64>(), first = 0
   for index, span in left {
@@ -86,7 +91,7 @@ fn Baseline.line(self, left: Size) -> Line {
   Line { ..level, length, slope: (@knots[left + 1] - level.level) / length }
 }
 
-// A line carries on past its knots, up to an end or a long blank. It levels off after its own
+// A line carries on past its knots, up to an end or a long gap. It levels off after its own
 // length, since its slope is partly noise.
 fn Line.at(self, time: F64) -> F64 {
   @level + @slope * min(max(time - @time, -@length), 2.0 * @length)
@@ -115,7 +120,7 @@ pub fn Blocks.subtract(self, edit power: [F64], baseline: Baseline) {
   }
 }
 
-// Does the same faster, where nothing is blanked.
+// Does the same faster, where nothing is left out.
 fn subtract_evenly(edit power: [F64], knots: [F64]) {
   count = knots.size
   blocks_per_sample = F64(count) / F64(power.size)

@@ -32,11 +32,11 @@ test "a span's samples are either counted as blanked or left" (steps: [Added; 3]
   (start, end) = (min(probe.start, probe.end), max(probe.start, probe.end))
   expect blanks.count(start, end) == reasons[start..end].count(reason => reason is not none)
 
-  left = blanks.left_of([Span { start, end }])
+  left = blanks.times.left_of([Span { start, end }])
   for time, reason in reasons {
     expect blanks.has(time) == (reason is not none)
-    expect blanks.skip(time, 1) == time + (reasons[time..].find(none) else (40 - time))
-    expect blanks.skip(time, -1)
+    expect blanks.times.skip(time, 1) == time + (reasons[time..].find(none) else (40 - time))
+    expect blanks.times.skip(time, -1)
       == (reasons[..time + 1].find_last_where(one => one is none) else -1)
     expect left.count(span => span.start <= time < span.end)
       == Int(start <= time < end and reason is none)

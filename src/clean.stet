@@ -4,27 +4,8 @@ import ./blank { Blanks }
 import ./mask { Channel }
 import ./recording { Recording }
 import ./signal { Signal }
-import ./span { Span, has_time }
+import ./span { Span, runs_of }
 import ./spiky
-
-// The longest spans of samples that pass a test.
-fn runs_of(power: [F64], passes: fn(F64) -> Bool) -> List<Span> {
-  claim every time, sample in power { has_time(result, time) == passes(sample) }
-
-  var runs = List<Span>()
-  for time, sample in power {
-    invariant every run in runs { run.start < run.end <= time }
-
-    if not passes(sample) { continue }
-    if edit runs.last() is some(run) and run.end == time {
-      run.end = time + 1
-    } else {
-      runs.push(Span { start: time, end: time + 1 })
-    }
-  }
-
-  runs
-}
 
 // Zeros are a dropout if there are this many in a row, or they're this many standard deviations
 // below the baseline.
@@ -58,7 +39,7 @@ pub fn inspect(power: [F64], block_size: Size, requested: Blanks) -> Channel {
 
   length = power.size
   var blanks = requested.plus(runs_of(power, sample => not sample.is_finite()), :invalid, length)
-  zeros = blanks.left_of(runs_of(power, sample => sample == 0.0))
+  zeros = blanks.times.left_of(runs_of(power, sample => sample == 0.0))
 
   // Zeros would raise the noise that they're judged by, so they're left out at first.
   between = mask.inspect(power, block_size, blanks.plus(zeros, :dropout, length))
@@ -68,7 +49,7 @@ pub fn inspect(power: [F64], block_size: Size, requested: Blanks) -> Channel {
   var lost = zeros.filter(run => run.size() >= dropout_run)
   if between is :kept(own) {
     // That would leave coarsely rounded noise with too little, if zero is one of its usual values.
-    lost += deep_among(short, own, signal.rounding_of(own.blanks.remove_from(power)))
+    lost += deep_among(short, own, signal.rounding_of(own.blanks.times.remove_from(power)))
     if size_of(lost) == size_of(zeros) { return between }
   }
 
@@ -77,7 +58,7 @@ pub fn inspect(power: [F64], block_size: Size, requested: Blanks) -> Channel {
 
     blanks = blanks.plus(lost, :dropout, length)
     channel = mask.inspect(power, block_size, blanks)
-    lost = deep_among(blanks.left_of(short), channel.signal() else return channel, 0.0)
+    lost = deep_among(blanks.times.left_of(short), channel.signal() else return channel, 0.0)
     if lost.is_empty() { return channel }
   }
 }

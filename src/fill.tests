@@ -1,6 +1,6 @@
 import random
-import ./blank { no_blanks }
 import ./fixtures { blanks_at }
+import ./time_set { no_times }
 
 // Noise of one standard deviation, but for one value from sample 100 on.
 fn flat_for(size: Size, value: F64) -> List<F64> {
@@ -11,7 +11,7 @@ fn flat_for(size: Size, value: F64) -> List<F64> {
   })
 }
 
-fn filled_count(power: [F64]) -> Size { added_to(no_blanks, power).count(0, power.size) }
+fn filled_count(power: [F64]) -> Size { added_to(no_times, power).count(0, power.size) }
 
 test "sixteen samples of one value are a fill" {
   expect filled_count(flat_for(15, 0.0)) == 0
@@ -25,8 +25,8 @@ test "a flat stretch isn't a fill if it's the highest value, or is far below the
 }
 
 test "blanked samples make no run longer" {
-  blanks = blanks_at([(110, 120)], 400)
-  expect added_to(blanks, flat_for(30, 0.0)) == blanks
+  blanked = blanks_at([(110, 120)], 400).times
+  expect added_to(blanked, flat_for(30, 0.0)) == blanked
 }
 
 test "next to none of coarsely rounded noise is taken for a fill" (seed: u8) {

@@ -87,7 +87,7 @@ pub fn kept_channel(take levels: List<i16>, blanks: Blanks = no_blanks) -> Chann
     peak: 1.0,
     peak_time: 0,
     blanks,
-    unknown: blanks,
+    unknown: blanks.times,
   })
 }
 

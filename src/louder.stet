@@ -1,9 +1,9 @@
 // Finds the times at which noise is louder across the band, and scales it down to its usual size.
 import parallel
 import ./band { Band }
-import ./baseline
+import ./baseline { least_samples }
 import ./blank { Blanks }
-import ./mask
+import ./signal { Signal }
 import ./span { Span }
 
 const block_size = 16
@@ -149,7 +149,7 @@ pub fn find(band: Band) -> List<LoudSpan> {
 }
 
 // A channel's levels, with its louder noise scaled down. The other times are scaled again from its
-// `power`, as if those stretches were blanked.
+// `power`, without those stretches, if enough are left to measure.
 pub fn steadied(
   levels: [i16],
   blanks: Blanks,
@@ -161,9 +161,10 @@ pub fn steadied(
   claim result.size == levels.size
   claim if blanks.are_zero_in(levels) { blanks.are_zero_in(result) }
 
-  left_out = blanks.plus(loud.map(stretch => stretch.times), :spike, power.size)
-  quiet = mask.inspect(power, baseline_block, left_out)
-  var steady = if quiet is :kept(own) { copy own.levels } else { copy levels }
+  left_out = blanks.times.plus(loud.map(stretch => stretch.times), power.size)
+  has_enough = power.size - left_out.count(0, power.size) >= least_samples
+  quiet = if has_enough { Signal.leaving_out(left_out, power, baseline_block) } else { none }
+  var steady = if quiet is some(own) { copy own.levels } else { copy levels }
   for stretch in loud {
     for time in stretch.times.start..stretch.times.end {
       steady[time] = i16(Int(levels[time]) * unit_jitter / max(stretch.jitter, unit_jitter))

@@ -3,6 +3,7 @@ import math
 import ./baseline { Baseline, Blocks }
 import ./blank { Blanks, no_blanks }
 import ./fill
+import ./time_set { TimeSet, no_times }
 
 // Levels are integers, so that sums of them are exact, and the same in any order.
 pub const levels_per_sigma = 64
@@ -21,7 +22,7 @@ pub data Signal {
   peak: F64,        // The largest swing either way, in units of the background.
   peak_time: Size,
   blanks: Blanks = no_blanks,
-  unknown: Blanks = no_blanks,  // The samples that are blanked or filled.
+  unknown: TimeSet = no_times,  // The samples that weren't measured, being blanked or filled.
   baseline: Baseline = baseline.flat,
   page_tops: List<i16> = [],  // The highest level in each page, if that's known.
 }
@@ -278,8 +279,20 @@ pub fn Signal.of(take power: List<F64>, block_size: Size, blanks: Blanks = no_bl
     own.has_levels_for((old power).size) and own.blanks == blanks
   }
 
+  var own = try Signal.leaving_out(blanks.times, power, block_size)
+  own.blanks = blanks
+  own
+}
+
+// Does the same without these times, whatever the cause. It records no blanks.
+pub fn Signal.leaving_out(left_out: TimeSet, take power: List<F64>, block_size: Size) -> Signal? {
+  claim if result is some(own) {
+    own.levels.size == (old power).size
+      and every time, level in own.levels { level == 0 or not left_out.covers(time) }
+  }
+
   length = power.size
-  unknown = fill.added_to(blanks, power)
+  unknown = fill.added_to(left_out, power)
   var rest = unknown.remove_from(power)
   if rest.is_empty() { return none }
 
@@ -308,7 +321,6 @@ pub fn Signal.of(take power: List<F64>, block_size: Size, blanks: Blanks = no_bl
     gross,
     peak: rest[top].abs() / background,
     peak_time: unknown.time_of(top),
-    blanks,
     unknown,
     baseline: measures.baseline,
     page_tops,

@@ -32,7 +32,7 @@ fn share_lit(band: Band, row: Row, time: Int, mean: F64) -> F64 {
 fn duration(band: Band, row: Row, time: Int, direction: Int, mean: F64) -> (F64, F64) {
   var at = time, total = 0.0
   loop {
-    next = row.blanks.skip(at, direction)
+    next = row.blanks.times.skip(at, direction)
     if next != at {
       if share_lit(band, row, at - direction, mean) == 0.0 { break }
 

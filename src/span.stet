@@ -14,3 +14,23 @@ pub spec fn are_in_order(spans: [Span]) -> Bool {
     every earlier in 0..later { spans[earlier].end <= span.start }
   }
 }
+
+// The longest spans of samples that pass a test.
+pub fn runs_of<T>(samples: [T], passes: fn(T) -> Bool) -> List<Span> {
+  claim every time, sample in samples { has_time(result, time) == passes(sample) }
+  claim are_in_order(result) and every run in result { run.start < run.end }
+
+  var runs = List<Span>()
+  for time, sample in samples {
+    invariant are_in_order(runs) and every run in runs { run.start < run.end <= time }
+
+    if not passes(sample) { continue }
+    if edit runs.last() is some(run) and run.end == time {
+      run.end = time + 1
+    } else {
+      runs.push(Span { start: time, end: time + 1 })
+    }
+  }
+
+  runs
+}

@@ -80,7 +80,7 @@ pub fn free_spans(
     result == [Span { start, end }]
   }
 
-  band.rows[index].blanks.left_of(covered.gaps(index, start, end))
+  band.rows[index].blanks.times.left_of(covered.gaps(index, start, end))
 }
 
 // For each time from `start` on, the total and the count of some of the channels' levels.
