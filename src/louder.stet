@@ -22,7 +22,10 @@ fn jitter(row: [i16], next: [i16], time: Size) -> Int {
   (before + after - 2 * (Int(row[time]) - next[time])).abs()
 }
 
-// The mean jitter of noise that has one standard deviation.
+// The mean jitter of noise that has one standard deviation, which is 64 levels. A jitter weighs six
+// samples by 1, 1 and 2 in each row, so its variance is 12 times a sample's. The mean size of
+// normal noise is sqrt(2 / pi) of its standard deviation, and 64 * sqrt(12) * sqrt(2 / pi) is
+// 176.9.
 const unit_jitter = 176
 
 // A row that's flat during a block is blanked, filled or saturated, and says nothing of the noise.
@@ -76,22 +79,39 @@ fn Loudness.of(jitters: [Int]) -> Loudness {
 
 fn median(values: [Int]) -> Int { values.sorted()[values.size / 2] }
 
-// The jitter of the quiet blocks, if they're at least an eighth of those that have any.
+// A block is quiet if its jitter is at most this percentage of the one that's an eighth of the way
+// up, which is among the lowest that steady noise gives. Six fifths was found by trial. Much more
+// would count louder noise as usual.
+const quiet_percent = 120
+
+// The median jitter of the quiet blocks, if they're at least an eighth of those that have any.
 fn usual_of(jitters: [Int]) -> Int? {
   var known = jitters.filter(one => one > 0)
   known.sort_by_int(one => one)
   low = try known.get(known.size / 8)
-  known[known.count(one => 5 * one <= 6 * low) / 2]
+  known[known.count(one => 100 * one <= quiet_percent * low) / 2]
 }
+
+// A block is raised if its jitter is over this percentage of the usual one. Steady noise passes
+// that now and then, so `is_loud` judges each run of them. It was found by trial. Much more would
+// miss a slight rise.
+const raised_percent = 107
 
 // Any 100 samples hold this many whole blocks.
 const least_blocks = 5
 
+// A run's excess adds up how far each block is above the usual jitter, as a share of that. So five
+// blocks of half as much again have 2.5. This least excess was found by trial. At 1.5, the edges of
+// one burst in thousands passed for louder noise.
+const least_excess = 2.5
+
 // Whether a run of raised blocks is more than chance or a burst's edges would give.
 fn is_loud(run: [Loudness], usual: Int) -> Bool {
   excess = F64(run.sum(block => block.jitter - usual)) / F64(usual)
+
+  // The mean of so many jitters is off by about one part in their root, and this allows ten.
   by_chance = 10.0 * F64(run.size) / F64(run.sum(block => block.count)).sqrt()
-  run.size >= least_blocks and excess > max(by_chance, 2.5)
+  run.size >= least_blocks and excess > max(by_chance, least_excess)
 }
 
 // Where in a block the jitter most likely steps from one mean to another.
@@ -127,7 +147,7 @@ pub fn find(band: Band) -> List<LoudSpan> {
   })
 
   usual = usual_of(smooth.map(one => one.jitter)) else return []
-  jitters = smooth.chunks_by(one => 100 * one.jitter > 107 * usual).flat_map(run => {
+  jitters = smooth.chunks_by(one => 100 * one.jitter > raised_percent * usual).flat_map(run => {
     if is_loud(run, usual) { run.map(one => one.jitter) } else { List.filled(run.size, usual) }
   })
 

@@ -129,11 +129,26 @@ fn Grid.is_owed_to(self, pulse: Model, band: Band, covered: Coverage, peak: Dete
   rest <= F64(max(total / 10, by_noise))
 }
 
-// How much more energy a delay may fit by chance. A mask or a blank may leave little to tell it
-// from none. The less of its window a pulse then fills, the more the noise has picked that window.
+// The next three numbers were found by trial, and have no derivation. Allowing less lists more
+// undelayed pulses as bursts, and allowing more dismisses more bursts of small delay.
+//
+// A delay may always fit better by one part in this many of its energy. One in ten would lose wide
+// bursts in eight channels.
+const parts_always = 50.0
+
+// A mask or a blank may leave little to tell a delay from none. The less of its window a pulse then
+// fills, the more the noise has picked that window. So a delay may also fit better by one part in
+// this many of the energy that the window misses.
+const parts_if_cut = 4.0
+
+// That's up to this much, the square of a ratio of about 9, since noise doesn't grow with a burst.
+const most_if_cut = 80.0
+
+// How much more energy a delay may fit by chance than none does, given that it fits this much.
 fn by_chance(energy: F64, band: Band, peak: Detection, is_cut: Bool) -> F64 {
   filling = (F64(peak.total) / F64(noise_of(band.rows.size * peak.width))).powi(2)
-  energy / 50.0 + if is_cut { ((energy - filling) / 4.0).clamp(0.0, 80.0) } else { 0.0 }
+  if_cut = ((energy - filling) / parts_if_cut).clamp(0.0, most_if_cut)
+  energy / parts_always + if is_cut { if_cut } else { 0.0 }
 }
 
 // The fit to a fainter pulse is mostly noise.
