@@ -167,6 +167,17 @@ pub fn Band.excerpt(self, times: Span, level: fn(Row, Size) -> i16) -> Band {
 
 pub fn Band.is_filtered(self) -> Bool { not @means.is_empty() }
 
+// Whether no sample is blanked from `start` to `end`.
+pub spec fn Band.is_whole(self, start: Int, end: Int) -> Bool {
+  every row in @rows { row.blanks.are_outside(start, end) }
+}
+
+pub fn Band.has_blanks(self, span: Span) -> Bool {
+  claim if @is_whole(span.start, span.end) { not result }
+
+  @rows.any(row => row.blanks.count(span.start, span.end) > 0)
+}
+
 // A row's level before any filter. It's 0 outside the recording.
 pub fn Band.unfiltered_level(self, row: Row, time: Int) -> Int {
   level = row.levels.get(time) else return 0

@@ -2,6 +2,7 @@
 import ./band { Band }
 import ./coverage { Coverage, Outline }
 import ./detect { Detection, Snr, Threshold }
+import ./free { Free }
 import ./hollow
 import ./remnant
 import ./slant
@@ -39,25 +40,25 @@ fn Candidate.new(band: Band, covered: Coverage, peak: Detection, snr: Snr) -> Ca
 
   proof coverage.apart_is_clear(covered, band, peak.start, end)
 
+  free = Free { band, covered }
+
   // These two are none without the zero-DM filter.
-  whole = hollow.whole_pulse(band, covered, peak)
-  var source = remnant.source_of(band, covered, peak)
+  whole = hollow.whole_pulse(free, peak)
+  var source = remnant.source_of(free, peak)
 
   // A window that runs along an undelayed pulse's tail can seem to show a delay at its edges.
   window = whole else Track.of(peak)
-  is_astray = source is some(pulse)
-    and hollow.match_of(pulse, band, covered) > hollow.match_of(window, band, covered)
-  has_plain_slant = not is_astray and slant.is_plain(band, covered, window)
+  is_astray = source is some(pulse) and hollow.match_of(pulse, free) > hollow.match_of(window, free)
+  has_plain_slant = not is_astray and slant.is_plain(free, window)
   if has_plain_slant { source = none }
   Candidate {
     peak,
     snr,
     detections: [peak],
-    track: source
-      else hollow.with_tail(whole else track.follow(band, covered, peak), band, covered, peak),
+    track: source else hollow.with_tail(whole else track.follow(band, covered, peak), free, peak),
     has_false_delay: source is not none
-      or undelayed.has_false_delay(band, covered, peak)
-      or pulse_fit.fits(band, covered, peak),
+      or undelayed.has_false_delay(free, peak)
+      or pulse_fit.fits(free, peak),
     has_plain_slant,
   }
 }

@@ -3,6 +3,7 @@ import random
 import ./channel_list { ChannelList }
 import ./coverage { Coverage }
 import ./fixtures { Flash, band_of, pick, spectra_by, spectra_with, with_each }
+import ./free { Free }
 import ./mask { Blanking }
 import ./recording { Axes }
 import ./report { Report }
@@ -235,5 +236,6 @@ test "a bright, narrow burst is above every filtered spectrum, and a remnant isn
   (flash, expected) = each((Flash { ..faint, height: 3.0 }, true), (spike, false))
   findings = searched(axes, spectra_with(axes, 400, 1, [flash]), filtering)
   peak = findings.candidates[0].peak
-  expect undelayed.is_above_every_spectrum(findings.band, Coverage(findings.band), peak) == expected
+  covered = Coverage(findings.band)
+  expect undelayed.is_above_every_spectrum(Free { band: findings.band, covered }, peak) == expected
 }

@@ -3,48 +3,45 @@
 // This finds the whole pulse, so that the rest of it starts no more candidates.
 import math
 import parallel
-import ./band { Band }
-import ./coverage { Coverage }
 import ./detect { Detection }
+import ./free { Free }
 import ./signal { sigma }
 import ./span { Span }
 import ./track { Track }
-import ./undelayed { free_spans }
 
 // A pulse may have its own height in each of this many parts of the band.
 const band_parts = 16
 
+// A track's free samples in one part, with their total and what the filter took from them.
+data Part { spans: List<Span> = [], total: Int = 0, taken: Int = 0 }
+
 // The square of the ratio with which the filtered samples match a flat pulse along this track, once
 // that's filtered too. Its heights are those before the filter, so power that's equal in every row
 // may spoil a match, but never makes one.
-pub fn match_of(along: Track, band: Band, covered: Coverage) -> F64 {
-  var sums = List.filled(along.sweep + along.width, 0.0), matched = 0.0, energy = 0.0
-  part_size = band.rows.size.ceil_div(band_parts)
-  for first in 0..band.rows.size by part_size {
-    var total = 0, taken = 0, spans = List<Span>()
-    for index in first..min(first + part_size, band.rows.size) {
-      row = band.rows[index]
-      start = along.start + row.delay(along.sweep)
-      (from, to) = (start.clamp(0, band.length), (start + along.width).clamp(0, band.length))
-      for span in free_spans(band, covered, index, from, to) {
-        total += row.levels[span.start..span.end].sum(level => Int(level))
-        taken += band.means[span.start..span.end].sum()
-        spans.push(span)
-      }
-    }
+pub fn match_of(along: Track, free: Free) -> F64 {
+  part_size = free.band.rows.size.ceil_div(band_parts)
+  var parts = List.filled(free.band.rows.size.ceil_div(part_size), Part {})
+  free.each_span(along, (index, span) => {
+    edit part = parts[index / part_size]
+    part.total += free.band.rows[index].levels[span.start..span.end].sum(level => Int(level))
+    part.taken += free.band.means[span.start..span.end].sum()
+    part.spans.push(span)
+  })
 
-    if total + taken <= 0 { continue }
-    count = F64(spans.sum(span => span.end - span.start))
-    height = F64(total + taken) / count
-    matched += height * F64(total) / sigma
+  var sums = List.filled(along.sweep + along.width, 0.0), matched = 0.0, energy = 0.0
+  for part in parts {
+    if part.total + part.taken <= 0 { continue }
+    count = F64(part.spans.sum(span => span.size()))
+    height = F64(part.total + part.taken) / count
+    matched += height * F64(part.total) / sigma
     energy += height * height * count
-    for span in spans {
+    for span in part.spans {
       for edit sum in sums[span.start - along.start..span.end - along.start] { sum += height }
     }
   }
 
   // The filter leaves only rounding errors of a pulse that's even and undelayed.
-  left = energy - math.dot(sums, sums) / F64(band.rows.size)
+  left = energy - math.dot(sums, sums) / F64(free.band.rows.size)
   if matched > 0.0 and left > energy * 1e-9 { matched * matched / left } else { 0.0 }
 }
 
@@ -87,23 +84,23 @@ const most_widths = 8
 const farthest_edge = 64
 
 // Returns the track that matches a peak's pulse best, or none if the filter can't have hollowed it.
-pub fn whole_pulse(band: Band, covered: Coverage, peak: Detection) -> Track? {
-  claim if result is some(found) { band.is_filtered() and found.crosses(peak, band) }
+pub fn whole_pulse(free: Free, peak: Detection) -> Track? {
+  claim if result is some(found) { free.band.is_filtered() and found.crosses(peak, free.band) }
 
-  if not band.is_filtered() or peak.snr < track.least_followed_snr { return none }
+  if not free.band.is_filtered() or peak.snr < track.least_followed_snr { return none }
   if not (0 < peak.sweep <= most_widths * peak.width) { return none }
 
-  var best = Track.of(peak), most = match_of(best, band, covered), has_moved = true
+  var best = Track.of(peak), most = match_of(best, free), has_moved = true
   while has_moved {
     has_moved = false
     tracks = neighbors(best, max(peak.width, farthest_edge))
-    for index, matched in parallel.map(tracks, next => match_of(next, band, covered)) {
+    for index, matched in parallel.map(tracks, next => match_of(next, free)) {
       if matched > most { (best, most, has_moved) = (tracks[index], matched, true) }
     }
   }
 
   // A sample more on each side allows for rounded delays.
-  Track { ..best, start: best.start - 1, width: best.width + 2 }.if_crossing(peak, band)
+  Track { ..best, start: best.start - 1, width: best.width + 2 }.if_crossing(peak, free.band)
 }
 
 // A tail halves within this many widths. Power that stays up is something else, and a track that
@@ -111,12 +108,12 @@ pub fn whole_pulse(band: Band, covered: Coverage, peak: Detection) -> Track? {
 const slowest_halving = 4.0
 
 // How long the filtered levels of these rows stay clearly raised after a track, as they fade.
-fn tail_in(rows: [Size], along: Track, band: Band, covered: Coverage) -> Size {
+fn tail_in(rows: [Size], along: Track, free: Free) -> Size {
   step = max(along.width / 4, 1)
   var length = 0, first: Int? = none
   loop {
     next = Track { ..along, start: along.start + along.width + length, width: step }
-    (total, samples) = next.measure(band, covered, rows)
+    (total, samples) = next.measure(free.band, free.covered, rows)
     by_chance = 3 * detect.noise_of(samples)
     fading = 0.5.pow(F64(length) / (slowest_halving * F64(along.width)))
     if total <= by_chance or F64(total - by_chance) > F64(first else total) * fading {
@@ -130,19 +127,19 @@ fn tail_in(rows: [Size], along: Track, band: Band, covered: Coverage) -> Size {
 
 // The filter sinks a long tail in the rows that a pulse reaches first, which ends its peak's run.
 // In the last rows, the tail goes on. This lengthens the pulse's track to take that in.
-pub fn with_tail(found: Track?, band: Band, covered: Coverage, peak: Detection) -> Track? {
-  claim result == found or (result is some(longer) and longer.crosses(peak, band))
+pub fn with_tail(found: Track?, free: Free, peak: Detection) -> Track? {
+  claim result == found or (result is some(longer) and longer.crosses(peak, free.band))
 
-  if not band.is_filtered() or peak.sweep == 0 or peak.snr < track.least_followed_snr {
+  if not free.band.is_filtered() or peak.sweep == 0 or peak.snr < track.least_followed_snr {
     return found
   }
 
   own = found else Track.of(peak)
-  rows = List.filled_by(band.rows.size, index => Size(index))
+  rows = List.filled_by(free.band.rows.size, index => Size(index))
   parts = rows.chunks(rows.size.ceil_div(band_parts))
-  tail = parts.map(part => tail_in(part, own, band, covered)).max() else return found
+  tail = parts.map(part => tail_in(part, own, free)).max() else return found
 
   // Half a width is covered anyway.
   if 2 * tail <= own.width { return found }
-  Track { ..own, width: own.width + tail }.if_crossing(peak, band) else found
+  Track { ..own, width: own.width + tail }.if_crossing(peak, free.band) else found
 }

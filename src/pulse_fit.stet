@@ -3,12 +3,13 @@
 // This fits such a pulse to the samples that are left, with no delay and with a peak's.
 import ./band { Band }
 import ./chance { beyond_trials }
-import ./coverage { Coverage }
 import ./detect { Detection, noise_of }
+import ./fit { Fit }
+import ./free { Free }
 import ./signal { sample_variance }
 import ./span { Span }
-import ./track
-import ./undelayed { free_spans }
+import ./track { Track }
+import ./undelayed
 
 // A pulse has a height for each of this many parts of the band, and for each step in time.
 const band_parts = 32
@@ -22,55 +23,33 @@ data Cell { total: F64 = 0.0, count: F64 = 0.0 }
 // The samples in a span, with the delays of this sweep undone.
 data Grid { span: Span, sweep: Size, step: Size, part_size: Size, cells: List<List<Cell>> }
 
-fn Grid.new(band: Band, covered: Coverage, peak: Detection, sweep: Size) -> Grid {
-  span = Span {
-    start: max(peak.start - peak.width, 0),
-    end: min(peak.start + peak.sweep + 2 * peak.width, band.length),
-  }
-
-  (step, part_size) = (step_for(peak), band.rows.size.ceil_div(band_parts))
-  steps = List.filled((span.end - span.start + sweep).ceil_div(step), Cell {})
+fn Grid.new(free: Free, peak: Detection, sweep: Size) -> Grid {
+  span = free.around(Track.of(peak), peak.width)
+  (step, part_size) = (step_for(peak), free.band.rows.size.ceil_div(band_parts))
+  steps = List.filled((span.size() + sweep).ceil_div(step), Cell {})
   var grid = Grid {
     span,
     sweep,
     step,
     part_size,
-    cells: List.filled(band.rows.size.ceil_div(part_size), steps),
+    cells: List.filled(free.band.rows.size.ceil_div(part_size), steps),
   }
 
-  for index, row in band.rows {
-    delay = row.delay(sweep)
-    for free in free_spans(band, covered, index, span.start, span.end) {
-      for time in free.start..free.end {
-        at = grid.step_at(time - delay)
-        edit cell = grid.cells[index / part_size][at]
-        cell.total += F64(band.unfiltered_level(row, time))
-        cell.count += 1.0
-      }
+  free.each_span(Track.during(span), (index, times) => {
+    row = free.band.rows[index]
+    (part, delay) = (index / part_size, row.delay(sweep))
+    for time in times.start..times.end {
+      at = grid.step_at(time - delay)
+      edit cell = grid.cells[part][at]
+      cell.total += F64(free.band.unfiltered_level(row, time))
+      cell.count += 1.0
     }
-  }
+  })
 
   grid
 }
 
 fn Grid.step_at(self, time: Int) -> Size { (time + @sweep - @span.start) / @step }
-
-// The multiple of some weights that fits their cells best.
-data Fit { matched: F64 = 0.0, norm: F64 = 0.0 }
-
-fn Fit.add(edit self, cell: Cell, weight: F64) {
-  @matched += weight * cell.total
-  @norm += weight * weight * cell.count
-}
-
-fn Fit.multiple(self) -> F64 {
-  if @norm > 0.0 { @matched / @norm } else { 0.0 }
-}
-
-// The square of its ratio, less what noise would give.
-fn Fit.energy(self) -> F64 {
-  if @norm > 0.0 { @matched * @multiple() / F64(sample_variance) - 1.0 } else { 0.0 }
-}
 
 // Its level is a part's height in the spectrum, times a step's in the profile.
 data Model { spectrum: List<F64>, profile: List<F64>, energy: F64 }
@@ -83,14 +62,14 @@ fn Grid.pulse(self, spectrum: [F64]) -> Model {
   for _ in 0..rounds {
     var fits = List.filled(@cells[0].size, Fit {})
     for part, cells in @cells {
-      for at, cell in cells { fits[at].add(cell, pulse.spectrum[part]) }
+      for at, cell in cells { fits[at].add(cell.total, pulse.spectrum[part], cell.count) }
     }
 
     pulse.profile = fits.map(fit => fit.multiple())
-    pulse.energy = fits.sum(fit => fit.energy())
+    pulse.energy = fits.sum(fit => fit.energy(F64(sample_variance)))
     for part, cells in @cells {
       var fit = Fit {}
-      for at, cell in cells { fit.add(cell, pulse.profile[at]) }
+      for at, cell in cells { fit.add(cell.total, pulse.profile[at], cell.count) }
       pulse.spectrum[part] = fit.multiple()
     }
   }
@@ -103,7 +82,7 @@ fn Grid.spectrum_at(self, peak: Detection) -> List<F64> {
   @cells.map(cells => {
     var fit = Fit {}
     for cell in cells[@step_at(peak.start)..@step_at(peak.start + peak.width - 1) + 1] {
-      fit.add(cell, 1.0)
+      fit.add(cell.total, count: cell.count)
     }
 
     fit.multiple()
@@ -112,20 +91,18 @@ fn Grid.spectrum_at(self, peak: Detection) -> List<F64> {
 
 // Whether an undelayed pulse gives a peak's window all of its total but a tenth, or what noise
 // could.
-fn Grid.is_owed_to(self, pulse: Model, band: Band, covered: Coverage, peak: Detection) -> Bool {
+fn Grid.is_owed_to(self, pulse: Model, free: Free, peak: Detection) -> Bool {
   var total = 0, rest = 0.0
-  for index, row in band.rows {
-    start = peak.start + row.delay(peak.sweep)
-    for free in free_spans(band, covered, index, start, start + peak.width) {
-      for time in free.start..free.end {
-        total += row.levels[time]
-        rest += F64(band.unfiltered_level(row, time))
-          - pulse.spectrum[index / @part_size] * pulse.profile[@step_at(time)]
-      }
+  free.each_span(Track.of(peak), (index, times) => {
+    row = free.band.rows[index]
+    for time in times.start..times.end {
+      total += row.levels[time]
+      rest += F64(free.band.unfiltered_level(row, time))
+        - pulse.spectrum[index / @part_size] * pulse.profile[@step_at(time)]
     }
-  }
+  })
 
-  by_noise = min(beyond_trials * noise_of(peak.samples(band)), total / 2)
+  by_noise = min(beyond_trials * noise_of(peak.samples(free.band)), total / 2)
   rest <= F64(max(total / 10, by_noise))
 }
 
@@ -155,26 +132,24 @@ fn by_chance(energy: F64, band: Band, peak: Detection, is_cut: Bool) -> F64 {
 const least_energy = 120.0
 
 // Whether a detection that's about to start a candidate is part of an undelayed pulse.
-pub fn fits(band: Band, covered: Coverage, peak: Detection) -> Bool {
-  claim if undelayed.is_on_plain_noise(band, peak)
-      and covered.is_clear(peak.start, peak.start + peak.sweep + peak.width) {
+pub fn fits(free: Free, peak: Detection) -> Bool {
+  claim if undelayed.is_on_plain_noise(free.band, peak)
+      and free.covered.is_clear(peak.start, peak.start + peak.sweep + peak.width) {
     not result
   }
 
   if peak.sweep == 0 or peak.snr < track.least_followed_snr { return false }
-  if undelayed.is_above_every_spectrum(band, covered, peak) { return false }
+  if undelayed.is_above_every_spectrum(free, peak) { return false }
 
-  spectrum = Grid(band, covered, peak, peak.sweep).spectrum_at(peak)
-  at_once = Grid(band, covered, peak, 0)
+  spectrum = Grid(free, peak, peak.sweep).spectrum_at(peak)
+  at_once = Grid(free, peak, 0)
   pulse = at_once.pulse(spectrum)
-  if pulse.energy < least_energy or not at_once.is_owed_to(pulse, band, covered, peak) {
-    return false
-  }
+  if pulse.energy < least_energy or not at_once.is_owed_to(pulse, free, peak) { return false }
 
   // The peak of a burst in part of the band may be at several times its delay.
-  is_cut = band.rows.size < band.axes.channel_count or undelayed.has_blanks(band, at_once.span)
+  is_cut = free.band.rows.size < free.band.axes.channel_count or free.band.has_blanks(at_once.span)
   [1, 2, 4].all(times => {
-    energy = Grid(band, covered, peak, peak.sweep / times).pulse(spectrum).energy
-    energy <= pulse.energy + by_chance(energy, band, peak, is_cut)
+    energy = Grid(free, peak, peak.sweep / times).pulse(spectrum).energy
+    energy <= pulse.energy + by_chance(energy, free.band, peak, is_cut)
   })
 }

@@ -3,8 +3,8 @@
 // zero-DM filter, which would blur them.
 import math
 import ./band { Band, Row }
-import ./coverage { Coverage }
 import ./drift
+import ./free { Free }
 import ./signal { sigma }
 import ./span { Span }
 import ./track { Track }
@@ -51,13 +51,16 @@ fn duration(band: Band, row: Row, time: Int, direction: Int, mean: F64) -> (F64,
 
 // Returns none unless the row is bright in the part of the window that isn't covered, and shows
 // one of its edges.
-fn Edges.of(band: Band, covered: Coverage, found: Track, index: Size) -> Edges? {
-  row = band.rows[index]
+fn Edges.of(free: Free, found: Track, index: Size) -> Edges? {
+  row = free.band.rows[index]
   start = found.start + row.delay(found.sweep)
-  gaps =
-    covered.gaps(index, start.clamp(0, band.length), (start + found.width).clamp(0, band.length))
+  gaps = free.covered.gaps(
+    index,
+    start.clamp(0, free.band.length),
+    (start + found.width).clamp(0, free.band.length),
+  )
   gap = try gaps.max_by(span => span.size())
-  own = List.filled_by(gap.size(), at => band.unfiltered_level(row, gap.start + at))
+  own = List.filled_by(gap.size(), at => free.band.unfiltered_level(row, gap.start + at))
   samples = own.size - row.blanks.count(gap.start, gap.end)
   if samples == 0 { return none }
 
@@ -65,8 +68,8 @@ fn Edges.of(band: Band, covered: Coverage, found: Track, index: Size) -> Edges? 
   if mean < least_mean { return none }
 
   top = gap.start + try own.find_max_by(level => level)
-  (before, start_doubt) = duration(band, row, top - 1, -1, mean)
-  (after, end_doubt) = duration(band, row, top, 1, mean)
+  (before, start_doubt) = duration(free.band, row, top - 1, -1, mean)
+  (after, end_doubt) = duration(free.band, row, top, 1, mean)
   if start_doubt > 0.0 and end_doubt > 0.0 { return none }
   Edges { index, start: F64(top) - before, end: F64(top) + after, mean, start_doubt, end_doubt }
 }
@@ -115,43 +118,43 @@ fn is_delayed(rows: [Edges]) -> Bool {
 
 // Where a blank leaves only the tail of a smooth pulse, that seems to end later. So among blanks,
 // the power itself has to move from row to row.
-fn is_owed_to_blanks(band: Band, covered: Coverage, rows: [Edges], width: Size) -> Bool {
+fn is_owed_to_blanks(free: Free, rows: [Edges], width: Size) -> Bool {
   step = max(width / 8, 1)
   (some(first), some(last)) =
     (rows.min_by(edges => edges.start), rows.max_by(edges => edges.end)) else return false
   span = Span {
-    start: (first.start - F64(step)).to_int_clamped(0, band.length),
-    end: (last.end + F64(step + 1)).to_int_clamped(0, band.length),
+    start: (first.start - F64(step)).to_int_clamped(0, free.band.length),
+    end: (last.end + F64(step + 1)).to_int_clamped(0, free.band.length),
   }
 
-  if rows.all(edges => band.rows[edges.index].blanks.count(span.start, span.end) == 0) {
+  if rows.all(edges => free.band.rows[edges.index].blanks.count(span.start, span.end) == 0) {
     return false
   }
 
-  profiles = rows.map(edges => undelayed.profile(band, covered, edges.index, span))
+  profiles = rows.map(edges => free.heights(edges.index, span))
   not drift.is_clear(profiles, step, undelayed.clear_drift)
 }
 
 // Judges the window of a pulse that's about to start a candidate.
-pub fn is_plain(band: Band, covered: Coverage, found: Track) -> Bool {
+pub fn is_plain(free: Free, found: Track) -> Bool {
   var rows = List<Edges?>()
-  for index, row in band.rows {
+  for index, row in free.band.rows {
     // A row in which blanks may hide the pulse is passed over, as a masked channel is.
     start = found.start + row.delay(found.sweep)
-    edges = Edges.of(band, covered, found, index)
+    edges = Edges.of(free, found, index)
     if edges is not none or row.blanks.count(start - found.width, start + 2 * found.width) == 0 {
       rows.push(edges)
     }
   }
 
-  if band.axes.step_mhz > 0.0 { rows.reverse() }
+  if free.band.axes.step_mhz > 0.0 { rows.reverse() }
 
   // Rows that have less than half of the power may be another pulse's.
   var balance = 0.0
   for run in rows.split_where(row => row is none) {
     bright = with_hidden_edges_placed(run.filter_map(row => row))
     power = math.sum_of(bright, edges => edges.mean)
-    balance += if is_delayed(bright) and not is_owed_to_blanks(band, covered, bright, found.width) {
+    balance += if is_delayed(bright) and not is_owed_to_blanks(free, bright, found.width) {
       power
     } else {
       -power

@@ -3,12 +3,18 @@
 import ./band { Band, Row, samples_left }
 import ./coverage { Coverage }
 import ./detect { Detection, Snr, Width, noise_of }
+import ./span { Span }
 
 // A window at any sweep, which may lie partly outside the recording.
 pub data Track { sweep: Size, start: Int, width: Width }
 
 pub fn Track.of(found: Detection) -> Track {
   Track { sweep: found.sweep, start: found.start, width: found.width }
+}
+
+// The undelayed window that has just these times.
+pub fn Track.during(span: Span) -> Track {
+  Track { sweep: 0, start: span.start, width: span.size() }
 }
 
 // Whether the track overlaps or adjoins a peak's window, in some channel.

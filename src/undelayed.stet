@@ -5,9 +5,9 @@ part proofs/undelayed
 
 import ./band { Band, Row }
 import ./chance { beyond_chance, beyond_trials, deviations }
-import ./coverage { Coverage }
 import ./detect { Detection, floor_sqrt }
 import ./drift
+import ./free { Free }
 import ./signal { sample_variance, sigma }
 import ./span { Span, are_in_order, has_time }
 
@@ -27,11 +27,6 @@ spec fn row_total(row: Row, found: Detection) -> Int {
 // A window's total, less a ratio of 5.
 spec fn clear_total(band: Band, found: Detection) -> Int {
   band.rows.sum(row => row_total(row, found)) - ratio_of_five(band.rows.size * found.width)
-}
-
-// Whether no sample is blanked from `start` to `end`.
-spec fn is_whole(band: Band, start: Int, end: Int) -> Bool {
-  every row in band.rows { row.blanks.are_outside(start, end) }
 }
 
 // Whether a window's samples are those of a delayed pulse on plain noise.
@@ -60,27 +55,11 @@ pub spec fn is_on_plain_noise(band: Band, found: Detection) -> Bool {
   }
 
   end <= band.length
-    and is_whole(band, found.start, end)
+    and band.is_whole(found.start, end)
     and 0 < clear <= Int.max_value()
     and is_above_band
     and (is_faint or is_spread)
     and (is_above_any_choice or not band.is_filtered())
-}
-
-// The times from `start` to `end` that are neither covered nor blanked, in the row at `index`.
-pub fn free_spans(
-  band: Band,
-  covered: Coverage,
-  index: Size,
-  start: Size,
-  end: Size,
-) -> List<Span> {
-  claim are_in_order(result)
-  claim if covered.is_clear(start, end) and is_whole(band, start, end) and start < end {
-    result == [Span { start, end }]
-  }
-
-  band.rows[index].blanks.times.left_of(covered.gaps(index, start, end))
 }
 
 // For each time from `start` on, the total and the count of some of the channels' levels.
@@ -160,12 +139,6 @@ fn Tally.best_window(self, width: Size) -> Int {
   best
 }
 
-pub fn has_blanks(band: Band, span: Span) -> Bool {
-  claim if is_whole(band, span.start, span.end) { not result }
-
-  band.rows.any(row => row.blanks.count(span.start, span.end) > 0)
-}
-
 // The most that an undelayed pulse in a spectrum can give a window, for each sample of its width.
 fn most_from(band: Band, time: Size) -> Int {
   claim result
@@ -184,38 +157,39 @@ fn most_from(band: Band, time: Size) -> Int {
 
 // Whether a detection is too high for any undelayed pulse to have given it, since no spectrum
 // during its sweep comes near it. A blank could hide one that does.
-pub fn is_above_every_spectrum(band: Band, covered: Coverage, found: Detection) -> Bool {
-  claim if is_on_plain_noise(band, found)
-      and covered.is_clear(found.start, found.start + found.sweep + found.width) {
+pub fn is_above_every_spectrum(free: Free, found: Detection) -> Bool {
+  claim if is_on_plain_noise(free.band, found)
+      and free.covered.is_clear(found.start, found.start + found.sweep + found.width) {
     result
   }
 
   span = Span { start: found.start, end: found.start + found.sweep + found.width }
-  if has_blanks(band, span) { return false }
+  if free.band.has_blanks(span) { return false }
 
   var total = 0
-  for index, row in band.rows {
-    invariant if covered.is_clear(span.start, span.end) and span.end <= band.length {
-      total == band.rows[..index].sum(added => row_total(added, found))
+  for index, row in free.band.rows {
+    invariant if free.covered.is_clear(span.start, span.end) and span.end <= free.band.length {
+      total == free.band.rows[..index].sum(added => row_total(added, found))
     }
 
     start = found.start + row.delay(found.sweep)
-    total += covered.uncovered_total(band, index, start, start + found.width)
+    total += free.covered.uncovered_total(free.band, index, start, start + found.width)
   }
 
-  clear = total - deviations(beyond_trials, band.rows.size * found.width * sample_variance)
-  spec is_plain = is_on_plain_noise(band, found) and covered.is_clear(span.start, span.end)
+  clear = total - deviations(beyond_trials, free.band.rows.size * found.width * sample_variance)
+  spec is_plain =
+    is_on_plain_noise(free.band, found) and free.covered.is_clear(span.start, span.end)
   limit = clear / found.width
   for at in 0..found.sweep + found.width {
     prove if is_plain {
-      band.rows.sum(row => level_at(row, found.start + at)) <= limit
+      free.band.rows.sum(row => level_at(row, found.start + at)) <= limit
     }
 
-    prove if is_plain and band.is_filtered() {
-      2 * band.rows.sum(row => raised(row, found.start + at)) <= limit
+    prove if is_plain and free.band.is_filtered() {
+      2 * free.band.rows.sum(row => raised(row, found.start + at)) <= limit
     }
 
-    if most_from(band, found.start + at) > limit { return false }
+    if most_from(free.band, found.start + at) > limit { return false }
   }
 
   true
@@ -223,39 +197,39 @@ pub fn is_above_every_spectrum(band: Band, covered: Coverage, found: Detection) 
 
 // Whether a detection stands on power that's in the other channels at the same times, and doesn't
 // clearly rise above it.
-fn is_everywhere_at_once(band: Band, covered: Coverage, found: Detection) -> Bool {
-  claim if is_on_plain_noise(band, found)
-      and covered.is_clear(found.start, found.start + found.sweep + found.width) {
+fn is_everywhere_at_once(free: Free, found: Detection) -> Bool {
+  claim if is_on_plain_noise(free.band, found)
+      and free.covered.is_clear(found.start, found.start + found.sweep + found.width) {
     not result
   }
 
   size = found.sweep + found.width
-  spec is_clear = covered.is_clear(found.start, found.start + size)
-    and is_whole(band, found.start, found.start + size)
-    and found.start + size <= band.length
+  spec is_clear = free.covered.is_clear(found.start, found.start + size)
+    and free.band.is_whole(found.start, found.start + size)
+    and found.start + size <= free.band.length
   var inside = Tally(found.start, size), whole = Tally(found.start, size)
-  for index, row in band.rows {
+  for index, row in free.band.rows {
     invariant if is_clear {
-      inside.totals.sum() == band.rows[..index].sum(added => row_total(added, found))
+      inside.totals.sum() == free.band.rows[..index].sum(added => row_total(added, found))
         and inside.counts.sum() == index * found.width
         and every at in 0..size {
           whole.counts[at] == index
             and whole.totals[at]
-              == band.rows[..index].sum(added => level_at(added, found.start + at))
+              == free.band.rows[..index].sum(added => level_at(added, found.start + at))
         }
     }
 
     start = found.start + row.delay(found.sweep)
-    inside.add(row, free_spans(band, covered, index, start, start + found.width))
-    whole.add(row, free_spans(band, covered, index, found.start, found.start + size))
+    inside.add(row, free.spans(index, start, start + found.width))
+    whole.add(row, free.spans(index, found.start, found.start + size))
   }
 
   excess = inside.excess(whole)
-  spec clear = clear_total(band, found)
-  prove if is_clear and is_on_plain_noise(band, found) {
+  spec clear = clear_total(free.band, found)
+  prove if is_clear and is_on_plain_noise(free.band, found) {
     inside.totals.sum() - excess <= clear
   } by {
-    prove inside.is_part_of(whole, band.rows.size, clear / found.width)
+    prove inside.is_part_of(whole, free.band.rows.size, clear / found.width)
   }
 
   inside.stands_on_floor(excess, inside.variance(whole))
@@ -327,24 +301,24 @@ fn Tally.stands_on_floor(self, excess: Int, variance: Int) -> Bool {
 data Bright { index: Size, start: Size, total: Int }
 
 // Whether these rows are as strong with no delay, give or take noise.
-fn is_as_strong_undelayed(band: Band, covered: Coverage, rows: [Bright], width: Size) -> Bool {
+fn is_as_strong_undelayed(free: Free, rows: [Bright], width: Size) -> Bool {
   claim every limit: Int {
-    if stay_under(band, rows, width, limit) and 10 * width * limit < 9 * total_of(rows) {
+    if stay_under(free.band, rows, width, limit) and 10 * width * limit < 9 * total_of(rows) {
       not result
     }
   }
 
-  span = span_around(band, rows, width)
+  span = span_around(free.band, rows, width)
   var nearby = Tally(span.start, span.end - span.start)
   for position, row in rows {
     invariant nearby.start == span.start and nearby.totals.size == span.end - span.start
     invariant every at, sum in nearby.totals {
-      sum <= raised_among(band, rows[..position], span.start + at)
+      sum <= raised_among(free.band, rows[..position], span.start + at)
     }
 
     // Power that's further from the row's own window may be another pulse's.
-    own = span_around(band, [row], width)
-    nearby.add(band.rows[row.index], covered.gaps(row.index, own.start, own.end))
+    own = span_around(free.band, [row], width)
+    nearby.add(free.band.rows[row.index], free.covered.gaps(row.index, own.start, own.end))
   }
 
   total = rows.sum(row => row.total)
@@ -358,19 +332,19 @@ pub const clear_drift = 4.0
 
 // Whether the power comes later in the second half of these rows than in the first, by more than
 // noise would give. This sees a delay that's far less than the pulse's width.
-fn drifts(band: Band, covered: Coverage, rows: [Bright], width: Size) -> Bool {
-  span = span_around(band, rows, width)
+fn drifts(free: Free, rows: [Bright], width: Size) -> Bool {
+  span = span_around(free.band, rows, width)
   size = span.end - span.start
   step = max(width / 4, 1)
-  if rows.any(row => band.rows[row.index].blanks.count(span.start, span.end) > 0) {
-    profiles = rows.map(row => profile(band, covered, row.index, span))
+  if rows.any(row => free.band.rows[row.index].blanks.count(span.start, span.end) > 0) {
+    profiles = rows.map(row => free.heights(row.index, span))
     return drift.is_clear(profiles, step, clear_drift)
   }
 
   var halves = List.filled(2, Tally(span.start, size))
   for position, row in rows {
-    gaps = covered.gaps(row.index, span.start, span.end)
-    halves[2 * position / rows.size].add(band.rows[row.index], gaps)
+    gaps = free.covered.gaps(row.index, span.start, span.end)
+    halves[2 * position / rows.size].add(free.band.rows[row.index], gaps)
   }
 
   // With no delay the halves are in proportion, and the terms cancel.
@@ -385,18 +359,6 @@ fn drifts(band: Band, covered: Coverage, rows: [Bright], width: Size) -> Bool {
   moved > clear_drift * sigma * variance.sqrt()
 }
 
-// A row's levels in standard deviations, or none where they're covered or blanked.
-pub fn profile(band: Band, covered: Coverage, index: Size, span: Span) -> List<F64?> {
-  var heights: List<F64?> = List.filled(span.end - span.start, none)
-  for free in free_spans(band, covered, index, span.start, span.end) {
-    for time in free.start..free.end {
-      heights[time - span.start] = F64(band.rows[index].levels[time]) / sigma
-    }
-  }
-
-  heights
-}
-
 // The rows' windows, which are in order, and one more on each side.
 fn span_around(band: Band, rows: [Bright], width: Size) -> Span {
   Span {
@@ -406,31 +368,32 @@ fn span_around(band: Band, rows: [Bright], width: Size) -> Span {
 }
 
 // Whether a detection owes its ratio to channels that are bright by themselves, and show no delay.
-fn is_local_spike(band: Band, covered: Coverage, found: Detection) -> Bool {
-  claim if is_on_plain_noise(band, found)
-      and covered.is_clear(found.start, found.start + found.sweep + found.width) {
+fn is_local_spike(free: Free, found: Detection) -> Bool {
+  claim if is_on_plain_noise(free.band, found)
+      and free.covered.is_clear(found.start, found.start + found.sweep + found.width) {
     not result
   }
 
   spec end = found.start + found.sweep + found.width
-  spec is_clear = covered.is_clear(found.start, end) and is_whole(band, found.start, end)
+  spec is_clear = free.covered.is_clear(found.start, end) and free.band.is_whole(found.start, end)
   var bright = List<Bright>(), rest = 0, rest_samples: Size = 0
-  for index, row in band.rows {
+  for index, row in free.band.rows {
     invariant bright.size <= index
       and every one in bright { found.start <= one.start <= found.start + found.sweep }
     invariant every time: Int {
-      raised_among(band, bright, time) <= band.rows[..index].sum(seen => raised(seen, time))
+      raised_among(free.band, bright, time)
+        <= free.band.rows[..index].sum(seen => raised(seen, time))
     }
 
     invariant if is_clear {
-      rest + total_of(bright) == band.rows[..index].sum(seen => row_total(seen, found))
+      rest + total_of(bright) == free.band.rows[..index].sum(seen => row_total(seen, found))
         and rest_samples <= index * found.width
         and (bright.is_empty()
-          or any seen in band.rows { row_total(seen, found) > ratio_of_five(found.width) })
+          or any seen in free.band.rows { row_total(seen, found) > ratio_of_five(found.width) })
     }
 
     start = found.start + row.delay(found.sweep)
-    total = covered.uncovered_total(band, index, start, start + found.width)
+    total = free.covered.uncovered_total(free.band, index, start, start + found.width)
     samples = found.width - row.blanks.count(start, start + found.width)
     if total > deviations(beyond_trials, samples * sample_variance) {
       bright.push(Bright { index, start, total })
@@ -444,29 +407,28 @@ fn is_local_spike(band: Band, covered: Coverage, found: Detection) -> Bool {
     return false
   }
 
-  bright.sort_by(row => band.rows[row.index].lag)
+  bright.sort_by(row => free.band.rows[row.index].lag)
   proof roots_rise(
     25 * rest_samples * sample_variance,
-    25 * sample_variance * band.rows.size * found.width,
+    25 * sample_variance * free.band.rows.size * found.width,
   )
-  spec limit = clear_total(band, found) * 9 / 10 / found.width - 1
-  prove if is_clear and is_on_plain_noise(band, found) {
-    10 * found.width * limit < 9 * clear_total(band, found)
-      and stay_under(band, bright, found.width, limit)
+  spec limit = clear_total(free.band, found) * 9 / 10 / found.width - 1
+  prove if is_clear and is_on_plain_noise(free.band, found) {
+    10 * found.width * limit < 9 * clear_total(free.band, found)
+      and stay_under(free.band, bright, found.width, limit)
   }
 
-  prove if is_clear { total_of(bright) >= clear_total(band, found) }
+  prove if is_clear { total_of(bright) >= clear_total(free.band, found) }
 
-  is_as_strong_undelayed(band, covered, bright, found.width)
-    and not drifts(band, covered, bright, found.width)
+  is_as_strong_undelayed(free, bright, found.width) and not drifts(free, bright, found.width)
 }
 
 // Judges a detection that's about to start a candidate, leaving out the samples that are covered.
-pub fn has_false_delay(band: Band, covered: Coverage, found: Detection) -> Bool {
-  claim if is_on_plain_noise(band, found)
-      and covered.is_clear(found.start, found.start + found.sweep + found.width) {
+pub fn has_false_delay(free: Free, found: Detection) -> Bool {
+  claim if is_on_plain_noise(free.band, found)
+      and free.covered.is_clear(found.start, found.start + found.sweep + found.width) {
     not result
   }
 
-  is_everywhere_at_once(band, covered, found) or is_local_spike(band, covered, found)
+  is_everywhere_at_once(free, found) or is_local_spike(free, found)
 }
