@@ -237,6 +237,8 @@ pub fn samples_left(rows: [Row], sweep: Size, start: Int, width: Size) -> Int {
   })
 }
 
+pub spec fn Row.level_at(self, time: Int) -> Int { @levels.get(time) else 0 }
+
 // The level of a row at `time`, once its delay is undone.
 pub spec fn Row.aligned(self, sweep: Int, time: Int) -> Int {
   @levels.get(time + @exact_delay(sweep)) else 0

@@ -14,11 +14,11 @@ test "blanks never give an undelayed pulse a drift, whatever its spectrum" (seed
   blanks = List.filled_by(8, _ => draw_blanks(edit rng, 60))
   heights = List.filled_by(8, _ => F64(rng.below(500)))
   profiles = pulse(0, (at, time) => if blanks[at].has(time) { none } else { heights[at] })
-  expect not is_clear(profiles, 1 + rng.below(5), 0.001)
+  expect not among_blanks(profiles, 1 + rng.below(5), 0.001)
 }
 
 test "one edge is enough to show a delay" {
   delay = each(1, -1)
-  expect is_clear(pulse(delay, (_, time) => if time < 30 { none } else { 6.0 }), 2, 3.0)
+  expect among_blanks(pulse(delay, (_, time) => if time < 30 { none } else { 6.0 }), 2, 3.0)
     == (delay > 0)
 }

@@ -3,6 +3,7 @@
 import math
 import ./band { Band, Row }
 import ./detect { Detection, Snr, Threshold, Width }
+import ./drift
 import ./losses { Losses }
 import ./signal { sigma }
 import ./span { Span }
@@ -176,7 +177,7 @@ fn is_undelayed(band: Band, start: Size, end: Size, means: [Int] = []) -> Bool {
 
   var variance = 1.0
   while profiles.size > 1 {
-    if drifts(profiles, variance) { return false }
+    if drift.between_neighbors(profiles, variance) { return false }
     profiles = profiles.chunks(2).map(pair => {
       List.filled_by(end - start, at => pair.sum(profile => profile[at]))
     })
@@ -196,22 +197,6 @@ fn is_shared(profiles: [List<F64>]) -> Bool {
   }
 
   3.0 * common > own
-}
-
-// Whether the power moves in time from each profile to the next, by over a tenth of a sample and by
-// four times what noise of this variance would give.
-fn drifts(profiles: [List<F64>], variance: F64) -> Bool {
-  var drift = 0.0, steepness = 0.0
-  for index, profile in profiles {
-    rises = List.filled_by(profile.size, at => {
-      (profile.get(at + 1) else 0.0) - (profile.get(at - 1) else 0.0)
-    })
-
-    steepness += math.dot(rises, rises)
-    if profiles.get(index + 1) is some(next) { drift += math.dot(rises, next) }
-  }
-
-  drift.abs() > max(steepness / 20.0, 4.0 * (variance * steepness).sqrt())
 }
 
 spec fn is_lit(flares: [Flare], part: Int, time: Int) -> Bool {

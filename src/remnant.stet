@@ -10,7 +10,7 @@ import ./fit { Fit }
 import ./free { Free }
 import ./span { Span }
 import ./track { Track }
-import ./undelayed { clear_drift }
+import ./undelayed
 
 // A window's mean in each group of so many adjacent rows.
 data Spectrum { group_size: Size, fits: List<Fit> }
@@ -111,7 +111,8 @@ fn comes_later(free: Free, pulse: Track, spectrum: Spectrum, step: Size) -> Bool
   }
 
   if free.band.axes.step_mhz > 0.0 { rows.reverse() }
-  drift.is_clear(rows, step, max(clear_drift, least_drift * spectrum.energy().sqrt()))
+  least = max(drift.clear_in_candidate, least_drift * spectrum.energy().sqrt())
+  drift.among_blanks(rows, step, least)
 }
 
 // Returns where the undelayed pulse lies, if a detection that's about to start a candidate is its

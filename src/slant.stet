@@ -8,7 +8,6 @@ import ./free { Free }
 import ./signal { sigma }
 import ./span { Span }
 import ./track { Track }
-import ./undelayed
 
 // A pulse is plainly delayed if it reaches 6 standard deviations in eight adjacent channels, and is
 // delayed by eight samples across them. A window may be wider than the pulse, and noise blurs its
@@ -132,7 +131,7 @@ fn is_owed_to_blanks(free: Free, rows: [Edges], width: Size) -> Bool {
   }
 
   profiles = rows.map(edges => free.heights(edges.index, span))
-  not drift.is_clear(profiles, step, undelayed.clear_drift)
+  not drift.among_blanks(profiles, step, drift.clear_in_candidate)
 }
 
 // Judges the window of a pulse that's about to start a candidate.

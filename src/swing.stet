@@ -344,43 +344,13 @@ pub fn Patch.peaking_channels(self) -> List<Size> {
     .map(member => member.channel)
 }
 
-// Whether the power moves to lower frequencies as time passes, by three times what noise would
-// give. This sees a delay that's far less than the pulse's width. A wide, smooth pulse changes too
+// Whether the power moves to lower frequencies as time passes. A wide, smooth pulse changes too
 // little from one sample to the next, so it gets a second look in longer steps.
 pub fn Patch.is_delayed(self) -> Bool {
+  var signals = List<read Signal>()
+  for member in @members { signals.push(member.signal) }
+
   long_step = (@after - @before) / 4
-  @drifts(1) or (long_step > 1 and @drifts(long_step))
-}
-
-fn Patch.drifts(self, step: Int) -> Bool {
-  (start, end) = (@before - 2 * step + 1, @after + 2 * step)
-  if @members.any(member => member.signal.unknown.count(start, end) > 0) {
-    profiles = @members.map(member => {
-      List.filled_by(end - start, at => member.signal.known_height(start + at))
-    })
-
-    // The blank may hide one of the pulse's two edges, and with it half of the evidence.
-    return drift.is_clear(profiles, step, 3.0 / 2.0.sqrt())
-  }
-
-  count = F64(@members.size)
-  weights = List.filled_by(@members.size, index => F64(index) - (count - 1.0) / 2.0)
-  var totals = List<F64>(), tilts = List<F64>()
-  for time in start..end {
-    heights = spectrum(@members, time)
-    totals.push(math.sum(heights))
-    tilts.push(math.dot(weights, heights))
-  }
-
-  // The spectrum tilts to high frequencies as its total rises, and to low ones as it falls. With no
-  // delay the tilt is in proportion to the total, and the terms cancel.
-  var moved = 0.0, variance = 0.0
-  tilt_variance = math.dot(weights, weights)
-  for at in step..totals.size - step {
-    fall = totals[at - step] - totals[at + step]
-    moved += fall * tilts[at]
-    variance += tilt_variance * fall.powi(2) + count * (tilts[at - step] - tilts[at + step]).powi(2)
-  }
-
-  moved > 3.0 * variance.sqrt()
+  drift.by_tilt(signals, @before, @after, 1)
+    or (long_step > 1 and drift.by_tilt(signals, @before, @after, long_step))
 }

@@ -9,13 +9,13 @@ import ./detect { Detection, floor_sqrt }
 import ./drift
 import ./free { Free }
 import ./signal { sample_variance, sigma }
-import ./span { Span, are_in_order, has_time }
+import ./span { Span }
+import ./tally { Tally }
 
 // The total that gives this many samples a ratio of 5.
 spec fn ratio_of_five(samples: Int) -> Int { floor_sqrt(25 * sample_variance * samples) }
 
-spec fn level_at(row: Row, time: Int) -> Int { row.levels.get(time) else 0 }
-spec fn raised(row: Row, time: Int) -> Int { max(level_at(row, time), 0) }
+spec fn raised(row: Row, time: Int) -> Int { max(row.level_at(time), 0) }
 
 // The sum of one row's levels in a detection's window.
 spec fn row_total(row: Row, found: Detection) -> Int {
@@ -38,7 +38,7 @@ pub spec fn is_on_plain_noise(band: Band, found: Detection) -> Bool {
 
   // At no time during its sweep is the whole band as high as that, sample for sample.
   is_above_band = every at in 0..found.sweep + found.width {
-    band.rows.sum(row => level_at(row, found.start + at)) <= clear / found.width
+    band.rows.sum(row => row.level_at(found.start + at)) <= clear / found.width
   }
 
   // Either no channel passes a ratio of 5 by itself, or no choice of channels is 90% as high at any
@@ -62,90 +62,13 @@ pub spec fn is_on_plain_noise(band: Band, found: Detection) -> Bool {
     and (is_above_any_choice or not band.is_filtered())
 }
 
-// For each time from `start` on, the total and the count of some of the channels' levels.
-data Tally { start: Size, totals: List<Int>, counts: List<Size> }
-
-fn Tally.new(start: Size, size: Size) -> Tally {
-  Tally { start, totals: List.filled(size, 0), counts: List.filled(size, 0) }
-}
-
-fn Tally.add(edit self, row: Row, spans: [Span]) {
-  claim @start == old @start
-    and @totals.size == old @totals.size
-    and @counts.size == old @counts.size
-  claim if spans is [span] and span.start <= span.end <= row.levels.size {
-    @totals.sum() == (old @totals).sum() + row.levels[span.start..span.end].sum(level => Int(level))
-      and @counts.sum() == (old @counts).sum() + span.end - span.start
-  }
-
-  claim if are_in_order(spans) {
-    (every at in 0..@totals.size {
-      @totals[at]
-        == (old @totals)[at]
-          + if has_time(spans, @start + at) { level_at(row, @start + at) } else { 0 }
-    })
-      and every at in 0..@counts.size {
-        @counts[at] == (old @counts)[at] + Int(has_time(spans, @start + at))
-      }
-  }
-
-  for span in spans { @add_span(row, span) }
-}
-
-fn Tally.add_span(edit self, row: Row, span: Span) {
-  claim @start == old @start
-    and @totals.size == old @totals.size
-    and @counts.size == old @counts.size
-  claim if span.start <= span.end <= row.levels.size {
-    @totals.sum() == (old @totals).sum() + row.levels[span.start..span.end].sum(level => Int(level))
-      and @counts.sum() == (old @counts).sum() + span.end - span.start
-  }
-
-  claim every at in 0..@totals.size {
-    @totals[at]
-      == (old @totals)[at]
-        + if span.start <= @start + at < span.end { level_at(row, @start + at) } else { 0 }
-  }
-
-  claim every at in 0..@counts.size {
-    @counts[at] == (old @counts)[at] + Int(span.start <= @start + at < span.end)
-  }
-
-  for time in span.start..span.end {
-    @totals[time - @start] += row.levels[time]
-    @counts[time - @start] += 1
-  }
-}
-
-// How much the total rises from `step` before to `step` after. There's nothing outside the tally.
-fn Tally.rise(self, at: Size, step: Size) -> F64 {
-  F64((@totals.get(at + step) else 0) - (@totals.get(at - step) else 0))
-}
-
-// The greatest total of this many consecutive times.
-fn Tally.best_window(self, width: Size) -> Int {
-  claim every limit: Int {
-    if every one in @totals { one <= limit } { result <= width * limit }
-  }
-
-  var total = @totals[..width].sum(), best = total
-  for at in width..@totals.size {
-    invariant total == @totals[at - width..at].sum()
-
-    total += @totals[at] - @totals[at - width]
-    best = max(best, total)
-  }
-
-  best
-}
-
 // The most that an undelayed pulse in a spectrum can give a window, for each sample of its width.
 fn most_from(band: Band, time: Size) -> Int {
   claim result
     == if band.is_filtered() {
       2 * band.rows.sum(row => raised(row, time))
     } else {
-      band.rows.sum(row => level_at(row, time))
+      band.rows.sum(row => row.level_at(time))
     }
 
   if band.is_filtered() {
@@ -182,7 +105,7 @@ pub fn is_above_every_spectrum(free: Free, found: Detection) -> Bool {
   limit = clear / found.width
   for at in 0..found.sweep + found.width {
     prove if is_plain {
-      free.band.rows.sum(row => level_at(row, found.start + at)) <= limit
+      free.band.rows.sum(row => row.level_at(found.start + at)) <= limit
     }
 
     prove if is_plain and free.band.is_filtered() {
@@ -215,7 +138,7 @@ fn is_everywhere_at_once(free: Free, found: Detection) -> Bool {
         and every at in 0..size {
           whole.counts[at] == index
             and whole.totals[at]
-              == free.band.rows[..index].sum(added => level_at(added, found.start + at))
+              == free.band.rows[..index].sum(added => added.level_at(found.start + at))
         }
     }
 
@@ -224,36 +147,36 @@ fn is_everywhere_at_once(free: Free, found: Detection) -> Bool {
     whole.add(row, free.spans(index, found.start, found.start + size))
   }
 
-  excess = inside.excess(whole)
+  excess = excess_of(inside, whole)
   spec clear = clear_total(free.band, found)
   prove if is_clear and is_on_plain_noise(free.band, found) {
     inside.totals.sum() - excess <= clear
   } by {
-    prove inside.is_part_of(whole, free.band.rows.size, clear / found.width)
+    prove is_part_of(inside, whole, free.band.rows.size, clear / found.width)
   }
 
-  inside.stands_on_floor(excess, inside.variance(whole))
+  stands_on_floor(inside, excess, variance_of(inside, whole))
 }
 
 // Means and shares are counted in this many parts.
 const parts = 256 * sample_variance
 
 // How much more a tally holds than it would at the mean level of the `whole` that it's part of.
-fn Tally.excess(self, whole: Tally) -> Int {
+fn excess_of(inside: Tally, whole: Tally) -> Int {
   claim every rows: Int {
     every limit: Int {
-      if @is_part_of(whole, rows, limit) {
-        rows * (@totals.sum() - result) <= @counts.sum() * limit
+      if is_part_of(inside, whole, rows, limit) {
+        rows * (inside.totals.sum() - result) <= inside.counts.sum() * limit
       }
     }
   }
 
   var expected: i128 = 0
-  for at, count in @counts {
+  for at, count in inside.counts {
     invariant every rows: Int {
       every limit: Int {
-        if @is_part_of(whole, rows, limit) {
-          rows * expected <= @counts[..at].sum() * limit * parts
+        if is_part_of(inside, whole, rows, limit) {
+          rows * expected <= inside.counts[..at].sum() * limit * parts
         }
       }
     }
@@ -263,16 +186,16 @@ fn Tally.excess(self, whole: Tally) -> Int {
     }
   }
 
-  @totals.sum() - Int(expected / parts)
+  inside.totals.sum() - Int(expected / parts)
 }
 
 // The variance that noise gives that excess.
-fn Tally.variance(self, whole: Tally) -> Int {
-  claim result <= @counts.sum() * sample_variance
+fn variance_of(inside: Tally, whole: Tally) -> Int {
+  claim result <= inside.counts.sum() * sample_variance
 
   var weight = 0
-  for at, count in @counts {
-    invariant weight <= @counts[..at].sum() * parts
+  for at, count in inside.counts {
+    invariant weight <= inside.counts[..at].sum() * parts
 
     if count > 0 { weight += count * (parts - count * parts / whole.counts[at]) }
   }
@@ -281,9 +204,9 @@ fn Tally.variance(self, whole: Tally) -> Int {
 }
 
 // Whether the excess is within noise, and the rest of the total isn't.
-fn Tally.stands_on_floor(self, excess: Int, variance: Int) -> Bool {
-  claim if variance <= @counts.sum() * sample_variance
-      and excess >= max(ratio_of_five(@counts.sum()), 1) {
+fn stands_on_floor(inside: Tally, excess: Int, variance: Int) -> Bool {
+  claim if variance <= inside.counts.sum() * sample_variance
+      and excess >= max(ratio_of_five(inside.counts.sum()), 1) {
     not result
   }
 
@@ -291,9 +214,9 @@ fn Tally.stands_on_floor(self, excess: Int, variance: Int) -> Bool {
   if variance == 0 { return true }
 
   // The floor is the part of the total that the excess doesn't account for.
-  count = F64(@counts.sum())
+  count = F64(inside.counts.sum())
   gain = count * F64(sample_variance) / F64(variance)
-  floor = F64(@totals.sum()) - gain * F64(excess)
+  floor = F64(inside.totals.sum()) - gain * F64(excess)
   floor > F64(beyond_chance) * sigma * (gain * count - count).sqrt()
 }
 
@@ -324,39 +247,6 @@ fn is_as_strong_undelayed(free: Free, rows: [Bright], width: Size) -> Bool {
   total = rows.sum(row => row.total)
   margin = min(deviations(beyond_chance, rows.size * width * sample_variance), total / 10)
   nearby.best_window(width) >= total - margin
-}
-
-// The search has picked the delay that noise favors, so a drift has to be more than
-// `beyond_chance`.
-pub const clear_drift = 4.0
-
-// Whether the power comes later in the second half of these rows than in the first, by more than
-// noise would give. This sees a delay that's far less than the pulse's width.
-fn drifts(free: Free, rows: [Bright], width: Size) -> Bool {
-  span = span_around(free.band, rows, width)
-  size = span.end - span.start
-  step = max(width / 4, 1)
-  if rows.any(row => free.band.rows[row.index].blanks.count(span.start, span.end) > 0) {
-    profiles = rows.map(row => free.heights(row.index, span))
-    return drift.is_clear(profiles, step, clear_drift)
-  }
-
-  var halves = List.filled(2, Tally(span.start, size))
-  for position, row in rows {
-    gaps = free.covered.gaps(row.index, span.start, span.end)
-    halves[2 * position / rows.size].add(free.band.rows[row.index], gaps)
-  }
-
-  // With no delay the halves are in proportion, and the terms cancel.
-  (high, low) = (halves[0], halves[1])
-  var moved = 0.0, variance = 0.0
-  for at in 0..size {
-    moved += F64(high.totals[at]) * low.rise(at, step)
-    variance += F64(high.counts[at]) * low.rise(at, step).powi(2)
-      + F64(low.counts[at]) * high.rise(at, step).powi(2)
-  }
-
-  moved > clear_drift * sigma * variance.sqrt()
 }
 
 // The rows' windows, which are in order, and one more on each side.
@@ -420,7 +310,10 @@ fn is_local_spike(free: Free, found: Detection) -> Bool {
 
   prove if is_clear { total_of(bright) >= clear_total(free.band, found) }
 
-  is_as_strong_undelayed(free, bright, found.width) and not drifts(free, bright, found.width)
+  if not is_as_strong_undelayed(free, bright, found.width) { return false }
+
+  span = span_around(free.band, bright, found.width)
+  not drift.between_halves(free, bright.map(row => row.index), span, max(found.width / 4, 1))
 }
 
 // Judges a detection that's about to start a candidate, leaving out the samples that are covered.

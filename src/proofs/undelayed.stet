@@ -17,8 +17,8 @@ spec fn stay_under(band: Band, rows: [Bright], width: Int, limit: Int) -> Bool {
 }
 
 // Whether the whole has this many rows at each of the tally's times, and no total above `limit`.
-spec fn Tally.is_part_of(self, whole: Tally, rows: Int, limit: Int) -> Bool {
-  rows > 0 and limit >= 0 and every at in 0..@counts.size {
+spec fn is_part_of(inside: Tally, whole: Tally, rows: Int, limit: Int) -> Bool {
+  rows > 0 and limit >= 0 and every at in 0..inside.counts.size {
     whole.counts.get(at) is some(count)
       and count == rows
       and whole.totals.get(at) is some(total)
