@@ -1,14 +1,16 @@
 // Merges detections into ranked candidates, and tells bursts from interference.
 import ./band { Band }
 import ./coverage { Coverage, Outline }
+import ./delay/floor
+import ./delay/local_spike
+import ./delay/plain_noise { is_on_plain_noise }
+import ./delay/pulse_fit
+import ./delay/remnant
+import ./delay/slant
 import ./detect { Detection, Snr, Threshold }
 import ./free { Free }
 import ./hollow
-import ./remnant
-import ./slant
 import ./track { Track }
-import ./undelayed
-import ./pulse_fit
 
 pub type Candidate {
   pub readonly peak: Detection,  // The detection that fits the pulse best.
@@ -33,7 +35,7 @@ fn Candidate.new(band: Band, covered: Coverage, peak: Detection, snr: Snr) -> Ca
   claim every other: Detection { result.detections.count_of(other) == Int(other == peak) }
 
   spec end = peak.start + peak.sweep + peak.width
-  claim if undelayed.is_on_plain_noise(band, peak)
+  claim if is_on_plain_noise(band, peak)
       and every outline in covered.outlines { outline.is_apart(peak.start, end) } {
     not result.has_false_delay
   }
@@ -57,8 +59,9 @@ fn Candidate.new(band: Band, covered: Coverage, peak: Detection, snr: Snr) -> Ca
     detections: [peak],
     track: source else hollow.with_tail(whole else track.follow(band, covered, peak), free, peak),
     has_false_delay: source is not none
-      or undelayed.has_false_delay(free, peak)
-      or pulse_fit.fits(free, peak),
+      or floor.explains(free, peak)
+      or local_spike.explains(free, peak)
+      or pulse_fit.explains(free, peak),
     has_plain_slant,
   }
 }
@@ -121,7 +124,7 @@ pub spec fn Candidate.is_connected(self, band: Band) -> Bool {
 // Whether a candidate is a pulse on plain noise, and none of these others lies during its sweep.
 pub spec fn Candidate.stands_clear(self, band: Band, others: [Candidate]) -> Bool {
   opaque
-  undelayed.is_on_plain_noise(band, @peak) and every other in others {
+  is_on_plain_noise(band, @peak) and every other in others {
     other.outline().is_apart(@peak.start, @peak.start + @peak.sweep + @peak.width)
   }
 }

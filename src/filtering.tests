@@ -2,6 +2,7 @@
 import random
 import ./channel_list { ChannelList }
 import ./coverage { Coverage }
+import ./delay/headroom
 import ./fixtures { Flash, band_of, pick, spectra_by, spectra_with, with_each }
 import ./free { Free }
 import ./mask { Blanking }
@@ -10,7 +11,6 @@ import ./report { Report }
 import ./request { Request }
 import ./search { Findings, Settings }
 import ./searches { labels, searched, usual }
-import ./undelayed
 
 const filtering = Settings { ..usual, zero_dm: true }
 
@@ -237,5 +237,5 @@ test "a bright, narrow burst is above every filtered spectrum, and a remnant isn
   findings = searched(axes, spectra_with(axes, 400, 1, [flash]), filtering)
   peak = findings.candidates[0].peak
   covered = Coverage(findings.band)
-  expect undelayed.is_above_every_spectrum(Free { band: findings.band, covered }, peak) == expected
+  expect headroom.is_above_every_spectrum(Free { band: findings.band, covered }, peak) == expected
 }

@@ -1,15 +1,16 @@
 // Masks and blanks may take the heart out of an undelayed pulse, so that what's left is strongest
 // at a delay. But it still has one spectrum, which rises and falls at the same times in every row.
 // This fits such a pulse to the samples that are left, with no delay and with a peak's.
-import ./band { Band }
-import ./chance { beyond_trials }
-import ./detect { Detection, noise_of }
+import ../band { Band }
+import ../chance { beyond_trials }
+import ../detect { Detection, noise_of }
+import ../free { Free }
+import ../signal { sample_variance }
+import ../span { Span }
+import ../track { Track }
 import ./fit { Fit }
-import ./free { Free }
-import ./signal { sample_variance }
-import ./span { Span }
-import ./track { Track }
-import ./undelayed
+import ./headroom
+import ./plain_noise { is_alone_on_plain_noise }
 
 // A pulse has a height for each of this many parts of the band, and for each step in time.
 const band_parts = 32
@@ -132,14 +133,11 @@ fn by_chance(energy: F64, band: Band, peak: Detection, is_cut: Bool) -> F64 {
 const least_energy = 120.0
 
 // Whether a detection that's about to start a candidate is part of an undelayed pulse.
-pub fn fits(free: Free, peak: Detection) -> Bool {
-  claim if undelayed.is_on_plain_noise(free.band, peak)
-      and free.covered.is_clear(peak.start, peak.start + peak.sweep + peak.width) {
-    not result
-  }
+pub fn explains(free: Free, peak: Detection) -> Bool {
+  claim if is_alone_on_plain_noise(free, peak) { not result }
 
   if peak.sweep == 0 or peak.snr < track.least_followed_snr { return false }
-  if undelayed.is_above_every_spectrum(free, peak) { return false }
+  if headroom.is_above_every_spectrum(free, peak) { return false }
 
   spectrum = Grid(free, peak, peak.sweep).spectrum_at(peak)
   at_once = Grid(free, peak, 0)

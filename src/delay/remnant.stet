@@ -3,14 +3,15 @@
 // delay that takes in the raised rows and misses the rest. This tells such a peak from a burst.
 //
 // It reads only filtered samples, which power that's equal in every channel doesn't change.
-import ./chance { beyond_trials }
-import ./detect { Detection }
-import ./drift
+import ../chance { beyond_trials }
+import ../detect { Detection }
+import ../drift
+import ../free { Free }
+import ../span { Span }
+import ../track { Track }
 import ./fit { Fit }
-import ./free { Free }
-import ./span { Span }
-import ./track { Track }
-import ./undelayed
+import ./headroom
+import ./plain_noise { is_alone_on_plain_noise }
 
 // A window's mean in each group of so many adjacent rows.
 data Spectrum { group_size: Size, fits: List<Fit> }
@@ -119,13 +120,10 @@ fn comes_later(free: Free, pulse: Track, spectrum: Spectrum, step: Size) -> Bool
 // remnant.
 pub fn source_of(free: Free, peak: Detection) -> Track? {
   claim if result is some(found) { free.band.is_filtered() and found.crosses(peak, free.band) }
-  claim if undelayed.is_on_plain_noise(free.band, peak)
-      and free.covered.is_clear(peak.start, peak.start + peak.sweep + peak.width) {
-    result is none
-  }
+  claim if is_alone_on_plain_noise(free, peak) { result is none }
 
   if not free.band.is_filtered() or peak.sweep == 0 { return none }
-  if undelayed.is_above_every_spectrum(free, peak) { return none }
+  if headroom.is_above_every_spectrum(free, peak) { return none }
 
   own = Track.of(peak)
   at_once = richest_part(free, own)

@@ -2,12 +2,12 @@
 // show that it comes later in each channel than in the one above. They're measured without the
 // zero-DM filter, which would blur them.
 import math
-import ./band { Band, Row }
-import ./drift
-import ./free { Free }
-import ./signal { sigma }
-import ./span { Span }
-import ./track { Track }
+import ../band { Band, Row }
+import ../drift
+import ../free { Free }
+import ../signal { sigma }
+import ../span { Span }
+import ../track { Track }
 
 // A pulse is plainly delayed if it reaches 6 standard deviations in eight adjacent channels, and is
 // delayed by eight samples across them. A window may be wider than the pulse, and noise blurs its

@@ -1,5 +1,5 @@
 // What the tallies hold where no candidate covers anything.
-part of undelayed
+part of local_spike
 
 // The sum of these rows' levels above the baseline.
 spec fn raised_among(band: Band, rows: [Bright], time: Int) -> Int {
@@ -13,16 +13,6 @@ spec fn stay_under(band: Band, rows: [Bright], width: Int, limit: Int) -> Bool {
   opaque
   rows.size > 0 and every time in rows[0].start - width..rows[rows.size - 1].start + 2 * width {
     raised_among(band, rows, time) <= limit
-  }
-}
-
-// Whether the whole has this many rows at each of the tally's times, and no total above `limit`.
-spec fn is_part_of(inside: Tally, whole: Tally, rows: Int, limit: Int) -> Bool {
-  rows > 0 and limit >= 0 and every at in 0..inside.counts.size {
-    whole.counts.get(at) is some(count)
-      and count == rows
-      and whole.totals.get(at) is some(total)
-      and total <= limit
   }
 }
 
