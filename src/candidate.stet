@@ -1,12 +1,8 @@
-// Merges detections into ranked candidates, and tells bursts from interference.
+// Merges detections into ranked candidates. delay/verdict.stet tells bursts from interference.
 import ./band { Band }
 import ./coverage { Coverage, Outline }
-import ./delay/floor
-import ./delay/local_spike
 import ./delay/plain_noise { is_on_plain_noise }
-import ./delay/pulse_fit
-import ./delay/remnant
-import ./delay/slant
+import ./delay/verdict { Verdict }
 import ./detect { Detection, Snr, Threshold }
 import ./free { Free }
 import ./hollow
@@ -16,9 +12,8 @@ pub type Candidate {
   pub readonly peak: Detection,  // The detection that fits the pulse best.
   pub readonly snr: Snr,         // The peak's ratio, less what it owes to stronger candidates.
   pub readonly detections: List<Detection>,
-  track: Track? = none,           // Where the pulse lies, if the peak misses part of it.
-  has_false_delay: Bool,          // Whether its own samples show that the peak's delay isn't real.
-  has_plain_slant: Bool = false,  // Whether its edges show a delay across eight channels.
+  track: Track? = none,  // Where the pulse lies, if the peak misses part of it.
+  verdict: Verdict,      // What its own samples show of the peak's delay.
 
   // The best ratio of the undelayed detections that joined it, less what each owes to others.
   undelayed_snr: Snr? = none,
@@ -37,33 +32,23 @@ fn Candidate.new(band: Band, covered: Coverage, peak: Detection, snr: Snr) -> Ca
   spec end = peak.start + peak.sweep + peak.width
   claim if is_on_plain_noise(band, peak)
       and every outline in covered.outlines { outline.is_apart(peak.start, end) } {
-    not result.has_false_delay
+    not result.verdict.is_false()
   }
 
   proof coverage.apart_is_clear(covered, band, peak.start, end)
 
   free = Free { band, covered }
 
-  // These two are none without the zero-DM filter.
+  // `hollow` finds nothing and adds nothing without the zero-DM filter.
   whole = hollow.whole_pulse(free, peak)
-  var source = remnant.source_of(free, peak)
-
-  // A window that runs along an undelayed pulse's tail can seem to show a delay at its edges.
-  window = whole else Track.of(peak)
-  is_astray = source is some(pulse) and hollow.match_of(pulse, free) > hollow.match_of(window, free)
-  has_plain_slant = not is_astray and slant.is_plain(free, window)
-  if has_plain_slant { source = none }
-  Candidate {
-    peak,
-    snr,
-    detections: [peak],
-    track: source else hollow.with_tail(whole else track.follow(band, covered, peak), free, peak),
-    has_false_delay: source is not none
-      or floor.explains(free, peak)
-      or local_spike.explains(free, peak)
-      or pulse_fit.explains(free, peak),
-    has_plain_slant,
+  verdict = Verdict.of(free, peak, whole else Track.of(peak))
+  own_track: Track? = if verdict is :remnant(source) {
+    source
+  } else {
+    hollow.with_tail(whole else track.follow(band, covered, peak), free, peak)
   }
+
+  Candidate { peak, snr, detections: [peak], track: own_track, verdict }
 }
 
 // `snr` leaves out what the detection owes to other candidates.
@@ -82,25 +67,13 @@ pub table Label | description: Str {
   interference  | "local interference"
 }
 
-// Noise often moves the peak of an undelayed pulse to a small sweep. So a pulse also counts as
-// interference if its sweep is within its width, or it's at least 90% as strong with no delay,
-// unless its edges plainly show a delay.
 pub fn Candidate.label(self) -> Label {
   claim if @is_strongest_undelayed() { result == :interference }
 
   // `merge` says which samples never give a false delay.
-  claim if @is_clearly_delayed() and not @has_false_delay { result == :burst }
+  claim if @is_clearly_delayed() and not @verdict.is_false() { result == :burst }
 
-  is_strongest_undelayed = @detections.any(found => found.sweep == 0 and found.snr >= @peak.snr)
-  is_doubtful = @peak.sweep <= @peak.width
-    or @has_false_delay
-    or (@undelayed_snr is some(snr) and (@peak.snr - snr) * 10 <= @peak.snr.abs())
-
-  if is_strongest_undelayed or (is_doubtful and not @has_plain_slant) {
-    :interference
-  } else {
-    :burst
-  }
+  if @verdict.is_burst(@peak, @detections, @undelayed_snr) { :burst } else { :interference }
 }
 
 pub spec fn Candidate.is_strongest_undelayed(self) -> Bool {
@@ -186,7 +159,7 @@ pub fn merge(band: Band, detections: [Detection], threshold: Threshold) -> List<
     }
 
     invariant every rank, one in candidates {
-      if one.stands_clear(band, candidates[..rank]) { not one.has_false_delay }
+      if one.stands_clear(band, candidates[..rank]) { not one.verdict.is_false() }
     }
 
     invariant is_heap(queue.items(), goes_first)

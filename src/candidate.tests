@@ -63,7 +63,7 @@ test "each detection is in exactly one candidate" (pulses: [Planted; 3]) {
 }
 
 // Labels a candidate of width 4, given each detection's sweep and ratio. The first is the peak.
-fn label_of(trials: [(Size, Snr)]) -> Label {
+fn label_of(trials: [(Size, Snr)], verdict: Verdict = :undecided) -> Label {
   detections = trials.map(((sweep, snr)) => Detection {
     sweep,
     start: 0,
@@ -75,7 +75,7 @@ fn label_of(trials: [(Size, Snr)]) -> Label {
   })
 
   peak = detections[0]
-  var candidate = Candidate { peak, snr: peak.snr, detections: [peak], has_false_delay: false }
+  var candidate = Candidate { peak, snr: peak.snr, detections: [peak], verdict }
   for found in detections[1..] { candidate.join(found, found.snr) }
   candidate.label()
 }
@@ -87,6 +87,16 @@ test "a pulse is interference unless its delay can be told from none" {
   expect label_of([(50, 20.0), (0, 17.99)]) == :burst
   expect label_of([(4, 20.0)]) == :interference
   expect label_of([(5, 20.0)]) == :burst
+}
+
+test "plain edges overrule a small delay, but not a strongest detection that has none" {
+  expect label_of([(4, 20.0), (0, 19.0)], :plainly_delayed) == :burst
+  expect label_of([(50, 20.0), (0, 20.0)], :plainly_delayed) == :interference
+}
+
+test "a delay that a check calls false is interference, however great it is" {
+  source = Track { sweep: 0, start: 0, width: 4 }
+  expect label_of([(50, 20.0)], each(:false_delay, :remnant(source))) == :interference
 }
 
 test "a faint pulse is a burst on a floor that noise would give, and interference on a higher one" {

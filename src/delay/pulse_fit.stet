@@ -9,8 +9,6 @@ import ../signal { sample_variance }
 import ../span { Span }
 import ../track { Track }
 import ./fit { Fit }
-import ./headroom
-import ./plain_noise { is_alone_on_plain_noise }
 
 // A pulse has a height for each of this many parts of the band, and for each step in time.
 const band_parts = 32
@@ -134,10 +132,7 @@ const least_energy = 120.0
 
 // Whether a detection that's about to start a candidate is part of an undelayed pulse.
 pub fn explains(free: Free, peak: Detection) -> Bool {
-  claim if is_alone_on_plain_noise(free, peak) { not result }
-
-  if peak.sweep == 0 or peak.snr < track.least_followed_snr { return false }
-  if headroom.is_above_every_spectrum(free, peak) { return false }
+  if peak.snr < track.least_followed_snr { return false }
 
   spectrum = Grid(free, peak, peak.sweep).spectrum_at(peak)
   at_once = Grid(free, peak, 0)

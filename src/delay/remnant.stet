@@ -10,8 +10,6 @@ import ../free { Free }
 import ../span { Span }
 import ../track { Track }
 import ./fit { Fit }
-import ./headroom
-import ./plain_noise { is_alone_on_plain_noise }
 
 // A window's mean in each group of so many adjacent rows.
 data Spectrum { group_size: Size, fits: List<Fit> }
@@ -119,11 +117,8 @@ fn comes_later(free: Free, pulse: Track, spectrum: Spectrum, step: Size) -> Bool
 // Returns where the undelayed pulse lies, if a detection that's about to start a candidate is its
 // remnant.
 pub fn source_of(free: Free, peak: Detection) -> Track? {
-  claim if result is some(found) { free.band.is_filtered() and found.crosses(peak, free.band) }
-  claim if is_alone_on_plain_noise(free, peak) { result is none }
-
-  if not free.band.is_filtered() or peak.sweep == 0 { return none }
-  if headroom.is_above_every_spectrum(free, peak) { return none }
+  proved require free.band.is_filtered()
+  claim if result is some(found) { found.crosses(peak, free.band) }
 
   own = Track.of(peak)
   at_once = richest_part(free, own)
