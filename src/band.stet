@@ -103,15 +103,9 @@ pub fn Band.steadied(take self, recording: Recording, block_size: Size) -> Band 
   require every row in @rows { row.channel < recording.axes.channel_count }
   claim result.is_laid_out_as(old self) and result.means == old @means
   claim result.loud == louder.find(old self)
-  claim if result.loud.is_empty() { result.rows == old @rows }
-  claim result.loud.is_empty() or every index, row in result.rows {
-    row.levels == louder.steadied(
-      (old @rows)[index].levels,
-      row.blanks,
-      recording.power(row.channel),
-      block_size,
-      result.loud,
-    )
+  claim every index, row in result.rows {
+    row.levels
+      == louder.steady_levels((old @rows)[index].levels, row, recording, block_size, result.loud)
   }
 
   loud = louder.find(self)

@@ -1,8 +1,9 @@
 // Finds the times at which noise is louder across the band, and scales it down to its usual size.
 import parallel
-import ./band { Band }
+import ./band { Band, Row }
 import ./baseline { least_samples }
 import ./blank { Blanks }
+import ./recording { Recording }
 import ./signal { Signal }
 import ./span { Span }
 
@@ -192,4 +193,16 @@ pub fn steadied(
   }
 
   steady
+}
+
+// What a row's scaled `levels` become. They're steadied only if some noise is louder.
+pub spec fn steady_levels(
+  levels: [i16],
+  row: Row,
+  recording: Recording,
+  baseline_block: Size,
+  loud: [LoudSpan],
+) -> List<i16> {
+  if loud.is_empty() { return levels }
+  steadied(levels, row.blanks, recording.power(row.channel), baseline_block, loud)
 }
