@@ -26,7 +26,7 @@ These are the ones that neither SPEC.md nor README.md gives.
 - `generate` writes 32-bit floats, and replaces its file all at once. Its pulses are flat-topped, with the S/N that was asked for, and any part outside the recording is dropped. Its noisy channels have eight times the noise.
 
 ### Masking and blanking
-- A channel is `dead` if the power never changes in the samples that aren't blanked. Under `--clean`, that includes one whose spikes were all that changed, but a channel of nothing but zeros is `blanked`.
+- Under `--clean`, a channel is `dead` if its spikes were all that changed, but one of nothing but zeros is `blanked`.
 - Blocks are masked first, then other noisy channels, then spiky ones. Each step treats what's already masked as if `--mask` had listed it. In a median of noise, a gap counts as a straight line between the channels on either side.
 - `--blank`'s times are digits with at most one point, and an empty list after the colon is malformed. A time that's within rounding error of a sample's middle, a part in 10^15, counts as that middle.
 - A blank parts a run of zeros, or of any one value, in two.

@@ -1,9 +1,13 @@
 # Radio Burst Search
 
-`burst` searches radio telescope data for faint pulses that arrive later at lower frequencies. It masks noisy channels, can blank bad samples and filter out what all channels share, undoes a range of trial delays, scans each sum with several pulse widths, and merges related detections into ranked candidates.
+`burst` is a command that looks for short bursts of radio waves from space in a telescope's recording.
 
-## Running it
-Build it, make a recording with a burst, an undelayed spike and four noisy channels, and search that:
+A recording is a grid of power. Each of its *channels* is one frequency, and has one *sample* for each moment. Gas between the stars delays low frequencies more than high ones, so a pulse from far away comes later in each channel than in the one above. A pulse from the Earth, such as radar, reaches every channel at once.
+
+The search uses that difference. It leaves out bad channels, undoes each of many trial delays, adds up the channels, and looks for pulses of several widths in each sum. It then lists the pulses that it found, strongest first, and labels each as a burst or as local interference.
+
+## Run a search
+These commands build the program, make up a recording, and search it. The recording has a burst at 2.5 s, an undelayed spike at 6 s, and four noisy channels.
 
 ```sh
 stet build -o tmp/burst
@@ -21,8 +25,50 @@ Rank  Arrival (s)      DM  Width (ms)    S/N  Detections  Label
    2     2.500000  300.23       4.000  14.14         131  burst
 ```
 
-*Arrival* is when the pulse begins in the recording's highest channel. *DM*, the dispersion measure in pc/cm³, is the delay strength: a pulse is 4148.808 × DM / f² seconds late at f MHz. *S/N* is the signal-to-noise ratio.
+To search a recording of your own, give its SIGPROC filterbank file in place of `tmp/sky.fil`.
 
+## Read the table
+The first lines say what was searched. Here the program found that channels 40 to 43 were noisy, and *masked* them, which means that it left them out. Check the `Searched` line too, since delays that are too long for the recording aren't tried.
+
+One pulse shows up at many delays and widths, and each of those is a *detection*. The detections of one pulse are merged into a *candidate*, which gets one row.
+
+| Column | What it says |
+|-|-|
+| Rank | The strongest candidate is first. |
+| Arrival | This is when the pulse begins in the recording's highest channel. |
+| DM | The dispersion measure, in pc/cm³, is the strength of the delay, and 0 means none. A pulse is 4148.808 × DM / f² seconds late at f MHz. |
+| Width | This is the trial width that fits the pulse best. |
+| S/N | The signal-to-noise ratio says how far the pulse stands above the noise. By default it has to reach 7. |
+| Detections | This many were merged into the candidate. |
+| Label | A `burst` seems to be really delayed. `local interference` has no delay, or one that can't be told from none. |
+
+So the second row is the burst that was planted, and the first is the spike. Be wary of a burst with an S/N under about 11, since noise on top of interference can give one.
+
+## If the recording has interference
+Start with no options, since dead, noisy and spiky channels are masked for you. Then add any of these that fit. They can be combined.
+
+- **Use `--mask` when you know that some channels are bad throughout,** as when a transmitter sits in them. `--mask 7,200-209` leaves those channels out. Give them all in one list, because a second `--mask` replaces the first.
+- **Use `--blank` when you know that some seconds are bad.** `--blank 5.9-6.1` *blanks* those seconds, which leaves out their samples and searches the rest. In the example, it removes the spike. `--blank 5.9-6.1:7,200-209` does so in those channels only.
+- **Use `--clean` when brief faults cost you whole channels,** so that the `Masked` line lists many as `spiky` or `invalid`, or when lost data was written as zeros. It finds the bad samples, blanks them, and keeps the rest of their channels.
+- **Use `--zero-dm` when power rises and falls in all channels together,** as mains hum does, and fills the list with interference. It takes from each sample the mean of all channels at that moment. In the example, that removes the spike too. It also weakens bursts, above all wide ones of small delay, so leave it off unless you need it.
+
+## What you can rely on
+The compiler proves these of every search that finishes:
+- No detection sums a masked channel, and a blanked sample adds nothing to a sum.
+- Shifted data never wraps around the end of the recording.
+- Each detection belongs to exactly one candidate, and the strongest candidate comes first.
+- A candidate whose strongest detection has no delay is labeled as local interference.
+- `--zero-dm` changes no mask, blank or trial delay.
+
+These are only tested, and hold within [limits](#limits-of-the-search):
+- A burst is found, and listed once at the right time and DM.
+- Noise alone gives no burst.
+- Most other labels are right, including those of faint or wide bursts.
+- Interference is masked or blanked, and bursts aren't.
+
+[What's proved](#whats-proved) has the exact promises, and some more. The rest of this page is for reference.
+
+## Commands and options
 `search` reads a SIGPROC filterbank file of 2 to 65,536 channels, with unsigned samples of 1, 2, 4, 8 or 16 bits, or 32-bit floats.
 
 | Option | Default | Meaning |
@@ -43,6 +89,17 @@ Both take `-` in place of the file. They exit with 0 whether or not anything is 
 On four cores, a minute of 1,024 channels at 0.25 ms (1 GB) takes about 35 s for 2,948 trial delays, and 1.5 GB of memory. Ten bright radar pulses a second about double the time, and add little memory. A threshold far below 3 turns noise into millions of detections, and so do many very bright bursts, as from a pulsar. Merging those can take many minutes, and gigabytes of memory.
 
 ## What's masked
+The `Masked` line gives each channel's reason:
+
+| Reason | Meaning |
+|-|-|
+| `requested` | `--mask` lists it. |
+| `blanked` | Blanking leaves it under 32 samples. |
+| `invalid` | It has a sample that isn't finite. |
+| `dead` | Its power never changes. |
+| `noisy` | It has far more noise than the channels around it. |
+| `spiky` | It has a large swing in power that's no part of a pulse from the sky. |
+
 **Noisy channels.** A smooth change in noise across the band is gain, and a sharp step up and back down is interference. A block of channels with four or more times the noise of those around it is masked whole, in the middle of the band or at an edge, as long as the blocks together fill no more than a third of the band. So is a channel with over twice the median noise of those within 32, or within 24 if there are fewer than 96 channels. With 64 or more channels, nothing is masked for gain that slopes by a factor of ten, or rolls off to a tenth over the outer tenths. Channels with the noise that most of the band has are never noisy, so a notch filter costs none.
 
 - A step is a factor of 2.7 from one unmasked channel to the next. A wide block with gentler edges counts as gain, and so does one that's wider than a third of the band.
@@ -173,3 +230,21 @@ Besides what's named above:
 - Parsing options and headers, accepting good files, unpacking samples, generating recordings, and printing the table and JSON.
 
 Most indexes and arithmetic are checked at run time, where the compiler can't show them safe.
+
+## Finding your way in the code
+Start at `run` in src/search.stet, which calls each stage in turn. src/promises.stet spells out what it promises, and NOTES.md has the rules that this page doesn't give.
+
+| Stage | Start at | It uses |
+|-|-|-|
+| Read the options and the file | main | filterbank, recording, request, channel_list |
+| Scale each channel | signal | baseline, fill |
+| Mask and blank | mask | noisy, spiky, swing, train, outlier, clean, blank |
+| Line up the channels, and filter them | band | louder, zero_dm, spare |
+| Scan the trials | detect | glare, losses |
+| Merge the detections | candidate | coverage, track, hollow, neighbor |
+| Judge each candidate's delay | delay/verdict | the rest of delay/, free |
+| Print | report | |
+
+Several stages share span, time_set, chance, tally, drift and dispersion. synthetic makes the recordings for `generate`.
+
+A module's tests are in the .tests file beside it. blanking.tests, changing.tests, counting.tests and filtering.tests run whole searches, and share helpers in fixtures.tests and searches.tests. The scripts in test/ run the built program. To check a change, run `stet prove --thorough`, and then `stet test --thorough --scripts`.

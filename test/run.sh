@@ -36,6 +36,13 @@ expect_exit 0 "$PROGRAM" search sky.fil
 diff expected out
 cat sky.fil | "$PROGRAM" search - | diff expected -
 
+# README.md says that each of these removes its spike.
+for options in '--blank 5.9-6.1' --zero-dm; do
+  expect_exit 0 "$PROGRAM" search sky.fil $options
+  expect_text out 'Found      1 candidate '
+  grep -Eq '^ +1 +2\.500000 .* burst$' out
+done
+
 # The pipe ends exactly one spectrum early.
 head -c $(($(wc -c < sky.fil) - 1024)) sky.fil | expect_exit 2 "$PROGRAM" search -
 expect_text err 'declares 10000 spectra, but 9999 follow'
