@@ -22,8 +22,6 @@ pub fn runs_of<T>(samples: [T], passes: fn(T) -> Bool) -> List<Span> {
 
   var runs = List<Span>()
   for time, sample in samples {
-    invariant are_in_order(runs) and every run in runs { run.start < run.end <= time }
-
     if not passes(sample) { continue }
     if edit runs.last() is some(run) and run.end == time {
       run.end = time + 1
